@@ -1,0 +1,23 @@
+// A stick figure for tests.
+import vectors { vec3 }
+import ./body { Frame, Skeleton }
+
+pub const joint_names: List<Text> = [
+  "head", "left_hip", "right_hip", "left_foot", "right_foot", "hand",
+]
+
+pub fn skeleton() -> Skeleton {
+  Skeleton.new(joint_names) catch _ { panic("it has every joint") }
+}
+
+// The figure stands at the origin. `hand` and `left_foot` are how far those are raised.
+pub fn figure(hand: Int = 0, left_foot: Int = 0) -> Frame {
+  [
+    vec3(0.0, 1700.0, 0.0),
+    vec3(-100.0, 900.0, 0.0),
+    vec3(100.0, 900.0, 0.0),
+    vec3(-100.0, F64(left_foot), 0.0),
+    vec3(100.0, 0.0, 0.0),
+    vec3(250.0, F64(800 + hand), 50.0),
+  ]
+}

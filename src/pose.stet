@@ -1,0 +1,33 @@
+// A pose is a frame as whole numbers that don't depend on where the coach stands or faces.
+
+// The sum of the squares of a pose's values is below this. So each value fits in 16 bits, and the
+// distance between any two poses fits in 32, which is what the vector code computes in.
+pub const energy_limit = 1 << 30
+
+pub type Pose { pub readonly values: List<i16>, pub readonly energy: u32 }
+
+// Returns none if the values are too large to compare exactly.
+pub fn Pose.of(values: [Int]) -> Pose? {
+  var narrow = List<i16>(), energy = 0
+  narrow.reserve(values.size)
+  for value in values {
+    narrow.push(try i16.of(value))
+    energy += value * value
+    if energy >= energy_limit { return none }
+  }
+
+  Pose { values: narrow, energy: u32(energy) }
+}
+
+// The plain version of the distance between two poses: the sum of their squared differences.
+pub fn distance(a: Pose, b: Pose) -> Int {
+  require a.values.size == b.values.size
+
+  var total = 0
+  for i in 0..a.values.size {
+    difference = Int(a.values[i]) - Int(b.values[i])
+    total += difference * difference
+  }
+
+  total
+}
