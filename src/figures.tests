@@ -1,6 +1,7 @@
 // A stick figure for tests.
 import vectors { vec3 }
-import ./body { Frame, Skeleton }
+import ./body { Frame, Planted, Skeleton }
+import ./clip { Clip, Part }
 
 pub const joint_names: List<Text> = [
   "head", "left_hip", "right_hip", "left_foot", "right_foot", "hand",
@@ -20,4 +21,15 @@ pub fn figure(hand: Int = 0, left_foot: Int = 0) -> Frame {
     vec3(100.0, 0.0, 0.0),
     vec3(250.0, F64(800 + hand), 50.0),
   ]
+}
+
+pub fn repetition(exercise: Str, start: Size, end: Size) -> Part { Part { start, end, exercise } }
+
+pub fn clip_of(name: Str, take frames: List<Frame>, parts: [Part] = []) -> Clip {
+  Clip.new(name, frames, parts, skeleton(), 30, Planted {}) catch _ { panic("the clip is valid") }
+}
+
+// A figure that holds one position.
+pub fn still(frames: Size, hand: Int = 0, left_foot: Int = 0) -> List<Frame> {
+  List.filled(frames, figure(hand, left_foot))
 }

@@ -1,0 +1,99 @@
+// A clip, and the rule for where it may be joined to another.
+import ./body { Feet, Frame, FrameRate, Planted, Skeleton }
+import ./pose { Pose }
+
+// The frames from `start` up to `end`, which is left out. They're only ever played whole. If the
+// part names an exercise, it counts as one repetition of that exercise.
+pub data Part { start: Size, end: Size, exercise: Text? = none }
+
+pub type BlendFrames = Int where 1 <= it <= 1000
+
+pub type Clip {
+  pub readonly name: Text,
+  pub readonly frames: List<Frame>,
+  pub readonly poses: List<Pose>,
+  pub readonly feet: List<Feet>,
+  pub readonly parts: List<Part>,
+}
+  claim are_in_order(@parts, @feet.size)
+
+// Each part has a frame, lies in the clip, and ends before any later one starts.
+pub spec fn are_in_order(parts: [Part], frame_count: Int) -> Bool {
+  (every part in parts { part.start < part.end <= frame_count }) and every i in 0..parts.size {
+    every j in i + 1..parts.size { parts[i].end <= parts[j].start }
+  }
+}
+
+pub type ClipError = no_frames | too_large(Int) | outside(Part) | overlap(Part, Part)
+
+pub fn Clip.new(
+  take name: Text,
+  take frames: List<Frame>,
+  marked: [Part],
+  skeleton: Skeleton,
+  rate: FrameRate,
+  planted: Planted,
+) -> Clip {
+  if frames.is_empty() { fail ClipError.no_frames }
+  parts = marked.sorted_by(part => part.start)
+  check_parts(parts, frames.size)
+
+  var poses = List<Pose>()
+  for at in 0..frames.size {
+    poses.push(skeleton.pose(frames, at, rate) else fail ClipError.too_large(at))
+  }
+
+  feet = List.filled_by(frames.size, at => skeleton.feet(frames, at, rate, planted))
+  Clip { name, frames, poses, feet, parts }
+}
+
+fn check_parts(parts: [Part], frame_count: Size) {
+  claim if succeeds { are_in_order(parts, frame_count) }
+
+  for i, part in parts {
+    invariant are_in_order(parts[..i], frame_count)
+
+    if not (part.start < part.end <= frame_count) { fail ClipError.outside(part) }
+    if i > 0 and parts[i - 1].end > part.start { fail ClipError.overlap(parts[i - 1], part) }
+  }
+}
+
+// The number of frames.
+pub fn Clip.length(self) -> Size { @feet.size }
+
+pub spec fn Clip.is_protected(self, frame: Int) -> Bool {
+  any part in @parts { part.start <= frame < part.end }
+}
+
+// Returns the feet that stay planted through a blend of the frames from `start` on, or none if
+// those frames can't be blended.
+pub fn Clip.blend_feet(self, start: Size, frames: BlendFrames) -> Feet? {
+  claim if result is some(feet) {
+    start + frames <= @feet.size
+      and every frame in start..start + frames { not @is_protected(frame) and @feet[frame] == feet }
+  }
+
+  // Nothing else is refused.
+  claim if result is none {
+    start + frames > @feet.size
+      or any frame in start..start + frames { @is_protected(frame) or @feet[frame] != @feet[start] }
+  }
+
+  end = start + frames
+  if end > @feet.size or @touches_part(start, end) { return none }
+  for frame in start..end {
+    if @feet[frame] != @feet[start] { return none }
+  }
+
+  @feet[start]
+}
+
+fn Clip.touches_part(self, start: Size, end: Int) -> Bool {
+  require start < end
+  claim result == any frame in start..end { @is_protected(frame) }
+
+  next = @parts.partition_point(part => part.end <= start)
+  if next == @parts.size { return false }
+  prove if @parts[next].start < end { @is_protected(max(start, @parts[next].start)) }
+  @parts[next].start < end
+}

@@ -1,0 +1,32 @@
+import ./figures { clip_of, repetition, skeleton, still }
+
+fn blend_starts(clip: Clip, frames: BlendFrames) -> List<Int> {
+  List.filled_by(clip.length() + 2, at => at).filter(at => clip.blend_feet(at, frames) is not none)
+}
+
+test "a blend may come right up to a protected part or a repetition, but not into it" {
+  clip = clip_of("a", still(14), [repetition("squat", 9, 11), Part { start: 3, end: 5 }])
+  expect blend_starts(clip, 3) == [0, 5, 6, 11]
+  expect blend_starts(clip, 5) == []
+}
+
+test "a blend doesn't span a foot's leaving the floor" {
+  clip = clip_of("a", still(5) + still(5, left_foot: 200))
+  expect blend_starts(clip, 3) == [0, 1, 4, 5, 6, 7]
+  expect clip.blend_feet(1, 3) == :both
+  expect clip.blend_feet(4, 3) == :right
+}
+
+fn try_clip(take frames: List<Frame>, parts: [Part]) -> Clip {
+  Clip.new("a", frames, parts, skeleton(), 30, Planted {})
+}
+
+test "parts have to lie in the clip, and may meet but not overlap" {
+  expect try_clip(still(9), [repetition("a", 4, 9), repetition("a", 0, 4)]) succeeds
+  expect try_clip(still(9), [repetition("a", 3, 9), repetition("a", 0, 4)]) fails :overlap(_, _)
+  expect try_clip(still(9), [repetition("a", 4, 10)]) fails :outside(_)
+  expect try_clip(still(9), [repetition("a", 4, 4)]) fails :outside(_)
+}
+
+expect try_clip([], []) fails :no_frames
+expect try_clip(still(2, hand: 40_000), []) fails :too_large(0)
