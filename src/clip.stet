@@ -26,6 +26,17 @@ pub spec fn are_in_order(parts: [Part], frame_count: Int) -> Bool {
 
 pub type ClipError = no_frames | too_large(Int) | outside(Part) | overlap(Part, Part)
 
+ClipError is Shown {
+  fn text(self) -> Text {
+    match self {
+      :no_frames => "there are no frames"
+      :too_large(frame) => "the joints at frame {frame} are too far apart or too fast to compare"
+      :outside(part) => "the part {part.start}..{part.end} is empty, or goes past the last frame"
+      :overlap(a, b) => "the parts {a.start}..{a.end} and {b.start}..{b.end} overlap"
+    }
+  }
+}
+
 pub fn Clip.new(
   take name: Text,
   take frames: List<Frame>,
