@@ -1,8 +1,9 @@
+import chip
 import cli
 import io
 import system
+import ./distances { Matrix, Packed }
 import ./library
-import ./pose
 
 // Finds where a coach can move smoothly from one exercise animation to another.
 data Options { command: Command }
@@ -16,10 +17,17 @@ Options is cli.Cli { command as "COMMAND" }
 fn print_distances(folder: cli.File, row_clip: Str, column_clip: Str) {
   loaded = library.load(folder.path())
   rows = loaded.clip_named(row_clip).poses
-  columns = loaded.clip_named(column_clip).poses
+  column_poses = loaded.clip_named(column_clip).poses
+  columns = Packed.of(column_poses.size, i => column_poses[i])
+  var matrix = Matrix.new(Chip.vector_width())
+
+  // A few rows at a time, since two long clips have more pairs than memory would hold.
   io.with_stdout(
-    add => for row in rows {
-      add(columns.map(column => "{pose.distance(row, column)}").join(",") + "\n")
+    add => for band in rows.chunks(distances.lanes) {
+      matrix.compare(Packed.of(band.size, i => band[i]), columns)
+      for row in 0..band.size {
+        add(List.filled_by(columns.count, column => "{matrix.at(row, column)}").join(",") + "\n")
+      }
     }
   )
 }

@@ -5,12 +5,17 @@
 pub const energy_limit = 1 << 30
 
 pub type Pose { pub readonly values: List<i16>, pub readonly energy: u32 }
+  claim @energy == sum_of_squares(@values) and @energy < energy_limit
+
+spec fn sum_of_squares(values: [i16]) -> Int { values.sum(value => Int(value) * Int(value)) }
 
 // Returns none if the values are too large to compare exactly.
 pub fn Pose.of(values: [Int]) -> Pose? {
   var narrow = List<i16>(), energy = 0
   narrow.reserve(values.size)
   for value in values {
+    invariant energy == sum_of_squares(narrow) and energy < energy_limit
+
     narrow.push(try i16.of(value))
     energy += value * value
     if energy >= energy_limit { return none }
@@ -22,9 +27,12 @@ pub fn Pose.of(values: [Int]) -> Pose? {
 // The plain version of the distance between two poses: the sum of their squared differences.
 pub fn distance(a: Pose, b: Pose) -> Int {
   require a.values.size == b.values.size
+  claim 0 <= result < u32.max_value()
 
   var total = 0
   for i in 0..a.values.size {
+    invariant 0 <= total <= 2 * (sum_of_squares(a.values[..i]) + sum_of_squares(b.values[..i]))
+
     difference = Int(a.values[i]) - Int(b.values[i])
     total += difference * difference
   }
