@@ -7,6 +7,7 @@ import chip
 import ./pose { Pose }
 
 pub const lanes = 16
+const run_size = 32
 
 // Two neighboring 16-bit values from each of 16 poses. One instruction multiplies both halves of
 // each lane, and adds the products.
@@ -46,24 +47,25 @@ inline fn Packed.panel(self, index: Size) -> [Pairs] {
   @pairs[index * @pairs_per_pose..][..@pairs_per_pose]
 }
 
-// The distance for a row and a column is `cells[row * stride + column]`. Other cells mean nothing.
-pub type Matrix {
-  width: chip.VectorWidth,
-  pub readonly stride: Size = 0,
-  pub readonly cells: List<u32> = [],
-}
+// The distance from each pose of one list, the rows, to each pose of another, the columns.
+pub type Matrix { width: chip.VectorWidth, stride: Size = 0, cells: List<u32> = [] }
 
 // The width only affects the speed.
 pub fn Matrix.new(width: chip.VectorWidth) -> Matrix { Matrix { width } }
 
 pub fn Matrix.at(self, row: Size, column: Size) -> u32 { @cells[row * @stride + column] }
 
+// A row's distances from `column` on, for vector code. Those past the last column mean nothing.
+pub inline fn Matrix.run(self, row: Size, column: Size) -> [u32] {
+  @cells[row * @stride + column..][..run_size]
+}
+
 // Replaces the distances, and reuses their memory.
 pub fn Matrix.compare(edit self, rows: Packed, columns: Packed) {
   require rows.pairs_per_pose == columns.pairs_per_pose
 
   @stride = columns.energies.size * lanes
-  @cells.grow_to(rows.energies.size * lanes * @stride, 0)
+  @cells.grow_to(rows.energies.size * lanes * @stride + run_size, 0)
   if @width is :bytes64 {
     fill<16>(rows, columns, edit @cells)
   } else {

@@ -1,0 +1,101 @@
+import random
+import ./figures { clip_of, figure, repetition, still }
+import ./gyms { random_clips }
+import ./pose
+
+data PlainStart { spot: Spot, section: Int, feet: Feet }
+
+// Each frame where a blend may start, with a number for its section.
+fn plain_starts(clips: [Clip], blend_frames: Int) -> List<PlainStart> {
+  var starts = List<PlainStart>(), section = 0
+  for index, clip in clips {
+    var run = 0
+    for start in 0..clip.length() - blend_frames + 1 {
+      end = start + blend_frames
+      feet = clip.feet[start]
+      if clip.parts.any(part => part.start < end and start < part.end)
+          or clip.feet[start..end].any(other => other != feet) {
+        run = 0
+        continue
+      }
+
+      if run > 0 and clip.feet[start - 1] != feet { run = 0 }
+      if run % 32 == 0 { section += 1 }
+      run += 1
+      starts.push(PlainStart { spot: Spot { clip: u32(index), frame: u32(start) }, section, feet })
+    }
+  }
+
+  starts
+}
+
+// Tries every pair of starts, with the plain distance.
+fn plain_find(clips: [Clip], smoothness: Smoothness) -> List<Crossing> {
+  starts = plain_starts(clips, smoothness.blend_frames)
+  var best = Map<(Int, Int), Crossing>()
+  for i, second in starts {
+    for first in starts[..i] {
+      (a, b) = (first.spot, second.spot)
+      if first.feet != second.feet { continue }
+      if a.clip == b.clip and b.frame - a.frame < smoothness.blend_frames { continue }
+      var distance = 0
+      for k in 0..smoothness.blend_frames {
+        distance = max(
+          distance,
+          pose.distance(clips[a.clip].poses[k + a.frame], clips[b.clip].poses[k + b.frame]),
+        )
+      }
+
+      if distance > smoothness.max_distance { continue }
+      crossing = Crossing { a, b, distance: u32(distance) }
+      edit kept = best.get_or_insert((first.section, second.section), crossing)
+      if crossing.distance < kept.distance { kept = crossing }
+    }
+  }
+
+  best.values()
+}
+
+fn expect_plain_crossings(clips: [Clip], smoothness: Smoothness, width: chip.VectorWidth) {
+  expect find(clips, smoothness, width).sorted_by(it => (it.a, it.b))
+    == plain_find(clips, smoothness).sorted_by(it => (it.a, it.b))
+}
+
+test "finds the crossings that trying every pair does" (seed: u32, width: chip.VectorWidth) {
+  var rng = random.new(seed)
+  clips = random_clips(edit rng, scenes: 5, length: 25)
+  max_distance = [0, 200, 2000, 1 << 40][rng.below(4)]
+  expect_plain_crossings(clips, Smoothness { blend_frames: 1 + rng.below(6), max_distance }, width)
+}
+
+test "finds them across several batches, and with long blends" {
+  var rng = random.new(1)
+  (frames, blend_frames) = each((300, 2), (170, 70))
+  clips =
+    List.filled_by(2, i => clip_of("clip{i}", List.filled_by(frames, _ => figure(rng.below(50)))))
+  expect_plain_crossings(
+    clips,
+    Smoothness { blend_frames, max_distance: 1 << 40 },
+    each(:bytes32, :bytes64),
+  )
+}
+
+fn find_in(clips: [Clip], max_distance: Size) -> List<Crossing> {
+  find(clips, Smoothness { blend_frames: 4, max_distance }, :bytes32)
+}
+
+test "a crossing may be as far apart as the limit, and no farther" {
+  clips = [clip_of("a", still(4)), clip_of("b", still(4, hand: 10))]
+  expect find_in(clips, 100)
+    == [Crossing { a: Spot { clip: 0, frame: 0 }, b: Spot { clip: 1, frame: 0 }, distance: 100 }]
+  expect find_in(clips, 99) == []
+}
+
+test "poses that are alike don't cross if one is protected, or has a foot just off the floor" {
+  standing = clip_of("a", still(4, left_foot: 50))
+  expect find_in([standing, clip_of("b", still(4, left_foot: 51))], 100) == []
+  expect find_in([standing, clip_of("b", still(4, left_foot: 50), [repetition("hold", 3, 4)])], 100)
+    == []
+}
+
+expect find_in([], 100) == []

@@ -1,0 +1,28 @@
+// Random libraries. The figure holds only a few positions, so that clips often meet.
+import random
+import ./body { Frame }
+import ./clip { Clip, Part }
+import ./figures { clip_of, figure }
+
+pub const exercises: List<Text> = ["squat", "lunge", "reach"]
+
+// Each clip has up to `scenes` stretches of up to `length` frames, some of which are marked.
+pub fn random_clips(edit rng: random.Rng, scenes: Size, length: Size) -> List<Clip> {
+  List.filled_by(1 + rng.below(4), i => {
+    var frames = List<Frame>(), parts = List<Part>()
+    for _ in 0..1 + rng.below(scenes) {
+      start = frames.size
+      hand = if rng.below(3) == 0 { 300 } else { 0 }
+      left_foot = if rng.below(6) == 0 { 200 } else { 0 }
+      noise = 1 + 10 * rng.below(3)
+      for _ in 0..1 + rng.below(length) { frames.push(figure(hand + rng.below(noise), left_foot)) }
+
+      kind = rng.below(8)
+      if kind <= exercises.size {
+        parts.push(Part { start, end: frames.size, exercise: exercises.get(kind) })
+      }
+    }
+
+    clip_of("clip{i}", frames, parts)
+  })
+}

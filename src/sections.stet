@@ -1,0 +1,27 @@
+// Finds where in a clip a blend may start, and divides those frames into short sections. Only the
+// best crossing between two sections is kept, since its neighbors would look nearly the same.
+import ./body { Feet }
+import ./clip { BlendFrames, Clip }
+
+pub const max_starts = 32
+
+// A blend may start at each of `count` frames from `first` on, and has `feet` planted throughout.
+pub data Section { first: Size, count: Size, feet: Feet }
+
+pub fn sections_of(clip: Clip, blend_frames: BlendFrames) -> List<Section> {
+  var sections = List<Section>()
+  for start in 0..clip.length() {
+    feet = clip.blend_feet(start, blend_frames) else continue
+    if edit sections.last() is some(open) and open.continues_at(start, feet) {
+      open.count += 1
+    } else {
+      sections.push(Section { first: start, count: 1, feet })
+    }
+  }
+
+  sections
+}
+
+fn Section.continues_at(self, start: Size, feet: Feet) -> Bool {
+  @first + @count == start and @feet == feet and @count < max_starts
+}
