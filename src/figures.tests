@@ -33,3 +33,9 @@ pub fn clip_of(name: Str, take frames: List<Frame>, parts: [Part] = []) -> Clip 
 pub fn still(frames: Size, hand: Int = 0, left_foot: Int = 0) -> List<Frame> {
   List.filled(frames, figure(hand, left_foot))
 }
+
+// A repetition at frames 6..10, with the hand at one height before it and at another after it.
+pub fn exercise_clip(exercise: Str, before: Int = 0, after: Int = 0) -> Clip {
+  frames = still(6, hand: before) + still(4, hand: 900) + still(6, hand: after)
+  clip_of(exercise, frames, [repetition(exercise, 6, 10)])
+}

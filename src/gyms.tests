@@ -1,8 +1,10 @@
 // Random libraries. The figure holds only a few positions, so that clips often meet.
 import random
 import ./body { Frame }
-import ./clip { Clip, Part }
+import ./clip { BlendFrames, Clip, Part }
+import ./crossings { Smoothness }
 import ./figures { clip_of, figure }
+import ./motion_graph { MotionGraph }
 
 pub const exercises: List<Text> = ["squat", "lunge", "reach"]
 
@@ -25,4 +27,9 @@ pub fn random_clips(edit rng: random.Rng, scenes: Size, length: Size) -> List<Cl
 
     clip_of("clip{i}", frames, parts)
   })
+}
+
+pub fn graph_of(clips: [Clip], blend_frames: BlendFrames = 4) -> MotionGraph {
+  found = crossings.find(clips, Smoothness { blend_frames, max_distance: 2000 }, :bytes32)
+  MotionGraph.new(clips, found, blend_frames)
 }
