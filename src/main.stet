@@ -1,18 +1,59 @@
 import chip
 import cli
+import csv
 import io
 import system
+import ./clip { BlendFrames }
+import ./crossings { Smoothness }
 import ./distances { Matrix, Packed }
-import ./library
+import ./library { Library }
+import ./motion_graph { MotionGraph }
 
 // Finds where a coach can move smoothly from one exercise animation to another.
 data Options { command: Command }
 
 type Command =
+  // list the joins that are kept, as CSV
+  | joins(library: cli.File, JoinOptions)
   // print the distance between each pair of two clips' frames
   | distances(library: cli.File, row_clip: Text, column_clip: Text)
 
+data JoinOptions {
+  blend: BlendFrames?,  // how long a blend lasts (default: a quarter of a second)
+  tolerance: u16 = 25,  // how far apart two blended poses may be, as a root mean square over joints
+}
+
 Options is cli.Cli { command as "COMMAND" }
+JoinOptions is cli.Cli { blend as "--blend FRAMES", tolerance as "--tolerance MM" }
+
+fn build_graph(loaded: Library, options: JoinOptions) -> MotionGraph {
+  smoothness = Smoothness {
+    blend_frames: options.blend else loaded.frame_rate.ceil_div(4),
+    max_distance: Int(options.tolerance).pow(2) * loaded.skeleton.joints.size,
+  }
+
+  found = crossings.find(loaded.clips, smoothness, Chip.vector_width())
+  MotionGraph.new(loaded.clips, found, smoothness.blend_frames)
+}
+
+fn print_joins(folder: cli.File, options: JoinOptions) {
+  loaded = library.load(folder.path())
+  motion = build_graph(loaded, options)
+  var writer = csv.Writer.for_programs(',', line_ending: :lf)
+  io.with_stdout(add => {
+    add("from_clip,from_frame,to_clip,to_frame,frames,distance\n")
+    for join in motion.joins {
+      for spot in [join.from, join.to] {
+        writer.write_cell(loaded.clips[spot.clip].name)
+        writer.write_cell("{spot.frame}")
+      }
+
+      writer.write_cell("{motion.blend_frames}")
+      writer.write_cell("{join.distance}")
+      add(writer.take_text())
+    }
+  })
+}
 
 fn print_distances(folder: cli.File, row_clip: Str, column_clip: Str) {
   loaded = library.load(folder.path())
@@ -34,6 +75,7 @@ fn print_distances(folder: cli.File, row_clip: Str, column_clip: Str) {
 
 fn run(command: Command) {
   match command {
+    :joins(folder, options) => print_joins(folder, options)
     :distances(folder, row_clip, column_clip) => print_distances(folder, row_clip, column_clip)
   }
 }

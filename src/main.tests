@@ -2,7 +2,7 @@
 import server/scenarios { CommandResult, run_command, write_file }
 import ./body { Frame }
 import ./clip_file
-import ./figures { figure, joint_names }
+import ./figures { exercise_clip, figure, joint_names }
 
 fn write_clip(name: Str, frames: [Frame]) {
   rows = frames.map(frame => clip_file.row(frame))
@@ -61,5 +61,40 @@ test "a mistake in the joints or in a clip's file is named" with scenarios {
     write_manifest(`{"name":"held"}`, joint_names[1..])
     expect run_command("distances gym held held")
       == refusal("library.json: the joints have to include head")
+  })
+}
+
+// The squat and the lunge start and end 10 mm apart, and the bridge is far from both.
+fn with_exercises(scene: fn()) {
+  with_gym(() => {
+    clips = [
+      exercise_clip("squat"),
+      exercise_clip("lunge", 10, 10),
+      exercise_clip("bridge", 300, 300),
+    ]
+    for clip in clips { write_clip(clip.name, clip.frames) }
+    write_manifest(clips.map(clip => manifest_entry(clip.name)).join(","))
+    scene()
+  })
+}
+
+fn manifest_entry(name: Str) -> Text {
+  `{"name":"NAME","repetitions":[{"exercise":"NAME","start":6,"end":10}]}`.replace("NAME", name)
+}
+
+test "joins lists the kept joins" with scenarios {
+  with_exercises(() => {
+    expect run_command("joins gym --blend 5 --tolerance 4").stdout == """
+      from_clip,from_frame,to_clip,to_frame,frames,distance
+      squat,11,squat,0,5,0
+      lunge,11,lunge,0,5,0
+      bridge,11,bridge,0,5,0
+
+      """
+
+    // One joint of six is 10 mm out, which is just over 4 mm as a root mean square.
+    expect run_command("joins gym --blend 5 --tolerance 5").stdout
+      .contains("squat,11,lunge,0,5,100\n")
+    expect run_command("joins gym --blend 0").exit_code == 2
   })
 }
