@@ -26,6 +26,24 @@ pub fn Placement.inverse(self) -> Placement {
   Placement { ..back, x: shift.x, z: shift.z }
 }
 
+// The placement that applies `first`, and then this one.
+pub fn Placement.after(self, first: Placement) -> Placement {
+  shift = @apply(vec3(first.x, 0.0, first.z))
+  Placement {
+    cos: @cos * first.cos - @sin * first.sin,
+    sin: @sin * first.cos + @cos * first.sin,
+    x: shift.x,
+    z: shift.z,
+  }
+}
+
+test "two placements combine" {
+  first = Placement { cos: 0.6, sin: 0.8, x: 100.0, z: -50.0 }
+  second = Placement { cos: -0.28, sin: 0.96, x: 7.0, z: 900.0 }
+  point = vec3(10.0, 20.0, 30.0)
+  expect (second.after(first).apply(point) - second.apply(first.apply(point))).length() < 1e-9
+}
+
 test "a placement turns and then shifts, and its inverse undoes that" {
   placement = Placement.at(vec3(100.0, 900.0, 200.0), vec3(0.0, 5.0, -7.0))
   expect placement.apply(vec3(10.0, 20.0, 30.0)) == vec3(130.0, 20.0, 190.0)

@@ -109,7 +109,8 @@ fn check_blend(clips: [Clip], before: Range, after: Range, frames: BlendFrames) 
   leaving == entering
 }
 
-fn exercises_in(clip: Clip, range: Range) -> List<Text> {
+// The exercise of each repetition that the range plays.
+pub fn exercises_in(clip: Clip, range: Range) -> List<Text> {
   claim result == repetitions_seen(clip.parts, range)
 
   var exercises = List<Text>()
@@ -123,6 +124,6 @@ fn exercises_in(clip: Clip, range: Range) -> List<Text> {
 }
 
 // Whether the range has any of the part's frames.
-pub fn Range.plays(self, part: Part) -> Bool {
+fn Range.plays(self, part: Part) -> Bool {
   @start < @end and @start < part.end and part.start < @end
 }

@@ -1,0 +1,67 @@
+// Turns a sequence into steps for a player, with each clip placed so that the coach carries on
+// from where the last one left off.
+import json { Json }
+import ./library { Library }
+import ./placement { Placement }
+import ./sequence { Range, Sequence }
+
+// Frames of a clip, moved along the floor.
+pub data Placed { range: Range, placement: Placement }
+
+// A blend's two sides have the same number of frames.
+pub type Step = play(Placed) | blend(from: Placed, to: Placed)
+
+// The first clip stays where it was recorded. A blend lines up its sides at their first frames.
+pub fn steps(library: Library, sequence: Sequence) -> List<Step> {
+  var found = List<Step>(), placement = Placement {}
+  for i, range in sequence.ranges {
+    if range.start < range.end { found.push(:play(Placed { range, placement })) }
+    next = sequence.ranges.get(i + 1) else break
+    leaving = Range { ..range, start: range.end, end: range.end + sequence.blend_frames }
+    entering = Range { ..next, start: next.start - sequence.blend_frames, end: next.start }
+    from = Placed { range: leaving, placement }
+    placement = placement.after(stance(library, leaving)).after(stance(library, entering).inverse())
+    found.push(:blend(from, Placed { range: entering, placement }))
+  }
+
+  found
+}
+
+fn stance(library: Library, range: Range) -> Placement {
+  library.skeleton.stance(library.clips[range.clip].frames[range.start])
+}
+
+type JsonStep = play(JsonPlay) | blend(JsonBlend)
+JsonStep is Json { tag = :member("type") }
+
+data JsonPlay { range: JsonRange, repetitions: List<Text> }
+data JsonBlend { from: JsonRange, to: JsonRange }
+data JsonRange { clip: Text, start: Int, end: Int, turn: F64, x: F64, z: F64 }
+
+// One line of JSON, without its line break.
+pub fn Step.json(self, library: Library) -> Text {
+  json.encode(match self {
+    :play(placed) => JsonStep.play(JsonPlay {
+      range: placed.json_range(library),
+      repetitions: sequence.exercises_in(library.clips[placed.range.clip], placed.range),
+    })
+    :blend(from, to) =>
+      JsonStep.blend(JsonBlend { from: from.json_range(library), to: to.json_range(library) })
+  })
+}
+
+fn Placed.json_range(self, library: Library) -> JsonRange {
+  JsonRange {
+    clip: library.clips[@range.clip].name,
+    start: @range.start,
+    end: @range.end,
+    turn: rounded(@placement.sin.atan2(@placement.cos).to_degrees(), 10_000.0),
+    x: rounded(@placement.x, 10.0),
+    z: rounded(@placement.z, 10.0),
+  }
+}
+
+// Adding 0 turns -0 into 0.
+fn rounded(value: F64, steps_per_unit: F64) -> F64 {
+  (value * steps_per_unit).round() / steps_per_unit + 0.0
+}

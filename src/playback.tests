@@ -1,0 +1,30 @@
+import vectors { vec3 }
+import ./clip
+import ./figures { clip_of, exercise_clip, skeleton }
+
+// The lunge was recorded a quarter turn round, and a metre away.
+fn gym() -> Library {
+  lunge = exercise_clip("lunge", 18, 18)
+  turned = lunge.frames.map(frame => frame.map(point => vec3(point.z + 1000.0, point.y, -point.x)))
+  clips: List<clip.Clip> = [exercise_clip("squat"), clip_of("lunge", turned, lunge.parts)]
+  Library { skeleton: skeleton(), frame_rate: 30, clips }
+}
+
+fn steps_of(ranges: [(Int, Int, Int)], exercises: [Text]) -> List<Step> {
+  made = ranges.map(((clip, start, end)) => Range { clip, start, end })
+  steps(gym(), Sequence.checked(gym().clips, made, 2, exercises) else panic("it follows the rules"))
+}
+
+test "a clip is placed where the one before left off" {
+  expect steps_of([(0, 6, 11), (1, 4, 10)], ["squat", "lunge"]).map(step => step.json(gym())) == [
+    `{"type":"play","range":{"clip":"squat","start":6,"end":11,"turn":0,"x":0,"z":0},"repetitions":["squat"]}`,
+    `{"type":"blend","from":{"clip":"squat","start":11,"end":13,"turn":0,"x":0,"z":0},"to":{"clip":"lunge","start":2,"end":4,"turn":-90,"x":0,"z":-1000}}`,
+    `{"type":"play","range":{"clip":"lunge","start":4,"end":10,"turn":-90,"x":0,"z":-1000},"repetitions":["lunge"]}`,
+  ]
+}
+
+test "an empty range between two blends isn't a step" {
+  found = steps_of([(0, 6, 11), (1, 2, 2), (0, 4, 10)], ["squat", "squat"])
+  expect found is [:play(_), :blend(_, _), :blend(_, _), :play(last)]
+    and last.placement == Placement {}
+}
