@@ -8,15 +8,22 @@ import ./crossings { Smoothness }
 import ./distances { Matrix, Packed }
 import ./library { Library }
 import ./motion_graph { MotionGraph }
+import ./planner { Costs, Unplayable }
+import ./playback { Step }
+import ./routine
 
 // Finds where a coach can move smoothly from one exercise animation to another.
 data Options { command: Command }
 
 type Command =
+  // print the clip ranges and blends that play a routine, such as squat:3 lunge:2
+  | plan(library: cli.File, routine: Routine, JoinOptions)
   // list the joins that are kept, as CSV
   | joins(library: cli.File, JoinOptions)
   // print the distance between each pair of two clips' frames
   | distances(library: cli.File, row_clip: Text, column_clip: Text)
+
+type Routine = List<routine.Item> where it.size > 0
 
 data JoinOptions {
   blend: BlendFrames?,  // how long a blend lasts (default: a quarter of a second)
@@ -26,19 +33,54 @@ data JoinOptions {
 Options is cli.Cli { command as "COMMAND" }
 JoinOptions is cli.Cli { blend as "--blend FRAMES", tolerance as "--tolerance MM" }
 
-fn build_graph(loaded: Library, options: JoinOptions) -> MotionGraph {
-  smoothness = Smoothness {
-    blend_frames: options.blend else loaded.frame_rate.ceil_div(4),
-    max_distance: Int(options.tolerance).pow(2) * loaded.skeleton.joints.size,
-  }
+data Refusal { exit_code: u8, message: Text }
 
+fn JoinOptions.smoothness(self, loaded: Library) -> Smoothness {
+  Smoothness {
+    blend_frames: @blend else loaded.frame_rate.ceil_div(4),
+    max_distance: Int(@tolerance).pow(2) * loaded.skeleton.joints.size,
+  }
+}
+
+fn build_graph(loaded: Library, smoothness: Smoothness) -> MotionGraph {
   found = crossings.find(loaded.clips, smoothness, Chip.vector_width())
   MotionGraph.new(loaded.clips, found, smoothness.blend_frames)
 }
 
+fn plan_steps(loaded: Library, items: Routine, options: JoinOptions) -> List<Step> {
+  smoothness = options.smoothness(loaded)
+  motion = build_graph(loaded, smoothness)
+  costs = Costs { frame_rate: loaded.frame_rate, max_distance: smoothness.max_distance }
+  sequence = planner.plan(loaded.clips, motion, costs, routine.repetitions(items)) catch reason {
+    fail explain(reason, loaded)
+  }
+
+  playback.steps(loaded, sequence)
+}
+
+fn explain(reason: Unplayable, loaded: Library) -> Refusal {
+  message = match reason {
+    :unknown_exercise(name) => "the library has no exercise named {name}"
+    :dead_end(name) => "missing transition out of {name}: it's a dead end, since no smooth join "
+      + "leads from it to an exercise that can be repeated"
+    :missing_transition(gap) =>
+      "missing transition from {gap.from} to {gap.to}, after repetition {gap.done}: "
+        + "nothing leads smoothly from frame {gap.leaving.end} of {loaded.clips[gap.leaving.clip].name} "
+        + "to frame {gap.entering.start} of {loaded.clips[gap.entering.clip].name}"
+  }
+
+  Refusal { exit_code: if reason is :unknown_exercise(_) { 2 } else { 1 }, message }
+}
+
+fn print_plan(folder: cli.File, items: Routine, options: JoinOptions) {
+  loaded = library.load(folder.path())
+  steps = plan_steps(loaded, items, options)
+  io.with_stdout(add => for step in steps { add(step.json(loaded) + "\n") })
+}
+
 fn print_joins(folder: cli.File, options: JoinOptions) {
   loaded = library.load(folder.path())
-  motion = build_graph(loaded, options)
+  motion = build_graph(loaded, options.smoothness(loaded))
   var writer = csv.Writer.for_programs(',', line_ending: :lf)
   io.with_stdout(add => {
     add("from_clip,from_frame,to_clip,to_frame,frames,distance\n")
@@ -75,6 +117,7 @@ fn print_distances(folder: cli.File, row_clip: Str, column_clip: Str) {
 
 fn run(command: Command) {
   match command {
+    :plan(folder, items, options) => print_plan(folder, items, options)
     :joins(folder, options) => print_joins(folder, options)
     :distances(folder, row_clip, column_clip) => print_distances(folder, row_clip, column_clip)
   }
@@ -88,6 +131,7 @@ fn main() -> u8 {
   options = cli.read<Options>("smooth-joins") catch e { return cli.report(e) }
   run(options.command) catch failure {
     return match failure {
+      Refusal(e) => report_error(e.exit_code, e.message)
       library.LibraryError(e) => report_error(2, e.message)
       io.Error(e) => report_error(3, "the output is incomplete: {e}")
     }

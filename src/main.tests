@@ -98,3 +98,37 @@ test "joins lists the kept joins" with scenarios {
     expect run_command("joins gym --blend 0").exit_code == 2
   })
 }
+
+test "plan prints a step on each line" with scenarios {
+  with_exercises(() => {
+    expect run_command("plan gym squat:1 lunge:1 --blend 5") == CommandResult {
+      stdout: """
+        \{"type":"play","range":\{"clip":"squat","start":6,"end":11,"turn":0,"x":0,"z":0},"repetitions":["squat"]}
+        \{"type":"blend","from":\{"clip":"squat","start":11,"end":16,"turn":0,"x":0,"z":0},"to":\{"clip":"lunge","start":0,"end":5,"turn":0,"x":0,"z":0}}
+        \{"type":"play","range":\{"clip":"lunge","start":5,"end":10,"turn":0,"x":0,"z":0},"repetitions":["lunge"]}
+
+        """,
+    }
+  })
+}
+
+test "plan says why a routine can't be played, and prints none of it" with scenarios {
+  with_exercises(() => {
+    expect run_command("plan gym lunge:1 squat:2 bridge:1 --blend 5") == refusal(
+      "missing transition from squat to bridge, after repetition 3: nothing leads smoothly from "
+        + "frame 10 of squat to frame 6 of bridge",
+      exit_code: 1,
+    )
+
+    // The default blend is 8 frames, which these clips have no room for.
+    expect run_command("plan gym squat:2") == refusal(
+      "missing transition out of squat: it's a dead end, since no smooth join leads from it to an "
+        + "exercise that can be repeated",
+      exit_code: 1,
+    )
+
+    expect run_command("plan gym jump:1") == refusal("the library has no exercise named jump")
+    expect run_command("plan gym squat:0").stderr.contains("must be EXERCISE:COUNT")
+    expect run_command("plan gym").exit_code == 2
+  })
+}
