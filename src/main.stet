@@ -4,6 +4,7 @@ import csv
 import io
 import system
 import ./clip { BlendFrames }
+import ./clip_file
 import ./crossings { Smoothness }
 import ./distances { Matrix, Packed }
 import ./library { Library }
@@ -18,6 +19,8 @@ data Options { command: Command }
 type Command =
   // print the clip ranges and blends that play a routine, such as squat:3 lunge:2
   | plan(library: cli.File, routine: Routine, JoinOptions)
+  // play a routine, and print the joint positions as one clip
+  | render(library: cli.File, routine: Routine, JoinOptions)
   // list the joins that are kept, as CSV
   | joins(library: cli.File, JoinOptions)
   // print the distance between each pair of two clips' frames
@@ -78,6 +81,17 @@ fn print_plan(folder: cli.File, items: Routine, options: JoinOptions) {
   io.with_stdout(add => for step in steps { add(step.json(loaded) + "\n") })
 }
 
+fn print_frames(folder: cli.File, items: Routine, options: JoinOptions) {
+  loaded = library.load(folder.path())
+  steps = plan_steps(loaded, items, options)
+  io.with_stdout(add => {
+    add(clip_file.header(loaded.skeleton.joints))
+    for step in steps {
+      for frame in step.frames(loaded) { add(clip_file.row(frame)) }
+    }
+  })
+}
+
 fn print_joins(folder: cli.File, options: JoinOptions) {
   loaded = library.load(folder.path())
   motion = build_graph(loaded, options.smoothness(loaded))
@@ -118,6 +132,7 @@ fn print_distances(folder: cli.File, row_clip: Str, column_clip: Str) {
 fn run(command: Command) {
   match command {
     :plan(folder, items, options) => print_plan(folder, items, options)
+    :render(folder, items, options) => print_frames(folder, items, options)
     :joins(folder, options) => print_joins(folder, options)
     :distances(folder, row_clip, column_clip) => print_distances(folder, row_clip, column_clip)
   }

@@ -132,3 +132,12 @@ test "plan says why a routine can't be played, and prints none of it" with scena
     expect run_command("plan gym").exit_code == 2
   })
 }
+
+test "render prints the frames as a clip" with scenarios {
+  hands = [900, 900, 900, 900, 0, 2, 4, 6, 8, 10, 10, 900, 900, 900, 900]
+  rows = hands.map(hand => clip_file.row(figure(hand)))
+  with_exercises(() => {
+    expect run_command("render gym squat:1 lunge:1 --blend 4")
+      == CommandResult { stdout: clip_file.header(joint_names) + rows.join("") }
+  })
+}

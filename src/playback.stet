@@ -1,6 +1,7 @@
 // Turns a sequence into steps for a player, with each clip placed so that the coach carries on
 // from where the last one left off.
 import json { Json }
+import ./body { Frame }
 import ./library { Library }
 import ./placement { Placement }
 import ./sequence { Range, Sequence }
@@ -29,6 +30,30 @@ pub fn steps(library: Library, sequence: Sequence) -> List<Step> {
 
 fn stance(library: Library, range: Range) -> Placement {
   library.skeleton.stance(library.clips[range.clip].frames[range.start])
+}
+
+// The joint positions that a player shows for a step. A blend's weight rises evenly, from 0 at the
+// frame before it to 1 at the frame after it.
+pub fn Step.frames(self, library: Library) -> List<Frame> {
+  match self {
+    :play(placed) => placed.frames(library)
+    :blend(from, to) => {
+      (leaving, entering) = (from.frames(library), to.frames(library))
+      List.filled_by(
+        leaving.size,
+        i => mix(leaving[i], entering[i], F64(i + 1) / F64(leaving.size + 1)),
+      )
+    }
+  }
+}
+
+fn Placed.frames(self, library: Library) -> List<Frame> {
+  recorded = library.clips[@range.clip].frames[@range.start..@range.end]
+  recorded.map(frame => frame.map(point => @placement.apply(point)))
+}
+
+fn mix(a: Frame, b: Frame, weight: F64) -> Frame {
+  List.filled_by(a.size, joint => a[joint].mix(b[joint], weight))
 }
 
 type JsonStep = play(JsonPlay) | blend(JsonBlend)

@@ -1,6 +1,7 @@
 import vectors { vec3 }
 import ./clip
-import ./figures { clip_of, exercise_clip, skeleton }
+import ./clip_file
+import ./figures { clip_of, exercise_clip, figure, skeleton }
 
 // The lunge was recorded a quarter turn round, and a metre away.
 fn gym() -> Library {
@@ -27,4 +28,11 @@ test "an empty range between two blends isn't a step" {
   found = steps_of([(0, 6, 11), (1, 2, 2), (0, 4, 10)], ["squat", "squat"])
   expect found is [:play(_), :blend(_, _), :blend(_, _), :play(last)]
     and last.placement == Placement {}
+}
+
+test "a blend moves evenly from one clip's pose to the other's, on the spot" {
+  frames =
+    steps_of([(0, 6, 11), (1, 4, 10)], ["squat", "lunge"]).flat_map(step => step.frames(gym()))
+  hands = [900, 900, 900, 900, 0, 6, 12, 18, 18, 900, 900, 900, 900]
+  expect frames.map(frame => clip_file.row(frame)) == hands.map(hand => clip_file.row(figure(hand)))
 }
