@@ -1,0 +1,43 @@
+#!/usr/bin/env python3
+"""Compares the built program's real vector instructions with a plain sum of squares."""
+import json
+import os
+import random
+import subprocess
+
+LANDMARKS = {"head": (0, 1700, 0), "left_hip": (-100, 900, 0), "right_hip": (100, 900, 0),
+             "left_foot": (-100, 0, 0), "right_foot": (100, 0, 0)}
+JOINTS = list(LANDMARKS) + [f"extra{i}" for i in range(4)]
+FRAMES = 70
+REACH = 7000  # This is far enough for distances above 2^31.
+
+rng = random.Random(1)
+
+
+def write_clip(name, sign):
+    """The hips stay at the origin, so a pose is just the frame's positions and its speeds."""
+    frames = [[value for point in LANDMARKS.values() for value in point]
+              + [sign * rng.randint(REACH - 2000, REACH + 1000) for _ in range(12)] for _ in range(FRAMES)]
+    with open(f"gym/{name}.csv", "w") as out:
+        print(",".join(f"{joint}.{axis}" for joint in JOINTS for axis in "xyz"), file=out)
+        for frame in frames:
+            print(",".join(map(str, frame)), file=out)
+
+    # At 20 frames a second, a tenth of a second is from the frame before to the frame after.
+    poses = []
+    for i, frame in enumerate(frames):
+        first, last = max(i - 1, 0), min(i + 1, FRAMES - 1)
+        poses.append(frame + [(b - a) * 2 // (last - first) for a, b in zip(frames[first], frames[last])])
+    return poses
+
+
+os.mkdir("gym")
+poses = {"a": write_clip("a", 1), "b": write_clip("b", -1)}
+with open("gym/library.json", "w") as out:
+    json.dump({"frame_rate": 20, "joints": JOINTS, "clips": [{"name": name} for name in poses]}, out)
+
+for other in poses:
+    printed = subprocess.check_output([os.environ["PROGRAM"], "distances", "gym", "a", other], text=True)
+    expected = [[sum((p - q) ** 2 for p, q in zip(a, b)) for b in poses[other]] for a in poses["a"]]
+    assert [list(map(int, line.split(","))) for line in printed.splitlines()] == expected
+assert max(map(max, expected)) > 2**31
