@@ -22,6 +22,8 @@ pub type Skeleton {
   right_foot: Size,
 }
 
+const values_per_joint = 6
+
 pub data MissingJoint { name: Text }
 
 pub fn Skeleton.new(take joints: List<Text>) -> Skeleton {
@@ -53,7 +55,7 @@ pub fn Skeleton.stance(self, frame: Frame) -> Placement {
 pub fn Skeleton.pose(self, frames: [Frame], at: Size, rate: FrameRate) -> Pose? {
   to_body = @stance(frames[at]).inverse()
   var values = List<Int>()
-  values.reserve(6 * @joints.size)
+  values.reserve(values_per_joint * @joints.size)
   for joint, position in frames[at] {
     movement = velocity(frames, at, joint, rate).scale(0.1)
     for point in [to_body.apply(position), to_body.turn(movement)] {
@@ -73,6 +75,24 @@ pub fn Skeleton.feet(self, frames: [Frame], at: Size, rate: FrameRate, planted: 
     (false, true) => :right
     (false, false) => :neither
   }
+}
+
+// The part of a pose that says where on the floor the planted feet are.
+pub fn Skeleton.footprint(self, pose: Pose, feet: Feet) -> Pose {
+  var values = [0; 4]
+  if feet is :left | :both { (values[0], values[1]) = floor_position(pose, @left_foot) }
+  if feet is :right | :both { (values[2], values[3]) = floor_position(pose, @right_foot) }
+  Pose.of(values) else panic("a part of a pose is no larger than the whole")
+}
+
+fn floor_position(pose: Pose, joint: Size) -> (Int, Int) {
+  (pose.values[values_per_joint * joint], pose.values[values_per_joint * joint + 2])
+}
+
+// How far a blend may drag the planted feet, in mm. It's half as far as a foot can go in that time
+// and still be planted, which leaves the other half for the movement that was recorded.
+pub fn Planted.max_slide(self, blend_frames: Size, rate: FrameRate) -> Size {
+  @max_speed * (blend_frames + 1) / (2 * rate)
 }
 
 fn is_planted(frames: [Frame], at: Size, foot: Size, rate: FrameRate, planted: Planted) -> Bool {

@@ -13,6 +13,7 @@ pub type Clip {
   pub readonly frames: List<Frame>,
   pub readonly poses: List<Pose>,
   pub readonly feet: List<Feet>,
+  pub readonly footprints: List<Pose>,
   pub readonly parts: List<Part>,
 }
   claim are_in_order(@parts, @feet.size)
@@ -55,7 +56,8 @@ pub fn Clip.new(
   }
 
   feet = List.filled_by(frames.size, at => skeleton.feet(frames, at, rate, planted))
-  Clip { name, frames, poses, feet, parts }
+  footprints = List.filled_by(frames.size, at => skeleton.footprint(poses[at], feet[at]))
+  Clip { name, frames, poses, feet, footprints, parts }
 }
 
 fn check_parts(parts: [Part], frame_count: Size) {

@@ -5,7 +5,7 @@ import chip
 import parallel
 import ./body { Feet }
 import ./clip { BlendFrames, Clip }
-import ./distances { Matrix, Packed }
+import ./distances { Matrix, Packed, too_far }
 import ./sections { Section, max_starts, sections_of }
 
 // A frame of the library. `clip` is an index into its clips.
@@ -16,16 +16,15 @@ pub Spot is Ordered
 // `distance` is that of the blend's farthest pair of frames.
 pub data Crossing { a: Spot, b: Spot, distance: u32 }
 
-pub data Smoothness { blend_frames: BlendFrames, max_distance: Size }
-
-// This is above any real distance.
-const no_crossing = u32.max_value()
+// `max_distance` limits the distance between two blended poses. That's spread over every joint, so
+// `max_slide` limits how far apart their planted feet are, in mm.
+pub data Smoothness { blend_frames: BlendFrames, max_distance: Size, max_slide: Size }
 
 // Two batches of this size, and the distances between them, fit in a core's cache.
 const batch_frames = 256
 
 // Sections that have the same feet planted, with the poses that their blends cover.
-type Batch { members: List<Member>, poses: Packed }
+type Batch { members: List<Member>, poses: Packed, footprints: Packed }
 
 // A section in a batch. `offset` is where its first frame is among the batch's poses.
 data Member { first: Spot, count: Size, offset: Size }
@@ -80,7 +79,11 @@ fn shared_frames(spots: [Spot], first: Spot) -> Size {
 }
 
 fn pack(clips: [Clip], take members: List<Member>, spots: [Spot]) -> Batch {
-  Batch { members, poses: Packed.of(spots.size, i => clips[spots[i].clip].poses[spots[i].frame]) }
+  Batch {
+    members,
+    poses: Packed.of(spots.size, i => clips[spots[i].clip].poses[spots[i].frame]),
+    footprints: Packed.of(spots.size, i => clips[spots[i].clip].footprints[spots[i].frame]),
+  }
 }
 
 // Finds the crossings from one batch's sections to themselves and to later ones.
@@ -90,9 +93,13 @@ fn search(
   smoothness: Smoothness,
   width: chip.VectorWidth,
 ) -> List<Crossing> {
-  var crossings = List<Crossing>(), matrix = Matrix.new(width)
+  // A limit that doesn't fit is above any real distance, so it rules nothing out.
+  slide_limit = u32.of(i128(smoothness.max_slide) * smoothness.max_slide) else too_far
+  var crossings = List<Crossing>(), matrix = Matrix.new(width), slides = Matrix.new(width)
   for other in others {
     matrix.compare(batch.poses, other.poses)
+    slides.compare(batch.footprints, other.footprints)
+    matrix.rule_out(slides, slide_limit)
     for rows in batch.members {
       for columns in other.members {
         if columns.first < rows.first { continue }
@@ -119,12 +126,12 @@ simd fn best_crossing(
     -max_starts
   }
 
-  var best = [no_crossing; max_starts], best_row = [u32(0); max_starts]
+  var best = [too_far; max_starts], best_row = [u32(0); max_starts]
   for row in 0..rows.count {
     first_column = i32(overlap + row)
     var farthest = [u32(0); max_starts]
     for k in 0..max_starts {
-      farthest[k] = if i32(k) < first_column { no_crossing } else { 0 }
+      farthest[k] = if i32(k) < first_column { too_far } else { 0 }
     }
 
     for step in 0..smoothness.blend_frames {
@@ -144,7 +151,7 @@ simd fn best_crossing(
     if best[k] < best[column] { column = k }
   }
 
-  if best[column] == no_crossing or best[column] > smoothness.max_distance { return none }
+  if best[column] == too_far or best[column] > smoothness.max_distance { return none }
   Crossing {
     a: Spot { ..rows.first, frame: rows.first.frame + best_row[column] },
     b: Spot { ..columns.first, frame: columns.first.frame + u32(column) },

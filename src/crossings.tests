@@ -29,6 +29,18 @@ fn plain_starts(clips: [Clip], blend_frames: Int) -> List<PlainStart> {
   starts
 }
 
+// The test figure's hips stay at the origin, so its recorded positions can be compared directly.
+fn plain_slide(a: Clip, a_frame: Int, b: Clip, b_frame: Int) -> F64 {
+  var squares = 0.0
+  for (joint, side) in [(3, Feet.left), (4, Feet.right)] {
+    if a.feet[a_frame] == side or a.feet[a_frame] == :both {
+      squares += (a.frames[a_frame][joint] - b.frames[b_frame][joint]).xz().length_squared()
+    }
+  }
+
+  squares.sqrt()
+}
+
 // Tries every pair of starts, with the plain distance.
 fn plain_find(clips: [Clip], smoothness: Smoothness) -> List<Crossing> {
   starts = plain_starts(clips, smoothness.blend_frames)
@@ -47,6 +59,11 @@ fn plain_find(clips: [Clip], smoothness: Smoothness) -> List<Crossing> {
       }
 
       if distance > smoothness.max_distance { continue }
+      slides = List.filled_by(
+        smoothness.blend_frames,
+        k => plain_slide(clips[a.clip], k + a.frame, clips[b.clip], k + b.frame),
+      )
+      if slides.any(slide => slide > F64(smoothness.max_slide)) { continue }
       crossing = Crossing { a, b, distance: u32(distance) }
       edit kept = best.get_or_insert((first.section, second.section), crossing)
       if crossing.distance < kept.distance { kept = crossing }
@@ -65,7 +82,15 @@ test "finds the crossings that trying every pair does" (seed: u32, width: chip.V
   var rng = random.new(seed)
   clips = random_clips(edit rng, scenes: 5, length: 25)
   max_distance = [0, 200, 2000, 1 << 40][rng.below(4)]
-  expect_plain_crossings(clips, Smoothness { blend_frames: 1 + rng.below(6), max_distance }, width)
+  expect_plain_crossings(
+    clips,
+    Smoothness {
+      blend_frames: 1 + rng.below(6),
+      max_distance,
+      max_slide: [5, 8, 45][rng.below(3)],
+    },
+    width,
+  )
 }
 
 test "finds them across several batches, and with long blends" {
@@ -75,13 +100,13 @@ test "finds them across several batches, and with long blends" {
     List.filled_by(2, i => clip_of("clip{i}", List.filled_by(frames, _ => figure(rng.below(50)))))
   expect_plain_crossings(
     clips,
-    Smoothness { blend_frames, max_distance: 1 << 40 },
+    Smoothness { blend_frames, max_distance: 1 << 40, max_slide: 1 << 40 },
     each(:bytes32, :bytes64),
   )
 }
 
 fn find_in(clips: [Clip], max_distance: Size) -> List<Crossing> {
-  find(clips, Smoothness { blend_frames: 4, max_distance }, :bytes32)
+  find(clips, Smoothness { blend_frames: 4, max_distance, max_slide: 25 }, :bytes32)
 }
 
 test "a crossing may be as far apart as the limit, and no farther" {
@@ -96,6 +121,16 @@ test "poses that are alike don't cross if one is protected, or has a foot just o
   expect find_in([standing, clip_of("b", still(4, left_foot: 51))], 100) == []
   expect find_in([standing, clip_of("b", still(4, left_foot: 50), [repetition("hold", 3, 4)])], 100)
     == []
+}
+
+test "a planted foot isn't dragged, however much the poses may differ, but a lifted one may move" {
+  standing = clip_of("a", still(4))
+  expect find_in([standing, clip_of("b", List.filled(4, figure(step: 25)))], 1 << 40).size == 1
+  expect find_in([standing, clip_of("b", List.filled(4, figure(step: 26)))], 1 << 40) == []
+
+  lifted = clip_of("a", still(4, left_foot: 200))
+  expect find_in([lifted, clip_of("b", List.filled(4, figure(0, 200, step: 90)))], 1 << 40).size
+    == 1
 }
 
 expect find_in([], 100) == []

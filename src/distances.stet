@@ -9,6 +9,9 @@ import ./pose { Pose }
 pub const lanes = 16
 const run_size = 32
 
+// This is above any real distance.
+pub const too_far = u32.max_value()
+
 // Two neighboring 16-bit values from each of 16 poses. One instruction multiplies both halves of
 // each lane, and adds the products.
 type Pairs = [i32; lanes]
@@ -48,7 +51,7 @@ inline fn Packed.panel(self, index: Size) -> [Pairs] {
 }
 
 // The distance from each pose of one list, the rows, to each pose of another, the columns.
-pub type Matrix { width: chip.VectorWidth, stride: Size = 0, cells: List<u32> = [] }
+pub type Matrix { width: chip.VectorWidth, stride: Size = 0, used: Size = 0, cells: List<u32> = [] }
 
 // The width only affects the speed.
 pub fn Matrix.new(width: chip.VectorWidth) -> Matrix { Matrix { width } }
@@ -65,11 +68,24 @@ pub fn Matrix.compare(edit self, rows: Packed, columns: Packed) {
   require rows.pairs_per_pose == columns.pairs_per_pose
 
   @stride = columns.energies.size * lanes
-  @cells.grow_to(rows.energies.size * lanes * @stride + run_size, 0)
+  @used = rows.energies.size * lanes * @stride
+  @cells.grow_to(@used + run_size, 0)
   if @width is :bytes64 {
     fill<16>(rows, columns, edit @cells)
   } else {
     fill<4>(rows, columns, edit @cells)
+  }
+}
+
+// Makes a pair too far apart wherever it's more than `limit` apart in `other`, which has to compare
+// the same number of rows and columns.
+pub simd fn Matrix.rule_out(edit self, other: Matrix, limit: u32) {
+  require @stride == other.stride, @used == other.used
+
+  edit cells = @cells[..@used]
+  others = other.cells[..@used]
+  for i in 0..cells.size {
+    cells[i] = if others[i] > limit { too_far } else { cells[i] }
   }
 }
 

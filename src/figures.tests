@@ -11,13 +11,14 @@ pub fn skeleton() -> Skeleton {
   Skeleton.new(joint_names) catch _ { panic("it has every joint") }
 }
 
-// The figure stands at the origin. `hand` and `left_foot` are how far those are raised.
-pub fn figure(hand: Int = 0, left_foot: Int = 0) -> Frame {
+// The figure stands at the origin. `hand` and `left_foot` are how far those are raised, and `step`
+// is how far forward the left foot is.
+pub fn figure(hand: Int = 0, left_foot: Int = 0, step: Int = 0) -> Frame {
   [
     vec3(0.0, 1700.0, 0.0),
     vec3(-100.0, 900.0, 0.0),
     vec3(100.0, 900.0, 0.0),
-    vec3(-100.0, F64(left_foot), 0.0),
+    vec3(-100.0, F64(left_foot), F64(step)),
     vec3(100.0, 0.0, 0.0),
     vec3(250.0, F64(800 + hand), 50.0),
   ]

@@ -16,8 +16,11 @@ pub fn random_clips(edit rng: random.Rng, scenes: Size, length: Size) -> List<Cl
       start = frames.size
       hand = if rng.below(3) == 0 { 300 } else { 0 }
       left_foot = if rng.below(6) == 0 { 200 } else { 0 }
+      step = if rng.below(3) == 0 { 8 } else { 0 }
       noise = 1 + 10 * rng.below(3)
-      for _ in 0..1 + rng.below(length) { frames.push(figure(hand + rng.below(noise), left_foot)) }
+      for _ in 0..1 + rng.below(length) {
+        frames.push(figure(hand + rng.below(noise), left_foot, step))
+      }
 
       kind = rng.below(8)
       if kind <= exercises.size {
@@ -30,6 +33,7 @@ pub fn random_clips(edit rng: random.Rng, scenes: Size, length: Size) -> List<Cl
 }
 
 pub fn graph_of(clips: [Clip], blend_frames: BlendFrames = 4) -> MotionGraph {
-  found = crossings.find(clips, Smoothness { blend_frames, max_distance: 2000 }, :bytes32)
+  found =
+    crossings.find(clips, Smoothness { blend_frames, max_distance: 2000, max_slide: 45 }, :bytes32)
   MotionGraph.new(clips, found, blend_frames)
 }

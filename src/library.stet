@@ -6,7 +6,7 @@ import ./body { FrameRate, Planted, Skeleton }
 import ./clip { Clip, Part }
 import ./clip_file
 
-pub data Library { skeleton: Skeleton, frame_rate: FrameRate, clips: List<Clip> }
+pub data Library { skeleton: Skeleton, frame_rate: FrameRate, planted: Planted, clips: List<Clip> }
 
 pub data LibraryError { message: Text }
 
@@ -35,7 +35,7 @@ pub fn load(folder: Path) -> Library {
   }
 
   clips = cores.map(manifest.clips, entry => load_clip(folder, entry, manifest, skeleton))
-  Library { skeleton, frame_rate: manifest.frame_rate, clips }
+  Library { skeleton, frame_rate: manifest.frame_rate, planted: manifest.planted, clips }
 }
 
 fn manifest_error(problem: Str) -> LibraryError {

@@ -39,8 +39,10 @@ JoinOptions is cli.Cli { blend as "--blend FRAMES", tolerance as "--tolerance MM
 data Refusal { exit_code: u8, message: Text }
 
 fn JoinOptions.smoothness(self, loaded: Library) -> Smoothness {
+  blend_frames = @blend else loaded.frame_rate.ceil_div(4)
   Smoothness {
-    blend_frames: @blend else loaded.frame_rate.ceil_div(4),
+    blend_frames,
+    max_slide: loaded.planted.max_slide(blend_frames, loaded.frame_rate),
     max_distance: Int(@tolerance).pow(2) * loaded.skeleton.joints.size,
   }
 }

@@ -141,3 +141,14 @@ test "render prints the frames as a clip" with scenarios {
       == CommandResult { stdout: clip_file.header(joint_names) + rows.join("") }
   })
 }
+
+// The coach would be seen to shuffle if this foot were dragged 80 mm in a sixth of a second.
+test "no tolerance lets a blend drag a planted foot" with scenarios {
+  with_exercises(() => {
+    write_clip("lunge", List.filled(16, figure(step: 25)))
+    expect run_command("plan gym squat:1 lunge:1 --blend 4 --tolerance 1000").exit_code == 0
+    write_clip("lunge", List.filled(16, figure(step: 80)))
+    expect run_command("plan gym squat:1 lunge:1 --blend 4 --tolerance 1000").stderr
+      .contains("missing transition from squat to lunge")
+  })
+}

@@ -1,4 +1,5 @@
 import vectors { vec3 }
+import ./body
 import ./clip
 import ./clip_file
 import ./figures { clip_of, exercise_clip, figure, skeleton }
@@ -8,7 +9,7 @@ fn gym() -> Library {
   lunge = exercise_clip("lunge", 18, 18)
   turned = lunge.frames.map(frame => frame.map(point => vec3(point.z + 1000.0, point.y, -point.x)))
   clips: List<clip.Clip> = [exercise_clip("squat"), clip_of("lunge", turned, lunge.parts)]
-  Library { skeleton: skeleton(), frame_rate: 30, clips }
+  Library { skeleton: skeleton(), frame_rate: 30, planted: body.Planted {}, clips }
 }
 
 fn steps_of(ranges: [(Int, Int, Int)], exercises: [Text]) -> List<Step> {
