@@ -22,10 +22,14 @@ pub data Costs { frame_rate: FrameRate, max_distance: Size }
 const frame_cost = 100
 
 // Recorded motion looks better than a blend, so a blend has to save a second to be worth taking.
-// The roughest that's allowed has to save three.
+fn Costs.of_perfect_join(self, blend_frames: Int) -> Int {
+  frame_cost * (blend_frames + @frame_rate)
+}
+
+// The roughest blend that's allowed has to save two seconds more.
 fn Costs.of_join(self, join: Join, blend_frames: Int) -> Int {
-  second = frame_cost * @frame_rate
-  frame_cost * blend_frames + second + 2 * second * join.distance / max(@max_distance, 1)
+  @of_perfect_join(blend_frames)
+    + 2 * frame_cost * @frame_rate * join.distance / max(@max_distance, 1)
 }
 
 // The cheapest way to have played the routine as far as this recording of a repetition. It comes
@@ -147,16 +151,23 @@ fn Search.advance(
   goals: [Range],
 ) -> List<Arrival> {
   @costs.fill(unreached)
+  @queue.clear()
   for index, source in sources {
     @reach(motion.node(source.recording.clip, source.recording.end), source.cost, :started(index))
   }
 
-  while @queue.pop((a, b) => a < b) is some((cost, node)) {
+  var unsettled = Set.of(goals.map(goal => motion.node(goal.clip, goal.start)))
+  while not unsettled.is_empty() and @queue.pop((a, b) => a < b) is some((cost, node)) {
     if cost > @costs[node] { continue }
+    _ = unsettled.swap_remove(node)
     if @can_play[node] { @reach(node + 1, cost + frame_cost, :played) }
     for index in motion.first_join(node)..motion.first_join(node + 1) {
       join = motion.joins[index]
-      @reach(motion.landing(join), cost + costs.of_join(join, motion.blend_frames), :joined(index))
+      landing = motion.landing(join)
+
+      // Most joins can't help however smooth they are, and this saves working out their cost.
+      if cost + costs.of_perfect_join(motion.blend_frames) >= @costs[landing] { continue }
+      @reach(landing, cost + costs.of_join(join, motion.blend_frames), :joined(index))
     }
   }
 
