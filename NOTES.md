@@ -17,3 +17,25 @@
 5. A routine that the kept joins can play is played. Otherwise the missing transition is named.
 6. No kept join strands the coach where the exercises run out.
 7. The vector code gives exactly the distances that a plain loop gives.
+
+## Other rules
+- A clip's possible blend starts are divided into sections of up to 32, and only the best crossing
+  between each two sections is kept. A transition is missing if no chain of those makes it.
+- Pairs of frames that no join could use, because one is protected or their planted feet differ,
+  aren't compared when looking for joins. `distances` compares every pair.
+- A join within one clip doesn't blend a frame with one that's less than a blend's length away.
+- Whatever the tolerance, a blend drags the planted feet at most half as far as a planted foot may
+  move in that time. That's 45 mm by default.
+- A dead end is anywhere from which the coach can't go on doing repetitions for ever. A one-way join
+  is kept if there are exercises to repeat beyond it.
+- Between repetitions the coach may pass through any clip, and through protected parts, but never
+  through another repetition.
+- The sequence with the least time between repetitions is chosen, where each blend counts as one to
+  three seconds more, by how rough it is. The same recording of a repetition may be used many times.
+- A sequence starts on its first repetition's first frame, where that was recorded, and stops at the
+  end of its last. Nothing keeps the coach from drifting across the floor in between.
+- The coach's direction comes from the hips, or from the line to the head when lying on one side.
+- A count is 1 to 65,535, a blend 1 to 1,000 frames, and a frame rate a whole number up to 1,000.
+- A frame is refused if the squares of its pose's values add up to 2^30 or more, which takes 25
+  joints that are each over 6 m from the coach's spot on the floor.
+- An unknown name in library.json is refused. A clip's extra columns are ignored.

@@ -23,3 +23,9 @@ expect_text err 'no such file or folder'
 
 expect_exit 0 "$PROGRAM" --help
 expect_text out usage
+
+python3 "$(dirname "$0")/../demo/make_library.py" gym
+if [ -w /dev/full ]; then
+  expect_exit 3 sh -c '"$PROGRAM" plan gym squat:1 > /dev/full'
+  expect_text err 'the output is incomplete'
+fi
