@@ -63,7 +63,7 @@ To place a range, turn it about the y axis by `turn` degrees (from z toward x), 
 
 On four cores with AVX-512, planning 100 repetitions from an hour of demo clips (107,000 frames)
 takes 0.7 s. The worst case is an hour of 25 joints in which nearly any frame can join any other.
-Comparing its 5.8 billion pairs takes about 4 s (7 s with AVX2), and the whole plan 11 s and 680 MB.
+Comparing its 5.8 billion pairs takes about 5 s (8 s with AVX2), and the whole plan 12 s and 680 MB.
 
 ## What's proved and what's tested
 

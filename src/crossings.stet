@@ -1,7 +1,6 @@
 // Compares every frame that may be blended with every other, and keeps the best crossing points.
 // Frames that are protected, or whose planted feet differ, aren't compared, since no distance
 // could make them a crossing.
-import chip
 import parallel
 import ./body { Feet }
 import ./clip { BlendFrames, Clip }
@@ -30,13 +29,12 @@ type Batch { members: List<Member>, poses: Packed, footprints: Packed }
 data Member { first: Spot, count: Size, offset: Size }
 
 // The crossings are in an order that depends only on the clips and `smoothness`.
-pub fn find(clips: [Clip], smoothness: Smoothness, width: chip.VectorWidth) -> List<Crossing> {
+pub fn find(clips: [Clip], smoothness: Smoothness) -> List<Crossing> {
   sections = clips.map(clip => sections_of(clip, smoothness.blend_frames))
   var crossings = List<Crossing>()
   for feet in Feet.all {
     batches = batches_of(clips, sections, feet, smoothness.blend_frames)
-    found =
-      parallel.filled_by(batches.size, i => search(batches[i], batches[i..], smoothness, width))
+    found = parallel.filled_by(batches.size, i => search(batches[i], batches[i..], smoothness))
     for some_crossings in take found { crossings.append(some_crossings) }
   }
 
@@ -87,15 +85,10 @@ fn pack(clips: [Clip], take members: List<Member>, spots: [Spot]) -> Batch {
 }
 
 // Finds the crossings from one batch's sections to themselves and to later ones.
-fn search(
-  batch: Batch,
-  others: [Batch],
-  smoothness: Smoothness,
-  width: chip.VectorWidth,
-) -> List<Crossing> {
+fn search(batch: Batch, others: [Batch], smoothness: Smoothness) -> List<Crossing> {
   // A limit that doesn't fit is above any real distance, so it rules nothing out.
   slide_limit = u32.of(i128(smoothness.max_slide) * smoothness.max_slide) else too_far
-  var crossings = List<Crossing>(), matrix = Matrix.new(width), slides = Matrix.new(width)
+  var crossings = List<Crossing>(), matrix = Matrix.new(), slides = Matrix.new()
   for other in others {
     matrix.compare(batch.poses, other.poses)
     slides.compare(batch.footprints, other.footprints)

@@ -73,24 +73,20 @@ fn plain_find(clips: [Clip], smoothness: Smoothness) -> List<Crossing> {
   best.values()
 }
 
-fn expect_plain_crossings(clips: [Clip], smoothness: Smoothness, width: chip.VectorWidth) {
-  expect find(clips, smoothness, width).sorted_by(it => (it.a, it.b))
+fn expect_plain_crossings(clips: [Clip], smoothness: Smoothness) {
+  expect find(clips, smoothness).sorted_by(it => (it.a, it.b))
     == plain_find(clips, smoothness).sorted_by(it => (it.a, it.b))
 }
 
-test "finds the crossings that trying every pair does" (seed: u32, width: chip.VectorWidth) {
+test "finds the crossings that trying every pair does" (seed: u32) {
   var rng = random.new(seed)
   clips = random_clips(edit rng, scenes: 5, length: 25)
   max_distance = [0, 200, 2000, 1 << 40][rng.below(4)]
-  expect_plain_crossings(
-    clips,
-    Smoothness {
-      blend_frames: 1 + rng.below(6),
-      max_distance,
-      max_slide: [5, 8, 45][rng.below(3)],
-    },
-    width,
-  )
+  expect_plain_crossings(clips, Smoothness {
+    blend_frames: 1 + rng.below(6),
+    max_distance,
+    max_slide: [5, 8, 45][rng.below(3)],
+  })
 }
 
 test "finds them across several batches, and with long blends" {
@@ -98,15 +94,15 @@ test "finds them across several batches, and with long blends" {
   (frames, blend_frames) = each((300, 2), (170, 70))
   clips =
     List.filled_by(2, i => clip_of("clip{i}", List.filled_by(frames, _ => figure(rng.below(50)))))
-  expect_plain_crossings(
-    clips,
-    Smoothness { blend_frames, max_distance: 1 << 40, max_slide: 1 << 40 },
-    each(:bytes32, :bytes64),
-  )
+  expect_plain_crossings(clips, Smoothness {
+    blend_frames,
+    max_distance: 1 << 40,
+    max_slide: 1 << 40,
+  })
 }
 
 fn find_in(clips: [Clip], max_distance: Size) -> List<Crossing> {
-  find(clips, Smoothness { blend_frames: 4, max_distance, max_slide: 25 }, :bytes32)
+  find(clips, Smoothness { blend_frames: 4, max_distance, max_slide: 25 })
 }
 
 test "a crossing may be as far apart as the limit, and no farther" {

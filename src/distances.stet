@@ -3,11 +3,14 @@
 // The distance between a and b is |a|² + |b|² - 2 a·b, so the work is a matrix product, which has
 // no subtraction in its inner loop. The terms are added modulo 2^32. That's exact, because
 // pose.energy_limit keeps the true distance below 2^32.
-import chip
 import ./pose { Pose }
 
 pub const lanes = 16
 const run_size = 32
+
+// How many rows are summed at once. Fewer leave AVX-512 waiting, and these already fill AVX2's
+// registers.
+const height = 8
 
 // This is above any real distance.
 pub const too_far = u32.max_value()
@@ -51,10 +54,9 @@ inline fn Packed.panel(self, index: Size) -> [Pairs] {
 }
 
 // The distance from each pose of one list, the rows, to each pose of another, the columns.
-pub type Matrix { width: chip.VectorWidth, stride: Size = 0, used: Size = 0, cells: List<u32> = [] }
+pub type Matrix { stride: Size = 0, used: Size = 0, cells: List<u32> = [] }
 
-// The width only affects the speed.
-pub fn Matrix.new(width: chip.VectorWidth) -> Matrix { Matrix { width } }
+pub fn Matrix.new() -> Matrix { Matrix {} }
 
 pub fn Matrix.at(self, row: Size, column: Size) -> u32 { @cells[row * @stride + column] }
 
@@ -70,11 +72,7 @@ pub fn Matrix.compare(edit self, rows: Packed, columns: Packed) {
   @stride = columns.energies.size * lanes
   @used = rows.energies.size * lanes * @stride
   @cells.grow_to(@used + run_size, 0)
-  if @width is :bytes64 {
-    fill<16>(rows, columns, edit @cells)
-  } else {
-    fill<4>(rows, columns, edit @cells)
-  }
+  fill(rows, columns, edit @cells)
 }
 
 // Makes a pair too far apart wherever it's more than `limit` apart in `other`, which has to compare
@@ -89,13 +87,12 @@ pub simd fn Matrix.rule_out(edit self, other: Matrix, limit: u32) {
   }
 }
 
-// `height` rows are summed at once, which should be as many as the vector registers can hold.
-simd fn fill<height>(rows: Packed, columns: Packed, edit cells: [u32]) {
+simd fn fill(rows: Packed, columns: Packed, edit cells: [u32]) {
   stride = columns.energies.size * lanes
   for row_panel, row_energies in rows.energies {
     for column_panel, column_energies in columns.energies {
       for first in 0..lanes by height {
-        products = dot_products<height>(rows.panel(row_panel), first, columns.panel(column_panel))
+        products = dot_products(rows.panel(row_panel), first, columns.panel(column_panel))
         for r in 0..height {
           row_energy = row_energies[first + r]
           edit out =
@@ -110,11 +107,7 @@ simd fn fill<height>(rows: Packed, columns: Packed, edit cells: [u32]) {
 }
 
 // Multiplies `height` poses of one panel, from the lane `first` on, by each pose of another.
-inline fn dot_products<height>(
-  rows: [Pairs],
-  first: Size,
-  columns: [Pairs],
-) -> [[i32; lanes]; height] {
+inline fn dot_products(rows: [Pairs], first: Size, columns: [Pairs]) -> [[i32; lanes]; height] {
   require rows.size == columns.size, first + height <= lanes
 
   var sums = [[i32(0); lanes]; height]

@@ -24,13 +24,8 @@ fn random_poses(edit rng: random.Rng, count: Size, size: Size) -> List<Pose> {
 
 type Few = Int where 1 <= it <= 40
 
-test "the vector code gives the plain distances" (
-  seed: u32,
-  size: Few,
-  shapes: [(Few, Few); 2],
-  width: chip.VectorWidth,
-) {
-  var rng = random.new(seed), matrix = Matrix.new(width)
+test "the vector code gives the plain distances" (seed: u32, size: Few, shapes: [(Few, Few); 2]) {
+  var rng = random.new(seed), matrix = Matrix.new()
   for (row_count, column_count) in shapes {
     rows = random_poses(edit rng, row_count, size)
     columns = random_poses(edit rng, column_count, size)
@@ -38,9 +33,9 @@ test "the vector code gives the plain distances" (
   }
 }
 
-test "the farthest poses are compared exactly" (width: chip.VectorWidth) {
+test "the farthest poses are compared exactly" {
   extremes = [[32_767, 255], [-32_767, -255], [255, -32_767], [23_170, 23_170], [-1, -1], [0, 0]]
   poses = extremes.map(values => Pose.of(values) else panic("the values are small enough"))
-  var matrix = Matrix.new(width)
+  var matrix = Matrix.new()
   expect_plain_distances(edit matrix, poses, poses)
 }

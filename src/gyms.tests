@@ -33,7 +33,6 @@ pub fn random_clips(edit rng: random.Rng, scenes: Size, length: Size) -> List<Cl
 }
 
 pub fn graph_of(clips: [Clip], blend_frames: BlendFrames = 4) -> MotionGraph {
-  found =
-    crossings.find(clips, Smoothness { blend_frames, max_distance: 2000, max_slide: 45 }, :bytes32)
+  found = crossings.find(clips, Smoothness { blend_frames, max_distance: 2000, max_slide: 45 })
   MotionGraph.new(clips, found, blend_frames)
 }

@@ -1,4 +1,3 @@
-import chip
 import cli
 import csv
 import io
@@ -48,7 +47,7 @@ fn JoinOptions.smoothness(self, loaded: Library) -> Smoothness {
 }
 
 fn build_graph(loaded: Library, smoothness: Smoothness) -> MotionGraph {
-  found = crossings.find(loaded.clips, smoothness, Chip.vector_width())
+  found = crossings.find(loaded.clips, smoothness)
   MotionGraph.new(loaded.clips, found, smoothness.blend_frames)
 }
 
@@ -118,7 +117,7 @@ fn print_distances(folder: cli.File, row_clip: Str, column_clip: Str) {
   rows = loaded.clip_named(row_clip).poses
   column_poses = loaded.clip_named(column_clip).poses
   columns = Packed.of(column_poses.size, i => column_poses[i])
-  var matrix = Matrix.new(Chip.vector_width())
+  var matrix = Matrix.new()
 
   // A few rows at a time, since two long clips have more pairs than memory would hold.
   io.with_stdout(

@@ -45,11 +45,7 @@ fn plain_reachable(clips: [Clip], joins: [Join], blend_frames: Int, start: Spot)
 test "keeps just the joins that lead to a repetition that can be done again" (seed: u32) {
   var rng = random.new(seed)
   clips = random_clips(edit rng, scenes: 6, length: 8)
-  found = crossings.find(
-    clips,
-    Smoothness { blend_frames: 2, max_distance: 2000, max_slide: 45 },
-    :bytes32,
-  )
+  found = crossings.find(clips, Smoothness { blend_frames: 2, max_distance: 2000, max_slide: 45 })
   all = found.map(it => Join { from: it.a, to: it.b, distance: it.distance })
     + found.map(it => Join { from: it.b, to: it.a, distance: it.distance })
 
