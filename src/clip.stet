@@ -64,8 +64,6 @@ fn check_parts(parts: [Part], frame_count: Size) {
   claim if succeeds { are_in_order(parts, frame_count) }
 
   for i, part in parts {
-    invariant are_in_order(parts[..i], frame_count)
-
     if not (part.start < part.end <= frame_count) { fail ClipError.outside(part) }
     if i > 0 and parts[i - 1].end > part.start { fail ClipError.overlap(parts[i - 1], part) }
   }

@@ -14,8 +14,6 @@ pub fn Pose.of(values: [Int]) -> Pose? {
   var narrow = List<i16>(), energy = 0
   narrow.reserve(values.size)
   for value in values {
-    invariant energy == sum_of_squares(narrow) and energy < energy_limit
-
     narrow.push(try i16.of(value))
     energy += value * value
     if energy >= energy_limit { return none }

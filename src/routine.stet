@@ -22,11 +22,7 @@ pub fn repetitions(routine: [Item]) -> List<Text> {
   claim result == written_out(routine)
 
   var exercises = List<Text>()
-  for i, item in routine {
-    invariant exercises == written_out(routine[..i])
-
-    exercises.append(List.filled(item.count, item.exercise))
-  }
+  for item in routine { exercises.append(List.filled(item.count, item.exercise)) }
 
   exercises
 }

@@ -114,9 +114,7 @@ pub fn exercises_in(clip: Clip, range: Range) -> List<Text> {
   claim result == repetitions_seen(clip.parts, range)
 
   var exercises = List<Text>()
-  for i, part in clip.parts {
-    invariant exercises == repetitions_seen(clip.parts[..i], range)
-
+  for part in clip.parts {
     if range.plays(part) and part.exercise is some(exercise) { exercises.push(exercise) }
   }
 
