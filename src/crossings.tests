@@ -1,4 +1,5 @@
 import random
+import ./body { Feet }
 import ./figures { clip_of, figure, repetition, still }
 import ./gyms { random_clips }
 import ./pose
@@ -99,6 +100,13 @@ test "finds them across several batches, and with long blends" {
     max_distance: 1 << 40,
     max_slide: 1 << 40,
   })
+}
+
+test "finds them between two batches of one clip" {
+  var rng = random.new(2)
+  parts = List.filled_by(40, i => repetition("squat", 5 * i, 5 * i + 1))
+  clips = [clip_of("a", List.filled_by(200, _ => figure(rng.below(50))), parts)]
+  expect_plain_crossings(clips, Smoothness { blend_frames: 2, max_distance: 2000, max_slide: 45 })
 }
 
 fn find_in(clips: [Clip], max_distance: Size) -> List<Crossing> {

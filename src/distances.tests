@@ -2,8 +2,12 @@ import random
 import ./pose
 
 fn expect_plain_distances(edit matrix: Matrix, rows: [Pose], columns: [Pose]) {
-  matrix.compare(Packed.of(rows.size, i => rows[i]), Packed.of(columns.size, i => columns[i]))
+  matrix.reset(lanes, columns.size)
   for r, row in rows {
+    if r % lanes == 0 {
+      fill_panel(Packed.of(rows), r / lanes, Packed.of(columns), edit matrix)
+    }
+
     for c, column in columns { expect Int(matrix.at(r, c)) == pose.distance(row, column) }
   }
 }

@@ -5,8 +5,9 @@ import system
 import ./clip { BlendFrames }
 import ./clip_file
 import ./crossings { Smoothness }
-import ./distances { Matrix, Packed }
+import ./distances { Packed }
 import ./library { Library }
+import ./matrix { Matrix }
 import ./motion_graph { MotionGraph }
 import ./planner { Costs, Unplayable }
 import ./playback { Step }
@@ -115,14 +116,14 @@ fn print_joins(folder: cli.File, options: JoinOptions) {
 fn print_distances(folder: cli.File, row_clip: Str, column_clip: Str) {
   loaded = library.load(folder.path())
   rows = loaded.clip_named(row_clip).poses
-  column_poses = loaded.clip_named(column_clip).poses
-  columns = Packed.of(column_poses.size, i => column_poses[i])
+  columns = Packed.of(loaded.clip_named(column_clip).poses)
   var matrix = Matrix.new()
+  matrix.reset(distances.lanes, columns.count)
 
   // A few rows at a time, since two long clips have more pairs than memory would hold.
   io.with_stdout(
     add => for band in rows.chunks(distances.lanes) {
-      matrix.compare(Packed.of(band.size, i => band[i]), columns)
+      distances.fill_panel(Packed.of(band), 0, columns, edit matrix)
       for row in 0..band.size {
         add(List.filled_by(columns.count, column => "{matrix.at(row, column)}").join(",") + "\n")
       }

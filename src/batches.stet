@@ -1,0 +1,110 @@
+// A batch is some of a clip's sections, which have the same feet planted, with the poses that their
+// blends cover. Crossings are found between two batches at a time.
+import ./body { Feet }
+import ./bounds { Bounds }
+import ./clip { BlendFrames, Clip }
+import ./distances { Packed }
+import ./footprints { Footprints }
+import ./pose { Pose }
+import ./sections { Section, max_starts, sections_of }
+
+pub const max_members = 32
+
+pub data Batch {
+  clip: Size,
+  feet: Feet,
+  members: List<Member>,
+  size: Size,  // The number of poses.
+  poses: Packed,
+  bounds: Bounds,
+  footprints: Footprints,
+}
+
+// A section in a batch. `offset` is where its first frame is among the batch's poses.
+pub data Member { first: Size, count: Size, offset: Size }
+
+// Batches with the same feet are in the order of their frames. `index` is the clip's.
+pub fn batches_of(clip: Clip, index: Size, blend_frames: BlendFrames) -> List<Batch> {
+  sections = sections_of(clip, blend_frames)
+  var batches = List<Batch>()
+  for feet in Feet.all {
+    var open: Draft? = none
+    for stretch in stretches(sections.filter(section => section.feet == feet)) {
+      draft = Draft.of(clip, stretch, blend_frames)
+      if edit open is some(earlier) and earlier.can_take(draft, blend_frames) {
+        earlier.append(draft)
+      } else if replace(edit open, draft) is some(full) {
+        batches.push(full.pack(index, feet))
+      }
+    }
+
+    if open is some(last) { batches.push(last.pack(index, feet)) }
+  }
+
+  batches
+}
+
+// Groups the sections that follow on from each other, up to a batch's worth at a time. A section's
+// last blends run into the next one, so those share their poses.
+fn stretches(sections: [Section]) -> List<[Section]> {
+  var found = List<[Section]>(), start = 0
+  for i, section in sections {
+    is_last = sections.get(i + 1)?.first != section.first + section.count
+    if is_last or i + 1 - start == max_members {
+      found.push(sections[start..i + 1])
+      start = i + 1
+    }
+  }
+
+  found
+}
+
+// A batch that may still grow.
+type Draft { members: List<Member>, poses: List<Pose>, footprints: List<Pose> }
+
+fn Draft.of(clip: Clip, stretch: [Section], blend_frames: BlendFrames) -> Draft {
+  start = stretch[0].first
+  end = start + stretch.sum(section => section.count) + blend_frames - 1
+  Draft {
+    members: stretch.map(it => Member {
+      first: it.first,
+      count: it.count,
+      offset: it.first - start,
+    }),
+    poses: clip.poses[start..end],
+    footprints: clip.footprints[start..end],
+  }
+}
+
+// No batch is larger than the longest stretch.
+fn Draft.can_take(self, next: Draft, blend_frames: BlendFrames) -> Bool {
+  @members.size + next.members.size <= max_members
+    and @poses.size + next.poses.size < max_members * max_starts + blend_frames
+}
+
+fn Draft.append(edit self, take next: Draft) {
+  for member in next.members {
+    @members.push(Member { ..member, offset: @poses.size + member.offset })
+  }
+
+  @poses.append(take next.poses)
+  @footprints.append(take next.footprints)
+}
+
+fn Draft.pack(self, clip: Size, feet: Feet) -> Batch {
+  Batch {
+    clip,
+    feet,
+    members: @members,
+    size: @poses.size,
+    poses: Packed.of(@poses),
+    bounds: Bounds.of(@poses),
+    footprints: Footprints.of(@footprints),
+  }
+}
+
+// How many of the batch's poses are of frames before `frame`.
+pub fn Batch.poses_before(self, frame: Size, blend_frames: BlendFrames) -> Size {
+  member = @members.last_where(member => member.first <= frame) else return 0
+  member.offset + min(frame - member.first, member.count + blend_frames - 1)
+}

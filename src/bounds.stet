@@ -1,0 +1,36 @@
+// The range of each value over some poses, which compares all of those poses at once.
+import ./pose { Pose }
+
+pub type Bounds { pub readonly low: List<i16>, pub readonly high: List<i16> }
+  where low.size == high.size
+
+// The poses all have to be the same size.
+pub simd fn Bounds.of(poses: [Pose]) -> Bounds {
+  require not poses.is_empty()
+
+  var low = poses[0].values, high = poses[0].values
+  for pose in poses { widen(edit low, edit high, pose.values) }
+  Bounds { low, high }
+}
+
+inline fn widen(edit low: [i16], edit high: [i16], values: [i16]) {
+  require low.size == values.size, high.size == values.size
+
+  for i, value in values {
+    low[i] = min(low[i], value)
+    high[i] = max(high[i], value)
+  }
+}
+
+// No pose within these bounds is nearer than this to one within `other`.
+pub simd fn Bounds.least_distance(self, other: Bounds) -> Int {
+  require @low.size == other.low.size
+
+  var total = 0
+  for i in 0..@low.size {
+    gap = max(max(i32(@low[i]) - other.high[i], i32(other.low[i]) - @high[i]), 0)
+    total += Int(gap) * gap
+  }
+
+  total
+}
