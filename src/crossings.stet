@@ -3,38 +3,42 @@
 // feet differ, or their batches' bounds are too far apart.
 import parallel
 import ./batches { Batch, Member, batches_of }
-import ./blends { Blends }
+import ./blends { Best, Blends }
+import ./block { Block }
 import ./clip { BlendFrames, Clip }
 import ./distances { lanes }
 import ./matrix { Matrix, run_size, too_far }
 import ./sections { max_starts }
 
-// A frame of the library. `clip` is an index into its clips.
-pub data Spot { clip: u32, frame: u32 }
-pub Spot is Ordered
+// The best crossing between each two sections that have one. The two sides of a crossing can be
+// blended in either direction, and its distance is that of their farthest pair of frames.
+pub data Crossings { batches: List<Outline>, blocks: List<Block> }
 
-// The frames from `a` on can be blended with the frames from `b` on, in either direction.
-// `distance` is that of the blend's farthest pair of frames.
-pub data Crossing { a: Spot, b: Spot, distance: u32 }
+// What's kept of a batch once it has been compared.
+pub data Outline { clip: Size, members: List<Member> }
 
 // `max_distance` limits the distance between two blended poses. That's spread over every joint, so
 // `max_slide` limits how far apart their planted feet are, in mm.
 pub data Smoothness { blend_frames: BlendFrames, max_distance: Size, max_slide: Size }
 
-// The crossings are in an order that depends only on the clips and `smoothness`.
-pub fn find(clips: [Clip], smoothness: Smoothness) -> List<Crossing> {
+pub fn find(clips: [Clip], smoothness: Smoothness) -> Crossings {
   batches =
     parallel.filled_by(clips.size, i => batches_of(clips[i], i, smoothness.blend_frames)).flatten()
-  parallel
-    .filled_by(batches.size, i => {
-      var search = Search { smoothness }
-      for other in batches[i..] {
-        if may_cross(batches[i], other, smoothness) { search.compare(batches[i], other) }
-      }
+  blocks = parallel.filled_by(batches.size, rows => {
+    var search = Search { smoothness }, found = List<Block>()
+    for columns in rows..batches.size {
+      if not may_cross(batches[rows], batches[columns], smoothness) { continue }
+      search.compare(batches[rows], batches[columns])
+      found.push(Block.of(rows, columns, search.present, search.found) else continue)
+    }
 
-      take search.found
-    })
-    .flatten()
+    found
+  })
+
+  Crossings {
+    batches: batches.map(batch => Outline { clip: batch.clip, members: batch.members }),
+    blocks: blocks.flatten(),
+  }
 }
 
 fn may_cross(a: Batch, b: Batch, smoothness: Smoothness) -> Bool {
@@ -48,7 +52,9 @@ type Search {
   smoothness: Smoothness,
   matrix: Matrix = Matrix.new(),
   blends: Blends = Blends.new(),
-  found: List<Crossing> = [],
+  // The latest crossings, as `Block.of` takes them.
+  present: List<u32> = [],
+  found: List<Best> = [],
 }
 
 // Finds the crossings from one batch's sections to those of a later batch, or of the same one.
@@ -56,6 +62,8 @@ fn Search.compare(edit self, rows: Batch, columns: Batch) {
   frames = @smoothness.blend_frames
   width = columns.size.round_up(run_size)
   @matrix.reset(max_starts + frames + lanes, columns.size)
+  @present.clear()
+  @found.clear()
   var filled = 0
   for section in rows.members {
     while filled < section.offset + section.count + frames - 1 {
@@ -70,7 +78,7 @@ fn Search.compare(edit self, rows: Batch, columns: Batch) {
 
     if rows.clip == columns.clip { @rule_out_overlaps(section, columns) }
     @blends.find(@matrix, section.offset, section.count, columns.size - frames + 1, frames)
-    @keep_best(rows, section, columns)
+    @keep_best(columns)
   }
 }
 
@@ -84,14 +92,14 @@ fn Search.rule_out_overlaps(edit self, section: Member, columns: Batch) {
   }
 }
 
-simd fn Search.keep_best(edit self, rows: Batch, section: Member, columns: Batch) {
-  for other in columns.members {
+simd fn Search.keep_best(edit self, columns: Batch) {
+  var present: u32 = 0
+  for i, other in columns.members {
     best = @blends.best_among(other.offset, other.count)
     if best.distance == too_far or best.distance > @smoothness.max_distance { continue }
-    @found.push(Crossing {
-      a: Spot { clip: u32(rows.clip), frame: u32(section.first + best.row) },
-      b: Spot { clip: u32(columns.clip), frame: u32(other.first + best.column) },
-      distance: best.distance,
-    })
+    present |= u32(1) << i
+    @found.push(best)
   }
+
+  @present.push(present)
 }

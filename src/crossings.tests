@@ -1,7 +1,8 @@
 import random
 import ./body { Feet }
 import ./figures { clip_of, figure, repetition, still }
-import ./gyms { random_clips }
+import ./gyms { Crossing, listed, random_clips }
+import ./motion_graph { Spot }
 import ./pose
 
 data PlainStart { spot: Spot, section: Int, feet: Feet }
@@ -75,7 +76,7 @@ fn plain_find(clips: [Clip], smoothness: Smoothness) -> List<Crossing> {
 }
 
 fn expect_plain_crossings(clips: [Clip], smoothness: Smoothness) {
-  expect find(clips, smoothness).sorted_by(it => (it.a, it.b))
+  expect listed(find(clips, smoothness)).sorted_by(it => (it.a, it.b))
     == plain_find(clips, smoothness).sorted_by(it => (it.a, it.b))
 }
 
@@ -110,7 +111,7 @@ test "finds them between two batches of one clip" {
 }
 
 fn find_in(clips: [Clip], max_distance: Size) -> List<Crossing> {
-  find(clips, Smoothness { blend_frames: 4, max_distance, max_slide: 25 })
+  listed(find(clips, Smoothness { blend_frames: 4, max_distance, max_slide: 25 }))
 }
 
 test "a crossing may be as far apart as the limit, and no farther" {

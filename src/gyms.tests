@@ -2,9 +2,9 @@
 import random
 import ./body { Frame }
 import ./clip { BlendFrames, Clip, Part }
-import ./crossings { Smoothness }
+import ./crossings { Crossings, Smoothness }
 import ./figures { clip_of, figure }
-import ./motion_graph { MotionGraph }
+import ./motion_graph { Join, MotionGraph, Spot }
 
 pub const exercises: List<Text> = ["squat", "lunge", "reach"]
 
@@ -35,4 +35,30 @@ pub fn random_clips(edit rng: random.Rng, scenes: Size, length: Size) -> List<Cl
 pub fn graph_of(clips: [Clip], blend_frames: BlendFrames = 4) -> MotionGraph {
   found = crossings.find(clips, Smoothness { blend_frames, max_distance: 2000, max_slide: 45 })
   MotionGraph.new(clips, found, blend_frames)
+}
+
+pub fn joins_of(motion: MotionGraph) -> List<Join> {
+  motion.junctions.flat_map(junction => motion.joins_from(junction))
+}
+
+// The frames from `a` on can be blended with those from `b` on, which come later in the library.
+pub data Crossing { a: Spot, b: Spot, distance: u32 }
+
+pub fn listed(found: Crossings) -> List<Crossing> {
+  var all = List<Crossing>()
+  for block in found.blocks {
+    (rows, columns) = (found.batches[block.rows], found.batches[block.columns])
+    for row, member in rows.members {
+      block.each_in_row(row, (column, best) => all.push(Crossing {
+        a: Spot { clip: u32(rows.clip), frame: u32(member.first + best.row) },
+        b: Spot {
+          clip: u32(columns.clip),
+          frame: u32(columns.members[column].first + best.column),
+        },
+        distance: best.distance,
+      }))
+    }
+  }
+
+  all
 }

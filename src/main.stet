@@ -100,15 +100,17 @@ fn print_joins(folder: cli.File, options: JoinOptions) {
   var writer = csv.Writer.for_programs(',', line_ending: :lf)
   io.with_stdout(add => {
     add("from_clip,from_frame,to_clip,to_frame,frames,distance\n")
-    for join in motion.joins {
-      for spot in [join.from, join.to] {
-        writer.write_cell(loaded.clips[spot.clip].name)
-        writer.write_cell("{spot.frame}")
-      }
+    for junction in motion.junctions {
+      for join in motion.joins_from(junction) {
+        for spot in [join.from, join.to] {
+          writer.write_cell(loaded.clips[spot.clip].name)
+          writer.write_cell("{spot.frame}")
+        }
 
-      writer.write_cell("{motion.blend_frames}")
-      writer.write_cell("{join.distance}")
-      add(writer.take_text())
+        writer.write_cell("{motion.blend_frames}")
+        writer.write_cell("{join.distance}")
+        add(writer.take_text())
+      }
     }
   })
 }

@@ -1,14 +1,16 @@
 import random
 import ./crossings { Smoothness }
 import ./figures { clip_of, exercise_clip, still }
-import ./gyms { graph_of, random_clips }
+import ./gyms { graph_of, joins_of, listed, random_clips }
 
-fn enters(motion: MotionGraph, clip: u32) -> Bool { motion.joins.any(join => join.to.clip == clip) }
+fn enters(motion: MotionGraph, clip: u32) -> Bool {
+  joins_of(motion).any(join => join.to.clip == clip)
+}
 
 test "no join leads into a clip that has no way out" {
   motion = graph_of([exercise_clip("squat"), exercise_clip("fall", after: 300)])
   expect enters(motion, 0) and not enters(motion, 1)
-  expect motion.is_dead_end(motion.node(1, 10))
+  expect motion.is_dead_end(1, 10)
 }
 
 test "somewhere that the coach can only wait is a dead end" {
@@ -46,8 +48,8 @@ test "keeps just the joins that lead to a repetition that can be done again" (se
   var rng = random.new(seed)
   clips = random_clips(edit rng, scenes: 6, length: 8)
   found = crossings.find(clips, Smoothness { blend_frames: 2, max_distance: 2000, max_slide: 45 })
-  all = found.map(it => Join { from: it.a, to: it.b, distance: it.distance })
-    + found.map(it => Join { from: it.b, to: it.a, distance: it.distance })
+  all = listed(found).map(it => Join { from: it.a, to: it.b, distance: it.distance })
+    + listed(found).map(it => Join { from: it.b, to: it.a, distance: it.distance })
 
   var repeatable = Set<Spot>()
   for index, clip in clips {
@@ -62,6 +64,6 @@ test "keeps just the joins that lead to a repetition that can be done again" (se
     plain_reachable(clips, all, 2, Spot { ..join.to, frame: join.to.frame + 2 }).has_any(repeatable)
   })
 
-  expect MotionGraph.new(clips, found, 2).joins.sorted_by(join => (join.from, join.to))
+  expect joins_of(MotionGraph.new(clips, found, 2))
     == expected.sorted_by(join => (join.from, join.to))
 }

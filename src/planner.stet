@@ -83,7 +83,7 @@ fn live_recordings(clips: [Clip], motion: MotionGraph) -> Map<Text, List<Range>>
   for index, clip in clips {
     for part in clip.parts {
       edit live = recordings.get_or_insert(part.exercise else continue, [])
-      if not motion.is_dead_end(motion.node(index, part.end)) {
+      if not motion.is_dead_end(index, part.end) {
         live.push(Range { clip: index, start: part.start, end: part.end })
       }
     }
@@ -113,11 +113,12 @@ fn cheapest_ranges(stages: [List<Arrival>], blend_frames: Int) -> List<Range> {
 }
 
 // How the search got to a node: by starting from an arrival, by playing a frame or by a join.
-type Step = started(Size) | played | joined(Size)
+type Step = started(Size) | played | joined(Join)
 
 type Search {
   // For each node, whether its frame can be played without starting a repetition.
   can_play: List<Bool>,
+  joins: List<List<Join>>,  // Each node's.
   costs: List<Int>,
   steps: List<Step>,
   queue: Heap<(Int, Size)>,
@@ -134,8 +135,16 @@ fn Search.new(clips: [Clip], motion: MotionGraph) -> Search {
     }
   }
 
+  var joins = List.filled(motion.node_count(), List<Join>())
+  for junction in motion.junctions {
+    for join in motion.joins_from(junction) {
+      joins[motion.node(join.from.clip, join.from.frame)].push(join)
+    }
+  }
+
   Search {
     can_play,
+    joins,
     costs: List.filled(motion.node_count(), unreached),
     steps: List.filled(motion.node_count(), Step.played),
     queue: Heap(),
@@ -161,13 +170,13 @@ fn Search.advance(
     if cost > @costs[node] { continue }
     _ = unsettled.swap_remove(node)
     if @can_play[node] { @reach(node + 1, cost + frame_cost, :played) }
-    for index in motion.first_join(node)..motion.first_join(node + 1) {
-      join = motion.joins[index]
-      landing = motion.landing(join)
+    for index in 0..@joins[node].size {
+      join = @joins[node][index]
+      landing = motion.node(join.to.clip, motion.landing(join))
 
       // Most joins can't help however smooth they are, and this saves working out their cost.
       if cost + costs.of_perfect_join(motion.blend_frames) >= @costs[landing] { continue }
-      @reach(landing, cost + costs.of_join(join, motion.blend_frames), :joined(index))
+      @reach(landing, cost + costs.of_join(join, motion.blend_frames), :joined(join))
     }
   }
 
@@ -189,8 +198,7 @@ fn Search.arrival_at(self, motion: MotionGraph, recording: Range) -> Arrival? {
     match @steps[node] {
       :started(previous) => return Arrival { recording, cost, previous, joins: joins.reversed() }
       :played => node -= 1
-      :joined(index) => {
-        join = motion.joins[index]
+      :joined(join) => {
         joins.push(join)
         node = motion.node(join.from.clip, join.from.frame)
       }

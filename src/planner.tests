@@ -1,6 +1,6 @@
 import random
 import ./figures { clip_of, exercise_clip, repetition, still }
-import ./gyms { graph_of, random_clips }
+import ./gyms { graph_of, joins_of, random_clips }
 
 const costs = Costs { frame_rate: 30, max_distance: 2000 }
 
@@ -59,6 +59,7 @@ test "a dead end and an unknown exercise are named" {
 // For each number of repetitions from 1 up that can be played, the least cost of doing so. It
 // tries every move from every (clip, frame, repetitions done) until nothing improves.
 fn plain_costs(clips: [Clip], motion: MotionGraph, exercises: [Text]) -> Map<Int, Int> {
+  joins = joins_of(motion)
   var due = Deque<(Int, Int, Int, Int)>()
   var best = Map<(Int, Int, Int), Int>()
   var totals = Map<Int, Int>()
@@ -73,9 +74,7 @@ fn plain_costs(clips: [Clip], motion: MotionGraph, exercises: [Text]) -> Map<Int
     best[(clip, frame, done)] = cost
     starting = clips[clip].parts.first_where(it => it.start == frame and it.exercise is not none)
     if starting is some(part) {
-      if part.exercise != exercises[done] or motion.is_dead_end(motion.node(clip, part.end)) {
-        continue
-      }
+      if part.exercise != exercises[done] or motion.is_dead_end(clip, part.end) { continue }
 
       totals[done + 1] = min(cost, totals.get(done + 1) else cost)
       if done + 1 < exercises.size { due.push_back((clip, part.end, done + 1, cost)) }
@@ -83,7 +82,7 @@ fn plain_costs(clips: [Clip], motion: MotionGraph, exercises: [Text]) -> Map<Int
       due.push_back((clip, frame + 1, done, cost + 100))
     }
 
-    for join in motion.joins.filter(it => it.from.clip == clip and it.from.frame == frame) {
+    for join in joins.filter(it => it.from.clip == clip and it.from.frame == frame) {
       due.push_back((join.to.clip, join.to.frame + 2, done, cost + costs.of_join(join, 2)))
     }
   }
@@ -93,6 +92,7 @@ fn plain_costs(clips: [Clip], motion: MotionGraph, exercises: [Text]) -> Map<Int
 
 // This panics unless each blend is one of the kept joins.
 fn cost_of(clips: [Clip], motion: MotionGraph, ranges: [Range]) -> Int {
+  joins = joins_of(motion)
   var total = 0
   for i, range in ranges {
     for frame in range.start..range.end {
@@ -103,7 +103,7 @@ fn cost_of(clips: [Clip], motion: MotionGraph, ranges: [Range]) -> Int {
     }
 
     next = ranges.get(i + 1) else break
-    join = motion.joins.first_where(it => {
+    join = joins.first_where(it => {
       it.from.clip == range.clip
         and it.from.frame == range.end
         and it.to.clip == next.clip
