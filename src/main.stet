@@ -4,12 +4,13 @@ import io
 import system
 import ./clip { BlendFrames }
 import ./clip_file
+import ./costs { Costs }
 import ./crossings { Smoothness }
 import ./distances { Packed }
 import ./library { Library }
 import ./matrix { Matrix }
 import ./motion_graph { MotionGraph }
-import ./planner { Costs, Unplayable }
+import ./planner { Unplayable }
 import ./playback { Step }
 import ./routine
 

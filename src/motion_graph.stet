@@ -91,6 +91,11 @@ pub fn MotionGraph.node_count(self) -> Size { @first_nodes[@first_nodes.size - 1
 
 pub fn MotionGraph.node(self, clip: Size, frame: Size) -> Size { @first_nodes[clip] + frame }
 
+pub fn MotionGraph.spot(self, node: Size) -> Spot {
+  clip = @first_nodes.partition_point(first => first <= node) - 1
+  Spot { clip: u32(clip), frame: u32(node - @first_nodes[clip]) }
+}
+
 // The frame of `join.to`'s clip where the coach is once the blend is over.
 pub fn MotionGraph.landing(self, join: Join) -> Size { join.to.frame + @blend_frames }
 

@@ -2,10 +2,10 @@ import random
 import ./figures { clip_of, exercise_clip, repetition, still }
 import ./gyms { graph_of, joins_of, random_clips }
 
-const costs = Costs { frame_rate: 30, max_distance: 2000 }
+const prices = Costs { frame_rate: 30, max_distance: 2000 }
 
 fn planned(clips: [Clip], exercises: [Text]) -> List<(Int, Int, Int)> {
-  plan(clips, graph_of(clips), costs, exercises).ranges.map(it => (it.clip, it.start, it.end))
+  plan(clips, graph_of(clips), prices, exercises).ranges.map(it => (it.clip, it.start, it.end))
 }
 
 test "a clip is joined to itself for another repetition" {
@@ -83,7 +83,9 @@ fn plain_costs(clips: [Clip], motion: MotionGraph, exercises: [Text]) -> Map<Int
     }
 
     for join in joins.filter(it => it.from.clip == clip and it.from.frame == frame) {
-      due.push_back((join.to.clip, join.to.frame + 2, done, cost + costs.of_join(join, 2)))
+      due.push_back(
+        (join.to.clip, join.to.frame + 2, done, cost + prices.of_join(join.distance, 2))
+      )
     }
   }
 
@@ -110,7 +112,7 @@ fn cost_of(clips: [Clip], motion: MotionGraph, ranges: [Range]) -> Int {
         and it.to.frame + 2 == next.start
     }) else panic("the blend is a kept join")
 
-    total += costs.of_join(join, 2)
+    total += prices.of_join(join.distance, 2)
   }
 
   total
@@ -125,7 +127,7 @@ test "plays a routine whenever it can be played, as cheaply as it can be" (seed:
   motion = graph_of(clips, blend_frames: 2)
   expected = plain_costs(clips, motion, exercises)
 
-  sequence = plan(clips, motion, costs, exercises) catch failure {
+  sequence = plan(clips, motion, prices, exercises) catch failure {
     expect expected.size < exercises.size
     match failure {
       :missing_transition(gap) => {

@@ -1,0 +1,271 @@
+// Finds the cheapest way from the end of one repetition to each recording of the next.
+//
+// It's an A* search of the junctions, with the road map as its estimate. A junction has thousands
+// of joins, so they're taken a link at a time, as the search's limit rises to each link's estimate.
+// The answer is the one that Dijkstra's algorithm would give: of two equally cheap ways to a node,
+// it keeps the one from the cheaper node, and then the one from the earlier node.
+import ./clip { Clip }
+import ./costs { Costs, frame_cost, unreached }
+import ./motion_graph { Junction, Link, MotionGraph, Spot }
+import ./road_map { RoadMap, road_to }
+import ./sequence { Range }
+
+// The cheapest way to have played the routine as far as this recording of a repetition. It comes
+// from the arrival numbered `previous` for the repetition before, by way of `hops`.
+pub data Arrival { recording: Range, cost: Int = 0, previous: Size = 0, hops: List<Hop> = [] }
+
+// A blend, from the frame where it begins to the frame that's played once it's over.
+pub data Hop { from: Spot, landing: Spot }
+
+// How the search got to a node: by starting from an arrival, by playing a frame, or by a join from
+// another node.
+type Step = started(u32) | played | joined(u32)
+
+const no_junction = u32.max_value()
+
+data Node {
+  cost: Int = unreached,
+  step: Step = :played,
+  junction: u32 = no_junction,
+  can_play: Bool = true,  // Whether its frame can be played without starting a repetition.
+}
+
+// How far the search has got with a junction's joins.
+data Progress {
+  least: Int = unreached,  // The cost of its cheapest node.
+  // The links with estimates up to this have been followed since its nodes last changed.
+  followed: Int = Int.min_value(),
+  due: Int = unreached,  // The estimate that it's in the queue with.
+}
+
+pub type Search {
+  clips: [Clip],
+  motion: read MotionGraph,
+  costs: Costs,
+  roads: RoadMap,
+  nodes: List<Node>,
+  progress: List<Progress>,
+  // The nodes and junctions to clear before the next search.
+  reached_nodes: List<u32> = [],
+  reached_junctions: List<u32> = [],
+  // The junctions that have a node whose cost has fallen, and that aren't queued for it yet.
+  changed: List<u32> = [],
+  queue: Heap<(Int, u32)> = Heap(),
+}
+
+pub fn Search.new(clips: [Clip], motion: MotionGraph, costs: Costs) -> Search {
+  var nodes = List.filled(motion.node_count(), Node {})
+  for index, clip in clips {
+    nodes[motion.node(index, clip.length())].can_play = false
+    for part in clip.parts {
+      nodes[motion.node(index, part.start)].can_play = part.exercise is none
+    }
+  }
+
+  for index, junction in motion.junctions {
+    first = motion.node(junction.clip, junction.first)
+    for edit node in nodes[first..first + junction.count] { node.junction = u32(index) }
+  }
+
+  Search {
+    clips,
+    motion,
+    costs,
+    roads: RoadMap.new(clips, motion, costs),
+    nodes,
+    progress: List.filled(motion.junctions.size, Progress {}),
+  }
+}
+
+// Returns an arrival for each of the goals that can be reached from one of `sources`.
+pub fn Search.advance(edit self, sources: [Arrival], goals: [Range]) -> List<Arrival> {
+  @clear()
+  for index, source in sources {
+    end = @motion.node(source.recording.clip, source.recording.end)
+    @reach(end, source.cost, :started(u32(index)))
+  }
+
+  guide = @guide_to(goals)
+  @queue_changed(guide)
+
+  // Larger steps follow more links that turn out not to help, and smaller ones take more rounds.
+  step = @costs.of_perfect_join(@motion.blend_frames) / 4
+  while @queue.peek() is some((least, _)) {
+    limit = min(least + step, @bound(guide))
+    if least > limit { break }
+    while @queue.peek() is some((estimate, junction)) and estimate <= limit {
+      @queue.pop((a, b) => a.0 < b.0)
+      if estimate == @progress[junction].due { @expand(junction, guide, limit) }
+    }
+  }
+
+  goals.filter_map(goal => @arrival_at(goal))
+}
+
+fn Search.clear(edit self) {
+  for node in @reached_nodes { @nodes[node].cost = unreached }
+  for junction in @reached_junctions { @progress[junction] = Progress {} }
+  @reached_nodes.clear()
+  @reached_junctions.clear()
+  @queue.clear()
+}
+
+// A way's estimate is the least that it could cost by the time it reaches a goal, less that goal's
+// par. Taking off the pars lets the search reach near and far goals at about the same time.
+type Guide {
+  targets: List<Target>,
+  // For each batch, what the estimate adds to the cost of a node there.
+  ahead: List<Int>,
+  // The same, for a way that takes a join from that node.
+  ahead_by_join: List<Int>,
+}
+
+// A goal that a join may lead to.
+data Target { node: Size, par: Int }
+
+// Each goal's par is what the road map says that it costs, from the nodes reached so far.
+fn Search.guide_to(self, goals: [Range]) -> Guide {
+  var behind = List.filled(@motion.links.size, unreached), ahead = behind
+  for junction in @reached_junctions {
+    edit cost = behind[@motion.junctions[junction].batch]
+    cost = min(cost, @progress[junction].least)
+  }
+
+  @roads.spread_forward(edit behind)
+  var targets = List<Target>()
+  for goal in goals {
+    road = road_to(@clips, @motion, u32(goal.clip), u32(goal.start)) else continue
+    if behind[road.batch] == unreached { continue }
+    targets.push(Target {
+      node: @motion.node(goal.clip, goal.start),
+      par: behind[road.batch] + road.cost,
+    })
+
+    ahead[road.batch] = -behind[road.batch]
+  }
+
+  @roads.spread_backward(edit ahead)
+  ahead_by_join = @roads.by_joins.map(roads => {
+    var least = unreached
+    for road in roads {
+      if ahead[road.batch] != unreached { least = min(least, road.cost + ahead[road.batch]) }
+    }
+
+    least
+  })
+
+  Guide { targets, ahead, ahead_by_join }
+}
+
+// No way whose estimate is above this can match what has been found for any goal.
+fn Search.bound(self, guide: Guide) -> Int {
+  var bound = Int.min_value()
+  for target in guide.targets {
+    cost = @nodes[target.node].cost
+    if cost == unreached { return unreached }
+    bound = max(bound, cost - target.par)
+  }
+
+  bound
+}
+
+// Follows the junction's links whose estimates are within `limit`, and queues it for the rest.
+fn Search.expand(edit self, index: u32, guide: Guide, limit: Int) {
+  junction = @motion.junctions[index]
+  Progress { least, followed, .. } = @progress[index]
+  var next = unreached
+  for i in 0..@roads.by_joins[junction.batch].size {
+    road = @roads.by_joins[junction.batch][i]
+    if guide.ahead[road.batch] == unreached { continue }
+    estimate = least + road.cost + guide.ahead[road.batch]
+    if estimate > limit {
+      next = min(next, estimate)
+    } else if estimate > followed {
+      @follow(junction, @motion.links[junction.batch][i], road.cost)
+    }
+  }
+
+  @progress[index].followed = limit
+  @progress[index].due = next
+  if next != unreached { @queue.push((next, index), (a, b) => a.0 < b.0) }
+  @queue_changed(guide)
+}
+
+// None of the link's joins costs less than `least_cost`.
+fn Search.follow(edit self, junction: Junction, link: Link, least_cost: Int) {
+  motion = @motion
+  motion.each_join(junction, link, join => {
+    from = motion.node(join.from.clip, join.from.frame)
+    landing = motion.node(join.to.clip, motion.landing(join))
+    cost = @nodes[from].cost
+
+    // Most joins can't help however smooth they are, and this saves working out their cost.
+    if cost == unreached or cost + least_cost > @nodes[landing].cost { return }
+    @land(landing, cost + @costs.of_join(join.distance, motion.blend_frames), from)
+  })
+}
+
+fn Search.land(edit self, node: Size, cost: Int, from: Size) {
+  if cost < @nodes[node].cost {
+    @reach(node, cost, :joined(u32(from)))
+  } else if cost == @nodes[node].cost and @wins_tie(from, @nodes[node].step) {
+    @nodes[node].step = :joined(u32(from))
+  }
+}
+
+// Whether a join from the node `from` is preferred to an equally cheap step.
+fn Search.wins_tie(self, from: Size, step: Step) -> Bool {
+  match step {
+    :started(_) => false
+    :played => true  // A join costs more than a frame, so it comes from a cheaper node.
+    :joined(other) => (@nodes[from].cost, from) < (@nodes[other].cost, Size(other))
+  }
+}
+
+// Lowers a node's cost, and those of the nodes that can be played to from there.
+fn Search.reach(edit self, first: Size, first_cost: Int, first_step: Step) {
+  var at = first, cost = first_cost, step = first_step, last_junction = no_junction
+  while cost < @nodes[at].cost {
+    edit node = @nodes[at]
+    if node.cost == unreached { @reached_nodes.push(u32(at)) }
+    (node.cost, node.step) = (cost, step)
+    (junction, can_play) = (node.junction, node.can_play)
+    if junction != last_junction and junction != no_junction { @note_change(junction, cost) }
+    if not can_play { break }
+    (at, cost, step, last_junction) = (at + 1, cost + frame_cost, :played, junction)
+  }
+}
+
+fn Search.note_change(edit self, junction: u32, cost: Int) {
+  edit progress = @progress[junction]
+  if progress.least == unreached { @reached_junctions.push(junction) }
+  progress.least = min(progress.least, cost)
+  @changed.push(junction)
+}
+
+fn Search.queue_changed(edit self, guide: Guide) {
+  while @changed.pop() is some(junction) {
+    ahead = guide.ahead_by_join[@motion.junctions[junction].batch]
+    edit progress = @progress[junction]
+    progress.followed = Int.min_value()
+    if ahead == unreached or progress.least + ahead >= progress.due { continue }
+    progress.due = progress.least + ahead
+    @queue.push((progress.due, junction), (a, b) => a.0 < b.0)
+  }
+}
+
+fn Search.arrival_at(self, recording: Range) -> Arrival? {
+  var node = @motion.node(recording.clip, recording.start), hops = List<Hop>()
+  cost = @nodes[node].cost
+  if cost == unreached { return none }
+  loop {
+    match @nodes[node].step {
+      :started(previous) => return Arrival { recording, cost, previous, hops: hops.reversed() }
+      :played => node -= 1
+      :joined(from) => {
+        hops.push(Hop { from: @motion.spot(from), landing: @motion.spot(node) })
+        node = from
+      }
+    }
+  }
+}

@@ -1,0 +1,100 @@
+import random
+import ./gyms { graph_of, joins_of, random_clips }
+
+// Dijkstra's algorithm, over every node and join.
+fn plain_advance(
+  clips: [Clip],
+  motion: MotionGraph,
+  costs: Costs,
+  sources: [Arrival],
+  goals: [Range],
+) -> List<Arrival> {
+  joins = joins_of(motion).group_by(join => join.from)
+  var best = Map<Spot, Arrival>(), queue = Heap<(Int, Spot)>()
+  for previous, source in sources {
+    end = Spot { clip: u32(source.recording.clip), frame: u32(source.recording.end) }
+    offer(edit best, edit queue, end, Arrival {
+      recording: source.recording,
+      cost: source.cost,
+      previous,
+    })
+  }
+
+  while queue.pop((a, b) => a < b) is some((cost, spot)) {
+    way = copy best[spot]
+    if cost > way.cost { continue }
+    clip = clips[spot.clip]
+    if spot.frame < clip.length()
+        and not clip.parts.any(part => part.start == spot.frame and part.exercise is not none) {
+      offer(
+        edit best,
+        edit queue,
+        Spot { ..spot, frame: spot.frame + 1 },
+        Arrival { ..way, cost: cost + 100 },
+      )
+    }
+
+    for join in joins.get(spot) else continue {
+      landing = Spot { ..join.to, frame: join.to.frame + u32(motion.blend_frames) }
+      offer(edit best, edit queue, landing, Arrival {
+        ..way,
+        cost: cost + costs.of_join(join.distance, motion.blend_frames),
+        hops: way.hops + [Hop { from: spot, landing }],
+      })
+    }
+  }
+
+  goals.filter_map(recording => {
+    way = try best.get(Spot { clip: u32(recording.clip), frame: u32(recording.start) })
+    Arrival { ..way, recording }
+  })
+}
+
+fn offer(
+  edit best: Map<Spot, Arrival>,
+  edit queue: Heap<(Int, Spot)>,
+  spot: Spot,
+  take way: Arrival,
+) {
+  if best.get(spot) is some(known) and known.cost <= way.cost { return }
+  queue.push((way.cost, spot), (a, b) => a < b)
+  best[spot] = way
+}
+
+fn recordings_of(clips: [Clip], motion: MotionGraph, exercise: Str) -> List<Range> {
+  var found = List<Range>()
+  for index, clip in clips {
+    for part in clip.parts {
+      if part.exercise == exercise and not motion.is_dead_end(index, part.end) {
+        found.push(Range { clip: index, start: part.start, end: part.end })
+      }
+    }
+  }
+
+  found
+}
+
+// A high limit on the distance makes every join cost the same, so that many ways tie.
+test "finds just the ways that Dijkstra's algorithm does" (seed: u32) {
+  var rng = random.new(seed)
+  clips =
+    random_clips(edit rng, scenes: 12, length: 7) + random_clips(edit rng, scenes: 4, length: 40)
+  motion = graph_of(clips, blend_frames: 1 + rng.below(3))
+  costs = Costs {
+    frame_rate: [1, 5, 30][rng.below(3)],
+    max_distance: [2000, 1 << 40][rng.below(2)],
+  }
+
+  var search = Search.new(clips, motion, costs), sources = List<Arrival>(), exercise = 0
+  for _ in 0..8 {
+    if rng.below(3) == 0 { exercise = rng.below(gyms.exercises.size) }
+    goals = recordings_of(clips, motion, gyms.exercises[exercise])
+    arrivals = search.advance(sources, goals)
+    expect arrivals == plain_advance(clips, motion, costs, sources, goals)
+    sources = if arrivals.is_empty() {
+      goals.map(recording => Arrival { recording, cost: 100 * rng.below(20) })
+    } else {
+      arrivals
+    }
+  }
+}
