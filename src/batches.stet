@@ -1,8 +1,8 @@
 // A batch is some of a clip's sections, which have the same feet planted, with the poses that their
 // blends cover. Crossings are found between two batches at a time.
-import ./body { Feet }
+import ./body { Feet, Rig }
 import ./bounds { Bounds }
-import ./clip { BlendFrames, Clip }
+import ./clip { BlendFrames, Capture }
 import ./distances { Packed }
 import ./footprints { Footprints }
 import ./pose { Pose }
@@ -24,21 +24,26 @@ pub data Batch {
 pub data Member { first: Size, count: Size, offset: Size }
 
 // Batches with the same feet are in the order of their frames. `index` is the clip's.
-pub fn batches_of(clip: Clip, index: Size, blend_frames: BlendFrames) -> List<Batch> {
-  sections = sections_of(clip, blend_frames)
+pub fn batches_of(
+  capture: Capture,
+  index: Size,
+  rig: Rig,
+  blend_frames: BlendFrames,
+) -> List<Batch> {
+  sections = sections_of(capture.clip, blend_frames)
   var batches = List<Batch>()
   for feet in Feet.all {
     var open: Draft? = none
     for stretch in stretches(sections.filter(section => section.feet == feet)) {
-      draft = Draft.of(clip, stretch, blend_frames)
+      draft = Draft.of(capture, rig, stretch, blend_frames)
       if edit open is some(earlier) and earlier.can_take(draft, blend_frames) {
         earlier.append(draft)
       } else if replace(edit open, draft) is some(full) {
-        batches.push(full.pack(index, feet))
+        batches.push(full.pack(index, feet, rig))
       }
     }
 
-    if open is some(last) { batches.push(last.pack(index, feet)) }
+    if open is some(last) { batches.push(last.pack(index, feet, rig)) }
   }
 
   batches
@@ -60,9 +65,9 @@ fn stretches(sections: [Section]) -> List<[Section]> {
 }
 
 // A batch that may still grow.
-type Draft { members: List<Member>, poses: List<Pose>, footprints: List<Pose> }
+type Draft { members: List<Member>, poses: List<Pose> }
 
-fn Draft.of(clip: Clip, stretch: [Section], blend_frames: BlendFrames) -> Draft {
+fn Draft.of(capture: Capture, rig: Rig, stretch: [Section], blend_frames: BlendFrames) -> Draft {
   start = stretch[0].first
   end = start + stretch.sum(section => section.count) + blend_frames - 1
   Draft {
@@ -71,8 +76,7 @@ fn Draft.of(clip: Clip, stretch: [Section], blend_frames: BlendFrames) -> Draft 
       count: it.count,
       offset: it.first - start,
     }),
-    poses: clip.poses[start..end],
-    footprints: clip.footprints[start..end],
+    poses: capture.poses(rig, start, end),
   }
 }
 
@@ -88,10 +92,9 @@ fn Draft.append(edit self, take next: Draft) {
   }
 
   @poses.append(take next.poses)
-  @footprints.append(take next.footprints)
 }
 
-fn Draft.pack(self, clip: Size, feet: Feet) -> Batch {
+fn Draft.pack(self, clip: Size, feet: Feet, rig: Rig) -> Batch {
   Batch {
     clip,
     feet,
@@ -99,7 +102,7 @@ fn Draft.pack(self, clip: Size, feet: Feet) -> Batch {
     size: @poses.size,
     poses: Packed.of(@poses),
     bounds: Bounds.of(@poses),
-    footprints: Footprints.of(@footprints),
+    footprints: Footprints.of(@poses.map(pose => rig.skeleton.footprint(pose, feet))),
   }
 }
 

@@ -1,9 +1,8 @@
 // Works out poses and planted feet from joint positions.
-import ./placement { Placement, Point }
+import vectors { vec3 }
+import ./placement { Placement }
 import ./pose { Pose }
-
-// The position of each joint, in the order of the skeleton's names.
-pub type Frame = List<Point>
+import ./recording { Extent, Recording }
 
 pub type FrameRate = Int where 1 <= it <= 1000
 
@@ -22,6 +21,10 @@ pub type Skeleton {
   right_foot: Size,
 }
 
+// What all of a library's clips have in common.
+pub data Rig { skeleton: Skeleton, frame_rate: FrameRate, planted: Planted }
+
+// A pose has every joint's x, then every y and every z, and then their movements in the same order.
 const values_per_joint = 6
 
 pub data MissingJoint { name: Text }
@@ -43,32 +46,99 @@ fn find_joint(joints: [Text], name: Str) -> Size {
 
 // Where the coach stands and faces. The line between the hips gives the direction, except for a
 // coach who lies on one side. That line is then nearly vertical, so the line to the head is used.
-pub fn Skeleton.stance(self, frame: Frame) -> Placement {
-  center = (frame[@left_hip] + frame[@right_hip]).scale(0.5)
-  across = frame[@right_hip] - frame[@left_hip]
+pub fn Skeleton.stance(self, frames: Recording, at: Size) -> Placement {
+  (left, right) = (frames.point(at, @left_hip), frames.point(at, @right_hip))
+  center = (left + right).scale(0.5)
+  across = right - left
   is_on_side = across.y.abs() > across.xz().length()
-  Placement.at(center, if is_on_side { frame[@head] - center } else { across })
+  Placement.at(center, if is_on_side { frames.point(at, @head) - center } else { across })
 }
 
 // Each joint's position, and how far it moves in a tenth of a second, as seen from the coach's
 // stance. Returns none if those are too large to compare.
-pub fn Skeleton.pose(self, frames: [Frame], at: Size, rate: FrameRate) -> Pose? {
-  to_body = @stance(frames[at]).inverse()
-  var values = List<Int>()
-  values.reserve(values_per_joint * @joints.size)
-  for joint, position in frames[at] {
-    movement = velocity(frames, at, joint, rate).scale(0.1)
-    for point in [to_body.apply(position), to_body.turn(movement)] {
-      for value in [point.x, point.y, point.z] { values.push(try value.round().to_int()) }
+pub simd fn Rig.pose(self, frames: Recording, at: Size) -> Pose? {
+  to_body = @skeleton.stance(frames, at).inverse()
+  Timing { first, last, per_second } = @timing(frames, at)
+  joints = frames.joints
+  var values = List.filled(values_per_joint * joints, 0)
+  for start in 0..joints by lanes {
+    // The last group overlaps the one before, unless it's the only one.
+    from = max(min(start, joints - lanes), 0)
+    now = points(frames, at, from)
+    before = points(frames, first, from)
+    after = points(frames, last, from)
+    var rounded = [[0; lanes]; values_per_joint]
+    for k in 0..lanes {
+      position = to_body.apply(vec3(now[0][k], now[1][k], now[2][k]))
+      travel =
+        vec3(after[0][k], after[1][k], after[2][k]) - vec3(before[0][k], before[1][k], before[2][k])
+      movement = to_body.turn(travel.scale(per_second).scale(0.1))
+      (rounded[0][k], rounded[3][k]) = (whole(position.x), whole(movement.x))
+      (rounded[1][k], rounded[4][k]) = (whole(position.y), whole(movement.y))
+      (rounded[2][k], rounded[5][k]) = (whole(position.z), whole(movement.z))
+    }
+
+    for plane in 0..values_per_joint {
+      if joints >= lanes {
+        values[plane * joints + from..][..lanes].copy_from(rounded[plane])
+      } else {
+        values[plane * joints..][..joints].copy_from(rounded[plane][..joints])
+      }
     }
   }
 
   Pose.of(values)
 }
 
-pub fn Skeleton.feet(self, frames: [Frame], at: Size, rate: FrameRate, planted: Planted) -> Feet {
-  is_left_planted = is_planted(frames, at, @left_foot, rate, planted)
-  is_right_planted = is_planted(frames, at, @right_foot, rate, planted)
+// How many joints the vector code works on at once.
+const lanes = 8
+
+// The x, y and z of the joints from `from` on. Any past the last joint are at the origin.
+inline fn points(frames: Recording, at: Size, from: Size) -> [[F64; lanes]; 3] {
+  var found = [[0.0; lanes]; 3]
+  for axis in 0..3 {
+    var group = [i32(0); lanes]
+    rest = frames.along(axis, at)[from..]
+    if rest.size >= lanes {
+      group.copy_from(rest[..lanes])
+    } else {
+      group[..rest.size].copy_from(rest)
+    }
+
+    for k in 0..lanes { found[axis][k] = F64(group[k]) }
+  }
+
+  found
+}
+
+// A value that's clamped here is still too large for a pose.
+inline fn whole(value: F64) -> Int { value.round().to_int_clamped(-65_536, 65_536) }
+
+// The first frame whose pose is too large to compare. Nearly every clip is so far from that that
+// its extent rules it out.
+pub fn Rig.first_too_large(self, frames: Recording) -> Size? {
+  require frames.length() > 0
+
+  // The coach stands within the extent. Adding 1 to each length allows for rounding.
+  Extent { low, high, step } = frames.extent()
+  height = max(Int(low[1]).abs(), Int(high[1]).abs())
+  movement = (Int(step) * @frame_rate).ceil_div(10)
+  lengths = [Int(high[0]) - low[0], height, Int(high[2]) - low[2], movement, movement, movement]
+  if F64(frames.joints) * lengths.sum(it => F64(it + 1).powi(2)) < F64(pose.energy_limit) {
+    return none
+  }
+
+  for at in 0..frames.length() {
+    if @pose(frames, at) is none { return at }
+  }
+
+  none
+}
+
+pub fn Rig.feet(self, frames: Recording, at: Size) -> Feet {
+  timing = @timing(frames, at)
+  is_left_planted = @is_planted(frames, at, @skeleton.left_foot, timing)
+  is_right_planted = @is_planted(frames, at, @skeleton.right_foot, timing)
   match (is_left_planted, is_right_planted) {
     (true, true) => :both
     (true, false) => :left
@@ -77,16 +147,18 @@ pub fn Skeleton.feet(self, frames: [Frame], at: Size, rate: FrameRate, planted: 
   }
 }
 
-// The part of a pose that says where on the floor the planted feet are.
-pub fn Skeleton.footprint(self, pose: Pose, feet: Feet) -> Pose {
-  var values = [0; 4]
-  if feet is :left | :both { (values[0], values[1]) = floor_position(pose, @left_foot) }
-  if feet is :right | :both { (values[2], values[3]) = floor_position(pose, @right_foot) }
-  Pose.of(values) else panic("a part of a pose is no larger than the whole")
+// The part of a pose that says where on the floor the planted feet are, as each one's x and z.
+pub data Footprint { left: (i16, i16), right: (i16, i16) }
+
+pub fn Skeleton.footprint(self, pose: Pose, feet: Feet) -> Footprint {
+  Footprint {
+    left: if feet is :left | :both { @floor_position(pose, @left_foot) } else { (0, 0) },
+    right: if feet is :right | :both { @floor_position(pose, @right_foot) } else { (0, 0) },
+  }
 }
 
-fn floor_position(pose: Pose, joint: Size) -> (Int, Int) {
-  (pose.values[values_per_joint * joint], pose.values[values_per_joint * joint + 2])
+fn Skeleton.floor_position(self, pose: Pose, joint: Size) -> (i16, i16) {
+  (pose.values[joint], pose.values[2 * @joints.size + joint])
 }
 
 // How far a blend may drag the planted feet, in mm. It's half as far as a foot can go in that time
@@ -95,17 +167,20 @@ pub fn Planted.max_slide(self, blend_frames: Size, rate: FrameRate) -> Size {
   @max_speed * (blend_frames + 1) / (2 * rate)
 }
 
-fn is_planted(frames: [Frame], at: Size, foot: Size, rate: FrameRate, planted: Planted) -> Bool {
-  frames[at][foot].y <= F64(planted.max_height)
-    and velocity(frames, at, foot, rate).length() <= F64(planted.max_speed)
+inline fn Rig.is_planted(self, frames: Recording, at: Size, foot: Size, timing: Timing) -> Bool {
+  travel = frames.point(timing.last, foot) - frames.point(timing.first, foot)
+  frames.point(at, foot).y <= F64(@planted.max_height)
+    and travel.scale(timing.per_second).length() <= F64(@planted.max_speed)
 }
 
-// In mm a second. It's measured over about a tenth of a second, since at a high frame rate the
-// difference between two neighboring frames is mostly noise.
-fn velocity(frames: [Frame], at: Size, joint: Size, rate: FrameRate) -> Point {
-  reach = max(rate / 20, 1)
+// A frame's velocity, in mm a second, is the travel from `first` to `last` times `per_second`.
+data Timing { first: Size, last: Size, per_second: F64 }
+
+// Velocity is measured over about a tenth of a second, since at a high frame rate the difference
+// between two neighboring frames is mostly noise.
+fn Rig.timing(self, frames: Recording, at: Size) -> Timing {
+  reach = max(@frame_rate / 20, 1)
   first = max(at - reach, 0)
-  last = min(at + reach, frames.size - 1)
-  travel = frames[last][joint] - frames[first][joint]
-  if first == last { travel } else { travel.scale(F64(rate) / F64(last - first)) }
+  last = min(at + reach, frames.length() - 1)
+  Timing { first, last, per_second: F64(@frame_rate) / F64(max(last - first, 1)) }
 }

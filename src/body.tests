@@ -1,21 +1,32 @@
-import vectors { vec3 }
-import ./figures { figure, skeleton }
-import ./pose
+import random
+import ./figures { figure, joint_names, recording_of, rig }
+import ./plain_body { plain_feet, plain_pose, plain_stance }
+import ./recording { Frame }
 
 fn pose_at(frames: [Frame], at: Size, rate: FrameRate = 30) -> Pose {
-  skeleton().pose(frames, at, rate) else panic("the figure is of human size")
+  rig(rate).pose(recording_of(frames), at) else panic("the figure is of human size")
 }
 
-fn moved(frames: [Frame], placement: Placement) -> List<Frame> {
+fn first_feet(frames: [Frame]) -> Feet { rig().feet(recording_of(frames), 0) }
+
+fn in_plain_order(found: Pose) -> Pose? {
+  joints = found.values.size / 6
+  Pose.of(List.filled_by(found.values.size, i => Int(found.values[i % 6 * joints + i / 6])))
+}
+
+fn moved(frames: [recording.Frame], placement: Placement) -> List<recording.Frame> {
   frames.map(frame => frame.map(point => placement.apply(point)))
 }
 
 test "a pose doesn't depend on where the coach stands or faces" (x: i16, z: i16, dx: i8, dz: i8) {
-  upright = [figure(hand: 0), figure(hand: 10), figure(hand: 20)]
+  upright: List<Frame> = [figure(hand: 0), figure(hand: 10), figure(hand: 20)]
   on_side = upright.map(frame => frame.map(point => vec3(point.y, 100.0 - point.x, point.z)))
   elsewhere = Placement.at(vec3(F64(x), 0.0, F64(z)), vec3(F64(dx), 0.0, F64(dz)))
-  expect pose_at(moved(upright, elsewhere), 1) == pose_at(upright, 1)
-  expect pose_at(moved(on_side, elsewhere), 1) == pose_at(on_side, 1)
+
+  // Only the plain version takes positions that aren't whole.
+  for frames in [upright, on_side] {
+    expect plain_pose(moved(frames, elsewhere), 1, 30) == in_plain_order(pose_at(frames, 1))
+  }
 }
 
 test "the same position at another speed is another pose" {
@@ -33,18 +44,50 @@ test "speed doesn't depend on the frame rate, or on being at the end of a clip" 
 }
 
 test "a foot is planted while it's low and slow" {
-  expect skeleton().feet([figure(left_foot: 50)], 0, 30, Planted {}) == :both
-  expect skeleton().feet([figure(left_foot: 51)], 0, 30, Planted {}) == :right
-  expect skeleton().feet([figure(), figure(left_foot: 10)], 0, 30, Planted {}) == :both
-  expect skeleton().feet([figure(), figure(left_foot: 11)], 0, 30, Planted {}) == :right
+  expect first_feet([figure(left_foot: 50)]) == :both
+  expect first_feet([figure(left_foot: 51)]) == :right
+  expect first_feet([figure(), figure(left_foot: 10)]) == :both
+  expect first_feet([figure(), figure(left_foot: 11)]) == :right
 
   sliding = [figure()] + moved([figure()], Placement { x: 20.0 })
-  expect skeleton().feet(sliding, 0, 30, Planted {}) == :neither
+  expect first_feet(sliding) == :neither
 
   var right_raised = figure()
   right_raised[4].y = 200.0
-  expect skeleton().feet([right_raised], 0, 30, Planted {}) == :left
+  expect first_feet([right_raised]) == :left
 }
 
-expect skeleton().pose([figure(hand: 40_000)], 0, 30) is none
+expect rig().pose(recording_of([figure(hand: 40_000)]), 0) is none
 expect Skeleton.new(["head", "left_hip"]) fails MissingJoint { name: "right_hip" }
+
+// A figure that's anywhere on the floor, and may be too large or too fast to compare.
+fn random_frames(edit rng: random.Rng, joints: Size) -> List<Frame> {
+  place = [0, 3000, (1 << 31) - 100_000][rng.below(3)]
+  reach = [2, 80, 2000, 9000, 40_000][rng.below(5)]
+  jitter = [1, 4, 30, 3000][rng.below(4)]
+  still = List.filled_by(joints, _ => [
+    place + rng.below(reach),
+    rng.below(reach) - 9,
+    -place - rng.below(reach),
+  ])
+  List.filled_by(1 + rng.below(9), _ => still.map(([x, y, z]) => {
+    vec3(F64(x + rng.below(jitter)), F64(y + rng.below(jitter)), F64(z + rng.below(jitter)))
+  }))
+}
+
+test "stances, poses and feet are those of the plain version" (seed: u32) {
+  var rng = random.new(seed)
+  names = joint_names[..5] + List.filled_by(rng.below(22), i => "extra{i}")
+  frame_rate = [1, 25, 39, 60, 1000][rng.below(5)]
+  setup = Rig { skeleton: Skeleton.new(names), frame_rate, planted: Planted {} }
+  frames = random_frames(edit rng, names.size)
+  recorded = recording_of(frames)
+  expected = List.filled_by(frames.size, at => plain_pose(frames, at, frame_rate))
+  expect setup.first_too_large(recorded) == expected.find_where(it => it is none)
+  for at, frame in frames {
+    expect setup.skeleton.stance(recorded, at) == plain_stance(frame)
+    expect (if setup.pose(recorded, at) is some(found) { in_plain_order(found) } else { none })
+      == expected[at]
+    expect setup.feet(recorded, at) == plain_feet(frames, at, frame_rate, Planted {})
+  }
+}

@@ -13,7 +13,8 @@ pub simd fn Bounds.of(poses: [Pose]) -> Bounds {
   Bounds { low, high }
 }
 
-inline fn widen(edit low: [i16], edit high: [i16], values: [i16]) {
+// Widens each range to take in its value.
+pub inline fn widen<T: Ordered + Plain>(edit low: [T], edit high: [T], values: [T]) {
   require low.size == values.size, high.size == values.size
 
   for i, value in values {

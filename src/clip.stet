@@ -1,6 +1,8 @@
 // A clip, and the rule for where it may be joined to another.
-import ./body { Feet, Frame, FrameRate, Planted, Skeleton }
+import ./body { Feet, Rig }
+import ./placement { Placement }
 import ./pose { Pose }
+import ./recording { Recording }
 
 // The frames from `start` up to `end`, which is left out. They're only ever played whole. If the
 // part names an exercise, it counts as one repetition of that exercise.
@@ -8,15 +10,17 @@ pub data Part { start: Size, end: Size, exercise: Text? = none }
 
 pub type BlendFrames = Int where 1 <= it <= 1000
 
+// What planning needs to know about a clip. That leaves out its joint positions, which are large.
 pub type Clip {
   pub readonly name: Text,
-  pub readonly frames: List<Frame>,
-  pub readonly poses: List<Pose>,
   pub readonly feet: List<Feet>,
-  pub readonly footprints: List<Pose>,
+  pub readonly stances: List<Placement>,
   pub readonly parts: List<Part>,
 }
   claim are_in_order(@parts, @feet.size)
+
+// A clip with its joint positions.
+pub data Capture { clip: Clip, frames: Recording }
 
 // Each part has a frame, lies in the clip, and ends before any later one starts.
 pub spec fn are_in_order(parts: [Part], frame_count: Int) -> Bool {
@@ -38,26 +42,24 @@ ClipError is Shown {
   }
 }
 
-pub fn Clip.new(
-  take name: Text,
-  take frames: List<Frame>,
-  marked: [Part],
-  skeleton: Skeleton,
-  rate: FrameRate,
-  planted: Planted,
-) -> Clip {
-  if frames.is_empty() { fail ClipError.no_frames }
+pub fn Clip.new(take name: Text, frames: Recording, marked: [Part], rig: Rig) -> Clip {
+  length = frames.length()
+  if length == 0 { fail ClipError.no_frames }
   parts = marked.sorted_by(part => part.start)
-  check_parts(parts, frames.size)
+  check_parts(parts, length)
+  if rig.first_too_large(frames) is some(at) { fail ClipError.too_large(at) }
 
-  var poses = List<Pose>()
-  for at in 0..frames.size {
-    poses.push(skeleton.pose(frames, at, rate) else fail ClipError.too_large(at))
-  }
+  feet = List.filled_by(length, at => rig.feet(frames, at))
+  stances = List.filled_by(length, at => rig.skeleton.stance(frames, at))
+  Clip { name, feet, stances, parts }
+}
 
-  feet = List.filled_by(frames.size, at => skeleton.feet(frames, at, rate, planted))
-  footprints = List.filled_by(frames.size, at => skeleton.footprint(poses[at], feet[at]))
-  Clip { name, frames, poses, feet, footprints, parts }
+// The poses of the frames from `start` up to `end`.
+pub fn Capture.poses(self, rig: Rig, start: Size, end: Size) -> List<Pose> {
+  List.filled_by(
+    end - start,
+    i => rig.pose(@frames, start + i) else panic("Clip.new checked its size"),
+  )
 }
 
 fn check_parts(parts: [Part], frame_count: Size) {

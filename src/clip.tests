@@ -1,24 +1,25 @@
-import ./figures { clip_of, repetition, skeleton, still }
+import ./figures { clip_of, recording_of, repetition, rig, still }
+import ./recording { Frame }
 
 fn blend_starts(clip: Clip, frames: BlendFrames) -> List<Int> {
   List.filled_by(clip.length() + 2, at => at).filter(at => clip.blend_feet(at, frames) is not none)
 }
 
 test "a blend may come right up to a protected part or a repetition, but not into it" {
-  clip = clip_of("a", still(14), [repetition("squat", 9, 11), Part { start: 3, end: 5 }])
+  clip = clip_of("a", still(14), [repetition("squat", 9, 11), Part { start: 3, end: 5 }]).clip
   expect blend_starts(clip, 3) == [0, 5, 6, 11]
   expect blend_starts(clip, 5) == []
 }
 
 test "a blend doesn't span a foot's leaving the floor" {
-  clip = clip_of("a", still(5) + still(5, left_foot: 200))
+  clip = clip_of("a", still(5) + still(5, left_foot: 200)).clip
   expect blend_starts(clip, 3) == [0, 1, 4, 5, 6, 7]
   expect clip.blend_feet(1, 3) == :both
   expect clip.blend_feet(4, 3) == :right
 }
 
-fn try_clip(take frames: List<Frame>, parts: [Part]) -> Clip {
-  Clip.new("a", frames, parts, skeleton(), 30, Planted {})
+fn try_clip(frames: [Frame], parts: [Part]) -> Clip {
+  Clip.new("a", recording_of(frames), parts, rig())
 }
 
 test "parts have to lie in the clip, and may meet but not overlap" {

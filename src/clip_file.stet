@@ -1,7 +1,6 @@
 // A clip's file is CSV with a row for each frame, and columns such as head.x for each joint.
 import csv
-import vectors { vec3 }
-import ./body { Frame }
+import ./recording { Frame, Recording }
 
 pub type FileError = no_column(Text) | bad_number(line: Size, column: Text)
 
@@ -25,32 +24,29 @@ fn column_names(joints: [Text]) -> List<Text> {
 }
 
 // Columns are found by name, and any others are ignored.
-pub fn parse(text: Str, joints: [Text]) -> List<Frame> {
+pub fn parse(text: Str, joints: [Text]) -> Recording {
+  require joints.size > 0
+
   var reader = csv.named_reader(text, ',')
   columns =
     column_names(joints).map(name => reader.names.find(name) else fail FileError.no_column(name))
 
-  var frames = List<Frame>()
+  var coordinates = List<i32>()
   while reader.next() {
-    frames.push(
-      List.filled_by(
-        joints.size,
-        joint => vec3(
-          coordinate(reader, columns[3 * joint]),
-          coordinate(reader, columns[3 * joint + 1]),
-          coordinate(reader, columns[3 * joint + 2]),
-        ),
-      )
-    )
+    start = coordinates.size
+    coordinates.grow_by(columns.size, 0)
+    for i, column in columns {
+      coordinates[start + i % 3 * joints.size + i / 3] = coordinate(reader, column)
+    }
   }
 
-  frames
+  Recording { joints: joints.size, coordinates }
 }
 
 // Fractions are refused, since a file in metres would round to poses that all look alike.
-fn coordinate(reader: csv.Reader, column: Size) -> F64 {
+fn coordinate(reader: csv.Reader, column: Size) -> i32 {
   if reader.row[column].trim().to_int() is some(number) and i32.of(number) is some(millimetres) {
-    return F64(millimetres)
+    return millimetres
   }
 
   fail FileError.bad_number(line: reader.line, column: reader.names[column])

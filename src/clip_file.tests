@@ -1,6 +1,9 @@
+import vectors { vec3 }
+import ./figures { frames_of }
+
 test "columns are found by name" {
   text = "time,\"a.z\",a.y,a.x\r\n0.00,3,2,1\r\n0.03, -6,5,4\r\n"
-  expect parse(text, ["a"]) == [[vec3(1.0, 2.0, 3.0)], [vec3(4.0, 5.0, -6.0)]]
+  expect frames_of(parse(text, ["a"])) == [[vec3(1.0, 2.0, 3.0)], [vec3(4.0, 5.0, -6.0)]]
   expect parse(text, ["a", "b"]) fails FileError.no_column("b.x")
 }
 
@@ -14,5 +17,6 @@ test "a position is a whole number" {
 
 test "what's written reads back" (points: List<(i32, i32, i32)>) {
   frames: List<Frame> = points.map(((x, y, z)) => [vec3(F64(x), F64(y), F64(z))])
-  expect parse(header(["a, b"]) + frames.map(frame => row(frame)).join(""), ["a, b"]) == frames
+  text = header(["a, b"]) + frames.map(frame => row(frame)).join("")
+  expect frames_of(parse(text, ["a, b"])) == frames
 }

@@ -2,10 +2,10 @@
 // A pair is left out only if it can't be part of a crossing: a frame is protected, their planted
 // feet differ, or their batches' bounds are too far apart.
 import parallel
-import ./batches { Batch, Member, batches_of }
+import ./batches { Batch, Member }
 import ./blends { Best, Blends }
 import ./block { Block }
-import ./clip { BlendFrames, Clip }
+import ./clip { BlendFrames }
 import ./distances { lanes }
 import ./matrix { Matrix, run_size, too_far }
 import ./sections { max_starts }
@@ -21,9 +21,8 @@ pub data Outline { clip: Size, members: List<Member> }
 // `max_slide` limits how far apart their planted feet are, in mm.
 pub data Smoothness { blend_frames: BlendFrames, max_distance: Size, max_slide: Size }
 
-pub fn find(clips: [Clip], smoothness: Smoothness) -> Crossings {
-  batches =
-    parallel.filled_by(clips.size, i => batches_of(clips[i], i, smoothness.blend_frames)).flatten()
+// The batches are in the order of their clips.
+pub fn find(take batches: List<Batch>, smoothness: Smoothness) -> Crossings {
   blocks = parallel.filled_by(batches.size, rows => {
     var search = Search { smoothness }, found = List<Block>()
     for columns in rows..batches.size {

@@ -1,8 +1,10 @@
 import random
 import ./body { Feet }
-import ./figures { clip_of, figure, repetition, still }
-import ./gyms { Crossing, listed, random_clips }
+import ./clip { Capture, Clip }
+import ./figures { clip_of, clips_of, figure, frames_of, repetition, still }
+import ./gyms { Crossing, crossings_of, listed, random_clips }
 import ./motion_graph { Spot }
+import ./plain_body { plain_pose }
 import ./pose
 
 data PlainStart { spot: Spot, section: Int, feet: Feet }
@@ -32,11 +34,12 @@ fn plain_starts(clips: [Clip], blend_frames: Int) -> List<PlainStart> {
 }
 
 // The test figure's hips stay at the origin, so its recorded positions can be compared directly.
-fn plain_slide(a: Clip, a_frame: Int, b: Clip, b_frame: Int) -> F64 {
+fn plain_slide(a: Capture, a_frame: Int, b: Capture, b_frame: Int) -> F64 {
   var squares = 0.0
   for (joint, side) in [(3, Feet.left), (4, Feet.right)] {
-    if a.feet[a_frame] == side or a.feet[a_frame] == :both {
-      squares += (a.frames[a_frame][joint] - b.frames[b_frame][joint]).xz().length_squared()
+    if a.clip.feet[a_frame] == side or a.clip.feet[a_frame] == :both {
+      squares += (a.frames.point(a_frame, joint) - b.frames.point(b_frame, joint)).xz()
+        .length_squared()
     }
   }
 
@@ -44,8 +47,13 @@ fn plain_slide(a: Clip, a_frame: Int, b: Clip, b_frame: Int) -> F64 {
 }
 
 // Tries every pair of starts, with the plain distance.
-fn plain_find(clips: [Clip], smoothness: Smoothness) -> List<Crossing> {
-  starts = plain_starts(clips, smoothness.blend_frames)
+fn plain_find(clips: [Capture], smoothness: Smoothness) -> List<Crossing> {
+  starts = plain_starts(clips_of(clips), smoothness.blend_frames)
+  poses = clips.map(clip => {
+    frames = frames_of(clip.frames)
+    List.filled_by(frames.size, at => plain_pose(frames, at, 30) else panic("it's of human size"))
+  })
+
   var best = Map<(Int, Int), Crossing>()
   for i, second in starts {
     for first in starts[..i] {
@@ -54,10 +62,8 @@ fn plain_find(clips: [Clip], smoothness: Smoothness) -> List<Crossing> {
       if a.clip == b.clip and b.frame - a.frame < smoothness.blend_frames { continue }
       var distance = 0
       for k in 0..smoothness.blend_frames {
-        distance = max(
-          distance,
-          pose.distance(clips[a.clip].poses[k + a.frame], clips[b.clip].poses[k + b.frame]),
-        )
+        distance =
+          max(distance, pose.distance(poses[a.clip][k + a.frame], poses[b.clip][k + b.frame]))
       }
 
       if distance > smoothness.max_distance { continue }
@@ -75,8 +81,8 @@ fn plain_find(clips: [Clip], smoothness: Smoothness) -> List<Crossing> {
   best.values()
 }
 
-fn expect_plain_crossings(clips: [Clip], smoothness: Smoothness) {
-  expect listed(find(clips, smoothness)).sorted_by(it => (it.a, it.b))
+fn expect_plain_crossings(clips: [Capture], smoothness: Smoothness) {
+  expect listed(crossings_of(clips, smoothness)).sorted_by(it => (it.a, it.b))
     == plain_find(clips, smoothness).sorted_by(it => (it.a, it.b))
 }
 
@@ -110,8 +116,8 @@ test "finds them between two batches of one clip" {
   expect_plain_crossings(clips, Smoothness { blend_frames: 2, max_distance: 2000, max_slide: 45 })
 }
 
-fn find_in(clips: [Clip], max_distance: Size) -> List<Crossing> {
-  listed(find(clips, Smoothness { blend_frames: 4, max_distance, max_slide: 25 }))
+fn find_in(clips: [Capture], max_distance: Size) -> List<Crossing> {
+  listed(crossings_of(clips, Smoothness { blend_frames: 4, max_distance, max_slide: 25 }))
 }
 
 test "a crossing may be as far apart as the limit, and no farther" {

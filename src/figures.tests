@@ -1,7 +1,8 @@
 // A stick figure for tests.
 import vectors { vec3 }
-import ./body { Frame, Planted, Skeleton }
-import ./clip { Clip, Part }
+import ./body { FrameRate, Planted, Rig, Skeleton }
+import ./clip { Capture, Clip, Part }
+import ./recording { Frame, Recording }
 
 pub const joint_names: List<Text> = [
   "head", "left_hip", "right_hip", "left_foot", "right_foot", "hand",
@@ -9,6 +10,10 @@ pub const joint_names: List<Text> = [
 
 pub fn skeleton() -> Skeleton {
   Skeleton.new(joint_names) catch _ { panic("it has every joint") }
+}
+
+pub fn rig(frame_rate: FrameRate = 30) -> Rig {
+  Rig { skeleton: skeleton(), frame_rate, planted: Planted {} }
 }
 
 // The figure stands at the origin. `hand` and `left_foot` are how far those are raised, and `step`
@@ -26,9 +31,27 @@ pub fn figure(hand: Int = 0, left_foot: Int = 0, step: Int = 0) -> Frame {
 
 pub fn repetition(exercise: Str, start: Size, end: Size) -> Part { Part { start, end, exercise } }
 
-pub fn clip_of(name: Str, take frames: List<Frame>, parts: [Part] = []) -> Clip {
-  Clip.new(name, frames, parts, skeleton(), 30, Planted {}) catch _ { panic("the clip is valid") }
+// The positions have to be whole numbers.
+pub fn recording_of(frames: [Frame]) -> Recording {
+  values =
+    frames.flat_map(frame => frame.map(it => it.x) + frame.map(it => it.y) + frame.map(it => it.z))
+  Recording {
+    joints: frames.first()?.size else joint_names.size,
+    coordinates: values.map(value => i32(value.to_int() else panic("a position is finite"))),
+  }
 }
+
+pub fn frames_of(recording: Recording) -> List<Frame> {
+  List.filled_by(recording.length(), at => recording.frame(at))
+}
+
+pub fn clip_of(name: Str, frames: [Frame], parts: [Part] = []) -> Capture {
+  recording = recording_of(frames)
+  clip = Clip.new(name, recording, parts, rig()) catch _ { panic("the clip is valid") }
+  Capture { clip, frames: recording }
+}
+
+pub fn clips_of(captures: [Capture]) -> List<Clip> { captures.map(capture => capture.clip) }
 
 // A figure that holds one position.
 pub fn still(frames: Size, hand: Int = 0, left_foot: Int = 0) -> List<Frame> {
@@ -36,7 +59,7 @@ pub fn still(frames: Size, hand: Int = 0, left_foot: Int = 0) -> List<Frame> {
 }
 
 // A repetition at frames 6..10, with the hand at one height before it and at another after it.
-pub fn exercise_clip(exercise: Str, before: Int = 0, after: Int = 0) -> Clip {
+pub fn exercise_clip(exercise: Str, before: Int = 0, after: Int = 0) -> Capture {
   frames = still(6, hand: before) + still(4, hand: 900) + still(6, hand: after)
   clip_of(exercise, frames, [repetition(exercise, 6, 10)])
 }

@@ -1,22 +1,21 @@
 // Where the planted feet are in some frames, for finding the pairs of frames between which a blend
 // would drag them. A slide is the square of how far, worked out as a distance is.
+import ./body { Footprint }
 import ./distances
 import ./matrix { run_size, too_far }
-import ./pose { Pose }
 
 // Each foot's x and z are the halves of one number. The lists are filled up to whole runs.
 pub type Footprints { lefts: List<i32>, rights: List<i32>, energies: List<u32> }
   where lefts.size == energies.size and rights.size == energies.size
 
-// Each footprint has the left foot's x and z, and then the right's.
-pub fn Footprints.of(prints: [Pose]) -> Footprints {
+pub fn Footprints.of(prints: [Footprint]) -> Footprints {
   size = prints.size.round_up(run_size)
   var lefts = List.filled(size, i32(0)), rights = List.filled(size, i32(0))
   var energies = List.filled(size, u32(0))
   for i, print in prints {
-    lefts[i] = pair_of(print.values[0], print.values[1])
-    rights[i] = pair_of(print.values[2], print.values[3])
-    energies[i] = print.energy
+    lefts[i] = pair_of(print.left)
+    rights[i] = pair_of(print.right)
+    energies[i] = u32(distances.dot(lefts[i], lefts[i]) + distances.dot(rights[i], rights[i]))
   }
 
   Footprints { lefts, rights, energies }
@@ -47,4 +46,4 @@ pub simd fn Footprints.rule_out(
   }
 }
 
-fn pair_of(low: i16, high: i16) -> i32 { (i32(high) << 16) | u16.wrap(low) }
+fn pair_of(position: (i16, i16)) -> i32 { (i32(position.1) << 16) | u16.wrap(position.0) }

@@ -1,15 +1,16 @@
 // Random libraries. The figure holds only a few positions, so that clips often meet.
 import random
-import ./body { Frame }
-import ./clip { BlendFrames, Clip, Part }
+import ./batches { Batch, batches_of }
+import ./clip { BlendFrames, Capture, Part }
 import ./crossings { Crossings, Smoothness }
-import ./figures { clip_of, figure }
+import ./figures { clip_of, clips_of, figure, rig }
 import ./motion_graph { Join, MotionGraph, Spot }
+import ./recording { Frame }
 
 pub const exercises: List<Text> = ["squat", "lunge", "reach"]
 
 // Each clip has up to `scenes` stretches of up to `length` frames, some of which are marked.
-pub fn random_clips(edit rng: random.Rng, scenes: Size, length: Size) -> List<Clip> {
+pub fn random_clips(edit rng: random.Rng, scenes: Size, length: Size) -> List<Capture> {
   List.filled_by(1 + rng.below(4), i => {
     var frames = List<Frame>(), parts = List<Part>()
     for _ in 0..1 + rng.below(scenes) {
@@ -32,9 +33,18 @@ pub fn random_clips(edit rng: random.Rng, scenes: Size, length: Size) -> List<Cl
   })
 }
 
-pub fn graph_of(clips: [Clip], blend_frames: BlendFrames = 4) -> MotionGraph {
-  found = crossings.find(clips, Smoothness { blend_frames, max_distance: 2000, max_slide: 45 })
-  MotionGraph.new(clips, found, blend_frames)
+pub fn crossings_of(clips: [Capture], smoothness: Smoothness) -> Crossings {
+  var batches = List<Batch>()
+  for index, clip in clips {
+    batches.append(batches_of(clip, index, rig(), smoothness.blend_frames))
+  }
+
+  crossings.find(batches, smoothness)
+}
+
+pub fn graph_of(clips: [Capture], blend_frames: BlendFrames = 4) -> MotionGraph {
+  found = crossings_of(clips, Smoothness { blend_frames, max_distance: 2000, max_slide: 45 })
+  MotionGraph.new(clips_of(clips), found, blend_frames)
 }
 
 pub fn joins_of(motion: MotionGraph) -> List<Join> {

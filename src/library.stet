@@ -2,11 +2,14 @@
 import cores
 import io
 import json { Json }
-import ./body { FrameRate, Planted, Skeleton }
-import ./clip { Clip, Part }
+import ./body { FrameRate, Planted, Rig, Skeleton }
+import ./clip { Capture, Clip, Part }
 import ./clip_file
 
-pub data Library { skeleton: Skeleton, frame_rate: FrameRate, planted: Planted, clips: List<Clip> }
+pub data Library { rig: Rig, clips: List<Clip> }
+
+// A library whose clips haven't been read yet.
+pub type Catalog { folder: Path, pub readonly rig: Rig, entries: List<ClipEntry> }
 
 pub data LibraryError { message: Text }
 
@@ -23,7 +26,7 @@ data ClipEntry { name: Name, repetitions: List<RepetitionEntry> = [], protected:
 data RepetitionEntry { exercise: Name, start: Size, end: Size }
 data Span { start: Size, end: Size }
 
-pub fn load(folder: Path) -> Library {
+pub fn open(folder: Path) -> Catalog {
   contents = io.read("{folder}/library.json") catch e { fail LibraryError { message: "{e}" } }
 
   // This is strict because a misspelled "protected" would otherwise leave frames unprotected.
@@ -34,8 +37,29 @@ pub fn load(folder: Path) -> Library {
     fail manifest_error("the joints have to include {missing.name}")
   }
 
-  clips = cores.map(manifest.clips, entry => load_clip(folder, entry, manifest, skeleton))
-  Library { skeleton, frame_rate: manifest.frame_rate, planted: manifest.planted, clips }
+  rig = Rig { skeleton, frame_rate: manifest.frame_rate, planted: manifest.planted }
+  Catalog { folder, rig, entries: manifest.clips }
+}
+
+// Reads and checks every clip. Joint positions are only in memory for a few clips at a time, so
+// `keep` is given each clip and its index, and returns what else is wanted of it.
+pub fn Catalog.load<T: Copy + Owned>(
+  self,
+  keep: concurrent fn(Capture, Size) -> T,
+) -> (Library, List<T>) {
+  loaded = cores.map(List.filled_by(@entries.size, index => index), index => {
+    capture = @read_clip(@entries[index])
+    kept = keep(capture, index)
+    (take capture.clip, kept)
+  })
+
+  var clips = List<Clip>(), all_kept = List<T>()
+  for (clip, kept) in take loaded {
+    clips.push(clip)
+    all_kept.push(kept)
+  }
+
+  (Library { rig: @rig, clips }, all_kept)
 }
 
 fn manifest_error(problem: Str) -> LibraryError {
@@ -50,22 +74,24 @@ fn check_distinct(kind: Str, names: [Str]) {
   }
 }
 
-fn load_clip(folder: Path, entry: ClipEntry, manifest: Manifest, skeleton: Skeleton) -> Clip {
+fn Catalog.read_clip(self, entry: ClipEntry) -> Capture {
   file = "{entry.name}.csv"
-  path = folder.inside(file) else fail manifest_error("{file} isn't inside the library's folder")
+  path = @folder.inside(file) else fail manifest_error("{file} isn't inside the library's folder")
   text = io.read_text(path) catch e { fail LibraryError { message: "{e}" } }
-  frames = clip_file.parse(text, skeleton.joints) catch e {
+  frames = clip_file.parse(text, @rig.skeleton.joints) catch e {
     fail LibraryError { message: "{file}: {e}" }
   }
 
   parts = entry.repetitions.map(it => Part { start: it.start, end: it.end, exercise: it.exercise })
     + entry.protected.map(span => Part { start: span.start, end: span.end })
-  Clip.new(entry.name, frames, parts, skeleton, manifest.frame_rate, manifest.planted) catch e {
+  clip = Clip.new(entry.name, frames, parts, @rig) catch e {
     fail LibraryError { message: "{file}: {e}" }
   }
+
+  Capture { clip, frames }
 }
 
-pub fn Library.clip_named(self, name: Str) -> read Clip {
-  @clips.first_where(clip => clip.name == name)
+pub fn Library.index_of(self, name: Str) -> Size {
+  @clips.find_where(clip => clip.name == name)
     else fail LibraryError { message: "the library has no clip named {name}" }
 }

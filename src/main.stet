@@ -2,6 +2,8 @@ import cli
 import csv
 import io
 import system
+import ./batches { Batch, batches_of }
+import ./body { Rig }
 import ./clip { BlendFrames }
 import ./clip_file
 import ./costs { Costs }
@@ -12,6 +14,8 @@ import ./matrix { Matrix }
 import ./motion_graph { MotionGraph }
 import ./planner { Unplayable }
 import ./playback { Step }
+import ./pose { Pose }
+import ./recording { Recording }
 import ./routine
 
 // Finds where a coach can move smoothly from one exercise animation to another.
@@ -39,29 +43,45 @@ JoinOptions is cli.Cli { blend as "--blend FRAMES", tolerance as "--tolerance MM
 
 data Refusal { exit_code: u8, message: Text }
 
-fn JoinOptions.smoothness(self, loaded: Library) -> Smoothness {
-  blend_frames = @blend else loaded.frame_rate.ceil_div(4)
+fn JoinOptions.smoothness(self, rig: Rig) -> Smoothness {
+  blend_frames = @blend else rig.frame_rate.ceil_div(4)
   Smoothness {
     blend_frames,
-    max_slide: loaded.planted.max_slide(blend_frames, loaded.frame_rate),
-    max_distance: Int(@tolerance).pow(2) * loaded.skeleton.joints.size,
+    max_slide: rig.planted.max_slide(blend_frames, rig.frame_rate),
+    max_distance: Int(@tolerance).pow(2) * rig.skeleton.joints.size,
   }
 }
 
-fn build_graph(loaded: Library, smoothness: Smoothness) -> MotionGraph {
-  found = crossings.find(loaded.clips, smoothness)
-  MotionGraph.new(loaded.clips, found, smoothness.blend_frames)
-}
+// A library and its graph. It has each clip's joint positions only if they were asked for.
+data Gym { loaded: Library, motion: MotionGraph, costs: Costs, recordings: List<Recording> }
 
-fn plan_steps(loaded: Library, items: Routine, options: JoinOptions) -> List<Step> {
-  smoothness = options.smoothness(loaded)
-  motion = build_graph(loaded, smoothness)
-  costs = Costs { frame_rate: loaded.frame_rate, max_distance: smoothness.max_distance }
-  sequence = planner.plan(loaded.clips, motion, costs, routine.repetitions(items)) catch reason {
-    fail explain(reason, loaded)
+fn load_gym(folder: cli.File, options: JoinOptions, with_recordings: Bool = false) -> Gym {
+  catalog = library.open(folder.path())
+  rig = catalog.rig
+  smoothness = options.smoothness(rig)
+  (loaded, kept) = catalog.load((capture, index) => {
+    recording: Recording? = if with_recordings { capture.frames } else { none }
+    (batches_of(capture, index, rig, smoothness.blend_frames), recording)
+  })
+
+  var batches = List<Batch>(), recordings = List<Recording>()
+  for (clip_batches, recording) in take kept {
+    batches.append(clip_batches)
+    if take recording is some(frames) { recordings.push(frames) }
   }
 
-  playback.steps(loaded, sequence)
+  found = crossings.find(batches, smoothness)
+  motion = MotionGraph.new(loaded.clips, found, smoothness.blend_frames)
+  costs = Costs { frame_rate: rig.frame_rate, max_distance: smoothness.max_distance }
+  Gym { loaded, motion, costs, recordings }
+}
+
+fn Gym.steps(self, items: Routine) -> List<Step> {
+  sequence = planner.plan(@loaded.clips, @motion, @costs, routine.repetitions(items)) catch reason {
+    fail explain(reason, @loaded)
+  }
+
+  playback.steps(@loaded, sequence)
 }
 
 fn explain(reason: Unplayable, loaded: Library) -> Refusal {
@@ -79,25 +99,24 @@ fn explain(reason: Unplayable, loaded: Library) -> Refusal {
 }
 
 fn print_plan(folder: cli.File, items: Routine, options: JoinOptions) {
-  loaded = library.load(folder.path())
-  steps = plan_steps(loaded, items, options)
-  io.with_stdout(add => for step in steps { add(step.json(loaded) + "\n") })
+  gym = load_gym(folder, options)
+  steps = gym.steps(items)
+  io.with_stdout(add => for step in steps { add(step.json(gym.loaded) + "\n") })
 }
 
 fn print_frames(folder: cli.File, items: Routine, options: JoinOptions) {
-  loaded = library.load(folder.path())
-  steps = plan_steps(loaded, items, options)
+  gym = load_gym(folder, options, with_recordings: true)
+  steps = gym.steps(items)
   io.with_stdout(add => {
-    add(clip_file.header(loaded.skeleton.joints))
+    add(clip_file.header(gym.loaded.rig.skeleton.joints))
     for step in steps {
-      for frame in step.frames(loaded) { add(clip_file.row(frame)) }
+      for frame in step.frames(gym.recordings) { add(clip_file.row(frame)) }
     }
   })
 }
 
 fn print_joins(folder: cli.File, options: JoinOptions) {
-  loaded = library.load(folder.path())
-  motion = build_graph(loaded, options.smoothness(loaded))
+  Gym { loaded, motion, .. } = load_gym(folder, options)
   var writer = csv.Writer.for_programs(',', line_ending: :lf)
   io.with_stdout(add => {
     add("from_clip,from_frame,to_clip,to_frame,frames,distance\n")
@@ -117,9 +136,14 @@ fn print_joins(folder: cli.File, options: JoinOptions) {
 }
 
 fn print_distances(folder: cli.File, row_clip: Str, column_clip: Str) {
-  loaded = library.load(folder.path())
-  rows = loaded.clip_named(row_clip).poses
-  columns = Packed.of(loaded.clip_named(column_clip).poses)
+  catalog = library.open(folder.path())
+  (loaded, poses) = catalog.load((capture, _) => {
+    is_wanted = capture.clip.name == row_clip or capture.clip.name == column_clip
+    if is_wanted { capture.poses(catalog.rig, 0, capture.clip.length()) } else { List<Pose>() }
+  })
+
+  rows = poses[loaded.index_of(row_clip)]
+  columns = Packed.of(poses[loaded.index_of(column_clip)])
   var matrix = Matrix.new()
   matrix.reset(distances.lanes, columns.count)
 

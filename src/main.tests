@@ -1,8 +1,8 @@
 // These tests run the real main on a simulated machine.
 import server/scenarios { CommandResult, run_command, write_file }
-import ./body { Frame }
 import ./clip_file
-import ./figures { exercise_clip, figure, joint_names }
+import ./figures { exercise_clip, figure, frames_of, joint_names }
+import ./recording { Frame }
 
 fn write_clip(name: Str, frames: [Frame]) {
   rows = frames.map(frame => clip_file.row(frame))
@@ -72,8 +72,8 @@ fn with_exercises(scene: fn()) {
       exercise_clip("lunge", 10, 10),
       exercise_clip("bridge", 300, 300),
     ]
-    for clip in clips { write_clip(clip.name, clip.frames) }
-    write_manifest(clips.map(clip => manifest_entry(clip.name)).join(","))
+    for clip in clips { write_clip(clip.clip.name, frames_of(clip.frames)) }
+    write_manifest(clips.map(clip => manifest_entry(clip.clip.name)).join(","))
     scene()
   })
 }

@@ -1,7 +1,7 @@
 import random
 import ./crossings { Smoothness }
-import ./figures { clip_of, exercise_clip, still }
-import ./gyms { graph_of, joins_of, listed, random_clips }
+import ./figures { clip_of, clips_of, exercise_clip, still }
+import ./gyms { crossings_of, graph_of, joins_of, listed, random_clips }
 
 fn enters(motion: MotionGraph, clip: u32) -> Bool {
   joins_of(motion).any(join => join.to.clip == clip)
@@ -46,8 +46,9 @@ fn plain_reachable(clips: [Clip], joins: [Join], blend_frames: Int, start: Spot)
 
 test "keeps just the joins that lead to a repetition that can be done again" (seed: u32) {
   var rng = random.new(seed)
-  clips = random_clips(edit rng, scenes: 6, length: 8)
-  found = crossings.find(clips, Smoothness { blend_frames: 2, max_distance: 2000, max_slide: 45 })
+  captures = random_clips(edit rng, scenes: 6, length: 8)
+  clips = clips_of(captures)
+  found = crossings_of(captures, Smoothness { blend_frames: 2, max_distance: 2000, max_slide: 45 })
   all = listed(found).map(it => Join { from: it.a, to: it.b, distance: it.distance })
     + listed(found).map(it => Join { from: it.b, to: it.a, distance: it.distance })
 

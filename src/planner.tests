@@ -1,11 +1,13 @@
 import random
-import ./figures { clip_of, exercise_clip, repetition, still }
+import ./clip { Capture }
+import ./figures { clip_of, clips_of, exercise_clip, frames_of, repetition, still }
 import ./gyms { graph_of, joins_of, random_clips }
 
 const prices = Costs { frame_rate: 30, max_distance: 2000 }
 
-fn planned(clips: [Clip], exercises: [Text]) -> List<(Int, Int, Int)> {
-  plan(clips, graph_of(clips), prices, exercises).ranges.map(it => (it.clip, it.start, it.end))
+fn planned(clips: [Capture], exercises: [Text]) -> List<(Int, Int, Int)> {
+  plan(clips_of(clips), graph_of(clips), prices, exercises).ranges
+    .map(it => (it.clip, it.start, it.end))
 }
 
 test "a clip is joined to itself for another repetition" {
@@ -23,7 +25,7 @@ test "repetitions that were recorded together are played without a blend" {
 test "a way may lead through a protected move, but not through another exercise" {
   ends = [exercise_clip("squat"), exercise_clip("bridge", before: 300, after: 300)]
   burpee = exercise_clip("burpee", after: 300)
-  lie_down = clip_of("lie_down", burpee.frames, [clip.Part { start: 6, end: 10 }])
+  lie_down = clip_of("lie_down", frames_of(burpee.frames), [clip.Part { start: 6, end: 10 }])
   expect planned(ends + [lie_down], ["squat", "bridge"]) == [(0, 6, 11), (2, 4, 11), (1, 4, 10)]
   expect planned(ends + [burpee], ["squat", "squat", "bridge"]) fails Unplayable.missing_transition(
     Gap {
@@ -120,11 +122,12 @@ fn cost_of(clips: [Clip], motion: MotionGraph, ranges: [Range]) -> Int {
 
 test "plays a routine whenever it can be played, as cheaply as it can be" (seed: u32) {
   var rng = random.new(seed)
-  clips = random_clips(edit rng, scenes: 10, length: 7)
+  captures = random_clips(edit rng, scenes: 10, length: 7)
+  clips = clips_of(captures)
   recorded = clips.flat_map(clip => clip.parts.filter_map(part => part.exercise))
   if recorded.is_empty() { return }
   exercises = List.filled_by(1 + rng.below(5), _ => copy recorded[rng.below(recorded.size)])
-  motion = graph_of(clips, blend_frames: 2)
+  motion = graph_of(captures, blend_frames: 2)
   expected = plain_costs(clips, motion, exercises)
 
   sequence = plan(clips, motion, prices, exercises) catch failure {

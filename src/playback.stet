@@ -1,9 +1,9 @@
 // Turns a sequence into steps for a player, with each clip placed so that the coach carries on
 // from where the last one left off.
 import json { Json }
-import ./body { Frame }
 import ./library { Library }
 import ./placement { Placement }
+import ./recording { Frame, Recording }
 import ./sequence { Range, Sequence }
 
 // Frames of a clip, moved along the floor.
@@ -29,16 +29,16 @@ pub fn steps(library: Library, sequence: Sequence) -> List<Step> {
 }
 
 fn stance(library: Library, range: Range) -> Placement {
-  library.skeleton.stance(library.clips[range.clip].frames[range.start])
+  library.clips[range.clip].stances[range.start]
 }
 
 // The joint positions that a player shows for a step. A blend's weight rises evenly, from 0 at the
 // frame before it to 1 at the frame after it.
-pub fn Step.frames(self, library: Library) -> List<Frame> {
+pub fn Step.frames(self, recordings: [Recording]) -> List<Frame> {
   match self {
-    :play(placed) => placed.frames(library)
+    :play(placed) => placed.frames(recordings)
     :blend(from, to) => {
-      (leaving, entering) = (from.frames(library), to.frames(library))
+      (leaving, entering) = (from.frames(recordings), to.frames(recordings))
       List.filled_by(
         leaving.size,
         i => mix(leaving[i], entering[i], F64(i + 1) / F64(leaving.size + 1)),
@@ -47,9 +47,10 @@ pub fn Step.frames(self, library: Library) -> List<Frame> {
   }
 }
 
-fn Placed.frames(self, library: Library) -> List<Frame> {
-  recorded = library.clips[@range.clip].frames[@range.start..@range.end]
-  recorded.map(frame => frame.map(point => @placement.apply(point)))
+fn Placed.frames(self, recordings: [Recording]) -> List<Frame> {
+  List.filled_by(@range.end - @range.start, i => {
+    recordings[@range.clip].frame(@range.start + i).map(point => @placement.apply(point))
+  })
 }
 
 fn mix(a: Frame, b: Frame, weight: F64) -> Frame {

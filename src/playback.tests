@@ -1,16 +1,17 @@
 import vectors { vec3 }
-import ./body
-import ./clip
+import ./clip { Capture }
 import ./clip_file
-import ./figures { clip_of, exercise_clip, figure, skeleton }
+import ./figures { clip_of, clips_of, exercise_clip, figure, frames_of, rig }
 
 // The lunge was recorded a quarter turn round, and a metre away.
-fn gym() -> Library {
+fn captures() -> List<Capture> {
   lunge = exercise_clip("lunge", 18, 18)
-  turned = lunge.frames.map(frame => frame.map(point => vec3(point.z + 1000.0, point.y, -point.x)))
-  clips: List<clip.Clip> = [exercise_clip("squat"), clip_of("lunge", turned, lunge.parts)]
-  Library { skeleton: skeleton(), frame_rate: 30, planted: body.Planted {}, clips }
+  turned = frames_of(lunge.frames)
+    .map(frame => frame.map(point => vec3(point.z + 1000.0, point.y, -point.x)))
+  [exercise_clip("squat"), clip_of("lunge", turned, lunge.clip.parts)]
 }
+
+fn gym() -> Library { Library { rig: rig(), clips: clips_of(captures()) } }
 
 fn steps_of(ranges: [(Int, Int, Int)], exercises: [Text]) -> List<Step> {
   made = ranges.map(((clip, start, end)) => Range { clip, start, end })
@@ -32,8 +33,8 @@ test "an empty range between two blends isn't a step" {
 }
 
 test "a blend moves evenly from one clip's pose to the other's, on the spot" {
-  frames =
-    steps_of([(0, 6, 11), (1, 4, 10)], ["squat", "lunge"]).flat_map(step => step.frames(gym()))
+  frames = steps_of([(0, 6, 11), (1, 4, 10)], ["squat", "lunge"])
+    .flat_map(step => step.frames(captures().map(it => it.frames)))
   hands = [900, 900, 900, 900, 0, 6, 12, 18, 18, 900, 900, 900, 900]
   expect frames.map(frame => clip_file.row(frame)) == hands.map(hand => clip_file.row(figure(hand)))
 }

@@ -10,15 +10,17 @@ pub type Pose { pub readonly values: List<i16>, pub readonly energy: u32 }
 spec fn sum_of_squares(values: [i16]) -> Int { values.sum(value => Int(value) * Int(value)) }
 
 // Returns none if the values are too large to compare exactly.
-pub fn Pose.of(values: [Int]) -> Pose? {
-  var narrow = List<i16>(), energy = 0
-  narrow.reserve(values.size)
-  for value in values {
-    narrow.push(try i16.of(value))
-    energy += value * value
-    if energy >= energy_limit { return none }
+pub simd fn Pose.of(values: [Int]) -> Pose? {
+  var narrow = List.filled(values.size, i16(0)), misfits = 0
+  for i, value in values {
+    narrow[i] = i16.wrap(value)
+    misfits |= value ^ i16.wrap(value)
   }
 
+  if misfits != 0 { return none }
+  var energy = 0
+  for value in narrow { energy += i32(value) * value }
+  if energy >= energy_limit { return none }
   Pose { values: narrow, energy: u32(energy) }
 }
 

@@ -1,4 +1,5 @@
 import random
+import ./figures { clips_of }
 import ./gyms { graph_of, joins_of, random_clips }
 
 // Dijkstra's algorithm, over every node and join.
@@ -77,9 +78,10 @@ fn recordings_of(clips: [Clip], motion: MotionGraph, exercise: Str) -> List<Rang
 // A high limit on the distance makes every join cost the same, so that many ways tie.
 test "finds just the ways that Dijkstra's algorithm does" (seed: u32) {
   var rng = random.new(seed)
-  clips =
+  captures =
     random_clips(edit rng, scenes: 12, length: 7) + random_clips(edit rng, scenes: 4, length: 40)
-  motion = graph_of(clips, blend_frames: 1 + rng.below(3))
+  clips = clips_of(captures)
+  motion = graph_of(captures, blend_frames: 1 + rng.below(3))
   costs = Costs {
     frame_rate: [1, 5, 30][rng.below(3)],
     max_distance: [2000, 1 << 40][rng.below(2)],

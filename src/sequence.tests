@@ -1,13 +1,13 @@
-import ./figures { clip_of, exercise_clip, repetition, still }
+import ./figures { clip_of, clips_of, exercise_clip, repetition, still }
 
 fn gym() -> List<Clip> {
-  [
+  clips_of([
     exercise_clip("squat"),
     exercise_clip("lunge"),
     clip_of("hop", still(16, left_foot: 200), [repetition("hop", 6, 10)]),
     clip_of("bow", still(16), [Part { start: 4, end: 12 }]),
     clip_of("wait", still(16)),
-  ]
+  ])
 }
 
 fn accepts(ranges: [(Int, Int, Int)], exercises: [Text]) -> Bool {
