@@ -1,6 +1,7 @@
 // A clip's file is CSV with a row for each frame, and columns such as head.x for each joint.
 import csv
 import ./recording { Frame, Recording }
+import ./simple_rows
 
 pub type FileError = no_column(Text) | bad_number(line: Size, column: Text)
 
@@ -31,16 +32,34 @@ pub fn parse(text: Str, joints: [Text]) -> Recording {
   columns =
     column_names(joints).map(name => reader.names.find(name) else fail FileError.no_column(name))
 
+  coordinates =
+    read_simple_rows(text, reader.names.size, columns) else read_any_rows(edit reader, columns)
+  Recording { joints: joints.size, coordinates }
+}
+
+// Where a recording keeps the value of each of `column_names` within a frame.
+fn place_in_frame(index: Size, count: Size) -> Size { index % 3 * (count / 3) + index / 3 }
+
+fn read_simple_rows(text: Str, cell_count: Size, columns: [Int]) -> List<i32>? {
+  // The first line is the header, unless it's blank or a quoted name goes on to the next.
+  (first_line, rest) = text.cut('\n')
+  if rest is none or not first_line.has(',') or first_line.count("\"") % 2 == 1 { return none }
+  var wanted = List.filled(columns.size, u32(0))
+  for i, column in columns { wanted[place_in_frame(i, columns.size)] = try u32.of(column) }
+  simple_rows.read(text, first_line.size + 1, cell_count, wanted)
+}
+
+fn read_any_rows(edit reader: csv.Reader, columns: [Int]) -> List<i32> {
   var coordinates = List<i32>()
   while reader.next() {
     start = coordinates.size
     coordinates.grow_by(columns.size, 0)
     for i, column in columns {
-      coordinates[start + i % 3 * joints.size + i / 3] = coordinate(reader, column)
+      coordinates[start + place_in_frame(i, columns.size)] = coordinate(reader, column)
     }
   }
 
-  Recording { joints: joints.size, coordinates }
+  coordinates
 }
 
 // Fractions are refused, since a file in metres would round to poses that all look alike.
