@@ -5,6 +5,7 @@ import ./bounds { Bounds }
 import ./clip { BlendFrames, Capture }
 import ./distances { Packed }
 import ./footprints { Footprints }
+import ./offsets { Offsets }
 import ./pose { Pose }
 import ./sections { Section, max_starts, sections_of }
 
@@ -15,10 +16,12 @@ pub data Batch {
   feet: Feet,
   members: List<Member>,
   size: Size,  // The number of poses.
-  poses: Packed,
+  poses: Poses,
   bounds: Bounds,
   footprints: Footprints,
 }
+
+pub type Poses = close(Offsets) | spread(Packed)
 
 // A section in a batch. `offset` is where its first frame is among the batch's poses.
 pub data Member { first: Size, count: Size, offset: Size }
@@ -65,25 +68,29 @@ fn stretches(sections: [Section]) -> List<[Section]> {
 }
 
 // A batch that may still grow.
-type Draft { members: List<Member>, poses: List<Pose> }
+type Draft { members: List<Member>, poses: List<Pose>, bounds: Bounds }
 
 fn Draft.of(capture: Capture, rig: Rig, stretch: [Section], blend_frames: BlendFrames) -> Draft {
   start = stretch[0].first
   end = start + stretch.sum(section => section.count) + blend_frames - 1
+  poses = capture.poses(rig, start, end)
   Draft {
     members: stretch.map(it => Member {
       first: it.first,
       count: it.count,
       offset: it.first - start,
     }),
-    poses: capture.poses(rig, start, end),
+    bounds: Bounds.of(poses),
+    poses,
   }
 }
 
-// No batch is larger than the longest stretch.
+// No batch is larger than the longest stretch, and poses that could be offsets stay that way.
 fn Draft.can_take(self, next: Draft, blend_frames: BlendFrames) -> Bool {
   @members.size + next.members.size <= max_members
     and @poses.size + next.poses.size < max_members * max_starts + blend_frames
+    and (offsets.can_hold(@bounds.including(next.bounds))
+      or not (offsets.can_hold(@bounds) or offsets.can_hold(next.bounds)))
 }
 
 fn Draft.append(edit self, take next: Draft) {
@@ -91,6 +98,7 @@ fn Draft.append(edit self, take next: Draft) {
     @members.push(Member { ..member, offset: @poses.size + member.offset })
   }
 
+  @bounds = @bounds.including(next.bounds)
   @poses.append(take next.poses)
 }
 
@@ -100,9 +108,21 @@ fn Draft.pack(self, clip: Size, feet: Feet, rig: Rig) -> Batch {
     feet,
     members: @members,
     size: @poses.size,
-    poses: Packed.of(@poses),
-    bounds: Bounds.of(@poses),
+    poses: if offsets.can_hold(@bounds) {
+      :close(Offsets.of(@poses, @bounds))
+    } else {
+      :spread(Packed.of(@poses))
+    },
+    bounds: @bounds,
     footprints: Footprints.of(@poses.map(pose => rig.skeleton.footprint(pose, feet))),
+  }
+}
+
+// Calls `use` with the poses in the form that holds any pose.
+pub fn Batch.with_packed(self, use: fn(Packed)) {
+  match @poses {
+    :close(close) => use(Packed.of(close.poses(@size)))
+    :spread(packed) => use(packed)
   }
 }
 

@@ -5,30 +5,30 @@
 // two running maxima, one backward from that row and one forward, however long the blends are.
 import masks
 import ./clip { BlendFrames }
-import ./matrix { Matrix, run_size, too_far }
+import ./matrix { Cell, Matrix, run_size }
 import ./sections { max_starts }
 
 // How many diagonals are followed at once.
 const width = 2 * run_size
 
-pub type Blends {
+pub type Blends<T> {
   // For each column, the least distance of a blend that starts there, and that blend's row within
   // the section. The earliest row wins a tie.
-  best: List<u32> = [],
-  best_rows: List<u32> = [],
+  best: List<T> = [],
+  best_rows: List<T> = [],
   // The distances of the blends from each of some rows, by diagonal.
-  distances: List<u32> = [],
+  distances: List<T> = [],
 }
 
 pub data Best { row: Size, column: Size, distance: u32 }
 
-pub fn Blends.new() -> Blends { Blends {} }
+pub fn Blends.new<T>() -> Blends<T> { Blends {} }
 
 // Looks at the blends that start in the `count` rows from `first` on, and the first `columns`
 // columns.
-pub simd fn Blends.find(
+pub simd fn Blends.find<T: Cell>(
   edit self,
-  matrix: Matrix,
+  matrix: Matrix<T>,
   first: Size,
   count: Size,
   columns: Size,
@@ -39,10 +39,10 @@ pub simd fn Blends.find(
   used = columns.round_up(run_size)
   stride = (max_starts + columns).round_up(width)
   at_once = min(frames + 1, max_starts)
-  @distances.grow_to(at_once * stride + run_size, 0)
-  @best.grow_to(used + run_size, 0)
-  @best_rows.grow_to(used + run_size, 0)
-  @best[..used].fill(too_far)
+  @distances.grow_to(at_once * stride + run_size, T.zero)
+  @best.grow_to(used + run_size, T.zero)
+  @best_rows.grow_to(used + run_size, T.zero)
+  @best[..used].fill(T.too_far)
   for done in 0..count by at_once {
     rows = min(at_once, count - done)
     for at in 0..stride by width {
@@ -50,12 +50,12 @@ pub simd fn Blends.find(
     }
 
     for column in 0..used by run_size {
-      var best = [u32(0); run_size], best_rows = [u32(0); run_size]
+      var best = [T.zero; run_size], best_rows = [T.zero; run_size]
       best.copy_from(@best[column..][..run_size])
       best_rows.copy_from(@best_rows[column..][..run_size])
       for row in 0..rows {
         run = @distances[row * stride + max_starts + column - row..][..run_size]
-        this_row = u32(done + row)
+        this_row = T.of_distance(u32(done + row))
         for k in 0..run_size {
           best_rows[k] = if run[k] < best[k] { this_row } else { best_rows[k] }
           best[k] = min(best[k], run[k])
@@ -70,19 +70,19 @@ pub simd fn Blends.find(
 
 // Follows the diagonals that cross row `first` from `column` on. For each of `rows` rows, it writes
 // the distances of the blends that start there to a row of `out`.
-inline fn follow(
-  matrix: Matrix,
+inline fn follow<T: Cell>(
+  matrix: Matrix<T>,
   first: Size,
   rows: Size,
   column: Int,
   frames: BlendFrames,
-  edit out: [u32],
+  edit out: [T],
   stride: Size,
 ) {
   require 1 <= rows <= frames + 1
 
   last = rows - 1
-  var forward = [u32(0); width], backward = [u32(0); width]
+  var forward = [T.zero; width], backward = [T.zero; width]
   for step in last..frames {
     raise(edit forward, matrix.run(first + step, column + step, width))
   }
@@ -100,7 +100,7 @@ inline fn follow(
   }
 }
 
-inline fn raise(edit highest: [u32], cells: [u32]) {
+inline fn raise<T: Cell>(edit highest: [T], cells: [T]) {
   require highest.size == width, cells.size == width
 
   for k in 0..width { highest[k] = max(highest[k], cells[k]) }
@@ -108,16 +108,16 @@ inline fn raise(edit highest: [u32], cells: [u32]) {
 
 // The best of the blends that start in the `count` columns from `first` on. The earliest column
 // wins a tie.
-pub inline fn Blends.best_among(self, first: Size, count: Size) -> Best {
+pub inline fn Blends.best_among<T: Cell>(self, first: Size, count: Size) -> Best {
   require 1 <= count <= run_size
 
   run = @best[first..][..run_size]
-  size = u32(count)
-  var distance = too_far
+  size = u16(count)
+  var distance = T.too_far
   for k in 0..run_size {
-    distance = min(distance, if u32(k) < size { run[k] } else { too_far })
+    distance = min(distance, if u16(k) < size { run[k] } else { T.too_far })
   }
 
   column = masks.first_set_bit(masks.bitmask_x32(k => run[k] == distance))
-  Best { row: @best_rows[first + column], column, distance }
+  Best { row: @best_rows[first + column].distance(), column, distance: distance.distance() }
 }

@@ -35,3 +35,20 @@ pub simd fn Bounds.least_distance(self, other: Bounds) -> Int {
 
   total
 }
+
+pub simd fn Bounds.including(self, other: Bounds) -> Bounds {
+  var low = copy @low, high = copy @high
+  widen(edit low, edit high, other.low)
+  widen(edit low, edit high, other.high)
+  Bounds { low, high }
+}
+
+pub fn Bounds.center(self) -> List<i16> {
+  List.filled_by(@low.size, i => i16((Int(@low[i]) + @high[i]) >> 1))
+}
+
+pub fn Bounds.widest_range(self) -> Int {
+  var widest = 0
+  for i, low in @low { widest = max(widest, Int(@high[i]) - low) }
+  widest
+}

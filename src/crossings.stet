@@ -7,7 +7,8 @@ import ./blends { Best, Blends }
 import ./block { Block }
 import ./clip { BlendFrames }
 import ./distances { lanes }
-import ./matrix { Matrix, run_size, too_far }
+import ./matrix { Cell, Matrix, run_size }
+import ./offsets { Comparison }
 import ./sections { max_starts }
 
 // The best crossing between each two sections that have one. The two sides of a crossing can be
@@ -24,14 +25,11 @@ pub data Smoothness { blend_frames: BlendFrames, max_distance: Size, max_slide: 
 // The batches are in the order of their clips.
 pub fn find(take batches: List<Batch>, smoothness: Smoothness) -> Crossings {
   blocks = parallel.filled_by(batches.size, rows => {
-    var search = Search { smoothness }, found = List<Block>()
-    for columns in rows..batches.size {
-      if not may_cross(batches[rows], batches[columns], smoothness) { continue }
-      search.compare(batches[rows], batches[columns])
-      found.push(Block.of(rows, columns, search.present, search.found) else continue)
+    if smoothness.max_distance < u16.max_value() {
+      blocks_from<u16>(batches, rows, smoothness)
+    } else {
+      blocks_from<u32>(batches, rows, smoothness)
     }
-
-    found
   })
 
   Crossings {
@@ -40,24 +38,56 @@ pub fn find(take batches: List<Batch>, smoothness: Smoothness) -> Crossings {
   }
 }
 
+// The crossings from one batch to itself and to later ones.
+fn blocks_from<T: Cell>(batches: [Batch], rows: Size, smoothness: Smoothness) -> List<Block> {
+  var search = Search<T> { smoothness }, comparison = Comparison.new(), found = List<Block>()
+  batch = batches[rows]
+  for columns in rows..batches.size {
+    other = batches[columns]
+    if not may_cross(batch, other, smoothness) { continue }
+    if batch.poses is :close(a) and other.poses is :close(b) and comparison.start(a, b) {
+      search.compare(
+        batch,
+        other,
+        (first, edit matrix) => comparison.fill_band(a, first, b, edit matrix),
+      )
+    } else {
+      batch.with_packed(a => other.with_packed(b => {
+        search.compare(
+          batch,
+          other,
+          (first, edit matrix) => distances.fill_panel(a, first / lanes, b, edit matrix),
+        )
+      }))
+    }
+
+    found.push(Block.of(rows, columns, search.present, search.found) else continue)
+  }
+
+  found
+}
+
 fn may_cross(a: Batch, b: Batch, smoothness: Smoothness) -> Bool {
   a.feet == b.feet and a.bounds.least_distance(b.bounds) <= smoothness.max_distance
 }
 
 // A limit that doesn't fit is above any real slide, so it rules nothing out.
-fn Smoothness.slide_limit(self) -> u32 { u32.of(i128(@max_slide) * @max_slide) else too_far }
+fn Smoothness.slide_limit(self) -> u32 {
+  u32.of(i128(@max_slide) * @max_slide) else u32.max_value()
+}
 
-type Search {
+type Search<T> {
   smoothness: Smoothness,
-  matrix: Matrix = Matrix.new(),
-  blends: Blends = Blends.new(),
+  matrix: Matrix<T> = Matrix.new(),
+  blends: Blends<T> = Blends.new(),
   // The latest crossings, as `Block.of` takes them.
   present: List<u32> = [],
   found: List<Best> = [],
 }
 
 // Finds the crossings from one batch's sections to those of a later batch, or of the same one.
-fn Search.compare(edit self, rows: Batch, columns: Batch) {
+// `fill` works out the distances of 16 rows, from the one that it's given on.
+fn Search.compare<T: Cell>(edit self, rows: Batch, columns: Batch, fill: fn(Size, edit Matrix<T>)) {
   frames = @smoothness.blend_frames
   width = columns.size.round_up(run_size)
   @matrix.reset(max_starts + frames + lanes, columns.size)
@@ -66,7 +96,7 @@ fn Search.compare(edit self, rows: Batch, columns: Batch) {
   var filled = 0
   for section in rows.members {
     while filled < section.offset + section.count + frames - 1 {
-      distances.fill_panel(rows.poses, filled / lanes, columns.poses, edit @matrix)
+      fill(filled, edit @matrix)
       for row in filled..filled + lanes {
         limit = @smoothness.slide_limit()
         rows.footprints.rule_out(row, columns.footprints, limit, edit @matrix.run(row, 0, width))
@@ -83,19 +113,19 @@ fn Search.compare(edit self, rows: Batch, columns: Batch) {
 
 // A frame is always like its neighbors, so within a clip, a blend's two sides mustn't overlap.
 // Earlier frames are ruled out too, or each crossing would be found from both of its sides.
-fn Search.rule_out_overlaps(edit self, section: Member, columns: Batch) {
+fn Search.rule_out_overlaps<T: Cell>(edit self, section: Member, columns: Batch) {
   frames = @smoothness.blend_frames
   for i in 0..section.count {
     too_early = columns.poses_before(section.first + i + frames, frames)
-    @matrix.run(section.offset + i, 0, too_early).fill(too_far)
+    @matrix.run(section.offset + i, 0, too_early).fill(T.too_far)
   }
 }
 
-simd fn Search.keep_best(edit self, columns: Batch) {
+simd fn Search.keep_best<T: Cell>(edit self, columns: Batch) {
   var present: u32 = 0
   for i, other in columns.members {
     best = @blends.best_among(other.offset, other.count)
-    if best.distance == too_far or best.distance > @smoothness.max_distance { continue }
+    if best.distance == u32.max_value() or best.distance > @smoothness.max_distance { continue }
     present |= u32(1) << i
     @found.push(best)
   }

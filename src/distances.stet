@@ -3,7 +3,7 @@
 // The distance between a and b is |a|² + |b|² - 2 a·b, so the work is a matrix product, which has
 // no subtraction in its inner loop. The terms are added modulo 2^32. That's exact, because
 // pose.energy_limit keeps the true distance below 2^32.
-import ./matrix { Matrix }
+import ./matrix { Cell, Matrix }
 import ./pose { Pose }
 
 pub const lanes = 16
@@ -50,7 +50,12 @@ inline fn Packed.panel(self, index: Size) -> [Pairs] {
 }
 
 // Fills the 16 rows of the matrix that belong to one panel of `rows`.
-pub simd fn fill_panel(rows: Packed, row_panel: Size, columns: Packed, edit matrix: Matrix) {
+pub simd fn fill_panel<T: Cell>(
+  rows: Packed,
+  row_panel: Size,
+  columns: Packed,
+  edit matrix: Matrix<T>,
+) {
   require rows.pairs_per_pose == columns.pairs_per_pose
 
   row_energies = rows.energies[row_panel]
@@ -61,7 +66,7 @@ pub simd fn fill_panel(rows: Packed, row_panel: Size, columns: Packed, edit matr
         row_energy = row_energies[first + r]
         edit out = matrix.run(row_panel * lanes + first + r, column_panel * lanes, lanes)
         for k in 0..lanes {
-          out[k] = row_energy +% column_energies[k] -% 2 *% u32.wrap(products[r][k])
+          out[k] = T.of_distance(row_energy +% column_energies[k] -% 2 *% u32.wrap(products[r][k]))
         }
       }
     }

@@ -1,7 +1,7 @@
 import random
 import ./pose
 
-fn expect_plain_distances(edit matrix: Matrix, rows: [Pose], columns: [Pose]) {
+fn expect_plain_distances(edit matrix: Matrix<u32>, rows: [Pose], columns: [Pose]) {
   matrix.reset(lanes, columns.size)
   for r, row in rows {
     if r % lanes == 0 {
@@ -29,7 +29,7 @@ fn random_poses(edit rng: random.Rng, count: Size, size: Size) -> List<Pose> {
 type Few = Int where 1 <= it <= 40
 
 test "the vector code gives the plain distances" (seed: u32, size: Few, shapes: [(Few, Few); 2]) {
-  var rng = random.new(seed), matrix = Matrix.new()
+  var rng = random.new(seed), matrix = Matrix<u32>.new()
   for (row_count, column_count) in shapes {
     rows = random_poses(edit rng, row_count, size)
     columns = random_poses(edit rng, column_count, size)
@@ -40,6 +40,6 @@ test "the vector code gives the plain distances" (seed: u32, size: Few, shapes: 
 test "the farthest poses are compared exactly" {
   extremes = [[32_767, 255], [-32_767, -255], [255, -32_767], [23_170, 23_170], [-1, -1], [0, 0]]
   poses = extremes.map(values => Pose.of(values) else panic("the values are small enough"))
-  var matrix = Matrix.new()
+  var matrix = Matrix<u32>.new()
   expect_plain_distances(edit matrix, poses, poses)
 }

@@ -2,7 +2,7 @@
 // would drag them. A slide is the square of how far, worked out as a distance is.
 import ./body { Footprint }
 import ./distances
-import ./matrix { run_size, too_far }
+import ./matrix { Cell, run_size }
 
 // Each foot's x and z are the halves of one number. The lists are filled up to whole runs.
 pub type Footprints { lefts: List<i32>, rights: List<i32>, energies: List<u32> }
@@ -23,12 +23,12 @@ pub fn Footprints.of(prints: [Footprint]) -> Footprints {
 
 // Makes a cell too far wherever its slide is above `limit`. The cells are from frame `row` of these
 // footprints to each of `columns`.
-pub simd fn Footprints.rule_out(
+pub simd fn Footprints.rule_out<T: Cell>(
   self,
   row: Size,
   columns: Footprints,
   limit: u32,
-  edit cells: [u32],
+  edit cells: [T],
 ) {
   require cells.size == columns.energies.size
 
@@ -41,7 +41,7 @@ pub simd fn Footprints.rule_out(
     for k in 0..run_size {
       product = distances.dot(lefts[k], left) +% distances.dot(rights[k], right)
       slide = energy +% energies[k] -% 2 *% u32.wrap(product)
-      run[k] = if slide > limit { too_far } else { run[k] }
+      run[k] = if slide > limit { T.too_far } else { run[k] }
     }
   }
 }

@@ -144,7 +144,7 @@ fn print_distances(folder: cli.File, row_clip: Str, column_clip: Str) {
 
   rows = poses[loaded.index_of(row_clip)]
   columns = Packed.of(poses[loaded.index_of(column_clip)])
-  var matrix = Matrix.new()
+  var matrix = Matrix<u32>.new()
   matrix.reset(distances.lanes, columns.count)
 
   // A few rows at a time, since two long clips have more pairs than memory would hold.

@@ -7,30 +7,54 @@ pub const run_size = 32
 // Vector code may read this far outside a row. What it finds there means nothing.
 pub const margin = 3 * run_size
 
-// This is above any real distance.
-pub const too_far = u32.max_value()
+// A distance as the matrix keeps it. Any that's too large to keep is `too_far`, so 16 bits do when
+// only small ones matter, and vector code then handles twice as many at once.
+pub trait Cell: Ordered + Plain {
+  const zero: Self
+  const too_far: Self
+  of_distance(distance: u32) -> Self
+  of_signed(distance: i32) -> Self
+  distance(self) -> u32
+}
 
-pub type Matrix { stride: Size = 0, row_mask: Size = 0, cells: List<u32> = [] }
+pub u16 is Cell {
+  zero = 0
+  too_far = u16.max_value()
+  fn of_distance(distance: u32) -> u16 { u16(min(distance, u16.max_value())) }
+  fn of_signed(distance: i32) -> u16 { u16(distance.clamp(0, u16.max_value())) }
+  fn distance(self) -> u32 { self }
+}
 
-pub fn Matrix.new() -> Matrix { Matrix {} }
+// No real distance is too large for this.
+pub u32 is Cell {
+  zero = 0
+  too_far = u32.max_value()
+  fn of_distance(distance: u32) -> u32 { distance }
+  fn of_signed(distance: i32) -> u32 { u32.wrap(distance) }
+  fn distance(self) -> u32 { self }
+}
+
+pub type Matrix<T> { stride: Size = 0, row_mask: Size = 0, cells: List<T> = [] }
+
+pub fn Matrix.new<T>() -> Matrix<T> { Matrix {} }
 
 // Makes room for `rows` consecutive rows at a time, and reuses the memory.
-pub fn Matrix.reset(edit self, rows: Size, columns: Size) {
+pub fn Matrix.reset<T: Cell>(edit self, rows: Size, columns: Size) {
   require rows > 0
 
   kept = 1 << u64(rows - 1).bit_width()
   @stride = columns.round_up(run_size)
   @row_mask = kept - 1
-  @cells.grow_to(kept * @stride + 2 * margin, 0)
+  @cells.grow_to(kept * @stride + 2 * margin, T.zero)
 }
 
 inline fn Matrix.index(self, row: Size, column: Int) -> Int {
   margin + (row & @row_mask) * @stride + column
 }
 
-pub fn Matrix.at(self, row: Size, column: Size) -> u32 { @cells[@index(row, column)] }
+pub fn Matrix.at<T: Cell>(self, row: Size, column: Size) -> T { @cells[@index(row, column)] }
 
 // The cells of a row from `column` on, which may be in the margin.
-pub inline fn Matrix.run(self, row: Size, column: Int, size: Size) -> edit [u32] {
+pub inline fn Matrix.run(self, row: Size, column: Int, size: Size) -> edit [T] {
   @cells[@index(row, column)..][..size]
 }
