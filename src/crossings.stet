@@ -89,25 +89,39 @@ type Search<T> {
 // `fill` works out the distances of 16 rows, from the one that it's given on.
 fn Search.compare<T: Cell>(edit self, rows: Batch, columns: Batch, fill: fn(Size, edit Matrix<T>)) {
   frames = @smoothness.blend_frames
-  width = columns.size.round_up(run_size)
+  starts = columns.size - frames + 1
   @matrix.reset(max_starts + frames + lanes, columns.size)
   @present.clear()
   @found.clear()
-  var filled = 0
-  for section in rows.members {
-    while filled < section.offset + section.count + frames - 1 {
-      fill(filled, edit @matrix)
-      for row in filled..filled + lanes {
-        limit = @smoothness.slide_limit()
-        rows.footprints.rule_out(row, columns.footprints, limit, edit @matrix.run(row, 0, width))
-      }
 
+  // Most pairs of batches have no blend that drags a foot. So slides are only ruled out once the
+  // best blend has turned out to have one, and `checked` is the first row that hasn't been.
+  var filled = 0, checked: Size? = none
+  for section in rows.members {
+    end = section.offset + section.count + frames - 1
+    while filled < end {
+      fill(filled, edit @matrix)
       filled += lanes
     }
 
     if rows.clip == columns.clip { @rule_out_overlaps(section, columns) }
-    @blends.find(@matrix, section.offset, section.count, columns.size - frames + 1, frames)
-    @keep_best(columns)
+    if checked is none {
+      @blends.find(@matrix, section.offset, section.count, starts, frames)
+      if @keep_best(rows, section, columns) { continue }
+    }
+
+    @rule_out_slides(rows, checked else section.offset, end, columns)
+    checked = end
+    @blends.find(@matrix, section.offset, section.count, starts, frames)
+    if not @keep_best(rows, section, columns) { panic("no blend that's left drags a foot") }
+  }
+}
+
+fn Search.rule_out_slides<T: Cell>(edit self, rows: Batch, first: Size, end: Size, columns: Batch) {
+  limit = @smoothness.slide_limit()
+  for row in first..end {
+    edit cells = @matrix.run(row, 0, columns.size.round_up(run_size))
+    rows.footprints.rule_out(row, columns.footprints, limit, edit cells)
   }
 }
 
@@ -121,14 +135,25 @@ fn Search.rule_out_overlaps<T: Cell>(edit self, section: Member, columns: Batch)
   }
 }
 
-simd fn Search.keep_best<T: Cell>(edit self, columns: Batch) {
+// Keeps the best blend from a section to each of the columns' sections. If one of those drags a
+// foot, it keeps none and returns false.
+simd fn Search.keep_best<T: Cell>(edit self, rows: Batch, section: Member, columns: Batch) -> Bool {
+  (frames, slide_limit) = (@smoothness.blend_frames, @smoothness.slide_limit())
+  before = @found.size
   var present: u32 = 0
   for i, other in columns.members {
     best = @blends.best_among(other.offset, other.count)
     if best.distance == u32.max_value() or best.distance > @smoothness.max_distance { continue }
+    (row, column) = (section.offset + best.row, other.offset + best.column)
+    if rows.footprints.drags(row, columns.footprints, column, frames, slide_limit) {
+      @found.truncate(before)
+      return false
+    }
+
     present |= u32(1) << i
     @found.push(best)
   }
 
   @present.push(present)
+  true
 }
