@@ -8,8 +8,8 @@ import ./clip { BlendFrames }
 import ./matrix { Cell, Matrix, run_size }
 import ./sections { max_starts }
 
-// How many diagonals are followed at once.
-const width = 2 * run_size
+// How many runs are worked on at once, as far as they go.
+const group_runs = 4
 
 pub type Blends<T> {
   // For each column, the least distance of a blend that starts there, and that blend's row within
@@ -18,6 +18,8 @@ pub type Blends<T> {
   best_rows: List<T> = [],
   // The distances of the blends from each of some rows, by diagonal.
   distances: List<T> = [],
+  // For each row that those blends cover, where their diagonals begin in the matrix's cells.
+  starts: List<u32> = [],
 }
 
 pub data Best { row: Size, column: Size, distance: u32 }
@@ -36,74 +38,131 @@ pub simd fn Blends.find<T: Cell>(
 ) {
   require count <= max_starts
 
-  used = columns.round_up(run_size)
-  stride = (max_starts + columns).round_up(width)
+  runs = columns.ceil_div(run_size)
+  stride = u16((runs + 2) * run_size)
   at_once = min(frames + 1, max_starts)
-  @distances.grow_to(at_once * stride + run_size, T.zero)
-  @best.grow_to(used + run_size, T.zero)
-  @best_rows.grow_to(used + run_size, T.zero)
-  @best[..used].fill(T.too_far)
+  @distances.grow_to(at_once * stride, T.zero)
+  @best.grow_to(stride, T.zero)
+  @best_rows.grow_to(stride, T.zero)
+  @best[..stride].fill(T.too_far)
   for done in 0..count by at_once {
     rows = min(at_once, count - done)
-    for at in 0..stride by width {
-      follow(matrix, first + done, rows, at - max_starts, frames, edit @distances[at..], stride)
+
+    // The diagonals begin this far before the first column. That's enough to take in the last row's
+    // first blend, and makes their runs line up with the matrix's.
+    top = first + done
+    lead = (top + rows - 1).round_up(run_size) - top
+    @starts.clear()
+    for step in 0..rows + frames - 1 { @starts.push(u32(matrix.index(top + step, step - lead))) }
+
+    diagonal_runs = (lead + columns).ceil_div(run_size)
+    grouped = diagonal_runs / group_runs * group_runs
+    for run in 0..grouped by group_runs {
+      follow<T, group_runs>(
+        matrix.cells[run * run_size..],
+        @starts,
+        rows,
+        edit @distances[run * run_size..],
+        stride,
+      )
     }
 
-    for column in 0..used by run_size {
-      var best = [T.zero; run_size], best_rows = [T.zero; run_size]
-      best.copy_from(@best[column..][..run_size])
-      best_rows.copy_from(@best_rows[column..][..run_size])
-      for row in 0..rows {
-        run = @distances[row * stride + max_starts + column - row..][..run_size]
-        this_row = T.of_distance(u32(done + row))
-        for k in 0..run_size {
-          best_rows[k] = if run[k] < best[k] { this_row } else { best_rows[k] }
-          best[k] = min(best[k], run[k])
-        }
-      }
+    for run in grouped..diagonal_runs {
+      follow<T, 1>(
+        matrix.cells[run * run_size..],
+        @starts,
+        rows,
+        edit @distances[run * run_size..],
+        stride,
+      )
+    }
 
-      @best[column..][..run_size].copy_from(best)
-      @best_rows[column..][..run_size].copy_from(best_rows)
+    for run in 0..runs / group_runs * group_runs by group_runs {
+      @keep_least<group_runs>(run * run_size, lead, done, rows, stride)
+    }
+
+    for run in runs / group_runs * group_runs..runs {
+      @keep_least<1>(run * run_size, lead, done, rows, stride)
     }
   }
 }
 
-// Follows the diagonals that cross row `first` from `column` on. For each of `rows` rows, it writes
-// the distances of the blends that start there to a row of `out`.
-inline fn follow<T: Cell>(
-  matrix: Matrix<T>,
-  first: Size,
+// Follows some runs of diagonals, which are at `starts` in the cells. For each of the first `rows`
+// rows, it writes the distances of the blends that start there to a row of `out`.
+inline fn follow<T: Cell, runs>(cells: [T], starts: [u32], rows: Size, edit out: [T], stride: u16) {
+  require 1 <= rows <= max_starts, rows <= starts.size
+
+  size = runs * run_size
+  frames = starts.size + 1 - rows
+  var forward = [[T.zero; run_size]; runs], backward = [[T.zero; run_size]; runs]
+  for start in starts[rows - 1..frames] { raise(edit forward, cells[start..Int(start) + size]) }
+  store(edit out[..size], forward)
+  var at = 0
+  for start in starts[frames..] {
+    at += stride
+    raise(edit forward, cells[start..Int(start) + size])
+    store(edit out[at..at + size], forward)
+  }
+
+  for start in reverse starts[..rows - 1] {
+    at -= stride
+    raise(edit backward, cells[start..Int(start) + size])
+    edit row = out[at..at + size]
+    var both = copy backward
+    raise(edit both, row)
+    store(edit row, both)
+  }
+}
+
+inline fn raise<T: Cell, runs>(edit highest: [[T; run_size]; runs], cells: [T]) {
+  require cells.size == runs * run_size
+
+  for run in 0..runs {
+    for k in 0..run_size {
+      highest[run][k] = max(highest[run][k], cells[run * run_size + k])
+    }
+  }
+}
+
+inline fn store<T: Cell, runs>(edit cells: [T], values: [[T; run_size]; runs]) {
+  require cells.size == runs * run_size
+
+  for run in 0..runs {
+    for k in 0..run_size { cells[run * run_size + k] = values[run][k] }
+  }
+}
+
+// Updates some runs of `best` with the blends in `distances`, whose rows are from `done` on.
+inline fn Blends.keep_least<T: Cell, runs>(
+  edit self,
+  column: Size,
+  lead: Size,
+  done: Size,
   rows: Size,
-  column: Int,
-  frames: BlendFrames,
-  edit out: [T],
-  stride: Size,
+  stride: u16,
 ) {
-  require 1 <= rows <= frames + 1
+  require done + rows <= max_starts
 
-  last = rows - 1
-  var forward = [T.zero; width], backward = [T.zero; width]
-  for step in last..frames {
-    raise(edit forward, matrix.run(first + step, column + step, width))
+  size = runs * run_size
+  var best = [[T.zero; run_size]; runs], best_rows = [[T.zero; run_size]; runs]
+  raise(edit best, @best[column..column + size])
+  raise(edit best_rows, @best_rows[column..column + size])
+  distances = @distances[column + lead..]
+  for row in 0..rows {
+    at = row * (Int(stride) - 1)
+    cells = distances[at..at + size]
+    this_row = T.of_distance(u32(done + row))
+    for run in 0..runs {
+      for k in 0..run_size {
+        distance = cells[run * run_size + k]
+        best_rows[run][k] = if distance < best[run][k] { this_row } else { best_rows[run][k] }
+        best[run][k] = min(best[run][k], distance)
+      }
+    }
   }
 
-  out[..width].copy_from(forward)
-  for row in 1..rows {
-    step = row + frames - 1
-    raise(edit forward, matrix.run(first + step, column + step, width))
-    out[row * stride..][..width].copy_from(forward)
-  }
-
-  for row in reverse 0..last {
-    raise(edit backward, matrix.run(first + row, column + row, width))
-    raise(edit out[row * stride..][..width], backward)
-  }
-}
-
-inline fn raise<T: Cell>(edit highest: [T], cells: [T]) {
-  require highest.size == width, cells.size == width
-
-  for k in 0..width { highest[k] = max(highest[k], cells[k]) }
+  store(edit @best[column..column + size], best)
+  store(edit @best_rows[column..column + size], best_rows)
 }
 
 // The best of the blends that start in the `count` columns from `first` on. The earliest column

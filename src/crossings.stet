@@ -8,7 +8,7 @@ import ./block { Block }
 import ./clip { BlendFrames }
 import ./distances { lanes }
 import ./matrix { Cell, Matrix, run_size }
-import ./offsets { Comparison }
+import ./offsets { Comparison, band_rows }
 import ./sections { max_starts }
 
 // The best crossing between each two sections that have one. The two sides of a crossing can be
@@ -40,22 +40,30 @@ pub fn find(take batches: List<Batch>, smoothness: Smoothness) -> Crossings {
 
 // The crossings from one batch to itself and to later ones.
 fn blocks_from<T: Cell>(batches: [Batch], rows: Size, smoothness: Smoothness) -> List<Block> {
-  var search = Search<T> { smoothness }, comparison = Comparison.new(), found = List<Block>()
+  var search = Search<T> { smoothness }, found = List<Block>()
   batch = batches[rows]
+  var comparison: Comparison? = if batch.poses is :close(close) {
+    Comparison.new(close)
+  } else {
+    none
+  }
+
   for columns in rows..batches.size {
     other = batches[columns]
     if not may_cross(batch, other, smoothness) { continue }
-    if batch.poses is :close(a) and other.poses is :close(b) and comparison.start(a, b) {
+    if edit comparison is some(bytes) and other.poses is :close(close) and bytes.start(close) {
       search.compare(
         batch,
         other,
-        (first, edit matrix) => comparison.fill_band(a, first, b, edit matrix),
+        band_rows,
+        (first, edit matrix) => bytes.fill_band(first, close, edit matrix),
       )
     } else {
       batch.with_packed(a => other.with_packed(b => {
         search.compare(
           batch,
           other,
+          lanes,
           (first, edit matrix) => distances.fill_panel(a, first / lanes, b, edit matrix),
         )
       }))
@@ -86,11 +94,17 @@ type Search<T> {
 }
 
 // Finds the crossings from one batch's sections to those of a later batch, or of the same one.
-// `fill` works out the distances of 16 rows, from the one that it's given on.
-fn Search.compare<T: Cell>(edit self, rows: Batch, columns: Batch, fill: fn(Size, edit Matrix<T>)) {
+// `fill` works out the distances of `at_once` rows, from the one that it's given on.
+fn Search.compare<T: Cell>(
+  edit self,
+  rows: Batch,
+  columns: Batch,
+  at_once: Size,
+  fill: fn(Size, edit Matrix<T>),
+) {
   frames = @smoothness.blend_frames
   starts = columns.size - frames + 1
-  @matrix.reset(max_starts + frames + lanes, columns.size)
+  @matrix.reset(max_starts + frames + at_once - 2, columns.size)
   @present.clear()
   @found.clear()
 
@@ -101,7 +115,7 @@ fn Search.compare<T: Cell>(edit self, rows: Batch, columns: Batch, fill: fn(Size
     end = section.offset + section.count + frames - 1
     while filled < end {
       fill(filled, edit @matrix)
-      filled += lanes
+      filled += at_once
     }
 
     if rows.clip == columns.clip { @rule_out_overlaps(section, columns) }

@@ -5,7 +5,7 @@
 pub const run_size = 32
 
 // Vector code may read this far outside a row. What it finds there means nothing.
-pub const margin = 3 * run_size
+pub const margin = 2 * run_size
 
 // A distance as the matrix keeps it. Any that's too large to keep is `too_far`, so 16 bits do when
 // only small ones matter, and vector code then handles twice as many at once.
@@ -34,7 +34,9 @@ pub u32 is Cell {
   fn distance(self) -> u32 { self }
 }
 
-pub type Matrix<T> { stride: Size = 0, row_mask: Size = 0, cells: List<T> = [] }
+// Each row starts one cell further back within its runs than the row before. So a diagonal keeps
+// its place in a run, and a run of diagonals can be loaded without straddling two cache lines.
+pub type Matrix<T> { stride: u32 = 0, row_mask: u32 = 0, pub cells: List<T> = [] }
 
 pub fn Matrix.new<T>() -> Matrix<T> { Matrix {} }
 
@@ -43,18 +45,19 @@ pub fn Matrix.reset<T: Cell>(edit self, rows: Size, columns: Size) {
   require rows > 0
 
   kept = 1 << u64(rows - 1).bit_width()
-  @stride = columns.round_up(run_size)
-  @row_mask = kept - 1
+  @stride = u32(columns.round_up(run_size) + run_size - 1)
+  @row_mask = u32(kept - 1)
   @cells.grow_to(kept * @stride + 2 * margin, T.zero)
 }
 
-inline fn Matrix.index(self, row: Size, column: Int) -> Int {
-  margin + (row & @row_mask) * @stride + column
+// Where a cell is in `cells`. The column may be in the margin.
+pub inline fn Matrix.index(self, row: Size, column: Int) -> Int {
+  margin + Int(u32.wrap(row) & @row_mask) * @stride + column
 }
 
 pub fn Matrix.at<T: Cell>(self, row: Size, column: Size) -> T { @cells[@index(row, column)] }
 
-// The cells of a row from `column` on, which may be in the margin.
-pub inline fn Matrix.run(self, row: Size, column: Int, size: Size) -> edit [T] {
+// The cells of a row from `column` on.
+pub inline fn Matrix.run(self, row: Size, column: Size, size: Size) -> edit [T] {
   @cells[@index(row, column)..][..size]
 }

@@ -21,10 +21,15 @@ const bias = 128
 const max_values = 32_768
 
 const lanes = 16
-const height = 8
+
+// A tile is the rows and columns that are summed at once, in 24 of AVX-512's registers. A squarer
+// tile needs fewer loads for each product.
+const tile_rows = 6
+const tile_runs = 2
 
 // How many rows are filled at a time.
-pub const band_rows = 16
+const band_tiles = 3
+pub const band_rows = band_tiles * tile_rows
 
 // Four neighboring offsets from each of 16 poses.
 type Quads = [i8; 4 * lanes]
@@ -92,18 +97,35 @@ pub fn Offsets.poses(self, count: Size) -> List<Pose> {
   })
 }
 
-// Compares two lists of poses, a band of rows at a time. Its memory is reused for the next two.
+// Compares some poses, the rows, with one list of columns after another.
 pub type Comparison {
-  row_terms: List<[Lanes; 2]> = [],
+  rows: read Offsets,
+  // The rows a tile at a time, with each offset as `bias` less twice its value.
+  tiles: List<[[u8; 4]; tile_rows]>,
+  row_terms: List<i32>,
   column_terms: List<[Lanes; 2]> = [],
-  // The current band's offsets, each as `bias` less twice its value.
-  band: List<[u8; 4 * lanes]> = [],
 }
 
-pub fn Comparison.new() -> Comparison { Comparison {} }
+pub fn Comparison.new(rows: Offsets) -> Comparison {
+  count = rows.energies.size * run_size
+  size = rows.quads_per_pose
+  var tiles = List.filled(count.round_up(band_rows) / tile_rows * size, [[u8(bias); 4]; tile_rows])
+  for row in 0..count {
+    edit tile = tiles.chunk(row / tile_rows, size)
+    for at, quads in rows.run(row / run_size) {
+      offsets = quads[row / lanes % 2][4 * (row % lanes)..][..4]
+      for k in 0..4 {
+        tile[at][row % tile_rows][k] = bias -% 2 *% u8.wrap(offsets[k])
+      }
+    }
+  }
+
+  Comparison { rows, tiles, row_terms: List.filled(count.round_up(band_rows), 0) }
+}
 
 // Returns false if the centers are too far apart for their difference to fit in bytes.
-pub simd fn Comparison.start(edit self, rows: Offsets, columns: Offsets) -> Bool {
+pub simd fn Comparison.start(edit self, columns: Offsets) -> Bool {
+  rows = @rows
   var shift = List.filled(rows.center.size.round_up(4), u8(bias)), shift_energy: i32 = 0
   for i, value in rows.center {
     difference = i8.of(Int(value) - columns.center[i]) else return false
@@ -111,21 +133,18 @@ pub simd fn Comparison.start(edit self, rows: Offsets, columns: Offsets) -> Bool
     shift_energy += i32(difference) * difference
   }
 
-  @row_terms.clear()
   for run, energies in rows.energies {
     (products, sums) = project(rows.run(run), shift)
-    var terms = energies
     for half in 0..2 {
+      edit terms = @row_terms[run * run_size + half * lanes..][..lanes]
       for k in 0..lanes {
-        terms[half][k] =
-          terms[half][k] +% shift_energy +% 2 *% (products[half][k] -% bias *% sums[half][k])
+        terms[k] =
+          energies[half][k] +% shift_energy +% 2 *% (products[half][k] -% bias *% sums[half][k])
       }
     }
-
-    @row_terms.push(terms)
   }
 
-  // A band's product with a column has `bias` times the column's sum too much, so that's taken off.
+  // A tile's product with a column has `bias` times the column's sum too much, so that's taken off.
   @column_terms.clear()
   for run, energies in columns.energies {
     (products, sums) = project(columns.run(run), shift)
@@ -155,56 +174,84 @@ inline fn project(run: [[Quads; 2]], weights: [u8]) -> ([Lanes; 2], [Lanes; 2]) 
   (products, sums)
 }
 
-// Fills the band of the matrix's rows that begins at `first`, for the poses that `start` was given.
+// Fills the band of the matrix's rows that begins at `first`, for the columns that `start` was
+// given.
 pub simd fn Comparison.fill_band<T: Cell>(
-  edit self,
-  rows: Offsets,
+  self,
   first: Size,
   columns: Offsets,
   edit matrix: Matrix<T>,
 ) {
-  (row_run, row_half) = (first / run_size, first / lanes % 2)
-  size = rows.quads_per_pose
-  @band.grow_to(size, [0; 4 * lanes])
-  edit band = @band[..size]
-  for at, quads in rows.run(row_run) {
-    for k in 0..4 * lanes { band[at][k] = bias -% 2 *% u8.wrap(quads[row_half][k]) }
+  size = columns.quads_per_pose
+  var band = Band {
+    tiles: @tiles[first / tile_rows * size..][..band_tiles * size],
+    terms: @row_terms[first..][..band_rows],
+    starts: [0; band_rows],
   }
 
-  row_terms = @row_terms[row_run][row_half]
-  for run, column_terms in @column_terms {
-    for top in 0..band_rows by height {
-      sums = dot_products(band, top, columns.run(run)[..size], column_terms)
-      for r in 0..height {
-        var distances = [i32(0); run_size]
-        for k in 0..lanes { distances[k] = sums[r][0][k] +% row_terms[top + r] }
-        for k in 0..lanes { distances[lanes + k] = sums[r][1][k] +% row_terms[top + r] }
-        edit out = matrix.run(first + top + r, run * run_size, run_size)
-        for k in 0..run_size { out[k] = T.of_signed(distances[k]) }
-      }
+  for row in 0..band_rows { band.starts[row] = u32(matrix.index(first + row, 0)) }
+  for run in 0..@column_terms.size by tile_runs {
+    edit cells = matrix.cells[run * run_size..]
+    if run + tile_runs <= @column_terms.size {
+      band.fill<T, tile_runs>(
+        columns.run(run),
+        columns.run(run + 1),
+        @column_terms[run..],
+        edit cells,
+      )
+    } else {
+      band.fill<T, 1>(columns.run(run), columns.run(run), @column_terms[run..], edit cells)
     }
   }
 }
 
-// Multiplies `height` rows of a band, from the lane `top` on, by each pose of a run.
-inline fn dot_products(
-  band: [[u8; 4 * lanes]],
-  top: Size,
-  run: [[Quads; 2]],
-  initial: [Lanes; 2],
-) -> [[Lanes; 2]; height] {
-  require band.size == run.size, top + height <= lanes
+// `starts` says where each row begins in the matrix's cells.
+data Band { tiles: [[[u8; 4]; tile_rows]], terms: [i32], starts: [u32; band_rows] }
 
-  var sums = [initial; height]
-  for at, quads in run {
-    for r in 0..height {
-      for half in 0..2 {
-        add_products(edit sums[r][half], band[at][4 * (top + r)..][..4], quads[half])
+// Fills the columns of one or two runs.
+inline fn Band.fill<T: Cell, runs>(
+  self,
+  left: [[Quads; 2]],
+  right: [[Quads; 2]],
+  column_terms: [[Lanes; 2]],
+  edit cells: [T],
+) {
+  require left.size == right.size, column_terms.size >= runs, @terms.size == band_rows
+
+  var tiles = @tiles
+  initial = column_terms[..runs]
+  for top in 0..band_rows by tile_rows {
+    row_terms = @terms[top..][..tile_rows]
+    var sums = [[[[i32(0); lanes]; 2]; runs]; tile_rows]
+    for r in 0..tile_rows {
+      for c in 0..runs {
+        for half in 0..2 {
+          for k in 0..lanes { sums[r][c][half][k] = row_terms[r] +% initial[c][half][k] }
+        }
+      }
+    }
+
+    for at, weights in tiles[..left.size] {
+      for r in 0..tile_rows {
+        for c in 0..runs {
+          quads = if c == 0 { left[at] } else { right[at] }
+          for half in 0..2 { add_products(edit sums[r][c][half], weights[r], quads[half]) }
+        }
+      }
+    }
+
+    tiles = tiles[left.size..]
+    for r in 0..tile_rows {
+      start = Int(@starts[top + r])
+      edit out = cells[start..start + runs * run_size]
+      for c in 0..runs {
+        var distances = [i32(0); run_size]
+        for k in 0..lanes { distances[k] = sums[r][c][0][k] }
+        for k in 0..lanes { distances[lanes + k] = sums[r][c][1][k] }
+        for k in 0..run_size { out[c * run_size + k] = T.of_signed(distances[k]) }
       }
     }
   }
-
-  sums
 }
 
 // With AVX-512, this is one instruction.

@@ -12,13 +12,11 @@ fn poses_around(edit rng: random.Rng, center: [Int], count: Size) -> List<Pose> 
 fn offsets_of(poses: [Pose]) -> Offsets { Offsets.of(poses, Bounds.of(poses)) }
 
 // A distance that's too large for a cell has to be `too_far`.
-fn expect_plain_distances<T: Cell>(edit comparison: Comparison, rows: [Pose], columns: [Pose]) {
+fn expect_plain_distances<T: Cell>(comparison: Comparison, rows: [Pose], columns: [Pose]) {
   var matrix = Matrix<T>.new()
   matrix.reset(band_rows, columns.size)
   for r, row in rows {
-    if r % band_rows == 0 {
-      comparison.fill_band(offsets_of(rows), r, offsets_of(columns), edit matrix)
-    }
+    if r % band_rows == 0 { comparison.fill_band(r, offsets_of(columns), edit matrix) }
 
     for c, column in columns {
       expect Int(matrix.at(r, c).distance())
@@ -30,7 +28,7 @@ fn expect_plain_distances<T: Cell>(edit comparison: Comparison, rows: [Pose], co
 type Few = Int where 1 <= it <= 40
 
 test "offsets give the plain distances" (seed: u32, size: Few, shapes: [(Few, Few); 2]) {
-  var rng = random.new(seed), comparison = Comparison.new()
+  var rng = random.new(seed)
   for (row_count, column_count) in shapes {
     center = List.filled_by(size, _ => rng.below(8000) - 4000)
     reach = [1, 10, 120][rng.below(3)]
@@ -44,10 +42,12 @@ test "offsets give the plain distances" (seed: u32, size: Few, shapes: [(Few, Fe
 
     (from, to) = (Bounds.of(rows).center(), Bounds.of(columns).center())
     is_near = List.filled_by(size, i => from[i] - to[i]).all(shift => -128 <= shift <= 127)
-    expect comparison.start(offsets_of(rows), offsets_of(columns)) == is_near
+    row_offsets = offsets_of(rows)
+    var comparison = Comparison.new(row_offsets)
+    expect comparison.start(offsets_of(columns)) == is_near
     if is_near {
-      expect_plain_distances<u16>(edit comparison, rows, columns)
-      expect_plain_distances<u32>(edit comparison, rows, columns)
+      expect_plain_distances<u16>(comparison, rows, columns)
+      expect_plain_distances<u32>(comparison, rows, columns)
     }
   }
 }
