@@ -4,7 +4,6 @@ import ./body { Feet, Rig }
 import ./bounds { Bounds }
 import ./clip { BlendFrames, Capture }
 import ./distances { Packed }
-import ./footprints { Footprints }
 import ./offsets { Offsets }
 import ./pose { Pose }
 import ./sections { Section, max_starts, sections_of }
@@ -18,10 +17,11 @@ pub data Batch {
   size: Size,  // The number of poses.
   poses: Poses,
   bounds: Bounds,
-  footprints: Footprints,
 }
 
-pub type Poses = close(Offsets) | spread(Packed)
+pub type Poses =
+  | close(poses: Offsets, footprints: Offsets)
+  | spread(poses: Packed, footprints: Packed)
 
 // A section in a batch. `offset` is where its first frame is among the batch's poses.
 pub data Member { first: Size, count: Size, offset: Size }
@@ -103,26 +103,21 @@ fn Draft.append(edit self, take next: Draft) {
 }
 
 fn Draft.pack(self, clip: Size, feet: Feet, rig: Rig) -> Batch {
-  Batch {
-    clip,
-    feet,
-    members: @members,
-    size: @poses.size,
-    poses: if offsets.can_hold(@bounds) {
-      :close(Offsets.of(@poses, @bounds))
-    } else {
-      :spread(Packed.of(@poses))
-    },
-    bounds: @bounds,
-    footprints: Footprints.of(@poses.map(pose => rig.skeleton.footprint(pose, feet))),
+  footprints = @poses.map(pose => rig.skeleton.footprint(pose, feet))
+  poses: Poses = if offsets.can_hold(@bounds) {
+    :close(Offsets.of(@poses, @bounds), Offsets.of(footprints, Bounds.of(footprints)))
+  } else {
+    :spread(Packed.of(@poses), Packed.of(footprints))
   }
+
+  Batch { clip, feet, members: @members, size: @poses.size, poses, bounds: @bounds }
 }
 
-// Calls `use` with the poses in the form that holds any pose.
-pub fn Batch.with_packed(self, use: fn(Packed)) {
+// Calls `use` with the poses and the footprints, in the form that holds any pose.
+pub fn Batch.with_packed(self, use: fn(Packed, Packed)) {
   match @poses {
-    :close(close) => use(Packed.of(close.poses(@size)))
-    :spread(packed) => use(packed)
+    :close(poses, footprints) => use(Packed.of(poses.poses()), Packed.of(footprints.poses()))
+    :spread(poses, footprints) => use(poses, footprints)
   }
 }
 

@@ -147,17 +147,15 @@ pub fn Rig.feet(self, frames: Recording, at: Size) -> Feet {
   }
 }
 
-// The part of a pose that says where on the floor the planted feet are, as each one's x and z.
-pub data Footprint { left: (i16, i16), right: (i16, i16) }
-
-pub fn Skeleton.footprint(self, pose: Pose, feet: Feet) -> Footprint {
-  Footprint {
-    left: if feet is :left | :both { @floor_position(pose, @left_foot) } else { (0, 0) },
-    right: if feet is :right | :both { @floor_position(pose, @right_foot) } else { (0, 0) },
-  }
+// The part of a pose that says where on the floor the planted feet are.
+pub fn Skeleton.footprint(self, pose: Pose, feet: Feet) -> Pose {
+  var values = [0; 4]
+  if feet is :left | :both { (values[0], values[1]) = @floor_position(pose, @left_foot) }
+  if feet is :right | :both { (values[2], values[3]) = @floor_position(pose, @right_foot) }
+  Pose.of(values) else panic("a part of a pose is no larger than the whole")
 }
 
-fn Skeleton.floor_position(self, pose: Pose, joint: Size) -> (i16, i16) {
+fn Skeleton.floor_position(self, pose: Pose, joint: Size) -> (Int, Int) {
   (pose.values[joint], pose.values[2 * @joints.size + joint])
 }
 

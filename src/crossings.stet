@@ -1,14 +1,14 @@
 // Compares every frame that may be blended with every other, and keeps the best crossing points.
 // A pair is left out only if it can't be part of a crossing: a frame is protected, their planted
-// feet differ, or their batches' bounds are too far apart.
+// feet differ, or a bound shows that their batches are too far apart.
 import parallel
 import ./batches { Batch, Member }
 import ./blends { Best, Blends }
 import ./block { Block }
 import ./clip { BlendFrames }
+import ./comparison { Comparison, Rows, band_rows }
 import ./distances { lanes }
 import ./matrix { Cell, Matrix, run_size }
-import ./offsets { Comparison, band_rows }
 import ./sections { max_starts }
 
 // The best crossing between each two sections that have one. The two sides of a crossing can be
@@ -42,8 +42,8 @@ pub fn find(take batches: List<Batch>, smoothness: Smoothness) -> Crossings {
 fn blocks_from<T: Cell>(batches: [Batch], rows: Size, smoothness: Smoothness) -> List<Block> {
   var search = Search<T> { smoothness }, found = List<Block>()
   batch = batches[rows]
-  var comparison: Comparison? = if batch.poses is :close(close) {
-    Comparison.new(close)
+  close: (Rows, Rows)? = if batch.poses is :close(poses, footprints) {
+    (Rows.of(poses), Rows.of(footprints))
   } else {
     none
   }
@@ -51,22 +51,15 @@ fn blocks_from<T: Cell>(batches: [Batch], rows: Size, smoothness: Smoothness) ->
   for columns in rows..batches.size {
     other = batches[columns]
     if not may_cross(batch, other, smoothness) { continue }
-    if edit comparison is some(bytes) and other.poses is :close(close) and bytes.start(close) {
-      search.compare(
-        batch,
-        other,
-        band_rows,
-        (first, edit matrix) => bytes.fill_band(first, close, edit matrix),
-      )
+    search.present.clear()
+    search.found.clear()
+    if close is some((row_poses, row_footprints))
+        and other.poses is :close(poses, footprints)
+        and Comparison.of(row_poses, poses) is some(apart)
+        and Comparison.of(row_footprints, footprints) is some(slides) {
+      search.compare_close(batch, other, apart, slides, is_same: rows == columns)
     } else {
-      batch.with_packed(a => other.with_packed(b => {
-        search.compare(
-          batch,
-          other,
-          lanes,
-          (first, edit matrix) => distances.fill_panel(a, first / lanes, b, edit matrix),
-        )
-      }))
+      search.compare_spread(batch, other)
     }
 
     found.push(Block.of(rows, columns, search.present, search.found) else continue)
@@ -93,6 +86,32 @@ type Search<T> {
   found: List<Best> = [],
 }
 
+fn Search.compare_close<T: Cell>(
+  edit self,
+  rows: Batch,
+  columns: Batch,
+  poses: Comparison,
+  slides: Comparison,
+  is_same: Bool,
+) {
+  if poses.least_distance(@smoothness.blend_frames) > @smoothness.max_distance { return }
+  slide_limit = @smoothness.slide_limit()
+  @compare(rows, columns, band_rows, (first, edit matrix) => {
+    // Within a batch, the columns before a row would only be ruled out as overlaps.
+    poses.fill_band(slides, slide_limit, first, if is_same { first } else { 0 }, edit matrix)
+  })
+}
+
+fn Search.compare_spread<T: Cell>(edit self, rows: Batch, columns: Batch) {
+  slide_limit = @smoothness.slide_limit()
+  rows.with_packed((row_poses, row_footprints) => columns.with_packed((poses, footprints) => {
+    @compare(rows, columns, lanes, (first, edit matrix) => {
+      distances.fill_panel(row_poses, first / lanes, poses, edit matrix)
+      distances.rule_out(row_footprints, first / lanes, footprints, slide_limit, edit matrix)
+    })
+  }))
+}
+
 // Finds the crossings from one batch's sections to those of a later batch, or of the same one.
 // `fill` works out the distances of `at_once` rows, from the one that it's given on.
 fn Search.compare<T: Cell>(
@@ -103,39 +122,17 @@ fn Search.compare<T: Cell>(
   fill: fn(Size, edit Matrix<T>),
 ) {
   frames = @smoothness.blend_frames
-  starts = columns.size - frames + 1
   @matrix.reset(max_starts + frames + at_once - 2, columns.size)
-  @present.clear()
-  @found.clear()
-
-  // Most pairs of batches have no blend that drags a foot. So slides are only ruled out once the
-  // best blend has turned out to have one, and `checked` is the first row that hasn't been.
-  var filled = 0, checked: Size? = none
+  var filled = 0
   for section in rows.members {
-    end = section.offset + section.count + frames - 1
-    while filled < end {
+    while filled < section.offset + section.count + frames - 1 {
       fill(filled, edit @matrix)
       filled += at_once
     }
 
     if rows.clip == columns.clip { @rule_out_overlaps(section, columns) }
-    if checked is none {
-      @blends.find(@matrix, section.offset, section.count, starts, frames)
-      if @keep_best(rows, section, columns) { continue }
-    }
-
-    @rule_out_slides(rows, checked else section.offset, end, columns)
-    checked = end
-    @blends.find(@matrix, section.offset, section.count, starts, frames)
-    if not @keep_best(rows, section, columns) { panic("no blend that's left drags a foot") }
-  }
-}
-
-fn Search.rule_out_slides<T: Cell>(edit self, rows: Batch, first: Size, end: Size, columns: Batch) {
-  limit = @smoothness.slide_limit()
-  for row in first..end {
-    edit cells = @matrix.run(row, 0, columns.size.round_up(run_size))
-    rows.footprints.rule_out(row, columns.footprints, limit, edit cells)
+    @blends.find(@matrix, section.offset, section.count, columns.size - frames + 1, frames)
+    @keep_best(columns)
   }
 }
 
@@ -149,25 +146,16 @@ fn Search.rule_out_overlaps<T: Cell>(edit self, section: Member, columns: Batch)
   }
 }
 
-// Keeps the best blend from a section to each of the columns' sections. If one of those drags a
-// foot, it keeps none and returns false.
-simd fn Search.keep_best<T: Cell>(edit self, rows: Batch, section: Member, columns: Batch) -> Bool {
-  (frames, slide_limit) = (@smoothness.blend_frames, @smoothness.slide_limit())
-  before = @found.size
+// Keeps the best of the latest blends to each of the columns' sections.
+simd fn Search.keep_best<T: Cell>(edit self, columns: Batch) {
+  limit = min(@smoothness.max_distance, T.too_far.distance() - 1)
   var present: u32 = 0
   for i, other in columns.members {
     best = @blends.best_among(other.offset, other.count)
-    if best.distance == u32.max_value() or best.distance > @smoothness.max_distance { continue }
-    (row, column) = (section.offset + best.row, other.offset + best.column)
-    if rows.footprints.drags(row, columns.footprints, column, frames, slide_limit) {
-      @found.truncate(before)
-      return false
-    }
-
+    if best.distance > limit { continue }
     present |= u32(1) << i
     @found.push(best)
   }
 
   @present.push(present)
-  true
 }

@@ -52,22 +52,53 @@ inline fn Packed.panel(self, index: Size) -> [Pairs] {
 // Fills the 16 rows of the matrix that belong to one panel of `rows`.
 pub simd fn fill_panel<T: Cell>(
   rows: Packed,
-  row_panel: Size,
+  panel: Size,
   columns: Packed,
   edit matrix: Matrix<T>,
 ) {
+  update_panel(rows, panel, columns, edit matrix, (_, distance) => T.of_distance(distance))
+}
+
+// Makes a pair in those rows too far wherever these poses are more than `limit` apart.
+pub simd fn rule_out<T: Cell>(
+  rows: Packed,
+  panel: Size,
+  columns: Packed,
+  limit: u32,
+  edit matrix: Matrix<T>,
+) {
+  update_panel(rows, panel, columns, edit matrix, (cell, distance) => if distance > limit {
+    T.too_far
+  } else {
+    cell
+  })
+}
+
+inline fn update_panel<T: Cell>(
+  rows: Packed,
+  panel: Size,
+  columns: Packed,
+  edit matrix: Matrix<T>,
+  update: fn(T, u32) -> T,
+) {
   require rows.pairs_per_pose == columns.pairs_per_pose
 
-  row_energies = rows.energies[row_panel]
+  row_energies = rows.energies[panel]
+  var starts = [u32(0); lanes]
+  for row in 0..lanes { starts[row] = u32(matrix.index(panel * lanes + row, 0)) }
   for column_panel, column_energies in columns.energies {
+    edit cells = matrix.cells[column_panel * lanes..]
     for first in 0..lanes by height {
-      products = dot_products(rows.panel(row_panel), first, columns.panel(column_panel))
+      products = dot_products(rows.panel(panel), first, columns.panel(column_panel))
       for r in 0..height {
-        row_energy = row_energies[first + r]
-        edit out = matrix.run(row_panel * lanes + first + r, column_panel * lanes, lanes)
+        (row_energy, start) = (row_energies[first + r], Int(starts[first + r]))
+        edit out = cells[start..start + lanes]
+        var distances = [u32(0); lanes]
         for k in 0..lanes {
-          out[k] = T.of_distance(row_energy +% column_energies[k] -% 2 *% u32.wrap(products[r][k]))
+          distances[k] = row_energy +% column_energies[k] -% 2 *% u32.wrap(products[r][k])
         }
+
+        for k in 0..lanes { out[k] = update(out[k], distances[k]) }
       }
     }
   }
@@ -90,7 +121,7 @@ inline fn dot_products(rows: [Pairs], first: Size, columns: [Pairs]) -> [[i32; l
 }
 
 // The dot product of two pairs of 16-bit values.
-pub inline fn dot(a: i32, b: i32) -> i32 { low(a) * low(b) +% high(a) * high(b) }
+inline fn dot(a: i32, b: i32) -> i32 { low(a) * low(b) +% high(a) * high(b) }
 
 inline fn low(pair: i32) -> i32 { i16.wrap(pair) }
 inline fn high(pair: i32) -> i32 { pair >> 16 }

@@ -12,6 +12,7 @@ pub const margin = 2 * run_size
 pub trait Cell: Ordered + Plain {
   const zero: Self
   const too_far: Self
+  const signed_too_far: i32  // What `of_signed` turns into `too_far`.
   of_distance(distance: u32) -> Self
   of_signed(distance: i32) -> Self
   distance(self) -> u32
@@ -20,6 +21,7 @@ pub trait Cell: Ordered + Plain {
 pub u16 is Cell {
   zero = 0
   too_far = u16.max_value()
+  signed_too_far = u16.max_value()
   fn of_distance(distance: u32) -> u16 { u16(min(distance, u16.max_value())) }
   fn of_signed(distance: i32) -> u16 { u16(distance.clamp(0, u16.max_value())) }
   fn distance(self) -> u32 { self }
@@ -29,6 +31,7 @@ pub u16 is Cell {
 pub u32 is Cell {
   zero = 0
   too_far = u32.max_value()
+  signed_too_far = -1
   fn of_distance(distance: u32) -> u32 { distance }
   fn of_signed(distance: i32) -> u32 { u32.wrap(distance) }
   fn distance(self) -> u32 { self }

@@ -1,0 +1,253 @@
+// Compares two lists of offsets in vector code. For poses c + a and d + b, where c and d are the
+// centers and s = c - d, the distance is
+//
+//     (|s|² + |a|² + 2 s·a) + (|b|² - 2 s·b) - 2 a·b
+//
+// The first term belongs to a row and the second to a column, which leaves one product for each
+// pair. The instruction wants one side unsigned, so that side has `bias` added, and the terms make
+// up for it. They're added modulo 2^32, which is exact because the true distance is below 2^31.
+import ./clip { BlendFrames }
+import ./matrix { Cell, Matrix, run_size }
+import ./offsets { Lanes, Offsets, Quads, lanes }
+
+const bias = 128
+
+// A tile is the rows and columns that are summed at once, in 24 of AVX-512's registers. A squarer
+// tile needs fewer loads for each product.
+const tile_rows = 6
+const tile_runs = 2
+
+// How many rows are filled at a time.
+const band_tiles = 3
+pub const band_rows = band_tiles * tile_rows
+
+// Four neighboring offsets from each row of a tile, each as `bias` less twice its value.
+type Weights = [[u8; 4]; tile_rows]
+
+// Offsets that are laid out to be the rows of some comparisons.
+pub type Rows { offsets: read Offsets, tile_size: Size, tiles: List<Weights> }
+
+pub fn Rows.of(offsets: Offsets) -> Rows {
+  tile_size = offsets.center.size.ceil_div(4)
+  tile_count = offsets.count.ceil_div(band_rows) * band_tiles
+  var tiles = List.filled(tile_count * tile_size, [[u8(bias); 4]; tile_rows])
+  for row in 0..offsets.count {
+    run = offsets.run(row / run_size)
+    (half, lane, place) = (row / lanes % 2, row % lanes, row % tile_rows)
+    edit tile = tiles.chunk(row / tile_rows, tile_size)[..run.size]
+    for at, quads in run {
+      for k in 0..4 {
+        tile[at][place][k] = bias -% 2 *% u8.wrap(quads[half][4 * lane + k])
+      }
+    }
+  }
+
+  Rows { offsets, tile_size, tiles }
+}
+
+pub type Comparison {
+  rows: read Rows,
+  columns: read Offsets,
+  shift_energy: i32,  // |s|²
+  // s·a and s·b, for each row and each column.
+  row_shifts: List<i32>,
+  column_shifts: List<i32>,
+  row_terms: List<i32>,
+  column_terms: List<i32>,
+}
+
+// Returns none if the centers are too far apart for their difference to fit in bytes.
+pub simd fn Comparison.of(rows: Rows, columns: Offsets) -> Comparison? {
+  var shift = List.filled(4 * rows.tile_size, u8(bias)), shift_energy: i32 = 0
+  for i, value in rows.offsets.center {
+    difference = try i8.of(Int(value) - columns.center[i])
+    shift[i] = u8(Int(difference) + bias)
+    shift_energy += i32(difference) * difference
+  }
+
+  (row_shifts, row_terms) =
+    project(rows.offsets, shift, (energy, shifted, _) => { shift_energy +% energy +% 2 *% shifted })
+
+  // A tile's product with a column has `bias` times the column's sum too much, so that's taken off.
+  (column_shifts, column_terms) =
+    project(columns, shift, (energy, shifted, sum) => { energy -% 2 *% shifted -% bias *% sum })
+
+  Comparison { rows, columns, shift_energy, row_shifts, column_shifts, row_terms, column_terms }
+}
+
+// Returns the product of each pose's offsets with the shift, and each pose's term. `term_of` works
+// that out from the offsets' energy, that product and the offsets' sum.
+inline fn project(
+  poses: Offsets,
+  biased_shift: [u8],
+  term_of: fn(i32, i32, i32) -> i32,
+) -> (List<i32>, List<i32>) {
+  size = poses.energies.size * run_size + band_rows
+  var shifts = List.filled(size, i32(0)), terms = List.filled(size, i32(0))
+  for run, energies in poses.energies {
+    var products = [[i32(0); lanes]; 2], sums = [[i32(0); lanes]; 2]
+    for at, quads in poses.run(run) {
+      for half in 0..2 {
+        add_products(edit products[half], biased_shift[4 * at..][..4], quads[half])
+        add_products(edit sums[half], [1, 1, 1, 1], quads[half])
+      }
+    }
+
+    for half in 0..2 {
+      edit some_shifts = shifts[run * run_size + half * lanes..][..lanes]
+      edit some_terms = terms[run * run_size + half * lanes..][..lanes]
+      for k in 0..lanes {
+        some_shifts[k] = products[half][k] -% bias *% sums[half][k]
+        some_terms[k] = term_of(energies[half][k], some_shifts[k], sums[half][k])
+      }
+    }
+  }
+
+  (shifts, terms)
+}
+
+// No blend from the rows to the columns has a smaller distance than this. A blend's farthest pair
+// is at least as far apart as its pairs are on average along s, and averaging cancels most of the
+// noise.
+pub fn Comparison.least_distance(self, frames: BlendFrames) -> Int {
+  require frames <= @rows.offsets.count, frames <= @columns.count
+
+  (least, _) = range_of_sums(@row_shifts[..@rows.offsets.count], frames)
+  (_, greatest) = range_of_sums(@column_shifts[..@columns.count], frames)
+  gap = frames * @shift_energy + least - greatest
+  if gap <= 0 { return 0 }
+  Int(i128(gap) * gap / (frames * frames * @shift_energy))
+}
+
+// The least and greatest sums of `count` neighboring values.
+fn range_of_sums(values: [i32], count: Size) -> (Int, Int) {
+  var sum = values[..count].sum(value => Int(value)), least = sum, greatest = sum
+  for i, value in values[count..] {
+    sum += Int(value) - values[i]
+    (least, greatest) = (min(least, sum), max(greatest, sum))
+  }
+
+  (least, greatest)
+}
+
+// Fills the band of the matrix's rows that begins at `first`, from `first_column` on. A pair is too
+// far wherever it's more than `slide_limit` apart in `slides`, which compares the poses'
+// footprints.
+pub simd fn Comparison.fill_band<T: Cell>(
+  self,
+  slides: Comparison,
+  slide_limit: u32,
+  first: Size,
+  first_column: Size,
+  edit matrix: Matrix<T>,
+) {
+  require slides.rows.tile_size == 1
+
+  tile = first / tile_rows
+  var band = Band {
+    tile_size: @rows.tile_size,
+    tiles: @rows.tiles[tile * @rows.tile_size..][..band_tiles * @rows.tile_size],
+    terms: @row_terms[first..][..band_rows],
+    footprints: slides.rows.tiles[tile..][..band_tiles],
+  }
+
+  limit = i32(min(slide_limit, u32(i32.max_value())))
+  for row, term in slides.row_terms[first..][..band_rows] {
+    band.slide_limits[row] = limit - term
+    band.starts[row] = u32(matrix.index(first + row, 0))
+  }
+
+  runs = @columns.energies.size
+  for run in first_column / run_size..runs by tile_runs {
+    if run + tile_runs <= runs {
+      band.fill<T, tile_runs>(self, slides, run, edit matrix.cells[run * run_size..])
+    } else {
+      band.fill<T, 1>(self, slides, run, edit matrix.cells[run * run_size..])
+    }
+  }
+}
+
+data Band {
+  tile_size: Size,
+  tiles: [Weights],
+  terms: [i32],
+  footprints: [Weights],
+  slide_limits: [i32; band_rows] = [0; band_rows],  // Each has its row's term taken off.
+  starts: [u32; band_rows] = [0; band_rows],        // Where each row begins in the matrix's cells.
+}
+
+// Fills the columns of one or two runs.
+inline fn Band.fill<T: Cell, runs>(
+  self,
+  poses: Comparison,
+  slides: Comparison,
+  run: Size,
+  edit cells: [T],
+) {
+  require @terms.size == band_rows, @footprints.size == band_tiles
+
+  left = poses.columns.run(run)
+  right = poses.columns.run(run + runs - 1)[..left.size]
+  terms = poses.column_terms[run * run_size..][..runs * run_size]
+  (left_prints, right_prints) =
+    (slides.columns.run(run)[..1], slides.columns.run(run + runs - 1)[..1])
+  slide_terms = slides.column_terms[run * run_size..][..runs * run_size]
+  for tile in 0..band_tiles {
+    top = tile * tile_rows
+    var sums = [[[[i32(0); lanes]; 2]; runs]; tile_rows]
+    for r in 0..tile_rows {
+      for c in 0..runs {
+        for half in 0..2 {
+          for k in 0..lanes {
+            sums[r][c][half][k] = @terms[top + r] +% terms[(2 * c + half) * lanes + k]
+          }
+        }
+      }
+    }
+
+    for at, weights in @tiles[tile * @tile_size..][..left.size] {
+      for r in 0..tile_rows {
+        for c in 0..runs {
+          quads = if c == 0 { left[at] } else { right[at] }
+          for half in 0..2 { add_products(edit sums[r][c][half], weights[r], quads[half]) }
+        }
+      }
+    }
+
+    for r in 0..tile_rows {
+      start = Int(@starts[top + r])
+      edit out = cells[start..start + runs * run_size]
+      limit = @slide_limits[top + r]
+      for c in 0..runs {
+        prints = if c == 0 { left_prints[0] } else { right_prints[0] }
+        var distances = [i32(0); run_size]
+        for half in 0..2 {
+          var slide = [i32(0); lanes]
+          for k in 0..lanes { slide[k] = slide_terms[(2 * c + half) * lanes + k] }
+          add_products(edit slide, @footprints[tile][r], prints[half])
+          for k in 0..lanes {
+            distances[half * lanes + k] = if slide[k] > limit {
+              T.signed_too_far
+            } else {
+              sums[r][c][half][k]
+            }
+          }
+        }
+
+        for k in 0..run_size { out[c * run_size + k] = T.of_signed(distances[k]) }
+      }
+    }
+  }
+}
+
+// With AVX-512, this is one instruction.
+inline fn add_products(edit sums: Lanes, weights: [u8], quads: Quads) {
+  require weights.size == 4
+
+  for k in 0..lanes {
+    sums[k] = sums[k] +% (
+      i32(quads[4 * k]) * i32(weights[0]) + i32(quads[4 * k + 1]) * i32(weights[1])
+        + i32(quads[4 * k + 2]) * i32(weights[2]) + i32(quads[4 * k + 3]) * i32(weights[3])
+    )
+  }
+}
