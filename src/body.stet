@@ -24,7 +24,8 @@ pub type Skeleton {
 // What all of a library's clips have in common.
 pub data Rig { skeleton: Skeleton, frame_rate: FrameRate, planted: Planted }
 
-// A pose has every joint's x, then every y and every z, and then their movements in the same order.
+// A pose has a plane of values for each of these, with a value for each joint.
+type Plane = x | y | move_x | move_y | move_z | z
 const values_per_joint = 6
 
 pub data MissingJoint { name: Text }
@@ -73,9 +74,12 @@ pub simd fn Rig.pose(self, frames: Recording, at: Size) -> Pose? {
       travel =
         vec3(after[0][k], after[1][k], after[2][k]) - vec3(before[0][k], before[1][k], before[2][k])
       movement = to_body.turn(travel.scale(per_second).scale(0.1))
-      (rounded[0][k], rounded[3][k]) = (whole(position.x), whole(movement.x))
-      (rounded[1][k], rounded[4][k]) = (whole(position.y), whole(movement.y))
-      (rounded[2][k], rounded[5][k]) = (whole(position.z), whole(movement.z))
+      (rounded[Int(Plane.x)][k], rounded[Int(Plane.move_x)][k]) =
+        (whole(position.x), whole(movement.x))
+      (rounded[Int(Plane.y)][k], rounded[Int(Plane.move_y)][k]) =
+        (whole(position.y), whole(movement.y))
+      (rounded[Int(Plane.z)][k], rounded[Int(Plane.move_z)][k]) =
+        (whole(position.z), whole(movement.z))
     }
 
     for plane in 0..values_per_joint {
@@ -87,7 +91,24 @@ pub simd fn Rig.pose(self, frames: Recording, at: Size) -> Pose? {
     }
   }
 
+  for hip in [
+    max(@skeleton.left_hip, @skeleton.right_hip),
+    min(@skeleton.left_hip, @skeleton.right_hip),
+  ] {
+    values.push(values.remove(Int(Plane.z) * joints + hip))
+  }
+
   Pose.of(values)
+}
+
+// Where a value is in a pose. The hips' z come last, because they're 0 unless the coach lies on one
+// side, and values at the end that don't change needn't be compared.
+fn Skeleton.place_of(self, plane: Plane, joint: Size) -> Size {
+  place = Int(plane) * @joints.size + joint
+  if plane != :z { return place }
+  if joint == max(@left_hip, @right_hip) { return values_per_joint * @joints.size - 2 }
+  if joint == min(@left_hip, @right_hip) { return values_per_joint * @joints.size - 1 }
+  place - Int(joint > @left_hip) - Int(joint > @right_hip)
 }
 
 // How many joints the vector code works on at once.
@@ -156,7 +177,7 @@ pub fn Skeleton.footprint(self, pose: Pose, feet: Feet) -> Pose {
 }
 
 fn Skeleton.floor_position(self, pose: Pose, joint: Size) -> (Int, Int) {
-  (pose.values[joint], pose.values[2 * @joints.size + joint])
+  (pose.values[@place_of(:x, joint)], pose.values[@place_of(:z, joint)])
 }
 
 // How far a blend may drag the planted feet, in mm. It's half as far as a foot can go in that time

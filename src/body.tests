@@ -9,9 +9,14 @@ fn pose_at(frames: [Frame], at: Size, rate: FrameRate = 30) -> Pose {
 
 fn first_feet(frames: [Frame]) -> Feet { rig().feet(recording_of(frames), 0) }
 
-fn in_plain_order(found: Pose) -> Pose? {
-  joints = found.values.size / 6
-  Pose.of(List.filled_by(found.values.size, i => Int(found.values[i % 6 * joints + i / 6])))
+fn in_plain_order(found: Pose, skeleton: Skeleton) -> Pose? {
+  planes: [Plane; 6] = [:x, :y, :z, :move_x, :move_y, :move_z]
+  Pose.of(
+    List.filled_by(
+      found.values.size,
+      i => Int(found.values[skeleton.place_of(planes[i % 6], i / 6)]),
+    )
+  )
 }
 
 fn moved(frames: [recording.Frame], placement: Placement) -> List<recording.Frame> {
@@ -25,7 +30,8 @@ test "a pose doesn't depend on where the coach stands or faces" (x: i16, z: i16,
 
   // Only the plain version takes positions that aren't whole.
   for frames in [upright, on_side] {
-    expect plain_pose(moved(frames, elsewhere), 1, 30) == in_plain_order(pose_at(frames, 1))
+    expect plain_pose(moved(frames, elsewhere), 1, 30)
+      == in_plain_order(pose_at(frames, 1), rig().skeleton)
   }
 }
 
@@ -86,8 +92,12 @@ test "stances, poses and feet are those of the plain version" (seed: u32) {
   expect setup.first_too_large(recorded) == expected.find_where(it => it is none)
   for at, frame in frames {
     expect setup.skeleton.stance(recorded, at) == plain_stance(frame)
-    expect (if setup.pose(recorded, at) is some(found) { in_plain_order(found) } else { none })
-      == expected[at]
+    expect (if setup.pose(recorded, at) is some(found) {
+      in_plain_order(found, setup.skeleton)
+    } else {
+      none
+    }) == expected[at]
+
     expect setup.feet(recorded, at) == plain_feet(frames, at, frame_rate, Planted {})
   }
 }

@@ -52,3 +52,12 @@ pub fn Bounds.widest_range(self) -> Int {
   for i, low in @low { widest = max(widest, Int(@high[i]) - low) }
   widest
 }
+
+// How many values there are, not counting those at the end that never change.
+pub fn Bounds.varying_size(self) -> Size {
+  for i in reverse 0..@low.size {
+    if @low[i] != @high[i] { return i + 1 }
+  }
+
+  0
+}

@@ -14,12 +14,11 @@ const bias = 128
 
 // A tile is the rows and columns that are summed at once, in 24 of AVX-512's registers. A squarer
 // tile needs fewer loads for each product.
-const tile_rows = 6
+pub const tile_rows = 6
 const tile_runs = 2
 
-// How many rows are filled at a time.
-const band_tiles = 3
-pub const band_rows = band_tiles * tile_rows
+// The most rows that are filled at a time.
+const band_rows = 8 * tile_rows
 
 // Four neighboring offsets from each row of a tile, each as `bias` less twice its value.
 type Weights = [[u8; 4]; tile_rows]
@@ -29,7 +28,7 @@ pub type Rows { offsets: read Offsets, tile_size: Size, tiles: List<Weights> }
 
 pub fn Rows.of(offsets: Offsets) -> Rows {
   tile_size = offsets.center.size.ceil_div(4)
-  tile_count = offsets.count.ceil_div(band_rows) * band_tiles
+  tile_count = offsets.count.ceil_div(tile_rows)
   var tiles = List.filled(tile_count * tile_size, [[u8(bias); 4]; tile_rows])
   for row in 0..offsets.count {
     run = offsets.run(row / run_size)
@@ -82,7 +81,7 @@ inline fn project(
   biased_shift: [u8],
   term_of: fn(i32, i32, i32) -> i32,
 ) -> (List<i32>, List<i32>) {
-  size = poses.energies.size * run_size + band_rows
+  size = poses.energies.size * run_size + tile_rows
   var shifts = List.filled(size, i32(0)), terms = List.filled(size, i32(0))
   for run, energies in poses.energies {
     var products = [[i32(0); lanes]; 2], sums = [[i32(0); lanes]; 2]
@@ -130,29 +129,31 @@ fn range_of_sums(values: [i32], count: Size) -> (Int, Int) {
   (least, greatest)
 }
 
-// Fills the band of the matrix's rows that begins at `first`, from `first_column` on. A pair is too
-// far wherever it's more than `slide_limit` apart in `slides`, which compares the poses'
-// footprints.
+// Fills the matrix's rows from `first`, which begins a tile, toward `end`, and returns where it got
+// to. It may leave out the columns before `first_column`. A pair is too far wherever it's more than
+// `slide_limit` apart in `slides`, which compares the poses' footprints.
 pub simd fn Comparison.fill_band<T: Cell>(
   self,
   slides: Comparison,
   slide_limit: u32,
   first: Size,
+  end: Size,
   first_column: Size,
   edit matrix: Matrix<T>,
-) {
-  require slides.rows.tile_size == 1
+) -> Size {
+  require slides.rows.tile_size == 1, first < end
 
   tile = first / tile_rows
+  tiles = min(end - first, band_rows).ceil_div(tile_rows)
   var band = Band {
     tile_size: @rows.tile_size,
-    tiles: @rows.tiles[tile * @rows.tile_size..][..band_tiles * @rows.tile_size],
-    terms: @row_terms[first..][..band_rows],
-    footprints: slides.rows.tiles[tile..][..band_tiles],
+    tiles: @rows.tiles[tile * @rows.tile_size..],
+    footprints: slides.rows.tiles[tile..][..tiles],
   }
 
   limit = i32(min(slide_limit, u32(i32.max_value())))
-  for row, term in slides.row_terms[first..][..band_rows] {
+  for row, term in slides.row_terms[first..][..tiles * tile_rows] {
+    band.terms[row] = @row_terms[first + row]
     band.slide_limits[row] = limit - term
     band.starts[row] = u32(matrix.index(first + row, 0))
   }
@@ -165,13 +166,15 @@ pub simd fn Comparison.fill_band<T: Cell>(
       band.fill<T, 1>(self, slides, run, edit matrix.cells[run * run_size..])
     }
   }
+
+  first + tiles * tile_rows
 }
 
 data Band {
   tile_size: Size,
   tiles: [Weights],
-  terms: [i32],
-  footprints: [Weights],
+  footprints: [Weights],  // One for each tile.
+  terms: [i32; band_rows] = [0; band_rows],
   slide_limits: [i32; band_rows] = [0; band_rows],  // Each has its row's term taken off.
   starts: [u32; band_rows] = [0; band_rows],        // Where each row begins in the matrix's cells.
 }
@@ -184,7 +187,7 @@ inline fn Band.fill<T: Cell, runs>(
   run: Size,
   edit cells: [T],
 ) {
-  require @terms.size == band_rows, @footprints.size == band_tiles
+  require @footprints.size * tile_rows <= band_rows
 
   left = poses.columns.run(run)
   right = poses.columns.run(run + runs - 1)[..left.size]
@@ -192,7 +195,7 @@ inline fn Band.fill<T: Cell, runs>(
   (left_prints, right_prints) =
     (slides.columns.run(run)[..1], slides.columns.run(run + runs - 1)[..1])
   slide_terms = slides.column_terms[run * run_size..][..runs * run_size]
-  for tile in 0..band_tiles {
+  for tile, footprints in @footprints {
     top = tile * tile_rows
     var sums = [[[[i32(0); lanes]; 2]; runs]; tile_rows]
     for r in 0..tile_rows {
@@ -224,7 +227,7 @@ inline fn Band.fill<T: Cell, runs>(
         for half in 0..2 {
           var slide = [i32(0); lanes]
           for k in 0..lanes { slide[k] = slide_terms[(2 * c + half) * lanes + k] }
-          add_products(edit slide, @footprints[tile][r], prints[half])
+          add_products(edit slide, footprints[r], prints[half])
           for k in 0..lanes {
             distances[half * lanes + k] = if slide[k] > limit {
               T.signed_too_far

@@ -39,12 +39,16 @@ fn Sides.compare(self, use: fn(Comparison)) {
 // A distance that's too large for a cell has to be `too_far`.
 fn expect_plain_distances<T: Cell>(poses: Sides, footprints: Sides, slide_limit: u32) {
   var matrix = Matrix<T>.new()
+  var filled = 0
   matrix.reset(band_rows, poses.columns.size)
   too_far = Int(T.too_far.distance())
   poses.compare(
     distances => footprints.compare(
       slides => for r, row in poses.rows {
-        if r % band_rows == 0 { distances.fill_band(slides, slide_limit, r, 0, edit matrix) }
+        if r == filled {
+          filled = distances.fill_band(slides, slide_limit, r, poses.rows.size, 0, edit matrix)
+        }
+
         for c, column in poses.columns {
           is_dragged = pose.distance(footprints.rows[r], footprints.columns[c]) > slide_limit
           expected = if is_dragged { too_far } else { min(pose.distance(row, column), too_far) }
@@ -58,7 +62,7 @@ fn expect_plain_distances<T: Cell>(poses: Sides, footprints: Sides, slide_limit:
 type Few = Int where 1 <= it <= 100
 type Short = Int where 1 <= it <= 40
 
-test "offsets give the plain distances" (seed: u32, size: Short, rows: Short, columns: Few) {
+test "offsets give the plain distances" (seed: u32, size: Short, rows: Few, columns: Few) {
   var rng = random.new(seed)
   poses = random_sides(edit rng, size, (rows, columns), [0, 10, 120][rng.below(3)])
   footprints = random_sides(edit rng, 4, (rows, columns), 20)

@@ -6,7 +6,7 @@ import ./batches { Batch, Member }
 import ./blends { Best, Blends }
 import ./block { Block }
 import ./clip { BlendFrames }
-import ./comparison { Comparison, Rows, band_rows }
+import ./comparison { Comparison, Rows }
 import ./distances { lanes }
 import ./matrix { Cell, Matrix, run_size }
 import ./sections { max_starts }
@@ -96,40 +96,38 @@ fn Search.compare_close<T: Cell>(
 ) {
   if poses.least_distance(@smoothness.blend_frames) > @smoothness.max_distance { return }
   slide_limit = @smoothness.slide_limit()
-  @compare(rows, columns, band_rows, (first, edit matrix) => {
+  @compare(rows, columns, (first, end, edit matrix) => {
     // Within a batch, the columns before a row would only be ruled out as overlaps.
-    poses.fill_band(slides, slide_limit, first, if is_same { first } else { 0 }, edit matrix)
+    poses.fill_band(slides, slide_limit, first, end, if is_same { first } else { 0 }, edit matrix)
   })
 }
 
 fn Search.compare_spread<T: Cell>(edit self, rows: Batch, columns: Batch) {
   slide_limit = @smoothness.slide_limit()
   rows.with_packed((row_poses, row_footprints) => columns.with_packed((poses, footprints) => {
-    @compare(rows, columns, lanes, (first, edit matrix) => {
+    @compare(rows, columns, (first, _, edit matrix) => {
       distances.fill_panel(row_poses, first / lanes, poses, edit matrix)
       distances.rule_out(row_footprints, first / lanes, footprints, slide_limit, edit matrix)
+      first + lanes
     })
   }))
 }
 
 // Finds the crossings from one batch's sections to those of a later batch, or of the same one.
-// `fill` works out the distances of `at_once` rows, from the one that it's given on.
+// `fill` is given a range of rows, works out some from its start on, and returns where it got to.
+// That may be up to a panel past the end.
 fn Search.compare<T: Cell>(
   edit self,
   rows: Batch,
   columns: Batch,
-  at_once: Size,
-  fill: fn(Size, edit Matrix<T>),
+  fill: fn(Size, Size, edit Matrix<T>) -> Size,
 ) {
   frames = @smoothness.blend_frames
-  @matrix.reset(max_starts + frames + at_once - 2, columns.size)
+  @matrix.reset(max_starts + frames + lanes, columns.size)
   var filled = 0
   for section in rows.members {
-    while filled < section.offset + section.count + frames - 1 {
-      fill(filled, edit @matrix)
-      filled += at_once
-    }
-
+    end = section.offset + section.count + frames - 1
+    while filled < end { filled = fill(filled, end, edit @matrix) }
     if rows.clip == columns.clip { @rule_out_overlaps(section, columns) }
     @blends.find(@matrix, section.offset, section.count, columns.size - frames + 1, frames)
     @keep_best(columns)

@@ -21,6 +21,7 @@ pub type Lanes = [i32; lanes]
 pub type Offsets {
   pub readonly count: Size,
   pub readonly center: List<i16>,
+  // Quads at the end that would be zero in every pose are left out, as long as one is left.
   quads_per_pose: Size,
   quads: List<[Quads; 2]>,                  // Each run's are together.
   pub readonly energies: List<[Lanes; 2]>,  // One for each run.
@@ -35,11 +36,11 @@ pub simd fn Offsets.of(poses: [Pose], bounds: Bounds) -> Offsets {
   require can_hold(bounds)
 
   center = bounds.center()
-  quads_per_pose = center.size.ceil_div(4)
+  quads_per_pose = max(bounds.varying_size().ceil_div(4), 1)
   runs = poses.size.ceil_div(run_size)
   var quads = List.filled(runs * quads_per_pose, [[i8(0); 4 * lanes]; 2])
   var energies = List.filled(runs, [[i32(0); lanes]; 2])
-  var offsets = List.filled(4 * quads_per_pose, i8(0))
+  var offsets = List.filled(center.size + 4, i8(0))
   for i, pose in poses {
     (run, half, lane) = (i / run_size, i / lanes % 2, i % lanes)
     energies[run][half][lane] = subtract(pose.values, center, edit offsets[..center.size])
@@ -73,7 +74,8 @@ pub fn Offsets.poses(self) -> List<Pose> {
     run = @run(i / run_size)
     values = List.filled_by(
       @center.size,
-      at => Int(@center[at]) + run[at / 4][i / lanes % 2][4 * (i % lanes) + at % 4],
+      at => Int(@center[at])
+        + if at / 4 < run.size { run[at / 4][i / lanes % 2][4 * (i % lanes) + at % 4] } else { 0 },
     )
     Pose.of(values) else panic("it was a pose before")
   })
