@@ -57,10 +57,10 @@ pub type Comparison {
 
 // Returns none if the centers are too far apart for their difference to fit in bytes.
 pub simd fn Comparison.of(rows: Rows, columns: Offsets) -> Comparison? {
-  var shift = List.filled(4 * rows.tile_size, u8(bias)), shift_energy: i32 = 0
+  var shift = List.filled(rows.tile_size, [u8(bias); 4]), shift_energy: i32 = 0
   for i, value in rows.offsets.center {
     difference = try i8.of(Int(value) - columns.center[i])
-    shift[i] = u8(Int(difference) + bias)
+    shift[i / 4][i % 4] = u8(Int(difference) + bias)
     shift_energy += i32(difference) * difference
   }
 
@@ -78,7 +78,7 @@ pub simd fn Comparison.of(rows: Rows, columns: Offsets) -> Comparison? {
 // that out from the offsets' energy, that product and the offsets' sum.
 inline fn project(
   poses: Offsets,
-  biased_shift: [u8],
+  biased_shift: [[u8; 4]],
   term_of: fn(i32, i32, i32) -> i32,
 ) -> (List<i32>, List<i32>) {
   size = poses.energies.size * run_size + tile_rows
@@ -87,7 +87,7 @@ inline fn project(
     var products = [[i32(0); lanes]; 2], sums = [[i32(0); lanes]; 2]
     for at, quads in poses.run(run) {
       for half in 0..2 {
-        add_products(edit products[half], biased_shift[4 * at..][..4], quads[half])
+        add_products(edit products[half], biased_shift[at], quads[half])
         add_products(edit sums[half], [1, 1, 1, 1], quads[half])
       }
     }
@@ -243,10 +243,30 @@ inline fn Band.fill<T: Cell, runs>(
   }
 }
 
-// With AVX-512, this is one instruction.
-inline fn add_products(edit sums: Lanes, weights: [u8], quads: Quads) {
-  require weights.size == 4
+// Adds the product of four weights with each lane's four offsets.
+inline fn add_products(edit sums: Lanes, weights: [u8; 4], quads: Quads) {
+  claim same as plain_add_products
 
+  if has_avx512() {
+    plain_add_products(edit sums, weights, quads)
+  } else {
+    // AVX2 has an instruction that clamps each two products' sum. Offsets are too small to reach
+    // that.
+    var pairs = [i16(0); 2 * lanes]
+    for k in 0..2 * lanes {
+      pair = i32(quads[2 * k]) * i32(weights[2 * k % 4])
+        + i32(quads[2 * k + 1]) * i32(weights[(2 * k + 1) % 4])
+      pairs[k] = i16(pair.clamp(i16.min_value(), i16.max_value()))
+    }
+
+    for k in 0..lanes {
+      sums[k] = sums[k] +% (i32(pairs[2 * k]) + i32(pairs[2 * k + 1]))
+    }
+  }
+}
+
+// With AVX-512, this is one instruction.
+inline fn plain_add_products(edit sums: Lanes, weights: [u8; 4], quads: Quads) {
   for k in 0..lanes {
     sums[k] = sums[k] +% (
       i32(quads[4 * k]) * i32(weights[0]) + i32(quads[4 * k + 1]) * i32(weights[1])

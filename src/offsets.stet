@@ -7,6 +7,7 @@ import ./pose { Pose }
 
 // Twice an offset still fits in a byte.
 const max_offset = 63
+pub type Offset = i8 where -max_offset <= it <= max_offset
 
 // With no more values than this, a distance is below 2^31.
 const max_values = 32_768
@@ -14,7 +15,7 @@ const max_values = 32_768
 pub const lanes = 16
 
 // Four neighboring offsets from each of 16 poses.
-pub type Quads = [i8; 4 * lanes]
+pub type Quads = [Offset; 4 * lanes]
 pub type Lanes = [i32; lanes]
 
 // Poses in runs of 32, one pose to a lane. The last run is filled up with the center.
@@ -38,9 +39,9 @@ pub simd fn Offsets.of(poses: [Pose], bounds: Bounds) -> Offsets {
   center = bounds.center()
   quads_per_pose = max(bounds.varying_size().ceil_div(4), 1)
   runs = poses.size.ceil_div(run_size)
-  var quads = List.filled(runs * quads_per_pose, [[i8(0); 4 * lanes]; 2])
+  var quads = List.filled(runs * quads_per_pose, [[Offset(0); 4 * lanes]; 2])
   var energies = List.filled(runs, [[i32(0); lanes]; 2])
-  var offsets = List.filled(center.size + 4, i8(0))
+  var offsets = List.filled(center.size + 4, Offset(0))
   for i, pose in poses {
     (run, half, lane) = (i / run_size, i / lanes % 2, i % lanes)
     energies[run][half][lane] = subtract(pose.values, center, edit offsets[..center.size])
@@ -53,12 +54,12 @@ pub simd fn Offsets.of(poses: [Pose], bounds: Bounds) -> Offsets {
 }
 
 // Returns the sum of the squares of the offsets.
-inline fn subtract(values: [i16], center: [i16], edit offsets: [i8]) -> i32 {
+inline fn subtract(values: [i16], center: [i16], edit offsets: [Offset]) -> i32 {
   require center.size == values.size, offsets.size == values.size
 
   var energy: i32 = 0
   for i, value in values {
-    offsets[i] = i8.wrap(value -% center[i])
+    offsets[i] = Offset(value - center[i])
     energy = energy +% i32(offsets[i]) * offsets[i]
   }
 
