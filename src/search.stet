@@ -51,6 +51,7 @@ pub type Search {
   // The junctions that have a node whose cost has fallen, and that aren't queued for it yet.
   changed: List<u32> = [],
   queue: Heap<(Int, u32)> = Heap(),
+  last_guide: Guide? = none,
 }
 
 pub fn Search.new(clips: [Clip], motion: MotionGraph, costs: Costs) -> Search {
@@ -85,11 +86,17 @@ pub fn Search.advance(edit self, sources: [Arrival], goals: [Range]) -> List<Arr
     @reach(end, source.cost, :started(u32(index)))
   }
 
-  guide = @guide_to(goals)
+  // One repetition of an exercise is much like the last, so they can usually share a guide.
+  step = @costs.of_perfect_join(@motion.blend_frames) / 4
+  guide = if take @last_guide.take() is some(last) and last.suits(sources, goals, 2 * step) {
+    last
+  } else {
+    @guide_to(sources, goals)
+  }
+
   @queue_changed(guide)
 
   // Larger steps follow more links that turn out not to help, and smaller ones take more rounds.
-  step = @costs.of_perfect_join(@motion.blend_frames) / 4
   while @queue.peek() is some((least, _)) {
     limit = min(least + step, @bound(guide))
     if least > limit { break }
@@ -99,6 +106,7 @@ pub fn Search.advance(edit self, sources: [Arrival], goals: [Range]) -> List<Arr
     }
   }
 
+  @last_guide = guide
   goals.filter_map(goal => @arrival_at(goal))
 }
 
@@ -113,6 +121,9 @@ fn Search.clear(edit self) {
 // A way's estimate is the least that it could cost by the time it reaches a goal, less that goal's
 // par. Taking off the pars lets the search reach near and far goals at about the same time.
 type Guide {
+  // What it was made for.
+  sources: List<(Range, Int)>,
+  goals: List<Range>,
   targets: List<Target>,
   // For each batch, what the estimate adds to the cost of a node there.
   ahead: List<Int>,
@@ -124,7 +135,7 @@ type Guide {
 data Target { node: Size, par: Int }
 
 // Each goal's par is what the road map says that it costs, from the nodes reached so far.
-fn Search.guide_to(self, goals: [Range]) -> Guide {
+fn Search.guide_to(self, sources: [Arrival], goals: [Range]) -> Guide {
   var behind = List.filled(@motion.links.size, unreached), ahead = behind
   for junction in @reached_junctions {
     edit cost = behind[@motion.junctions[junction].batch]
@@ -154,7 +165,26 @@ fn Search.guide_to(self, goals: [Range]) -> Guide {
     least
   })
 
-  Guide { targets, ahead, ahead_by_join }
+  Guide {
+    sources: sources.map(it => (it.recording, it.cost)),
+    goals,
+    targets,
+    ahead,
+    ahead_by_join,
+  }
+}
+
+// A guide is right for any search between the same recordings. But its pars only help while their
+// costs stay in step, which is taken to mean within `slack` of each other.
+fn Guide.suits(self, sources: [Arrival], goals: [Range], slack: Int) -> Bool {
+  if goals != @goals or sources.size != @sources.size { return false }
+  var least = Int.max_value(), greatest = Int.min_value()
+  for i, (recording, cost) in @sources {
+    if sources[i].recording != recording { return false }
+    (least, greatest) = (min(least, sources[i].cost - cost), max(greatest, sources[i].cost - cost))
+  }
+
+  sources.is_empty() or greatest - least <= slack
 }
 
 // No way whose estimate is above this can match what has been found for any goal.
