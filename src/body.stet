@@ -1,4 +1,5 @@
 // Works out poses and planted feet from joint positions.
+import arrays
 import vectors { vec3 }
 import ./placement { Placement }
 import ./pose { Pose }
@@ -45,20 +46,35 @@ fn find_joint(joints: [Text], name: Str) -> Size {
   joints.find_where(joint => joint == name) else fail MissingJoint { name }
 }
 
-// Where the coach stands and faces. The line between the hips gives the direction, except for a
-// coach who lies on one side. That line is then nearly vertical, so the line to the head is used.
-pub fn Skeleton.stance(self, frames: Recording, at: Size) -> Placement {
-  (left, right) = (frames.point(at, @left_hip), frames.point(at, @right_hip))
-  center = (left + right).scale(0.5)
-  across = right - left
+// Where the coach stands and faces: the x and z of a spot on the floor, and then of a direction.
+// They're in halves of a millimetre, since the spot is midway between the hips.
+pub data Stance { halves: [Int; 4] }
+
+pub fn Stance.placement(self) -> Placement {
+  [x, z, toward_x, toward_z] = arrays.map(@halves, it => F64(it) * 0.5)
+  Placement.at(vec3(x, 0.0, z), vec3(toward_x, 0.0, toward_z))
+}
+
+// The line between the hips gives the direction, except for a coach who lies on one side. That line
+// is then nearly vertical, so the line to the head is used.
+pub fn Skeleton.stance(self, frames: Recording, at: Size) -> Stance {
+  across = frames.point(at, @right_hip) - frames.point(at, @left_hip)
   is_on_side = across.y.abs() > across.xz().length()
-  Placement.at(center, if is_on_side { frames.point(at, @head) - center } else { across })
+  var halves = [0; 4]
+  for i, axis in [0, 2] {
+    values = frames.along(axis, at)
+    (left, right) = (Int(values[@left_hip]), Int(values[@right_hip]))
+    halves[i] = left + right
+    halves[2 + i] = if is_on_side { 2 * Int(values[@head]) - halves[i] } else { 2 * (right - left) }
+  }
+
+  Stance { halves }
 }
 
 // Each joint's position, and how far it moves in a tenth of a second, as seen from the coach's
 // stance. Returns none if those are too large to compare.
 pub simd fn Rig.pose(self, frames: Recording, at: Size) -> Pose? {
-  to_body = @skeleton.stance(frames, at).inverse()
+  to_body = @skeleton.stance(frames, at).placement().inverse()
   Timing { first, last, per_second } = @timing(frames, at)
   joints = frames.joints
   var values = List.filled(values_per_joint * joints, 0)

@@ -91,7 +91,7 @@ test "stances, poses and feet are those of the plain version" (seed: u32) {
   expected = List.filled_by(frames.size, at => plain_pose(frames, at, frame_rate))
   expect setup.first_too_large(recorded) == expected.find_where(it => it is none)
   for at, frame in frames {
-    expect setup.skeleton.stance(recorded, at) == plain_stance(frame)
+    expect setup.skeleton.stance(recorded, at).placement() == plain_stance(frame)
     expect (if setup.pose(recorded, at) is some(found) {
       in_plain_order(found, setup.skeleton)
     } else {

@@ -3,6 +3,7 @@ import ./body { Feet, Rig }
 import ./placement { Placement }
 import ./pose { Pose }
 import ./recording { Recording }
+import ./stances { Stances }
 
 // The frames from `start` up to `end`, which is left out. They're only ever played whole. If the
 // part names an exercise, it counts as one repetition of that exercise.
@@ -14,7 +15,7 @@ pub type BlendFrames = Int where 1 <= it <= 1000
 pub type Clip {
   pub readonly name: Text,
   pub readonly feet: List<Feet>,
-  pub readonly stances: List<Placement>,
+  stances: Stances,  // Only those of the frames that aren't protected.
   pub readonly parts: List<Part>,
 }
   claim are_in_order(@parts, @feet.size)
@@ -50,9 +51,22 @@ pub fn Clip.new(take name: Text, frames: Recording, marked: [Part], rig: Rig) ->
   if rig.first_too_large(frames) is some(at) { fail ClipError.too_large(at) }
 
   feet = List.filled_by(length, at => rig.feet(frames, at))
-  stances = List.filled_by(length, at => rig.skeleton.stance(frames, at))
-  Clip { name, feet, stances, parts }
+  Clip { name, feet, stances: stances_between(parts, frames, rig), parts }
 }
+
+fn stances_between(parts: [Part], frames: Recording, rig: Rig) -> Stances {
+  var stances = Stances.new(), start = 0
+  for i in 0..=parts.size {
+    end = parts.get(i)?.start else frames.length()
+    for at in start..end { stances.add(at, rig.skeleton.stance(frames, at)) }
+    start = parts.get(i)?.end else break
+  }
+
+  stances
+}
+
+// Where the coach stands and faces, unless the frame is protected.
+pub fn Clip.stance(self, frame: Size) -> Placement? { @stances.at(frame).map(it => it.placement()) }
 
 // The poses of the frames from `start` up to `end`.
 pub fn Capture.poses(self, rig: Rig, start: Size, end: Size) -> List<Pose> {

@@ -29,7 +29,7 @@ pub fn steps(library: Library, sequence: Sequence) -> List<Step> {
 }
 
 fn stance(library: Library, range: Range) -> Placement {
-  library.clips[range.clip].stances[range.start]
+  library.clips[range.clip].stance(range.start) else panic("a blend isn't protected")
 }
 
 // The joint positions that a player shows for a step. A blend's weight rises evenly, from 0 at the
