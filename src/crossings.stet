@@ -24,45 +24,77 @@ pub data Smoothness { blend_frames: BlendFrames, max_distance: Size, max_slide: 
 
 // The batches are in the order of their clips.
 pub fn find(take batches: List<Batch>, smoothness: Smoothness) -> Crossings {
-  blocks = parallel.filled_by(batches.size, rows => {
-    if smoothness.max_distance < u16.max_value() {
-      blocks_from<u16>(batches, rows, smoothness)
-    } else {
-      blocks_from<u32>(batches, rows, smoothness)
-    }
-  })
+  outlines = batches.map(batch => Outline { clip: batch.clip, members: batch.members })
+  var blocks = List<Block>()
 
-  Crossings {
-    batches: batches.map(batch => Outline { clip: batch.clip, members: batch.members }),
-    blocks: blocks.flatten(),
+  // A wave compares a few batches with themselves and all later ones. They're then dropped, so the
+  // poses make way for the crossings.
+  while not batches.is_empty() {
+    done = outlines.size - batches.size
+    count = min(wave_size, batches.size)
+    found = compare_wave(batches, count, done, smoothness)
+    for some_blocks in take found { blocks.append(some_blocks) }
+    batches.remove_range(0, count)
   }
+
+  Crossings { batches: outlines, blocks }
 }
 
-// The crossings from one batch to itself and to later ones.
-fn blocks_from<T: Cell>(batches: [Batch], rows: Size, smoothness: Smoothness) -> List<Block> {
-  var search = Search<T> { smoothness }, found = List<Block>()
-  batch = batches[rows]
-  close: (Rows, Rows)? = if batch.poses is :close(poses, footprints) {
-    (Rows.of(poses), Rows.of(footprints))
-  } else {
-    none
-  }
+// Smaller waves leave the cores idle more often, and larger ones hold on to more poses.
+const wave_size = 16
 
-  for columns in rows..batches.size {
-    other = batches[columns]
+// A batch's poses and footprints, laid out as rows.
+data CloseRows { poses: Rows, footprints: Rows }
+
+// Compares the first `count` batches with all of them. `done` is the number of the first.
+fn compare_wave(
+  batches: [Batch],
+  count: Size,
+  done: Size,
+  smoothness: Smoothness,
+) -> List<List<Block>> {
+  wave = parallel.filled_by(count, i => {
+    :close(poses, footprints) = batches[i].poses else return none
+    some(CloseRows { poses: Rows.of(poses), footprints: Rows.of(footprints) })
+  })
+
+  // The first batches have the fewest rows to compare, so doing them last keeps every core busy.
+  parallel.filled_by(batches.size, i => {
+    columns = batches.size - 1 - i
+    rows = wave[..min(count, columns + 1)]
+    if smoothness.max_distance < u16.max_value() {
+      blocks_to<u16>(batches, rows, columns, done, smoothness)
+    } else {
+      blocks_to<u32>(batches, rows, columns, done, smoothness)
+    }
+  })
+}
+
+// The crossings from a wave's batches to one batch.
+fn blocks_to<T: Cell>(
+  batches: [Batch],
+  wave: [CloseRows?],
+  columns: Size,
+  done: Size,
+  smoothness: Smoothness,
+) -> List<Block> {
+  var search = Search<T> { smoothness }, found = List<Block>()
+  other = batches[columns]
+  for rows, close in wave {
+    batch = batches[rows]
     if not may_cross(batch, other, smoothness) { continue }
     search.present.clear()
     search.found.clear()
-    if close is some((row_poses, row_footprints))
+    if close is some(laid_out)
         and other.poses is :close(poses, footprints)
-        and Comparison.of(row_poses, poses) is some(apart)
-        and Comparison.of(row_footprints, footprints) is some(slides) {
+        and Comparison.of(laid_out.poses, poses) is some(apart)
+        and Comparison.of(laid_out.footprints, footprints) is some(slides) {
       search.compare_close(batch, other, apart, slides, is_same: rows == columns)
     } else {
       search.compare_spread(batch, other)
     }
 
-    found.push(Block.of(rows, columns, search.present, search.found) else continue)
+    found.push(Block.of(done + rows, done + columns, search.present, search.found) else continue)
   }
 
   found

@@ -116,6 +116,15 @@ test "finds them between two batches of one clip" {
   expect_plain_crossings(clips, Smoothness { blend_frames: 2, max_distance: 2000, max_slide: 45 })
 }
 
+test "finds them across several waves" {
+  var rng = random.new(3)
+  clips = List.filled_by(
+    wave_size + 3,
+    i => clip_of("clip{i}", List.filled_by(3, _ => figure(rng.below(50)))),
+  )
+  expect_plain_crossings(clips, Smoothness { blend_frames: 2, max_distance: 2000, max_slide: 45 })
+}
+
 fn find_in(clips: [Capture], max_distance: Size) -> List<Crossing> {
   listed(crossings_of(clips, Smoothness { blend_frames: 4, max_distance, max_slide: 25 }))
 }
