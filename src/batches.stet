@@ -116,7 +116,7 @@ fn Draft.pack(self, clip: Size, feet: Feet, rig: Rig) -> Batch {
 // Calls `use` with the poses and the footprints, in the form that holds any pose.
 pub fn Batch.with_packed(self, use: fn(Packed, Packed)) {
   match @poses {
-    :close(poses, footprints) => use(Packed.of(poses.poses()), Packed.of(footprints.poses()))
+    :close(poses, footprints) => use(poses.packed(), footprints.packed())
     :spread(poses, footprints) => use(poses, footprints)
   }
 }

@@ -125,6 +125,25 @@ test "finds them across several waves" {
   expect_plain_crossings(clips, Smoothness { blend_frames: 2, max_distance: 2000, max_slide: 45 })
 }
 
+// Each clip is still, wanders or is restless, so that poses are kept in both forms, and are near
+// enough to each other to be compared as offsets or not.
+test "finds them between poses that are close together and poses that are spread" (seed: u32) {
+  var rng = random.new(seed)
+  clips = List.filled_by(4, i => {
+    (height, range) = (rng.below(250), [1, 20, 600][rng.below(3)])
+    frames =
+      List.filled_by(3 + rng.below(40), _ => figure(height + rng.below(range), step: rng.below(9)))
+    clip_of("clip{i}", frames)
+  })
+
+  max_distance = [3000, 65_534, 65_535, 400_000][rng.below(4)]
+  expect_plain_crossings(clips, Smoothness {
+    blend_frames: 1 + rng.below(20),
+    max_distance,
+    max_slide: 6 + rng.below(3),
+  })
+}
+
 fn find_in(clips: [Capture], max_distance: Size) -> List<Crossing> {
   listed(crossings_of(clips, Smoothness { blend_frames: 4, max_distance, max_slide: 25 }))
 }

@@ -14,9 +14,9 @@ const height = 8
 
 // Two neighboring 16-bit values from each of 16 poses. One instruction multiplies both halves of
 // each lane, and adds the products.
-type Pairs = [i32; lanes]
+pub type Pairs = [i32; lanes]
 
-// Poses in panels of 16, one pose to a lane. The last panel is filled up with zeros.
+// Poses in panels of 16, one pose to a lane.
 pub type Packed {
   pub readonly count: Size,
   pairs_per_pose: Size,
@@ -43,6 +43,26 @@ pub fn Packed.of(poses: [Pose]) -> Packed {
   }
 
   Packed { count: poses.size, pairs_per_pose, pairs, energies }
+}
+
+// `pairs_at` is given a panel and the number of a pair of values. Each lane has to make up a pose,
+// apart from those past `count`, whose distances mean nothing.
+pub inline fn Packed.of_pairs(
+  count: Size,
+  pairs_per_pose: Size,
+  pairs_at: fn(Size, Size) -> Pairs,
+) -> Packed {
+  var pairs = List<Pairs>(), energies = List.filled(count.ceil_div(lanes), [u32(0); lanes])
+  pairs.reserve(energies.size * pairs_per_pose)
+  for panel, edit energy in energies {
+    for at in 0..pairs_per_pose {
+      next = pairs_at(panel, at)
+      for k in 0..lanes { energy[k] = energy[k] +% u32.wrap(dot(next[k], next[k])) }
+      pairs.push(next)
+    }
+  }
+
+  Packed { count, pairs_per_pose, pairs, energies }
 }
 
 inline fn Packed.panel(self, index: Size) -> [Pairs] {

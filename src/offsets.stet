@@ -2,6 +2,7 @@
 // its offset from their center. That's half the memory, and an instruction multiplies twice as
 // many.
 import ./bounds { Bounds }
+import ./distances { Packed }
 import ./matrix { run_size }
 import ./pose { Pose }
 
@@ -70,14 +71,19 @@ pub inline fn Offsets.run(self, index: Size) -> [[Quads; 2]] {
   @quads[index * @quads_per_pose..][..@quads_per_pose]
 }
 
-pub fn Offsets.poses(self) -> List<Pose> {
-  List.filled_by(@count, i => {
-    run = @run(i / run_size)
-    values = List.filled_by(
-      @center.size,
-      at => Int(@center[at])
-        + if at / 4 < run.size { run[at / 4][i / lanes % 2][4 * (i % lanes) + at % 4] } else { 0 },
-    )
-    Pose.of(values) else panic("it was a pose before")
+// The same poses, in the form that can be compared with any other.
+pub simd fn Offsets.packed(self) -> Packed {
+  Packed.of_pairs(@count, @center.size.ceil_div(2), (panel, pair) => {
+    run = @run(panel / 2)
+    quads = if pair / 2 < run.size { run[pair / 2][panel % 2] } else { [0; 4 * lanes] }
+    (low, high) = (@center[2 * pair], @center.get(2 * pair + 1) else 0)
+    var pairs = [i32(0); lanes]
+    for k in 0..lanes {
+      first = if pair % 2 == 0 { quads[4 * k] } else { quads[4 * k + 2] }
+      second = if pair % 2 == 0 { quads[4 * k + 1] } else { quads[4 * k + 3] }
+      pairs[k] = ((i32(high) + second) <<% 16) | ((i32(low) + first) & 0xffff)
+    }
+
+    pairs
   })
 }
