@@ -1,5 +1,4 @@
 // Works out poses and planted feet from joint positions.
-import arrays
 import vectors { vec3 }
 import ./placement { Placement }
 import ./pose { Pose }
@@ -51,8 +50,9 @@ fn find_joint(joints: [Text], name: Str) -> Size {
 pub data Stance { halves: [Int; 4] }
 
 pub fn Stance.placement(self) -> Placement {
-  [x, z, toward_x, toward_z] = arrays.map(@halves, it => F64(it) * 0.5)
-  Placement.at(vec3(x, 0.0, z), vec3(toward_x, 0.0, toward_z))
+  [x, z, toward_x, toward_z] = @halves
+  spot = vec3(F64(x), 0.0, F64(z))
+  Placement.at(spot.scale(0.5), vec3(F64(toward_x), 0.0, F64(toward_z)).scale(0.5))
 }
 
 // The line between the hips gives the direction, except for a coach who lies on one side. That line

@@ -101,3 +101,14 @@ test "stances, poses and feet are those of the plain version" (seed: u32) {
     expect setup.feet(recorded, at) == plain_feet(frames, at, frame_rate, Planted {})
   }
 }
+
+test "the order of the joints makes no difference to a distance or a footprint" (seed: u32) {
+  var rng = random.new(seed), order = List.filled_by(joint_names.size, joint => joint)
+  rng.shuffle(edit order)
+  shuffled = Rig { ..rig(), skeleton: Skeleton.new(order.map(joint => joint_names[joint])) }
+  frames = [figure(hand: 5, step: 30), figure(hand: 40, step: 33)]
+  recorded = recording_of(frames.map(frame => order.map(joint => frame[joint])))
+  poses = [0, 1].map(at => shuffled.pose(recorded, at) else panic("the figure is of human size"))
+  expect pose.distance(poses[0], poses[1]) == pose.distance(pose_at(frames, 0), pose_at(frames, 1))
+  expect shuffled.skeleton.footprint(poses[1], :both).values == [-100, 33, 100, 0]
+}

@@ -179,7 +179,8 @@ data Band {
   starts: [u32; band_rows] = [0; band_rows],        // Where each row begins in the matrix's cells.
 }
 
-// Fills the columns of one or two runs.
+// Fills the columns of one or two runs. Small changes here can spill the sums, or lose `fill_band`
+// its version for AVX-512, so look at `stet asm fill_band src/main.stet` after each one.
 inline fn Band.fill<T: Cell, runs>(
   self,
   poses: Comparison,

@@ -1,5 +1,4 @@
 // A clip's joint positions, in whole millimetres.
-import arrays
 import vectors { vec3 }
 import ./bounds { widen }
 import ./placement { Point }
@@ -45,12 +44,11 @@ pub simd fn Recording.extent(self) -> Extent {
     step = max(step, u32.wrap(max(earlier[i], later[i])) -% u32.wrap(min(earlier[i], later[i])))
   }
 
-  Extent {
-    low: arrays.map([0, 1, 2], axis => low.chunk(axis, @joints).min() else panic("it has joints")),
-    high: arrays.map(
-      [0, 1, 2],
-      axis => high.chunk(axis, @joints).max() else panic("it has joints"),
-    ),
-    step,
+  var extent = Extent { low: [0; 3], high: [0; 3], step }
+  for axis in 0..3 {
+    extent.low[axis] = low.chunk(axis, @joints).min() else panic("it has joints")
+    extent.high[axis] = high.chunk(axis, @joints).max() else panic("it has joints")
   }
+
+  extent
 }
