@@ -1,6 +1,9 @@
 # Notes
 
 ## Open questions
+- **Does `plan` have to build the whole graph?** The spec says to compare all pairs of frames, so it
+  does, and that's nine tenths of its time on a studio's library. A routine needs few of those joins.
+  Finding only the ones that its search asks for could give the same sequence several times sooner.
 - **May a routine end in a dead end?** The spec says that dead ends are removed, so for now it may
   not. An exercise that the coach can get into, but never out of, is refused even as a routine's last.
 - **Is all of a repetition protected?** For now it is, since a repetition that's partly blended away
@@ -21,8 +24,9 @@
 ## Other rules
 - A clip's possible blend starts are divided into sections of up to 32, and only the best crossing
   between each two sections is kept. A transition is missing if no chain of those makes it.
-- Pairs of frames that no join could use, because one is protected or their planted feet differ,
-  aren't compared when looking for joins. `distances` compares every pair.
+- Pairs of frames that no join could use, because one is protected, their planted feet differ or a
+  bound shows that they're too far apart, aren't compared one by one when looking for joins. That
+  doesn't change which joins are found. `distances` compares every pair.
 - A join within one clip doesn't blend a frame with one that's less than a blend's length away.
 - Whatever the tolerance, a blend drags the planted feet at most half as far as a planted foot may
   move in that time. That's 45 mm by default.

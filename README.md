@@ -61,9 +61,17 @@ To place a range, turn it about the y axis by `turn` degrees (from z toward x), 
 
 ## Speed
 
-On four cores with AVX-512, planning 100 repetitions from an hour of demo clips (107,000 frames)
-takes 0.7 s. The worst case is an hour of 25 joints in which nearly any frame can join any other.
-Comparing its 5.8 billion pairs takes about 5 s (8 s with AVX2), and the whole plan 12 s and 680 MB.
+These are times for `plan`, on four cores with AVX-512:
+
+| Library | Frames | Time | Memory |
+|-|-|-|-|
+| A studio's, with 12 exercises of 30 repetitions (`demo/make_studio.py`) | 315,000 | 1 s | 45 MB |
+| An hour in which nearly any frame can join any other (`test/hour.py`) | 108,000 | 1.2 s | 40 MB |
+| A third of the studio's takes, with most of their movement left unmarked | 105,000 | 1.3 s | 45 MB |
+
+For the studio, nine tenths of that is comparing 4 billion pairs of frames, which grows with the
+square of the unmarked frames. With only AVX2 the plan takes 3.5 s. `render` also keeps every clip's
+positions, which is 100 MB more. Clips are read fastest if their rows have no quotes or spaces.
 
 ## What's proved and what's tested
 
@@ -75,12 +83,14 @@ it exactly when:
 - the repetitions that it plays are exactly the routine's, in order.
 
 **Also proved:** the routine's counts are written out correctly for that check, and the plain
-distance between two poses always fits the 32 bits that the vector code computes in.
+distance between two poses always fits in 32 bits. The step that multiplies poses as bytes gives the
+same sums with and without AVX-512.
 
 **Only tested:**
 - The vector code gives exactly the plain distances, and the same crossings as trying every pair.
-  That includes keeping to the tolerance, and not dragging a planted foot.
+  That includes keeping to the tolerance, not dragging a planted foot, and the bounds that skip
+  pairs that are too far apart.
 - Just the dead ends are removed. If the kept joins can play a routine, the cheapest way is found,
   and otherwise the first missing transition is named. These are compared with slow, plain versions.
 - Reading the library and the routine, working out poses and planted feet, placing the clips, and
-  writing the output.
+  writing the output. The vector code for rows and for poses is compared with plain versions too.

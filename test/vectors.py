@@ -14,10 +14,10 @@ REACH = 7000  # This is far enough for distances above 2^31.
 rng = random.Random(1)
 
 
-def write_clip(name, sign):
+def write_clip(name, low, high):
     """The hips stay at the origin, so a pose is just the frame's positions and its speeds."""
     frames = [[value for point in LANDMARKS.values() for value in point]
-              + [sign * rng.randint(REACH - 2000, REACH + 1000) for _ in range(12)] for _ in range(FRAMES)]
+              + [rng.randint(low, high) for _ in range(12)] for _ in range(FRAMES)]
     with open(f"gym/{name}.csv", "w") as out:
         print(",".join(f"{joint}.{axis}" for joint in JOINTS for axis in "xyz"), file=out)
         for frame in frames:
@@ -32,7 +32,7 @@ def write_clip(name, sign):
 
 
 os.mkdir("gym")
-poses = {"a": write_clip("a", 1), "b": write_clip("b", -1)}
+poses = {"a": write_clip("a", REACH - 2000, REACH + 1000), "b": write_clip("b", -REACH - 1000, 2000 - REACH)}
 with open("gym/library.json", "w") as out:
     json.dump({"frame_rate": 20, "joints": JOINTS, "clips": [{"name": name} for name in poses]}, out)
 
@@ -41,3 +41,20 @@ for other in poses:
     expected = [[sum((p - q) ** 2 for p, q in zip(a, b)) for b in poses[other]] for a in poses["a"]]
     assert [list(map(int, line.split(","))) for line in printed.splitlines()] == expected
 assert max(map(max, expected)) > 2**31
+
+# Poses that stay close together are compared as bytes, by other instructions. These only just fit.
+# Each clip's repetition can be done again, so no join before its last frames leads to a dead end.
+poses = {"c": write_clip("c", 0, 31), "d": write_clip("d", 40, 71)}
+repetitions = [{"exercise": "wait", "start": 34, "end": 60}]
+with open("gym/library.json", "w") as out:
+    json.dump({"frame_rate": 20, "joints": JOINTS, "clips": [{"name": name, "repetitions": repetitions} for name in poses]}, out)
+
+
+def blend_distance(c_start, d_start):
+    return max(sum((p - q) ** 2 for p, q in zip(poses["c"][c_start + i], poses["d"][d_start + i])) for i in range(3))
+
+
+best = min((blend_distance(c, d), d, c) for c in range(32) for d in range(32))
+for tolerance in "80", "200":  # Distances are kept in 16 bits for the first, and 32 for the second.
+    printed = subprocess.check_output([os.environ["PROGRAM"], "joins", "gym", "--blend", "3", "--tolerance", tolerance], text=True)
+    assert f"c,{best[2]},d,{best[1]},3,{best[0]}" in printed.splitlines(), (best, printed)
