@@ -2,11 +2,17 @@
 import cores
 import io
 import json { Json }
+import xxh
 import ./body { FrameRate, Planted, Rig, Skeleton }
 import ./clip { Capture, Clip, Part }
 import ./clip_file
+import ./recording { Recording }
 
-pub data Library { rig: Rig, clips: List<Clip> }
+// `checksums` are those of the clips' files, as they were first read.
+pub data Library { rig: Rig, clips: List<Clip>, checksums: List<u64> = [] }
+
+// The joint positions of some of a library's clips, by their indexes.
+pub type Recordings = Map<Size, Recording>
 
 // A library whose clips haven't been read yet.
 pub type Catalog { folder: Path, pub readonly rig: Rig, entries: List<ClipEntry> }
@@ -48,18 +54,33 @@ pub fn Catalog.load<T: Copy + Owned>(
   keep: concurrent fn(Capture, Size) -> T,
 ) -> (Library, List<T>) {
   loaded = cores.map(List.filled_by(@entries.size, index => index), index => {
-    capture = @read_clip(@entries[index])
+    (capture, checksum) = @read_clip(@entries[index])
     kept = keep(capture, index)
-    (take capture.clip, kept)
+    (take capture.clip, checksum, kept)
   })
 
-  var clips = List<Clip>(), all_kept = List<T>()
-  for (clip, kept) in take loaded {
+  var clips = List<Clip>(), checksums = List<u64>(), all_kept = List<T>()
+  for (clip, checksum, kept) in take loaded {
     clips.push(clip)
+    checksums.push(checksum)
     all_kept.push(kept)
   }
 
-  (Library { rig: @rig, clips }, all_kept)
+  (Library { rig: @rig, clips, checksums }, all_kept)
+}
+
+// Reads some of a loaded library's clips again. It fails if one has changed, since its planted feet
+// and its joins would no longer be right.
+pub fn Catalog.recordings(self, loaded: Library, indexes: [Size]) -> Recordings {
+  Map.of_pairs(cores.map(indexes, index => {
+    entry = @entries[index]
+    (frames, checksum) = @read_frames(entry)
+    if checksum != loaded.checksums[index] {
+      fail LibraryError { message: "{entry.file()} changed while the library was being read" }
+    }
+
+    (index, frames)
+  }))
 }
 
 fn manifest_error(problem: Str) -> LibraryError {
@@ -74,21 +95,29 @@ fn check_distinct(kind: Str, names: [Str]) {
   }
 }
 
-fn Catalog.read_clip(self, entry: ClipEntry) -> Capture {
-  file = "{entry.name}.csv"
+fn ClipEntry.file(self) -> Text { "{@name}.csv" }
+
+// Also returns the file's checksum.
+fn Catalog.read_frames(self, entry: ClipEntry) -> (Recording, u64) {
+  file = entry.file()
   path = @folder.inside(file) else fail manifest_error("{file} isn't inside the library's folder")
   text = io.read_text(path) catch e { fail LibraryError { message: "{e}" } }
   frames = clip_file.parse(text, @rig.skeleton.joints) catch e {
     fail LibraryError { message: "{file}: {e}" }
   }
 
+  (frames, xxh.xxh64(text))
+}
+
+fn Catalog.read_clip(self, entry: ClipEntry) -> (Capture, u64) {
+  (frames, checksum) = @read_frames(entry)
   parts = entry.repetitions.map(it => Part { start: it.start, end: it.end, exercise: it.exercise })
     + entry.protected.map(span => Part { start: span.start, end: span.end })
   clip = Clip.new(entry.name, frames, parts, @rig) catch e {
-    fail LibraryError { message: "{file}: {e}" }
+    fail LibraryError { message: "{entry.file()}: {e}" }
   }
 
-  Capture { clip, frames }
+  (Capture { clip, frames }, checksum)
 }
 
 pub fn Library.index_of(self, name: Str) -> Size {

@@ -9,14 +9,14 @@ import ./clip_file
 import ./costs { Costs }
 import ./crossings { Smoothness }
 import ./distances { Packed }
-import ./library { Library }
+import ./library { Catalog, Library, Recordings }
 import ./matrix { Matrix }
 import ./motion_graph { MotionGraph }
 import ./planner { Unplayable }
 import ./playback { Step }
 import ./pose { Pose }
-import ./recording { Recording }
 import ./routine
+import ./sequence { Sequence }
 
 // Finds where a coach can move smoothly from one exercise animation to another.
 data Options { command: Command }
@@ -52,36 +52,42 @@ fn JoinOptions.smoothness(self, rig: Rig) -> Smoothness {
   }
 }
 
-// A library and its graph. It has each clip's joint positions only if they were asked for.
-data Gym { loaded: Library, motion: MotionGraph, costs: Costs, recordings: List<Recording> }
+// A library and its graph.
+data Gym { loaded: Library, motion: MotionGraph }
 
-fn load_gym(folder: cli.File, options: JoinOptions, with_recordings: Bool = false) -> Gym {
-  catalog = library.open(folder.path())
-  rig = catalog.rig
-  smoothness = options.smoothness(rig)
-  (loaded, kept) = catalog.load((capture, index) => {
-    recording: Recording? = if with_recordings { capture.frames } else { none }
-    (batches_of(capture, index, rig, smoothness.blend_frames), recording)
-  })
+fn load_gym(catalog: Catalog, smoothness: Smoothness) -> Gym {
+  (loaded, kept) = catalog.load(
+    (capture, index) => batches_of(capture, index, catalog.rig, smoothness.blend_frames)
+  )
 
-  var batches = List<Batch>(), recordings = List<Recording>()
-  for (clip_batches, recording) in take kept {
-    batches.append(clip_batches)
-    if take recording is some(frames) { recordings.push(frames) }
-  }
+  var batches = List<Batch>()
+  for clip_batches in take kept { batches.append(clip_batches) }
 
   found = crossings.find(batches, smoothness)
   motion = MotionGraph.new(loaded.clips, found, smoothness.blend_frames)
-  costs = Costs { frame_rate: rig.frame_rate, max_distance: smoothness.max_distance }
-  Gym { loaded, motion, costs, recordings }
+  Gym { loaded, motion }
 }
 
-fn Gym.steps(self, items: Routine) -> List<Step> {
-  sequence = planner.plan(@loaded.clips, @motion, @costs, routine.repetitions(items)) catch reason {
-    fail explain(reason, @loaded)
+// The graph is dropped once this returns.
+fn plan_routine(catalog: Catalog, items: Routine, smoothness: Smoothness) -> (Library, Sequence) {
+  Gym { loaded, motion } = load_gym(catalog, smoothness)
+  costs = Costs { frame_rate: catalog.rig.frame_rate, max_distance: smoothness.max_distance }
+  sequence = planner.plan(loaded.clips, motion, costs, routine.repetitions(items)) catch reason {
+    fail explain(reason, loaded)
   }
 
-  playback.steps(@loaded, sequence)
+  (loaded, sequence)
+}
+
+// A routine's steps, with the joint positions of the clips that they use.
+data Performance { loaded: Library, recordings: Recordings, steps: List<Step> }
+
+fn rehearse(folder: cli.File, items: Routine, options: JoinOptions) -> Performance {
+  catalog = library.open(folder.path())
+  (loaded, sequence) = plan_routine(catalog, items, options.smoothness(catalog.rig))
+  steps = playback.steps(loaded, sequence)
+  recordings = catalog.recordings(loaded, Set.of(sequence.ranges.map(it => it.clip)).keys())
+  Performance { loaded, recordings, steps }
 }
 
 fn explain(reason: Unplayable, loaded: Library) -> Refusal {
@@ -99,24 +105,23 @@ fn explain(reason: Unplayable, loaded: Library) -> Refusal {
 }
 
 fn print_plan(folder: cli.File, items: Routine, options: JoinOptions) {
-  gym = load_gym(folder, options)
-  steps = gym.steps(items)
-  io.with_stdout(add => for step in steps { add(step.json(gym.loaded) + "\n") })
+  Performance { loaded, steps, .. } = rehearse(folder, items, options)
+  io.with_stdout(add => for step in steps { add(step.json(loaded) + "\n") })
 }
 
 fn print_frames(folder: cli.File, items: Routine, options: JoinOptions) {
-  gym = load_gym(folder, options, with_recordings: true)
-  steps = gym.steps(items)
+  Performance { loaded, recordings, steps } = rehearse(folder, items, options)
   io.with_stdout(add => {
-    add(clip_file.header(gym.loaded.rig.skeleton.joints))
+    add(clip_file.header(loaded.rig.skeleton.joints))
     for step in steps {
-      for frame in step.frames(gym.recordings) { add(clip_file.row(frame)) }
+      for frame in step.frames(recordings) { add(clip_file.row(frame)) }
     }
   })
 }
 
 fn print_joins(folder: cli.File, options: JoinOptions) {
-  Gym { loaded, motion, .. } = load_gym(folder, options)
+  catalog = library.open(folder.path())
+  Gym { loaded, motion } = load_gym(catalog, options.smoothness(catalog.rig))
   var writer = csv.Writer.for_programs(',', line_ending: :lf)
   io.with_stdout(add => {
     add("from_clip,from_frame,to_clip,to_frame,frames,distance\n")

@@ -1,9 +1,9 @@
 // Turns a sequence into steps for a player, with each clip placed so that the coach carries on
 // from where the last one left off.
 import json { Json }
-import ./library { Library }
+import ./library { Library, Recordings }
 import ./placement { Placement }
-import ./recording { Frame, Recording }
+import ./recording { Frame }
 import ./sequence { Range, Sequence }
 
 // Frames of a clip, moved along the floor.
@@ -34,7 +34,7 @@ fn stance(library: Library, range: Range) -> Placement {
 
 // The joint positions that a player shows for a step. A blend's weight rises evenly, from 0 at the
 // frame before it to 1 at the frame after it.
-pub fn Step.frames(self, recordings: [Recording]) -> List<Frame> {
+pub fn Step.frames(self, recordings: Recordings) -> List<Frame> {
   match self {
     :play(placed) => placed.frames(recordings)
     :blend(from, to) => {
@@ -47,7 +47,7 @@ pub fn Step.frames(self, recordings: [Recording]) -> List<Frame> {
   }
 }
 
-fn Placed.frames(self, recordings: [Recording]) -> List<Frame> {
+fn Placed.frames(self, recordings: Recordings) -> List<Frame> {
   List.filled_by(@range.end - @range.start, i => {
     recordings[@range.clip].frame(@range.start + i).map(point => @placement.apply(point))
   })

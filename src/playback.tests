@@ -13,6 +13,8 @@ fn captures() -> List<Capture> {
 
 fn gym() -> Library { Library { rig: rig(), clips: clips_of(captures()) } }
 
+fn gym_recordings() -> Recordings { Map.of([0, 1], i => (Size(i), captures()[i].frames)) }
+
 fn steps_of(ranges: [(Int, Int, Int)], exercises: [Text]) -> List<Step> {
   made = ranges.map(((clip, start, end)) => Range { clip, start, end })
   steps(gym(), Sequence.checked(gym().clips, made, 2, exercises) else panic("it follows the rules"))
@@ -34,7 +36,7 @@ test "an empty range between two blends isn't a step" {
 
 test "a blend moves evenly from one clip's pose to the other's, on the spot" {
   frames = steps_of([(0, 6, 11), (1, 4, 10)], ["squat", "lunge"])
-    .flat_map(step => step.frames(captures().map(it => it.frames)))
+    .flat_map(step => step.frames(gym_recordings()))
   hands = [900, 900, 900, 900, 0, 6, 12, 18, 18, 900, 900, 900, 900]
   expect frames.map(frame => clip_file.row(frame)) == hands.map(hand => clip_file.row(figure(hand)))
 }
