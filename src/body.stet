@@ -1,7 +1,7 @@
 // Works out poses and planted feet from joint positions.
 import vectors { vec3 }
 import ./placement { Placement }
-import ./pose { Pose }
+import ./pose { Pose, square }
 import ./recording { Extent, Recording }
 
 pub type FrameRate = Int where 1 <= it <= 1000
@@ -194,6 +194,37 @@ pub fn Skeleton.footprint(self, pose: Pose, feet: Feet) -> Pose {
 
 fn Skeleton.floor_position(self, pose: Pose, joint: Size) -> (Int, Int) {
   (pose.values[@place_of(:x, joint)], pose.values[@place_of(:z, joint)])
+}
+
+// The square of how far the planted feet go along the floor from one pose to another, in total.
+pub spec fn Skeleton.squared_drag(self, a: Pose, b: Pose, feet: Feet) -> Int {
+  match feet {
+    :neither => 0
+    :left => @squared_shift(a, b, @left_foot)
+    :right => @squared_shift(a, b, @right_foot)
+    :both => @squared_shift(a, b, @left_foot) + @squared_shift(a, b, @right_foot)
+  }
+}
+
+spec fn Skeleton.squared_shift(self, a: Pose, b: Pose, joint: Size) -> Int {
+  (x, z) = (@place_of(:x, joint), @place_of(:z, joint))
+  square(a.value(x) - b.value(x)) + square(a.value(z) - b.value(z))
+}
+
+// The plain version of the distance between two poses' footprints.
+pub fn Skeleton.drag(self, a: Pose, b: Pose, feet: Feet) -> Int {
+  claim result == @squared_drag(a, b, feet)
+
+  left = if feet is :left | :both { @shift(a, b, @left_foot) } else { 0 }
+  right = if feet is :right | :both { @shift(a, b, @right_foot) } else { 0 }
+  left + right
+}
+
+fn Skeleton.shift(self, a: Pose, b: Pose, joint: Size) -> Int {
+  claim result == @squared_shift(a, b, joint)
+
+  ((a_x, a_z), (b_x, b_z)) = (@floor_position(a, joint), @floor_position(b, joint))
+  (a_x - b_x) * (a_x - b_x) + (a_z - b_z) * (a_z - b_z)
 }
 
 // How far a blend may drag the planted feet, in mm. It's half as far as a foot can go in that time

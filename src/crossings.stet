@@ -5,11 +5,11 @@ import parallel
 import ./batches { Batch, Member }
 import ./blends { Best, Blends }
 import ./block { Block }
-import ./clip { BlendFrames }
 import ./comparison { Comparison, Rows }
 import ./distances { lanes }
 import ./matrix { Cell, Matrix, run_size }
 import ./sections { max_starts }
+import ./smoothness { Smoothness }
 
 // The best crossing between each two sections that have one. The two sides of a crossing can be
 // blended in either direction, and its distance is that of their farthest pair of frames.
@@ -17,10 +17,6 @@ pub data Crossings { batches: List<Outline>, blocks: List<Block> }
 
 // What's kept of a batch once it has been compared.
 pub data Outline { clip: Size, members: List<Member> }
-
-// `max_distance` limits the distance between two blended poses. That's spread over every joint, so
-// `max_slide` limits how far apart their planted feet are, in mm.
-pub data Smoothness { blend_frames: BlendFrames, max_distance: Size, max_slide: Size }
 
 // The batches are in the order of their clips.
 pub fn find(take batches: List<Batch>, smoothness: Smoothness) -> Crossings {
@@ -102,11 +98,6 @@ fn blocks_to<T: Cell>(
 
 fn may_cross(a: Batch, b: Batch, smoothness: Smoothness) -> Bool {
   a.feet == b.feet and a.bounds.least_distance(b.bounds) <= smoothness.max_distance
-}
-
-// A limit that doesn't fit is above any real slide, so it rules nothing out.
-fn Smoothness.slide_limit(self) -> u32 {
-  u32.of(i128(@max_slide) * @max_slide) else u32.max_value()
 }
 
 type Search<T> {

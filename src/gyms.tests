@@ -2,10 +2,11 @@
 import random
 import ./batches { Batch, batches_of }
 import ./clip { BlendFrames, Capture, Part }
-import ./crossings { Crossings, Smoothness }
+import ./crossings { Crossings }
 import ./figures { clip_of, clips_of, figure, rig }
 import ./motion_graph { Join, MotionGraph, Spot }
 import ./recording { Frame }
+import ./smoothness { Smoothness }
 
 pub const exercises: List<Text> = ["squat", "lunge", "reach"]
 

@@ -7,7 +7,7 @@ import ./body { Rig }
 import ./clip { BlendFrames }
 import ./clip_file
 import ./costs { Costs }
-import ./crossings { Smoothness }
+import ./crossings
 import ./distances { Packed }
 import ./library { Catalog, Library, Recordings }
 import ./matrix { Matrix }
@@ -17,6 +17,7 @@ import ./playback { Step }
 import ./pose { Pose }
 import ./routine
 import ./sequence { Sequence }
+import ./smoothness { Smoothness }
 
 // Finds where a coach can move smoothly from one exercise animation to another.
 data Options { command: Command }
@@ -83,10 +84,21 @@ fn plan_routine(catalog: Catalog, items: Routine, smoothness: Smoothness) -> (Li
 data Performance { loaded: Library, recordings: Recordings, steps: List<Step> }
 
 fn rehearse(folder: cli.File, items: Routine, options: JoinOptions) -> Performance {
+  // Each blend keeps to the tolerance, and to the limit on dragging a planted foot.
+  claim if succeeds {
+    every step in result.steps {
+      options.smoothness(result.loaded.rig).allows(result.loaded, result.recordings, step)
+    }
+  }
+
   catalog = library.open(folder.path())
   (loaded, sequence) = plan_routine(catalog, items, options.smoothness(catalog.rig))
   steps = playback.steps(loaded, sequence)
   recordings = catalog.recordings(loaded, Set.of(sequence.ranges.map(it => it.clip)).keys())
+  if not options.smoothness(loaded.rig).check(loaded, recordings, steps) {
+    panic("the planned blends are smooth")
+  }
+
   Performance { loaded, recordings, steps }
 }
 

@@ -1,7 +1,7 @@
 import random
-import ./crossings { Smoothness }
 import ./figures { clip_of, clips_of, exercise_clip, still }
 import ./gyms { crossings_of, graph_of, joins_of, listed, random_clips }
+import ./smoothness { Smoothness }
 
 fn enters(motion: MotionGraph, clip: u32) -> Bool {
   joins_of(motion).any(join => join.to.clip == clip)

@@ -24,13 +24,25 @@ pub simd fn Pose.of(values: [Int]) -> Pose? {
   Pose { values: narrow, energy: u32(energy) }
 }
 
-// The plain version of the distance between two poses: the sum of their squared differences.
+pub spec fn square(n: Int) -> Int { n * n }
+
+// A pose is taken to have zeros after its last value.
+pub spec fn Pose.value(self, at: Int) -> Int { @values.get(at) else 0 }
+
+// The distance between two poses: the sum of their squared differences.
+pub spec fn squared_distance(a: Pose, b: Pose) -> Int {
+  range_list(0, a.values.size).sum(at => square(a.value(at) - b.value(at)))
+}
+
+// The plain version of that.
 pub fn distance(a: Pose, b: Pose) -> Int {
   require a.values.size == b.values.size
+  claim result == squared_distance(a, b)
   claim 0 <= result < u32.max_value()
 
   var total = 0
   for i in 0..a.values.size {
+    invariant total == range_list(0, i).sum(at => square(a.value(at) - b.value(at)))
     invariant 0 <= total <= 2 * (sum_of_squares(a.values[..i]) + sum_of_squares(b.values[..i]))
 
     difference = Int(a.values[i]) - Int(b.values[i])

@@ -1,0 +1,64 @@
+import ./figures { clip_of, clips_of, figure, rig, still }
+import ./placement { Placement }
+import ./playback { Placed }
+import ./recording { Frame }
+
+const limits = Smoothness { blend_frames: 3, max_distance: 1000, max_slide: 20 }
+
+fn placed(clip: Size, start: Size, end: Size) -> Placed {
+  Placed { range: Range { clip, start, end }, placement: Placement {} }
+}
+
+fn accepts(a: [Frame], b: [Frame], steps: [Step], smoothness: Smoothness = limits) -> Bool {
+  captures = [clip_of("a", a), clip_of("b", b)]
+  recordings = Map.of([0, 1], i => (Size(i), captures[i].frames))
+  smoothness.check(Library { rig: rig(), clips: clips_of(captures) }, recordings, steps)
+}
+
+fn accepts_blend(a: [Frame], b: [Frame], smoothness: Smoothness = limits) -> Bool {
+  accepts(a, b, [:blend(placed(0, 0, 3), placed(1, 0, 3))], smoothness)
+}
+
+test "blended poses may be as far apart as the limit, and no farther" {
+  expect accepts_blend(still(3), still(3, hand: 10), Smoothness { ..limits, max_distance: 100 })
+  expect not accepts_blend(still(3), still(3, hand: 10), Smoothness { ..limits, max_distance: 99 })
+}
+
+test "every pair of a blend's frames is checked, with its speed" {
+  // The hand starts to rise just after the blend, which only shows in its last frame's speed.
+  expect accepts_blend(still(3), still(3) + still(1, hand: 20))
+  expect not accepts_blend(still(3), still(3) + still(1, hand: 22))
+}
+
+test "a planted foot may be dragged as far as the limit, and a lifted one farther" {
+  joint = each(3, 4)
+  moved = [(12.0, 16.0), (12.0, 17.0), (13.0, 16.0)].map(((x, z)) => {
+    var frame = figure()
+    frame[joint].x += x
+    frame[joint].z += z
+    List.filled(3, frame)
+  })
+
+  expect moved.map(frames => accepts_blend(still(3), frames)) == [true, false, false]
+  expect accepts_blend(still(3, left_foot: 200), List.filled(3, figure(0, 200, step: 30)))
+}
+
+test "a rough blend is found wherever it comes, and however often the others do" {
+  (a, b) = (still(3), still(5) + still(5, hand: 300))
+  smooth = Step.blend(placed(0, 0, 3), placed(1, 0, 3))
+  rough = Step.blend(placed(0, 0, 3), placed(1, 7, 10))
+  var steps: List<Step> = [:play(placed(1, 0, 10)), smooth, smooth]
+  expect accepts(a, b, steps)
+  steps.insert(each(0..4), rough)
+  expect not accepts(a, b, steps)
+}
+
+test "a blend of the wrong length, or of frames that aren't there, is refused" {
+  (from, to) = each(
+    (placed(0, 0, 2), placed(1, 0, 3)),
+    (placed(0, 0, 3), placed(1, 0, 4)),
+    (placed(0, 2, 5), placed(1, 0, 3)),
+    (placed(0, 0, 3), placed(2, 0, 3)),
+  )
+  expect not accepts(still(4), still(4), [:blend(from, to)])
+}
