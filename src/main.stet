@@ -15,8 +15,9 @@ import ./motion_graph { MotionGraph }
 import ./planner { Unplayable }
 import ./playback { Step }
 import ./pose { Pose }
-import ./routine
-import ./sequence { Sequence }
+import ./routine { written_out }
+import ./rules { follows_rules, repetitions_played }
+import ./sequence { Sequence, is_playable, repetitions_done }
 import ./smoothness { Smoothness }
 
 // Finds where a coach can move smoothly from one exercise animation to another.
@@ -71,6 +72,11 @@ fn load_gym(catalog: Catalog, smoothness: Smoothness) -> Gym {
 
 // The graph is dropped once this returns.
 fn plan_routine(catalog: Catalog, items: Routine, smoothness: Smoothness) -> (Library, Sequence) {
+  claim if succeeds {
+    is_playable(result.0.clips, result.1.ranges, result.1.blend_frames)
+      and repetitions_done(result.0.clips, result.1.ranges) == written_out(items)
+  }
+
   Gym { loaded, motion } = load_gym(catalog, smoothness)
   costs = Costs { frame_rate: catalog.rig.frame_rate, max_distance: smoothness.max_distance }
   sequence = planner.plan(loaded.clips, motion, costs, routine.repetitions(items)) catch reason {
@@ -84,6 +90,13 @@ fn plan_routine(catalog: Catalog, items: Routine, smoothness: Smoothness) -> (Li
 data Performance { loaded: Library, recordings: Recordings, steps: List<Step> }
 
 fn rehearse(folder: cli.File, items: Routine, options: JoinOptions) -> Performance {
+  // The steps play just the routine's repetitions, in order, and keep to the rules for joins.
+  claim if succeeds {
+    repetitions_played(result.loaded.clips, result.steps) == written_out(items)
+  }
+
+  claim if succeeds { follows_rules(result.loaded.clips, result.steps) }
+
   // Each blend keeps to the tolerance, and to the limit on dragging a planted foot.
   claim if succeeds {
     every step in result.steps {

@@ -6,7 +6,7 @@ import ./clip { Clip }
 import ./costs { Costs }
 import ./motion_graph { MotionGraph }
 import ./search { Arrival, Search }
-import ./sequence { Range, Sequence }
+import ./sequence { Range, Sequence, is_playable, repetitions_done }
 
 pub type Unplayable =
   | unknown_exercise(Text)
@@ -20,6 +20,10 @@ pub data Gap { from: Text, to: Text, done: Size, leaving: Range, entering: Range
 // `exercises` has an item for each repetition.
 pub fn plan(clips: [Clip], motion: MotionGraph, costs: Costs, exercises: [Text]) -> Sequence {
   require not exercises.is_empty()
+  claim if succeeds {
+    is_playable(clips, result.ranges, result.blend_frames)
+      and repetitions_done(clips, result.ranges) == exercises
+  }
 
   recordings = live_recordings(clips, motion)
   for exercise in exercises {

@@ -4,7 +4,8 @@ import json { Json }
 import ./library { Library, Recordings }
 import ./placement { Placement }
 import ./recording { Frame }
-import ./sequence { Range, Sequence }
+import ./rules { follows_rules, last_range, move_of, moves_of, repetitions_played }
+import ./sequence { Range, Sequence, is_playable, repetitions_done }
 
 // Frames of a clip, moved along the floor.
 pub data Placed { range: Range, placement: Placement }
@@ -14,15 +15,36 @@ pub type Step = play(Placed) | blend(from: Placed, to: Placed)
 
 // The first clip stays where it was recorded. A blend lines up its sides at their first frames.
 pub fn steps(library: Library, sequence: Sequence) -> List<Step> {
+  proved require is_playable(library.clips, sequence.ranges, sequence.blend_frames)
+  claim result.map(step => move_of(step)) == moves_of(sequence.ranges, sequence.blend_frames)
+  claim follows_rules(library.clips, result)
+  claim repetitions_played(library.clips, result)
+    == repetitions_done(library.clips, sequence.ranges)
+
   var found = List<Step>(), placement = Placement {}
   for i, range in sequence.ranges {
+    invariant found.map(step => move_of(step))
+      == moves_of(sequence.ranges[..i], sequence.blend_frames)
+    invariant follows_rules(library.clips, found)
+    invariant repetitions_played(library.clips, found)
+      == repetitions_done(library.clips, sequence.ranges[..i])
+    invariant if found.last() is some(last) {
+      i > 0
+        and last_range(last).clip == sequence.ranges[i - 1].clip
+        and last_range(last).end == sequence.ranges[i - 1].end
+    }
+
+    if i > 0 {
+      before = sequence.ranges[i - 1]
+      leaving = Range { ..before, start: before.end, end: before.end + sequence.blend_frames }
+      entering = Range { ..range, start: range.start - sequence.blend_frames, end: range.start }
+      from = Placed { range: leaving, placement }
+      placement =
+        placement.after(stance(library, leaving)).after(stance(library, entering).inverse())
+      found.push(:blend(from, Placed { range: entering, placement }))
+    }
+
     if range.start < range.end { found.push(:play(Placed { range, placement })) }
-    next = sequence.ranges.get(i + 1) else break
-    leaving = Range { ..range, start: range.end, end: range.end + sequence.blend_frames }
-    entering = Range { ..next, start: next.start - sequence.blend_frames, end: next.start }
-    from = Placed { range: leaving, placement }
-    placement = placement.after(stance(library, leaving)).after(stance(library, entering).inverse())
-    found.push(:blend(from, Placed { range: entering, placement }))
   }
 
   found

@@ -27,7 +27,7 @@ pub fn repetitions(routine: [Item]) -> List<Text> {
   exercises
 }
 
-spec fn written_out(routine: [Item]) -> [Text] {
+pub spec fn written_out(routine: [Item]) -> [Text] {
   last = routine.last() else return []
   written_out(routine[..routine.size - 1]) + List.filled(last.count, last.exercise)
 }

@@ -21,11 +21,7 @@ pub fn Sequence.checked(
   }
 
   claim (result is not none)
-    == ((every range in ranges { keeps_parts_whole(clips, range) })
-      and (every i in 1..ranges.size {
-        is_safe_blend(clips, ranges[i - 1], ranges[i], blend_frames)
-      })
-      and repetitions_done(clips, ranges) == exercises)
+    == (is_playable(clips, ranges, blend_frames) and repetitions_done(clips, ranges) == exercises)
 
   if not ranges.all(range => check_range(clips, range)) { return none }
   for i in 1..ranges.size {
@@ -43,8 +39,13 @@ pub fn Sequence.checked(
   Sequence { ranges, blend_frames }
 }
 
+pub spec fn is_playable(clips: [Clip], ranges: [Range], blend_frames: Int) -> Bool {
+  (every range in ranges { keeps_parts_whole(clips, range) })
+    and every i in 1..ranges.size { is_safe_blend(clips, ranges[i - 1], ranges[i], blend_frames) }
+}
+
 // The range is in its clip, and plays either all of a part's frames or none of them.
-spec fn keeps_parts_whole(clips: [Clip], range: Range) -> Bool {
+pub spec fn keeps_parts_whole(clips: [Clip], range: Range) -> Bool {
   range.clip < clips.size
     and range.start <= range.end <= clips[range.clip].feet.size
     and every part in clips[range.clip].parts {
@@ -71,14 +72,16 @@ spec fn is_safe_blend(clips: [Clip], before: Range, after: Range, frames: Int) -
 }
 
 // The exercise of each repetition that a viewer sees any of, in the order that they're played.
-spec fn repetitions_done(clips: [Clip], ranges: [Range]) -> [Text] {
+pub spec fn repetitions_done(clips: [Clip], ranges: [Range]) -> [Text] {
   last = ranges.last() else return []
   earlier = repetitions_done(clips, ranges[..ranges.size - 1])
   clip = clips.get(last.clip) else return earlier
   earlier + repetitions_seen(clip.parts, last)
 }
 
-spec fn repetitions_seen(parts: [Part], range: Range) -> [Text] {
+pub spec fn repetitions_seen(parts: [Part], range: Range) -> [Text] {
+  claim if range.start >= range.end { result == [] }
+
   last = parts.last() else return []
   earlier = repetitions_seen(parts[..parts.size - 1], range)
   exercise = last.exercise else return earlier
