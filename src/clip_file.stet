@@ -77,6 +77,14 @@ pub fn header(joints: [Text]) -> Text {
   writer.take_text()
 }
 
+pub fn rows(frames: [Frame]) -> Text {
+  claim result.bytes == frames.flat_map(frame => row(frame).bytes)
+
+  var text = ""
+  for frame in frames { text.add(row(frame)) }
+  text
+}
+
 pub fn row(frame: Frame) -> Text {
   var cells = List<Text>()
   for point in frame {

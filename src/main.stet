@@ -130,17 +130,52 @@ fn explain(reason: Unplayable, loaded: Library) -> Refusal {
 }
 
 fn print_plan(folder: cli.File, items: Routine, options: JoinOptions) {
+  // It prints a line for each step that was rehearsed, and nothing else.
+  claim if succeeds {
+    any rehearse(_, asked, chosen) returned done {
+      asked == items and chosen == options and io.printed() == plan_text(done.loaded, done.steps)
+    }
+  }
+
   Performance { loaded, steps, .. } = rehearse(folder, items, options)
+  write_plan(loaded, steps)
+}
+
+spec fn plan_text(loaded: Library, steps: [Step]) -> [u8] {
+  steps.flat_map(step => step.json(loaded).bytes + "\n")
+}
+
+fn write_plan(loaded: Library, steps: [Step]) {
+  claim if succeeds { io.printed() == plan_text(loaded, steps) }
+
   io.with_stdout(add => for step in steps { add(step.json(loaded) + "\n") })
 }
 
 fn print_frames(folder: cli.File, items: Routine, options: JoinOptions) {
+  // It prints a header, and then a row for each frame of each step that was rehearsed.
+  claim if succeeds {
+    any rehearse(_, asked, chosen) returned done {
+      asked == items
+        and chosen == options
+        and io.printed() == clip_text(done.loaded, done.recordings, done.steps)
+    }
+  }
+
   Performance { loaded, recordings, steps } = rehearse(folder, items, options)
+  write_frames(loaded, recordings, steps)
+}
+
+spec fn clip_text(loaded: Library, recordings: Recordings, steps: [Step]) -> [u8] {
+  clip_file.header(loaded.rig.skeleton.joints).bytes
+    + steps.flat_map(step => clip_file.rows(step.frames(recordings)).bytes)
+}
+
+fn write_frames(loaded: Library, recordings: Recordings, steps: [Step]) {
+  claim if succeeds { io.printed() == clip_text(loaded, recordings, steps) }
+
   io.with_stdout(add => {
     add(clip_file.header(loaded.rig.skeleton.joints))
-    for step in steps {
-      for frame in step.frames(recordings) { add(clip_file.row(frame)) }
-    }
+    for step in steps { add(clip_file.rows(step.frames(recordings))) }
   })
 }
 

@@ -4,7 +4,7 @@ import json { Json }
 import ./library { Library, Recordings }
 import ./placement { Placement }
 import ./recording { Frame }
-import ./rules { follows_rules, last_range, move_of, moves_of, repetitions_played }
+import ./rules { follows_rules, last_range, move_of, moves_of, repetitions_in, repetitions_played }
 import ./sequence { Range, Sequence, is_playable, repetitions_done }
 
 // Frames of a clip, moved along the floor.
@@ -57,6 +57,23 @@ fn stance(library: Library, range: Range) -> Placement {
 // The joint positions that a player shows for a step. A blend's weight rises evenly, from 0 at the
 // frame before it to 1 at the frame after it.
 pub fn Step.frames(self, recordings: Recordings) -> List<Frame> {
+  claim match self {
+    :play(placed) => placed.is_shown_by(recordings, result)
+    :blend(from, to) => {
+      (leaving, entering) = (from.frames(recordings), to.frames(recordings))
+      from.is_shown_by(recordings, leaving)
+        and to.is_shown_by(recordings, entering)
+        and result.size == leaving.size
+        and every i in 0..result.size {
+          i < entering.size
+            and identical(
+              result[i],
+              mix(leaving[i], entering[i], F64(i + 1) / F64(result.size + 1)),
+            )
+        }
+    }
+  }
+
   match self {
     :play(placed) => placed.frames(recordings)
     :blend(from, to) => {
@@ -69,7 +86,20 @@ pub fn Step.frames(self, recordings: Recordings) -> List<Frame> {
   }
 }
 
+// The frames are the range's, each once and in order, moved to its place.
+spec fn Placed.is_shown_by(self, recordings: Recordings, frames: [Frame]) -> Bool {
+  frames.size == @range.end - @range.start and every i, frame in frames {
+    recordings.get(@range.clip) is some(recording)
+      and frame.size == recording.joints
+      and every joint, point in frame {
+        identical(point, @placement.apply(recording.point(@range.start + i, joint)))
+      }
+  }
+}
+
 fn Placed.frames(self, recordings: Recordings) -> List<Frame> {
+  claim @is_shown_by(recordings, result)
+
   List.filled_by(@range.end - @range.start, i => {
     recordings[@range.clip].frame(@range.start + i).map(point => @placement.apply(point))
   })
@@ -88,14 +118,32 @@ data JsonRange { clip: Text, start: Int, end: Int, turn: F64, x: F64, z: F64 }
 
 // One line of JSON, without its line break.
 pub fn Step.json(self, library: Library) -> Text {
-  json.encode(match self {
+  claim json.spells(result, @json_step(library))
+
+  json.encode(@json_step(library))
+}
+
+fn Step.json_step(self, library: Library) -> JsonStep {
+  claim match (self, result) {
+    (:play(placed), :play(written)) => written.range.names(library, placed.range)
+      and written.repetitions == repetitions_in(library.clips, self)
+    (:blend(from, to), :blend(written)) =>
+      written.from.names(library, from.range) and written.to.names(library, to.range)
+    else => false
+  }
+
+  match self {
     :play(placed) => JsonStep.play(JsonPlay {
       range: placed.json_range(library),
       repetitions: sequence.exercises_in(library.clips[placed.range.clip], placed.range),
     })
     :blend(from, to) =>
       JsonStep.blend(JsonBlend { from: from.json_range(library), to: to.json_range(library) })
-  })
+  }
+}
+
+spec fn JsonRange.names(self, library: Library, range: Range) -> Bool {
+  library.clips.get(range.clip)?.name == @clip and @start == range.start and @end == range.end
 }
 
 fn Placed.json_range(self, library: Library) -> JsonRange {
