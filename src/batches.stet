@@ -69,6 +69,7 @@ fn stretches(sections: [Section]) -> List<[Section]> {
 
 // A batch that may still grow.
 type Draft { members: List<Member>, poses: List<Pose>, bounds: Bounds }
+  claim every pose in @poses { @bounds.contains(pose) }
 
 fn Draft.of(capture: Capture, rig: Rig, stretch: [Section], blend_frames: BlendFrames) -> Draft {
   start = stretch[0].first

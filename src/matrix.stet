@@ -40,6 +40,7 @@ pub u32 is Cell {
 // Each row starts one cell further back within its runs than the row before. So a diagonal keeps
 // its place in a run, and a run of diagonals can be loaded without straddling two cache lines.
 pub type Matrix<T> { stride: u32 = 0, row_mask: u32 = 0, pub cells: List<T> = [] }
+  claim (Int(@row_mask) + 1).is_power_of_two()
 
 pub fn Matrix.new<T>() -> Matrix<T> { Matrix {} }
 
@@ -53,12 +54,65 @@ pub fn Matrix.reset<T: Cell>(edit self, rows: Size, columns: Size) {
   @cells.grow_to(kept * @stride + 2 * margin, T.zero)
 }
 
+// Whether it can keep this many consecutive rows at a time, with whole runs of these columns.
+pub fn Matrix.has_room(self, rows: Size, columns: Size) -> Bool {
+  rows - 1 <= @row_mask and columns.ceil_div(run_size) <= @stride / run_size
+}
+
+// The same rows and columns are in the same cells.
+pub spec fn Matrix.is_shaped_like(self, other: Matrix<T>) -> Bool {
+  @stride == other.stride and @row_mask == other.row_mask
+}
+
+pub spec fn Matrix.row_start(self, row: Int) -> Int {
+  margin + row.floor_mod(Int(@row_mask) + 1) * @stride
+}
+
+pub spec fn Matrix.cell(self, row: Int, column: Int) -> T? { @cells.get(@row_start(row) + column) }
+
+// No two of the rows that begin at `starts` share a cell, if each has `size` of them.
+pub spec fn are_apart(starts: [u32], size: Int) -> Bool {
+  every i, start in starts {
+    every j, other in starts { i == j or start + size <= other or other + size <= start }
+  }
+}
+
+pub proof fn rows_are_apart<T>(matrix: Matrix<T>, first: Int, starts: [u32], columns: Size) {
+  require 0 <= first, starts.size <= 1 << 32, matrix.has_room(starts.size, columns)
+  require every i, start in starts { start == matrix.row_start(first + i) }
+  claim are_apart(starts, columns.ceil_div(run_size) * run_size)
+
+  prove every i in 0..starts.size {
+    every j in 0..starts.size {
+      i == j or starts[i] + matrix.stride <= starts[j] or starts[j] + matrix.stride <= starts[i]
+    }
+  } by {
+    two_rows_are_apart(first + i, first + j, Int(matrix.row_mask) + 1, matrix.stride)
+  }
+}
+
+proof fn two_rows_are_apart(a: Int, b: Int, kept: Int, stride: Int) {
+  require 0 <= a, 0 <= b, -kept < a - b < kept, 0 <= stride
+
+  spec (first, second) = (a.floor_mod(kept) * stride, b.floor_mod(kept) * stride)
+  claim a == b or first + stride <= second or second + stride <= first
+
+  scaling_keeps_order(a / kept, b / kept, kept)
+  scaling_keeps_order(a.floor_mod(kept), b.floor_mod(kept), stride)
+}
+
 // Where a cell is in `cells`. The column may be in the margin.
 pub inline fn Matrix.index(self, row: Size, column: Int) -> Int {
+  claim result == @row_start(row) + column
+
   margin + Int(u32.wrap(row) & @row_mask) * @stride + column
 }
 
-pub fn Matrix.at<T: Cell>(self, row: Size, column: Size) -> T { @cells[@index(row, column)] }
+pub fn Matrix.at<T: Cell>(self, row: Size, column: Size) -> T {
+  claim result == @cell(row, column)
+
+  @cells[@index(row, column)]
+}
 
 // The cells of a row from `column` on.
 pub inline fn Matrix.run(self, row: Size, column: Size, size: Size) -> edit [T] {

@@ -2,9 +2,10 @@
 // its offset from their center. That's half the memory, and an instruction multiplies twice as
 // many.
 import ./bounds { Bounds }
-import ./distances { Packed }
+import ./distances { Packed, Pairs, has_pairs, pair_of }
 import ./matrix { run_size }
 import ./pose { Pose }
+import ./products { difference, item, product, wraps_to }
 
 // Twice an offset still fits in a byte.
 const max_offset = 63
@@ -22,11 +23,50 @@ pub type Lanes = [i32; lanes]
 // Poses in runs of 32, one pose to a lane. The last run is filled up with the center.
 pub type Offsets {
   pub readonly count: Size,
+  pub readonly poses: ProofOnly<List<Pose>>,
   pub readonly center: List<i16>,
   // Quads at the end that would be zero in every pose are left out, as long as one is left.
-  quads_per_pose: Size,
+  pub readonly quads_per_pose: Size,
   quads: List<[Quads; 2]>,                  // Each run's are together.
   pub readonly energies: List<[Lanes; 2]>,  // One for each run.
+}
+  claim @poses.size == @count and @energies.size == @count.ceil_div(run_size)
+  claim @center.size <= max_values
+  claim every pose in @poses { is_near(pose, @center, 4 * @quads_per_pose) }
+  claim every i, pose in @poses {
+    has_energy(@energies, i, offsets_of(pose, @center))
+      and has_offsets(@quads, @quads_per_pose, i, offsets_of(pose, @center))
+  }
+
+pub spec fn offsets_of(pose: Pose, center: [i16]) -> [Int] { difference(pose.values, center) }
+
+// Only the first `varying` of the pose's values differ from the center's, and not by much.
+pub spec fn is_near(pose: Pose, center: [i16], varying: Int) -> Bool {
+  pose.values.size == center.size and every at, offset in offsets_of(pose, center) {
+    -max_offset <= offset <= max_offset and (at < varying or offset == 0)
+  }
+}
+
+pub spec fn has_energy(energies: [[Lanes; 2]], i: Int, offsets: [Int]) -> Bool {
+  0 <= i
+    and energies.get(i / run_size) is some(run)
+    and wraps_to(product(offsets, offsets, offsets.size), run[i / lanes % 2][i % lanes])
+}
+
+spec fn has_offsets(quads: [[Quads; 2]], quads_per_pose: Int, i: Int, offsets: [Int]) -> Bool {
+  0 <= i and every at in 0..quads_per_pose {
+    quads.get(i / run_size * quads_per_pose + at) is some(run)
+      and has_quad(run[i / lanes % 2], i % lanes, offsets, at)
+  }
+}
+
+// The lane has the four offsets from `4 * at` on.
+pub spec fn has_quad(quads: Quads, lane: Int, offsets: [Int], at: Int) -> Bool {
+  0 <= lane < lanes
+    and quads[4 * lane] == item(offsets, 4 * at)
+    and quads[4 * lane + 1] == item(offsets, 4 * at + 1)
+    and quads[4 * lane + 2] == item(offsets, 4 * at + 2)
+    and quads[4 * lane + 3] == item(offsets, 4 * at + 3)
 }
 
 // Whether poses within these bounds can be kept as offsets.
@@ -36,6 +76,8 @@ pub fn can_hold(bounds: Bounds) -> Bool {
 
 pub simd fn Offsets.of(poses: [Pose], bounds: Bounds) -> Offsets {
   require can_hold(bounds)
+  proved require every pose in poses { bounds.contains(pose) }
+  claim result.poses == poses
 
   center = bounds.center()
   quads_per_pose = max(bounds.varying_size().ceil_div(4), 1)
@@ -44,22 +86,52 @@ pub simd fn Offsets.of(poses: [Pose], bounds: Bounds) -> Offsets {
   var energies = List.filled(runs, [[i32(0); lanes]; 2])
   var offsets = List.filled(center.size + 4, Offset(0))
   for i, pose in poses {
-    (run, half, lane) = (i / run_size, i / lanes % 2, i % lanes)
-    energies[run][half][lane] = subtract(pose.values, center, edit offsets[..center.size])
-    for at, edit quad in quads.chunk(run, quads_per_pose) {
-      quad[half][4 * lane..][..4].copy_from(offsets[4 * at..][..4])
+    invariant energies.size == runs and offsets.size == center.size + 4
+    invariant every at in center.size..offsets.size { offsets[at] == 0 }
+    invariant every j in 0..i { is_near(poses[j], center, 4 * quads_per_pose) }
+    invariant every j in 0..i { has_energy(energies, j, offsets_of(poses[j], center)) }
+    invariant every j in 0..i {
+      has_offsets(quads, quads_per_pose, j, offsets_of(poses[j], center))
+    }
+
+    energies[i / run_size][i / lanes % 2][i % lanes] =
+      subtract(pose.values, center, edit offsets[..center.size])
+    prove every at in 0..offsets.size { offsets[at] == item(offsets_of(pose, center), at) }
+    store(edit quads, quads_per_pose, i, offsets)
+  }
+
+  Offsets { count: poses.size, poses: proof_only(poses), center, quads_per_pose, quads, energies }
+}
+
+// Puts the offsets of the pose numbered `i` in its lane.
+inline fn store(edit quads: [[Quads; 2]], quads_per_pose: Size, i: Size, offsets: [Offset]) {
+  claim 4 * quads_per_pose <= offsets.size and has_offsets(quads, quads_per_pose, i, offsets)
+  claim every j in 0..i {
+    every other: List<Int> {
+      if has_offsets(old quads, quads_per_pose, j, other) {
+        has_offsets(quads, quads_per_pose, j, other)
+      }
     }
   }
 
-  Offsets { count: poses.size, center, quads_per_pose, quads, energies }
+  (run, half, lane) = (i / run_size, i / lanes % 2, i % lanes)
+  for at, edit quad in quads.chunk(run, quads_per_pose) {
+    quad[half][4 * lane..][..4].copy_from(offsets[4 * at..][..4])
+  }
 }
 
 // Returns the sum of the squares of the offsets.
 inline fn subtract(values: [i16], center: [i16], edit offsets: [Offset]) -> i32 {
   require center.size == values.size, offsets.size == values.size
+  spec exact = difference(values, center)
+  claim every i in 0..values.size { offsets[i] == exact[i] }
+  claim wraps_to(product(exact, exact, exact.size), result)
 
   var energy: i32 = 0
   for i, value in values {
+    invariant every j in 0..i { offsets[j] == exact[j] }
+    invariant wraps_to(product(exact, exact, i), energy)
+
     offsets[i] = Offset(value - center[i])
     energy = energy +% i32(offsets[i]) * offsets[i]
   }
@@ -68,22 +140,54 @@ inline fn subtract(values: [i16], center: [i16], edit offsets: [Offset]) -> i32 
 }
 
 pub inline fn Offsets.run(self, index: Size) -> [[Quads; 2]] {
+  claim @is_run(result, index)
+
   @quads[index * @quads_per_pose..][..@quads_per_pose]
+}
+
+// Each lane has the offsets of its pose in the run numbered `index`.
+pub spec fn Offsets.is_run(self, run: [[Quads; 2]], index: Int) -> Bool {
+  run.size == @quads_per_pose and every half in 0..2 {
+    every lane in 0..lanes {
+      if @poses.get(index * run_size + half * lanes + lane) is some(pose) {
+        every at in 0..run.size { has_quad(run[at][half], lane, offsets_of(pose, @center), at) }
+      }
+    }
+  }
 }
 
 // The same poses, in the form that can be compared with any other.
 pub simd fn Offsets.packed(self) -> Packed {
-  Packed.of_pairs(@count, @center.size.ceil_div(2), (panel, pair) => {
-    run = @run(panel / 2)
-    quads = if pair / 2 < run.size { run[pair / 2][panel % 2] } else { [0; 4 * lanes] }
-    (low, high) = (@center[2 * pair], @center.get(2 * pair + 1) else 0)
-    var pairs = [i32(0); lanes]
-    for k in 0..lanes {
-      first = if pair % 2 == 0 { quads[4 * k] } else { quads[4 * k + 2] }
-      second = if pair % 2 == 0 { quads[4 * k + 1] } else { quads[4 * k + 3] }
-      pairs[k] = ((i32(high) + second) <<% 16) | ((i32(low) + first) & 0xffff)
+  claim result.poses == @poses
+
+  Packed.of_pairs(@poses, @count, @center.size.ceil_div(2), (panel, pair) => @pairs_at(panel, pair))
+}
+
+inline fn Offsets.pairs_at(self, panel: Size, pair: Size) -> Pairs {
+  claim has_pairs(result, @poses, panel, pair)
+
+  run = @run(panel / 2)
+  quads = if pair / 2 < run.size { run[pair / 2][panel % 2] } else { [0; 4 * lanes] }
+  prove every k in 0..lanes {
+    if @poses.get(panel * lanes + k) is some(pose) {
+      has_quad(quads, k, offsets_of(pose, @center), pair / 2)
+    }
+  }
+
+  (low, high) = (@center[2 * pair], @center.get(2 * pair + 1) else 0)
+  var pairs = [i32(0); lanes]
+  for k in 0..lanes {
+    invariant every j in 0..k {
+      if @poses.get(panel * lanes + j) is some(pose) {
+        distances.low(pairs[j]) == pose.value(2 * pair)
+          and distances.high(pairs[j]) == pose.value(2 * pair + 1)
+      }
     }
 
-    pairs
-  })
+    first = if pair % 2 == 0 { quads[4 * k] } else { quads[4 * k + 2] }
+    second = if pair % 2 == 0 { quads[4 * k + 1] } else { quads[4 * k + 3] }
+    pairs[k] = pair_of(i32(low) + first, i32(high) + second)
+  }
+
+  pairs
 }

@@ -31,7 +31,7 @@ pub spec fn Pose.value(self, at: Int) -> Int { @values.get(at) else 0 }
 
 // The distance between two poses: the sum of their squared differences.
 pub spec fn squared_distance(a: Pose, b: Pose) -> Int {
-  range_list(0, a.values.size).sum(at => square(a.value(at) - b.value(at)))
+  range_list(0, max(a.values.size, b.values.size)).sum(at => square(a.value(at) - b.value(at)))
 }
 
 // The plain version of that.

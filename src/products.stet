@@ -1,0 +1,72 @@
+// The algebra that the vector code rests on. Only claims and proofs use it.
+import ./pose { Pose, energy_limit, square, squared_distance }
+
+// A list is taken to have zeros after its last value.
+pub spec fn item(values: [Int], at: Int) -> Int { values.get(at) else 0 }
+
+pub spec fn difference(a: [Int], b: [Int]) -> [Int] {
+  claim result.size == a.size
+  claim every at in 0..a.size { result[at] == a[at] - item(b, at) }
+
+  range_list(0, a.size).map(at => item(a, at) - item(b, at))
+}
+
+// The dot product of the first `size` values of two lists.
+pub spec fn product(a: [Int], b: [Int], size: Int) -> Int {
+  if size <= 0 {
+    0
+  } else {
+    product(a, b, size - 1) + item(a, size - 1) * item(b, size - 1)
+  }
+}
+
+// Whether a 32-bit sum that may have wrapped stands for `exact`.
+pub spec fn wraps_to(exact: Int, sum: Int) -> Bool { (exact - sum) % (1 << 32) == 0 }
+
+// Adding zeros to the lists doesn't change their product.
+pub proof fn zeros_add_nothing(a: [Int], b: [Int], size: Int, padded: Int) {
+  require 0 <= size <= padded, every at in size..padded { item(a, at) == 0 or item(b, at) == 0 }
+  claim product(a, b, padded) == product(a, b, size)
+
+  if size < padded { zeros_add_nothing(a, b, size, padded - 1) }
+}
+
+pub proof fn energy_is_product(pose: Pose, size: Int) {
+  require pose.values.size <= size
+  claim pose.energy == product(pose.values, pose.values, size)
+
+  squares_are_product(pose.values, pose.values.size)
+  zeros_add_nothing(pose.values, pose.values, pose.values.size, size)
+}
+
+proof fn squares_are_product(values: [i16], size: Int) {
+  require 0 <= size <= values.size
+  claim values[..size].sum(value => Int(value) * Int(value)) == product(values, values, size)
+
+  if size > 0 { squares_are_product(values, size - 1) }
+}
+
+// The distance between two poses is |a|² + |b|² - 2 a·b, and fits in 32 bits.
+pub proof fn distance_from_energies(a: Pose, b: Pose, size: Int) {
+  require a.values.size <= size, b.values.size <= size
+  claim squared_distance(a, b) == Int(a.energy) + b.energy - 2 * product(a.values, b.values, size)
+  claim 0 <= squared_distance(a, b) < u32.max_value()
+
+  longer = max(a.values.size, b.values.size)
+  squares_expand(a, b, longer)
+  energy_is_product(a, longer)
+  energy_is_product(b, longer)
+  zeros_add_nothing(a.values, b.values, longer, size)
+}
+
+proof fn squares_expand(a: Pose, b: Pose, size: Int) {
+  spec total = range_list(0, size).sum(at => square(a.value(at) - b.value(at)))
+  spec energies = product(a.values, a.values, size) + product(b.values, b.values, size)
+  claim total == energies - 2 * product(a.values, b.values, size)
+  claim 0 <= total <= 2 * energies
+
+  if size > 0 {
+    squares_expand(a, b, size - 1)
+    prove square(a.value(size - 1) + b.value(size - 1)) >= 0
+  }
+}
