@@ -1,11 +1,13 @@
 // Compares every pose of one list with every pose of another, in vector code.
 //
 // The distance between a and b is |a|² + |b|² - 2 a·b, so the work is a matrix product, which has
-// no subtraction in its inner loop. The terms are added modulo 2^32. That's exact, because
-// pose.energy_limit keeps the true distance below 2^32.
-import ./matrix { Cell, Matrix }
-import ./pose { Pose, squared_distance }
-import ./products { distance_from_energies, energy_is_product, product, wraps_to }
+// no subtraction in its inner loop. The terms are added modulo 2^32. That's proved to be exact,
+// because pose.energy_limit keeps the true distance below 2^32.
+part proofs/distances
+
+import ./matrix { Cell, Matrix, are_apart, changes_only, rows_are_apart, writes_keep_earlier_rows }
+import ./pose { Pose }
+import ./products { distance_at, distance_from_energies, energy_is_product, product, wraps_to }
 
 pub const lanes = 16
 
@@ -34,10 +36,12 @@ pub type Packed {
 // Each lane has the pair of values numbered `at` from its pose in the panel.
 pub spec fn has_pairs(pairs: Pairs, poses: [Pose], panel: Int, at: Int) -> Bool {
   every k in 0..lanes {
-    if poses.get(panel * lanes + k) is some(pose) {
-      low(pairs[k]) == pose.value(2 * at) and high(pairs[k]) == pose.value(2 * at + 1)
-    }
+    if poses.get(panel * lanes + k) is some(pose) { is_pair(pairs[k], pose, at) }
   }
+}
+
+pub spec fn is_pair(pair: i32, pose: Pose, at: Int) -> Bool {
+  low(pair) == pose.value(2 * at) and high(pair) == pose.value(2 * at + 1)
 }
 
 spec fn has_panel(all: [Pairs], pairs_per_pose: Int, poses: [Pose], panel: Int) -> Bool {
@@ -72,9 +76,7 @@ inline fn pairs_of(poses: [Pose], panel: Size, at: Size) -> Pairs {
   var pairs = [i32(0); lanes]
   for k in 0..lanes {
     invariant every j in 0..k {
-      if poses.get(panel * lanes + j) is some(pose) {
-        low(pairs[j]) == pose.value(2 * at) and high(pairs[j]) == pose.value(2 * at + 1)
-      }
+      if poses.get(panel * lanes + j) is some(pose) { is_pair(pairs[j], pose, at) }
     }
 
     if poses.get(panel * lanes + k) is some(pose) {
@@ -155,11 +157,6 @@ inline fn Packed.panel(self, index: Size) -> [Pairs] {
   @pairs[index * @pairs_per_pose..][..@pairs_per_pose]
 }
 
-// The distance between two of the packed poses, or none if either isn't there.
-pub spec fn distance_at(rows: Packed, row: Int, columns: Packed, column: Int) -> Int? {
-  squared_distance(try rows.poses.get(row), try columns.poses.get(column))
-}
-
 // Fills the 16 rows of the matrix that belong to one panel of `rows`.
 pub simd fn fill_panel<T: Cell>(
   rows: Packed,
@@ -167,6 +164,17 @@ pub simd fn fill_panel<T: Cell>(
   columns: Packed,
   edit matrix: Matrix<T>,
 ) {
+  // Each cell has the plain distance, or `too_far` if that doesn't fit.
+  claim every row in panel * lanes..(panel + 1) * lanes {
+    every column in 0..columns.count {
+      if distance_at(rows.poses, row, columns.poses, column) is some(distance) {
+        matrix.cell(row, column) == T.of_distance(distance)
+      }
+    }
+  }
+
+  claim matrix.keeps_earlier_rows(old matrix, panel * lanes, (panel + 1) * lanes)
+
   update_panel(rows, panel, columns, edit matrix, (_, distance) => T.of_distance(distance))
 }
 
@@ -178,6 +186,17 @@ pub simd fn rule_out<T: Cell>(
   limit: u32,
   edit matrix: Matrix<T>,
 ) {
+  claim every row in panel * lanes..(panel + 1) * lanes {
+    every column in 0..columns.count {
+      if distance_at(rows.poses, row, columns.poses, column) is some(distance) {
+        matrix.cell(row, column)
+          == if distance > limit { some(T.too_far) } else { (old matrix).cell(row, column) }
+      }
+    }
+  }
+
+  claim matrix.keeps_earlier_rows(old matrix, panel * lanes, (panel + 1) * lanes)
+
   update_panel(rows, panel, columns, edit matrix, (cell, distance) => if distance > limit {
     T.too_far
   } else {
@@ -192,37 +211,148 @@ inline fn update_panel<T: Cell>(
   edit matrix: Matrix<T>,
   update: fn(T, u32) -> T,
 ) {
-  require rows.pairs_per_pose == columns.pairs_per_pose
+  require rows.pairs_per_pose == columns.pairs_per_pose, matrix.has_room(lanes, columns.count)
+  spec top = panel * lanes
+  claim every row in top..top + lanes {
+    every column in 0..columns.count {
+      if distance_at(rows.poses, row, columns.poses, column) is some(distance) {
+        (old matrix).cell(row, column) is some(cell)
+          and matrix.cell(row, column) == update(cell, distance)
+      }
+    }
+  }
 
-  row_energies = rows.energies[panel]
+  claim matrix.keeps_earlier_rows(old matrix, top, top + lanes)
+
   var starts = [u32(0); lanes]
   for row in 0..lanes { starts[row] = u32(matrix.index(panel * lanes + row, 0)) }
-  for column_panel, column_energies in columns.energies {
-    edit cells = matrix.cells[column_panel * lanes..]
-    for first in 0..lanes by height {
-      products = dot_products(rows.panel(panel), first, columns.panel(column_panel))
-      for r in 0..height {
-        (row_energy, start) = (row_energies[first + r], Int(starts[first + r]))
-        edit out = cells[start..start + lanes]
-        var distances = [u32(0); lanes]
-        for k in 0..lanes {
-          distances[k] = row_energy +% column_energies[k] -% 2 *% u32.wrap(products[r][k])
-        }
-
-        for k in 0..lanes { out[k] = update(out[k], distances[k]) }
+  proof rows_are_apart(matrix, top, starts, columns.count)
+  for column_panel in 0..columns.energies.size {
+    invariant matrix.keeps_earlier_rows(old matrix, top, top + lanes)
+    invariant every r in 0..lanes {
+      every column in column_panel * lanes..columns.count {
+        matrix.cells.get(starts[r] + column) == (old matrix).cells.get(starts[r] + column)
       }
+    }
+
+    invariant every r in 0..lanes {
+      every column in 0..column_panel * lanes {
+        if distance_at(rows.poses, top + r, columns.poses, column) is some(distance) {
+          (old matrix).cells.get(starts[r] + column) is some(cell)
+            and matrix.cells.get(starts[r] + column) == update(cell, distance)
+        }
+      }
+    }
+
+    spec before = matrix
+    update_square(
+      rows,
+      panel,
+      columns,
+      column_panel,
+      starts,
+      edit matrix.cells[column_panel * lanes..],
+      update,
+    )
+    proof writes_keep_earlier_rows(
+      old matrix,
+      before,
+      matrix,
+      top,
+      starts,
+      column_panel * lanes,
+      lanes,
+    )
+  }
+}
+
+// Updates the cells of one panel with another. Their rows begin at `starts`.
+inline fn update_square<T: Cell>(
+  rows: Packed,
+  panel: Size,
+  columns: Packed,
+  column_panel: Size,
+  starts: [u32; lanes],
+  edit cells: [T],
+  update: fn(T, u32) -> T,
+) {
+  require rows.pairs_per_pose == columns.pairs_per_pose
+  proved require are_apart(starts, lanes)
+  spec top = panel * lanes
+  spec left = column_panel * lanes
+  claim every r in 0..lanes {
+    every k in 0..lanes {
+      if distance_at(rows.poses, top + r, columns.poses, left + k) is some(distance) {
+        (old cells).get(starts[r] + k) is some(cell)
+          and cells.get(starts[r] + k) == update(cell, distance)
+      }
+    }
+  }
+
+  claim changes_only(old cells, cells, starts, lanes)
+
+  (row_energies, column_energies) = (rows.energies[panel], columns.energies[column_panel])
+  for half in 0..lanes / height {
+    invariant changes_only(old cells, cells, starts[..half * height], lanes)
+    invariant every i in 0..half * height {
+      every k in 0..lanes {
+        if distance_at(rows.poses, top + i, columns.poses, left + k) is some(distance) {
+          (old cells).get(starts[i] + k) is some(cell)
+            and cells.get(starts[i] + k) == update(cell, distance)
+        }
+      }
+    }
+
+    first = half * height
+    products = dot_products(rows.panel(panel), first, columns.panel(column_panel))
+    for r in 0..height {
+      invariant changes_only(old cells, cells, starts[..first + r], lanes)
+      invariant every i in 0..first + r {
+        every k in 0..lanes {
+          if distance_at(rows.poses, top + i, columns.poses, left + k) is some(distance) {
+            (old cells).get(starts[i] + k) is some(cell)
+              and cells.get(starts[i] + k) == update(cell, distance)
+          }
+        }
+      }
+
+      (row_energy, start) = (row_energies[first + r], Int(starts[first + r]))
+      distances = distances_from(row_energy, column_energies, products[r])
+      prove every k in 0..lanes {
+        if distance_at(rows.poses, top + first + r, columns.poses, left + k) is some(distance) {
+          distances[k] == distance
+        }
+      } by {
+        lanes_give_distance(rows, panel, first + r, columns, column_panel, k)
+      }
+
+      update_row(edit cells[start..start + lanes], distances, update)
     }
   }
 }
 
-// The product of two panels' lanes, over their first `size` pairs.
-spec fn lane_product(rows: [Pairs], row: Int, columns: [Pairs], column: Int, size: Int) -> Int {
-  if not (0 < size <= min(rows.size, columns.size) and 0 <= row < lanes and 0 <= column < lanes) {
-    return 0
+inline fn distances_from(
+  energy: u32,
+  energies: [u32; lanes],
+  products: [i32; lanes],
+) -> [u32; lanes] {
+  claim every k in 0..lanes {
+    wraps_to(Int(energy) + energies[k] - 2 * products[k], result[k])
   }
 
-  lane_product(rows, row, columns, column, size - 1)
-    + exact_dot(columns[size - 1][column], rows[size - 1][row])
+  var distances = [u32(0); lanes]
+  for k in 0..lanes {
+    distances[k] = energy +% energies[k] -% 2 *% u32.wrap(products[k])
+  }
+
+  distances
+}
+
+inline fn update_row<T: Cell>(edit cells: [T], distances: [u32; lanes], update: fn(T, u32) -> T) {
+  require cells.size == lanes
+  claim every k in 0..lanes { cells[k] == update((old cells)[k], distances[k]) }
+
+  for k in 0..lanes { cells[k] = update(cells[k], distances[k]) }
 }
 
 // Multiplies `height` poses of one panel, from the lane `first` on, by each pose of another.
@@ -282,5 +412,5 @@ pub inline fn pair_of(first: i32, second: i32) -> i32 {
   (second <<% 16) | (first & 0xffff)
 }
 
-pub inline fn low(pair: i32) -> i32 { i16.wrap(pair) }
-pub inline fn high(pair: i32) -> i32 { pair >> 16 }
+inline fn low(pair: i32) -> i32 { i16.wrap(pair) }
+inline fn high(pair: i32) -> i32 { pair >> 16 }

@@ -1,5 +1,6 @@
 // The distances from some poses, the rows, to others, the columns. Only the latest rows are kept,
 // so that they stay in a core's cache.
+part proofs/matrix
 
 // Vector code works on this many neighboring cells at once.
 pub const run_size = 32
@@ -59,9 +60,22 @@ pub fn Matrix.has_room(self, rows: Size, columns: Size) -> Bool {
   rows - 1 <= @row_mask and columns.ceil_div(run_size) <= @stride / run_size
 }
 
-// The same rows and columns are in the same cells.
-pub spec fn Matrix.is_shaped_like(self, other: Matrix<T>) -> Bool {
-  @stride == other.stride and @row_mask == other.row_mask
+// How many consecutive rows it keeps at a time.
+pub spec fn Matrix.kept_rows(self) -> Int { Int(@row_mask) + 1 }
+
+// Since `before`, only the rows in `first..end` were written. Those take the place of the oldest.
+pub spec fn Matrix.keeps_earlier_rows<T: Cell>(
+  self,
+  before: Matrix<T>,
+  first: Int,
+  end: Int,
+) -> Bool {
+  @stride == before.stride
+    and @row_mask == before.row_mask
+    and @cells.size == before.cells.size
+    and every row in max(end - @kept_rows(), 0)..first {
+      every column in 0..Int(@stride) { @cell(row, column) == before.cell(row, column) }
+    }
 }
 
 pub spec fn Matrix.row_start(self, row: Int) -> Int {
@@ -69,37 +83,6 @@ pub spec fn Matrix.row_start(self, row: Int) -> Int {
 }
 
 pub spec fn Matrix.cell(self, row: Int, column: Int) -> T? { @cells.get(@row_start(row) + column) }
-
-// No two of the rows that begin at `starts` share a cell, if each has `size` of them.
-pub spec fn are_apart(starts: [u32], size: Int) -> Bool {
-  every i, start in starts {
-    every j, other in starts { i == j or start + size <= other or other + size <= start }
-  }
-}
-
-pub proof fn rows_are_apart<T>(matrix: Matrix<T>, first: Int, starts: [u32], columns: Size) {
-  require 0 <= first, starts.size <= 1 << 32, matrix.has_room(starts.size, columns)
-  require every i, start in starts { start == matrix.row_start(first + i) }
-  claim are_apart(starts, columns.ceil_div(run_size) * run_size)
-
-  prove every i in 0..starts.size {
-    every j in 0..starts.size {
-      i == j or starts[i] + matrix.stride <= starts[j] or starts[j] + matrix.stride <= starts[i]
-    }
-  } by {
-    two_rows_are_apart(first + i, first + j, Int(matrix.row_mask) + 1, matrix.stride)
-  }
-}
-
-proof fn two_rows_are_apart(a: Int, b: Int, kept: Int, stride: Int) {
-  require 0 <= a, 0 <= b, -kept < a - b < kept, 0 <= stride
-
-  spec (first, second) = (a.floor_mod(kept) * stride, b.floor_mod(kept) * stride)
-  claim a == b or first + stride <= second or second + stride <= first
-
-  scaling_keeps_order(a / kept, b / kept, kept)
-  scaling_keeps_order(a.floor_mod(kept), b.floor_mod(kept), stride)
-}
 
 // Where a cell is in `cells`. The column may be in the margin.
 pub inline fn Matrix.index(self, row: Size, column: Int) -> Int {

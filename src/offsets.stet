@@ -2,7 +2,7 @@
 // its offset from their center. That's half the memory, and an instruction multiplies twice as
 // many.
 import ./bounds { Bounds }
-import ./distances { Packed, Pairs, has_pairs, pair_of }
+import ./distances { Packed, Pairs, has_pairs, is_pair, pair_of }
 import ./matrix { run_size }
 import ./pose { Pose }
 import ./products { difference, item, product, wraps_to }
@@ -178,10 +178,7 @@ inline fn Offsets.pairs_at(self, panel: Size, pair: Size) -> Pairs {
   var pairs = [i32(0); lanes]
   for k in 0..lanes {
     invariant every j in 0..k {
-      if @poses.get(panel * lanes + j) is some(pose) {
-        distances.low(pairs[j]) == pose.value(2 * pair)
-          and distances.high(pairs[j]) == pose.value(2 * pair + 1)
-      }
+      if @poses.get(panel * lanes + j) is some(pose) { is_pair(pairs[j], pose, pair) }
     }
 
     first = if pair % 2 == 0 { quads[4 * k] } else { quads[4 * k + 2] }

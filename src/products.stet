@@ -1,6 +1,13 @@
 // The algebra that the vector code rests on. Only claims and proofs use it.
 import ./pose { Pose, energy_limit, square, squared_distance }
 
+// The plain distance between a row's pose and a column's, or none if either isn't there.
+pub spec fn distance_at(rows: [Pose], row: Int, columns: [Pose], column: Int) -> u32? {
+  (a, b) = (try rows.get(row), try columns.get(column))
+  distance_from_energies(a, b, max(a.values.size, b.values.size))
+  u32(squared_distance(a, b))
+}
+
 // A list is taken to have zeros after its last value.
 pub spec fn item(values: [Int], at: Int) -> Int { values.get(at) else 0 }
 
