@@ -6,9 +6,12 @@
 // The first term belongs to a row and the second to a column, which leaves one product for each
 // pair. The instruction wants one side unsigned, so that side has `bias` added, and the terms make
 // up for it. They're added modulo 2^32, which is exact because the true distance is below 2^31.
+part proofs/comparison
+
 import ./clip { BlendFrames }
 import ./matrix { Cell, Matrix, run_size }
 import ./offsets { Lanes, Offsets, Quads, lanes }
+import ./products { is_within, product, total, wraps_to }
 
 const bias = 128
 
@@ -24,29 +27,55 @@ const band_rows = 8 * tile_rows
 type Weights = [[u8; 4]; tile_rows]
 
 // Offsets that are laid out to be the rows of some comparisons.
-pub type Rows { offsets: read Offsets, tile_size: Size, tiles: List<Weights> }
+pub type Rows { pub readonly offsets: read Offsets, tile_size: Size, tiles: List<Weights> }
+  claim @tile_size == @offsets.center.size.ceil_div(4)
+  claim every row in 0..@offsets.count { has_row(@tiles, @tile_size, row, @offsets.at(row)) }
 
 pub fn Rows.of(offsets: Offsets) -> Rows {
+  claim result.offsets == offsets
+
   tile_size = offsets.center.size.ceil_div(4)
   tile_count = offsets.count.ceil_div(tile_rows)
   var tiles = List.filled(tile_count * tile_size, [[u8(bias); 4]; tile_rows])
   for row in 0..offsets.count {
-    run = offsets.run(row / run_size)
-    (half, lane, place) = (row / lanes % 2, row % lanes, row % tile_rows)
-    edit tile = tiles.chunk(row / tile_rows, tile_size)[..run.size]
-    for at, quads in run {
-      for k in 0..4 {
-        tile[at][place][k] = bias -% 2 *% u8.wrap(quads[half][4 * lane + k])
-      }
-    }
+    invariant every done in 0..row { has_row(tiles, tile_size, done, offsets.at(done)) }
+    invariant every later in row..offsets.count { has_row(tiles, tile_size, later, []) }
+
+    store_row(offsets, row, tile_size, edit tiles)
   }
 
   Rows { offsets, tile_size, tiles }
 }
 
+inline fn store_row(offsets: Offsets, row: Size, tile_size: Size, edit tiles: [Weights]) {
+  proved require row < offsets.count, has_row(tiles, tile_size, row, [])
+  claim has_row(tiles, tile_size, row, offsets.at(row))
+  claim every other in 0..offsets.count {
+    every values: List<Int> {
+      if other != row and has_row(old tiles, tile_size, other, values) {
+        has_row(tiles, tile_size, other, values)
+      }
+    }
+  }
+
+  run = offsets.run(row / run_size)
+  (half, lane, place) = (row / lanes % 2, row % lanes, row % tile_rows)
+  edit tile = tiles.chunk(row / tile_rows, tile_size)[..run.size]
+  for at, quads in run { tile[at][place] = weights_of(quads[half], lane) }
+}
+
+inline fn weights_of(quads: Quads, lane: Size) -> [u8; 4] {
+  require lane < lanes
+  claim every k in 0..4 { result[k] == bias - 2 * quads[4 * lane + k] }
+
+  var weights = [u8(0); 4]
+  for k in 0..4 { weights[k] = bias -% 2 *% u8.wrap(quads[4 * lane + k]) }
+  weights
+}
+
 pub type Comparison {
-  rows: read Rows,
-  columns: read Offsets,
+  pub readonly rows: read Rows,
+  pub readonly columns: read Offsets,
   shift_energy: i32,  // |s|²
   // s·a and s·b, for each row and each column.
   row_shifts: List<i32>,
@@ -54,22 +83,50 @@ pub type Comparison {
   row_terms: List<i32>,
   column_terms: List<i32>,
 }
+  claim @rows.offsets.center.size == @columns.center.size
+  claim is_within(shift_of(@rows, @columns), bias)
+  claim @shift_energy
+    == product(shift_of(@rows, @columns), shift_of(@rows, @columns), @columns.center.size)
+  claim are_shifts(@row_shifts, @rows.offsets, shift_of(@rows, @columns))
+  claim are_shifts(@column_shifts, @columns, shift_of(@rows, @columns))
+  claim every row in 0..@rows.offsets.count {
+    @row_terms.get(row) is some(term)
+      and wraps_to(row_term(shift_of(@rows, @columns), @rows.offsets.at(row)), term)
+  }
+  claim every column in 0..@columns.count {
+    @column_terms.get(column) is some(term)
+      and wraps_to(column_term(shift_of(@rows, @columns), @columns.at(column)), term)
+  }
 
 // Returns none if the centers are too far apart for their difference to fit in bytes.
 pub simd fn Comparison.of(rows: Rows, columns: Offsets) -> Comparison? {
+  require rows.offsets.center.size == columns.center.size
+  claim if result is some(comparison) { comparison.rows == rows and comparison.columns == columns }
+
+  spec s = shift_of(rows, columns)
   var shift = List.filled(rows.tile_size, [u8(bias); 4]), shift_energy: i32 = 0
   for i, value in rows.offsets.center {
+    invariant shift.size == rows.tile_size and shift_energy == product(s, s, i)
+    invariant every j in 0..i { -bias <= s[j] <= bias }
+    invariant every at in 0..shift.size {
+      every k in 0..4 {
+        shift[at][k] == bias + if 4 * at + k < i { s[4 * at + k] } else { 0 }
+      }
+    }
+
     difference = try i8.of(Int(value) - columns.center[i])
     shift[i / 4][i % 4] = u8(Int(difference) + bias)
     shift_energy += i32(difference) * difference
   }
 
-  (row_shifts, row_terms) =
-    project(rows.offsets, shift, (energy, shifted, _) => { shift_energy +% energy +% 2 *% shifted })
+  (row_shifts, row_terms) = project(rows.offsets, shift, proof_only(s), (energy, shifted, _) => {
+    shift_energy +% energy +% 2 *% shifted
+  })
 
   // A tile's product with a column has `bias` times the column's sum too much, so that's taken off.
-  (column_shifts, column_terms) =
-    project(columns, shift, (energy, shifted, sum) => { energy -% 2 *% shifted -% bias *% sum })
+  (column_shifts, column_terms) = project(columns, shift, proof_only(s), (energy, shifted, sum) => {
+    energy -% 2 *% shifted -% bias *% sum
+  })
 
   Comparison { rows, columns, shift_energy, row_shifts, column_shifts, row_terms, column_terms }
 }
@@ -79,30 +136,130 @@ pub simd fn Comparison.of(rows: Rows, columns: Offsets) -> Comparison? {
 inline fn project(
   poses: Offsets,
   biased_shift: [[u8; 4]],
+  shift: ProofOnly<List<Int>>,
   term_of: fn(i32, i32, i32) -> i32,
 ) -> (List<i32>, List<i32>) {
+  proved require shift.size == poses.center.size, is_within(shift, bias)
+  proved require every at, weights in biased_shift { are_weights(weights, bias, 1, shift, at) }
+  claim are_shifts(result.0, poses, shift)
+  claim every i in 0..poses.count {
+    result.1.get(i)
+      == term_of(poses.energy(i), result.0[i], i32.wrap(total(poses.at(i), shift.size)))
+  }
+
   size = poses.energies.size * run_size + tile_rows
   var shifts = List.filled(size, i32(0)), terms = List.filled(size, i32(0))
   for run, energies in poses.energies {
-    var products = [[i32(0); lanes]; 2], sums = [[i32(0); lanes]; 2]
-    for at, quads in poses.run(run) {
-      for half in 0..2 {
-        add_products(edit products[half], biased_shift[at], quads[half])
-        add_products(edit sums[half], [1, 1, 1, 1], quads[half])
-      }
+    invariant shifts.size == size and terms.size == size
+    invariant every i in 0..min(run * run_size, poses.count) {
+      shifts[i] == product(shift, poses.at(i), shift.size)
+        and terms[i]
+          == term_of(poses.energy(i), shifts[i], i32.wrap(total(poses.at(i), shift.size)))
     }
 
+    (products, sums) = weigh_run(poses, run, biased_shift, shift)
     for half in 0..2 {
-      edit some_shifts = shifts[run * run_size + half * lanes..][..lanes]
-      edit some_terms = terms[run * run_size + half * lanes..][..lanes]
+      invariant shifts.size == size and terms.size == size
+      invariant every i in 0..min(run * run_size + half * lanes, poses.count) {
+        shifts[i] == product(shift, poses.at(i), shift.size)
+          and terms[i]
+            == term_of(poses.energy(i), shifts[i], i32.wrap(total(poses.at(i), shift.size)))
+      }
+
+      spec first = run * run_size + half * lanes
+      var some_shifts = [i32(0); lanes], some_terms = [i32(0); lanes]
       for k in 0..lanes {
+        invariant every j in 0..k {
+          some_shifts[j] == products[half][j] -% bias *% sums[half][j]
+            and some_terms[j] == term_of(energies[half][j], some_shifts[j], sums[half][j])
+        }
+
         some_shifts[k] = products[half][k] -% bias *% sums[half][k]
         some_terms[k] = term_of(energies[half][k], some_shifts[k], sums[half][k])
       }
+
+      prove every k in 0..lanes {
+        if first + k < poses.count {
+          some_shifts[k] == product(shift, poses.at(first + k), shift.size)
+            and sums[half][k] == i32.wrap(total(poses.at(first + k), shift.size))
+            and energies[half][k] == poses.energy(first + k)
+        }
+      } by {
+        sums_are_exact(poses, first + k, shift)
+      }
+
+      shifts[run * run_size + half * lanes..][..lanes].copy_from(some_shifts)
+      terms[run * run_size + half * lanes..][..lanes].copy_from(some_terms)
     }
   }
 
   (shifts, terms)
+}
+
+// For each pose of a run, the product of its offsets with the biased shift, and their sum.
+inline fn weigh_run(
+  poses: Offsets,
+  run: Size,
+  biased_shift: [[u8; 4]],
+  shift: ProofOnly<List<Int>>,
+) -> ([Lanes; 2], [Lanes; 2]) {
+  proved require every at, weights in biased_shift { are_weights(weights, bias, 1, shift, at) }
+  claim every half in 0..2 {
+    are_sums(
+      result.0[half],
+      poses,
+      run * run_size + half * lanes,
+      bias,
+      1,
+      shift,
+      poses.quads_per_pose,
+    )
+      and are_sums(
+        result.1[half],
+        poses,
+        run * run_size + half * lanes,
+        1,
+        0,
+        shift,
+        poses.quads_per_pose,
+      )
+  }
+
+  var products = [[i32(0); lanes]; 2], sums = [[i32(0); lanes]; 2]
+  for at, quads in poses.run(run) {
+    invariant every half in 0..2 {
+      are_sums(products[half], poses, run * run_size + half * lanes, bias, 1, shift, at)
+        and are_sums(sums[half], poses, run * run_size + half * lanes, 1, 0, shift, at)
+    }
+
+    for half in 0..2 {
+      invariant every h in 0..2 {
+        are_sums(
+          products[h],
+          poses,
+          run * run_size + h * lanes,
+          bias,
+          1,
+          shift,
+          if h < half { at + 1 } else { at },
+        )
+          and are_sums(
+            sums[h],
+            poses,
+            run * run_size + h * lanes,
+            1,
+            0,
+            shift,
+            if h < half { at + 1 } else { at },
+          )
+      }
+
+      add_products(edit products[half], biased_shift[at], quads[half])
+      add_products(edit sums[half], [1, 1, 1, 1], quads[half])
+    }
+  }
+
+  (products, sums)
 }
 
 // No blend from the rows to the columns has a smaller distance than this. A blend's farthest pair
@@ -247,6 +404,9 @@ inline fn Band.fill<T: Cell, runs>(
 // Adds the product of four weights with each lane's four offsets.
 inline fn add_products(edit sums: Lanes, weights: [u8; 4], quads: Quads) {
   claim same as plain_add_products
+  claim every k in 0..lanes {
+    wraps_to((old sums)[k] + quad_product(weights, quads, k), sums[k])
+  }
 
   if has_avx512() {
     plain_add_products(edit sums, weights, quads)
@@ -268,6 +428,10 @@ inline fn add_products(edit sums: Lanes, weights: [u8; 4], quads: Quads) {
 
 // With AVX-512, this is one instruction.
 inline fn plain_add_products(edit sums: Lanes, weights: [u8; 4], quads: Quads) {
+  claim every k in 0..lanes {
+    wraps_to((old sums)[k] + quad_product(weights, quads, k), sums[k])
+  }
+
   for k in 0..lanes {
     sums[k] = sums[k] +% (
       i32(quads[4 * k]) * i32(weights[0]) + i32(quads[4 * k + 1]) * i32(weights[1])

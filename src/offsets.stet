@@ -8,11 +8,11 @@ import ./pose { Pose }
 import ./products { difference, item, product, wraps_to }
 
 // Twice an offset still fits in a byte.
-const max_offset = 63
+pub const max_offset = 63
 pub type Offset = i8 where -max_offset <= it <= max_offset
 
 // With no more values than this, a distance is below 2^31.
-const max_values = 32_768
+pub const max_values = 32_768
 
 pub const lanes = 16
 
@@ -38,16 +38,27 @@ pub type Offsets {
       and has_offsets(@quads, @quads_per_pose, i, offsets_of(pose, @center))
   }
 
-pub spec fn offsets_of(pose: Pose, center: [i16]) -> [Int] { difference(pose.values, center) }
+// The offsets of the pose numbered `i`.
+pub spec fn Offsets.at(self, i: Int) -> [Int] {
+  pose = @poses.get(i) else return []
+  offsets_of(pose, @center)
+}
+
+// The energy that's kept for that pose.
+pub spec fn Offsets.energy(self, i: Int) -> i32 {
+  if 0 <= i < @count { @energies[i / run_size][i / lanes % 2][i % lanes] } else { 0 }
+}
+
+spec fn offsets_of(pose: Pose, center: [i16]) -> [Int] { difference(pose.values, center) }
 
 // Only the first `varying` of the pose's values differ from the center's, and not by much.
-pub spec fn is_near(pose: Pose, center: [i16], varying: Int) -> Bool {
+spec fn is_near(pose: Pose, center: [i16], varying: Int) -> Bool {
   pose.values.size == center.size and every at, offset in offsets_of(pose, center) {
     -max_offset <= offset <= max_offset and (at < varying or offset == 0)
   }
 }
 
-pub spec fn has_energy(energies: [[Lanes; 2]], i: Int, offsets: [Int]) -> Bool {
+spec fn has_energy(energies: [[Lanes; 2]], i: Int, offsets: [Int]) -> Bool {
   0 <= i
     and energies.get(i / run_size) is some(run)
     and wraps_to(product(offsets, offsets, offsets.size), run[i / lanes % 2][i % lanes])
@@ -147,12 +158,15 @@ pub inline fn Offsets.run(self, index: Size) -> [[Quads; 2]] {
 
 // Each lane has the offsets of its pose in the run numbered `index`.
 pub spec fn Offsets.is_run(self, run: [[Quads; 2]], index: Int) -> Bool {
-  run.size == @quads_per_pose and every half in 0..2 {
-    every lane in 0..lanes {
-      if @poses.get(index * run_size + half * lanes + lane) is some(pose) {
-        every at in 0..run.size { has_quad(run[at][half], lane, offsets_of(pose, @center), at) }
-      }
-    }
+  run.size == @quads_per_pose and every at, quads in run {
+    every half in 0..2 { @is_half(quads[half], index * run_size + half * lanes, at) }
+  }
+}
+
+// The lanes have the quad numbered `at` of the poses from `first` on.
+pub spec fn Offsets.is_half(self, quads: Quads, first: Int, at: Int) -> Bool {
+  every k in 0..lanes {
+    if 0 <= first + k < @count { has_quad(quads, k, @at(first + k), at) }
   }
 }
 

@@ -27,6 +27,15 @@ pub spec fn product(a: [Int], b: [Int], size: Int) -> Int {
   }
 }
 
+pub spec fn total(values: [Int], size: Int) -> Int {
+  if size <= 0 { 0 } else { total(values, size - 1) + item(values, size - 1) }
+}
+
+// None of the values is more than `most` from zero.
+pub spec fn is_within(values: [Int], most: Int) -> Bool {
+  0 <= most and every value in values { -most <= value <= most }
+}
+
 // Whether a 32-bit sum that may have wrapped stands for `exact`.
 pub spec fn wraps_to(exact: Int, sum: Int) -> Bool { (exact - sum) % (1 << 32) == 0 }
 
@@ -36,6 +45,23 @@ pub proof fn zeros_add_nothing(a: [Int], b: [Int], size: Int, padded: Int) {
   claim product(a, b, padded) == product(a, b, size)
 
   if size < padded { zeros_add_nothing(a, b, size, padded - 1) }
+}
+
+pub proof fn zeros_add_nothing_to_total(values: [Int], size: Int, padded: Int) {
+  require 0 <= size <= padded, every at in size..padded { item(values, at) == 0 }
+  claim total(values, padded) == total(values, size)
+
+  if size < padded { zeros_add_nothing_to_total(values, size, padded - 1) }
+}
+
+pub proof fn product_is_within(a: [Int], most_a: Int, b: [Int], most_b: Int, size: Int) {
+  require is_within(a, most_a), is_within(b, most_b), 0 <= size
+  claim -most_a * most_b * size <= product(a, b, size) <= most_a * most_b * size
+
+  if size > 0 {
+    product_is_within(a, most_a, b, most_b, size - 1)
+    product_grows(item(a, size - 1).abs(), item(b, size - 1).abs(), most_a, most_b)
+  }
 }
 
 pub proof fn energy_is_product(pose: Pose, size: Int) {
