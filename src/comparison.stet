@@ -9,9 +9,11 @@
 part proofs/comparison
 
 import ./clip { BlendFrames }
-import ./matrix { Cell, Matrix, run_size }
+import ./matrix {
+  Cell, Matrix, are_apart, changes_only, rows_are_apart, run_size, writes_keep_earlier_rows,
+}
 import ./offsets { Lanes, Offsets, Quads, lanes }
-import ./products { is_within, product, total, wraps_to }
+import ./products { distance_at, is_within, product, total, wraps_to }
 
 const bias = 128
 
@@ -298,11 +300,22 @@ pub simd fn Comparison.fill_band<T: Cell>(
   first_column: Size,
   edit matrix: Matrix<T>,
 ) -> Size {
-  require slides.rows.tile_size == 1, first < end
+  require slides.rows.tile_size == 1, first < end, first % tile_rows == 0
+  require @columns.quads_per_pose <= @rows.tile_size, matrix.has_room(band_rows, @columns.count)
+  claim first < result < end + tile_rows and result % tile_rows == 0
+  claim every row in first..result {
+    every column in first_column..@columns.count {
+      @is_cell(slides, slide_limit, row, column, matrix.cell(row, column))
+    }
+  }
+
+  claim matrix.keeps_earlier_rows(old matrix, first, result)
 
   tile = first / tile_rows
   tiles = min(end - first, band_rows).ceil_div(tile_rows)
   var band = Band {
+    first: proof_only(first),
+    slide_limit: proof_only(slide_limit),
     tile_size: @rows.tile_size,
     tiles: @rows.tiles[tile * @rows.tile_size..],
     footprints: slides.rows.tiles[tile..][..tiles],
@@ -310,24 +323,71 @@ pub simd fn Comparison.fill_band<T: Cell>(
 
   limit = i32(min(slide_limit, u32(i32.max_value())))
   for row, term in slides.row_terms[first..][..tiles * tile_rows] {
+    invariant every r in 0..row {
+      band.has_row(self, slides, r) and band.starts[r] == matrix.row_start(first + r)
+    }
+
     band.terms[row] = @row_terms[first + row]
     band.slide_limits[row] = limit - term
     band.starts[row] = u32(matrix.index(first + row, 0))
   }
 
+  spec starts = band.starts[..tiles * tile_rows]
+  proof rows_are_apart(matrix, first, starts, @columns.count)
   runs = @columns.energies.size
-  for run in first_column / run_size..runs by tile_runs {
+  var run = first_column / run_size
+  while run < runs {
+    invariant matrix.keeps_earlier_rows(old matrix, first, first + starts.size)
+    invariant every r, start in starts {
+      every column in first_column..min(run * run_size, @columns.count) {
+        @is_cell(slides, slide_limit, first + r, column, matrix.cells.get(start + column))
+      }
+    }
+
+    spec before = matrix
     if run + tile_runs <= runs {
       band.fill<T, tile_runs>(self, slides, run, edit matrix.cells[run * run_size..])
     } else {
       band.fill<T, 1>(self, slides, run, edit matrix.cells[run * run_size..])
     }
+
+    proof writes_keep_earlier_rows(
+      old matrix,
+      before,
+      matrix,
+      first,
+      starts,
+      run * run_size,
+      min(tile_runs, runs - run) * run_size,
+    )
+    run += tile_runs
   }
 
   first + tiles * tile_rows
 }
 
+// The cell has the plain distance between a row's pose and a column's. It's `too_far` if that
+// doesn't fit, or if their footprints are more than `slide_limit` apart.
+pub spec fn Comparison.is_cell<T: Cell>(
+  self,
+  slides: Comparison,
+  slide_limit: u32,
+  row: Int,
+  column: Int,
+  cell: T?,
+) -> Bool {
+  distance = @distance(row, column) else return true
+  slide = slides.distance(row, column) else return true
+  cell == if slide > slide_limit { T.too_far } else { T.of_distance(distance) }
+}
+
+pub spec fn Comparison.distance(self, row: Int, column: Int) -> u32? {
+  distance_at(@rows.offsets.poses, row, @columns.poses, column)
+}
+
 data Band {
+  first: ProofOnly<Size>,
+  slide_limit: ProofOnly<u32>,
   tile_size: Size,
   tiles: [Weights],
   footprints: [Weights],  // One for each tile.
@@ -346,59 +406,178 @@ inline fn Band.fill<T: Cell, runs>(
   edit cells: [T],
 ) {
   require @footprints.size * tile_rows <= band_rows
+  spec starts = @starts[..@footprints.size * tile_rows]
+  spec width = runs * run_size
+  proved require @is_of(poses, slides), are_apart(starts, width)
+  claim every r in 0..starts.size { @has_cells(poses, slides, r, run, width, cells) }
+  claim changes_only(old cells, cells, starts, width)
 
-  left = poses.columns.run(run)
-  right = poses.columns.run(run + runs - 1)[..left.size]
-  terms = poses.column_terms[run * run_size..][..runs * run_size]
-  (left_prints, right_prints) =
-    (slides.columns.run(run)[..1], slides.columns.run(run + runs - 1)[..1])
-  slide_terms = slides.column_terms[run * run_size..][..runs * run_size]
+  columns = poses.columns_of<runs>(run)
+  prints = slides.columns_of<runs>(run)
   for tile, footprints in @footprints {
+    invariant every r in 0..tile * tile_rows { @has_cells(poses, slides, r, run, width, cells) }
+    invariant changes_only(old cells, cells, starts[..tile * tile_rows], width)
+
     top = tile * tile_rows
-    var sums = [[[[i32(0); lanes]; 2]; runs]; tile_rows]
+    sums = columns.sums<runs>(@tiles[tile * @tile_size..], @terms[top..][..tile_rows])
     for r in 0..tile_rows {
-      for c in 0..runs {
-        for half in 0..2 {
-          for k in 0..lanes {
-            sums[r][c][half][k] = @terms[top + r] +% terms[(2 * c + half) * lanes + k]
-          }
-        }
-      }
-    }
+      invariant every i in 0..top + r { @has_cells(poses, slides, i, run, width, cells) }
+      invariant changes_only(old cells, cells, starts[..top + r], width)
 
-    for at, weights in @tiles[tile * @tile_size..][..left.size] {
-      for r in 0..tile_rows {
-        for c in 0..runs {
-          quads = if c == 0 { left[at] } else { right[at] }
-          for half in 0..2 { add_products(edit sums[r][c][half], weights[r], quads[half]) }
-        }
-      }
-    }
-
-    for r in 0..tile_rows {
       start = Int(@starts[top + r])
-      edit out = cells[start..start + runs * run_size]
-      limit = @slide_limits[top + r]
-      for c in 0..runs {
-        prints = if c == 0 { left_prints[0] } else { right_prints[0] }
-        var distances = [i32(0); run_size]
-        for half in 0..2 {
-          var slide = [i32(0); lanes]
-          for k in 0..lanes { slide[k] = slide_terms[(2 * c + half) * lanes + k] }
-          add_products(edit slide, footprints[r], prints[half])
-          for k in 0..lanes {
-            distances[half * lanes + k] = if slide[k] > limit {
-              T.signed_too_far
-            } else {
-              sums[r][c][half][k]
-            }
-          }
-        }
+      prints.store<T, runs>(
+        edit cells[start..start + runs * run_size],
+        sums[r],
+        footprints[r],
+        @slide_limits[top + r],
+      )
+      proof row_is_right(self, poses, slides, columns, prints, tile, r, run, sums[r], cells)
+    }
+  }
+}
 
-        for k in 0..run_size { out[c * run_size + k] = T.of_signed(distances[k]) }
+// The quads and the terms of one or two runs of columns. With one, `right` is the same as `left`.
+data Columns { left: [[Quads; 2]], right: [[Quads; 2]], terms: [i32] } where left.size == right.size
+
+inline fn Comparison.columns_of<runs>(self, run: Size) -> Columns {
+  claim result.is_of(self, run, runs)
+
+  left = @columns.run(run)
+  Columns {
+    left,
+    right: @columns.run(run + runs - 1)[..left.size],
+    terms: @column_terms[run * run_size..][..runs * run_size],
+  }
+}
+
+// For each of a tile's rows and each column, their two terms plus their product.
+inline fn Columns.sums<runs>(
+  self,
+  tile: [Weights],
+  row_terms: [i32],
+) -> [[[Lanes; 2]; runs]; tile_rows] {
+  require row_terms.size == tile_rows
+  claim @left.size <= tile.size
+  claim every r in 0..tile_rows { @has_sums(result[r], tile, r, row_terms[r], @left.size) }
+
+  var sums = [[[[i32(0); lanes]; 2]; runs]; tile_rows]
+  for r in 0..tile_rows {
+    invariant every i in 0..r { @has_sums(sums[i], tile, i, row_terms[i], 0) }
+
+    sums[r] = first_sums<runs>(row_terms[r], @terms)
+  }
+
+  for at, weights in tile[..@left.size] {
+    invariant every i in 0..tile_rows { @has_sums(sums[i], tile, i, row_terms[i], at) }
+
+    for r in 0..tile_rows {
+      invariant every i in 0..tile_rows {
+        @has_sums(sums[i], tile, i, row_terms[i], if i < r { at + 1 } else { at })
+      }
+
+      add_to_row(edit sums[r], weights[r], @left[at], @right[at])
+    }
+  }
+
+  sums
+}
+
+inline fn first_sums<runs>(row_term: i32, column_terms: [i32]) -> [[Lanes; 2]; runs] {
+  require column_terms.size == runs * run_size
+  claim every k in 0..runs * run_size { lane_of(result, k) == row_term +% column_terms[k] }
+
+  var sums = [[[i32(0); lanes]; 2]; runs]
+  for c in 0..runs {
+    for half in 0..2 {
+      for k in 0..lanes {
+        sums[c][half][k] = row_term +% column_terms[(2 * c + half) * lanes + k]
       }
     }
   }
+
+  sums
+}
+
+inline fn add_to_row<runs>(
+  edit sums: [[Lanes; 2]; runs],
+  weights: [u8; 4],
+  left: [Quads; 2],
+  right: [Quads; 2],
+) {
+  claim every k in 0..runs * run_size {
+    wraps_to(
+      lane_of(old sums, k) + quad_product(weights, half_of(left, right, k), k % lanes),
+      lane_of(sums, k),
+    )
+  }
+
+  for c in 0..runs {
+    quads = if c == 0 { left } else { right }
+    for half in 0..2 { add_products(edit sums[c][half], weights, quads[half]) }
+  }
+}
+
+// Writes a row's sums to its cells, apart from those whose slide is above `limit`. These columns
+// are the footprints, and `weights` is the row's.
+inline fn Columns.store<T: Cell, runs>(
+  self,
+  edit cells: [T],
+  sums: [[Lanes; 2]; runs],
+  weights: [u8; 4],
+  limit: i32,
+) {
+  require cells.size == runs * run_size
+  claim every k, cell in cells { @is_stored(cell, lane_of(sums, k), weights, limit, k) }
+
+  for c in 0..runs {
+    invariant every k in 0..c * run_size {
+      @is_stored(cells[k], lane_of(sums, k), weights, limit, k)
+    }
+
+    prints = if c == 0 { @left[0] } else { @right[0] }
+    terms = @terms[c * run_size..][..run_size]
+    store_run(edit cells[c * run_size..][..run_size], sums[c], terms, weights, prints, limit)
+  }
+}
+
+inline fn store_run<T: Cell>(
+  edit cells: [T],
+  sums: [Lanes; 2],
+  terms: [i32],
+  weights: [u8; 4],
+  prints: [Quads; 2],
+  limit: i32,
+) {
+  require cells.size == run_size, terms.size == run_size
+  claim every k, cell in cells {
+    cell == T.of_signed(
+      unless_slid<T>(
+        sums[k / lanes][k % lanes],
+        terms[k] + quad_product(weights, prints[k / lanes], k % lanes),
+        limit,
+      )
+    )
+  }
+
+  var distances = [i32(0); run_size]
+  for half in 0..2 {
+    invariant every k in 0..half * lanes {
+      distances[k] == unless_slid<T>(
+        sums[k / lanes][k % lanes],
+        terms[k] + quad_product(weights, prints[k / lanes], k % lanes),
+        limit,
+      )
+    }
+
+    var slide = [i32(0); lanes]
+    for k in 0..lanes { slide[k] = terms[half * lanes + k] }
+    add_products(edit slide, weights, prints[half])
+    for k in 0..lanes {
+      distances[half * lanes + k] = if slide[k] > limit { T.signed_too_far } else { sums[half][k] }
+    }
+  }
+
+  for k in 0..run_size { cells[k] = T.of_signed(distances[k]) }
 }
 
 // Adds the product of four weights with each lane's four offsets.
