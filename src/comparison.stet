@@ -6,14 +6,14 @@
 // The first term belongs to a row and the second to a column, which leaves one product for each
 // pair. The instruction wants one side unsigned, so that side has `bias` added, and the terms make
 // up for it. They're added modulo 2^32, which is exact because the true distance is below 2^31.
-part proofs/comparison
+part proofs/averages, proofs/comparison
 
 import ./clip { BlendFrames }
 import ./matrix {
   Cell, Matrix, are_apart, changes_only, rows_are_apart, run_size, writes_keep_earlier_rows,
 }
 import ./offsets { Lanes, Offsets, Quads, lanes }
-import ./products { distance_at, is_within, product, total, wraps_to }
+import ./products { blend_distance, distance_at, is_within, product, total, wraps_to }
 
 const bias = 128
 
@@ -269,18 +269,43 @@ inline fn weigh_run(
 // noise.
 pub fn Comparison.least_distance(self, frames: BlendFrames) -> Int {
   require frames <= @rows.offsets.count, frames <= @columns.count
+  claim every row in 0..=@rows.offsets.count - frames {
+    every column in 0..=@columns.count - frames {
+      result <= blend_distance(@rows.offsets.poses, row, @columns.poses, column, frames)
+    }
+  }
 
   (least, _) = range_of_sums(@row_shifts[..@rows.offsets.count], frames)
   (_, greatest) = range_of_sums(@column_shifts[..@columns.count], frames)
   gap = frames * @shift_energy + least - greatest
   if gap <= 0 { return 0 }
-  Int(i128(gap) * gap / (frames * frames * @shift_energy))
+  least_distance = i128(gap) * gap / (frames * frames * @shift_energy)
+  prove @shift_energy > 0 by {
+    energy_is_positive(shift_of(@rows, @columns), @columns.center.size)
+  }
+
+  prove every row in 0..=@rows.offsets.count - frames {
+    every column in 0..=@columns.count - frames {
+      least_distance <= blend_distance(@rows.offsets.poses, row, @columns.poses, column, frames)
+    }
+  } by {
+    gap_is_least(self, row, column, frames, gap)
+  }
+
+  Int(least_distance)
 }
 
 // The least and greatest sums of `count` neighboring values.
 fn range_of_sums(values: [i32], count: Size) -> (Int, Int) {
+  claim every first in 0..=values.size - count {
+    result.0 <= sum_from(values, first, count) <= result.1
+  }
+
   var sum = values[..count].sum(value => Int(value)), least = sum, greatest = sum
   for i, value in values[count..] {
+    invariant sum == sum_from(values, i, count)
+    invariant every first in 0..=i { least <= sum_from(values, first, count) <= greatest }
+
     sum += Int(value) - values[i]
     (least, greatest) = (min(least, sum), max(greatest, sum))
   }

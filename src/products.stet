@@ -8,6 +8,21 @@ pub spec fn distance_at(rows: [Pose], row: Int, columns: [Pose], column: Int) ->
   u32(squared_distance(a, b))
 }
 
+// The distance of a blend that starts at a row and a column, which is that of its farthest pair.
+pub spec fn blend_distance(
+  rows: [Pose],
+  row: Int,
+  columns: [Pose],
+  column: Int,
+  frames: Int,
+) -> Int {
+  claim result >= 0
+
+  if frames <= 0 { return 0 }
+  last = distance_at(rows, row + frames - 1, columns, column + frames - 1) else 0
+  max(blend_distance(rows, row, columns, column, frames - 1), Int(last))
+}
+
 // A list is taken to have zeros after its last value.
 pub spec fn item(values: [Int], at: Int) -> Int { values.get(at) else 0 }
 
@@ -102,4 +117,34 @@ proof fn squares_expand(a: Pose, b: Pose, size: Int) {
     squares_expand(a, b, size - 1)
     prove square(a.value(size - 1) + b.value(size - 1)) >= 0
   }
+}
+
+// This is the Cauchy-Schwarz inequality.
+pub proof fn product_is_limited(a: [Int], b: [Int], size: Int) {
+  require product(a, a, size) > 0
+  claim square(product(a, b, size)) <= product(a, a, size) * product(b, b, size)
+
+  (aa, ab, bb) = (product(a, a, size), product(a, b, size), product(b, b, size))
+  mixture_has_energy(a, ab, b, aa, size)
+  prove aa * (ab * ab) <= aa * (aa * bb)
+  scaling_keeps_order(ab * ab, aa * bb, aa)
+}
+
+// |x a - y b|² isn't negative.
+proof fn mixture_has_energy(a: [Int], x: Int, b: [Int], y: Int, size: Int) {
+  claim x * x * product(a, a, size) - 2 * x * y * product(a, b, size) + y * y * product(b, b, size)
+    >= 0
+
+  if size > 0 {
+    mixture_has_energy(a, x, b, y, size - 1)
+    squares_are_positive(x * item(a, size - 1) - y * item(b, size - 1))
+  }
+}
+
+proof fn squares_are_positive(n: Int) { claim n * n >= 0 }
+
+pub proof fn energy_is_positive(values: [Int], size: Int) {
+  claim product(values, values, size) >= 0
+
+  mixture_has_energy(values, 1, values, 0, size)
 }
