@@ -10,18 +10,26 @@ import ./sections { Section, max_starts, sections_of }
 
 pub const max_members = 32
 
-pub data Batch {
-  clip: Size,
-  feet: Feet,
-  members: List<Member>,
-  size: Size,  // The number of poses.
-  poses: Poses,
-  bounds: Bounds,
+pub type Batch {
+  pub readonly clip: Size,
+  pub readonly feet: Feet,
+  pub readonly members: List<Member>,
+  pub readonly size: Size,  // The number of poses.
+  pub readonly poses: Poses,
+  pub readonly bounds: Bounds,
 }
+  claim every pose in @poses.listed() { @bounds.contains(pose) }
 
 pub type Poses =
   | close(poses: Offsets, footprints: Offsets)
   | spread(poses: Packed, footprints: Packed)
+
+pub spec fn Poses.listed(self) -> [Pose] {
+  match self {
+    :close(poses, _) => poses.poses
+    :spread(poses, _) => poses.poses
+  }
+}
 
 // A section in a batch. `offset` is where its first frame is among the batch's poses.
 pub data Member { first: Size, count: Size, offset: Size }
@@ -104,6 +112,8 @@ fn Draft.append(edit self, take next: Draft) {
 }
 
 fn Draft.pack(self, clip: Size, feet: Feet, rig: Rig) -> Batch {
+  claim result.poses.listed() == @poses
+
   footprints = @poses.map(pose => rig.skeleton.footprint(pose, feet))
   poses: Poses = if offsets.can_hold(@bounds) {
     :close(Offsets.of(@poses, @bounds), Offsets.of(footprints, Bounds.of(footprints)))

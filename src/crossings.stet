@@ -8,6 +8,8 @@ import ./block { Block }
 import ./comparison { Comparison, Rows }
 import ./distances { lanes }
 import ./matrix { Cell, Matrix, run_size }
+import ./pose { squared_distance }
+import ./products { blend_distance }
 import ./sections { max_starts }
 import ./smoothness { Smoothness }
 
@@ -97,7 +99,34 @@ fn blocks_to<T: Cell>(
 }
 
 fn may_cross(a: Batch, b: Batch, smoothness: Smoothness) -> Bool {
+  // Batches with other feet planted are never joined.
+  claim if result { a.feet == b.feet }
+
+  // Any others are only skipped if none of their poses are close enough.
+  claim if a.feet == b.feet and not result {
+    every first in a.poses.listed() {
+      every second in b.poses.listed() { squared_distance(first, second) > smoothness.max_distance }
+    }
+  }
+
   a.feet == b.feet and a.bounds.least_distance(b.bounds) <= smoothness.max_distance
+}
+
+fn may_blend(poses: Comparison, smoothness: Smoothness) -> Bool {
+  spec rows = poses.rows.offsets.poses
+  spec columns = poses.columns.poses
+  spec frames = smoothness.blend_frames
+
+  // Two batches are only skipped if none of their blends is close enough.
+  claim if not result {
+    every row in 0..=rows.size - frames {
+      every column in 0..=columns.size - frames {
+        blend_distance(rows, row, columns, column, frames) > smoothness.max_distance
+      }
+    }
+  }
+
+  poses.least_distance(smoothness.blend_frames) <= smoothness.max_distance
 }
 
 type Search<T> {
@@ -117,7 +146,7 @@ fn Search.compare_close<T: Cell>(
   slides: Comparison,
   is_same: Bool,
 ) {
-  if poses.least_distance(@smoothness.blend_frames) > @smoothness.max_distance { return }
+  if not may_blend(poses, @smoothness) { return }
   slide_limit = @smoothness.slide_limit()
   @compare(rows, columns, (first, end, edit matrix) => {
     // Within a batch, the columns before a row would only be ruled out as overlaps.

@@ -13,6 +13,8 @@ pub data Smoothness { blend_frames: BlendFrames, max_distance: Size, max_slide: 
 
 // A limit that doesn't fit is above any real slide, so it rules nothing out.
 pub fn Smoothness.slide_limit(self) -> u32 {
+  claim every slide: u32 { (slide > result) == (slide > @max_slide * @max_slide) }
+
   u32.of(i128(@max_slide) * @max_slide) else u32.max_value()
 }
 
