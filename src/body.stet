@@ -230,6 +230,9 @@ fn Skeleton.shift(self, a: Pose, b: Pose, joint: Size) -> Int {
 // How far a blend may drag the planted feet, in mm. It's half as far as a foot can go in that time
 // and still be planted, which leaves the other half for the movement that was recorded.
 pub fn Planted.max_slide(self, blend_frames: Size, rate: FrameRate) -> Size {
+  // The blend's weight takes one frame more than its length to go from 0 to 1.
+  claim 2 * result * rate <= @max_speed * (blend_frames + 1) < 2 * (result + 1) * rate
+
   @max_speed * (blend_frames + 1) / (2 * rate)
 }
 

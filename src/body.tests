@@ -85,7 +85,12 @@ test "stances, poses and feet are those of the plain version" (seed: u32) {
   var rng = random.new(seed)
   names = joint_names[..5] + List.filled_by(rng.below(22), i => "extra{i}")
   frame_rate = [1, 25, 39, 60, 1000][rng.below(5)]
-  setup = Rig { skeleton: Skeleton.new(names), frame_rate, planted: Planted {} }
+  planted = [
+    Planted {},
+    Planted { max_height: 20, max_speed: 40 },
+    Planted { max_height: 1500, max_speed: 2000 },
+  ][rng.below(3)]
+  setup = Rig { skeleton: Skeleton.new(names), frame_rate, planted }
   frames = random_frames(edit rng, names.size)
   recorded = recording_of(frames)
   expected = List.filled_by(frames.size, at => plain_pose(frames, at, frame_rate))
@@ -98,7 +103,7 @@ test "stances, poses and feet are those of the plain version" (seed: u32) {
       none
     }) == expected[at]
 
-    expect setup.feet(recorded, at) == plain_feet(frames, at, frame_rate, Planted {})
+    expect setup.feet(recorded, at) == plain_feet(frames, at, frame_rate, planted)
   }
 }
 

@@ -46,6 +46,15 @@ JoinOptions is cli.Cli { blend as "--blend FRAMES", tolerance as "--tolerance MM
 data Refusal { exit_code: u8, message: Text }
 
 fn JoinOptions.smoothness(self, rig: Rig) -> Smoothness {
+  // The search and the check both use these limits, so they have claims of their own.
+  claim result.max_distance == @tolerance * @tolerance * rig.skeleton.joints.size
+  claim result.max_slide == rig.planted.max_slide(result.blend_frames, rig.frame_rate)
+  claim if @blend is some(frames) {
+    result.blend_frames == frames
+  } else {
+    4 * (result.blend_frames - 1) < rig.frame_rate <= 4 * result.blend_frames
+  }
+
   blend_frames = @blend else rig.frame_rate.ceil_div(4)
   Smoothness {
     blend_frames,

@@ -9,9 +9,9 @@ fn write_clip(name: Str, frames: [Frame]) {
   write_file("gym/{name}.csv", clip_file.header(joint_names) + rows.join(""))
 }
 
-fn write_manifest(clips: Str, joints: [Text] = joint_names) {
+fn write_manifest(clips: Str, joints: [Text] = joint_names, settings: Str = `"frame_rate":30`) {
   names = joints.map(name => "\"{name}\"").join(",")
-  write_file("gym/library.json", "\{\"frame_rate\":30,\"joints\":[{names}],\"clips\":[{clips}]}")
+  write_file("gym/library.json", "\{{settings},\"joints\":[{names}],\"clips\":[{clips}]}")
 }
 
 fn with_gym(scene: fn()) {
@@ -58,6 +58,9 @@ test "a mistake in the joints or in a clip's file is named" with scenarios {
       == refusal("up.csv: a row has a different number of cells than the header, on line 2")
     write_manifest(`{"name":"held"}`, joint_names + ["knee"])
     expect run_command("distances gym held held") == refusal("held.csv: there's no column knee.x")
+    write_manifest(`{"name":"held"}`, joint_names + ["hand"])
+    expect run_command("distances gym held held")
+      == refusal("library.json: the joint hand is listed twice")
     write_manifest(`{"name":"held"}`, joint_names[1..])
     expect run_command("distances gym held held")
       == refusal("library.json: the joints have to include head")
@@ -150,5 +153,49 @@ test "no tolerance lets a blend drag a planted foot" with scenarios {
     write_clip("lunge", List.filled(16, figure(step: 80)))
     expect run_command("plan gym squat:1 lunge:1 --blend 4 --tolerance 1000").stderr
       .contains("missing transition from squat to lunge")
+  })
+}
+
+// Plans a squat and then a lunge, which each hold one position, and returns the exit code.
+fn plan_between(
+  squat: Frame,
+  lunge: Frame,
+  options: Str,
+  settings: Str = `"frame_rate":30`,
+) -> Int {
+  write_clip("squat", List.filled(16, squat))
+  write_clip("lunge", List.filled(16, lunge))
+  write_manifest("{manifest_entry("squat")},{manifest_entry("lunge")}", settings: settings)
+  run_command("plan gym squat:1 lunge:1 {options}").exit_code
+}
+
+// One joint of six may be 25 mm times √6 out, which is 61.2 mm.
+test "the tolerance is 25 mm by default" with scenarios {
+  with_gym(() => {
+    expect plan_between(figure(), figure(hand: 61), "--blend 4") == 0
+    expect plan_between(figure(), figure(hand: 62), "--blend 4") == 1
+  })
+}
+
+table Drags   | settings: Str                                 | max_slide: Int {
+  usual       | `"frame_rate":30`                             | 25
+  fast_frames | `"frame_rate":60`                             | 12
+  slow_feet   | `"frame_rate":30,"planted":{"max_speed":120}` | 10
+}
+
+test "how far a foot may be dragged follows the library's settings" with scenarios {
+  drag = each(Drags.all)
+  with_gym(() => {
+    expect plan_between(figure(), figure(step: drag.max_slide), "--blend 4", drag.settings) == 0
+    expect plan_between(figure(), figure(step: drag.max_slide + 1), "--blend 4", drag.settings) == 1
+  })
+}
+
+test "the library says how high a planted foot may be" with scenarios {
+  ankles = `"frame_rate":30,"planted":{"max_height":90}`
+  with_gym(() => {
+    expect plan_between(figure(left_foot: 45), figure(left_foot: 55), "--blend 4") == 1
+    expect plan_between(figure(left_foot: 45), figure(left_foot: 55), "--blend 4", ankles) == 0
+    expect plan_between(figure(left_foot: 85), figure(left_foot: 95), "--blend 4", ankles) == 1
   })
 }
