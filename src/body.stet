@@ -1,7 +1,7 @@
 // Works out poses and planted feet from joint positions.
 import vectors { vec3 }
 import ./placement { Placement }
-import ./pose { Pose, square }
+import ./pose { Pose, square, squared_distance }
 import ./recording { Extent, Recording }
 
 pub type FrameRate = Int where 1 <= it <= 1000
@@ -186,10 +186,47 @@ pub fn Rig.feet(self, frames: Recording, at: Size) -> Feet {
 
 // The part of a pose that says where on the floor the planted feet are.
 pub fn Skeleton.footprint(self, pose: Pose, feet: Feet) -> Pose {
+  claim @is_footprint(result, pose, feet)
+
   var values = [0; 4]
   if feet is :left | :both { (values[0], values[1]) = @floor_position(pose, @left_foot) }
   if feet is :right | :both { (values[2], values[3]) = @floor_position(pose, @right_foot) }
   Pose.of(values) else panic("a part of a pose is no larger than the whole")
+}
+
+spec fn Skeleton.is_footprint(self, print: Pose, pose: Pose, feet: Feet) -> Bool {
+  (left, right) = (feet is :left | :both, feet is :right | :both)
+  print.values.size == 4
+    and print.value(0) == (if left { pose.value(@place_of(:x, @left_foot)) } else { 0 })
+    and print.value(1) == (if left { pose.value(@place_of(:z, @left_foot)) } else { 0 })
+    and print.value(2) == (if right { pose.value(@place_of(:x, @right_foot)) } else { 0 })
+    and print.value(3) == (if right { pose.value(@place_of(:z, @right_foot)) } else { 0 })
+}
+
+// The kernels compare footprints, and that measures just how far the planted feet are dragged.
+pub proof fn footprints_give_the_drag(
+  skeleton: Skeleton,
+  a: Pose,
+  b: Pose,
+  feet: Feet,
+  first: Pose,
+  second: Pose,
+) {
+  require skeleton.is_footprint(first, a, feet), skeleton.is_footprint(second, b, feet)
+  claim squared_distance(first, second) == skeleton.squared_drag(a, b, feet)
+
+  distance_of_four(first, second)
+}
+
+proof fn distance_of_four(a: Pose, b: Pose) {
+  require a.values.size == 4, b.values.size == 4
+  claim squared_distance(a, b)
+    == square(a.value(0) - b.value(0))
+      + square(a.value(1) - b.value(1))
+      + square(a.value(2) - b.value(2))
+      + square(a.value(3) - b.value(3))
+
+  prove range_list(0, 4) == [0, 1, 2, 3]
 }
 
 fn Skeleton.floor_position(self, pose: Pose, joint: Size) -> (Int, Int) {

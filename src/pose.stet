@@ -11,6 +11,8 @@ spec fn sum_of_squares(values: [i16]) -> Int { values.sum(value => Int(value) * 
 
 // Returns none if the values are too large to compare exactly.
 pub simd fn Pose.of(values: [Int]) -> Pose? {
+  claim if result is some(pose) { pose.values == values }
+
   var narrow = List.filled(values.size, i16(0)), misfits = 0
   for i, value in values {
     narrow[i] = i16.wrap(value)

@@ -1,4 +1,8 @@
+import random
+import vectors { vec3 }
+import ./clip { Capture }
 import ./figures { clip_of, clips_of, figure, rig, still }
+import ./gyms { crossings_of, listed }
 import ./placement { Placement }
 import ./playback { Placed }
 import ./recording { Frame }
@@ -61,4 +65,45 @@ test "a blend of the wrong length, or of frames that aren't there, is refused" {
     (placed(0, 0, 3), placed(2, 0, 3)),
   )
   expect not accepts(still(4), still(4), [:blend(from, to)])
+}
+
+// A figure that's turned any way, and whose feet are each planted or lifted, and a little out of
+// place. Its hand is restless in some clips, so that both kernels are used.
+fn random_clip(edit rng: random.Rng, frames: Size) -> Capture {
+  direction = vec3(F64(rng.below(9) - 4), 0.0, F64(rng.below(9) - 4))
+  placement = Placement.at(vec3(F64(rng.below(3000)), 0.0, F64(rng.below(3000))), direction)
+  var pose = figure()
+  for foot in [3, 4] {
+    pose[foot] =
+      pose[foot] + vec3(F64(rng.below(15)), [0.0, 0.0, 200.0][rng.below(3)], F64(rng.below(15)))
+  }
+
+  range = [1, 20, 200][rng.below(3)]
+  clip_of("clip", List.filled_by(frames, _ => {
+    pose[5].y = F64(800 + rng.below(range))
+    pose.map(point => placement.apply(point)).map(it => vec3(it.x.round(), it.y, it.z.round()))
+  }))
+}
+
+// Each clip has room for just one blend, so none is left out for having a better neighbor.
+test "the vector code finds just the blends that the check accepts" (seed: u32) {
+  var rng = random.new(seed)
+  frames = 1 + rng.below(4)
+  smoothness = Smoothness {
+    blend_frames: frames,
+    max_distance: [300, 3000, 100_000][rng.below(3)],
+    max_slide: 3 + rng.below(12),
+  }
+
+  captures = List.filled_by(12, _ => random_clip(edit rng, frames))
+  loaded = Library { rig: rig(), clips: clips_of(captures) }
+  recordings = Map.of(List.filled_by(12, i => Size(i)), i => (i, captures[i].frames))
+  found = listed(crossings_of(captures, smoothness))
+  for b, second in loaded.clips {
+    for a, first in loaded.clips[..b] {
+      blend = Step.blend(placed(a, 0, frames), placed(b, 0, frames))
+      is_smooth = first.feet[0] == second.feet[0] and smoothness.check(loaded, recordings, [blend])
+      expect found.any(it => it.a.clip == a and it.b.clip == b) == is_smooth
+    }
+  }
 }
