@@ -1,7 +1,8 @@
 import random
+import vectors { vec3 }
 import ./body { Feet }
 import ./clip { Capture, Clip }
-import ./figures { clip_of, clips_of, figure, frames_of, repetition, still }
+import ./figures { clip_of, clips_of, figure, frames_of, repetition, rig, still }
 import ./gyms { Crossing, crossings_of, listed, random_clips }
 import ./motion_graph { Spot }
 import ./plain_body { plain_pose }
@@ -109,6 +110,45 @@ test "finds them across several batches, and with long blends" {
   })
 }
 
+// The matrix keeps a power of two of rows, and these lengths just fill it or just don't. The part
+// puts the later sections out of step with the panels and the tiles.
+test "finds them when a section's blends take up all of the matrix" {
+  var rng = random.new(4)
+  (blend_frames, range) = (each(16, 17, 25, 32), each(20, 600))
+  clips = [
+    clip_of("a", List.filled_by(2 * blend_frames + 70, _ => figure(rng.below(range))), [
+      repetition("squat", blend_frames + 2, blend_frames + 3),
+    ]),
+    clip_of("b", List.filled_by(blend_frames + 3, _ => figure(rng.below(range)))),
+  ]
+  expect_plain_crossings(clips, Smoothness { blend_frames, max_distance: 1 << 40, max_slide: 45 })
+}
+
+// Trying every pair within the long clip would be slow, so this only compares it with the short
+// one.
+test "finds them across the whole width of a full batch" {
+  var rng = random.new(5)
+  heights = List.filled_by(1025, _ => rng.below(20))
+  clips = [clip_of("a", still(2)), clip_of("b", heights.map(hand => figure(hand)))]
+  poses = clips.map(capture => capture.poses(rig(), 0, capture.clip.length()))
+  distances = List.filled_by(
+    1024,
+    at => max(
+      pose.distance(poses[0][0], poses[1][at]),
+      pose.distance(poses[0][1], poses[1][at + 1]),
+    ),
+  )
+  expected = List.filled_by(32, section => {
+    best = distances.chunk(section, 32).find_min_by(it => it) else panic("it isn't empty")
+    (32 * section + best, distances[32 * section + best])
+  })
+
+  found =
+    listed(crossings_of(clips, Smoothness { blend_frames: 2, max_distance: 60_000, max_slide: 45 }))
+  expect found.filter(it => it.a.clip == 0).map(it => (Int(it.b.frame), Int(it.distance)))
+    == expected
+}
+
 test "finds them between two batches of one clip" {
   var rng = random.new(2)
   parts = List.filled_by(40, i => repetition("squat", 5 * i, 5 * i + 1))
@@ -153,6 +193,16 @@ test "a crossing may be as far apart as the limit, and no farther" {
   expect find_in(clips, 100)
     == [Crossing { a: Spot { clip: 0, frame: 0 }, b: Spot { clip: 1, frame: 0 }, distance: 100 }]
   expect find_in(clips, 99) == []
+}
+
+test "a limit on either side of what 16 bits hold is kept exactly" {
+  var far = figure(hand: 255)
+  far[0] = far[0] + vec3(22.0, 5.0, 1.0)
+  clips = [clip_of("a", still(4)), clip_of("b", List.filled(4, far))]
+  expect find_in(clips, 65_534) == []
+  expect find_in(clips, each(65_535, 65_536)).map(it => it.distance) == [65_535]
+  expect find_in([clips[0], clip_of("b", still(4, hand: 256))], 65_536).map(it => it.distance)
+    == [65_536]
 }
 
 test "poses that are alike don't cross if one is protected, or has a foot just off the floor" {
