@@ -18,6 +18,11 @@ test "a blend doesn't span a foot's leaving the floor" {
   expect clip.blend_feet(4, 3) == :right
 }
 
+test "a stance is kept for just the frames that may be blended" {
+  clip = clip_of("a", still(9), [repetition("squat", 0, 2), Part { start: 4, end: 6 }]).clip
+  expect List.filled_by(10, at => at).filter(at => clip.stance(at) is not none) == [2, 3, 6, 7, 8]
+}
+
 fn try_clip(frames: [Frame], parts: [Part]) -> Clip {
   Clip.new("a", recording_of(frames), parts, rig())
 }

@@ -1,7 +1,7 @@
 // These tests run the real main on a simulated machine.
 import server/scenarios { CommandResult, run_command, write_file }
 import ./clip_file
-import ./figures { exercise_clip, figure, frames_of, joint_names }
+import ./figures { exercise_clip, figure, frames_of, joint_names, still }
 import ./recording { Frame }
 
 fn write_clip(name: Str, frames: [Frame]) {
@@ -197,5 +197,28 @@ test "the library says how high a planted foot may be" with scenarios {
     expect plan_between(figure(left_foot: 45), figure(left_foot: 55), "--blend 4") == 1
     expect plan_between(figure(left_foot: 45), figure(left_foot: 55), "--blend 4", ankles) == 0
     expect plan_between(figure(left_foot: 85), figure(left_foot: 95), "--blend 4", ankles) == 1
+  })
+}
+
+test "a short wait is played rather than blended away, and a long one isn't" with scenarios {
+  (wait, blends) = each((30, 0), (60, 1))
+  with_gym(() => {
+    write_clip("pair", still(wait + 20))
+    second = "\{\"exercise\":\"b\",\"start\":{wait + 10},\"end\":{wait + 14}}"
+    write_manifest(
+      `{"name":"pair","repetitions":[{"exercise":"a","start":6,"end":10},` + second + "]}"
+    )
+    printed = run_command("plan gym a:1 b:1 --blend 4")
+    expect printed.exit_code == 0 and printed.stdout.count(`"blend"`) == blends
+  })
+}
+
+test "of two recordings, the one with the smoother blend is played" with scenarios {
+  with_exercises(() => {
+    write_clip("rough", frames_of(exercise_clip("lunge", 40, 40).frames))
+    rough = manifest_entry("lunge").replace(`"name":"lunge"`, `"name":"rough"`)
+    write_manifest([manifest_entry("squat"), rough, manifest_entry("lunge")].join(","))
+    printed = run_command("plan gym squat:1 lunge:1 --blend 4")
+    expect printed.exit_code == 0 and not printed.stdout.contains("rough")
   })
 }

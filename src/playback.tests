@@ -1,3 +1,4 @@
+import random
 import vectors { vec3 }
 import ./clip { Capture }
 import ./clip_file
@@ -39,4 +40,44 @@ test "a blend moves evenly from one clip's pose to the other's, on the spot" {
     .flat_map(step => step.frames(gym_recordings()))
   hands = [900, 900, 900, 900, 0, 6, 12, 18, 18, 900, 900, 900, 900]
   expect frames.map(frame => clip_file.row(frame)) == hands.map(hand => clip_file.row(figure(hand)))
+}
+
+// The figure walks in a curve, so that its stance is different in every frame.
+fn wandering(edit rng: random.Rng) -> Capture {
+  (x, z, heading) = (F64(rng.below(4000)), F64(rng.below(4000)), F64(rng.below(63)) / 10.0)
+  clip_of("walk", List.filled_by(12, at => {
+    angle = heading + F64(at) / 20.0
+    placement = Placement { cos: angle.cos(), sin: angle.sin(), x: x + F64(40 * at), z }
+    figure().map(point => placement.apply(point)).map(it => vec3(it.x.round(), it.y, it.z.round()))
+  }))
+}
+
+test "each blend's two sides begin on the same spot, and face the same way" (seed: u32) {
+  var rng = random.new(seed)
+  clips = List.filled_by(3, _ => wandering(edit rng))
+  loaded = Library { rig: rig(), clips: clips_of(clips) }
+  recordings = Map.of([0, 1, 2], i => (Size(i), clips[i].frames))
+  ranges = List.filled_by(6, _ => Range {
+    clip: rng.below(3),
+    start: 3 + rng.below(3),
+    end: 5 + rng.below(4),
+  })
+
+  var placement = Placement {}
+  for step in steps(
+    loaded,
+    Sequence.checked(loaded.clips, ranges, 3, []) else panic("it follows the rules"),
+  ) {
+    match step {
+      :play(placed) => expect placed.placement == placement
+      :blend(from, to) => {
+        expect from.placement == placement
+        placement = to.placement
+        (leaving, entering) = (from.frames(recordings)[0], to.frames(recordings)[0])
+
+        // Rounding moves each joint by under a millimetre, which turns the hips a little.
+        for joint, point in leaving { expect (point - entering[joint]).length() < 7.0 }
+      }
+    }
+  }
 }
