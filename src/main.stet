@@ -139,6 +139,8 @@ fn explain(reason: Unplayable, loaded: Library) -> Refusal {
 }
 
 fn print_plan(folder: cli.File, items: Routine, options: JoinOptions) {
+  claim before Stdout.write(_) { rehearse returned _ }
+
   // It prints a line for each step that was rehearsed, and nothing else.
   claim if succeeds {
     any rehearse(_, asked, chosen) returned done {
@@ -161,6 +163,8 @@ fn write_plan(loaded: Library, steps: [Step]) {
 }
 
 fn print_frames(folder: cli.File, items: Routine, options: JoinOptions) {
+  claim before Stdout.write(_) { rehearse returned _ }
+
   // It prints a header, and then a row for each frame of each step that was rehearsed.
   claim if succeeds {
     any rehearse(_, asked, chosen) returned done {
