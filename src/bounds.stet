@@ -14,15 +14,7 @@ pub simd fn Bounds.of(poses: [Pose]) -> Bounds {
   claim every pose in poses { result.contains(pose) }
 
   var low = poses[0].values, high = poses[0].values
-  for done, pose in poses {
-    invariant low.size == high.size
-    invariant every earlier in poses[..done] {
-      earlier.values.size == low.size
-        and every i, value in earlier.values { low[i] <= value <= high[i] }
-    }
-
-    widen(edit low, edit high, pose.values)
-  }
+  for pose in poses { widen(edit low, edit high, pose.values) }
 
   Bounds { low, high }
 }

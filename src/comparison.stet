@@ -41,7 +41,6 @@ pub fn Rows.of(offsets: Offsets) -> Rows {
   var tiles = List.filled(tile_count * tile_size, [[u8(bias); 4]; tile_rows])
   for row in 0..offsets.count {
     invariant every done in 0..row { has_row(tiles, tile_size, done, offsets.at(done)) }
-    invariant every later in row..offsets.count { has_row(tiles, tile_size, later, []) }
 
     store_row(offsets, row, tile_size, edit tiles)
   }
@@ -152,16 +151,8 @@ inline fn project(
   size = poses.energies.size * run_size + tile_rows
   var shifts = List.filled(size, i32(0)), terms = List.filled(size, i32(0))
   for run, energies in poses.energies {
-    invariant shifts.size == size and terms.size == size
-    invariant every i in 0..min(run * run_size, poses.count) {
-      shifts[i] == product(shift, poses.at(i), shift.size)
-        and terms[i]
-          == term_of(poses.energy(i), shifts[i], i32.wrap(total(poses.at(i), shift.size)))
-    }
-
     (products, sums) = weigh_run(poses, run, biased_shift, shift)
     for half in 0..2 {
-      invariant shifts.size == size and terms.size == size
       invariant every i in 0..min(run * run_size + half * lanes, poses.count) {
         shifts[i] == product(shift, poses.at(i), shift.size)
           and terms[i]
@@ -280,9 +271,7 @@ pub fn Comparison.least_distance(self, frames: BlendFrames) -> Int {
   gap = frames * @shift_energy + least - greatest
   if gap <= 0 { return 0 }
   least_distance = i128(gap) * gap / (frames * frames * @shift_energy)
-  prove @shift_energy > 0 by {
-    energy_is_positive(shift_of(@rows, @columns), @columns.center.size)
-  }
+  prove @shift_energy > 0
 
   prove every row in 0..=@rows.offsets.count - frames {
     every column in 0..=@columns.count - frames {
@@ -440,14 +429,10 @@ inline fn Band.fill<T: Cell, runs>(
   columns = poses.columns_of<runs>(run)
   prints = slides.columns_of<runs>(run)
   for tile, footprints in @footprints {
-    invariant every r in 0..tile * tile_rows { @has_cells(poses, slides, r, run, width, cells) }
-    invariant changes_only(old cells, cells, starts[..tile * tile_rows], width)
-
     top = tile * tile_rows
     sums = columns.sums<runs>(@tiles[tile * @tile_size..], @terms[top..][..tile_rows])
     for r in 0..tile_rows {
       invariant every i in 0..top + r { @has_cells(poses, slides, i, run, width, cells) }
-      invariant changes_only(old cells, cells, starts[..top + r], width)
 
       start = Int(@starts[top + r])
       prints.store<T, runs>(
@@ -493,8 +478,6 @@ inline fn Columns.sums<runs>(
   }
 
   for at, weights in tile[..@left.size] {
-    invariant every i in 0..tile_rows { @has_sums(sums[i], tile, i, row_terms[i], at) }
-
     for r in 0..tile_rows {
       invariant every i in 0..tile_rows {
         @has_sums(sums[i], tile, i, row_terms[i], if i < r { at + 1 } else { at })
@@ -555,10 +538,6 @@ inline fn Columns.store<T: Cell, runs>(
   claim every k, cell in cells { @is_stored(cell, lane_of(sums, k), weights, limit, k) }
 
   for c in 0..runs {
-    invariant every k in 0..c * run_size {
-      @is_stored(cells[k], lane_of(sums, k), weights, limit, k)
-    }
-
     prints = if c == 0 { @left[0] } else { @right[0] }
     terms = @terms[c * run_size..][..run_size]
     store_run(edit cells[c * run_size..][..run_size], sums[c], terms, weights, prints, limit)

@@ -75,10 +75,6 @@ inline fn pairs_of(poses: [Pose], panel: Size, at: Size) -> Pairs {
 
   var pairs = [i32(0); lanes]
   for k in 0..lanes {
-    invariant every j in 0..k {
-      if poses.get(panel * lanes + j) is some(pose) { is_pair(pairs[j], pose, at) }
-    }
-
     if poses.get(panel * lanes + k) is some(pose) {
       pairs[k] = pair_of(pose.values.get(2 * at) else 0, pose.values.get(2 * at + 1) else 0)
     }
@@ -114,7 +110,6 @@ pub inline fn Packed.of_pairs(
 
     var energy = [u32(0); lanes]
     for at in 0..pairs_per_pose {
-      invariant pairs.size == panel * pairs_per_pose + at
       invariant every done in 0..panel { has_panel(pairs, pairs_per_pose, poses, done) }
       invariant every done in 0..at {
         has_pairs(pairs[panel * pairs_per_pose + done], poses, panel, done)
@@ -228,7 +223,6 @@ inline fn update_panel<T: Cell>(
   for row in 0..lanes { starts[row] = u32(matrix.index(panel * lanes + row, 0)) }
   proof rows_are_apart(matrix, top, starts, columns.count)
   for column_panel in 0..columns.energies.size {
-    invariant matrix.keeps_earlier_rows(old matrix, top, top + lanes)
     invariant every r in 0..lanes {
       every column in column_panel * lanes..columns.count {
         matrix.cells.get(starts[r] + column) == (old matrix).cells.get(starts[r] + column)
@@ -293,16 +287,6 @@ inline fn update_square<T: Cell>(
 
   (row_energies, column_energies) = (rows.energies[panel], columns.energies[column_panel])
   for half in 0..lanes / height {
-    invariant changes_only(old cells, cells, starts[..half * height], lanes)
-    invariant every i in 0..half * height {
-      every k in 0..lanes {
-        if distance_at(rows.poses, top + i, columns.poses, left + k) is some(distance) {
-          (old cells).get(starts[i] + k) is some(cell)
-            and cells.get(starts[i] + k) == update(cell, distance)
-        }
-      }
-    }
-
     first = half * height
     products = dot_products(rows.panel(panel), first, columns.panel(column_panel))
     for r in 0..height {
@@ -366,12 +350,6 @@ inline fn dot_products(rows: [Pairs], first: Size, columns: [Pairs]) -> [[i32; l
 
   var sums = [[i32(0); lanes]; height]
   for at in 0..columns.size {
-    invariant every r in 0..height {
-      every k in 0..lanes {
-        wraps_to(lane_product(rows, first + r, columns, k, at), sums[r][k])
-      }
-    }
-
     column = columns[at]
     for r in 0..height {
       invariant every i in 0..height {

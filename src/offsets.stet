@@ -97,7 +97,6 @@ pub simd fn Offsets.of(poses: [Pose], bounds: Bounds) -> Offsets {
   var energies = List.filled(runs, [[i32(0); lanes]; 2])
   var offsets = List.filled(center.size + 4, Offset(0))
   for i, pose in poses {
-    invariant energies.size == runs and offsets.size == center.size + 4
     invariant every at in center.size..offsets.size { offsets[at] == 0 }
     invariant every j in 0..i { is_near(poses[j], center, 4 * quads_per_pose) }
     invariant every j in 0..i { has_energy(energies, j, offsets_of(poses[j], center)) }
@@ -107,7 +106,6 @@ pub simd fn Offsets.of(poses: [Pose], bounds: Bounds) -> Offsets {
 
     energies[i / run_size][i / lanes % 2][i % lanes] =
       subtract(pose.values, center, edit offsets[..center.size])
-    prove every at in 0..offsets.size { offsets[at] == item(offsets_of(pose, center), at) }
     store(edit quads, quads_per_pose, i, offsets)
   }
 
@@ -140,7 +138,6 @@ inline fn subtract(values: [i16], center: [i16], edit offsets: [Offset]) -> i32 
 
   var energy: i32 = 0
   for i, value in values {
-    invariant every j in 0..i { offsets[j] == exact[j] }
     invariant wraps_to(product(exact, exact, i), energy)
 
     offsets[i] = Offset(value - center[i])

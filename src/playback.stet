@@ -23,11 +23,10 @@ pub fn steps(library: Library, sequence: Sequence) -> List<Step> {
 
   var found = List<Step>(), placement = Placement {}
   for i, range in sequence.ranges {
-    invariant found.map(step => move_of(step))
-      == moves_of(sequence.ranges[..i], sequence.blend_frames)
-    invariant follows_rules(library.clips, found)
     invariant repetitions_played(library.clips, found)
       == repetitions_done(library.clips, sequence.ranges[..i])
+
+    // The coach is at the end of the range before, even if that was empty and so had no step.
     invariant if found.last() is some(last) {
       i > 0
         and last_range(last).clip == sequence.ranges[i - 1].clip

@@ -73,25 +73,12 @@ pub proof fn product_is_within(a: [Int], most_a: Int, b: [Int], most_b: Int, siz
   require is_within(a, most_a), is_within(b, most_b), 0 <= size
   claim -most_a * most_b * size <= product(a, b, size) <= most_a * most_b * size
 
-  if size > 0 {
-    product_is_within(a, most_a, b, most_b, size - 1)
-    product_grows(item(a, size - 1).abs(), item(b, size - 1).abs(), most_a, most_b)
-  }
+  if size > 0 { product_is_within(a, most_a, b, most_b, size - 1) }
 }
 
 pub proof fn energy_is_product(pose: Pose, size: Int) {
   require pose.values.size <= size
   claim pose.energy == product(pose.values, pose.values, size)
-
-  squares_are_product(pose.values, pose.values.size)
-  zeros_add_nothing(pose.values, pose.values, pose.values.size, size)
-}
-
-proof fn squares_are_product(values: [i16], size: Int) {
-  require 0 <= size <= values.size
-  claim values[..size].sum(value => Int(value) * Int(value)) == product(values, values, size)
-
-  if size > 0 { squares_are_product(values, size - 1) }
 }
 
 // The distance between two poses is |a|² + |b|² - 2 a·b, and fits in 32 bits.
@@ -104,7 +91,6 @@ pub proof fn distance_from_energies(a: Pose, b: Pose, size: Int) {
   squares_expand(a, b, longer)
   energy_is_product(a, longer)
   energy_is_product(b, longer)
-  zeros_add_nothing(a.values, b.values, longer, size)
 }
 
 proof fn squares_expand(a: Pose, b: Pose, size: Int) {
@@ -113,10 +99,7 @@ proof fn squares_expand(a: Pose, b: Pose, size: Int) {
   claim total == energies - 2 * product(a.values, b.values, size)
   claim 0 <= total <= 2 * energies
 
-  if size > 0 {
-    squares_expand(a, b, size - 1)
-    prove square(a.value(size - 1) + b.value(size - 1)) >= 0
-  }
+  if size > 0 { squares_expand(a, b, size - 1) }
 }
 
 // This is the Cauchy-Schwarz inequality.
@@ -126,8 +109,6 @@ pub proof fn product_is_limited(a: [Int], b: [Int], size: Int) {
 
   (aa, ab, bb) = (product(a, a, size), product(a, b, size), product(b, b, size))
   mixture_has_energy(a, ab, b, aa, size)
-  prove aa * (ab * ab) <= aa * (aa * bb)
-  scaling_keeps_order(ab * ab, aa * bb, aa)
 }
 
 // |x a - y b|² isn't negative.
@@ -142,9 +123,3 @@ proof fn mixture_has_energy(a: [Int], x: Int, b: [Int], y: Int, size: Int) {
 }
 
 proof fn squares_are_positive(n: Int) { claim n * n >= 0 }
-
-pub proof fn energy_is_positive(values: [Int], size: Int) {
-  claim product(values, values, size) >= 0
-
-  mixture_has_energy(values, 1, values, 0, size)
-}

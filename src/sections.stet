@@ -21,13 +21,6 @@ pub fn sections_of(clip: Clip, blend_frames: BlendFrames) -> List<Section> {
 
   var sections = List<Section>()
   for start in 0..clip.length() {
-    invariant every section in sections { section.is_safe(clip, blend_frames) }
-    invariant every earlier in 0..start {
-      if clip.blend_feet(earlier, blend_frames) is not none {
-        any section in sections { section.has(earlier) }
-      }
-    }
-
     feet = clip.blend_feet(start, blend_frames) else continue
     if edit sections.last() is some(open) and open.continues_at(start, feet) {
       open.count += 1

@@ -29,11 +29,7 @@ pub fn Sequence.checked(
   }
 
   var done = List<Text>()
-  for i, range in ranges {
-    invariant done == repetitions_done(clips, ranges[..i])
-
-    done.append(exercises_in(clips[range.clip], range))
-  }
+  for range in ranges { done.append(exercises_in(clips[range.clip], range)) }
 
   if done != exercises { return none }
   Sequence { ranges, blend_frames }

@@ -68,8 +68,7 @@ pub fn Smoothness.check(self, loaded: Library, recordings: Recordings, steps: [S
 
   // A long routine uses the same few blends again and again.
   var passed = Set<(Range, Range)>()
-  for i, step in steps {
-    invariant every earlier in steps[..i] { @allows(loaded, recordings, earlier) }
+  for step in steps {
     invariant every blend in passed { @allows_blend(loaded, recordings, blend.0, blend.1) }
 
     :blend(from, to) = step else continue
@@ -92,8 +91,6 @@ fn Smoothness.check_blend(
 
   if from.end - from.start != @blend_frames or to.end - to.start != @blend_frames { return false }
   for k in 0..@blend_frames {
-    invariant every j in 0..k { @allows_pair(loaded, recordings, from, to, j) }
-
     if not @check_pair(loaded, recordings, from, to, k) { return false }
   }
 

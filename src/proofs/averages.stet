@@ -1,7 +1,7 @@
 // Why a blend's distance is at least what its pairs' average along s says.
 part of comparison
 
-import ../products { energy_is_positive, product_is_limited }
+import ../products { product_is_limited }
 
 spec fn sum_from(values: [i32], first: Int, count: Int) -> Int {
   if 0 <= first <= first + count <= values.size {
@@ -83,18 +83,6 @@ proof fn most_along_is_least(poses: Comparison, row: Int, column: Int, frames: I
   if frames > 0 {
     most_along_is_least(poses, row, column, frames - 1)
     along_is_least(poses, row + frames - 1, column + frames - 1)
-    mul_monotonic(poses.most_along(row, column, frames - 1), most, frames - 1)
-    whole = blend_distance(poses.rows.offsets.poses, row, poses.columns.poses, column, frames)
-    mul_monotonic(
-      blend_distance(poses.rows.offsets.poses, row, poses.columns.poses, column, frames - 1),
-      whole,
-      poses.shift_energy,
-    )
-    mul_monotonic(
-      poses.distance(row + frames - 1, column + frames - 1) else 0,
-      whole,
-      poses.shift_energy,
-    )
   }
 }
 
@@ -115,5 +103,4 @@ proof fn gap_is_least(poses: Comparison, row: Int, column: Int, frames: Int, gap
   most = poses.most_along(row, column, frames)
   product_grows(gap, gap, frames * most, frames * most)
   mul_monotonic(most * most, poses.shift_energy * distance, frames * frames)
-  quotient_bound(gap * gap, frames * frames * poses.shift_energy, distance + 1)
 }

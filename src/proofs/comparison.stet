@@ -86,11 +86,7 @@ proof fn weights_expand(offsets: [Int], base: Int, factor: Int, values: [Int], q
   claim weighed(offsets, base, factor, values, quads)
     == base * total(offsets, 4 * quads) + factor * product(values, offsets, 4 * quads)
 
-  if quads > 0 {
-    weights_expand(offsets, base, factor, values, quads - 1)
-    unfold total(offsets, 4 * quads) 4
-    unfold product(values, offsets, 4 * quads) 4
-  }
+  if quads > 0 { weights_expand(offsets, base, factor, values, quads - 1) }
 }
 
 // The quads that are left out of a pose would add nothing.
@@ -119,7 +115,6 @@ proof fn sums_are_exact(poses: Offsets, i: Int, s: [Int]) {
   claim i32.min_value() <= product(s, a, s.size) <= i32.max_value()
 
   kept_quads_are_enough(poses, i, 1, 0, s)
-  kept_quads_are_enough(poses, i, bias, 1, s)
   product_is_within(s, bias, a, max_offset, s.size)
 }
 
@@ -306,7 +301,6 @@ proof fn slide_is_distance(slides: Comparison, row: Int, column: Int) {
     weights_expand(b, bias, -2, a, 1)
     zeros_add_nothing(a, b, s.size, 4)
     zeros_add_nothing_to_total(b, s.size, 4)
-    product_is_within(s, bias, s, bias, s.size)
     product_is_within(s, bias, a, max_offset, s.size)
     product_is_within(a, max_offset, a, max_offset, s.size)
   }
@@ -322,9 +316,6 @@ proof fn band_has_weights(band: Band, poses: Comparison, slides: Comparison, til
       poses.has_weights(weights[r], row, at)
     }
   }
-
-  prove row / tile_rows == band.first / tile_rows + tile and row % tile_rows == r
-  multiply_both_sides(row / tile_rows, band.first / tile_rows + tile, band.tile_size)
 }
 
 // A quad's product is the next part of the weighed sum.
@@ -350,7 +341,6 @@ proof fn quad_is_weighed(
 
   quads = half_of(columns.left[at], columns.right[at], k)
   prove poses.columns.is_half(quads, run * run_size + k - k % lanes, at)
-  prove has_quad(quads, k % lanes, poses.columns.at(run * run_size + k), at)
 }
 
 proof fn tile_is_weighed(
@@ -452,7 +442,6 @@ proof fn row_is_right<T: Cell>(
       )
       sum_is_distance(poses, row, column)
       prove lane_of(sums, k) == distance
-      prove prints.left.size > 0
       quad_is_weighed(slides, prints, run, sums.size, band.footprints[tile][r], row, k, 0)
       slide_is_distance(slides, row, column)
       sum = prints.terms[k] + prints.product(band.footprints[tile][r], k, 0)

@@ -19,14 +19,6 @@ pub proof fn rows_are_apart<T>(matrix: Matrix<T>, first: Int, starts: [u32], col
   require 0 <= first, starts.size <= 1 << 32, matrix.has_room(starts.size, columns)
   require every i, start in starts { start == matrix.row_start(first + i) }
   claim are_apart(starts, columns.ceil_div(run_size) * run_size)
-
-  prove every i in 0..starts.size {
-    every j in 0..starts.size {
-      i == j or starts[i] + matrix.stride <= starts[j] or starts[j] + matrix.stride <= starts[i]
-    }
-  } by {
-    two_rows_are_apart(first + i, first + j, Int(matrix.row_mask) + 1, matrix.stride)
-  }
 }
 
 // Writing `size` cells from `column` on, in the rows from `first` on, leaves the earlier rows
@@ -55,17 +47,5 @@ pub proof fn writes_keep_earlier_rows<T: Cell>(
       before.row_start(row) + before.stride <= starts[i]
         or starts[i] + before.stride <= before.row_start(row)
     }
-  } by {
-    two_rows_are_apart(row, first + i, before.kept_rows(), before.stride)
   }
-}
-
-proof fn two_rows_are_apart(a: Int, b: Int, kept: Int, stride: Int) {
-  require 0 <= a, 0 <= b, -kept < a - b < kept, 0 <= stride
-
-  spec (first, second) = (a.floor_mod(kept) * stride, b.floor_mod(kept) * stride)
-  claim a == b or first + stride <= second or second + stride <= first
-
-  scaling_keeps_order(a / kept, b / kept, kept)
-  scaling_keeps_order(a.floor_mod(kept), b.floor_mod(kept), stride)
 }
