@@ -198,55 +198,24 @@ inline fn weigh_run(
 ) -> ([Lanes; 2], [Lanes; 2]) {
   proved require every at, weights in biased_shift { are_weights(weights, bias, 1, shift, at) }
   claim every half in 0..2 {
-    are_sums(
-      result.0[half],
-      poses,
-      run * run_size + half * lanes,
-      bias,
-      1,
-      shift,
-      poses.quads_per_pose,
-    )
-      and are_sums(
-        result.1[half],
-        poses,
-        run * run_size + half * lanes,
-        1,
-        0,
-        shift,
-        poses.quads_per_pose,
-      )
+    is_weighed(result.0[half], result.1[half], poses, 2 * run + half, shift, poses.quads_per_pose)
   }
 
   var products = [[i32(0); lanes]; 2], sums = [[i32(0); lanes]; 2]
   for at, quads in poses.run(run) {
-    invariant every half in 0..2 {
-      are_sums(products[half], poses, run * run_size + half * lanes, bias, 1, shift, at)
-        and are_sums(sums[half], poses, run * run_size + half * lanes, 1, 0, shift, at)
+    invariant every h in 0..2 {
+      is_weighed(products[h], sums[h], poses, 2 * run + h, shift, at)
     }
 
     for half in 0..2 {
       invariant every h in 0..2 {
-        are_sums(
-          products[h],
-          poses,
-          run * run_size + h * lanes,
-          bias,
-          1,
-          shift,
-          if h < half { at + 1 } else { at },
-        )
-          and are_sums(
-            sums[h],
-            poses,
-            run * run_size + h * lanes,
-            1,
-            0,
-            shift,
-            if h < half { at + 1 } else { at },
-          )
+        done = if h < half { at + 1 } else { at }
+        is_weighed(products[h], sums[h], poses, 2 * run + h, shift, done)
       }
 
+      // Without these steps, the proof takes a long search.
+      prove poses.is_half(quads[half], (2 * run + half) * lanes, at)
+      prove are_weights([1, 1, 1, 1], 1, 0, shift, at)
       add_products(edit products[half], biased_shift[at], quads[half])
       add_products(edit sums[half], [1, 1, 1, 1], quads[half])
     }

@@ -38,6 +38,12 @@ pub u32 is Cell {
   fn distance(self) -> u32 { self }
 }
 
+// The kernels' claims are in terms of `of_distance`, so this says what it keeps.
+pub proof fn cells_keep_distances(distance: u32) {
+  claim u16.of_distance(distance).distance() == min(distance, 65_535)
+  claim u32.of_distance(distance).distance() == distance
+}
+
 // Each row starts one cell further back within its runs than the row before. So a diagonal keeps
 // its place in a run, and a run of diagonals can be loaded without straddling two cache lines.
 pub type Matrix<T> { stride: u32 = 0, row_mask: u32 = 0, pub cells: List<T> = [] }

@@ -65,19 +65,21 @@ spec fn weighed(offsets: [Int], base: Int, factor: Int, values: [Int], quads: In
     + item(offsets, at + 3) * weight(base, factor, values, at + 3)
 }
 
-// Each lane has that product for its pose, of those from `first` on.
-spec fn are_sums(
+// For each pose in a panel of 16, its product with the biased shift and its sum, over `quads`
+// fours.
+spec fn is_weighed(
+  products: Lanes,
   sums: Lanes,
   poses: Offsets,
-  first: Int,
-  base: Int,
-  factor: Int,
-  values: [Int],
+  panel: Int,
+  s: [Int],
   quads: Int,
 ) -> Bool {
   every k in 0..lanes {
-    if first + k < poses.count {
-      wraps_to(weighed(poses.at(first + k), base, factor, values, quads), sums[k])
+    offsets = poses.at(panel * lanes + k)
+    if panel * lanes + k < poses.count {
+      wraps_to(weighed(offsets, bias, 1, s, quads), products[k])
+        and wraps_to(weighed(offsets, 1, 0, s, quads), sums[k])
     }
   }
 }
