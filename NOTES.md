@@ -42,4 +42,6 @@
 - A count is 1 to 65,535, a blend 1 to 1,000 frames, and a frame rate a whole number up to 1,000.
 - A frame is refused if the squares of its pose's values add up to 2^30 or more, which takes 25
   joints that are each over 6 m from the coach's spot on the floor.
+- `plan` and `render` read the clips that a sequence uses twice, and refuse one whose file has changed
+  in between, with exit code 2.
 - An unknown name in library.json is refused. A clip's extra columns are ignored.

@@ -70,27 +70,57 @@ These are times for `plan`, on four cores with AVX-512:
 | A third of the studio's takes, with most of their movement left unmarked | 105,000 | 1.3 s | 45 MB |
 
 For the studio, nine tenths of that is comparing 4 billion pairs of frames, which grows with the
-square of the unmarked frames. With only AVX2 the plan takes 3.5 s. `render` also keeps every clip's
-positions, which is 100 MB more. Clips are read fastest if their rows have no quotes or spaces.
+square of the unmarked frames. With only AVX2 the plan takes 3.5 s. The clips that a sequence uses are
+read a second time, and their positions are kept, so a routine of all 60 exercises takes 54 MB. Clips
+are read fastest if their rows have no quotes or spaces.
 
 ## What's proved and what's tested
 
-**Checked on every run.** No sequence is printed until it passes a check, which is proved to accept
-it exactly when:
+The proofs start from the clips as they were read, with each frame's pose and planted feet. They're
+about calls that return, so they don't rule out a panic.
+
+**Checked on every run.** `plan` and `render` print nothing until two checks pass. A slip in the
+search stops the program with a panic. The checks are proved to accept a sequence exactly when:
 - no frame on either side of a blend is in a repetition or a protected part
 - every frame on both sides of a blend has the same feet planted
 - every range is inside its clip, and plays each repetition or protected part whole or not at all
-- the repetitions that it plays are exactly the routine's, in order.
+- the repetitions that it plays are exactly the routine's, in order
+- every blend has the right length, each pair of its poses is within the tolerance, and their planted
+  feet are within the limit on dragging. This check works the poses out again from the clips' files,
+  and compares them with plain loops.
 
-**Also proved:** the routine's counts are written out correctly for that check, and the plain
-distance between two poses always fits in 32 bits. The step that multiplies poses as bytes gives the
-same sums with and without AVX-512.
+`joins` and `distances` don't go through these checks.
+
+**Proved, about the output:**
+- The steps are just the checked ranges that have a frame, with a blend between each two ranges. Each
+  starts at the frame where the last one stopped, and together they play just the routine's repetitions.
+- `plan` prints a line for each step and nothing else, with that step's clips, frames and repetitions.
+- `render` prints a header and then a row for each frame of each step. That's the recorded frame at
+  the step's place, or for a blend, the mix of its two sides. Working out the places, the arithmetic
+  of moving and mixing joints, and writing those numbers are only tested.
+
+**Proved, about the vector code:**
+- Both kernels give the plain distance for every pair of poses that they're given, with or without
+  AVX-512, although their sums wrap. That covers packing the poses, as bytes or as 16-bit values. A
+  pair is marked as too far only if its distance is too large for the matrix's cells, or its
+  footprints are over the limit. The distance between footprints is how far the planted feet move.
+- Neither bound skips a pair of batches that has a blend within the tolerance.
+- The sections have just the frames where a blend may start.
+
+These stop at the matrix of distances. Handing the kernels the right frames, and picking the best
+crossings from the matrix, are only tested.
+
+**Also proved:** the limits follow from the options and the library's settings as described here and
+in NOTES.md, a blend within the tolerance costs one to three seconds extra, and the plain distance
+between two poses always fits in 32 bits.
 
 **Only tested:**
-- The vector code gives exactly the plain distances, and the same crossings as trying every pair.
-  That includes keeping to the tolerance, not dragging a planted foot, and the bounds that skip
-  pairs that are too far apart.
+- The crossings that are kept, and packed, are those that trying every pair gives. So that no good
+  join is lost, and that `joins` lists only good ones, rests on tests.
 - Just the dead ends are removed. If the kept joins can play a routine, the cheapest way is found,
   and otherwise the first missing transition is named. These are compared with slow, plain versions.
-- Reading the library and the routine, working out poses and planted feet, placing the clips, and
-  writing the output. The vector code for rows and for poses is compared with plain versions too.
+- Reading the library and the routine, working out poses and planted feet, and where a foot is in a
+  pose. The search and the checks share all of that. The vector code for rows and for poses is
+  compared with plain versions.
+- Placing the clips, and what `joins` and `distances` print. A script compares the distances from the
+  built program's real instructions with a plain sum.
