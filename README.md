@@ -79,8 +79,8 @@ are read fastest if their rows have no quotes or spaces.
 The proofs start from the clips as they were read, with each frame's pose and planted feet. They're
 about calls that return, so they don't rule out a panic.
 
-**Checked on every run.** `plan` and `render` print nothing until two checks pass. A slip in the
-search stops the program with a panic. The checks are proved to accept a sequence exactly when:
+**Checked on every run.** `plan` and `render` print nothing until two checks pass. If one doesn't,
+that's a bug in the search, and the program panics. They're proved to accept a sequence exactly when:
 - no frame on either side of a blend is in a repetition or a protected part
 - every frame on both sides of a blend has the same feet planted
 - every range is inside its clip, and plays each repetition or protected part whole or not at all
