@@ -1,4 +1,5 @@
 // These tests run the real main on a simulated machine.
+import vectors { vec3 }
 import server/scenarios { CommandResult, run_command, write_file }
 import ./clip_file
 import ./figures { exercise_clip, figure, frames_of, joint_names, still }
@@ -156,17 +157,54 @@ test "no tolerance lets a blend drag a planted foot" with scenarios {
   })
 }
 
-// Plans a squat and then a lunge, which each hold one position, and returns the exit code.
+// Plans a squat and then a lunge, which each have 16 frames, and returns the exit code.
+fn plan_across(
+  squat: [Frame],
+  lunge: [Frame],
+  options: Str,
+  settings: Str = `"frame_rate":30`,
+) -> Int {
+  write_clip("squat", squat)
+  write_clip("lunge", lunge)
+  write_manifest("{manifest_entry("squat")},{manifest_entry("lunge")}", settings: settings)
+  run_command("plan gym squat:1 lunge:1 {options}").exit_code
+}
+
+// The same, where each holds one position.
 fn plan_between(
   squat: Frame,
   lunge: Frame,
   options: Str,
   settings: Str = `"frame_rate":30`,
 ) -> Int {
-  write_clip("squat", List.filled(16, squat))
-  write_clip("lunge", List.filled(16, lunge))
-  write_manifest("{manifest_entry("squat")},{manifest_entry("lunge")}", settings: settings)
-  run_command("plan gym squat:1 lunge:1 {options}").exit_code
+  plan_across(List.filled(16, squat), List.filled(16, lunge), options, settings)
+}
+
+// Both feet are planted in both clips, but a blend has to catch up with the one that's gliding.
+test "a blend doesn't hurry a planted foot along the floor" with scenarios {
+  (speed, exit_code) = each((4.0, 0), (8.0, 1))
+  gliding = List.filled_by(16, i => figure().map(point => point + vec3(0.0, 0.0, speed * F64(i))))
+  with_gym(() => {
+    expect plan_across(still(16), gliding, "--blend 6") == exit_code
+  })
+}
+
+// That's 450 mm a second in the short blend, and 225 in the long one.
+test "a blend doesn't jerk a planted foot up" with scenarios {
+  with_gym(() => {
+    expect plan_between(figure(), figure(left_foot: 45), "--blend 2") == 1
+    expect plan_between(figure(), figure(left_foot: 45), "--blend 5") == 0
+  })
+}
+
+// The left foot skims the floor in both clips, too fast to be planted.
+test "a blend doesn't plant a foot by bringing it to a stop" with scenarios {
+  forward = List.filled_by(16, i => figure(step: 11 * i - 110))
+  backward = List.filled_by(16, i => figure(step: -11 * i))
+  with_gym(() => {
+    expect plan_across(forward, forward, "--blend 6 --tolerance 200") == 0
+    expect plan_across(forward, backward, "--blend 6 --tolerance 200") == 1
+  })
 }
 
 // One joint of six may be 25 mm times √6 out, which is 61.2 mm.
