@@ -31,6 +31,11 @@ pub fn figure(hand: Int = 0, left_foot: Int = 0, step: Int = 0) -> Frame {
 
 pub fn repetition(exercise: Str, start: Size, end: Size) -> Part { Part { start, end, exercise } }
 
+// As a clip's file has it, in whole millimetres.
+pub fn in_millimetres(frame: Frame) -> Frame {
+  frame.map(point => vec3(point.x.round(), point.y.round(), point.z.round()))
+}
+
 // The positions have to be whole numbers.
 pub fn recording_of(frames: [Frame]) -> Recording {
   values =
@@ -45,9 +50,9 @@ pub fn frames_of(recording: Recording) -> List<Frame> {
   List.filled_by(recording.length(), at => recording.frame(at))
 }
 
-pub fn clip_of(name: Str, frames: [Frame], parts: [Part] = []) -> Capture {
+pub fn clip_of(name: Str, frames: [Frame], parts: [Part] = [], rate: FrameRate = 30) -> Capture {
   recording = recording_of(frames)
-  clip = Clip.new(name, recording, parts, rig()) catch _ { panic("the clip is valid") }
+  clip = Clip.new(name, recording, parts, rig(rate)) catch _ { panic("the clip is valid") }
   Capture { clip, frames: recording }
 }
 

@@ -1,10 +1,13 @@
 // Random libraries. The figure holds only a few positions, so that clips often meet.
 import random
+import vectors { vec3 }
 import ./batches { Batch, batches_of }
+import ./body { FrameRate }
 import ./clip { BlendFrames, Capture, Part }
 import ./crossings { Crossings }
-import ./figures { clip_of, clips_of, figure, rig }
+import ./figures { clip_of, clips_of, figure, rig, in_millimetres }
 import ./motion_graph { Join, MotionGraph, Spot }
+import ./placement { Placement, Point }
 import ./recording { Frame }
 import ./smoothness { Smoothness }
 
@@ -34,10 +37,38 @@ pub fn random_clips(edit rng: random.Rng, scenes: Size, length: Size) -> List<Ca
   })
 }
 
-pub fn crossings_of(clips: [Capture], smoothness: Smoothness) -> Crossings {
+// Clips with nothing marked, whose feet are near the limits of being planted. The figure faces any
+// way and may glide, and each foot has a height and a speed of its own.
+pub fn shuffling_clips(edit rng: random.Rng, rate: FrameRate, length: Size) -> List<Capture> {
+  List.filled_by(3, i => {
+    direction = vec3(F64(rng.below(9) - 4), 0.0, F64(rng.below(9) - 4))
+    placement = Placement.at(vec3(F64(rng.below(3000)), 0.0, F64(rng.below(3000))), direction)
+    glide = random_velocity(edit rng)
+    feet = List.filled_by(2, _ => ([0.0, 0.0, 45.0, 52.0][rng.below(4)], random_velocity(edit rng)))
+    frames = List.filled_by(1 + rng.below(length), at => {
+      seconds = F64(at) / F64(rate)
+      var frame = figure(hand: rng.below(9))
+      for side, (height, velocity) in feet {
+        frame[3 + side] += velocity.scale(seconds) + vec3(0.0, height + F64(rng.below(3)), 0.0)
+      }
+
+      in_millimetres(frame.map(point => placement.apply(point + glide.scale(seconds))))
+    })
+
+    clip_of("clip{i}", frames, rate: rate)
+  })
+}
+
+// In mm a second, along the floor.
+fn random_velocity(edit rng: random.Rng) -> Point {
+  most = [0, 0, 150, 400][rng.below(4)]
+  vec3(F64(rng.below(2 * most + 1) - most), 0.0, F64(rng.below(2 * most + 1) - most))
+}
+
+pub fn crossings_of(clips: [Capture], smoothness: Smoothness, rate: FrameRate = 30) -> Crossings {
   var batches = List<Batch>()
   for index, clip in clips {
-    batches.append(batches_of(clip, index, rig(), smoothness.blend_frames))
+    batches.append(batches_of(clip, index, rig(rate), smoothness.blend_frames))
   }
 
   crossings.find(batches, smoothness)

@@ -2,7 +2,10 @@ import random
 import vectors { vec3 }
 import ./clip { Capture }
 import ./clip_file
-import ./figures { clip_of, clips_of, exercise_clip, figure, frames_of, rig }
+import ./figures { clip_of, clips_of, exercise_clip, figure, frames_of, rig, in_millimetres }
+import ./gyms { crossings_of, listed, shuffling_clips }
+import ./plain_body { plain_feet }
+import ./smoothness { Smoothness }
 
 // The lunge was recorded a quarter turn round, and a metre away.
 fn captures() -> List<Capture> {
@@ -77,6 +80,31 @@ test "each blend's two sides begin on the same spot, and face the same way" (see
 
         // Rounding moves each joint by under a millimetre, which turns the hips a little.
         for joint, point in leaving { expect (point - entering[joint]).length() < 7.0 }
+      }
+    }
+  }
+}
+
+// This looks only at what a viewer sees, and sets no other limit that could hide a fault.
+test "every join, once it's played, has the feet planted that its sides have" (seed: u32) {
+  var rng = random.new(seed)
+  (rate, frames) = ([10, 30, 70, 120][rng.below(4)], 1 + rng.below(12))
+  clips = shuffling_clips(edit rng, rate, length: 45)
+  loaded = Library { rig: rig(rate), clips: clips_of(clips) }
+  recordings = Map.of([0, 1, 2], i => (Size(i), clips[i].frames))
+  smoothness = Smoothness { blend_frames: frames, max_distance: 1 << 40, max_slide: 1 << 20 }
+  for crossing in listed(crossings_of(clips, smoothness, rate)) {
+    for (from, to) in [(crossing.a, crossing.b), (crossing.b, crossing.a)] {
+      ranges = [
+        Range { clip: from.clip, start: 0, end: from.frame },
+        Range { clip: to.clip, start: to.frame + frames, end: loaded.clips[to.clip].length() },
+      ]
+      sequence = Sequence.checked(loaded.clips, ranges, frames, []) else panic("it's a safe blend")
+      shown = steps(loaded, sequence)
+        .flat_map(step => step.frames(recordings))
+        .map(frame => in_millimetres(frame))
+      for at in Int(from.frame)..from.frame + frames {
+        expect plain_feet(shown, at, rate, loaded.rig.planted) == loaded.clips[from.clip].feet[at]
       }
     }
   }
