@@ -4,6 +4,7 @@ import ./body { Feet, Rig }
 import ./bounds { Bounds }
 import ./clip { BlendFrames, Capture }
 import ./distances { Packed }
+import ./footwork { Footwork, Side }
 import ./offsets { Offsets }
 import ./pose { Pose }
 import ./sections { Section, max_starts, sections_of }
@@ -17,6 +18,7 @@ pub type Batch {
   pub readonly size: Size,  // The number of poses.
   pub readonly poses: Poses,
   pub readonly bounds: Bounds,
+  footwork: List<Footwork>,  // One for each stretch.
 }
   claim every pose in @poses.listed() { @bounds.contains(pose) }
 
@@ -31,8 +33,9 @@ pub spec fn Poses.listed(self) -> [Pose] {
   }
 }
 
-// A section in a batch. `offset` is where its first frame is among the batch's poses.
-pub data Member { first: Size, count: Size, offset: Size }
+// A section in a batch. `offset` is where its first frame is among the batch's poses, and
+// `stretch` numbers the run of neighboring sections that it's in.
+pub data Member { first: Size, count: Size, offset: Size, stretch: Size = 0 }
 
 // Batches with the same feet are in the order of their frames. `index` is the clip's.
 pub fn batches_of(
@@ -76,7 +79,7 @@ fn stretches(sections: [Section]) -> List<[Section]> {
 }
 
 // A batch that may still grow.
-type Draft { members: List<Member>, poses: List<Pose>, bounds: Bounds }
+type Draft { members: List<Member>, poses: List<Pose>, bounds: Bounds, footwork: List<Footwork> }
   claim every pose in @poses { @bounds.contains(pose) }
 
 fn Draft.of(capture: Capture, rig: Rig, stretch: [Section], blend_frames: BlendFrames) -> Draft {
@@ -91,6 +94,7 @@ fn Draft.of(capture: Capture, rig: Rig, stretch: [Section], blend_frames: BlendF
     }),
     bounds: Bounds.of(poses),
     poses,
+    footwork: [Footwork.of(capture.frames, rig, start, end)],
   }
 }
 
@@ -104,11 +108,16 @@ fn Draft.can_take(self, next: Draft, blend_frames: BlendFrames) -> Bool {
 
 fn Draft.append(edit self, take next: Draft) {
   for member in next.members {
-    @members.push(Member { ..member, offset: @poses.size + member.offset })
+    @members.push(Member {
+      ..member,
+      offset: @poses.size + member.offset,
+      stretch: @footwork.size + member.stretch,
+    })
   }
 
   @bounds = @bounds.including(next.bounds)
   @poses.append(take next.poses)
+  @footwork.append(take next.footwork)
 }
 
 fn Draft.pack(self, clip: Size, feet: Feet, rig: Rig) -> Batch {
@@ -121,7 +130,20 @@ fn Draft.pack(self, clip: Size, feet: Feet, rig: Rig) -> Batch {
     :spread(Packed.of(@poses), Packed.of(footprints))
   }
 
-  Batch { clip, feet, members: @members, size: @poses.size, poses, bounds: @bounds }
+  Batch {
+    clip,
+    feet,
+    members: @members,
+    size: @poses.size,
+    poses,
+    bounds: @bounds,
+    footwork: @footwork,
+  }
+}
+
+// The side of a blend that starts `at` frames into a section.
+pub inline fn Batch.side(self, section: Member, at: Size) -> Side {
+  Side { footwork: @footwork[section.stretch], frame: section.first + at }
 }
 
 // Calls `use` with the poses and the footprints, in the form that holds any pose.

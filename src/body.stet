@@ -1,6 +1,6 @@
 // Works out poses and planted feet from joint positions.
 import vectors { vec3 }
-import ./placement { Placement }
+import ./placement { Placement, Point }
 import ./pose { Pose, square, squared_distance }
 import ./recording { Extent, Recording }
 
@@ -44,6 +44,9 @@ pub fn Skeleton.new(take joints: List<Text>) -> Skeleton {
 fn find_joint(joints: [Text], name: Str) -> Size {
   joints.find_where(joint => joint == name) else fail MissingJoint { name }
 }
+
+// The left foot's joint, and then the right's.
+pub fn Skeleton.feet(self) -> [Size; 2] { [@left_foot, @right_foot] }
 
 // Where the coach stands and faces: the x and z of a spot on the floor, and then of a direction.
 // They're in halves of a millimetre, since the spot is midway between the hips.
@@ -265,7 +268,7 @@ fn Skeleton.shift(self, a: Pose, b: Pose, joint: Size) -> Int {
 }
 
 // How far a blend may drag the planted feet, in mm. It's half as far as a foot can go in that time
-// and still be planted, which leaves the other half for the movement that was recorded.
+// and still be planted.
 pub fn Planted.max_slide(self, blend_frames: Size, rate: FrameRate) -> Size {
   // The blend's weight takes one frame more than its length to go from 0 to 1.
   claim 2 * result * rate <= @max_speed * (blend_frames + 1) < 2 * (result + 1) * rate
@@ -275,17 +278,23 @@ pub fn Planted.max_slide(self, blend_frames: Size, rate: FrameRate) -> Size {
 
 inline fn Rig.is_planted(self, frames: Recording, at: Size, foot: Size, timing: Timing) -> Bool {
   travel = frames.point(timing.last, foot) - frames.point(timing.first, foot)
-  frames.point(at, foot).y <= F64(@planted.max_height)
-    and travel.scale(timing.per_second).length() <= F64(@planted.max_speed)
+  @planted.includes(frames.point(at, foot).y, travel, timing.per_second)
+}
+
+// Whether a foot is planted, if its velocity is `travel` times `per_second`.
+pub inline fn Planted.includes(self, height: F64, travel: Point, per_second: F64) -> Bool {
+  (height <= F64(@max_height)) & (travel.scale(per_second).length() <= F64(@max_speed))
 }
 
 // A frame's velocity, in mm a second, is the travel from `first` to `last` times `per_second`.
 data Timing { first: Size, last: Size, per_second: F64 }
 
 // Velocity is measured over about a tenth of a second, since at a high frame rate the difference
-// between two neighboring frames is mostly noise.
+// between two neighboring frames is mostly noise. That's this many frames on each side.
+pub fn Rig.reach(self) -> Size { max(@frame_rate / 20, 1) }
+
 fn Rig.timing(self, frames: Recording, at: Size) -> Timing {
-  reach = max(@frame_rate / 20, 1)
+  reach = @reach()
   first = max(at - reach, 0)
   last = min(at + reach, frames.length() - 1)
   Timing { first, last, per_second: F64(@frame_rate) / F64(max(last - first, 1)) }

@@ -5,8 +5,10 @@ import parallel
 import ./batches { Batch, Member }
 import ./blends { Best, Blends }
 import ./block { Block }
+import ./body { Rig }
 import ./comparison { Comparison, Rows }
 import ./distances { lanes }
+import ./footwork { Trial }
 import ./matrix { Cell, Matrix, run_size }
 import ./pose { squared_distance }
 import ./products { blend_distance }
@@ -14,14 +16,15 @@ import ./sections { max_starts }
 import ./smoothness { Smoothness }
 
 // The best crossing between each two sections that have one. The two sides of a crossing can be
-// blended in either direction, and its distance is that of their farthest pair of frames.
+// blended in either direction without changing which feet are planted, and its distance is that of
+// their farthest pair of frames.
 pub data Crossings { batches: List<Outline>, blocks: List<Block> }
 
 // What's kept of a batch once it has been compared.
 pub data Outline { clip: Size, members: List<Member> }
 
 // The batches are in the order of their clips.
-pub fn find(take batches: List<Batch>, smoothness: Smoothness) -> Crossings {
+pub fn find(take batches: List<Batch>, rig: Rig, smoothness: Smoothness) -> Crossings {
   outlines = batches.map(batch => Outline { clip: batch.clip, members: batch.members })
   var blocks = List<Block>()
 
@@ -30,7 +33,7 @@ pub fn find(take batches: List<Batch>, smoothness: Smoothness) -> Crossings {
   while not batches.is_empty() {
     done = outlines.size - batches.size
     count = min(wave_size, batches.size)
-    found = compare_wave(batches, count, done, smoothness)
+    found = compare_wave(batches, count, done, rig, smoothness)
     for some_blocks in take found { blocks.append(some_blocks) }
     batches.remove_range(0, count)
   }
@@ -49,6 +52,7 @@ fn compare_wave(
   batches: [Batch],
   count: Size,
   done: Size,
+  rig: Rig,
   smoothness: Smoothness,
 ) -> List<List<Block>> {
   wave = parallel.filled_by(count, i => {
@@ -61,9 +65,9 @@ fn compare_wave(
     columns = batches.size - 1 - i
     rows = wave[..min(count, columns + 1)]
     if smoothness.max_distance < u16.max_value() {
-      blocks_to<u16>(batches, rows, columns, done, smoothness)
+      blocks_to<u16>(batches, rows, columns, done, rig, smoothness)
     } else {
-      blocks_to<u32>(batches, rows, columns, done, smoothness)
+      blocks_to<u32>(batches, rows, columns, done, rig, smoothness)
     }
   })
 }
@@ -74,9 +78,11 @@ fn blocks_to<T: Cell>(
   wave: [CloseRows?],
   columns: Size,
   done: Size,
+  rig: Rig,
   smoothness: Smoothness,
 ) -> List<Block> {
-  var search = Search<T> { smoothness }, found = List<Block>()
+  var search = Search<T> { smoothness, trial: Trial.new(rig, smoothness.blend_frames) }
+  var found = List<Block>()
   other = batches[columns]
   for rows, close in wave {
     batch = batches[rows]
@@ -131,6 +137,7 @@ fn may_blend(poses: Comparison, smoothness: Smoothness) -> Bool {
 
 type Search<T> {
   smoothness: Smoothness,
+  trial: Trial,
   matrix: Matrix<T> = Matrix.new(),
   blends: Blends<T> = Blends.new(),
   // The latest crossings, as `Block.of` takes them.
@@ -182,7 +189,7 @@ fn Search.compare<T: Cell>(
     while filled < end { filled = fill(filled, end, edit @matrix) }
     if rows.clip == columns.clip { @rule_out_overlaps(section, columns) }
     @blends.find(@matrix, section.offset, section.count, columns.size - frames + 1, frames)
-    @keep_best(columns)
+    @keep_best(rows, section, columns)
   }
 }
 
@@ -197,15 +204,57 @@ fn Search.rule_out_overlaps<T: Cell>(edit self, section: Member, columns: Batch)
 }
 
 // Keeps the best of the latest blends to each of the columns' sections.
-simd fn Search.keep_best<T: Cell>(edit self, columns: Batch) {
+simd fn Search.keep_best<T: Cell>(edit self, rows: Batch, section: Member, columns: Batch) {
   limit = min(@smoothness.max_distance, T.too_far.distance() - 1)
   var present: u32 = 0
   for i, other in columns.members {
-    best = @blends.best_among(other.offset, other.count)
+    var best = @blends.best_among(other.offset, other.count)
     if best.distance > limit { continue }
+    if not @trial.keeps_feet(
+      rows.feet,
+      rows.side(section, best.row),
+      columns.side(other, best.column),
+    ) {
+      best = @best_that_keeps_feet(rows, section, columns, other, limit) else continue
+    }
+
     present |= u32(1) << i
     @found.push(best)
   }
 
   @present.push(present)
+}
+
+// Tries each blend between two sections, since the nearest has turned out to change the planted
+// feet. Ties go to the earliest column and then the earliest row, as they do in `Blends`.
+fn Search.best_that_keeps_feet<T: Cell>(
+  edit self,
+  rows: Batch,
+  section: Member,
+  columns: Batch,
+  other: Member,
+  limit: Int,
+) -> Best? {
+  var best: Best? = none, most = limit
+  for column in 0..other.count {
+    for row in 0..section.count {
+      distance = @blend_within(section.offset + row, other.offset + column, most) else continue
+      if @trial.keeps_feet(rows.feet, rows.side(section, row), columns.side(other, column)) {
+        (best, most) = (Best { row, column, distance }, Int(distance) - 1)
+      }
+    }
+  }
+
+  best
+}
+
+// The distance of the blend that starts at a cell, unless it's more than `most`.
+inline fn Search.blend_within<T: Cell>(self, row: Size, column: Size, most: Int) -> u32? {
+  var distance: u32 = 0
+  for k in 0..@smoothness.blend_frames {
+    distance = max(distance, @matrix.at(row + k, column + k).distance())
+    if distance > most { return none }
+  }
+
+  distance
 }

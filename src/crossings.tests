@@ -1,12 +1,13 @@
 import random
 import vectors { vec3 }
-import ./body { Feet }
+import ./body { Feet, FrameRate, Planted }
 import ./clip { Capture, Clip }
-import ./figures { clip_of, clips_of, figure, frames_of, repetition, rig, still }
-import ./gyms { Crossing, crossings_of, listed, random_clips }
+import ./figures { clip_of, clips_of, figure, frames_of, in_millimetres, repetition, rig, still }
+import ./gyms { Crossing, crossings_of, listed, random_clips, shuffling_clips }
 import ./motion_graph { Spot }
-import ./plain_body { plain_pose }
-import ./pose
+import ./plain_body { plain_feet, plain_pose, plain_stance }
+import ./pose { Pose }
+import ./recording { Frame }
 
 data PlainStart { spot: Spot, section: Int, feet: Feet }
 
@@ -34,25 +35,57 @@ fn plain_starts(clips: [Clip], blend_frames: Int) -> List<PlainStart> {
   starts
 }
 
-// The test figure's hips stay at the origin, so its recorded positions can be compared directly.
-fn plain_slide(a: Capture, a_frame: Int, b: Capture, b_frame: Int) -> F64 {
-  var squares = 0.0
+// A plain pose has six values for each joint, which begin with its x, y and z.
+fn plain_slide(a: Pose, b: Pose, feet: Feet) -> F64 {
+  var squares = 0
   for (joint, side) in [(3, Feet.left), (4, Feet.right)] {
-    if a.clip.feet[a_frame] == side or a.clip.feet[a_frame] == :both {
-      squares += (a.frames.point(a_frame, joint) - b.frames.point(b_frame, joint)).xz()
-        .length_squared()
-    }
+    if feet != side and feet != :both { continue }
+    for at in [6 * joint, 6 * joint + 2] { squares += (Int(a.values[at]) - b.values[at]).pow(2) }
   }
 
-  squares.sqrt()
+  F64(squares).sqrt()
+}
+
+// Plays a blend between a few frames of each of its clips, and looks at its feet.
+fn plain_keeps_feet(
+  clips: [List<Frame>],
+  from: PlainStart,
+  to: PlainStart,
+  frames: Int,
+  rate: FrameRate,
+) -> Bool {
+  (played, leaving) =
+    (clips[from.spot.clip][..from.spot.frame], clips[from.spot.clip][from.spot.frame..])
+  entering = clips[to.spot.clip][to.spot.frame..].first_items(frames + rate / 10)
+  placement = plain_stance(leaving[0]).after(plain_stance(entering[0]).inverse())
+  var shown = copy played.last_items(rate / 10)
+  start = shown.size
+  for i, frame in entering {
+    placed = frame.map(point => placement.apply(point))
+    weight = F64(i + 1) / F64(frames + 1)
+    shown.push(
+      in_millimetres(
+        if i < frames {
+          List.filled_by(placed.size, joint => leaving[i][joint].mix(placed[joint], weight))
+        } else {
+          placed
+        }
+      )
+    )
+  }
+
+  List
+    .filled_by(frames, i => plain_feet(shown, start + i, rate, Planted {}))
+    .all(it => it == from.feet)
 }
 
 // Tries every pair of starts, with the plain distance.
-fn plain_find(clips: [Capture], smoothness: Smoothness) -> List<Crossing> {
-  starts = plain_starts(clips_of(clips), smoothness.blend_frames)
-  poses = clips.map(clip => {
-    frames = frames_of(clip.frames)
-    List.filled_by(frames.size, at => plain_pose(frames, at, 30) else panic("it's of human size"))
+fn plain_find(clips: [Capture], smoothness: Smoothness, rate: FrameRate) -> List<Crossing> {
+  blend_frames = smoothness.blend_frames
+  starts = plain_starts(clips_of(clips), blend_frames)
+  recorded = clips.map(clip => frames_of(clip.frames))
+  poses = recorded.map(frames => {
+    List.filled_by(frames.size, at => plain_pose(frames, at, rate) else panic("it's of human size"))
   })
 
   var best = Map<(Int, Int), Crossing>()
@@ -60,31 +93,34 @@ fn plain_find(clips: [Capture], smoothness: Smoothness) -> List<Crossing> {
     for first in starts[..i] {
       (a, b) = (first.spot, second.spot)
       if first.feet != second.feet { continue }
-      if a.clip == b.clip and b.frame - a.frame < smoothness.blend_frames { continue }
+      if a.clip == b.clip and b.frame - a.frame < blend_frames { continue }
       var distance = 0
-      for k in 0..smoothness.blend_frames {
+      for k in 0..blend_frames {
         distance =
           max(distance, pose.distance(poses[a.clip][k + a.frame], poses[b.clip][k + b.frame]))
       }
 
+      sections = (first.section, second.section)
       if distance > smoothness.max_distance { continue }
+      if best.get(sections) is some(kept) and kept.distance <= distance { continue }
       slides = List.filled_by(
-        smoothness.blend_frames,
-        k => plain_slide(clips[a.clip], k + a.frame, clips[b.clip], k + b.frame),
+        blend_frames,
+        k => plain_slide(poses[a.clip][k + a.frame], poses[b.clip][k + b.frame], first.feet),
       )
       if slides.any(slide => slide > F64(smoothness.max_slide)) { continue }
-      crossing = Crossing { a, b, distance: u32(distance) }
-      edit kept = best.get_or_insert((first.section, second.section), crossing)
-      if crossing.distance < kept.distance { kept = crossing }
+      if plain_keeps_feet(recorded, first, second, blend_frames, rate)
+          and plain_keeps_feet(recorded, second, first, blend_frames, rate) {
+        best[sections] = Crossing { a, b, distance: u32(distance) }
+      }
     }
   }
 
   best.values()
 }
 
-fn expect_plain_crossings(clips: [Capture], smoothness: Smoothness) {
-  expect listed(crossings_of(clips, smoothness)).sorted_by(it => (it.a, it.b))
-    == plain_find(clips, smoothness).sorted_by(it => (it.a, it.b))
+fn expect_plain_crossings(clips: [Capture], smoothness: Smoothness, rate: FrameRate = 30) {
+  expect listed(crossings_of(clips, smoothness, rate)).sorted_by(it => (it.a, it.b))
+    == plain_find(clips, smoothness, rate).sorted_by(it => (it.a, it.b))
 }
 
 test "finds the crossings that trying every pair does" (seed: u32) {
@@ -96,6 +132,20 @@ test "finds the crossings that trying every pair does" (seed: u32) {
     max_distance,
     max_slide: [5, 8, 45][rng.below(3)],
   })
+}
+
+test "finds the best of those that keep their feet, when nearer ones don't" (seed: u32) {
+  var rng = random.new(seed)
+  rate = [10, 30, 70, 120][rng.below(4)]
+  expect_plain_crossings(
+    shuffling_clips(edit rng, rate, length: 25),
+    Smoothness {
+      blend_frames: 1 + rng.below(12),
+      max_distance: [20_000, 1 << 40][rng.below(2)],
+      max_slide: [45, 1 << 20][rng.below(2)],
+    },
+    rate,
+  )
 }
 
 test "finds them across several batches, and with long blends" {

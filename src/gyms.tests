@@ -71,7 +71,7 @@ pub fn crossings_of(clips: [Capture], smoothness: Smoothness, rate: FrameRate = 
     batches.append(batches_of(clip, index, rig(rate), smoothness.blend_frames))
   }
 
-  crossings.find(batches, smoothness)
+  crossings.find(batches, rig(rate), smoothness)
 }
 
 pub fn graph_of(clips: [Capture], blend_frames: BlendFrames = 4) -> MotionGraph {

@@ -74,7 +74,7 @@ fn load_gym(catalog: Catalog, smoothness: Smoothness) -> Gym {
   var batches = List<Batch>()
   for clip_batches in take kept { batches.append(clip_batches) }
 
-  found = crossings.find(batches, smoothness)
+  found = crossings.find(batches, catalog.rig, smoothness)
   motion = MotionGraph.new(loaded.clips, found, smoothness.blend_frames)
   Gym { loaded, motion }
 }
@@ -106,7 +106,8 @@ fn rehearse(folder: cli.File, items: Routine, options: JoinOptions) -> Performan
 
   claim if succeeds { follows_rules(result.loaded.clips, result.steps) }
 
-  // Each blend keeps to the tolerance, and to the limit on dragging a planted foot.
+  // Each blend keeps to the tolerance, and to the limit on dragging a planted foot, and has passed
+  // the trial of its feet.
   claim if succeeds {
     every step in result.steps {
       options.smoothness(result.loaded.rig).allows(result.loaded, result.recordings, step)

@@ -197,12 +197,13 @@ test "a blend doesn't jerk a planted foot up" with scenarios {
   })
 }
 
-// The left foot skims the floor in both clips, too fast to be planted.
+// The left foot skims the floor in both clips, too fast to be planted. Each ends as it begins.
 test "a blend doesn't plant a foot by bringing it to a stop" with scenarios {
-  forward = List.filled_by(16, i => figure(step: 11 * i - 110))
-  backward = List.filled_by(16, i => figure(step: -11 * i))
+  forward = List.filled_by(16, i => figure(step: 11 * (i % 10)))
+  backward = List.filled_by(16, i => figure(step: -11 * (i % 10)))
   with_gym(() => {
     expect plan_across(forward, forward, "--blend 6 --tolerance 200") == 0
+    expect plan_across(backward, backward, "--blend 6 --tolerance 200") == 0
     expect plan_across(forward, backward, "--blend 6 --tolerance 200") == 1
   })
 }

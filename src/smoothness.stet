@@ -2,6 +2,7 @@
 // positions, so a slip in the vector code or in the packed crossings can't get past it.
 import ./body { Feet }
 import ./clip { BlendFrames }
+import ./footwork { Footwork, Side, Trial }
 import ./library { Library, Recordings }
 import ./playback { Step }
 import ./pose { Pose, squared_distance }
@@ -23,7 +24,8 @@ pub spec fn Smoothness.allows(self, loaded: Library, recordings: Recordings, ste
   @allows_blend(loaded, recordings, from.range, to.range)
 }
 
-// Both sides last as long as a blend should, and each pair of their frames is close.
+// Both sides last as long as a blend should, each pair of their frames is close, and mixing them
+// doesn't change which feet are planted.
 spec fn Smoothness.allows_blend(
   self,
   loaded: Library,
@@ -34,6 +36,7 @@ spec fn Smoothness.allows_blend(
   from.end - from.start == @blend_frames
     and to.end - to.start == @blend_frames
     and every k in 0..@blend_frames { @allows_pair(loaded, recordings, from, to, k) }
+    and @keeps_feet(loaded, recordings, from, to)
 }
 
 // The poses that are `k` frames into each side are within the tolerance, and so are their planted
@@ -61,6 +64,24 @@ fn posed_frame(loaded: Library, recordings: Recordings, range: Range, k: Size) -
   frame = range.start + k
   feet = try (try loaded.clips.get(range.clip)).feet.get(frame)
   PosedFrame { pose: try loaded.rig.pose(try recordings.get(range.clip), frame), feet }
+}
+
+// The search uses the same trial, but not on the same copy of the feet.
+fn Smoothness.keeps_feet(
+  self,
+  loaded: Library,
+  recordings: Recordings,
+  from: Range,
+  to: Range,
+) -> Bool {
+  leaving = Footwork.of(recordings[from.clip], loaded.rig, from.start, from.end)
+  entering = Footwork.of(recordings[to.clip], loaded.rig, to.start, to.end)
+  var trial = Trial.new(loaded.rig, @blend_frames)
+  trial.keeps_feet(
+    loaded.clips[from.clip].feet[from.start],
+    Side { footwork: leaving, frame: from.start },
+    Side { footwork: entering, frame: to.start },
+  )
 }
 
 pub fn Smoothness.check(self, loaded: Library, recordings: Recordings, steps: [Step]) -> Bool {
@@ -94,7 +115,7 @@ fn Smoothness.check_blend(
     if not @check_pair(loaded, recordings, from, to, k) { return false }
   }
 
-  true
+  @keeps_feet(loaded, recordings, from, to)
 }
 
 fn Smoothness.check_pair(

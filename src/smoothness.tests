@@ -47,6 +47,12 @@ test "a planted foot may be dragged as far as the limit, and a lifted one farthe
   expect accepts_blend(still(3, left_foot: 200), List.filled(3, figure(0, 200, step: 30)))
 }
 
+test "a blend that would move a planted foot too fast is refused" {
+  loose = Smoothness { ..limits, max_distance: 10_000 }
+  expect accepts_blend(still(3), still(3, left_foot: 40), loose)
+  expect not accepts_blend(still(3), still(3, left_foot: 44), loose)
+}
+
 test "a rough blend is found wherever it comes, and however often the others do" {
   (a, b) = (still(3), still(5) + still(5, hand: 300))
   smooth = Step.blend(placed(0, 0, 3), placed(1, 0, 3))

@@ -1,0 +1,159 @@
+// Tries out a blend on the feet alone. It isn't enough that its two sides have the same feet
+// planted: going from one to the other can hurry a planted foot, or stop one that skims the floor.
+import vectors { vec3 }
+import ./body { Feet, FrameRate, Planted, Rig }
+import ./clip { BlendFrames }
+import ./placement { Placement, Point }
+import ./recording { Recording }
+import ./stances { Stances }
+
+// How many frames the vector code works on at once.
+const lanes = 8
+
+// Where the feet go in some of a clip's frames, and in those that their speeds are measured over.
+pub type Footwork {
+  start: Size,
+  clip_length: Size,
+  stances: Stances,
+  // The left foot's x, y and z and then the right's, from `Rig.reach` frames before `start`. Each
+  // has room for a whole vector at its end.
+  tracks: List<i32>,
+  track_size: Size,
+}
+
+// For blends of the frames from `start` up to `end`.
+pub fn Footwork.of(frames: Recording, rig: Rig, start: Size, end: Size) -> Footwork {
+  var stances = Stances.new()
+  for at in start..end { stances.add(at, rig.skeleton.stance(frames, at)) }
+
+  (reach, clip_length) = (rig.reach(), frames.length())
+  track_size = end - start + 2 * reach + lanes
+  var tracks = List.filled(6 * track_size, i32(0))
+  for side, foot in rig.skeleton.feet() {
+    for axis in 0..3 {
+      edit track = tracks.chunk(3 * side + axis, track_size)
+      for at in max(start - reach, 0)..min(end + reach, clip_length) {
+        track[at - start + reach] = frames.along(axis, at)[foot]
+      }
+    }
+  }
+
+  Footwork { start, clip_length, stances, tracks, track_size }
+}
+
+inline fn Footwork.stance(self, frame: Size) -> Placement {
+  (@stances.at(frame) else panic("the footwork has the blend's frames")).placement()
+}
+
+// One foot's x, y and z, from `at` on in its tracks.
+inline fn Footwork.points(self, side: Size, at: Size) -> [[F64; lanes]; 3] {
+  var found = [[0.0; lanes]; 3]
+  for axis in 0..3 {
+    track = @tracks[(3 * side + axis) * @track_size + at..][..lanes]
+    for k in 0..lanes { found[axis][k] = F64(track[k]) }
+  }
+
+  found
+}
+
+// One side of a blend, which begins at `frame` of its clip.
+pub data Side { footwork: read Footwork, frame: Size }
+
+// A blend is tried with `reach` frames of its first clip before it, and of its second after it.
+pub type Trial {
+  planted: Planted,
+  frame_rate: FrameRate,
+  reach: Size,
+  frames: BlendFrames,
+  weights: List<F64>,  // How much each of those frames takes of the second clip.
+  // One foot's x, y and z in those frames, as they'd be rendered.
+  path: [List<F64>; 3],
+}
+
+pub fn Trial.new(rig: Rig, frames: BlendFrames) -> Trial {
+  reach = rig.reach()
+  size = frames + 2 * reach + lanes
+  Trial {
+    planted: rig.planted,
+    frame_rate: rig.frame_rate,
+    reach,
+    frames,
+    weights: List.filled_by(
+      size,
+      at => F64((at - reach + 1).clamp(0, frames + 1)) / F64(frames + 1),
+    ),
+    path: [List.filled(size, 0.0), List.filled(size, 0.0), List.filled(size, 0.0)],
+  }
+}
+
+// Whether just these feet are planted in every frame of the blend, whichever side it starts from.
+pub simd fn Trial.keeps_feet(edit self, feet: Feet, a: Side, b: Side) -> Bool {
+  (a_stance, b_stance) = (a.footwork.stance(a.frame), b.footwork.stance(b.frame))
+  @keeps_feet_from(feet, a, b, a_stance.after(b_stance.inverse()))
+    and @keeps_feet_from(feet, b, a, b_stance.after(a_stance.inverse()))
+}
+
+// `placement` lines `to` up with `from`.
+inline fn Trial.keeps_feet_from(
+  edit self,
+  feet: Feet,
+  from: Side,
+  to: Side,
+  placement: Placement,
+) -> Bool {
+  // These are the first and last of the path's frames that the clips have.
+  first = max(@reach - from.frame, 0)
+  last = @reach + min(@frames + @reach, to.footwork.clip_length - to.frame) - 1
+  for side, is_planted in [feet is :left | :both, feet is :right | :both] {
+    @trace_foot(side, from, to, placement)
+    for edit track in @path {
+      for at in 0..first { track[at] = track[first] }
+      for at in last + 1..@frames + 2 * @reach { track[at] = track[last] }
+    }
+
+    if @count_planted(first, last) != (if is_planted { @frames } else { 0 }) { return false }
+  }
+
+  true
+}
+
+inline fn Trial.trace_foot(edit self, side: Size, from: Side, to: Side, placement: Placement) {
+  for at in 0..@frames + 2 * @reach by lanes {
+    leaving = from.footwork.points(side, from.frame - from.footwork.start + at)
+    entering = to.footwork.points(side, to.frame - to.footwork.start + at)
+    weights = @weights[at..][..lanes]
+    var mixed = [[0.0; lanes]; 3]
+    for k in 0..lanes {
+      point = lane(leaving, k).mix(placement.apply(lane(entering, k)), weights[k])
+      (mixed[0][k], mixed[1][k], mixed[2][k]) = (point.x.round(), point.y.round(), point.z.round())
+    }
+
+    for axis in 0..3 { @path[axis][at..][..lanes].copy_from(mixed[axis]) }
+  }
+}
+
+// In how many of the blend's frames the path's foot is planted.
+inline fn Trial.count_planted(self, first: Size, last: Size) -> Int {
+  var count = 0
+  for at in 0..@frames by lanes {
+    (before, now, after) = (@points(at), @points(at + @reach), @points(at + 2 * @reach))
+    for k in 0..lanes {
+      span = min(at + k + 2 * @reach, last) - max(at + k, first)
+      per_second = F64(@frame_rate) / F64(max(span, 1))
+      is_planted = @planted.includes(now[1][k], lane(after, k) - lane(before, k), per_second)
+      count += Int(is_planted & (at + k < @frames))
+    }
+  }
+
+  count
+}
+
+inline fn Trial.points(self, at: Size) -> [[F64; lanes]; 3] {
+  var found = [[0.0; lanes]; 3]
+  for axis in 0..3 { found[axis].copy_from(@path[axis][at..][..lanes]) }
+  found
+}
+
+inline fn lane(points: [[F64; lanes]; 3], k: Size) -> Point {
+  vec3(points[0][k], points[1][k], points[2][k])
+}
