@@ -210,7 +210,7 @@ simd fn Search.keep_best<T: Cell>(edit self, rows: Batch, section: Member, colum
   for i, other in columns.members {
     var best = @blends.best_among(other.offset, other.count)
     if best.distance > limit { continue }
-    if not @trial.keeps_feet(
+    if not @trial.quickly_keeps_feet(
       rows.feet,
       rows.side(section, best.row),
       columns.side(other, best.column),
@@ -239,7 +239,11 @@ fn Search.best_that_keeps_feet<T: Cell>(
   for column in 0..other.count {
     for row in 0..section.count {
       distance = @blend_within(section.offset + row, other.offset + column, most) else continue
-      if @trial.keeps_feet(rows.feet, rows.side(section, row), columns.side(other, column)) {
+      if @trial.quickly_keeps_feet(
+        rows.feet,
+        rows.side(section, row),
+        columns.side(other, column),
+      ) {
         (best, most) = (Best { row, column, distance }, Int(distance) - 1)
       }
     }

@@ -19,6 +19,18 @@ pub type Footwork {
   // has room for a whole vector at its end.
   tracks: List<i32>,
   track_size: Size,
+  balls: [Ball; 2],
+}
+
+// A foot stays within `radius` of `center` in all of those frames.
+data Ball { center: Point, radius: F64 }
+
+fn Ball.around(points: [Point]) -> Ball {
+  var sum = vec3(0.0, 0.0, 0.0), radius = 0.0
+  for point in points { sum += point }
+  center = sum.scale(1.0 / F64(points.size))
+  for point in points { radius = max(radius, (point - center).length()) }
+  Ball { center, radius }
 }
 
 // For blends of the frames from `start` up to `end`.
@@ -27,18 +39,23 @@ pub fn Footwork.of(frames: Recording, rig: Rig, start: Size, end: Size) -> Footw
   for at in start..end { stances.add(at, rig.skeleton.stance(frames, at)) }
 
   (reach, clip_length) = (rig.reach(), frames.length())
+  (first, after) = (max(start - reach, 0), min(end + reach, clip_length))
   track_size = end - start + 2 * reach + lanes
   var tracks = List.filled(6 * track_size, i32(0))
   for side, foot in rig.skeleton.feet() {
     for axis in 0..3 {
       edit track = tracks.chunk(3 * side + axis, track_size)
-      for at in max(start - reach, 0)..min(end + reach, clip_length) {
-        track[at - start + reach] = frames.along(axis, at)[foot]
-      }
+      for at in first..after { track[at - start + reach] = frames.along(axis, at)[foot] }
     }
   }
 
-  Footwork { start, clip_length, stances, tracks, track_size }
+  [left, right] = rig.skeleton.feet()
+  balls = [
+    Ball.around(List.filled_by(after - first, i => frames.point(first + i, left))),
+    Ball.around(List.filled_by(after - first, i => frames.point(first + i, right))),
+  ]
+
+  Footwork { start, clip_length, stances, tracks, track_size, balls }
 }
 
 inline fn Footwork.stance(self, frame: Size) -> Placement {
@@ -86,6 +103,8 @@ pub fn Trial.new(rig: Rig, frames: BlendFrames) -> Trial {
   }
 }
 
+inline fn planted_sides(feet: Feet) -> [Bool; 2] { [feet is :left | :both, feet is :right | :both] }
+
 // Whether just these feet are planted in every frame of the blend, whichever side it starts from.
 pub simd fn Trial.keeps_feet(edit self, feet: Feet, a: Side, b: Side) -> Bool {
   (a_stance, b_stance) = (a.footwork.stance(a.frame), b.footwork.stance(b.frame))
@@ -104,7 +123,7 @@ inline fn Trial.keeps_feet_from(
   // These are the first and last of the path's frames that the clips have.
   first = max(@reach - from.frame, 0)
   last = @reach + min(@frames + @reach, to.footwork.clip_length - to.frame) - 1
-  for side, is_planted in [feet is :left | :both, feet is :right | :both] {
+  for side, is_planted in planted_sides(feet) {
     @trace_foot(side, from, to, placement)
     for edit track in @path {
       for at in 0..first { track[at] = track[first] }
@@ -156,4 +175,40 @@ inline fn Trial.points(self, at: Size) -> [[F64; lanes]; 3] {
 
 inline fn lane(points: [[F64; lanes]; 3], k: Size) -> Point {
   vec3(points[0][k], points[1][k], points[2][k])
+}
+
+// The same answer as `keeps_feet`, for sides that both have these feet planted. It's much quicker
+// for feet that hardly move, as they don't between most repetitions.
+pub fn Trial.quickly_keeps_feet(edit self, feet: Feet, a: Side, b: Side) -> Bool {
+  @surely_keeps_feet(feet, a, b) or @keeps_feet(feet, a, b)
+}
+
+// Rounding moves a point by less than this, in mm.
+const rounding = 0.9
+
+// A mixed foot stays as near to a point that glides from one ball's center to the other's as the
+// recorded feet do to theirs. That limits its speed, and its height is between theirs.
+fn Trial.surely_keeps_feet(self, feet: Feet, a: Side, b: Side) -> Bool {
+  if @is_near_an_end(a) or @is_near_an_end(b) { return false }
+  placement = a.footwork.stance(a.frame).after(b.footwork.stance(b.frame).inverse())
+  share = min(F64(2 * @reach) / F64(@frames + 1), 1.0)
+  most_travel = F64(@planted.max_speed) * F64(2 * @reach) / F64(@frame_rate)
+  for side, is_planted in planted_sides(feet) {
+    (from, to) = (a.footwork.balls[side], b.footwork.balls[side])
+    radius = max(from.radius, to.radius) + rounding
+    is_sure = if is_planted {
+      2.0 * radius + share * (from.center - placement.apply(to.center)).length() <= most_travel
+    } else {
+      min(from.center.y, to.center.y) - radius > F64(@planted.max_height)
+    }
+
+    if not is_sure { return false }
+  }
+
+  true
+}
+
+// Speeds are measured over fewer frames there.
+inline fn Trial.is_near_an_end(self, side: Side) -> Bool {
+  side.frame < @reach or side.frame + @frames + @reach > side.footwork.clip_length
 }

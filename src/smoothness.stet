@@ -66,7 +66,7 @@ fn posed_frame(loaded: Library, recordings: Recordings, range: Range, k: Size) -
   PosedFrame { pose: try loaded.rig.pose(try recordings.get(range.clip), frame), feet }
 }
 
-// The search uses the same trial, but not on the same copy of the feet.
+// The search uses the same trial, but has a shortcut and its own copy of the feet.
 fn Smoothness.keeps_feet(
   self,
   loaded: Library,
