@@ -44,6 +44,9 @@ ClipError is Shown {
 }
 
 pub fn Clip.new(take name: Text, frames: Recording, marked: [Part], rig: Rig) -> Clip {
+  // No mark is lost, changed or made up.
+  claim if succeeds { result.name == old name and result.has_just(marked) }
+
   length = frames.length()
   if length == 0 { fail ClipError.no_frames }
   parts = marked.sorted_by(part => part.start)
@@ -52,6 +55,10 @@ pub fn Clip.new(take name: Text, frames: Recording, marked: [Part], rig: Rig) ->
 
   feet = List.filled_by(length, at => rig.feet(frames, at))
   Clip { name, feet, stances: stances_between(parts, frames, rig), parts }
+}
+
+pub spec fn Clip.has_just(self, marked: [Part]) -> Bool {
+  (every part in marked { @parts.has(part) }) and every part in @parts { marked.has(part) }
 }
 
 fn stances_between(parts: [Part], frames: Recording, rig: Rig) -> Stances {

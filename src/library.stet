@@ -53,20 +53,48 @@ pub fn Catalog.load<T: Copy + Owned>(
   self,
   keep: concurrent fn(Capture, Size) -> T,
 ) -> (Library, List<T>) {
+  claim if succeeds { @lists(result.0.clips) }
+
   loaded = cores.map(List.filled_by(@entries.size, index => index), index => {
     (capture, checksum) = @read_clip(@entries[index])
     kept = keep(capture, index)
     (take capture.clip, checksum, kept)
   })
 
+  prove loaded.size == @entries.size and every i, it in loaded { @entries[i].describes(it.0) }
+
   var clips = List<Clip>(), checksums = List<u64>(), all_kept = List<T>()
-  for (clip, checksum, kept) in take loaded {
+  for index, (clip, checksum, kept) in take loaded {
+    invariant clips.size == index and every i, it in clips { @entries[i].describes(it) }
+
     clips.push(clip)
     checksums.push(checksum)
     all_kept.push(kept)
   }
 
   (Library { rig: @rig, clips, checksums }, all_kept)
+}
+
+// The clips are those that library.json lists, with the parts that it marks.
+pub spec fn Catalog.lists(self, clips: [Clip]) -> Bool {
+  clips.size == @entries.size and every i, clip in clips { @entries[i].describes(clip) }
+}
+
+spec fn ClipEntry.describes(self, clip: Clip) -> Bool {
+  clip.name == @name
+    and (every it in @repetitions {
+      clip.parts.has(Part { start: it.start, end: it.end, exercise: it.exercise })
+    })
+    and (every it in @protected { clip.parts.has(Part { start: it.start, end: it.end }) })
+    and every part in clip.parts {
+      if part.exercise is some(exercise) {
+        any it in @repetitions {
+          it.exercise == exercise and it.start == part.start and it.end == part.end
+        }
+      } else {
+        @protected.has(Span { start: part.start, end: part.end })
+      }
+    }
 }
 
 // Reads some of a loaded library's clips again. It fails if one has changed, since its planted feet
@@ -110,6 +138,8 @@ fn Catalog.read_frames(self, entry: ClipEntry) -> (Recording, u64) {
 }
 
 fn Catalog.read_clip(self, entry: ClipEntry) -> (Capture, u64) {
+  claim if succeeds { entry.describes(result.0.clip) }
+
   (frames, checksum) = @read_frames(entry)
   parts = entry.repetitions.map(it => Part { start: it.start, end: it.end, exercise: it.exercise })
     + entry.protected.map(span => Part { start: span.start, end: span.end })

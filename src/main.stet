@@ -67,6 +67,9 @@ fn JoinOptions.smoothness(self, rig: Rig) -> Smoothness {
 data Gym { loaded: Library, motion: MotionGraph }
 
 fn load_gym(catalog: Catalog, smoothness: Smoothness) -> Gym {
+  // Every rule about a clip's parts is about the ones that library.json marks.
+  claim if succeeds { catalog.lists(result.loaded.clips) }
+
   (loaded, kept) = catalog.load(
     (capture, index) => batches_of(capture, index, catalog.rig, smoothness.blend_frames)
   )
@@ -81,6 +84,7 @@ fn load_gym(catalog: Catalog, smoothness: Smoothness) -> Gym {
 
 // The graph is dropped once this returns.
 fn plan_routine(catalog: Catalog, items: Routine, smoothness: Smoothness) -> (Library, Sequence) {
+  claim if succeeds { catalog.lists(result.0.clips) }
   claim if succeeds {
     is_playable(result.0.clips, result.1.ranges, result.1.blend_frames)
       and repetitions_done(result.0.clips, result.1.ranges) == written_out(items)
@@ -99,6 +103,10 @@ fn plan_routine(catalog: Catalog, items: Routine, smoothness: Smoothness) -> (Li
 data Performance { loaded: Library, recordings: Recordings, steps: List<Step> }
 
 fn rehearse(folder: cli.File, items: Routine, options: JoinOptions) -> Performance {
+  claim if succeeds {
+    any library.open(_) returned opened { opened.lists(result.loaded.clips) }
+  }
+
   // The steps play just the routine's repetitions, in order, and keep to the rules for joins.
   claim if succeeds {
     repetitions_played(result.loaded.clips, result.steps) == written_out(items)
