@@ -11,13 +11,13 @@ import ./crossings
 import ./distances { Packed }
 import ./library { Catalog, Library, Recordings }
 import ./matrix { Matrix }
-import ./motion_graph { MotionGraph }
+import ./motion_graph { Join, MotionGraph }
 import ./planner { Unplayable }
 import ./playback { Step }
 import ./pose { Pose }
 import ./routine { written_out }
 import ./rules { follows_rules, repetitions_played }
-import ./sequence { Sequence, is_playable, repetitions_done }
+import ./sequence { Range, Sequence, is_playable, repetitions_done }
 import ./smoothness { Smoothness }
 
 // Finds where a coach can move smoothly from one exercise animation to another.
@@ -209,6 +209,7 @@ fn print_joins(folder: cli.File, options: JoinOptions) {
     add("from_clip,from_frame,to_clip,to_frame,frames,distance\n")
     for junction in motion.junctions {
       for join in motion.joins_from(junction) {
+        if not is_safe(loaded, motion, join) { panic("a kept join follows the rules") }
         for spot in [join.from, join.to] {
           writer.write_cell(loaded.clips[spot.clip].name)
           writer.write_cell("{spot.frame}")
@@ -220,6 +221,13 @@ fn print_joins(folder: cli.File, options: JoinOptions) {
       }
     }
   })
+}
+
+// The check that a sequence's blends get, for protected parts and planted feet.
+fn is_safe(loaded: Library, motion: MotionGraph, join: Join) -> Bool {
+  before = Range { clip: join.from.clip, start: join.from.frame, end: join.from.frame }
+  after = Range { clip: join.to.clip, start: motion.landing(join), end: motion.landing(join) }
+  sequence.check_blend(loaded.clips, before, after, motion.blend_frames)
 }
 
 fn print_distances(folder: cli.File, row_clip: Str, column_clip: Str) {

@@ -1,8 +1,11 @@
 // These tests run the real main on a simulated machine.
+import random
 import vectors { vec3 }
 import server/scenarios { CommandResult, run_command, write_file }
+import ./clip { Clip }
 import ./clip_file
-import ./figures { exercise_clip, figure, frames_of, joint_names, still }
+import ./figures { clips_of, exercise_clip, figure, frames_of, joint_names, still }
+import ./gyms { crossings_of, joins_of, random_clips }
 import ./recording { Frame }
 
 fn write_clip(name: Str, frames: [Frame]) {
@@ -100,6 +103,39 @@ test "joins lists the kept joins" with scenarios {
     expect run_command("joins gym --blend 5 --tolerance 5").stdout
       .contains("squat,11,lunge,0,5,100\n")
     expect run_command("joins gym --blend 0").exit_code == 2
+  })
+}
+
+// The parts are listed from last to first.
+fn entry_of(clip: Clip) -> Text {
+  var repetitions = List<Text>(), protected = List<Text>()
+  for part in reverse clip.parts {
+    span = "\"start\":{part.start},\"end\":{part.end}"
+    if part.exercise is some(name) {
+      repetitions.push("\{\"exercise\":\"{name}\",{span}}")
+    } else {
+      protected.push("\{{span}}")
+    }
+  }
+
+  "\{\"name\":\"{clip.name}\",\"repetitions\":[{repetitions.join(",")}],"
+    + "\"protected\":[{protected.join(",")}]}"
+}
+
+test "joins prints the whole graph of a library that's read from files" (seed: u32) with scenarios {
+  var rng = random.new(seed)
+  captures = random_clips(edit rng, scenes: 12, length: 7)
+  smoothness = Smoothness { blend_frames: 2, max_distance: 20 * 20 * 6, max_slide: 15 }
+  motion = MotionGraph.new(clips_of(captures), crossings_of(captures, smoothness), 2)
+  expected = joins_of(motion).map(it => {
+    "clip{it.from.clip},{it.from.frame},clip{it.to.clip},{it.to.frame},2,{it.distance}\n"
+  })
+
+  with_gym(() => {
+    for capture in captures { write_clip(capture.clip.name, frames_of(capture.frames)) }
+    write_manifest(captures.map(capture => entry_of(capture.clip)).join(","))
+    printed = run_command("joins gym --blend 2 --tolerance 20")
+    expect printed.exit_code == 0 and printed.stdout.cut('\n').1 == expected.join("")
   })
 }
 

@@ -52,7 +52,7 @@ pub spec fn keeps_parts_whole(clips: [Clip], range: Range) -> Bool {
 }
 
 // No frame on either side of the blend is protected, and they all have the same feet planted.
-spec fn is_safe_blend(clips: [Clip], before: Range, after: Range, frames: Int) -> Bool {
+pub spec fn is_safe_blend(clips: [Clip], before: Range, after: Range, frames: Int) -> Bool {
   before.clip < clips.size
     and after.clip < clips.size
     and 0 <= before.end < before.end + frames <= clips[before.clip].feet.size
@@ -98,7 +98,7 @@ fn check_range(clips: [Clip], range: Range) -> Bool {
     )
 }
 
-fn check_blend(clips: [Clip], before: Range, after: Range, frames: BlendFrames) -> Bool {
+pub fn check_blend(clips: [Clip], before: Range, after: Range, frames: BlendFrames) -> Bool {
   require before.clip < clips.size, after.clip < clips.size
   claim result == is_safe_blend(clips, before, after, frames)
 
