@@ -4,7 +4,7 @@
 // A few joins show that most nodes are live, so only the rest are searched in full.
 import graph { Graph }
 import ./clip { Clip }
-import ./motion_graph { MotionGraph }
+import ./motion_graph { Join, MotionGraph }
 
 // For each clip, how many of its nodes are live. Those are always its first ones.
 pub fn live_counts(clips: [Clip], motion: MotionGraph) -> List<Size> {
@@ -78,15 +78,25 @@ fn moves_of(clips: [Clip], motion: MotionGraph, rest: Numbering) -> Graph {
     for node in rest.firsts[i] + 1..rest.firsts[i + 1] { edges.push((node - 1, node)) }
   }
 
-  for junction in motion.junctions {
+  // For each clip, the earliest landing of a join from further on in the junction's clip. A join
+  // that lands no earlier is left out, since the coach could play on and take that one instead.
+  var earliest = List.filled(clips.size, Int.max_value())
+  for index, junction in reverse motion.junctions {
+    if motion.junctions.get(index + 1)?.clip != junction.clip { earliest.fill(Int.max_value()) }
     if rest.known[junction.clip] >= junction.first + junction.count { continue }
+    var needed = List<Join>()
     for link in motion.links[junction.batch] {
       motion.each_join(junction, link, join => {
-        from = rest.node(join.from.clip, join.from.frame)
-        if from != 0 {
-          edges.push((from, rest.node(join.to.clip, motion.landing(join))))
-        }
+        if motion.landing(join) < earliest[join.to.clip] { needed.push(join) }
       })
+    }
+
+    for join in needed {
+      earliest[join.to.clip] = min(earliest[join.to.clip], motion.landing(join))
+      from = rest.node(join.from.clip, join.from.frame)
+      if from != 0 {
+        edges.push((from, rest.node(join.to.clip, motion.landing(join))))
+      }
     }
   }
 
