@@ -30,7 +30,8 @@
 - A join within one clip doesn't blend a frame with one that's less than a blend's length away.
 - A crossing is only kept if the frames that its blend makes have the same feet planted as its two
   sides, whichever side it starts from. They're measured as a clip's are, with the first side played
-  before them and the second after. If the nearest crossing fails, the nearest that passes is kept.
+  before them and the second after. If the nearest crossing between two sections fails, each frame of
+  the later section is tried with its nearest partner, and the best of those that pass is kept.
 - Whatever the tolerance, a blend drags the planted feet at most half as far as a planted foot may
   move in that time. That's 45 mm by default.
 - A dead end is anywhere from which the coach can't go on doing repetitions for ever. A one-way join

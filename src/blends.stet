@@ -178,5 +178,11 @@ pub inline fn Blends.best_among<T: Cell>(self, first: Size, count: Size) -> Best
   }
 
   column = masks.first_set_bit(masks.bitmask_x32(k => run[k] == distance))
-  Best { row: @best_rows[first + column].distance(), column, distance: distance.distance() }
+  @best_in_column(first, column)
+}
+
+// The best of the blends that start `column` columns after `first`.
+pub inline fn Blends.best_in_column<T: Cell>(self, first: Size, column: Size) -> Best {
+  at = first + column
+  Best { row: @best_rows[at].distance(), column, distance: @best[at].distance() }
 }

@@ -210,11 +210,8 @@ simd fn Search.keep_best<T: Cell>(edit self, rows: Batch, section: Member, colum
   for i, other in columns.members {
     var best = @blends.best_among(other.offset, other.count)
     if best.distance > limit { continue }
-    if not @trial.quickly_keeps_feet(
-      rows.feet,
-      rows.side(section, best.row),
-      columns.side(other, best.column),
-    ) {
+    (a, b) = (rows.side(section, best.row), columns.side(other, best.column))
+    if not @trial.quickly_keeps_feet(rows.feet, a, b) {
       best = @best_that_keeps_feet(rows, section, columns, other, limit) else continue
     }
 
@@ -225,8 +222,9 @@ simd fn Search.keep_best<T: Cell>(edit self, rows: Batch, section: Member, colum
   @present.push(present)
 }
 
-// Tries each blend between two sections, since the nearest has turned out to change the planted
-// feet. Ties go to the earliest column and then the earliest row, as they do in `Blends`.
+// The nearest blend has turned out to change the planted feet, so this tries the nearest that
+// starts in each column. Trying them all would take 32 times as long. The earliest column wins a
+// tie.
 fn Search.best_that_keeps_feet<T: Cell>(
   edit self,
   rows: Batch,
@@ -237,28 +235,11 @@ fn Search.best_that_keeps_feet<T: Cell>(
 ) -> Best? {
   var best: Best? = none, most = limit
   for column in 0..other.count {
-    for row in 0..section.count {
-      distance = @blend_within(section.offset + row, other.offset + column, most) else continue
-      if @trial.quickly_keeps_feet(
-        rows.feet,
-        rows.side(section, row),
-        columns.side(other, column),
-      ) {
-        (best, most) = (Best { row, column, distance }, Int(distance) - 1)
-      }
-    }
+    next = @blends.best_in_column(other.offset, column)
+    if next.distance > most { continue }
+    (a, b) = (rows.side(section, next.row), columns.side(other, column))
+    if @trial.quickly_keeps_feet(rows.feet, a, b) { (best, most) = (next, Int(next.distance) - 1) }
   }
 
   best
-}
-
-// The distance of the blend that starts at a cell, unless it's more than `most`.
-inline fn Search.blend_within<T: Cell>(self, row: Size, column: Size, most: Int) -> u32? {
-  var distance: u32 = 0
-  for k in 0..@smoothness.blend_frames {
-    distance = max(distance, @matrix.at(row + k, column + k).distance())
-    if distance > most { return none }
-  }
-
-  distance
 }

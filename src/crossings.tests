@@ -90,6 +90,8 @@ fn plain_find(clips: [Capture], smoothness: Smoothness, rate: FrameRate) -> List
 
   var best = Map<(Int, Int), Crossing>()
   for i, second in starts {
+    // In each section, the start that's nearest to this one.
+    var nearest = Map<Int, (PlainStart, Int)>()
     for first in starts[..i] {
       (a, b) = (first.spot, second.spot)
       if first.feet != second.feet { continue }
@@ -100,17 +102,28 @@ fn plain_find(clips: [Capture], smoothness: Smoothness, rate: FrameRate) -> List
           max(distance, pose.distance(poses[a.clip][k + a.frame], poses[b.clip][k + b.frame]))
       }
 
-      sections = (first.section, second.section)
       if distance > smoothness.max_distance { continue }
-      if best.get(sections) is some(kept) and kept.distance <= distance { continue }
       slides = List.filled_by(
         blend_frames,
         k => plain_slide(poses[a.clip][k + a.frame], poses[b.clip][k + b.frame], first.feet),
       )
       if slides.any(slide => slide > F64(smoothness.max_slide)) { continue }
+      edit kept = nearest.get_or_insert(first.section, (first, distance))
+      if distance < kept.1 { kept = (first, distance) }
+    }
+
+    for section, (first, distance) in nearest {
+      if best.get((section, second.section)) is some(kept) and kept.distance <= distance {
+        continue
+      }
+
       if plain_keeps_feet(recorded, first, second, blend_frames, rate)
           and plain_keeps_feet(recorded, second, first, blend_frames, rate) {
-        best[sections] = Crossing { a, b, distance: u32(distance) }
+        best[(section, second.section)] = Crossing {
+          a: first.spot,
+          b: second.spot,
+          distance: u32(distance),
+        }
       }
     }
   }
