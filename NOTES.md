@@ -2,7 +2,7 @@
 
 ## Open questions
 - **Does `plan` have to build the whole graph?** The spec says to compare all pairs of frames, so it
-  does, and that's nine tenths of its time on a studio's library. A routine needs few of those joins.
+  does, and that's four fifths of its time on a studio's library. A routine needs few of those joins.
   Finding only the ones that its search asks for could give the same sequence several times sooner.
 - **May a routine end in a dead end?** The spec says that dead ends are removed, so for now it may
   not. An exercise that the coach can get into, but never out of, is refused even as a routine's last.
@@ -11,6 +11,9 @@
   entered or left.
 - **Do clips say which feet are planted?** The spec gives only joint positions, so it's worked out
   from each foot's height and speed.
+- **Do a blend's own frames count when a join mustn't change the planted feet?** For now they do, by
+  that same measure. So a very short blend between feet that rest at different heights is refused, as
+  is one that would hurry a sliding foot. Looking only at the two recorded sides would keep more joins.
 
 ## Rules that always hold
 1. A join never touches a protected part of an exercise.
@@ -32,6 +35,8 @@
   sides, whichever side it starts from. They're measured as a clip's are, with the first side played
   before them and the second after. If the nearest crossing between two sections fails, each frame of
   the later section is tried with its nearest partner, and the best of those that pass is kept.
+  In a whole routine, a foot that's close to the limits may still measure differently, from rounding
+  or where two blends come within a twentieth of a second.
 - Whatever the tolerance, a blend drags the planted feet at most half as far as a planted foot may
   move in that time. That's 45 mm by default.
 - A dead end is anywhere from which the coach can't go on doing repetitions for ever. A one-way join

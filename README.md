@@ -49,7 +49,8 @@ A library is a folder with a `library.json`:
 
 A pose is each joint's position, and how far it moves in a tenth of a second, relative to where the
 coach stands and faces. The distance between two poses is the sum of their squared differences. Two
-stretches can be blended if no pair of their frames is farther apart than tolerance² × joints.
+stretches can be blended if no pair of their frames is farther apart than tolerance² × joints,
+and the same feet are planted in both stretches and in the frames that blending them makes.
 
 ## A sequence
 
@@ -65,19 +66,24 @@ These are times for `plan`, on four cores with AVX-512:
 
 | Library | Frames | Time | Memory |
 |-|-|-|-|
-| A studio's, with 12 exercises of 30 repetitions (`demo/make_studio.py`) | 315,000 | 1 s | 45 MB |
+| A studio's, with 12 exercises of 30 repetitions (`demo/make_studio.py`) | 315,000 | 1 s | 48 MB |
 | An hour in which nearly any frame can join any other (`test/hour.py`) | 108,000 | 1.2 s | 40 MB |
 | A third of the studio's takes, with most of their movement left unmarked | 105,000 | 1.3 s | 45 MB |
 
-For the studio, nine tenths of that is comparing 4 billion pairs of frames, which grows with the
+For the studio, four fifths of that is comparing 4 billion pairs of frames, which grows with the
 square of the unmarked frames. With only AVX2 the plan takes 3.5 s. The clips that a sequence uses are
 read a second time, and their positions are kept, so a routine of all 60 exercises takes 54 MB. Clips
 are read fastest if their rows have no quotes or spaces.
 
+Two kinds of library cost more. Each two clips that can be joined take about 160 bytes, so 3,000 short
+clips that all join take 740 MB. And an hour takes about 4 s if half of its crossings are refused for
+what they'd do to the feet (`test/feet.py`).
+
 ## What's proved and what's tested
 
-The proofs start from the clips as they were read, with each frame's pose and planted feet. They're
-about calls that return, so they don't rule out a panic.
+The proofs start from the clips as they were read, with each frame's pose and planted feet. Each
+clip is proved to have just the repetitions and protected parts that were read from library.json. The
+proofs are about calls that return, so they don't rule out a panic.
 
 **Checked on every run.** `plan` and `render` print nothing until two checks pass. If one doesn't,
 that's a bug in the search, and the program panics. They're proved to accept a sequence exactly when:
@@ -88,8 +94,10 @@ that's a bug in the search, and the program panics. They're proved to accept a s
 - every blend has the right length, each pair of its poses is within the tolerance, and their planted
   feet are within the limit on dragging. This check works the poses out again from the clips' files,
   and compares them with plain loops.
+- every blend passes a trial that mixes its feet and sees which are planted. The search uses the same
+  trial, and that the trial is right is only tested.
 
-`joins` and `distances` don't go through these checks.
+`joins` checks the first two for each join, just before it prints it.
 
 **Proved, about the output:**
 - The steps are just the checked ranges that have a frame, with a blend between each two ranges. Each
@@ -116,7 +124,9 @@ between two poses always fits in 32 bits.
 
 **Only tested:**
 - The crossings that are kept, and packed, are those that trying every pair gives. So that no good
-  join is lost, and that `joins` lists only good ones, rests on tests.
+  join is lost, and that `joins` lists only smooth ones, rests on tests.
+- The frames that a blend makes have the same feet planted as its sides. Joins are played and their
+  feet measured, and the search's shortcut is compared with the full trial.
 - Just the dead ends are removed. If the kept joins can play a routine, the cheapest way is found,
   and otherwise the first missing transition is named. These are compared with slow, plain versions.
 - Reading the library and the routine, working out poses and planted feet, and where a foot is in a
