@@ -15,7 +15,7 @@ import ./motion_graph { Join, MotionGraph }
 import ./planner { Unplayable }
 import ./playback { Step }
 import ./pose { Pose }
-import ./routine { written_out }
+import ./routine { Item, written_out }
 import ./rules { follows_rules, repetitions_played }
 import ./sequence { Range, Sequence, is_playable, repetitions_done }
 import ./smoothness { Smoothness }
@@ -24,7 +24,7 @@ import ./smoothness { Smoothness }
 data Options { command: Command }
 
 type Command =
-  // print the clip ranges and blends that play a routine, such as squat:3 lunge:2
+  // print the clip ranges and blends that play a routine, such as squat:3x10 lunge:2
   | plan(library: cli.File, routine: Routine, JoinOptions)
   // play a routine, and print the joint positions as one clip
   | render(library: cli.File, routine: Routine, JoinOptions)
@@ -33,7 +33,7 @@ type Command =
   // print the distance between each pair of two clips' frames
   | distances(library: cli.File, row_clip: Text, column_clip: Text)
 
-type Routine = List<routine.Item> where it.size > 0
+type Routine = List<Text> where it.size > 0
 
 data JoinOptions {
   blend: BlendFrames?,  // how long a blend lasts (default: a quarter of a second)
@@ -83,7 +83,7 @@ fn load_gym(catalog: Catalog, smoothness: Smoothness) -> Gym {
 }
 
 // The graph is dropped once this returns.
-fn plan_routine(catalog: Catalog, items: Routine, smoothness: Smoothness) -> (Library, Sequence) {
+fn plan_routine(catalog: Catalog, items: [Item], smoothness: Smoothness) -> (Library, Sequence) {
   claim if succeeds { catalog.lists(result.0.clips) }
   claim if succeeds {
     is_playable(result.0.clips, result.1.ranges, result.1.blend_frames)
@@ -92,7 +92,8 @@ fn plan_routine(catalog: Catalog, items: Routine, smoothness: Smoothness) -> (Li
 
   Gym { loaded, motion } = load_gym(catalog, smoothness)
   costs = Costs { frame_rate: catalog.rig.frame_rate, max_distance: smoothness.max_distance }
-  sequence = planner.plan(loaded.clips, motion, costs, routine.repetitions(items)) catch reason {
+  exercises = routine.repetitions(items).map(it => it.exercise)
+  sequence = planner.plan(loaded.clips, motion, costs, exercises) catch reason {
     fail explain(reason, loaded)
   }
 
@@ -102,7 +103,7 @@ fn plan_routine(catalog: Catalog, items: Routine, smoothness: Smoothness) -> (Li
 // A routine's steps, with the joint positions of the clips that they use.
 data Performance { loaded: Library, recordings: Recordings, steps: List<Step> }
 
-fn rehearse(folder: cli.File, items: Routine, options: JoinOptions) -> Performance {
+fn rehearse(folder: cli.File, items: [Item], options: JoinOptions) -> Performance {
   claim if succeeds {
     any library.open(_) returned opened { opened.lists(result.loaded.clips) }
   }
@@ -147,7 +148,7 @@ fn explain(reason: Unplayable, loaded: Library) -> Refusal {
   Refusal { exit_code: if reason is :unknown_exercise(_) { 2 } else { 1 }, message }
 }
 
-fn print_plan(folder: cli.File, items: Routine, options: JoinOptions) {
+fn print_plan(folder: cli.File, items: [Item], options: JoinOptions) {
   claim before Stdout.write(_) { rehearse returned _ }
 
   // It prints a line for each step that was rehearsed, and nothing else.
@@ -171,7 +172,7 @@ fn write_plan(loaded: Library, steps: [Step]) {
   io.with_stdout(add => for step in steps { add(step.json(loaded) + "\n") })
 }
 
-fn print_frames(folder: cli.File, items: Routine, options: JoinOptions) {
+fn print_frames(folder: cli.File, items: [Item], options: JoinOptions) {
   claim before Stdout.write(_) { rehearse returned _ }
 
   // It prints a header, and then a row for each frame of each step that was rehearsed.
@@ -255,8 +256,8 @@ fn print_distances(folder: cli.File, row_clip: Str, column_clip: Str) {
 
 fn run(command: Command) {
   match command {
-    :plan(folder, items, options) => print_plan(folder, items, options)
-    :render(folder, items, options) => print_frames(folder, items, options)
+    :plan(folder, words, options) => print_plan(folder, routine.parse(words), options)
+    :render(folder, words, options) => print_frames(folder, routine.parse(words), options)
     :joins(folder, options) => print_joins(folder, options)
     :distances(folder, row_clip, column_clip) => print_distances(folder, row_clip, column_clip)
   }
@@ -271,6 +272,7 @@ fn main() -> u8 {
   run(options.command) catch failure {
     return match failure {
       Refusal(e) => report_error(e.exit_code, e.message)
+      routine.RoutineError(e) => report_error(2, "{e.word} in ROUTINE {e.problem.message}")
       library.LibraryError(e) => report_error(2, e.message)
       io.Error(e) => report_error(3, "the output is incomplete: {e}")
     }

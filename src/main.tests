@@ -173,6 +173,16 @@ test "plan says why a routine can't be played, and prints none of it" with scena
   })
 }
 
+test "sets are played one after another, and a mistake in them is named" with scenarios {
+  with_exercises(() => {
+    expect run_command("plan gym squat:2x3 --blend 5") == run_command("plan gym squat:6 --blend 5")
+    expect run_command("render gym squat:1 lunge:256x256") == refusal(
+      "lunge:256x256 in ROUTINE must be EXERCISE:COUNT or EXERCISE:SETSxCOUNT, with 1 to 65535 "
+        + "repetitions in all"
+    )
+  })
+}
+
 test "render prints the frames as a clip" with scenarios {
   hands = [900, 900, 900, 900, 0, 2, 4, 6, 8, 10, 10, 900, 900, 900, 900]
   rows = hands.map(hand => clip_file.row(figure(hand)))
