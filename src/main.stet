@@ -19,6 +19,7 @@ import ./routine { Item, written_out }
 import ./rules { follows_rules, repetitions_played }
 import ./sequence { Range, Sequence, is_playable, repetitions_done }
 import ./smoothness { Smoothness }
+import ./timeline { Row, Timeline }
 
 // Finds where a coach can move smoothly from one exercise animation to another.
 data Options { command: Command }
@@ -28,6 +29,8 @@ type Command =
   | plan(library: cli.File, routine: Routine, JoinOptions)
   // play a routine, and print the joint positions as one clip
   | render(library: cli.File, routine: Routine, JoinOptions)
+  // print when each of a routine's repetitions is played, as CSV
+  | timeline(library: cli.File, routine: Routine, JoinOptions)
   // list the joins that are kept, as CSV
   | joins(library: cli.File, JoinOptions)
   // print the distance between each pair of two clips' frames
@@ -202,6 +205,26 @@ fn write_frames(loaded: Library, recordings: Recordings, steps: [Step]) {
   })
 }
 
+fn print_timeline(folder: cli.File, items: [Item], options: JoinOptions) {
+  claim before Stdout.write(_) { rehearse returned _ }
+
+  Performance { loaded, steps, .. } = rehearse(folder, items, options)
+  write_rows(Timeline.of(loaded.clips, steps).rows(routine.repetitions(items)))
+}
+
+spec fn timeline_text(rows: [Row]) -> [u8] {
+  timeline.header.bytes + rows.flat_map(row => row.line().bytes)
+}
+
+fn write_rows(rows: [Row]) {
+  claim if succeeds { io.printed() == timeline_text(rows) }
+
+  io.with_stdout(add => {
+    add(timeline.header)
+    for row in rows { add(row.line()) }
+  })
+}
+
 fn print_joins(folder: cli.File, options: JoinOptions) {
   catalog = library.open(folder.path())
   Gym { loaded, motion } = load_gym(catalog, options.smoothness(catalog.rig))
@@ -258,6 +281,7 @@ fn run(command: Command) {
   match command {
     :plan(folder, words, options) => print_plan(folder, routine.parse(words), options)
     :render(folder, words, options) => print_frames(folder, routine.parse(words), options)
+    :timeline(folder, words, options) => print_timeline(folder, routine.parse(words), options)
     :joins(folder, options) => print_joins(folder, options)
     :distances(folder, row_clip, column_clip) => print_distances(folder, row_clip, column_clip)
   }

@@ -192,6 +192,24 @@ test "render prints the frames as a clip" with scenarios {
   })
 }
 
+test "timeline counts render's frames, and fails as plan does" with scenarios {
+  with_exercises(() => {
+    expect run_command("timeline gym squat:1 lunge:1 --blend 4") == CommandResult {
+      stdout: """
+        start,end,kind,exercise,set,repetition
+        0,4,repetition,squat,1,1
+        4,11,gap,lunge,1,1
+        11,15,repetition,lunge,1,1
+
+        """,
+    }
+
+    for line in ["squat:1 bridge:1 --blend 5", "squat:2", "jump:1", "squat:0"] {
+      expect run_command("timeline gym {line}") == run_command("plan gym {line}")
+    }
+  })
+}
+
 // The coach would be seen to shuffle if this foot were dragged 80 mm in a sixth of a second.
 test "no tolerance lets a blend drag a planted foot" with scenarios {
   with_exercises(() => {

@@ -53,9 +53,17 @@ fn stance(library: Library, range: Range) -> Placement {
   library.clips[range.clip].stance(range.start) else panic("a blend isn't protected")
 }
 
+// The number of frames.
+pub fn Step.length(self) -> Int {
+  match self {
+    :play(placed) | :blend(placed, _) => placed.range.end - placed.range.start
+  }
+}
+
 // The joint positions that a player shows for a step. A blend's weight rises evenly, from 0 at the
 // frame before it to 1 at the frame after it.
 pub fn Step.frames(self, recordings: Recordings) -> List<Frame> {
+  claim result.size == @length()
   claim match self {
     :play(placed) => placed.is_shown_by(recordings, result)
     :blend(from, to) => {

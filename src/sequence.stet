@@ -121,6 +121,6 @@ pub fn exercises_in(clip: Clip, range: Range) -> List<Text> {
 }
 
 // Whether the range has any of the part's frames.
-fn Range.plays(self, part: Part) -> Bool {
+pub fn Range.plays(self, part: Part) -> Bool {
   @start < @end and @start < part.end and part.start < @end
 }

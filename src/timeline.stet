@@ -1,0 +1,106 @@
+// When each repetition is played, in `render`'s frames, so that a game can count along.
+import csv
+import ./clip { Clip, Part }
+import ./playback { Step }
+import ./routine { Repetition }
+import ./sequence { Range }
+
+// The frames from `start` up to `end`, which is left out.
+pub data Period { start: Int, end: Int }
+
+// `periods` has an item for each repetition that's played, and `length` is the number of frames.
+pub data Timeline { periods: List<Period>, length: Int }
+
+pub fn Timeline.of(clips: [Clip], steps: [Step]) -> Timeline {
+  claim result.describes(clips, steps)
+
+  var periods = List<Period>(), length = 0
+  for step in steps {
+    if step is :play(placed) {
+      periods.append(periods_in(clips[placed.range.clip].parts, placed.range, length))
+    }
+
+    length += step.length()
+  }
+
+  Timeline { periods, length }
+}
+
+// When a range plays its repetitions, if it begins at the time `from`.
+fn periods_in(parts: [Part], range: Range, from: Int) -> List<Period> {
+  claim result.map(it => it.times()) == times_in(parts, range, from)
+
+  var periods = List<Period>()
+  for part in parts {
+    if part.exercise is none or not range.plays(part) { continue }
+    periods.push(Period {
+      start: from + part.start - range.start,
+      end: from + part.end - range.start,
+    })
+  }
+
+  periods
+}
+
+pub spec fn Timeline.describes(self, clips: [Clip], steps: [Step]) -> Bool {
+  @length == frames_in(steps) and @periods.map(it => it.times()) == times_of(clips, steps)
+}
+
+spec data Times { start: Int, end: Int }
+
+spec fn Period.times(self) -> Times { Times { start: @start, end: @end } }
+
+spec fn frames_in(steps: [Step]) -> Int { steps.sum(step => step.length()) }
+
+// When each repetition that the steps play any of starts and ends.
+spec fn times_of(clips: [Clip], steps: [Step]) -> [Times] {
+  last = steps.last() else return []
+  before = steps[..steps.size - 1]
+  earlier = times_of(clips, before)
+  :play(placed) = last else return earlier
+  clip = clips.get(placed.range.clip) else return earlier
+  earlier + times_in(clip.parts, placed.range, frames_in(before))
+}
+
+spec fn times_in(parts: [Part], range: Range, from: Int) -> [Times] {
+  last = parts.last() else return []
+  earlier = times_in(parts[..parts.size - 1], range, from)
+  if last.exercise is none or max(last.start, range.start) >= min(last.end, range.end) {
+    return earlier
+  }
+
+  earlier + [Times { start: from + last.start - range.start, end: from + last.end - range.start }]
+}
+
+pub type Kind = repetition | gap
+
+// A row that's between two repetitions names the second.
+pub data Row { period: Period, kind: Kind, repetition: Repetition }
+
+// `repetitions` are the ones that the timeline has periods for.
+pub fn Timeline.rows(self, repetitions: [Repetition]) -> List<Row> {
+  require repetitions.size == @periods.size
+
+  var rows = List<Row>()
+  for i, repetition in repetitions {
+    period = @periods[i]
+    if i > 0 and @periods[i - 1].end < period.start {
+      between = Period { start: @periods[i - 1].end, end: period.start }
+      rows.push(Row { period: between, kind: :gap, repetition })
+    }
+
+    rows.push(Row { period, kind: :repetition, repetition })
+  }
+
+  rows
+}
+
+pub const header = "start,end,kind,exercise,set,repetition\n"
+
+// One line of CSV, with its line break.
+pub fn Row.line(self) -> Text {
+  Repetition { exercise, set, number } = @repetition
+  var writer = csv.Writer.for_programs(',', line_ending: :lf)
+  writer.write_row(["{@period.start}", "{@period.end}", @kind.name, exercise, "{set}", "{number}"])
+  writer.take_text()
+}

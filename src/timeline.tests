@@ -1,0 +1,44 @@
+import ./figures { clip_of, clips_of, repetition, still }
+import ./placement { Placement }
+import ./playback { Placed }
+
+fn placed(start: Size, end: Size) -> Placed {
+  Placed { range: Range { clip: 0, start, end }, placement: Placement {} }
+}
+
+// Two repetitions that touch, a protected part, and then a third.
+fn timeline_of(steps: [Step]) -> Timeline {
+  parts = [
+    repetition("a", 4, 6),
+    repetition("a", 6, 9),
+    Part { start: 10, end: 12 },
+    repetition("b", 13, 15),
+  ]
+  Timeline.of(clips_of([clip_of("clip", still(20), parts)]), steps)
+}
+
+fn lines_of(timeline: Timeline, words: [Text]) -> List<Text> {
+  rows = timeline.rows(routine.repetitions(routine.parse(words)))
+  rows.map(row => "{row.line().trim_end()}")
+}
+
+test "there's a row between two repetitions only if there are frames between them" {
+  steps: List<Step> = [
+    :play(placed(4, 16)),
+    :blend(placed(16, 19), placed(0, 3)),
+    :play(placed(3, 6)),
+  ]
+  expect lines_of(timeline_of(steps), ["a:2x1", "b:1", "a:1"]) == [
+    "0,2,repetition,a,1,1",
+    "2,5,repetition,a,2,1",
+    "5,9,gap,b,1,1",
+    "9,11,repetition,b,1,1",
+    "11,16,gap,a,1,1",
+    "16,18,repetition,a,1,1",
+  ]
+}
+
+test "an exercise's name is quoted where CSV needs that" {
+  expect lines_of(timeline_of([:play(placed(4, 6))]), [`step, "high":1`])
+    == [`0,2,repetition,"step, ""high""",1,1`]
+}
