@@ -179,12 +179,31 @@ pub fn Rig.feet(self, frames: Recording, at: Size) -> Feet {
   timing = @timing(frames, at)
   is_left_planted = @is_planted(frames, at, @skeleton.left_foot, timing)
   is_right_planted = @is_planted(frames, at, @skeleton.right_foot, timing)
-  match (is_left_planted, is_right_planted) {
+  Feet.with_sides(is_left_planted, is_right_planted)
+}
+
+// The feet that are low enough to be planted, however fast they move.
+pub fn Rig.low_feet(self, frames: Recording, at: Size) -> Feet {
+  [left, right] = @skeleton.feet()
+  Feet.with_sides(
+    frames.along(1, at)[left] <= Int(@planted.max_height),
+    frames.along(1, at)[right] <= Int(@planted.max_height),
+  )
+}
+
+fn Feet.with_sides(has_left: Bool, has_right: Bool) -> Feet {
+  match (has_left, has_right) {
     (true, true) => :both
     (true, false) => :left
     (false, true) => :right
     (false, false) => :neither
   }
+}
+
+// The sum of the squares of a pose's movement values.
+pub fn Skeleton.squared_movement(self, pose: Pose) -> Int {
+  (start, end) = (@place_of(:move_x, 0), @place_of(:move_z, 0) + @joints.size)
+  pose.values[start..end].sum(value => Int(value) * value)
 }
 
 // The part of a pose that says where on the floor the planted feet are.

@@ -122,7 +122,7 @@ pub fn Clip.blend_feet(self, start: Size, frames: BlendFrames) -> Feet? {
   @feet[start]
 }
 
-fn Clip.touches_part(self, start: Size, end: Int) -> Bool {
+pub fn Clip.touches_part(self, start: Size, end: Int) -> Bool {
   require start < end
   claim result == any frame in start..end { @is_protected(frame) }
 
