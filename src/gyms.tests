@@ -3,12 +3,13 @@ import random
 import vectors { vec3 }
 import ./batches { Batch, batches_of }
 import ./body { FrameRate }
-import ./clip { BlendFrames, Capture, Part }
+import ./clip { BlendFrames, Capture, Clip, Part }
 import ./crossings { Crossings }
 import ./figures { clip_of, clips_of, figure, rig, in_millimetres }
 import ./motion_graph { Join, MotionGraph, Spot }
 import ./placement { Placement, Point }
 import ./recording { Frame }
+import ./sequence { Range }
 import ./smoothness { Smoothness }
 
 pub const exercises: List<Text> = ["squat", "lunge", "reach"]
@@ -77,6 +78,30 @@ pub fn crossings_of(clips: [Capture], smoothness: Smoothness, rate: FrameRate = 
 pub fn graph_of(clips: [Capture], blend_frames: BlendFrames = 4) -> MotionGraph {
   found = crossings_of(clips, Smoothness { blend_frames, max_distance: 2000, max_slide: 45 })
   MotionGraph.new(clips_of(clips), found, blend_frames)
+}
+
+// Stands in for the still stretches: some runs of unprotected frames, with the same feet planted.
+pub fn random_stills(edit rng: random.Rng, clips: [Clip]) -> List<Range> {
+  rarity = [2, 8, 40][rng.below(3)]
+  var stills = List<Range>()
+  for index, clip in clips {
+    var start = 0
+    while start < clip.length() {
+      length = 2 + rng.below(4)
+      is_still = rng.below(rarity) == 0 and clip.blend_feet(start, length) is not none
+      if is_still {
+        stills.push(Range { clip: index, start, end: start + length })
+      }
+
+      start += if is_still { length } else { 1 }
+    }
+  }
+
+  stills
+}
+
+pub fn has_frame(ranges: [Range], clip: Int, frame: Int) -> Bool {
+  ranges.any(range => range.clip == clip and range.start <= frame < range.end)
 }
 
 pub fn joins_of(motion: MotionGraph) -> List<Join> {

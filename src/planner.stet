@@ -30,7 +30,7 @@ pub fn plan(clips: [Clip], motion: MotionGraph, costs: Costs, exercises: [Text])
     if not recordings.has(exercise) { fail Unplayable.unknown_exercise(exercise) }
   }
 
-  var search = Search.new(clips, motion, costs), stages = List<List<Arrival>>()
+  var search = Search.new(clips, motion, costs, []), stages = List<List<Arrival>>()
   for done, exercise in exercises {
     goals = recordings[exercise]
     if goals.is_empty() { fail Unplayable.dead_end(exercise) }

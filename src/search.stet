@@ -4,6 +4,10 @@
 // of joins, so they're taken a link at a time, as the search's limit rises to each link's estimate.
 // The answer is the one that Dijkstra's algorithm would give: of two equally cheap ways to a node,
 // it keeps the one from the cheaper node, and then the one from the earlier node.
+//
+// A way that has to play a still frame is sought in two layers, which each have all of the nodes
+// and junctions. It starts in the first, as any way does, and its last still frame takes it to the
+// second.
 import ./clip { Clip }
 import ./costs { Costs, frame_cost, unreached }
 import ./motion_graph { Junction, Link, MotionGraph, Spot }
@@ -27,7 +31,8 @@ data Node {
   cost: Int = unreached,
   step: Step = :played,
   junction: u32 = no_junction,
-  can_play: Bool = true,  // Whether its frame can be played without starting a repetition.
+  can_play: Bool = true,   // Whether its frame can be played without starting a repetition.
+  is_still: Bool = false,  // Whether its frame is in a still stretch.
 }
 
 // How far the search has got with a junction's joins.
@@ -43,8 +48,11 @@ pub type Search {
   motion: read MotionGraph,
   costs: Costs,
   roads: RoadMap,
+  still_batches: Set<u32>,  // Where the still frames are on the road map.
+  // The first layer's, and then the second's, once a search has needed that.
   nodes: List<Node>,
   progress: List<Progress>,
+  last_layer: Size = 0,  // The one that this search's goals are in.
   // The nodes and junctions to clear before the next search.
   reached_nodes: List<u32> = [],
   reached_junctions: List<u32> = [],
@@ -54,7 +62,8 @@ pub type Search {
   last_guide: Guide? = none,
 }
 
-pub fn Search.new(clips: [Clip], motion: MotionGraph, costs: Costs) -> Search {
+// `stills` are the library's still stretches.
+pub fn Search.new(clips: [Clip], motion: MotionGraph, costs: Costs, stills: [Range]) -> Search {
   var nodes = List.filled(motion.node_count(), Node {})
   for index, clip in clips {
     nodes[motion.node(index, clip.length())].can_play = false
@@ -68,19 +77,35 @@ pub fn Search.new(clips: [Clip], motion: MotionGraph, costs: Costs) -> Search {
     for edit node in nodes[first..first + junction.count] { node.junction = u32(index) }
   }
 
+  var still_batches = Set<u32>()
+  for still in stills {
+    for frame in still.start..still.end {
+      nodes[motion.node(still.clip, frame)].is_still = true
+      road = road_to(clips, motion, u32(still.clip), u32(frame + 1)) else continue
+      still_batches.add(road.batch)
+    }
+  }
+
   Search {
     clips,
     motion,
     costs,
     roads: RoadMap.new(clips, motion, costs),
+    still_batches,
     nodes,
     progress: List.filled(motion.junctions.size, Progress {}),
   }
 }
 
 // Returns an arrival for each of the goals that can be reached from one of `sources`.
-pub fn Search.advance(edit self, sources: [Arrival], goals: [Range]) -> List<Arrival> {
+pub fn Search.advance(
+  edit self,
+  sources: [Arrival],
+  goals: [Range],
+  needs_still_frame: Bool = false,
+) -> List<Arrival> {
   @clear()
+  @use_layers(if needs_still_frame { 2 } else { 1 })
   for index, source in sources {
     end = @motion.node(source.recording.clip, source.recording.end)
     @reach(end, source.cost, :started(u32(index)))
@@ -118,6 +143,34 @@ fn Search.clear(edit self) {
   @queue.clear()
 }
 
+// Most routines never need the second layer, so it's only made when one does.
+fn Search.use_layers(edit self, count: Size) {
+  if count == @last_layer + 1 { return }
+  (@last_layer, @last_guide) = (count - 1, none)
+  if @nodes.size >= count * @motion.node_count() { return }
+  junction_count = @motion.junctions.size
+  @progress.grow_by(junction_count, Progress {})
+  @nodes.append(@nodes.map(node => Node {
+    ..node,
+    junction: if node.junction == no_junction {
+      no_junction
+    } else {
+      u32(node.junction + junction_count)
+    },
+    can_play: node.can_play and not node.is_still,
+  }))
+}
+
+inline fn Search.node(self, layer: Size, clip: Size, frame: Size) -> Size {
+  layer * @motion.node_count() + @motion.node(clip, frame)
+}
+
+// A junction and its layer, from its place in `progress`.
+inline fn Search.junction(self, index: u32) -> (Size, Junction) {
+  layer = Int(index >= @motion.junctions.size)
+  (layer, @motion.junctions[index - layer * @motion.junctions.size])
+}
+
 // A way's estimate is the least that it could cost by the time it reaches a goal, less that goal's
 // par. Taking off the pars lets the search reach near and far goals at about the same time.
 type Guide {
@@ -125,10 +178,10 @@ type Guide {
   sources: List<(Range, Int)>,
   goals: List<Range>,
   targets: List<Target>,
-  // For each batch, what the estimate adds to the cost of a node there.
-  ahead: List<Int>,
+  // For each layer and batch, what the estimate adds to the cost of a node there.
+  ahead: List<List<Int>>,
   // The same, for a way that takes a join from that node.
-  ahead_by_join: List<Int>,
+  ahead_by_join: List<List<Int>>,
 }
 
 // A goal that a join may lead to.
@@ -136,34 +189,34 @@ data Target { node: Size, par: Int }
 
 // Each goal's par is what the road map says that it costs, from the nodes reached so far.
 fn Search.guide_to(self, sources: [Arrival], goals: [Range]) -> Guide {
-  var behind = List.filled(@motion.links.size, unreached), ahead = behind
-  for junction in @reached_junctions {
-    edit cost = behind[@motion.junctions[junction].batch]
-    cost = min(cost, @progress[junction].least)
-  }
-
-  @roads.spread_forward(edit behind)
+  behind = @costs_behind()
+  var ahead = List.filled(@last_layer + 1, List.filled(@motion.links.size, unreached))
   var targets = List<Target>()
   for goal in goals {
     road = road_to(@clips, @motion, u32(goal.clip), u32(goal.start)) else continue
     if behind[road.batch] == unreached { continue }
     targets.push(Target {
-      node: @motion.node(goal.clip, goal.start),
+      node: @node(@last_layer, goal.clip, goal.start),
       par: behind[road.batch] + road.cost,
     })
 
-    ahead[road.batch] = -behind[road.batch]
+    ahead[@last_layer][road.batch] = -behind[road.batch]
   }
 
-  @roads.spread_backward(edit ahead)
-  ahead_by_join = @roads.by_joins.map(roads => {
+  @roads.spread_backward(edit ahead[@last_layer])
+  if @last_layer == 1 {
+    for batch in @still_batches { ahead[0][batch] = ahead[1][batch] }
+    @roads.spread_backward(edit ahead[0])
+  }
+
+  ahead_by_join = ahead.map(costs => @roads.by_joins.map(roads => {
     var least = unreached
     for road in roads {
-      if ahead[road.batch] != unreached { least = min(least, road.cost + ahead[road.batch]) }
+      if costs[road.batch] != unreached { least = min(least, road.cost + costs[road.batch]) }
     }
 
     least
-  })
+  }))
 
   Guide {
     sources: sources.map(it => (it.recording, it.cost)),
@@ -174,8 +227,26 @@ fn Search.guide_to(self, sources: [Arrival], goals: [Range]) -> Guide {
   }
 }
 
-// A guide is right for any search between the same recordings. But its pars only help while their
-// costs stay in step, which is taken to mean within `slack` of each other.
+// What the road map says that it costs to get to each batch, in the last layer.
+fn Search.costs_behind(self) -> List<Int> {
+  var behind = List.filled(@last_layer + 1, List.filled(@motion.links.size, unreached))
+  for index in @reached_junctions {
+    (layer, junction) = @junction(index)
+    edit cost = behind[layer][junction.batch]
+    cost = min(cost, @progress[index].least)
+  }
+
+  @roads.spread_forward(edit behind[0])
+  if @last_layer == 1 {
+    for batch in @still_batches { behind[1][batch] = min(behind[1][batch], behind[0][batch]) }
+    @roads.spread_forward(edit behind[1])
+  }
+
+  behind[@last_layer]
+}
+
+// A guide is right for any search between the same recordings, in the same layers. But its pars
+// only help while their costs stay in step, which is taken to mean within `slack` of each other.
 fn Guide.suits(self, sources: [Arrival], goals: [Range], slack: Int) -> Bool {
   if goals != @goals or sources.size != @sources.size { return false }
   var least = Int.max_value(), greatest = Int.min_value()
@@ -201,17 +272,18 @@ fn Search.bound(self, guide: Guide) -> Int {
 
 // Follows the junction's links whose estimates are within `limit`, and queues it for the rest.
 fn Search.expand(edit self, index: u32, guide: Guide, limit: Int) {
-  junction = @motion.junctions[index]
+  (layer, junction) = @junction(index)
+  ahead = guide.ahead[layer]
   Progress { least, followed, .. } = @progress[index]
   var next = unreached
   for i in 0..@roads.by_joins[junction.batch].size {
     road = @roads.by_joins[junction.batch][i]
-    if guide.ahead[road.batch] == unreached { continue }
-    estimate = least + road.cost + guide.ahead[road.batch]
+    if ahead[road.batch] == unreached { continue }
+    estimate = least + road.cost + ahead[road.batch]
     if estimate > limit {
       next = min(next, estimate)
     } else if estimate > followed {
-      @follow(junction, @motion.links[junction.batch][i], road.cost)
+      @follow(layer, junction, @motion.links[junction.batch][i], road.cost)
     }
   }
 
@@ -222,11 +294,12 @@ fn Search.expand(edit self, index: u32, guide: Guide, limit: Int) {
 }
 
 // None of the link's joins costs less than `least_cost`.
-fn Search.follow(edit self, junction: Junction, link: Link, least_cost: Int) {
+fn Search.follow(edit self, layer: Size, junction: Junction, link: Link, least_cost: Int) {
   motion = @motion
+  first = layer * motion.node_count()
   motion.each_join(junction, link, join => {
-    from = motion.node(join.from.clip, join.from.frame)
-    landing = motion.node(join.to.clip, motion.landing(join))
+    from = first + motion.node(join.from.clip, join.from.frame)
+    landing = first + motion.node(join.to.clip, motion.landing(join))
     cost = @nodes[from].cost
 
     // Most joins can't help however smooth they are, and this saves working out their cost.
@@ -259,9 +332,13 @@ fn Search.reach(edit self, first: Size, first_cost: Int, first_step: Step) {
     edit node = @nodes[at]
     if node.cost == unreached { @reached_nodes.push(u32(at)) }
     (node.cost, node.step) = (cost, step)
-    (junction, can_play) = (node.junction, node.can_play)
+    (junction, can_play, is_still) = (node.junction, node.can_play, node.is_still)
     if junction != last_junction and junction != no_junction { @note_change(junction, cost) }
     if not can_play { break }
+    if is_still and @last_layer == 1 {
+      @reach(@motion.node_count() + at + 1, cost + frame_cost, :played)
+    }
+
     (at, cost, step, last_junction) = (at + 1, cost + frame_cost, :played, junction)
   }
 }
@@ -274,26 +351,33 @@ fn Search.note_change(edit self, junction: u32, cost: Int) {
 }
 
 fn Search.queue_changed(edit self, guide: Guide) {
-  while @changed.pop() is some(junction) {
-    ahead = guide.ahead_by_join[@motion.junctions[junction].batch]
-    edit progress = @progress[junction]
+  while @changed.pop() is some(index) {
+    (layer, junction) = @junction(index)
+    ahead = guide.ahead_by_join[layer][junction.batch]
+    edit progress = @progress[index]
     progress.followed = Int.min_value()
     if ahead == unreached or progress.least + ahead >= progress.due { continue }
     progress.due = progress.least + ahead
-    @queue.push((progress.due, junction), (a, b) => a.0 < b.0)
+    @queue.push((progress.due, index), (a, b) => a.0 < b.0)
   }
 }
 
 fn Search.arrival_at(self, recording: Range) -> Arrival? {
-  var node = @motion.node(recording.clip, recording.start), hops = List<Hop>()
+  layer_size = @motion.node_count()
+  var node = @node(@last_layer, recording.clip, recording.start), hops = List<Hop>()
   cost = @nodes[node].cost
   if cost == unreached { return none }
   loop {
     match @nodes[node].step {
       :started(previous) => return Arrival { recording, cost, previous, hops: hops.reversed() }
-      :played => node -= 1
+      // Still frames are only played from the first layer.
+      :played => node = if @nodes[node - 1].is_still { (node - 1) % layer_size } else { node - 1 }
       :joined(from) => {
-        hops.push(Hop { from: @motion.spot(from), landing: @motion.spot(node) })
+        hops.push(Hop {
+          from: @motion.spot(from % layer_size),
+          landing: @motion.spot(node % layer_size),
+        })
+
         node = from
       }
     }

@@ -1,6 +1,6 @@
 import random
 import ./figures { clips_of }
-import ./gyms { graph_of, joins_of, random_clips }
+import ./gyms { graph_of, has_frame, joins_of, random_clips, random_stills }
 
 // Dijkstra's algorithm, over every node and join.
 fn plain_advance(
@@ -87,12 +87,96 @@ test "finds just the ways that Dijkstra's algorithm does" (seed: u32) {
     max_distance: [2000, 1 << 40][rng.below(2)],
   }
 
-  var search = Search.new(clips, motion, costs), sources = List<Arrival>(), exercise = 0
+  var search = Search.new(clips, motion, costs, []), sources = List<Arrival>(), exercise = 0
   for _ in 0..8 {
     if rng.below(3) == 0 { exercise = rng.below(gyms.exercises.size) }
     goals = recordings_of(clips, motion, gyms.exercises[exercise])
     arrivals = search.advance(sources, goals)
     expect arrivals == plain_advance(clips, motion, costs, sources, goals)
+    sources = if arrivals.is_empty() {
+      goals.map(recording => Arrival { recording, cost: 100 * rng.below(20) })
+    } else {
+      arrivals
+    }
+  }
+}
+
+// The least cost of each goal that a way with a still frame reaches. It tries every move from every
+// (spot, whether a still frame has been played) until nothing improves.
+fn plain_still_costs(
+  clips: [Clip],
+  motion: MotionGraph,
+  costs: Costs,
+  stills: [Range],
+  sources: [Arrival],
+  goals: [Range],
+) -> List<(Range, Int)> {
+  joins = joins_of(motion).group_by(join => join.from)
+  var best = Map<(Spot, Bool), Int>(), due = Deque<(Spot, Bool, Int)>()
+  for it in sources {
+    due.push_back((spot_at(it.recording.clip, it.recording.end), false, it.cost))
+  }
+
+  while due.pop_front() is some((spot, was_still, cost)) {
+    if best.get((spot, was_still)) is some(known) and known <= cost { continue }
+    best[(spot, was_still)] = cost
+    clip = clips[spot.clip]
+    if spot.frame < clip.length()
+        and not clip.parts.any(part => part.start == spot.frame and part.exercise is not none) {
+      is_still = has_frame(stills, spot.clip, spot.frame)
+      due.push_back((spot_at(spot.clip, spot.frame + 1), was_still or is_still, cost + 100))
+    }
+
+    for join in joins.get(spot) else continue {
+      landing = spot_at(join.to.clip, join.to.frame + motion.blend_frames)
+      due.push_back((landing, was_still, cost + costs.of_join(join.distance, motion.blend_frames)))
+    }
+  }
+
+  goals.filter_map(goal => (goal, try best.get((spot_at(goal.clip, goal.start), true))))
+}
+
+fn spot_at(clip: Int, frame: Int) -> Spot { Spot { clip: u32(clip), frame: u32(frame) } }
+
+fn plays_any(stills: [Range], sources: [Arrival], arrival: Arrival) -> Bool {
+  (from, to) = (sources[arrival.previous].recording, arrival.recording)
+  starts = [spot_at(from.clip, from.end)].map(it => it) + arrival.hops.map(hop => hop.landing)
+  ends = arrival.hops.map(hop => hop.from) + [spot_at(to.clip, to.start)]
+  for i, start in starts {
+    for frame in start.frame..ends[i].frame {
+      if has_frame(stills, start.clip, frame) { return true }
+    }
+  }
+
+  false
+}
+
+test "finds the cheapest ways that play a still frame, in turn with ways that needn't" (seed: u32) {
+  var rng = random.new(seed)
+  captures =
+    random_clips(edit rng, scenes: 12, length: 7) + random_clips(edit rng, scenes: 4, length: 40)
+  clips = clips_of(captures)
+  stills = random_stills(edit rng, clips)
+  motion = graph_of(captures, blend_frames: 1 + rng.below(6))
+  costs = Costs {
+    frame_rate: [1, 5, 30][rng.below(3)],
+    max_distance: [2000, 1 << 40][rng.below(2)],
+  }
+
+  var search = Search.new(clips, motion, costs, stills), sources = List<Arrival>(), exercise = 0
+  for _ in 0..8 {
+    if rng.below(3) == 0 { exercise = rng.below(gyms.exercises.size) }
+    goals = recordings_of(clips, motion, gyms.exercises[exercise])
+    usual = plain_advance(clips, motion, costs, sources, goals)
+    if rng.below(3) == 0 { expect search.advance(sources, goals) == usual }
+
+    arrivals = search.advance(sources, goals, needs_still_frame: true)
+    expect arrivals.map(it => (it.recording, it.cost))
+      == plain_still_costs(clips, motion, costs, stills, sources, goals)
+    expect arrivals.all(it => plays_any(stills, sources, it))
+
+    // A way that already has somewhere to wait is kept, whatever ties with it.
+    expect usual.all(it => arrivals.has(it) == plays_any(stills, sources, it))
     sources = if arrivals.is_empty() {
       goals.map(recording => Arrival { recording, cost: 100 * rng.below(20) })
     } else {
