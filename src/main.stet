@@ -89,7 +89,7 @@ fn load_gym(catalog: Catalog, smoothness: Smoothness) -> Gym {
 fn plan_routine(catalog: Catalog, items: [Item], smoothness: Smoothness) -> (Library, Sequence) {
   claim if succeeds { catalog.lists(result.0.clips) }
   claim if succeeds {
-    is_playable(result.0.clips, result.1.ranges, result.1.blend_frames)
+    is_playable(result.0.clips, result.1.ranges, result.1.waits, result.1.blend_frames)
       and repetitions_done(result.0.clips, result.1.ranges) == written_out(items)
   }
 

@@ -21,7 +21,7 @@ pub data Gap { from: Text, to: Text, done: Size, leaving: Range, entering: Range
 pub fn plan(clips: [Clip], motion: MotionGraph, costs: Costs, exercises: [Text]) -> Sequence {
   require not exercises.is_empty()
   claim if succeeds {
-    is_playable(clips, result.ranges, result.blend_frames)
+    is_playable(clips, result.ranges, result.waits, result.blend_frames)
       and repetitions_done(clips, result.ranges) == exercises
   }
 

@@ -4,20 +4,27 @@ import json { Json }
 import ./library { Library, Recordings }
 import ./placement { Placement }
 import ./recording { Frame }
-import ./rules { follows_rules, last_range, move_of, moves_of, repetitions_in, repetitions_played }
+import ./rules {
+  follows_rules, last_range, move_of, moves_of, repetitions_in, repetitions_played, waits_stay_put,
+}
 import ./sequence { Range, Sequence, is_playable, repetitions_done }
 
 // Frames of a clip, moved along the floor.
 pub data Placed { range: Range, placement: Placement }
 
+// A wait of some frames, which follows the frame `after` of its stretch.
+pub data Waiting { stretch: Placed, after: Size, frames: Size }
+
 // A blend's two sides have the same number of frames.
-pub type Step = play(Placed) | blend(from: Placed, to: Placed)
+pub type Step = play(Placed) | blend(from: Placed, to: Placed) | wait(Waiting)
 
 // The first clip stays where it was recorded. A blend lines up its sides at their first frames.
 pub fn steps(library: Library, sequence: Sequence) -> List<Step> {
-  proved require is_playable(library.clips, sequence.ranges, sequence.blend_frames)
-  claim result.map(step => move_of(step)) == moves_of(sequence.ranges, sequence.blend_frames)
+  proved require is_playable(library.clips, sequence.ranges, sequence.waits, sequence.blend_frames)
+  claim result.map(step => move_of(step))
+    == moves_of(sequence.ranges, sequence.waits, sequence.blend_frames)
   claim follows_rules(library.clips, result)
+  claim waits_stay_put(result)
   claim repetitions_played(library.clips, result)
     == repetitions_done(library.clips, sequence.ranges)
 
@@ -33,7 +40,10 @@ pub fn steps(library: Library, sequence: Sequence) -> List<Step> {
         and last_range(last).end == sequence.ranges[i - 1].end
     }
 
-    if i > 0 {
+    if i > 0 and sequence.waits.get(i) is some(wait) {
+      stretch = Placed { range: wait.stretch, placement }
+      found.push(:wait(Waiting { stretch, after: range.start - 1, frames: wait.frames }))
+    } else if i > 0 {
       before = sequence.ranges[i - 1]
       leaving = Range { ..before, start: before.end, end: before.end + sequence.blend_frames }
       entering = Range { ..range, start: range.start - sequence.blend_frames, end: range.start }
@@ -57,6 +67,7 @@ fn stance(library: Library, range: Range) -> Placement {
 pub fn Step.length(self) -> Int {
   match self {
     :play(placed) | :blend(placed, _) => placed.range.end - placed.range.start
+    :wait(waiting) => waiting.frames
   }
 }
 
@@ -79,6 +90,9 @@ pub fn Step.frames(self, recordings: Recordings) -> List<Frame> {
             )
         }
     }
+    :wait(waiting) => every i, frame in result {
+      waiting.stretch.shows(recordings, waiting.frame_at(i + 1), frame)
+    }
   }
 
   match self {
@@ -90,37 +104,69 @@ pub fn Step.frames(self, recordings: Recordings) -> List<Frame> {
         i => mix(leaving[i], entering[i], F64(i + 1) / F64(leaving.size + 1)),
       )
     }
+    :wait(waiting) => List.filled_by(
+      waiting.frames,
+      i => waiting.stretch.frame(recordings, waiting.frame_at(i + 1)),
+    )
   }
+}
+
+// Which of the clip's frames is the wait's frame `i`, counting from 1. The coach walks forward
+// through the stretch and turns back at each end, and then retraces that walk.
+fn Waiting.frame_at(self, i: Int) -> Size {
+  require @starts_in_stretch(), 1 <= i <= @frames
+
+  // A wait stays in its stretch, and ends on the frame that it left.
+  claim @stretch.range.start <= result < @stretch.range.end
+  claim if i == @frames { result == @after }
+
+  Range { start, end, .. } = @stretch.range
+  width = end - 1 - start
+  along = (@after - start + min(i, @frames - i)) % (2 * width)
+  start + min(along, 2 * width - along)
+}
+
+// The stretch also has to have room to move.
+pub fn Waiting.starts_in_stretch(self) -> Bool {
+  Range { start, end, .. } = @stretch.range
+  start <= @after < end and end - start >= 2
 }
 
 // The frames are the range's, each once and in order, moved to its place.
 spec fn Placed.is_shown_by(self, recordings: Recordings, frames: [Frame]) -> Bool {
-  frames.size == @range.end - @range.start and every i, frame in frames {
-    recordings.get(@range.clip) is some(recording)
-      and frame.size == recording.joints
-      and every joint, point in frame {
-        identical(point, @placement.apply(recording.point(@range.start + i, joint)))
-      }
-  }
+  frames.size == @range.end - @range.start
+    and every i, frame in frames { @shows(recordings, @range.start + i, frame) }
+}
+
+// The frame is the one at `at` in the range's clip, moved to its place.
+spec fn Placed.shows(self, recordings: Recordings, at: Size, frame: Frame) -> Bool {
+  recordings.get(@range.clip) is some(recording)
+    and frame.size == recording.joints
+    and every joint, point in frame {
+      identical(point, @placement.apply(recording.point(at, joint)))
+    }
 }
 
 fn Placed.frames(self, recordings: Recordings) -> List<Frame> {
   claim @is_shown_by(recordings, result)
 
-  List.filled_by(@range.end - @range.start, i => {
-    recordings[@range.clip].frame(@range.start + i).map(point => @placement.apply(point))
-  })
+  List.filled_by(@range.end - @range.start, i => @frame(recordings, @range.start + i))
+}
+
+fn Placed.frame(self, recordings: Recordings, at: Size) -> Frame {
+  recordings[@range.clip].frame(at).map(point => @placement.apply(point))
 }
 
 fn mix(a: Frame, b: Frame, weight: F64) -> Frame {
   List.filled_by(a.size, joint => a[joint].mix(b[joint], weight))
 }
 
-type JsonStep = play(JsonPlay) | blend(JsonBlend)
+type JsonStep = play(JsonPlay) | blend(JsonBlend) | wait(JsonWait)
 JsonStep is Json { tag = :member("type") }
 
 data JsonPlay { range: JsonRange, repetitions: List<Text> }
 data JsonBlend { from: JsonRange, to: JsonRange }
+data JsonWait { range: JsonRange, after: Int, frames: Int }
 data JsonRange { clip: Text, start: Int, end: Int, turn: F64, x: F64, z: F64 }
 
 // One line of JSON, without its line break.
@@ -136,6 +182,9 @@ fn Step.json_step(self, library: Library) -> JsonStep {
       and written.repetitions == repetitions_in(library.clips, self)
     (:blend(from, to), :blend(written)) =>
       written.from.names(library, from.range) and written.to.names(library, to.range)
+    (:wait(waiting), :wait(written)) => written.range.names(library, waiting.stretch.range)
+      and written.after == waiting.after
+      and written.frames == waiting.frames
     else => false
   }
 
@@ -146,6 +195,8 @@ fn Step.json_step(self, library: Library) -> JsonStep {
     })
     :blend(from, to) =>
       JsonStep.blend(JsonBlend { from: from.json_range(library), to: to.json_range(library) })
+    :wait(Waiting { stretch, after, frames }) =>
+      JsonStep.wait(JsonWait { range: stretch.json_range(library), after, frames })
   }
 }
 

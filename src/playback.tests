@@ -5,6 +5,7 @@ import ./clip_file
 import ./figures { clip_of, clips_of, exercise_clip, figure, frames_of, rig, in_millimetres }
 import ./gyms { crossings_of, listed, shuffling_clips }
 import ./plain_body { plain_feet }
+import ./sequence { Wait, Waits }
 import ./smoothness { Smoothness }
 
 // The lunge was recorded a quarter turn round, and a metre away.
@@ -19,9 +20,12 @@ fn gym() -> Library { Library { rig: rig(), clips: clips_of(captures()) } }
 
 fn gym_recordings() -> Recordings { Map.of([0, 1], i => (Size(i), captures()[i].frames)) }
 
-fn steps_of(ranges: [(Int, Int, Int)], exercises: [Text]) -> List<Step> {
+fn steps_of(ranges: [(Int, Int, Int)], exercises: [Text], waits: Waits = Map()) -> List<Step> {
   made = ranges.map(((clip, start, end)) => Range { clip, start, end })
-  steps(gym(), Sequence.checked(gym().clips, made, 2, exercises) else panic("it follows the rules"))
+  steps(
+    gym(),
+    Sequence.checked(gym().clips, made, 2, exercises, waits) else panic("it follows the rules"),
+  )
 }
 
 test "a clip is placed where the one before left off" {
@@ -43,6 +47,43 @@ test "a blend moves evenly from one clip's pose to the other's, on the spot" {
     .flat_map(step => step.frames(gym_recordings()))
   hands = [900, 900, 900, 900, 0, 6, 12, 18, 18, 900, 900, 900, 900]
   expect frames.map(frame => clip_file.row(frame)) == hands.map(hand => clip_file.row(figure(hand)))
+}
+
+test "a wait is placed like the step before it, and a blend may follow it at once" {
+  wait = Wait { stretch: Range { clip: 1, start: 10, end: 16 }, frames: 3 }
+  ranges = [(0, 6, 11), (1, 4, 11), (1, 11, 11), (0, 4, 10)]
+  found = steps_of(ranges, ["squat", "lunge", "squat"], Map.of_pairs([(2, wait)]))
+  expect found is [:play(_), :blend(_, _), :play(_), :wait(_), :blend(_, _), :play(_)]
+  expect found[3].json(gym())
+    == `{"type":"wait","range":{"clip":"lunge","start":10,"end":16,"turn":-90,"x":0,"z":-1000},"after":10,"frames":3}`
+  expect found[3].frames(gym_recordings()).map(frame => clip_file.row(frame))
+    == List.filled(3, clip_file.row(figure(18)))
+}
+
+fn frames_shown(start: Size, end: Size, after: Size, frames: Size) -> List<Int> {
+  stretch = Placed { range: Range { clip: 0, start, end }, placement: Placement {} }
+  List.filled_by(frames, i => Int(Waiting { stretch, after, frames }.frame_at(i + 1)))
+}
+
+expect frames_shown(10, 16, 10, 13) == [11, 12, 13, 14, 15, 14, 14, 15, 14, 13, 12, 11, 10]
+expect frames_shown(10, 16, 15, 4) == [14, 13, 14, 15]
+expect frames_shown(10, 12, 11, 1) == [11]
+
+test "a wait follows a walk that turns back at each end" (
+  start: u8,
+  spare: u8,
+  at: u8,
+  frames: u8,
+) {
+  end = Int(start) + 2 + spare % 12
+  var walk: List<Int> = [start + at % (end - start)], direction = 1
+  for i in 0..frames {
+    if not (start <= walk[i] + direction < end) { direction = -direction }
+    walk.push(walk[i] + direction)
+  }
+
+  expect frames_shown(start, end, walk[0], frames)
+    == List.filled_by(frames, i => walk[min(i + 1, frames - i - 1)])
 }
 
 // The figure walks in a curve, so that its stance is different in every frame.
@@ -73,6 +114,7 @@ test "each blend's two sides begin on the same spot, and face the same way" (see
   ) {
     match step {
       :play(placed) => expect placed.placement == placement
+      :wait(_) => panic("the sequence has no waits")
       :blend(from, to) => {
         expect from.placement == placement
         placement = to.placement

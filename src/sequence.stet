@@ -5,9 +5,19 @@ import ./clip { BlendFrames, Clip, Part }
 // The frames of one clip from `start` up to `end`, which is left out. It may be empty.
 pub data Range { clip: Size, start: Size, end: Size }
 
-// Between each two ranges is a blend. It mixes the frames that follow the first range with the
-// frames that lead up to the second, so nothing is skipped on either side.
-pub type Sequence { pub readonly ranges: List<Range>, pub readonly blend_frames: BlendFrames }
+// The coach wanders about a still stretch for some frames.
+pub data Wait { stretch: Range, frames: Size }
+
+// Each wait, by the index of the range that follows it.
+pub type Waits = Map<Int, Wait>
+
+// Between each two ranges is a wait or else a blend. A blend mixes the frames that follow the first
+// range with the frames that lead up to the second, so nothing is skipped on either side.
+pub type Sequence {
+  pub readonly ranges: List<Range>,
+  pub readonly waits: Waits,
+  pub readonly blend_frames: BlendFrames,
+}
 
 // `exercises` has an item for each repetition that's wanted. Returns none if a rule is broken.
 pub fn Sequence.checked(
@@ -15,29 +25,44 @@ pub fn Sequence.checked(
   ranges: [Range],
   blend_frames: BlendFrames,
   exercises: [Text],
+  waits: Waits = Map(),
 ) -> Sequence? {
   claim if result is some(sequence) {
-    sequence.ranges == ranges and sequence.blend_frames == blend_frames
+    sequence.ranges == ranges
+      and identical(sequence.waits, waits)
+      and sequence.blend_frames == blend_frames
   }
 
   claim (result is not none)
-    == (is_playable(clips, ranges, blend_frames) and repetitions_done(clips, ranges) == exercises)
+    == (is_playable(clips, ranges, waits, blend_frames)
+      and repetitions_done(clips, ranges) == exercises)
 
   if not ranges.all(range => check_range(clips, range)) { return none }
   for i in 1..ranges.size {
-    if not check_blend(clips, ranges[i - 1], ranges[i], blend_frames) { return none }
+    is_safe = if waits.get(i) is some(wait) {
+      check_wait(clips, ranges[i - 1], ranges[i], wait)
+    } else {
+      check_blend(clips, ranges[i - 1], ranges[i], blend_frames)
+    }
+
+    if not is_safe { return none }
   }
 
   var done = List<Text>()
   for range in ranges { done.append(exercises_in(clips[range.clip], range)) }
 
   if done != exercises { return none }
-  Sequence { ranges, blend_frames }
+  Sequence { ranges, waits, blend_frames }
 }
 
-pub spec fn is_playable(clips: [Clip], ranges: [Range], blend_frames: Int) -> Bool {
-  (every range in ranges { keeps_parts_whole(clips, range) })
-    and every i in 1..ranges.size { is_safe_blend(clips, ranges[i - 1], ranges[i], blend_frames) }
+pub spec fn is_playable(clips: [Clip], ranges: [Range], waits: Waits, blend_frames: Int) -> Bool {
+  (every range in ranges { keeps_parts_whole(clips, range) }) and every i in 1..ranges.size {
+    if waits.get(i) is some(wait) {
+      is_safe_wait(clips, ranges[i - 1], ranges[i], wait)
+    } else {
+      is_safe_blend(clips, ranges[i - 1], ranges[i], blend_frames)
+    }
+  }
 }
 
 // The range is in its clip, and plays either all of a part's frames or none of them.
@@ -65,6 +90,28 @@ pub spec fn is_safe_blend(clips: [Clip], before: Range, after: Range, frames: In
       not clips[after.clip].is_protected(frame)
         and clips[after.clip].feet[frame] == clips[before.clip].feet[before.end]
     })
+}
+
+// The wait comes just after a frame of its stretch is played, and the next range goes on from
+// there.
+pub spec fn is_safe_wait(clips: [Clip], before: Range, after: Range, wait: Wait) -> Bool {
+  before.start < before.end
+    and after.clip == before.clip
+    and after.start == before.end
+    and wait.stretch.clip == before.clip
+    and wait.stretch.start < before.end <= wait.stretch.end
+    and wait.frames > 0
+    and can_wait_in(clips, wait.stretch)
+}
+
+// It has room to move, no frame of it is protected, and they all have the same feet planted.
+pub spec fn can_wait_in(clips: [Clip], stretch: Range) -> Bool {
+  stretch.clip < clips.size
+    and stretch.start + 2 <= stretch.end <= clips[stretch.clip].feet.size
+    and every frame in stretch.start..stretch.end {
+      not clips[stretch.clip].is_protected(frame)
+        and clips[stretch.clip].feet[frame] == clips[stretch.clip].feet[stretch.start]
+    }
 }
 
 // The exercise of each repetition that a viewer sees any of, in the order that they're played.
@@ -106,6 +153,30 @@ pub fn check_blend(clips: [Clip], before: Range, after: Range, frames: BlendFram
   leaving = clips[before.clip].blend_feet(before.end, frames) else return false
   entering = clips[after.clip].blend_feet(after.start - frames, frames) else return false
   leaving == entering
+}
+
+fn check_wait(clips: [Clip], before: Range, after: Range, wait: Wait) -> Bool {
+  claim result == is_safe_wait(clips, before, after, wait)
+
+  before.start < before.end
+    and (after.clip, after.start) == (before.clip, before.end)
+    and wait.stretch.clip == before.clip
+    and wait.stretch.start < before.end <= wait.stretch.end
+    and wait.frames > 0
+    and check_stretch(clips, wait.stretch)
+}
+
+fn check_stretch(clips: [Clip], stretch: Range) -> Bool {
+  claim result == can_wait_in(clips, stretch)
+
+  clip = clips.get(stretch.clip) else return false
+  Range { start, end, .. } = stretch
+  if not (start + 2 <= end <= clip.length()) or clip.touches_part(start, end) { return false }
+  for frame in start..end {
+    if clip.feet[frame] != clip.feet[start] { return false }
+  }
+
+  true
 }
 
 // The exercise of each repetition that the range plays.

@@ -7,6 +7,7 @@ fn gym() -> List<Clip> {
     clip_of("hop", still(16, left_foot: 200), [repetition("hop", 6, 10)]),
     clip_of("bow", still(16), [Part { start: 4, end: 12 }]),
     clip_of("wait", still(16)),
+    clip_of("lift", still(8) + still(8, left_foot: 200)),
   ])
 }
 
@@ -44,5 +45,38 @@ test "a blend can't touch a part, change feet or leave its clip" {
   expect not accepts([(0, 6, 13), (1, 5, 10)], ["squat", "lunge"])
   expect not accepts([(0, 6, 11), (1, 3, 10)], ["squat", "lunge"])
   expect not accepts([(0, 6, 17)], ["squat"])
-  expect not accepts([(5, 0, 0)], [])
+  expect not accepts([(6, 0, 0)], [])
+}
+
+fn range_of(span: (Int, Int, Int)) -> Range { Range { clip: span.0, start: span.1, end: span.2 } }
+
+// Neither range has a repetition.
+fn accepts_wait(
+  before: (Int, Int, Int),
+  stretch: (Int, Int, Int),
+  after: (Int, Int, Int),
+  frames: Size = 5,
+) -> Bool {
+  waits = Map.of_pairs([(1, Wait { stretch: range_of(stretch), frames })])
+  Sequence.checked(gym(), [range_of(before), range_of(after)], 4, [], waits) is not none
+}
+
+test "a wait follows a frame of its stretch, and the coach goes on from there" {
+  expect accepts_wait((4, 0, 3), (4, 2, 8), (4, 3, 3))
+  expect accepts_wait((4, 0, 8), (4, 2, 8), (4, 8, 16))
+  expect not accepts_wait((4, 0, 2), (4, 2, 8), (4, 2, 16))
+  expect not accepts_wait((4, 0, 9), (4, 2, 8), (4, 9, 16))
+  expect not accepts_wait((4, 3, 3), (4, 2, 8), (4, 3, 16))
+  expect not accepts_wait((4, 0, 3), (4, 2, 8), (4, 4, 16))
+  expect not accepts_wait((4, 0, 3), (4, 2, 8), (5, 3, 16))
+  expect not accepts_wait((4, 0, 3), (5, 2, 8), (4, 3, 16))
+}
+
+test "a wait can't touch a part, change feet, freeze or leave its clip" {
+  expect not accepts_wait((0, 0, 3), (0, 0, 7), (0, 3, 5))
+  expect not accepts_wait((3, 12, 13), (3, 11, 16), (3, 13, 16))
+  expect not accepts_wait((5, 0, 3), (5, 0, 12), (5, 3, 5))
+  expect not accepts_wait((4, 0, 3), (4, 2, 3), (4, 3, 5))
+  expect not accepts_wait((4, 0, 3), (4, 2, 17), (4, 3, 5))
+  expect not accepts_wait((4, 0, 3), (4, 2, 8), (4, 3, 5), frames: 0)
 }
