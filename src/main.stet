@@ -96,7 +96,8 @@ fn plan_routine(catalog: Catalog, items: [Item], smoothness: Smoothness) -> (Lib
   Gym { loaded, motion } = load_gym(catalog, smoothness)
   costs = Costs { frame_rate: catalog.rig.frame_rate, max_distance: smoothness.max_distance }
   exercises = routine.repetitions(items).map(it => it.exercise)
-  sequence = planner.plan(loaded.clips, motion, costs, exercises) catch reason {
+  delays = List.filled(exercises.size, Size(0))
+  sequence = planner.plan(loaded.clips, motion, costs, exercises, delays, []) catch reason {
     fail explain(reason, loaded)
   }
 
@@ -146,6 +147,8 @@ fn explain(reason: Unplayable, loaded: Library) -> Refusal {
       "missing transition from {gap.from} to {gap.to}, after repetition {gap.done}: "
         + "nothing leads smoothly from frame {gap.leaving.end} of {loaded.clips[gap.leaving.clip].name} "
         + "to frame {gap.entering.start} of {loaded.clips[gap.entering.clip].name}"
+    :no_place_to_wait(gap) =>
+      "no place to wait between {gap.from} and {gap.to}, after repetition {gap.done}"
   }
 
   Refusal { exit_code: if reason is :unknown_exercise(_) { 2 } else { 1 }, message }

@@ -2,24 +2,33 @@
 //
 // It takes a repetition at a time. One search starts from the end of every recording of the last
 // one, and finds the best way to each recording of the next.
-import ./clip { Clip }
+import ./clip { BlendFrames, Clip }
 import ./costs { Costs }
 import ./motion_graph { MotionGraph }
 import ./search { Arrival, Search }
-import ./sequence { Range, Sequence, is_playable, repetitions_done }
+import ./sequence { Range, Sequence, Wait, Waits, is_playable, repetitions_done }
 
 pub type Unplayable =
   | unknown_exercise(Text)
   | dead_end(Text)  // Every recording of this exercise ends in a dead end.
   | missing_transition(Gap)
+  | no_place_to_wait(Gap)  // There are ways on, but none of them plays a still frame.
 
 // Nothing leads on to the exercise `to` once `done` repetitions have been played. `leaving` and
 // `entering` are recordings that would do, if a clip led from one to the other.
 pub data Gap { from: Text, to: Text, done: Size, leaving: Range, entering: Range }
 
-// `exercises` has an item for each repetition.
-pub fn plan(clips: [Clip], motion: MotionGraph, costs: Costs, exercises: [Text]) -> Sequence {
-  require not exercises.is_empty()
+// `exercises` has an item for each repetition, and `delays` has the number of frames that's asked
+// for before each. `stills` are the library's still stretches, in order.
+pub fn plan(
+  clips: [Clip],
+  motion: MotionGraph,
+  costs: Costs,
+  exercises: [Text],
+  delays: [Size],
+  stills: [Range],
+) -> Sequence {
+  require not exercises.is_empty(), delays.size == exercises.size
   claim if succeeds {
     is_playable(clips, result.ranges, result.waits, result.blend_frames)
       and repetitions_done(clips, result.ranges) == exercises
@@ -30,7 +39,7 @@ pub fn plan(clips: [Clip], motion: MotionGraph, costs: Costs, exercises: [Text])
     if not recordings.has(exercise) { fail Unplayable.unknown_exercise(exercise) }
   }
 
-  var search = Search.new(clips, motion, costs, []), stages = List<List<Arrival>>()
+  var search = Search.new(clips, motion, costs, stills), stages = List<List<Arrival>>()
   for done, exercise in exercises {
     goals = recordings[exercise]
     if goals.is_empty() { fail Unplayable.dead_end(exercise) }
@@ -39,22 +48,23 @@ pub fn plan(clips: [Clip], motion: MotionGraph, costs: Costs, exercises: [Text])
       continue
     }
 
-    arrivals = search.advance(stages[done - 1], goals)
+    sources = stages[done - 1]
+    arrivals = search.advance(sources, goals, needs_still_frame: delays[done] > 0)
     if arrivals.is_empty() {
-      (from, leaving) = (exercises[done - 1], stages[done - 1][0].recording)
-      fail Unplayable.missing_transition(Gap {
-        from,
-        to: exercise,
-        done,
-        leaving,
-        entering: goals[0],
-      })
+      (from, leaving) = (exercises[done - 1], sources[0].recording)
+      gap = Gap { from, to: exercise, done, leaving, entering: goals[0] }
+      if delays[done] > 0 and not search.advance(sources, goals).is_empty() {
+        fail Unplayable.no_place_to_wait(gap)
+      }
+
+      fail Unplayable.missing_transition(gap)
     }
 
     stages.push(arrivals)
   }
 
-  Sequence.checked(clips, cheapest_ranges(stages), motion.blend_frames, exercises)
+  (ranges, waits) = lay_out(cheapest_route(stages), delays, stills, motion.blend_frames)
+  Sequence.checked(clips, ranges, motion.blend_frames, exercises, waits)
     else panic("the planned sequence follows the rules")
 }
 
@@ -74,21 +84,64 @@ fn live_recordings(clips: [Clip], motion: MotionGraph) -> Map<Text, List<Range>>
 }
 
 // Follows the cheapest of the last arrivals back to the first repetition.
-fn cheapest_ranges(stages: [List<Arrival>]) -> List<Range> {
+fn cheapest_route(stages: [List<Arrival>]) -> List<Arrival> {
   last = stages[stages.size - 1]
   var at = last.find_min_by(arrival => arrival.cost) else panic("no stage is empty")
-  var ranges = List<Range>(), open = last[at].recording
+  var route = List<Arrival>()
   for stage in reverse stages {
-    arrival = stage[at]
-    open.start = arrival.recording.start
-    for hop in reverse arrival.hops {
-      ranges.push(Range { ..open, start: hop.landing.frame })
-      open = Range { clip: hop.from.clip, start: hop.from.frame, end: hop.from.frame }
+    route.push(stage[at])
+    at = stage[at].previous
+  }
+
+  route.reversed()
+}
+
+// The ranges that play a route, with a wait in each way that's shorter than its delay.
+fn lay_out(
+  route: [Arrival],
+  delays: [Size],
+  stills: [Range],
+  blend_frames: BlendFrames,
+) -> (List<Range>, Waits) {
+  var ranges = List<Range>(), waits = Waits(), open = route[0].recording
+  for done in 1..route.size {
+    way = way_between(route[done - 1].recording, route[done])
+    var shortfall =
+      delays[done] - way.sum(leg => leg.end - leg.start) - blend_frames * (way.size - 1)
+    for i, leg in way {
+      if i > 0 { ranges.push(replace(edit open, leg)) }
+      open.end = leg.end
+      if shortfall > 0 and first_still(stills, leg) is some((stretch, frame)) {
+        ranges.push(Range { ..open, end: frame + 1 })
+        waits[ranges.size] = Wait { stretch, frames: shortfall }
+        (open.start, shortfall) = (frame + 1, 0)
+      }
     }
 
-    at = arrival.previous
+    open.end = route[done].recording.end
   }
 
   ranges.push(open)
-  ranges.reversed()
+  (ranges, waits)
+}
+
+// What's played between two repetitions, with a blend between each two ranges.
+fn way_between(from: Range, to: Arrival) -> List<Range> {
+  var way = List<Range>(), start = from.end
+  for hop in to.hops {
+    way.push(Range { clip: hop.from.clip, start, end: hop.from.frame })
+    start = hop.landing.frame
+  }
+
+  way.push(Range { clip: to.recording.clip, start, end: to.recording.start })
+  way
+}
+
+// The range's first frame that's in a still stretch, and that stretch.
+fn first_still(stills: [Range], range: Range) -> (Range, Size)? {
+  next = stills.partition_point(it => (it.clip, it.end) <= (range.clip, range.start))
+  stretch = try stills.get(next)
+  frame = max(stretch.start, range.start)
+  if stretch.clip != range.clip or frame >= range.end { return none }
+  (stretch, frame)
 }

@@ -1,12 +1,12 @@
 import random
 import ./clip { Capture }
 import ./figures { clip_of, clips_of, exercise_clip, frames_of, repetition, still }
-import ./gyms { graph_of, joins_of, random_clips }
+import ./gyms { graph_of, has_frame, joins_of, random_clips, random_stills }
 
 const prices = Costs { frame_rate: 30, max_distance: 2000 }
 
 fn planned(clips: [Capture], exercises: [Text]) -> List<(Int, Int, Int)> {
-  plan(clips_of(clips), graph_of(clips), prices, exercises).ranges
+  plan(clips_of(clips), graph_of(clips), prices, exercises, exercises.map(_ => 0), []).ranges
     .map(it => (it.clip, it.start, it.end))
 }
 
@@ -58,36 +58,74 @@ test "a dead end and an unknown exercise are named" {
   expect planned(clips, ["fall", "jump"]) fails Unplayable.unknown_exercise("jump")
 }
 
+fn stretch(clip: Size, start: Size, end: Size) -> Range { Range { clip, start, end } }
+
+fn planned_squats(clips: [Capture], delays: [Size], stills: [Range]) -> Sequence {
+  plan(clips_of(clips), graph_of(clips), prices, delays.map(_ => "squat"), delays, stills)
+}
+
+// The way from one squat to the next plays frame 10, blends for 4 frames, and plays frames 4 and 5.
+test "the coach waits for what the way lacks, just after its first still frame" {
+  (clips, stills) = ([exercise_clip("squat")], [stretch(0, 0, 6), stretch(0, 10, 16)])
+  found = planned_squats(clips, [0, 8, 7], stills)
+  expect found.ranges
+    == [stretch(0, 6, 11), stretch(0, 11, 11), stretch(0, 4, 11), stretch(0, 4, 10)]
+  expect found.waits == Map.of_pairs([(1, Wait { stretch: stills[1], frames: 1 })])
+}
+
+test "a still frame in a blend won't do, even if the way is long enough" {
+  expect planned_squats(
+    [exercise_clip("squat")],
+    [0, 0, 1],
+    [stretch(0, 11, 15)],
+  ) fails :no_place_to_wait(Gap { done: 2, .. })
+}
+
+// It's at a frame with some repetitions done, and may have played a still frame since the last.
+data PlainState { clip: Int, frame: Int, done: Int = 0, was_still: Bool = false }
+
 // For each number of repetitions from 1 up that can be played, the least cost of doing so. It
-// tries every move from every (clip, frame, repetitions done) until nothing improves.
-fn plain_costs(clips: [Clip], motion: MotionGraph, exercises: [Text]) -> Map<Int, Int> {
+// tries every move from every state until nothing improves.
+fn plain_costs(
+  clips: [Clip],
+  motion: MotionGraph,
+  exercises: [Text],
+  delays: [Size],
+  stills: [Range],
+) -> Map<Int, Int> {
   joins = joins_of(motion)
-  var due = Deque<(Int, Int, Int, Int)>()
-  var best = Map<(Int, Int, Int), Int>()
+  var due = Deque<(PlainState, Int)>()
+  var best = Map<PlainState, Int>()
   var totals = Map<Int, Int>()
-  for index, clip in clips {
-    for part in clip.parts {
-      if part.exercise == exercises[0] { due.push_back((index, part.start, 0, 0)) }
+  for clip, it in clips {
+    for part in it.parts {
+      if part.exercise == exercises[0] {
+        due.push_back((PlainState { clip, frame: part.start }, 0))
+      }
     }
   }
 
-  while due.pop_front() is some((clip, frame, done, cost)) {
-    if best.get((clip, frame, done)) is some(known) and known <= cost { continue }
-    best[(clip, frame, done)] = cost
+  while due.pop_front() is some((state, cost)) {
+    if best.get(state) is some(known) and known <= cost { continue }
+    best[state] = cost
+    PlainState { clip, frame, done, was_still } = state
+    for join in joins.filter(it => it.from.clip == clip and it.from.frame == frame) {
+      landed = PlainState { ..state, clip: join.to.clip, frame: join.to.frame + 2 }
+      due.push_back((landed, cost + prices.of_join(join.distance, 2)))
+    }
+
     starting = clips[clip].parts.first_where(it => it.start == frame and it.exercise is not none)
     if starting is some(part) {
       if part.exercise != exercises[done] or motion.is_dead_end(clip, part.end) { continue }
+      if delays[done] > 0 and not was_still { continue }
 
       totals[done + 1] = min(cost, totals.get(done + 1) else cost)
-      if done + 1 < exercises.size { due.push_back((clip, part.end, done + 1, cost)) }
+      if done + 1 < exercises.size {
+        due.push_back((PlainState { clip, frame: part.end, done: done + 1 }, cost))
+      }
     } else if frame < clips[clip].length() {
-      due.push_back((clip, frame + 1, done, cost + 100))
-    }
-
-    for join in joins.filter(it => it.from.clip == clip and it.from.frame == frame) {
-      due.push_back(
-        (join.to.clip, join.to.frame + 2, done, cost + prices.of_join(join.distance, 2))
-      )
+      is_still = was_still or has_frame(stills, clip, frame)
+      due.push_back((PlainState { ..state, frame: frame + 1, was_still: is_still }, cost + 100))
     }
   }
 
@@ -95,8 +133,8 @@ fn plain_costs(clips: [Clip], motion: MotionGraph, exercises: [Text]) -> Map<Int
 }
 
 // This panics unless each blend is one of the kept joins.
-fn cost_of(clips: [Clip], motion: MotionGraph, ranges: [Range]) -> Int {
-  joins = joins_of(motion)
+fn cost_of(clips: [Clip], motion: MotionGraph, sequence: Sequence) -> Int {
+  (joins, ranges) = (joins_of(motion), sequence.ranges)
   var total = 0
   for i, range in ranges {
     for frame in range.start..range.end {
@@ -107,6 +145,7 @@ fn cost_of(clips: [Clip], motion: MotionGraph, ranges: [Range]) -> Int {
     }
 
     next = ranges.get(i + 1) else break
+    if sequence.waits.has(i + 1) { continue }
     join = joins.first_where(it => {
       it.from.clip == range.clip
         and it.from.frame == range.end
@@ -120,6 +159,31 @@ fn cost_of(clips: [Clip], motion: MotionGraph, ranges: [Range]) -> Int {
   total
 }
 
+// Follows the sequence a frame at a time, and checks each way between two repetitions.
+fn expect_waits(clips: [Clip], sequence: Sequence, delays: [Size], stills: [Range]) {
+  var done = 0, elapsed = 0, still_frames = 0, has_waited = false
+  for i, range in sequence.ranges {
+    if sequence.waits.get(i) is some(wait) {
+      expect still_frames == 1 and not has_waited and stills.has(wait.stretch)
+      (elapsed, has_waited) = (elapsed + wait.frames, true)
+    } else if i > 0 {
+      elapsed += sequence.blend_frames
+    }
+
+    for frame in range.start..range.end {
+      part = clips[range.clip].parts.first_where(it => it.start <= frame < it.end)
+      if part?.exercise is none {
+        elapsed += 1
+        still_frames += Int(has_frame(stills, range.clip, frame))
+      } else if part?.start == frame {
+        expect if has_waited { elapsed == delays[done] } else { elapsed >= delays[done] }
+        expect delays[done] == 0 or still_frames > 0
+        (done, elapsed, still_frames, has_waited) = (done + 1, 0, 0, false)
+      }
+    }
+  }
+}
+
 test "plays a routine whenever it can be played, as cheaply as it can be" (seed: u32) {
   var rng = random.new(seed)
   captures = random_clips(edit rng, scenes: 10, length: 7)
@@ -128,14 +192,22 @@ test "plays a routine whenever it can be played, as cheaply as it can be" (seed:
   if recorded.is_empty() { return }
   exercises = List.filled_by(1 + rng.below(5), _ => copy recorded[rng.below(recorded.size)])
   motion = graph_of(captures, blend_frames: 2)
-  expected = plain_costs(clips, motion, exercises)
+  stills = random_stills(edit rng, clips)
+  longest = each(0, 15)
+  delays = List.filled_by(exercises.size, i => Size(min(i, rng.below(2)) * rng.below(longest + 1)))
+  expected = plain_costs(clips, motion, exercises, delays, stills)
 
-  sequence = plan(clips, motion, prices, exercises) catch failure {
+  sequence = plan(clips, motion, prices, exercises, delays, stills) catch failure {
     expect expected.size < exercises.size
     match failure {
-      :missing_transition(gap) => {
+      :missing_transition(gap) | :no_place_to_wait(gap) => {
         expect gap.done == expected.size
         expect gap.from == exercises[gap.done - 1] and gap.to == exercises[gap.done]
+
+        var hurried = copy delays
+        hurried[gap.done] = 0
+        has_way = plain_costs(clips, motion, exercises, hurried, stills).size > gap.done
+        expect has_way == (failure is :no_place_to_wait(_))
       }
       :dead_end(exercise) => expect exercise == exercises[expected.size]
       :unknown_exercise(_) => panic("every exercise is recorded")
@@ -144,5 +216,6 @@ test "plays a routine whenever it can be played, as cheaply as it can be" (seed:
     return
   }
 
-  expect expected.get(exercises.size) == cost_of(clips, motion, sequence.ranges)
+  expect expected.get(exercises.size) == cost_of(clips, motion, sequence)
+  expect_waits(clips, sequence, delays, stills)
 }
