@@ -19,13 +19,14 @@ import ./routine { Item, written_out }
 import ./rules { follows_rules, repetitions_played }
 import ./sequence { Range, Sequence, is_playable, repetitions_done }
 import ./smoothness { Smoothness }
+import ./stillness { still_stretches }
 import ./timeline { Row, Timeline }
 
 // Finds where a coach can move smoothly from one exercise animation to another.
 data Options { command: Command }
 
 type Command =
-  // print the clip ranges and blends that play a routine, such as squat:3x10 lunge:2
+  // print the clip ranges and blends that play a routine, such as squat:3x10,rest=30
   | plan(library: cli.File, routine: Routine, JoinOptions)
   // play a routine, and print the joint positions as one clip
   | render(library: cli.File, routine: Routine, JoinOptions)
@@ -66,23 +67,33 @@ fn JoinOptions.smoothness(self, rig: Rig) -> Smoothness {
   }
 }
 
-// A library and its graph.
-data Gym { loaded: Library, motion: MotionGraph }
+// A library, its graph and its still stretches.
+data Gym { loaded: Library, motion: MotionGraph, stills: List<Range> }
 
-fn load_gym(catalog: Catalog, smoothness: Smoothness) -> Gym {
+// Finding the still stretches takes time, so they're left out unless they're needed.
+fn load_gym(catalog: Catalog, smoothness: Smoothness, needs_stills: Bool) -> Gym {
   // Every rule about a clip's parts is about the ones that library.json marks.
   claim if succeeds { catalog.lists(result.loaded.clips) }
 
-  (loaded, kept) = catalog.load(
-    (capture, index) => batches_of(capture, index, catalog.rig, smoothness.blend_frames)
-  )
+  (loaded, kept) = catalog.load((capture, index) => {
+    stills = if needs_stills {
+      still_stretches(capture, index, catalog.rig, smoothness.max_distance)
+    } else {
+      List<Range>()
+    }
 
-  var batches = List<Batch>()
-  for clip_batches in take kept { batches.append(clip_batches) }
+    (batches_of(capture, index, catalog.rig, smoothness.blend_frames), stills)
+  })
+
+  var batches = List<Batch>(), stills = List<Range>()
+  for (clip_batches, clip_stills) in take kept {
+    batches.append(clip_batches)
+    stills.append(clip_stills)
+  }
 
   found = crossings.find(batches, catalog.rig, smoothness)
   motion = MotionGraph.new(loaded.clips, found, smoothness.blend_frames)
-  Gym { loaded, motion }
+  Gym { loaded, motion, stills }
 }
 
 // The graph is dropped once this returns.
@@ -93,11 +104,13 @@ fn plan_routine(catalog: Catalog, items: [Item], smoothness: Smoothness) -> (Lib
       and repetitions_done(result.0.clips, result.1.ranges) == written_out(items)
   }
 
-  Gym { loaded, motion } = load_gym(catalog, smoothness)
+  repetitions = routine.repetitions(items)
+  exercises = repetitions.map(it => it.exercise)
+  delays = repetitions.map(it => it.delay_frames(catalog.rig.frame_rate))
+  Gym { loaded, motion, stills } =
+    load_gym(catalog, smoothness, needs_stills: delays.any(it => it > 0))
   costs = Costs { frame_rate: catalog.rig.frame_rate, max_distance: smoothness.max_distance }
-  exercises = routine.repetitions(items).map(it => it.exercise)
-  delays = List.filled(exercises.size, Size(0))
-  sequence = planner.plan(loaded.clips, motion, costs, exercises, delays, []) catch reason {
+  sequence = planner.plan(loaded.clips, motion, costs, exercises, delays, stills) catch reason {
     fail explain(reason, loaded)
   }
 
@@ -230,7 +243,8 @@ fn write_rows(rows: [Row]) {
 
 fn print_joins(folder: cli.File, options: JoinOptions) {
   catalog = library.open(folder.path())
-  Gym { loaded, motion } = load_gym(catalog, options.smoothness(catalog.rig))
+  Gym { loaded, motion, .. } =
+    load_gym(catalog, options.smoothness(catalog.rig), needs_stills: false)
   var writer = csv.Writer.for_programs(',', line_ending: :lf)
   io.with_stdout(add => {
     add("from_clip,from_frame,to_clip,to_frame,frames,distance\n")

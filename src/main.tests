@@ -210,6 +210,17 @@ test "timeline counts render's frames, and fails as plan does" with scenarios {
   })
 }
 
+// The hand keeps rising, so the best join leaves at frame 10 and lands at frame 6.
+test "there's no place to wait if the only join blends every still frame away" with scenarios {
+  with_gym(() => {
+    write_clip("squat", List.filled_by(16, i => figure(hand: i)))
+    write_manifest(manifest_entry("squat"), settings: `"frame_rate":10`)
+    expect run_command("timeline gym squat:2x1").stdout.contains("4,7,gap,squat,2,1\n")
+    expect run_command("timeline gym squat:2x1,rest=3")
+      == refusal("no place to wait between squat and squat, after repetition 1", exit_code: 1)
+  })
+}
+
 // The coach would be seen to shuffle if this foot were dragged 80 mm in a sixth of a second.
 test "no tolerance lets a blend drag a planted foot" with scenarios {
   with_exercises(() => {
@@ -323,5 +334,143 @@ test "of two recordings, the one with the smoother blend is played" with scenari
     write_manifest([manifest_entry("squat"), rough, manifest_entry("lunge")].join(","))
     printed = run_command("plan gym squat:1 lunge:1 --blend 4")
     expect printed.exit_code == 0 and not printed.stdout.contains("rough")
+  })
+}
+
+// The rest of these are the cases that came with sets and rests. Their figure has no hand.
+fn person(head: Int = 1700, hips: Int = 900, lean: Int = 0, right_foot: Int = 20) -> Frame {
+  [
+    vec3(0.0, F64(head), F64(lean)),
+    vec3(-100.0, F64(hips), 0.0),
+    vec3(100.0, F64(hips), 0.0),
+    vec3(-110.0, 20.0, 0.0),
+    vec3(110.0, F64(right_foot), 0.0),
+  ]
+}
+
+fn standing(frames: Size) -> List<Frame> { List.filled(frames, person()) }
+
+fn one_squat() -> List<Frame> { [person(), person(1300, 550), person(1300, 550), person()] }
+
+fn person_text(frames: [Frame]) -> Text {
+  clip_file.header(joint_names[..5]) + clip_file.rows(frames)
+}
+
+fn with_people(rate: Int, entries: Str, clips: [(Text, List<Frame>)], scene: fn()) {
+  with_gym(() => {
+    for (name, frames) in clips { write_file("gym/{name}.csv", person_text(frames)) }
+    write_manifest(entries, joint_names[..5], "\"frame_rate\":{rate}")
+    scene()
+  })
+}
+
+fn printed(lines: [Text]) -> CommandResult { CommandResult { stdout: lines.join("\n") + "\n" } }
+
+test "the timeline has sets, pauses and rests, and a rest can't come last" with scenarios {
+  clips: List<(Text, List<Frame>)> = [("squat", standing(6) + one_squat() + standing(6))]
+  with_people(12, manifest_entry("squat"), clips, () => {
+    expect run_command("timeline gym squat:2x2,pause=1.1,rest=30 squat:2") == printed([
+      "start,end,kind,exercise,set,repetition",
+      "0,4,repetition,squat,1,1",
+      "4,18,gap,squat,1,2",
+      "18,22,repetition,squat,1,2",
+      "22,382,rest,squat,2,1",
+      "382,386,repetition,squat,2,1",
+      "386,400,gap,squat,2,2",
+      "400,404,repetition,squat,2,2",
+      "404,764,rest,squat,1,1",
+      "764,768,repetition,squat,1,1",
+      "768,774,gap,squat,1,2",
+      "774,778,repetition,squat,1,2",
+    ])
+
+    expect run_command("plan gym squat:2 rest=30")
+      == refusal("rest=30 in ROUTINE can't come last, since a rest goes between two exercises")
+  })
+}
+
+test "a pause splits a play step, and the coach sways through it" with scenarios {
+  leaning = List.filled_by(6, i => person(lean: i + 1))
+  frames = standing(6) + one_squat() + leaning + one_squat() + standing(6)
+  entry = `{"name":"squat","repetitions":[{"exercise":"squat","start":6,"end":10},`
+    + `{"exercise":"squat","start":16,"end":20}]}`
+  with_people(10, entry, [("squat", frames)], () => {
+    expect run_command("plan gym squat:2,pause=1.9") == printed([
+      `{"type":"play","range":{"clip":"squat","start":6,"end":11,"turn":0,"x":0,"z":0},"repetitions":["squat"]}`,
+      `{"type":"wait","range":{"clip":"squat","start":10,"end":16,"turn":0,"x":0,"z":0},"after":10,"frames":13}`,
+      `{"type":"play","range":{"clip":"squat","start":11,"end":20,"turn":0,"x":0,"z":0},"repetitions":["squat"]}`,
+    ])
+
+    leans = [1, 2, 3, 4, 5, 6, 5, 5, 6, 5, 4, 3, 2, 1, 2, 3, 4, 5, 6]
+    shown = one_squat() + leans.map(lean => person(lean: lean)) + one_squat()
+    expect run_command("render gym squat:2,pause=1.9")
+      == CommandResult { stdout: person_text(shown) }
+  })
+}
+
+test "a way may be longer than its rest, and with no way the transition is missing" with scenarios {
+  seated = List.filled(6, person(1300, 500))
+  sinking = List.filled_by(11, i => person(1700 - 40 * i, 900 - 40 * i))
+  kick = [20, 400, 400, 200, 20].map(height => person(1300, 500, right_foot: height))
+  clips: List<(Text, List<Frame>)> = [
+    ("squat", standing(6) + one_squat() + standing(6)),
+    ("sit_down", standing(6) + sinking + seated),
+    ("knee", seated + kick + seated),
+  ]
+  entries = manifest_entry("squat")
+    + `,{"name":"sit_down","protected":[{"start":6,"end":17}]},`
+    + `{"name":"knee","repetitions":[{"exercise":"knee","start":6,"end":11}]}`
+  with_people(10, entries, clips, () => {
+    expect run_command("timeline gym squat:2x1,rest=5 rest=0.5 knee:2x2,rest=600") == printed([
+      "start,end,kind,exercise,set,repetition",
+      "0,4,repetition,squat,1,1",
+      "4,54,rest,squat,2,1",
+      "54,58,repetition,squat,2,1",
+      "58,81,rest,knee,1,1",
+      "81,86,repetition,knee,1,1",
+      "86,92,gap,knee,1,2",
+      "92,97,repetition,knee,1,2",
+      "97,6097,rest,knee,2,1",
+      "6097,6102,repetition,knee,2,1",
+      "6102,6108,gap,knee,2,2",
+      "6108,6113,repetition,knee,2,2",
+    ])
+
+    expect run_command("timeline gym knee:2,rest=10 squat:1") == refusal(
+      "missing transition from knee to squat, after repetition 2: nothing leads smoothly from "
+        + "frame 11 of knee to frame 6 of squat",
+      exit_code: 1,
+    )
+  })
+}
+
+// The squat's own margins are too short to wait in. In the other clip, the head nods.
+fn with_nodding(reach: Int, scene: fn()) {
+  nodding = List.filled_by(40, i => person(lean: if i % 4 < 2 { -reach } else { reach }))
+  entries =
+    `{"name":"squat","repetitions":[{"exercise":"squat","start":4,"end":8}]},{"name":"stand"}`
+  squat = standing(4) + one_squat() + standing(4)
+  with_people(10, entries, [("squat", squat), ("stand", nodding)], scene)
+}
+
+test "the coach goes to another clip to wait, if it's still enough" with scenarios {
+  with_nodding(27, () => {
+    expect run_command("plan gym squat:1 rest=5 squat:1") == printed([
+      `{"type":"play","range":{"clip":"squat","start":4,"end":8,"turn":0,"x":0,"z":0},"repetitions":["squat"]}`,
+      `{"type":"blend","from":{"clip":"squat","start":8,"end":11,"turn":0,"x":0,"z":0},"to":{"clip":"stand","start":0,"end":3,"turn":0,"x":0,"z":0}}`,
+      `{"type":"play","range":{"clip":"stand","start":3,"end":4,"turn":0,"x":0,"z":0},"repetitions":[]}`,
+      `{"type":"wait","range":{"clip":"stand","start":0,"end":40,"turn":0,"x":0,"z":0},"after":3,"frames":14}`,
+      `{"type":"play","range":{"clip":"stand","start":4,"end":32,"turn":0,"x":0,"z":0},"repetitions":[]}`,
+      `{"type":"blend","from":{"clip":"stand","start":32,"end":35,"turn":0,"x":0,"z":0},"to":{"clip":"squat","start":0,"end":3,"turn":0,"x":0,"z":0}}`,
+      `{"type":"play","range":{"clip":"squat","start":3,"end":8,"turn":0,"x":0,"z":0},"repetitions":["squat"]}`,
+    ])
+  })
+}
+
+test "there's no place to wait if that clip moves too much" with scenarios {
+  command = each("plan", "render", "timeline")
+  with_nodding(28, () => {
+    expect run_command("{command} gym squat:2x3,rest=3")
+      == refusal("no place to wait between squat and squat, after repetition 3", exit_code: 1)
   })
 }

@@ -1,15 +1,32 @@
-// A routine is what the therapist asks for, as in squat:3x10 lunge:2.
+// A routine is what the therapist asks for, as in squat:3x10,rest=30,pause=1.5 rest=60 lunge:2.
+import ./body { FrameRate }
 
 pub type Count = u16 where it >= 1
 
-// `count` is the number of repetitions in each set.
-pub data Item { exercise: Text, sets: Count = 1, count: Count }
+// A time in tenths of a second.
+pub type Tenths = Int where 0 <= it <= 6000
 
-// Sets count from 1 in each item, and `number` counts from 1 in each set.
-pub data Repetition { exercise: Text, set: Size, number: Size }
+pub data Item {
+  exercise: Text,
+  sets: Count = 1,
+  count: Count,  // The repetitions in each set.
+  pause: Tenths = 0,
+  rest: Tenths = 0,
+  rest_after: Tenths? = none,  // Replaces the rest after its last set.
+}
+
+// Sets count from 1 in each item, and `number` counts from 1 in each set. `delay` is the rest or
+// the pause that's asked for before it.
+pub data Repetition { exercise: Text, set: Size, number: Size, delay: Tenths }
 
 pub table Problem | message: Str {
   bad_count       | "must be EXERCISE:COUNT or EXERCISE:SETSxCOUNT, with 1 to 65535 repetitions in all"
+  bad_option      | "may only have rest=SECONDS and pause=SECONDS after its count"
+  repeated_option | "may have rest and pause at most once each"
+  bad_time        | "must have times from 0 to 600 seconds, with at most one decimal place"
+  rest_first      | "can't come first, since a rest goes between two exercises"
+  rest_last       | "can't come last, since a rest goes between two exercises"
+  rest_twice      | "can't follow another rest"
 }
 
 // What's wrong with one of the command line's words.
@@ -17,17 +34,41 @@ pub data RoutineError { word: Text, problem: Problem }
 
 pub fn parse(words: [Text]) -> List<Item> {
   var items = List<Item>()
-  for word in words {
-    items.push(parse_item(word) catch problem { fail RoutineError { word, problem } })
+  for i, word in words {
+    add_word(edit items, word, is_last: i + 1 == words.size) catch problem {
+      fail RoutineError { word, problem }
+    }
   }
 
   items
 }
 
-fn parse_item(word: Str) -> Item {
-  (exercise, some(amount)) = word.cut_last(':') else fail Problem.bad_count
-  (sets, count) = parse_amount(amount) else fail Problem.bad_count
-  Item { exercise, sets, count }
+// An exercise may have any name, even rest=5, so it's the colon that marks one.
+fn add_word(edit items: List<Item>, word: Str, is_last: Bool) {
+  if word.cut_last(':') is (exercise, some(details)) {
+    items.push(parse_item(exercise, details))
+    return
+  }
+
+  seconds = word.strip_prefix("rest=") else fail Problem.bad_count
+  edit previous = items.last() else fail Problem.rest_first
+  if previous.rest_after is not none { fail Problem.rest_twice }
+  if is_last { fail Problem.rest_last }
+  previous.rest_after = parse_time(seconds) else fail Problem.bad_time
+}
+
+fn parse_item(exercise: Str, details: Str) -> Item {
+  fields = details.split(',').list()
+  (sets, count) = parse_amount(fields[0]) else fail Problem.bad_count
+  var times = Map<Text, Tenths>()
+  for field in fields[1..] {
+    (name, some(seconds)) = field.cut('=') else fail Problem.bad_option
+    if name != "rest" and name != "pause" { fail Problem.bad_option }
+    if times.has(name) { fail Problem.repeated_option }
+    times[name] = parse_time(seconds) else fail Problem.bad_time
+  }
+
+  Item { exercise, sets, count, pause: times.get("pause") else 0, rest: times.get("rest") else 0 }
 }
 
 // Reads 3x10 as (3, 10), and 10 as (1, 10).
@@ -41,20 +82,43 @@ fn parse_amount(text: Str) -> (Count, Count)? {
 
 fn parse_count(digits: Str) -> Count? { Count.of(try digits.parse_digits(10)) }
 
+fn parse_time(text: Str) -> Tenths? {
+  (whole, fraction) = text.cut('.')
+  tenth = fraction else "0"
+  if tenth.size != 1 { return none }
+  seconds = try u16.of(try whole.parse_digits(10))
+  Tenths.of(10 * Int(seconds) + try tenth.parse_digits(10))
+}
+
 // Each of the routine's repetitions, in order.
 pub fn repetitions(routine: [Item]) -> List<Repetition> {
   claim result.map(it => it.exercise) == written_out(routine)
 
-  var found = List<Repetition>()
+  var found = List<Repetition>(), rest_before: Tenths = 0
   for item in routine {
-    found.append(List.filled_by(Int(item.sets) * item.count, at => Repetition {
-      exercise: item.exercise,
-      set: at / item.count + 1,
-      number: at % item.count + 1,
-    }))
+    found.append(
+      List.filled_by(Int(item.sets) * item.count, at => item.repetition(at, rest_before))
+    )
+    rest_before = item.rest_after else item.rest
   }
 
   found
+}
+
+// `at` counts from 0 through all of the item's sets.
+fn Item.repetition(self, at: Size, rest_before: Tenths) -> Repetition {
+  (set, number) = (at / @count + 1, at % @count + 1)
+  delay = if number > 1 { @pause } else if set > 1 { @rest } else { rest_before }
+  Repetition { exercise: @exercise, set, number, delay }
+}
+
+pub fn Repetition.follows_rest(self) -> Bool { @number == 1 and @delay > 0 }
+
+// The delay, rounded up to whole frames.
+pub fn Repetition.delay_frames(self, rate: FrameRate) -> Size {
+  claim 10 * (result - 1) < @delay * rate <= 10 * result
+
+  (@delay * rate).ceil_div(10)
 }
 
 // The exercise of each repetition, in order.

@@ -72,7 +72,7 @@ spec fn times_in(parts: [Part], range: Range, from: Int) -> [Times] {
   earlier + [Times { start: from + last.start - range.start, end: from + last.end - range.start }]
 }
 
-pub type Kind = repetition | gap
+pub type Kind = repetition | rest | gap
 
 // A row that's between two repetitions names the second.
 pub data Row { period: Period, kind: Kind, repetition: Repetition }
@@ -86,7 +86,8 @@ pub fn Timeline.rows(self, repetitions: [Repetition]) -> List<Row> {
     period = @periods[i]
     if i > 0 and @periods[i - 1].end < period.start {
       between = Period { start: @periods[i - 1].end, end: period.start }
-      rows.push(Row { period: between, kind: :gap, repetition })
+      kind: Kind = if repetition.follows_rest() { :rest } else { :gap }
+      rows.push(Row { period: between, kind, repetition })
     }
 
     rows.push(Row { period, kind: :repetition, repetition })
@@ -99,7 +100,7 @@ pub const header = "start,end,kind,exercise,set,repetition\n"
 
 // One line of CSV, with its line break.
 pub fn Row.line(self) -> Text {
-  Repetition { exercise, set, number } = @repetition
+  Repetition { exercise, set, number, .. } = @repetition
   var writer = csv.Writer.for_programs(',', line_ending: :lf)
   writer.write_row(["{@period.start}", "{@period.end}", @kind.name, exercise, "{set}", "{number}"])
   writer.take_text()

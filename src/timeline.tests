@@ -38,6 +38,13 @@ test "there's a row between two repetitions only if there are frames between the
   ]
 }
 
+test "a row is only a rest if one above 0 was asked for" {
+  timeline = timeline_of([:play(placed(6, 15))])
+  expect lines_of(timeline, ["a:1,rest=0.1", "b:1"])[1] == "3,7,rest,b,1,1"
+  expect lines_of(timeline, ["a:1,rest=5", "rest=0", "b:1"])[1] == "3,7,gap,b,1,1"
+  expect lines_of(timeline, ["a:2,rest=5,pause=0.1"])[1] == "3,7,gap,a,1,2"
+}
+
 test "an exercise's name is quoted where CSV needs that" {
   expect lines_of(timeline_of([:play(placed(4, 6))]), [`step, "high":1`])
     == [`0,2,repetition,"step, ""high""",1,1`]
