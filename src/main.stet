@@ -16,7 +16,7 @@ import ./planner { Unplayable }
 import ./playback { Step }
 import ./pose { Pose }
 import ./routine { Item, written_out }
-import ./rules { follows_rules, repetitions_played }
+import ./rules { follows_rules, repetitions_played, waits_stay_put }
 import ./sequence { Range, Sequence, is_playable, repetitions_done }
 import ./smoothness { Smoothness }
 import ./stillness { still_stretches }
@@ -117,8 +117,8 @@ fn plan_routine(catalog: Catalog, items: [Item], smoothness: Smoothness) -> (Lib
   (loaded, sequence)
 }
 
-// A routine's steps, with the joint positions of the clips that they use.
-data Performance { loaded: Library, recordings: Recordings, steps: List<Step> }
+// A routine's steps and their timing, with the joint positions of the clips that they use.
+data Performance { loaded: Library, recordings: Recordings, steps: List<Step>, timing: Timeline }
 
 fn rehearse(folder: cli.File, items: [Item], options: JoinOptions) -> Performance {
   claim if succeeds {
@@ -131,6 +131,13 @@ fn rehearse(folder: cli.File, items: [Item], options: JoinOptions) -> Performanc
   }
 
   claim if succeeds { follows_rules(result.loaded.clips, result.steps) }
+  claim if succeeds { waits_stay_put(result.steps) }
+
+  // The steps leave the time that was asked for between each two repetitions.
+  claim if succeeds {
+    result.timing.describes(result.loaded.clips, result.steps)
+      and result.timing.keeps_time(routine.repetitions(items), result.loaded.rig.frame_rate)
+  }
 
   // Each blend keeps to the tolerance, and to the limit on dragging a planted foot, and has passed
   // the trial of its feet.
@@ -148,7 +155,12 @@ fn rehearse(folder: cli.File, items: [Item], options: JoinOptions) -> Performanc
     panic("the planned blends are smooth")
   }
 
-  Performance { loaded, recordings, steps }
+  timing = Timeline.of(loaded.clips, steps)
+  if not timing.check(routine.repetitions(items), loaded.rig.frame_rate) {
+    panic("the planned rests and pauses are as long as was asked for")
+  }
+
+  Performance { loaded, recordings, steps, timing }
 }
 
 fn explain(reason: Unplayable, loaded: Library) -> Refusal {
@@ -203,7 +215,7 @@ fn print_frames(folder: cli.File, items: [Item], options: JoinOptions) {
     }
   }
 
-  Performance { loaded, recordings, steps } = rehearse(folder, items, options)
+  Performance { loaded, recordings, steps, .. } = rehearse(folder, items, options)
   write_frames(loaded, recordings, steps)
 }
 
@@ -224,8 +236,17 @@ fn write_frames(loaded: Library, recordings: Recordings, steps: [Step]) {
 fn print_timeline(folder: cli.File, items: [Item], options: JoinOptions) {
   claim before Stdout.write(_) { rehearse returned _ }
 
-  Performance { loaded, steps, .. } = rehearse(folder, items, options)
-  write_rows(Timeline.of(loaded.clips, steps).rows(routine.repetitions(items)))
+  // It prints a header, and then the rows for the steps that were rehearsed.
+  claim if succeeds {
+    any rehearse(_, asked, chosen) returned done {
+      asked == items
+        and chosen == options
+        and io.printed() == timeline_text(done.timing.rows(routine.repetitions(items)))
+    }
+  }
+
+  Performance { timing, .. } = rehearse(folder, items, options)
+  write_rows(timing.rows(routine.repetitions(items)))
 }
 
 spec fn timeline_text(rows: [Row]) -> [u8] {

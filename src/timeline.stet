@@ -1,5 +1,6 @@
 // When each repetition is played, in `render`'s frames, so that a game can count along.
 import csv
+import ./body { FrameRate }
 import ./clip { Clip, Part }
 import ./playback { Step }
 import ./routine { Repetition }
@@ -8,22 +9,26 @@ import ./sequence { Range }
 // The frames from `start` up to `end`, which is left out.
 pub data Period { start: Int, end: Int }
 
-// `periods` has an item for each repetition that's played, and `length` is the number of frames.
-pub data Timeline { periods: List<Period>, length: Int }
+pub data Timeline {
+  periods: List<Period>,  // One for each repetition that's played.
+  waits: List<Size>,      // For each wait, how many repetitions come before it.
+  length: Int,            // The number of frames.
+}
 
 pub fn Timeline.of(clips: [Clip], steps: [Step]) -> Timeline {
   claim result.describes(clips, steps)
 
-  var periods = List<Period>(), length = 0
+  var periods = List<Period>(), waits = List<Size>(), length = 0
   for step in steps {
     if step is :play(placed) {
       periods.append(periods_in(clips[placed.range.clip].parts, placed.range, length))
     }
 
+    if step is :wait(_) { waits.push(periods.size) }
     length += step.length()
   }
 
-  Timeline { periods, length }
+  Timeline { periods, waits, length }
 }
 
 // When a range plays its repetitions, if it begins at the time `from`.
@@ -43,7 +48,9 @@ fn periods_in(parts: [Part], range: Range, from: Int) -> List<Period> {
 }
 
 pub spec fn Timeline.describes(self, clips: [Clip], steps: [Step]) -> Bool {
-  @length == frames_in(steps) and @periods.map(it => it.times()) == times_of(clips, steps)
+  @length == frames_in(steps)
+    and @periods.map(it => it.times()) == times_of(clips, steps)
+    and @waits == waits_of(clips, steps)
 }
 
 spec data Times { start: Int, end: Int }
@@ -62,6 +69,13 @@ spec fn times_of(clips: [Clip], steps: [Step]) -> [Times] {
   earlier + times_in(clip.parts, placed.range, frames_in(before))
 }
 
+spec fn waits_of(clips: [Clip], steps: [Step]) -> [Int] {
+  last = steps.last() else return []
+  before = steps[..steps.size - 1]
+  earlier = waits_of(clips, before)
+  if last is :wait(_) { earlier + [times_of(clips, before).size] } else { earlier }
+}
+
 spec fn times_in(parts: [Part], range: Range, from: Int) -> [Times] {
   last = parts.last() else return []
   earlier = times_in(parts[..parts.size - 1], range, from)
@@ -70,6 +84,40 @@ spec fn times_in(parts: [Part], range: Range, from: Int) -> [Times] {
   }
 
   earlier + [Times { start: from + last.start - range.start, end: from + last.end - range.start }]
+}
+
+// It runs from the first repetition to the last. The time between two is never less than was asked
+// for, and if the coach waits, a frame less would be.
+pub spec fn Timeline.keeps_time(self, repetitions: [Repetition], rate: FrameRate) -> Bool {
+  @periods.size == repetitions.size
+    and @periods.first()?.start == 0
+    and @periods.last()?.end == @length
+    and (every i in 1..@periods.size { 10 * @frames_before(i) >= repetitions[i].delay * rate })
+    and every i in @waits {
+      0 < i < @periods.size and 10 * (@frames_before(i) - 1) < repetitions[i].delay * rate
+    }
+}
+
+spec fn Timeline.frames_before(self, i: Int) -> Int {
+  require 0 < i < @periods.size
+
+  @periods[i].start - @periods[i - 1].end
+}
+
+pub fn Timeline.check(self, repetitions: [Repetition], rate: FrameRate) -> Bool {
+  claim result == @keeps_time(repetitions, rate)
+
+  if @periods.size != repetitions.size { return false }
+  if @periods.first()?.start != 0 or @periods.last()?.end != @length { return false }
+  for i in 1..@periods.size {
+    if @time_to_spare(i, repetitions[i], rate) < 0 { return false }
+  }
+
+  @waits.all(i => 0 < i < @periods.size and @time_to_spare(i, repetitions[i], rate) == 0)
+}
+
+fn Timeline.time_to_spare(self, i: Size, repetition: Repetition, rate: FrameRate) -> Int {
+  @periods[i].start - @periods[i - 1].end - repetition.delay_frames(rate)
 }
 
 pub type Kind = repetition | rest | gap

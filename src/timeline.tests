@@ -1,6 +1,6 @@
 import ./figures { clip_of, clips_of, repetition, still }
 import ./placement { Placement }
-import ./playback { Placed }
+import ./playback { Placed, Waiting }
 
 fn placed(start: Size, end: Size) -> Placed {
   Placed { range: Range { clip: 0, start, end }, placement: Placement {} }
@@ -48,4 +48,26 @@ test "a row is only a rest if one above 0 was asked for" {
 test "an exercise's name is quoted where CSV needs that" {
   expect lines_of(timeline_of([:play(placed(4, 6))]), [`step, "high":1`])
     == [`0,2,repetition,"step, ""high""",1,1`]
+}
+
+fn is_on_time(steps: [Step], words: [Text]) -> Bool {
+  timeline_of(steps).check(routine.repetitions(routine.parse(words)), 10)
+}
+
+test "a way may be longer than was asked for, but not shorter" {
+  steps: List<Step> = [:play(placed(6, 15))]
+  expect is_on_time(steps, [each("a:2", "a:2,pause=0.3", "a:2,pause=0.4")])
+  expect not is_on_time(steps, [each("a:2,pause=0.5", "a:2x1,rest=0.5")])
+}
+
+test "a way with a wait has to be just as long as was asked for" {
+  wait = Step.wait(Waiting { stretch: placed(9, 10), after: 9, frames: 3 })
+  steps: List<Step> = [:play(placed(4, 10)), wait, :play(placed(10, 15))]
+  expect is_on_time(steps, ["a:2,rest=0.7", "b:1"])
+  expect not is_on_time(steps, [each("a:2", "a:2,rest=0.6", "a:2,rest=0.8"), "b:1"])
+}
+
+test "the timeline runs from the routine's first repetition to its last" {
+  expect is_on_time([:play(placed(4, 6))], ["a:1"])
+  expect not is_on_time([:play(each(placed(3, 6), placed(13, 16), placed(4, 9)))], ["a:1"])
 }
