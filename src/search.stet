@@ -60,7 +60,11 @@ pub type Search {
   changed: List<u32> = [],
   queue: Heap<(Int, u32)> = Heap(),
   last_guide: Guide? = none,
+  answers: Map<Question, List<Arrival>> = Map(),
 }
+
+// A search for ways that play a still frame. Costs count from that of the cheapest source.
+data Question { sources: List<(Range, Int)>, goals: List<Range> }
 
 // `stills` are the library's still stretches.
 pub fn Search.new(clips: [Clip], motion: MotionGraph, costs: Costs, stills: [Range]) -> Search {
@@ -104,8 +108,23 @@ pub fn Search.advance(
   goals: [Range],
   needs_still_frame: Bool = false,
 ) -> List<Arrival> {
+  if not needs_still_frame { return @find(sources, goals, layers: 1) }
+
+  // The nearest still frame may be far off, which makes for a long search. But within a few
+  // repetitions, the sources' costs usually settle to differences that have been seen before.
+  base = sources.map(it => it.cost).min() else return []
+  question = Question { sources: sources.map(it => (it.recording, it.cost - base)), goals }
+  if not @answers.has(question) {
+    found = @find(sources, goals, layers: 2)
+    @answers[question] = found.map(it => Arrival { ..it, cost: it.cost - base })
+  }
+
+  @answers[question].map(it => Arrival { ..it, cost: it.cost + base })
+}
+
+fn Search.find(edit self, sources: [Arrival], goals: [Range], layers: Size) -> List<Arrival> {
   @clear()
-  @use_layers(if needs_still_frame { 2 } else { 1 })
+  @use_layers(layers)
   for index, source in sources {
     end = @motion.node(source.recording.clip, source.recording.end)
     @reach(end, source.cost, :started(u32(index)))
