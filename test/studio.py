@@ -16,3 +16,13 @@ print(f"planned in {time.monotonic() - start:.1f} s")
 
 done = [name for line in printed.splitlines() for name in json.loads(line).get("repetitions", [])]
 assert len(done) == 360 and done == [item.split(":")[0] for item in routine for _ in range(30)], done
+
+start = time.monotonic()
+session = [item.replace(":30", ":3x10,rest=30,pause=4") for item in routine]
+printed = subprocess.check_output([os.environ["PROGRAM"], "timeline", "studio", *session], text=True)
+print(f"planned with rests and pauses in {time.monotonic() - start:.1f} s")
+
+rows = [line.split(",") for line in printed.splitlines()[1:]]
+assert [row[3] for row in rows if row[2] == "repetition"] == done
+assert [int(row[1]) - int(row[0]) for row in rows if row[2] == "rest"] == [1800] * 35
+assert [int(row[1]) - int(row[0]) for row in rows if row[2] == "gap"] == [240] * 324
