@@ -5,7 +5,8 @@ import ./library { Library, Recordings }
 import ./placement { Placement }
 import ./recording { Frame }
 import ./rules {
-  follows_rules, last_range, move_of, moves_of, repetitions_in, repetitions_played, waits_stay_put,
+  follows_rules, last_placement, last_range, move_between, move_of, moves_of, repetitions_in,
+  repetitions_played, waits_stay_put,
 }
 import ./sequence { Range, Sequence, is_playable, repetitions_done }
 
@@ -33,6 +34,11 @@ pub fn steps(library: Library, sequence: Sequence) -> List<Step> {
     invariant repetitions_played(library.clips, found)
       == repetitions_done(library.clips, sequence.ranges[..i])
 
+    invariant found.map(step => move_of(step))
+      == moves_of(sequence.ranges[..i], sequence.waits, sequence.blend_frames)
+
+    invariant if found.last() is some(last) { identical(last_placement(last), placement) }
+
     // The coach is at the end of the range before, even if that was empty and so had no step.
     invariant if found.last() is some(last) {
       i > 0
@@ -51,6 +57,13 @@ pub fn steps(library: Library, sequence: Sequence) -> List<Step> {
       placement =
         placement.after(stance(library, leaving)).after(stance(library, entering).inverse())
       found.push(:blend(from, Placed { range: entering, placement }))
+    }
+
+    prove if i > 0 {
+      found.map(step => move_of(step))
+        == moves_of(sequence.ranges[..i], sequence.waits, sequence.blend_frames) + [
+          move_between(sequence.ranges[i - 1], range, sequence.waits.get(i), sequence.blend_frames),
+        ]
     }
 
     if range.start < range.end { found.push(:play(Placed { range, placement })) }

@@ -95,7 +95,9 @@ pub fn repetitions(routine: [Item]) -> List<Repetition> {
   claim result.map(it => it.exercise) == written_out(routine)
 
   var found = List<Repetition>(), rest_before: Tenths = 0
-  for item in routine {
+  for i, item in routine {
+    invariant found.map(it => it.exercise) == written_out(routine[..i])
+
     found.append(
       List.filled_by(Int(item.sets) * item.count, at => item.repetition(at, rest_before))
     )
@@ -124,5 +126,6 @@ pub fn Repetition.delay_frames(self, rate: FrameRate) -> Size {
 // The exercise of each repetition, in order.
 pub spec fn written_out(routine: [Item]) -> [Text] {
   last = routine.last() else return []
-  written_out(routine[..routine.size - 1]) + List.filled(last.sets * last.count, last.exercise)
+  written_out(routine[..routine.size - 1])
+    + range_list(0, last.sets * last.count).map(_ => last.exercise)
 }

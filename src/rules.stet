@@ -3,7 +3,7 @@ import ./body { Feet }
 import ./clip { Clip }
 import ./placement { Placement }
 import ./playback { Step }
-import ./sequence { Range, Waits, can_wait_in, keeps_parts_whole, repetitions_seen }
+import ./sequence { Range, Wait, Waits, can_wait_in, keeps_parts_whole, repetitions_seen }
 
 // Each step is safe, and starts just where the one before it stopped.
 pub spec fn follows_rules(clips: [Clip], steps: [Step]) -> Bool {
@@ -80,18 +80,17 @@ pub spec fn moves_of(ranges: [Range], waits: Waits, blend_frames: Int) -> [Move]
   earlier = ranges[..ranges.size - 1]
   var moves = moves_of(earlier, waits, blend_frames)
   if earlier.last() is some(before) {
-    leaving = Span { clip: before.clip, start: before.end, end: before.end + blend_frames }
-    entering = Span { clip: last.clip, start: last.start - blend_frames, end: last.start }
-    move = if waits.get(earlier.size) is some(wait) {
-      Move.wait(span_of(wait.stretch), before.end - 1, wait.frames)
-    } else {
-      Move.blend(leaving, entering)
-    }
-
-    moves = moves + [move]
+    moves = moves + [move_between(before, last, waits.get(earlier.size), blend_frames)]
   }
 
   if last.start < last.end { moves + [Move.play(span_of(last))] } else { moves }
+}
+
+pub spec fn move_between(before: Range, after: Range, wait: Wait?, blend_frames: Int) -> Move {
+  if wait is some(it) { return :wait(span_of(it.stretch), before.end - 1, it.frames) }
+  leaving = Span { clip: before.clip, start: before.end, end: before.end + blend_frames }
+  entering = Span { clip: after.clip, start: after.start - blend_frames, end: after.start }
+  :blend(leaving, entering)
 }
 
 pub spec fn span_of(range: Range) -> Span {

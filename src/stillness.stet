@@ -30,6 +30,16 @@ fn runs_of(clip: Clip, index: Size, still: [Bool]) -> List<Range> {
 
   var runs = List<Range>(), start = 0
   for at in 0..still.size {
+    invariant start <= at and not goes_on(clip, still, start)
+    invariant if start < at { goes_on(clip, still, at) }
+    invariant every frame in start..at { still[frame] and clip.feet[frame] == clip.feet[at] }
+    invariant every run in runs { run.clip == index and is_whole_run(clip, still, run) }
+    invariant every frame in 0..start {
+      if still[frame] {
+        any run in runs { run.start <= frame < run.end }
+      }
+    }
+
     if not still[at] {
       start = at + 1
     } else if not goes_on(clip, still, at + 1) {

@@ -21,7 +21,7 @@ pub fn Timeline.of(clips: [Clip], steps: [Step]) -> Timeline {
   var periods = List<Period>(), waits = List<Size>(), length = 0
   for step in steps {
     if step is :play(placed) {
-      periods.append(periods_in(clips[placed.range.clip].parts, placed.range, length))
+      periods.append(periods_in(clips[placed.range.clip], placed.range, length))
     }
 
     if step is :wait(_) { waits.push(periods.size) }
@@ -32,11 +32,11 @@ pub fn Timeline.of(clips: [Clip], steps: [Step]) -> Timeline {
 }
 
 // When a range plays its repetitions, if it begins at the time `from`.
-fn periods_in(parts: [Part], range: Range, from: Int) -> List<Period> {
-  claim result.map(it => it.times()) == times_in(parts, range, from)
+fn periods_in(clip: Clip, range: Range, from: Int) -> List<Period> {
+  claim result.map(it => it.times()) == times_in(clip.parts, range, from)
 
   var periods = List<Period>()
-  for part in parts {
+  for part in clip.parts {
     if part.exercise is none or not range.plays(part) { continue }
     periods.push(Period {
       start: from + part.start - range.start,
@@ -129,6 +129,24 @@ pub data Row { period: Period, kind: Kind, repetition: Repetition }
 pub fn Timeline.rows(self, repetitions: [Repetition]) -> List<Row> {
   require repetitions.size == @periods.size
 
+  // Each repetition has a row, in order, with the frames that it's played in.
+  claim result.filter(row => row.kind == :repetition) == List.filled_by(repetitions.size, i => Row {
+    period: @periods[i],
+    kind: :repetition,
+    repetition: repetitions[i],
+  })
+
+  // Any other row has a frame, and names the repetition in the next.
+  claim every i, row in result {
+    row.kind == :repetition or (i + 1 < result.size and row.leads_to(result[i + 1]))
+  }
+
+  // No frame is left out or counted twice.
+  claim result.first()?.period == @periods.first() and result.last()?.period == @periods.last()
+  claim if (every i in 1..@periods.size { @frames_before(i) >= 0 }) {
+    every i in 1..result.size { result[i].period.start == result[i - 1].period.end }
+  }
+
   var rows = List<Row>()
   for i, repetition in repetitions {
     period = @periods[i]
@@ -142,6 +160,13 @@ pub fn Timeline.rows(self, repetitions: [Repetition]) -> List<Row> {
   }
 
   rows
+}
+
+spec fn Row.leads_to(self, next: Row) -> Bool {
+  @period.start < @period.end
+    and next.kind == :repetition
+    and next.repetition == @repetition
+    and (@kind == :rest) == (@repetition.number == 1 and @repetition.delay > 0)
 }
 
 pub const header = "start,end,kind,exercise,set,repetition\n"
