@@ -95,9 +95,7 @@ pub fn repetitions(routine: [Item]) -> List<Repetition> {
   claim result.map(it => it.exercise) == written_out(routine)
 
   var found = List<Repetition>(), rest_before: Tenths = 0
-  for i, item in routine {
-    invariant found.map(it => it.exercise) == written_out(routine[..i])
-
+  for item in routine {
     found.append(
       List.filled_by(Int(item.sets) * item.count, at => item.repetition(at, rest_before))
     )

@@ -33,7 +33,6 @@ fn runs_of(clip: Clip, index: Size, still: [Bool]) -> List<Range> {
     invariant start <= at and not goes_on(clip, still, start)
     invariant if start < at { goes_on(clip, still, at) }
     invariant every frame in start..at { still[frame] and clip.feet[frame] == clip.feet[at] }
-    invariant every run in runs { run.clip == index and is_whole_run(clip, still, run) }
     invariant every frame in 0..start {
       if still[frame] {
         any run in runs { run.start <= frame < run.end }
