@@ -2,8 +2,8 @@
 
 `smooth-joins` lets an on-screen coach flow between exercises in any order. It compares the frames
 of a library of animations by pose and speed, keeps the best crossing points, and removes those that
-lead to dead ends. Given a routine, it prints the clip ranges and blends that play it, or names the
-transition that's missing.
+lead to dead ends. Given a routine, it prints the clip ranges, blends and waits that play it, or names
+the transition that's missing.
 
     stet build -o tmp/smooth-joins
     python3 demo/make_library.py tmp/gym
@@ -16,14 +16,31 @@ The first routine sits the coach down and stands them up again on the way. The s
 
 | Command | Prints |
 |-|-|
-| `plan LIBRARY EXERCISE:COUNT...` | the sequence, as JSON with a step on each line |
-| `render LIBRARY EXERCISE:COUNT...` | the same sequence played out, in a clip's format |
+| `plan LIBRARY ROUTINE...` | the sequence, as JSON with a step on each line |
+| `render LIBRARY ROUTINE...` | the same sequence played out, in a clip's format |
+| `timeline LIBRARY ROUTINE...` | when each repetition and rest comes in those frames, as CSV |
 | `joins LIBRARY` | the joins that are kept, as CSV |
 | `distances LIBRARY CLIP CLIP` | the distance from each frame of one clip (a row) to each frame of another |
 
-The first three take `--blend FRAMES`, which is a quarter of a second by default, and
-`--tolerance MM`, which is 25. The exit code is 1 for a missing transition, 2 for a mistake in the
-library or the command line, and 3 if output was lost.
+The first four take `--blend FRAMES`, which is a quarter of a second by default, and
+`--tolerance MM`, which is 25. The exit code is 1 for a missing transition or no place to wait, 2 for
+a mistake in the library or the command line, and 3 if output was lost.
+
+## A routine
+
+    tmp/smooth-joins timeline tmp/gym squat:3x10,rest=30,pause=1.5 rest=60 lunge:10
+
+- `squat:3x10` is three sets of ten, and `lunge:10` is one set. An item has 1 to 65,535 repetitions in all.
+- `pause` comes between the repetitions of a set, and `rest` follows each set but the routine's last.
+  They may come in either order, and are 0 by default.
+- `rest=60` between two exercises replaces the rest there.
+- Times are 0 to 600 seconds, with at most one decimal place, and are rounded up to whole frames.
+
+For a rest or a pause above 0, the way between the two repetitions has to play a frame of a still
+stretch, outside any blend. If the way is shorter than the time asked for, the coach waits for the
+difference, just after the first such frame. If there are ways but none will do, the command fails:
+
+    smooth-joins: no place to wait between squat and lunge, after repetition 10
 
 ## A library
 
@@ -52,6 +69,10 @@ coach stands and faces. The distance between two poses is the sum of their squar
 stretches can be blended if no pair of their frames is farther apart than tolerance² × joints,
 and the same feet are planted in both stretches and in the frames that blending them makes.
 
+A frame is still if it's unmarked, each foot that's low enough to be planted is planted, and the
+squares of its pose's movements add up to at most a quarter of tolerance² × joints. A still stretch
+is a whole run of still frames with the same feet planted, of at least half a second and two frames.
+
 ## A sequence
 
     {"type":"play","range":{"clip":"squat","start":20,"end":196,"turn":0,"x":0,"z":0},"repetitions":["squat","squat"]}
@@ -59,6 +80,23 @@ and the same feet are planted in both stretches and in the frames that blending 
 
 To place a range, turn it about the y axis by `turn` degrees (from z toward x), and then add `x` and
 `z`. Frame i of a blend of n frames takes (i + 1) / (n + 1) of `to`, and the rest of `from`.
+
+    {"type":"wait","range":{"clip":"squat","start":92,"end":112,"turn":0,"x":0,"z":0},"after":92,"frames":25}
+
+A wait's range is a whole still stretch. Imagine walking forward through it from the frame `after`,
+turning back at each end. Frame i of a wait of n frames, counting from 1, is min(i, n − i) frames
+along that walk, so the wait ends on the frame that it left.
+
+## A timeline
+
+    start,end,kind,exercise,set,repetition
+    0,72,repetition,squat,1,1
+    72,117,gap,squat,1,2
+    117,189,repetition,squat,1,2
+
+There's a row for each repetition, and one for any frames between two, which names the second. That
+one is a `rest` if a rest above 0 was asked for, and otherwise a `gap`. `start` and `end` count
+`render`'s frames from 0, leaving out `end`. Sets count from 1 in each item, and repetitions in each set.
 
 ## Speed
 
@@ -75,6 +113,10 @@ square of the unmarked frames. With only AVX2 the plan takes 3.5 s. The clips th
 read a second time, and their positions are kept, so a routine of all 60 exercises takes 54 MB. Clips
 are read fastest if their rows have no quotes or spaces.
 
+Rests and pauses add up to a fifth of a second to the studio's plan, or under a second if only one of
+its clips is still enough to wait in. `render` holds all of a wait's frames in memory at once, which
+takes 25 MB for ten minutes of the studio's.
+
 Two kinds of library cost more. Each two clips that can be joined take about 160 bytes, so 3,000 short
 clips that all join take 740 MB. And an hour takes about 4 s if half of its crossings are refused for
 what they'd do to the feet (`test/feet.py`).
@@ -85,8 +127,8 @@ The proofs start from the clips as they were read, with each frame's pose and pl
 clip is proved to have just the repetitions and protected parts that were read from library.json. The
 proofs are about calls that return, so they don't rule out a panic.
 
-**Checked on every run.** `plan` and `render` print nothing until two checks pass. If one doesn't,
-that's a bug in the search, and the program panics. They're proved to accept a sequence exactly when:
+**Checked on every run.** `plan`, `render` and `timeline` print nothing until three checks pass. If
+one doesn't, that's a bug in the search, and the program panics. They're proved to accept a sequence exactly when:
 - no frame on either side of a blend is in a repetition or a protected part
 - every frame on both sides of a blend has the same feet planted
 - every range is inside its clip, and plays each repetition or protected part whole or not at all
@@ -96,16 +138,27 @@ that's a bug in the search, and the program panics. They're proved to accept a s
   and compares them with plain loops.
 - every blend passes a trial that mixes its feet and sees which are planted. The search uses the same
   trial, and that the trial is right is only tested.
+- every wait follows a frame of its stretch, and the coach goes on from the next. The stretch has two
+  frames or more, none in a repetition or a protected part, and all recorded with the same feet planted.
+- the time between two repetitions is never less than was asked for, and is exactly that, rounded up to
+  whole frames, if the coach waits. Working out from the routine which time goes where is only tested.
+- the sequence starts with its first repetition and ends with its last
 
 `joins` checks the first two for each join, just before it prints it.
 
 **Proved, about the output:**
-- The steps are just the checked ranges that have a frame, with a blend between each two ranges. Each
-  starts at the frame where the last one stopped, and together they play just the routine's repetitions.
+- The steps are just the checked ranges that have a frame, with a blend or a wait between each two
+  ranges. Each starts at the frame where the last one stopped, and together they play just the routine's
+  repetitions.
+- A wait shows only frames of its stretch, and ends on the frame that it left. It's placed like the
+  steps on each side of it.
 - `plan` prints a line for each step and nothing else, with that step's clips, frames and repetitions.
 - `render` prints a header and then a row for each frame of each step. That's the recorded frame at
   the step's place, or for a blend, the mix of its two sides. Working out the places, the arithmetic
   of moving and mixing joints, and writing those numbers are only tested.
+- `timeline` prints a header and then a line for each row. Each repetition's row has just the frames in
+  which `render` plays it, and the rows cover all of `render`'s frames, in order and once each. Numbering
+  the sets and repetitions, and writing a row as CSV, are only tested.
 
 **Proved, about the vector code:**
 - Both kernels give the plain distance for every pair of poses that they're given, with or without
@@ -128,7 +181,9 @@ between two poses always fits in 32 bits.
 - The frames that a blend makes have the same feet planted as its sides. Joins are played and their
   feet measured, and the search's shortcut is compared with the full trial.
 - Just the dead ends are removed. If the kept joins can play a routine, the cheapest way is found,
-  and otherwise the first missing transition is named. These are compared with slow, plain versions.
+  and otherwise the first failure is named. These are compared with slow, plain versions.
+- Which frames are still, and which runs of them are long enough. That a rest or a pause passes through
+  one of those, that the wait comes at its first still frame, and the walk that the wait takes.
 - Reading the library and the routine, working out poses and planted feet, and where a foot is in a
   pose. The search and the checks share all of that. The vector code for rows and for poses is
   compared with plain versions.
