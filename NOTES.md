@@ -1,12 +1,9 @@
 # Notes
 
 ## Open questions
-- **Which failure is it when an earlier rest rules out the only recording that leads on?** For now,
-  each transition is judged from the recordings that the routine can reach with its rests and pauses.
-  So that's a missing transition, though the routine could be played with no rests.
-- **Are a wait's planted feet the ones that were recorded?** For now they are, since the ticket fixes
-  which frames a wait shows. If they're measured again in `render`'s output, a foot that shakes back
-  and forth within a tenth of a second may seem too fast where the wait turns.
+- **May a lead-in play a protected part?** For now it does, if all of the part fits, as a way between
+  two repetitions may. So a long lead-in can show the coach sitting down before the first repetition.
+  If it would start inside one, it starts at that part's end, and the coach waits for the difference.
 
 ## Rules that always hold
 1. A join never touches a protected part of an exercise.
@@ -22,6 +19,8 @@
 9. A wait never shows a repetition or a protected part, changes which feet are planted, or leaves the
    coach somewhere else.
 10. The timeline agrees with what's played, frame for frame.
+11. The lead-in is never longer than was asked for, and is exactly that whenever the coach waits in it.
+12. From the first repetition on, the frames are just those that play without a lead-in.
 
 ## Other rules
 - `plan`, `render` and `timeline` build the whole graph, however few of its joins a routine needs.
@@ -51,10 +50,17 @@
 - Of equally cheap ways to a recording, a rest or a pause takes the one that would be taken without
   it, if that has somewhere to wait.
 - A rest or a pause above 0 needs somewhere to wait even if the way is long enough without a wait.
+- Each transition is judged from the recordings that the routine can reach with its rests and pauses.
+  So if an earlier rest rules out the only recording that leads on, that's a missing transition.
+- A wait's planted feet are the recorded ones. If they're measured again in `render`'s output, a foot
+  that shakes back and forth within a tenth of a second may seem too fast where the wait turns.
+- A lead-in goes back no further than the end of an earlier repetition in its clip, of any exercise.
+  It may be short or empty even though another recording of the first exercise has room for it.
 - A time has a digit on each side of its point, so `.5` and `1.` are refused. An exercise's name is
   all that comes before its item's last colon.
-- A sequence starts on its first repetition's first frame, where that was recorded, and stops at the
-  end of its last. Nothing keeps the coach from drifting across the floor in between.
+- A sequence starts with its lead-in, if it has one, and otherwise with its first repetition, where
+  that was recorded. It stops at the end of its last repetition. Nothing keeps the coach from drifting
+  across the floor in between.
 - The coach's direction comes from the hips, or from the line to the head when lying on one side.
 - A blend is 1 to 1,000 frames, and a frame rate is a whole number up to 1,000.
 - A frame is refused if the squares of its pose's values add up to 2^30 or more, which takes 25
