@@ -19,7 +19,8 @@ pub type Unplayable =
 pub data Gap { from: Text, to: Text, done: Size, leaving: Range, entering: Range }
 
 // `exercises` has an item for each repetition, and `delays` has the number of frames that's asked
-// for before each. `stills` are the library's still stretches, in order.
+// for before each. The first is the lead-in, which the search takes no notice of. `stills` are the
+// library's still stretches, in order.
 pub fn plan(
   clips: [Clip],
   motion: MotionGraph,
@@ -63,7 +64,7 @@ pub fn plan(
     stages.push(arrivals)
   }
 
-  (ranges, waits) = lay_out(cheapest_route(stages), delays, stills, motion.blend_frames)
+  (ranges, waits) = lay_out(clips, cheapest_route(stages), delays, stills, motion.blend_frames)
   Sequence.checked(clips, ranges, motion.blend_frames, exercises, waits)
     else panic("the planned sequence follows the rules")
 }
@@ -96,16 +97,30 @@ fn cheapest_route(stages: [List<Arrival>]) -> List<Arrival> {
   route.reversed()
 }
 
-// The ranges that play a route, with a wait in each way that's shorter than its delay.
+// The ranges that play a route, with a wait in each way that's shorter than its delay. The way to
+// the first repetition is the lead-in.
 fn lay_out(
+  clips: [Clip],
   route: [Arrival],
   delays: [Size],
   stills: [Range],
   blend_frames: BlendFrames,
 ) -> (List<Range>, Waits) {
-  var ranges = List<Range>(), waits = Waits(), open = route[0].recording
-  for done in 1..route.size {
-    way = way_between(route[done - 1].recording, route[done])
+  first = route[0].recording
+  lead_in = Range {
+    clip: first.clip,
+    start: lead_in_start(clips[first.clip], first.start, delays[0]),
+    end: first.start,
+  }
+
+  var ranges = List<Range>(), waits = Waits(), open = lead_in
+  for done, arrival in route {
+    way: List<Range> = if done == 0 {
+      [lead_in]
+    } else {
+      way_between(route[done - 1].recording, arrival)
+    }
+
     var shortfall =
       delays[done] - way.sum(leg => leg.end - leg.start) - blend_frames * (way.size - 1)
     for i, leg in way {
@@ -118,11 +133,23 @@ fn lay_out(
       }
     }
 
-    open.end = route[done].recording.end
+    open.end = arrival.recording.end
   }
 
   ranges.push(open)
   (ranges, waits)
+}
+
+// The first frame of the longest lead-in of at most `frames` that the clip has before the frame
+// `end`. It can't show another repetition, or begin inside a protected part.
+fn lead_in_start(clip: Clip, end: Size, frames: Size) -> Size {
+  var start = max(end - frames, 0)
+  for part in clip.parts {
+    if part.end > end { break }
+    if start < part.end and (part.exercise is not none or part.start < start) { start = part.end }
+  }
+
+  start
 }
 
 // What's played between two repetitions, with a blend between each two ranges.

@@ -1,5 +1,5 @@
 import random
-import ./clip { Capture }
+import ./clip { Capture, Part }
 import ./figures { clip_of, clips_of, exercise_clip, frames_of, repetition, still }
 import ./gyms { graph_of, has_frame, joins_of, random_clips, random_stills }
 
@@ -25,7 +25,7 @@ test "repetitions that were recorded together are played without a blend" {
 test "a way may lead through a protected move, but not through another exercise" {
   ends = [exercise_clip("squat"), exercise_clip("bridge", before: 300, after: 300)]
   burpee = exercise_clip("burpee", after: 300)
-  lie_down = clip_of("lie_down", frames_of(burpee.frames), [clip.Part { start: 6, end: 10 }])
+  lie_down = clip_of("lie_down", frames_of(burpee.frames), [Part { start: 6, end: 10 }])
   expect planned(ends + [lie_down], ["squat", "bridge"]) == [(0, 6, 11), (2, 4, 11), (1, 4, 10)]
   expect planned(ends + [burpee], ["squat", "squat", "bridge"]) fails Unplayable.missing_transition(
     Gap {
@@ -79,6 +79,28 @@ test "a still frame in a blend won't do, even if the way is long enough" {
     [0, 0, 1],
     [stretch(0, 11, 15)],
   ) fails :no_place_to_wait(Gap { done: 2, .. })
+}
+
+test "a lead-in starts earlier in the clip, and the coach waits for what the clip lacks" {
+  (clips, stills) = ([exercise_clip("squat")], [stretch(0, 2, 6)])
+  expect planned_squats(clips, [4], stills).ranges == [stretch(0, 2, 10)]
+  expect planned_squats(clips, [6], stills).ranges == [stretch(0, 0, 10)]
+
+  found = planned_squats(clips, [7], stills)
+  expect found.ranges == [stretch(0, 0, 3), stretch(0, 3, 10)]
+  expect found.waits == Map.of_pairs([(1, Wait { stretch: stills[0], frames: 1 })])
+}
+
+test "a lead-in with no still frame is just shorter" {
+  found = planned_squats([exercise_clip("squat")], [50], [stretch(0, 10, 16)])
+  expect found.ranges == [stretch(0, 0, 10)] and found.waits.is_empty()
+}
+
+test "a lead-in plays a protected part whole or not at all, and never another repetition" {
+  parts = [repetition("lunge", 2, 4), Part { start: 6, end: 9 }, repetition("squat", 11, 14)]
+  clips = [clip_of("mixed", still(30), parts), exercise_clip("reach")]
+  (asked, start) = each((2, 9), (3, 9), (4, 9), (5, 6), (7, 4), (8, 4), (9, 4), (50, 4))
+  expect planned_squats(clips, [asked], []).ranges == [stretch(0, start, 14)]
 }
 
 // It's at a frame with some repetitions done, and may have played a still frame since the last.
@@ -218,4 +240,53 @@ test "plays a routine whenever it can be played, as cheaply as it can be" (seed:
 
   expect expected.get(exercises.size) == cost_of(clips, motion, sequence)
   expect_waits(clips, sequence, delays, stills)
+}
+
+// Steps back from the repetition at `end` a frame at a time, and keeps the last place that will do.
+fn plain_lead_in_start(clip: Clip, end: Int, frames: Int) -> Int {
+  var start = end
+  for frame in reverse max(end - frames, 0)..end {
+    part = clip.parts.first_where(it => it.start <= frame < it.end)
+    if part?.exercise is not none { break }
+    if part is none or part?.start == frame { start = frame }
+  }
+
+  start
+}
+
+test "a lead-in is as long as it can be, and changes nothing else" (seed: u32) {
+  var rng = random.new(seed)
+  captures = random_clips(edit rng, scenes: 10, length: 7)
+  clips = clips_of(captures)
+  recorded = clips.flat_map(clip => clip.parts.filter_map(part => part.exercise))
+  if recorded.is_empty() { return }
+  exercises = List.filled_by(1 + rng.below(3), _ => copy recorded[rng.below(recorded.size)])
+  motion = graph_of(captures, blend_frames: 2)
+  stills = random_stills(edit rng, clips)
+  rests = List.filled_by(exercises.size - 1, _ => Size(rng.below(2) * rng.below(16)))
+  asked: Size = each(1, 4, 9, 16, 100)
+
+  // As in main, there are no still stretches unless something asks for time.
+  needed = if rests.any(it => it > 0) { stills[..] } else { stills[..0] }
+  without = plan(clips, motion, prices, exercises, [Size(0)] + rests, needed) catch failure {
+    expect plan(clips, motion, prices, exercises, [asked] + rests, stills) fails failure
+    return
+  }
+
+  first = without.ranges[0]
+  start = plain_lead_in_start(clips[first.clip], first.start, asked)
+  var ranges = copy without.ranges, waits = copy without.waits
+  ranges[0].start = start
+  for frame in start..first.start {
+    if first.start - start == asked { break }
+    still = stills.first_where(it => has_frame([it], first.clip, frame)) else continue
+    ranges[0].start = frame + 1
+    ranges.insert(0, stretch(first.clip, start, frame + 1))
+    waits = Map.of_pairs(without.waits.map((at, wait) => (at + 1, wait)))
+    waits[1] = Wait { stretch: still, frames: asked - (first.start - start) }
+    break
+  }
+
+  found = plan(clips, motion, prices, exercises, [asked] + rests, stills)
+  expect found.ranges == ranges and found.waits == waits
 }
