@@ -16,7 +16,7 @@ pub data Item {
 }
 
 // Sets count from 1 in each item, and `number` counts from 1 in each set. `delay` is the rest or
-// the pause that's asked for before it.
+// the pause that's asked for before it, or for the routine's first, the lead-in.
 pub data Repetition { exercise: Text, set: Size, number: Size, delay: Tenths }
 
 pub table Problem | message: Str {
@@ -91,10 +91,10 @@ fn parse_time(text: Str) -> Tenths? {
 }
 
 // Each of the routine's repetitions, in order.
-pub fn repetitions(routine: [Item]) -> List<Repetition> {
+pub fn repetitions(routine: [Item], lead_in: Tenths = 0) -> List<Repetition> {
   claim result.map(it => it.exercise) == written_out(routine)
 
-  var found = List<Repetition>(), rest_before: Tenths = 0
+  var found = List<Repetition>(), rest_before = lead_in
   for item in routine {
     found.append(
       List.filled_by(Int(item.sets) * item.count, at => item.repetition(at, rest_before))

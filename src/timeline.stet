@@ -86,43 +86,53 @@ spec fn times_in(parts: [Part], range: Range, from: Int) -> [Times] {
   earlier + [Times { start: from + last.start - range.start, end: from + last.end - range.start }]
 }
 
-// It runs from the first repetition to the last. The time between two is never less than was asked
-// for, and if the coach waits, a frame less would be.
+// It runs from the lead-in to the last repetition. The time between two repetitions is never less
+// than was asked for, and the lead-in is never more, apart from rounding up to a frame. Wherever
+// the coach waits, the time is just what was asked for.
 pub spec fn Timeline.keeps_time(self, repetitions: [Repetition], rate: FrameRate) -> Bool {
   @periods.size == repetitions.size
-    and @periods.first()?.start == 0
     and @periods.last()?.end == @length
+    and @frames_before(0) >= 0
+    and 10 * (@frames_before(0) - 1) < repetitions[0].delay * rate
     and (every i in 1..@periods.size { 10 * @frames_before(i) >= repetitions[i].delay * rate })
     and every i in @waits {
-      0 < i < @periods.size and 10 * (@frames_before(i) - 1) < repetitions[i].delay * rate
+      i < @periods.size
+        and 10 * (@frames_before(i) - 1) < repetitions[i].delay * rate <= 10 * @frames_before(i)
     }
 }
 
 spec fn Timeline.frames_before(self, i: Int) -> Int {
-  require 0 < i < @periods.size
+  require 0 <= i < @periods.size
 
-  @periods[i].start - @periods[i - 1].end
+  if i == 0 { @periods[0].start } else { @periods[i].start - @periods[i - 1].end }
 }
 
 pub fn Timeline.check(self, repetitions: [Repetition], rate: FrameRate) -> Bool {
   claim result == @keeps_time(repetitions, rate)
 
   if @periods.size != repetitions.size { return false }
-  if @periods.first()?.start != 0 or @periods.last()?.end != @length { return false }
+  if @periods.last()?.end != @length { return false }
+  if not (0 <= @periods[0].start <= repetitions[0].delay_frames(rate)) { return false }
   for i in 1..@periods.size {
     if @time_to_spare(i, repetitions[i], rate) < 0 { return false }
   }
 
-  @waits.all(i => 0 < i < @periods.size and @time_to_spare(i, repetitions[i], rate) == 0)
+  @waits.all(i => i < @periods.size and @time_to_spare(i, repetitions[i], rate) == 0)
 }
 
 fn Timeline.time_to_spare(self, i: Size, repetition: Repetition, rate: FrameRate) -> Int {
-  @periods[i].start - @periods[i - 1].end - repetition.delay_frames(rate)
+  way = @way_to(i)
+  way.end - way.start - repetition.delay_frames(rate)
 }
 
-pub type Kind = repetition | rest | gap
+// The frames that lead up to a repetition, from the one before it or from the start.
+fn Timeline.way_to(self, i: Size) -> Period {
+  Period { start: if i == 0 { 0 } else { @periods[i - 1].end }, end: @periods[i].start }
+}
 
-// A row that's between two repetitions names the second.
+pub type Kind = repetition | lead_in | rest | gap
+
+// A row that isn't a repetition names the one that follows it.
 pub data Row { period: Period, kind: Kind, repetition: Repetition }
 
 // `repetitions` are the ones that the timeline has periods for.
@@ -138,35 +148,39 @@ pub fn Timeline.rows(self, repetitions: [Repetition]) -> List<Row> {
 
   // Any other row has a frame, and names the repetition in the next.
   claim every i, row in result {
-    row.kind == :repetition or (i + 1 < result.size and row.leads_to(result[i + 1]))
+    row.kind == :repetition or (i + 1 < result.size and row.leads_to(result[i + 1], i == 0))
   }
 
   // No frame is left out or counted twice.
-  claim result.first()?.period == @periods.first() and result.last()?.period == @periods.last()
+  claim if @periods.first() is some(first) and first.start >= 0 {
+    result.first()?.period.start == 0
+  }
+
+  claim result.last()?.period == @periods.last()
   claim if (every i in 1..@periods.size { @frames_before(i) >= 0 }) {
     every i in 1..result.size { result[i].period.start == result[i - 1].period.end }
   }
 
   var rows = List<Row>()
   for i, repetition in repetitions {
-    period = @periods[i]
-    if i > 0 and @periods[i - 1].end < period.start {
-      between = Period { start: @periods[i - 1].end, end: period.start }
-      kind: Kind = if repetition.follows_rest() { :rest } else { :gap }
-      rows.push(Row { period: between, kind, repetition })
+    way = @way_to(i)
+    if way.start < way.end {
+      kind: Kind = if i == 0 { :lead_in } else if repetition.follows_rest() { :rest } else { :gap }
+      rows.push(Row { period: way, kind, repetition })
     }
 
-    rows.push(Row { period, kind: :repetition, repetition })
+    rows.push(Row { period: @periods[i], kind: :repetition, repetition })
   }
 
   rows
 }
 
-spec fn Row.leads_to(self, next: Row) -> Bool {
+spec fn Row.leads_to(self, next: Row, is_first: Bool) -> Bool {
   @period.start < @period.end
     and next.kind == :repetition
     and next.repetition == @repetition
-    and (@kind == :rest) == (@repetition.number == 1 and @repetition.delay > 0)
+    and (@kind == :lead_in) == is_first
+    and (@kind == :rest) == (not is_first and @repetition.number == 1 and @repetition.delay > 0)
 }
 
 pub const header = "start,end,kind,exercise,set,repetition\n"

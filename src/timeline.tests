@@ -1,6 +1,7 @@
 import ./figures { clip_of, clips_of, repetition, still }
 import ./placement { Placement }
 import ./playback { Placed, Waiting }
+import ./routine { Tenths }
 
 fn placed(start: Size, end: Size) -> Placed {
   Placed { range: Range { clip: 0, start, end }, placement: Placement {} }
@@ -17,8 +18,8 @@ fn timeline_of(steps: [Step]) -> Timeline {
   Timeline.of(clips_of([clip_of("clip", still(20), parts)]), steps)
 }
 
-fn lines_of(timeline: Timeline, words: [Text]) -> List<Text> {
-  rows = timeline.rows(routine.repetitions(routine.parse(words)))
+fn lines_of(timeline: Timeline, words: [Text], lead_in: Tenths = 0) -> List<Text> {
+  rows = timeline.rows(routine.repetitions(routine.parse(words), lead_in))
   rows.map(row => "{row.line().trim_end()}")
 }
 
@@ -45,13 +46,20 @@ test "a row is only a rest if one above 0 was asked for" {
   expect lines_of(timeline, ["a:2,rest=5,pause=0.1"])[1] == "3,7,gap,a,1,2"
 }
 
+test "a lead-in has a row only if it has frames" {
+  expect lines_of(timeline_of([:play(placed(1, 6))]), ["a:1"], lead_in: 5)
+    == ["0,3,lead_in,a,1,1", "3,5,repetition,a,1,1"]
+  expect lines_of(timeline_of([:play(placed(4, 6))]), ["a:1"], lead_in: 5)
+    == ["0,2,repetition,a,1,1"]
+}
+
 test "an exercise's name is quoted where CSV needs that" {
   expect lines_of(timeline_of([:play(placed(4, 6))]), [`step, "high":1`])
     == [`0,2,repetition,"step, ""high""",1,1`]
 }
 
-fn is_on_time(steps: [Step], words: [Text]) -> Bool {
-  timeline_of(steps).check(routine.repetitions(routine.parse(words)), 10)
+fn is_on_time(steps: [Step], words: [Text], lead_in: Tenths = 0) -> Bool {
+  timeline_of(steps).check(routine.repetitions(routine.parse(words), lead_in), 10)
 }
 
 test "a way may be longer than was asked for, but not shorter" {
@@ -70,4 +78,17 @@ test "a way with a wait has to be just as long as was asked for" {
 test "the timeline runs from the routine's first repetition to its last" {
   expect is_on_time([:play(placed(4, 6))], ["a:1"])
   expect not is_on_time([:play(each(placed(3, 6), placed(13, 16), placed(4, 9)))], ["a:1"])
+}
+
+test "a lead-in may be shorter than was asked for, but not longer" {
+  steps: List<Step> = [:play(placed(1, 6))]
+  expect is_on_time(steps, ["a:1"], lead_in: each(3, 4, 6000))
+  expect not is_on_time(steps, ["a:1"], lead_in: each(0, 2))
+}
+
+test "a lead-in with a wait has to be just as long as was asked for" {
+  wait = Step.wait(Waiting { stretch: placed(0, 4), after: 0, frames: 3 })
+  steps: List<Step> = [:play(placed(0, 1)), wait, :play(placed(1, 6))]
+  expect is_on_time(steps, ["a:1"], lead_in: 7)
+  expect not is_on_time(steps, ["a:1"], lead_in: each(0, 6, 8))
 }
