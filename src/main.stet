@@ -15,7 +15,7 @@ import ./motion_graph { Join, MotionGraph }
 import ./planner { Unplayable }
 import ./playback { Step }
 import ./pose { Pose }
-import ./routine { Item, written_out }
+import ./routine { Item, Tenths, written_out }
 import ./rules { follows_rules, repetitions_played, waits_stay_put }
 import ./sequence { Range, Sequence, is_playable, repetitions_done }
 import ./smoothness { Smoothness }
@@ -27,11 +27,11 @@ data Options { command: Command }
 
 type Command =
   // print the clip ranges and blends that play a routine, such as squat:3x10,rest=30
-  | plan(library: cli.File, routine: Routine, JoinOptions)
+  | plan(library: cli.File, routine: Routine, PlayOptions, JoinOptions)
   // play a routine, and print the joint positions as one clip
-  | render(library: cli.File, routine: Routine, JoinOptions)
+  | render(library: cli.File, routine: Routine, PlayOptions, JoinOptions)
   // print when each of a routine's repetitions is played, as CSV
-  | timeline(library: cli.File, routine: Routine, JoinOptions)
+  | timeline(library: cli.File, routine: Routine, PlayOptions, JoinOptions)
   // list the joins that are kept, as CSV
   | joins(library: cli.File, JoinOptions)
   // print the distance between each pair of two clips' frames
@@ -39,15 +39,27 @@ type Command =
 
 type Routine = List<Text> where it.size > 0
 
+data PlayOptions {
+  lead_in: Text = "0",  // how long the coach is shown before the first repetition
+}
+
 data JoinOptions {
   blend: BlendFrames?,  // how long a blend lasts (default: a quarter of a second)
   tolerance: u16 = 25,  // how far apart two blended poses may be, as a root mean square over joints
 }
 
 Options is cli.Cli { command as "COMMAND" }
+PlayOptions is cli.Cli { lead_in as "--lead-in SECONDS" }
 JoinOptions is cli.Cli { blend as "--blend FRAMES", tolerance as "--tolerance MM" }
 
 data Refusal { exit_code: u8, message: Text }
+
+fn PlayOptions.lead_in_time(self) -> Tenths {
+  routine.parse_time(@lead_in) else fail Refusal {
+    exit_code: 2,
+    message: "--lead-in must be from 0 to 600 seconds, with at most one decimal place",
+  }
+}
 
 fn JoinOptions.smoothness(self, rig: Rig) -> Smoothness {
   // The search and the check both use these limits, so they have claims of their own.
@@ -97,14 +109,19 @@ fn load_gym(catalog: Catalog, smoothness: Smoothness, needs_stills: Bool) -> Gym
 }
 
 // The graph is dropped once this returns.
-fn plan_routine(catalog: Catalog, items: [Item], smoothness: Smoothness) -> (Library, Sequence) {
+fn plan_routine(
+  catalog: Catalog,
+  items: [Item],
+  lead_in: Tenths,
+  smoothness: Smoothness,
+) -> (Library, Sequence) {
   claim if succeeds { catalog.lists(result.0.clips) }
   claim if succeeds {
     is_playable(result.0.clips, result.1.ranges, result.1.waits, result.1.blend_frames)
       and repetitions_done(result.0.clips, result.1.ranges) == written_out(items)
   }
 
-  repetitions = routine.repetitions(items)
+  repetitions = routine.repetitions(items, lead_in)
   exercises = repetitions.map(it => it.exercise)
   delays = repetitions.map(it => it.delay_frames(catalog.rig.frame_rate))
   Gym { loaded, motion, stills } =
@@ -120,7 +137,7 @@ fn plan_routine(catalog: Catalog, items: [Item], smoothness: Smoothness) -> (Lib
 // A routine's steps and their timing, with the joint positions of the clips that they use.
 data Performance { loaded: Library, recordings: Recordings, steps: List<Step>, timing: Timeline }
 
-fn rehearse(folder: cli.File, items: [Item], options: JoinOptions) -> Performance {
+fn rehearse(folder: cli.File, items: [Item], lead_in: Tenths, options: JoinOptions) -> Performance {
   claim if succeeds {
     any library.open(_) returned opened { opened.lists(result.loaded.clips) }
   }
@@ -133,10 +150,14 @@ fn rehearse(folder: cli.File, items: [Item], options: JoinOptions) -> Performanc
   claim if succeeds { follows_rules(result.loaded.clips, result.steps) }
   claim if succeeds { waits_stay_put(result.steps) }
 
-  // The steps leave the time that was asked for between each two repetitions.
+  // The steps leave the time that was asked for between each two repetitions, and no more than the
+  // lead-in before the first.
   claim if succeeds {
     result.timing.describes(result.loaded.clips, result.steps)
-      and result.timing.keeps_time(routine.repetitions(items), result.loaded.rig.frame_rate)
+      and result.timing.keeps_time(
+        routine.repetitions(items, lead_in),
+        result.loaded.rig.frame_rate,
+      )
   }
 
   // Each blend keeps to the tolerance, and to the limit on dragging a planted foot, and has passed
@@ -148,7 +169,7 @@ fn rehearse(folder: cli.File, items: [Item], options: JoinOptions) -> Performanc
   }
 
   catalog = library.open(folder.path())
-  (loaded, sequence) = plan_routine(catalog, items, options.smoothness(catalog.rig))
+  (loaded, sequence) = plan_routine(catalog, items, lead_in, options.smoothness(catalog.rig))
   steps = playback.steps(loaded, sequence)
   recordings = catalog.recordings(loaded, Set.of(sequence.ranges.map(it => it.clip)).keys())
   if not options.smoothness(loaded.rig).check(loaded, recordings, steps) {
@@ -156,8 +177,8 @@ fn rehearse(folder: cli.File, items: [Item], options: JoinOptions) -> Performanc
   }
 
   timing = Timeline.of(loaded.clips, steps)
-  if not timing.check(routine.repetitions(items), loaded.rig.frame_rate) {
-    panic("the planned rests and pauses are as long as was asked for")
+  if not timing.check(routine.repetitions(items, lead_in), loaded.rig.frame_rate) {
+    panic("the planned lead-in, rests and pauses are as long as was asked for")
   }
 
   Performance { loaded, recordings, steps, timing }
@@ -179,17 +200,20 @@ fn explain(reason: Unplayable, loaded: Library) -> Refusal {
   Refusal { exit_code: if reason is :unknown_exercise(_) { 2 } else { 1 }, message }
 }
 
-fn print_plan(folder: cli.File, items: [Item], options: JoinOptions) {
+fn print_plan(folder: cli.File, items: [Item], lead_in: Tenths, options: JoinOptions) {
   claim before Stdout.write(_) { rehearse returned _ }
 
   // It prints a line for each step that was rehearsed, and nothing else.
   claim if succeeds {
-    any rehearse(_, asked, chosen) returned done {
-      asked == items and chosen == options and io.printed() == plan_text(done.loaded, done.steps)
+    any rehearse(_, asked, lead, chosen) returned done {
+      asked == items
+        and lead == lead_in
+        and chosen == options
+        and io.printed() == plan_text(done.loaded, done.steps)
     }
   }
 
-  Performance { loaded, steps, .. } = rehearse(folder, items, options)
+  Performance { loaded, steps, .. } = rehearse(folder, items, lead_in, options)
   write_plan(loaded, steps)
 }
 
@@ -203,19 +227,20 @@ fn write_plan(loaded: Library, steps: [Step]) {
   io.with_stdout(add => for step in steps { add(step.json(loaded) + "\n") })
 }
 
-fn print_frames(folder: cli.File, items: [Item], options: JoinOptions) {
+fn print_frames(folder: cli.File, items: [Item], lead_in: Tenths, options: JoinOptions) {
   claim before Stdout.write(_) { rehearse returned _ }
 
   // It prints a header, and then a row for each frame of each step that was rehearsed.
   claim if succeeds {
-    any rehearse(_, asked, chosen) returned done {
+    any rehearse(_, asked, lead, chosen) returned done {
       asked == items
+        and lead == lead_in
         and chosen == options
         and io.printed() == clip_text(done.loaded, done.recordings, done.steps)
     }
   }
 
-  Performance { loaded, recordings, steps, .. } = rehearse(folder, items, options)
+  Performance { loaded, recordings, steps, .. } = rehearse(folder, items, lead_in, options)
   write_frames(loaded, recordings, steps)
 }
 
@@ -233,20 +258,21 @@ fn write_frames(loaded: Library, recordings: Recordings, steps: [Step]) {
   })
 }
 
-fn print_timeline(folder: cli.File, items: [Item], options: JoinOptions) {
+fn print_timeline(folder: cli.File, items: [Item], lead_in: Tenths, options: JoinOptions) {
   claim before Stdout.write(_) { rehearse returned _ }
 
   // It prints a header, and then the rows for the steps that were rehearsed.
   claim if succeeds {
-    any rehearse(_, asked, chosen) returned done {
+    any rehearse(_, asked, lead, chosen) returned done {
       asked == items
+        and lead == lead_in
         and chosen == options
-        and io.printed() == timeline_text(done.timing.rows(routine.repetitions(items)))
+        and io.printed() == timeline_text(done.timing.rows(routine.repetitions(items, lead_in)))
     }
   }
 
-  Performance { timing, .. } = rehearse(folder, items, options)
-  write_rows(timing.rows(routine.repetitions(items)))
+  Performance { timing, .. } = rehearse(folder, items, lead_in, options)
+  write_rows(timing.rows(routine.repetitions(items, lead_in)))
 }
 
 spec fn timeline_text(rows: [Row]) -> [u8] {
@@ -317,9 +343,12 @@ fn print_distances(folder: cli.File, row_clip: Str, column_clip: Str) {
 
 fn run(command: Command) {
   match command {
-    :plan(folder, words, options) => print_plan(folder, routine.parse(words), options)
-    :render(folder, words, options) => print_frames(folder, routine.parse(words), options)
-    :timeline(folder, words, options) => print_timeline(folder, routine.parse(words), options)
+    :plan(folder, words, play, options) =>
+      print_plan(folder, routine.parse(words), play.lead_in_time(), options)
+    :render(folder, words, play, options) =>
+      print_frames(folder, routine.parse(words), play.lead_in_time(), options)
+    :timeline(folder, words, play, options) =>
+      print_timeline(folder, routine.parse(words), play.lead_in_time(), options)
     :joins(folder, options) => print_joins(folder, options)
     :distances(folder, row_clip, column_clip) => print_distances(folder, row_clip, column_clip)
   }

@@ -337,7 +337,7 @@ test "of two recordings, the one with the smoother blend is played" with scenari
   })
 }
 
-// The rest of these are the cases that came with sets and rests. Their figure has no hand.
+// The rest of these have the cases that came with rests and lead-ins. Their figure has no hand.
 fn person(head: Int = 1700, hips: Int = 900, lean: Int = 0, right_foot: Int = 20) -> Frame {
   [
     vec3(0.0, F64(head), F64(lean)),
@@ -408,7 +408,8 @@ test "a pause splits a play step, and the coach sways through it" with scenarios
   })
 }
 
-test "a way may be longer than its rest, and with no way the transition is missing" with scenarios {
+// The coach can sit down after a squat, but can't stand up again.
+fn with_chair(scene: fn()) {
   seated = List.filled(6, person(1300, 500))
   sinking = List.filled_by(11, i => person(1700 - 40 * i, 900 - 40 * i))
   kick = [20, 400, 400, 200, 20].map(height => person(1300, 500, right_foot: height))
@@ -420,7 +421,11 @@ test "a way may be longer than its rest, and with no way the transition is missi
   entries = manifest_entry("squat")
     + `,{"name":"sit_down","protected":[{"start":6,"end":17}]},`
     + `{"name":"knee","repetitions":[{"exercise":"knee","start":6,"end":11}]}`
-  with_people(10, entries, clips, () => {
+  with_people(10, entries, clips, scene)
+}
+
+test "a way may be longer than its rest, and with no way the transition is missing" with scenarios {
+  with_chair(() => {
     expect run_command("timeline gym squat:2x1,rest=5 rest=0.5 knee:2x2,rest=600") == printed([
       "start,end,kind,exercise,set,repetition",
       "0,4,repetition,squat,1,1",
@@ -472,5 +477,99 @@ test "there's no place to wait if that clip moves too much" with scenarios {
   with_nodding(28, () => {
     expect run_command("{command} gym squat:2x3,rest=3")
       == refusal("no place to wait between squat and squat, after repetition 3", exit_code: 1)
+  })
+}
+
+// A library of one clip, in which a squat follows the frames `before`.
+fn with_squat_after(before: [Frame], scene: fn(), rate: Int = 10) {
+  span = "\"start\":{before.size},\"end\":{before.size + 4}"
+  entry = `{"name":"squat","repetitions":[{"exercise":"squat",` + span + "}]}"
+  with_people(rate, entry, [("squat", before + one_squat() + standing(6))], scene)
+}
+
+test "a lead-in starts the first play step earlier" with scenarios {
+  with_squat_after(standing(6), () => {
+    expect run_command("plan gym squat:1 --lead-in 0.4") == printed([
+      `{"type":"play","range":{"clip":"squat","start":2,"end":10,"turn":0,"x":0,"z":0},"repetitions":["squat"]}`,
+    ])
+  })
+}
+
+test "a lead-in is rounded up to frames, and the other rows come later" with scenarios {
+  with_squat_after(standing(6), rate: 12, scene: () => {
+    expect run_command("timeline gym squat:2x1,rest=30 --lead-in 0.3") == printed([
+      "start,end,kind,exercise,set,repetition",
+      "0,4,lead_in,squat,1,1",
+      "4,8,repetition,squat,1,1",
+      "8,368,rest,squat,2,1",
+      "368,372,repetition,squat,2,1",
+    ])
+  })
+}
+
+fn leaning_by(leans: [Int]) -> List<Frame> { leans.map(lean => person(lean: lean)) }
+
+test "the coach waits just after the lead-in's first still frame" with scenarios {
+  with_squat_after(leaning_by([140, 75, 6, 5, 4, 3, 2, 1, 0]), () => {
+    expect run_command("plan gym squat:1 --lead-in 2") == printed([
+      `{"type":"play","range":{"clip":"squat","start":0,"end":4,"turn":0,"x":0,"z":0},"repetitions":[]}`,
+      `{"type":"wait","range":{"clip":"squat","start":3,"end":9,"turn":0,"x":0,"z":0},"after":3,"frames":11}`,
+      `{"type":"play","range":{"clip":"squat","start":4,"end":13,"turn":0,"x":0,"z":0},"repetitions":["squat"]}`,
+    ])
+
+    shown = leaning_by([140, 75, 6, 5, 4, 3, 3, 4, 5, 4, 3, 2, 1, 0]) + one_squat()
+    expect run_command("render gym squat:1 --lead-in 1.4")
+      == CommandResult { stdout: person_text(shown) }
+  })
+}
+
+test "a lead-in may last ten minutes" with scenarios {
+  with_chair(() => {
+    expect run_command("timeline gym squat:1 rest=5 knee:1 --lead-in 600") == printed([
+      "start,end,kind,exercise,set,repetition",
+      "0,6000,lead_in,squat,1,1",
+      "6000,6004,repetition,squat,1,1",
+      "6004,6054,rest,knee,1,1",
+      "6054,6059,repetition,knee,1,1",
+    ])
+  })
+}
+
+test "a lead-in with nowhere to wait is shorter" with scenarios {
+  with_squat_after(standing(4), () => {
+    expect run_command("timeline gym squat:1 --lead-in 3") == printed([
+      "start,end,kind,exercise,set,repetition",
+      "0,4,lead_in,squat,1,1",
+      "4,8,repetition,squat,1,1",
+    ])
+  })
+}
+
+test "there's no lead-in if the first repetition begins its clip" with scenarios {
+  clips: List<(Text, List<Frame>)> = [
+    ("bow", [person(), person(1500)] + standing(7)),
+    ("squat", standing(6) + one_squat() + standing(6)),
+  ]
+  bow = `{"name":"bow","repetitions":[{"exercise":"bow","start":0,"end":3}]}`
+  with_people(10, "{bow},{manifest_entry("squat")}", clips, () => {
+    expect run_command("timeline gym bow:1 squat:1 --lead-in 3") == printed([
+      "start,end,kind,exercise,set,repetition",
+      "0,3,repetition,bow,1,1",
+      "3,9,gap,squat,1,1",
+      "9,13,repetition,squat,1,1",
+    ])
+  })
+}
+
+test "a lead-in is written like a rest, and 0 is the same as none" with scenarios {
+  command = each("plan", "render", "timeline")
+  with_squat_after(standing(6), () => {
+    for time in ["1.25", "600.1", "-1", ".5", "1.", "3s"] {
+      expect run_command("{command} gym squat:1 --lead-in {time}")
+        == refusal("--lead-in must be from 0 to 600 seconds, with at most one decimal place")
+    }
+
+    expect run_command("{command} gym squat:2 --lead-in 0") == run_command("{command} gym squat:2")
+    expect run_command("joins gym --lead-in 1") == refusal("unknown option --lead-in (see --help)")
   })
 }

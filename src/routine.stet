@@ -82,7 +82,7 @@ fn parse_amount(text: Str) -> (Count, Count)? {
 
 fn parse_count(digits: Str) -> Count? { Count.of(try digits.parse_digits(10)) }
 
-fn parse_time(text: Str) -> Tenths? {
+pub fn parse_time(text: Str) -> Tenths? {
   (whole, fraction) = text.cut('.')
   tenth = fraction else "0"
   if tenth.size != 1 { return none }
