@@ -1,5 +1,5 @@
 #!/usr/bin/env python3
-"""Checks rests, pauses and the timeline on the demo library, frame for frame, from the files alone."""
+"""Checks rests, pauses, lead-ins and the timeline on the demo library, frame for frame, from its files."""
 import csv
 import json
 import math
@@ -94,6 +94,24 @@ for start, (exercise, set_number, number, kind, frames) in zip(starts, ASKED):
     end = start + part["end"] - part["start"]
     expected.append(f"{start},{end},repetition,{exercise},{set_number},{number}")
 assert run("timeline") == expected and end == len(rendered) and waits == 7, waits
+
+# A lead-in shows unmarked frames of the first clip, and everything else just comes that much later.
+_, first_range, first_frame = played[0]
+for seconds, count in [("0.1", 3), ("3", 90), ("600", 18_000)]:
+    routine = ROUTINE + ["--lead-in", seconds]
+    shown = parse_frames(run("render", routine))
+    assert shown[count:] == rendered, seconds
+
+    steps = [json.loads(line) for line in run("plan", routine)]
+    if count <= first_frame:
+        frames = range(first_frame - count, first_frame)
+    else:
+        frames = [*range(steps[0]["range"]["end"]), *walk_of(steps[1]), *range(steps[2]["range"]["start"], first_frame)]
+    assert shown[:count] == [recorded[first_range["clip"]][frame] for frame in frames], seconds
+    assert not any(part_at(first_range, frame) for frame in frames), seconds
+
+    later = [f"{int(start) + count},{int(end) + count},{rest}" for start, end, rest in (row.split(",", 2) for row in expected[1:])]
+    assert run("timeline", routine) == [expected[0], f"0,{count},lead_in,squat,1,1", *later], seconds
 
 # Four of the longest item have more frames than fit in 32 bits.
 rows = run("timeline", ["squat:255x257,rest=600,pause=600"] * 4)

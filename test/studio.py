@@ -14,6 +14,16 @@ start = time.monotonic()
 printed = subprocess.check_output([os.environ["PROGRAM"], "plan", "studio", *routine], text=True)
 print(f"planned in {time.monotonic() - start:.1f} s")
 
+start = time.monotonic()
+with_lead_in = subprocess.check_output([os.environ["PROGRAM"], "plan", "studio", *routine, "--lead-in", "600"], text=True)
+print(f"planned with a lead-in in {time.monotonic() - start:.1f} s")
+
+# The first play step is split at a wait, and the rest are the same.
+first, *others = map(json.loads, printed.splitlines())
+before, wait, after, *rest = map(json.loads, with_lead_in.splitlines())
+assert rest == others and after["range"]["end"] == first["range"]["end"]
+assert first["range"]["start"] - before["range"]["start"] + wait["frames"] == 36_000
+
 done = [name for line in printed.splitlines() for name in json.loads(line).get("repetitions", [])]
 assert len(done) == 360 and done == [item.split(":")[0] for item in routine for _ in range(30)], done
 
