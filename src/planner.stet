@@ -143,6 +143,10 @@ fn lay_out(
 // The first frame of the longest lead-in of at most `frames` that the clip has before the frame
 // `end`. It can't show another repetition, or begin inside a protected part.
 fn lead_in_start(clip: Clip, end: Size, frames: Size) -> Size {
+  require clip.parts.any(part => part.start == end)
+  claim end - frames <= result <= end and can_lead_in(clip, result, end)
+  claim every earlier in max(end - frames, 0)..result { not can_lead_in(clip, earlier, end) }
+
   var start = max(end - frames, 0)
   for part in clip.parts {
     if part.end > end { break }
@@ -150,6 +154,15 @@ fn lead_in_start(clip: Clip, end: Size, frames: Size) -> Size {
   }
 
   start
+}
+
+// Any part that has one of these frames is a protected part, and lies wholly among them.
+spec fn can_lead_in(clip: Clip, start: Int, end: Int) -> Bool {
+  every part in clip.parts {
+    part.end <= start
+      or end <= part.start
+      or (part.exercise is none and start <= part.start and part.end <= end)
+  }
 }
 
 // What's played between two repetitions, with a blend between each two ranges.

@@ -93,6 +93,7 @@ pub fn parse_time(text: Str) -> Tenths? {
 // Each of the routine's repetitions, in order.
 pub fn repetitions(routine: [Item], lead_in: Tenths = 0) -> List<Repetition> {
   claim result.map(it => it.exercise) == written_out(routine)
+  claim if result.first() is some(first) { first.delay == lead_in }
 
   var found = List<Repetition>(), rest_before = lead_in
   for item in routine {
