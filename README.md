@@ -18,13 +18,14 @@ The first routine sits the coach down and stands them up again on the way. The s
 |-|-|
 | `plan LIBRARY ROUTINE...` | the sequence, as JSON with a step on each line |
 | `render LIBRARY ROUTINE...` | the same sequence played out, in a clip's format |
-| `timeline LIBRARY ROUTINE...` | when each repetition and rest comes in those frames, as CSV |
+| `timeline LIBRARY ROUTINE...` | when the lead-in, each repetition and each rest come in those frames, as CSV |
 | `joins LIBRARY` | the joins that are kept, as CSV |
 | `distances LIBRARY CLIP CLIP` | the distance from each frame of one clip (a row) to each frame of another |
 
 The first four take `--blend FRAMES`, which is a quarter of a second by default, and
-`--tolerance MM`, which is 25. The exit code is 1 for a missing transition or no place to wait, 2 for
-a mistake in the library or the command line, and 3 if output was lost.
+`--tolerance MM`, which is 25. The first three take `--lead-in SECONDS`, which is 0. The exit code is 1
+for a missing transition or no place to wait, 2 for a mistake in the library or the command line, and
+3 if output was lost.
 
 ## A routine
 
@@ -41,6 +42,19 @@ stretch, outside any blend. If the way is shorter than the time asked for, the c
 difference, just after the first such frame. If there are ways but none will do, the command fails:
 
     smooth-joins: no place to wait between squat and lunge, after repetition 10
+
+## A lead-in
+
+    tmp/smooth-joins timeline tmp/gym squat:10 --lead-in 3
+
+This shows the coach for three seconds before the first repetition, so that a game can count down. The
+time is written and rounded like a rest.
+
+The sequence starts that much earlier in its first repetition's clip, with no blend. It can't go back
+past the clip's start or into another repetition, or begin inside a protected part. Where that leaves
+it short, the coach waits for the difference, just after the lead-in's first frame that's in a still
+stretch. With no such frame, the lead-in is just shorter. It never makes a routine fail, and doesn't
+change what's played from the first repetition on.
 
 ## A library
 
@@ -95,8 +109,9 @@ along that walk, so the wait ends on the frame that it left.
     117,189,repetition,squat,1,2
 
 There's a row for each repetition, and one for any frames between two, which names the second. That
-one is a `rest` if a rest above 0 was asked for, and otherwise a `gap`. `start` and `end` count
-`render`'s frames from 0, leaving out `end`. Sets count from 1 in each item, and repetitions in each set.
+one is a `rest` if a rest above 0 was asked for, and otherwise a `gap`. A lead-in that has any frames is
+the first row, of kind `lead_in`, and names the first repetition. `start` and `end` count `render`'s
+frames from 0, leaving out `end`. Sets count from 1 in each item, and repetitions in each set.
 
 ## Speed
 
@@ -115,7 +130,7 @@ are read fastest if their rows have no quotes or spaces.
 
 Rests and pauses add up to a fifth of a second to the studio's plan, or under a second if only one of
 its clips is still enough to wait in. `render` holds all of a wait's frames in memory at once, which
-takes 25 MB for ten minutes of the studio's.
+takes 25 MB for ten minutes of the studio's. A lead-in adds under a tenth of a second to its plan.
 
 Two kinds of library cost more. Each two clips that can be joined take about 160 bytes, so 3,000 short
 clips that all join take 740 MB. And an hour takes about 4 s if half of its crossings are refused for
@@ -142,7 +157,9 @@ one doesn't, that's a bug in the search, and the program panics. They're proved 
   frames or more, none in a repetition or a protected part, and all recorded with the same feet planted.
 - the time between two repetitions is never less than was asked for, and is exactly that, rounded up to
   whole frames, if the coach waits. Working out from the routine which time goes where is only tested.
-- the sequence starts with its first repetition and ends with its last
+- the time before the first repetition is never more than the lead-in that was asked for, rounded up
+  to whole frames, and is exactly that if the coach waits
+- the sequence ends with its last repetition
 
 `joins` checks the first two for each join, just before it prints it.
 
@@ -150,6 +167,8 @@ one doesn't, that's a bug in the search, and the program panics. They're proved 
 - The steps are just the checked ranges that have a frame, with a blend or a wait between each two
   ranges. Each starts at the frame where the last one stopped, and together they play just the routine's
   repetitions.
+- The frame that's chosen for the lead-in to start at is the earliest that's within the time asked for,
+  and shows no other repetition and no piece of a protected part without the rest.
 - A wait shows only frames of its stretch, and ends on the frame that it left. It's placed like the
   steps on each side of it.
 - `plan` prints a line for each step and nothing else, with that step's clips, frames and repetitions.
@@ -184,8 +203,11 @@ between two poses always fits in 32 bits.
   and otherwise the first failure is named. These are compared with slow, plain versions.
 - Which frames are still, and which runs of them are long enough. That a rest or a pause passes through
   one of those, that the wait comes at its first still frame, and the walk that the wait takes.
-- Reading the library and the routine, working out poses and planted feet, and where a foot is in a
-  pose. The search and the checks share all of that. The vector code for rows and for poses is
-  compared with plain versions.
+- That the sequence does start at the lead-in's chosen frame, and waits at its first still frame if it's
+  short. That a lead-in has no blend, makes no routine fail and changes nothing from the first
+  repetition on. Random routines are planned with and without one, and a script compares the frames.
+- Reading the library, the routine and the lead-in, working out poses and planted feet, and where a
+  foot is in a pose. The search and the checks share all of that. The vector code for rows and for
+  poses is compared with plain versions.
 - Placing the clips, and what `joins` and `distances` print. A script compares the distances from the
   built program's real instructions with a plain sum.
