@@ -140,7 +140,7 @@ what they'd do to the feet (`test/feet.py`).
 
 The proofs start from the clips as they were read, with each frame's pose and planted feet. Each
 clip is proved to have just the repetitions and protected parts that were read from library.json. The
-proofs are about calls that return, so they don't rule out a panic.
+proofs don't rule out a panic, or a refusal of a routine that could be played.
 
 **Checked on every run.** `plan`, `render` and `timeline` print nothing until three checks pass. If
 one doesn't, that's a bug in the search, and the program panics. They're proved to accept a sequence exactly when:
@@ -148,66 +148,70 @@ one doesn't, that's a bug in the search, and the program panics. They're proved 
 - every frame on both sides of a blend has the same feet planted
 - every range is inside its clip, and plays each repetition or protected part whole or not at all
 - the repetitions that it plays are exactly the routine's, in order
-- every blend has the right length, each pair of its poses is within the tolerance, and their planted
-  feet are within the limit on dragging. This check works the poses out again from the clips' files,
-  and compares them with plain loops.
-- every blend passes a trial that mixes its feet and sees which are planted. The search uses the same
-  trial, and that the trial is right is only tested.
+- every blend has the right length, each pair of its poses is within the tolerance, and it drags the
+  planted feet at most half as far as a planted foot may move in that time. This check works the poses
+  out again from the clips' files, and compares them with plain loops.
+- every blend passes a trial that mixes its feet and sees which are planted. The trial leaves out the
+  frames just before and after the blend. The search uses it too, and that it's right is only tested.
 - every wait follows a frame of its stretch, and the coach goes on from the next. The stretch has two
   frames or more, none in a repetition or a protected part, and all recorded with the same feet planted.
 - the time between two repetitions is never less than was asked for, and is exactly that, rounded up to
   whole frames, if the coach waits. Working out from the routine which time goes where is only tested.
-- the time before the first repetition is never more than the lead-in that was asked for, rounded up
-  to whole frames, and is exactly that if the coach waits
+- the lead-in is never longer than was asked for, rounded up to whole frames, and is exactly that if
+  the coach waits in it. A shorter one passes, even an empty one.
 - the sequence ends with its last repetition
 
-`joins` checks the first two for each join, just before it prints it.
+`joins` checks the first two of those rules for each join, just before it prints it.
 
 **Proved, about the output:**
-- The steps are just the checked ranges that have a frame, with a blend or a wait between each two
-  ranges. Each starts at the frame where the last one stopped, and together they play just the routine's
-  repetitions.
-- The frame that's chosen for the lead-in to start at is the earliest that's within the time asked for,
-  and shows no other repetition and no piece of a protected part without the rest.
+- The steps are just the ranges, blends and waits that were checked. Each starts at the frame where the
+  last one stopped, and together they play just the routine's repetitions.
 - A wait shows only frames of its stretch, and ends on the frame that it left. It's placed like the
   steps on each side of it.
 - `plan` prints a line for each step and nothing else, with that step's clips, frames and repetitions.
 - `render` prints a header and then a row for each frame of each step. That's the recorded frame at
-  the step's place, or for a blend, the mix of its two sides. Working out the places, the arithmetic
-  of moving and mixing joints, and writing those numbers are only tested.
+  the step's place, or for a blend, the mix of its two sides.
 - `timeline` prints a header and then a line for each row. Each repetition's row has just the frames in
   which `render` plays it, and the rows cover all of `render`'s frames, in order and once each. Numbering
   the sets and repetitions, and writing a row as CSV, are only tested.
 
-**Proved, about the vector code:**
-- Both kernels give the plain distance for every pair of poses that they're given, with or without
-  AVX-512, although their sums wrap. That covers packing the poses, as bytes or as 16-bit values. A
-  pair is marked as too far only if its distance is too large for the matrix's cells, or its
-  footprints are over the limit. The distance between footprints is how far the planted feet move.
-- Neither bound skips a pair of batches that has a blend within the tolerance.
-- The sections have just the frames where a blend may start.
+No position is proved. The `turn`, `x` and `z` that `plan` prints, and moving, mixing and writing the
+joints in `render`, are only tested.
 
-These stop at the matrix of distances. Handing the kernels the right frames, and picking the best
-crossings from the matrix, are only tested.
+**Proved, about comparing poses:**
+- The vector code gives the plain distance for every pair of poses that it's given, with or without
+  AVX-512. In the search for joins it may just mark a pair as too far apart, but only if the distance is
+  too large to store, or the planted feet would be dragged too far.
+- The two shortcuts that skip whole groups of frames as too far apart never skip a blend that's within
+  the tolerance.
+- The frames that are listed as places to start a blend are just those where a blend would be
+  unprotected, and have the same feet planted throughout.
 
-**Also proved:** the limits follow from the options and the library's settings as described here and
-in NOTES.md, a blend within the tolerance costs one to three seconds extra, and the plain distance
-between two poses always fits in 32 bits.
+Handing the vector code the right frames, and picking the best crossings from its distances, are only
+tested.
+
+**Also proved:**
+- A blend's length, and its limits on distance and on dragging the feet, follow from the options and
+  the library's settings as described here.
+- A blend within the tolerance counts as one to three seconds extra when ways are compared.
+- The plain distance between two poses always fits in 32 bits.
+- Given a length for the lead-in, the code that picks its start gives the earliest frame within that
+  length that shows no other repetition, and cuts no protected part.
 
 **Only tested:**
-- The crossings that are kept, and packed, are those that trying every pair gives. So that no good
-  join is lost, and that `joins` lists only smooth ones, rests on tests.
+- The crossings that are kept are those that trying every pair gives. So only tests show that no good
+  join is lost, and that `joins` lists only smooth ones.
 - The frames that a blend makes have the same feet planted as its sides. Joins are played and their
   feet measured, and the search's shortcut is compared with the full trial.
 - Just the dead ends are removed. If the kept joins can play a routine, the cheapest way is found,
   and otherwise the first failure is named. These are compared with slow, plain versions.
 - Which frames are still, and which runs of them are long enough. That a rest or a pause passes through
   one of those, that the wait comes at its first still frame, and the walk that the wait takes.
-- That the sequence does start at the lead-in's chosen frame, and waits at its first still frame if it's
-  short. That a lead-in has no blend, makes no routine fail and changes nothing from the first
+- That the coach gets as much of the lead-in as the clip allows, and waits at its first still frame if
+  that's too little. That a lead-in has no blend, makes no routine fail and changes nothing from the first
   repetition on. Random routines are planned with and without one, and a script compares the frames.
 - Reading the library, the routine and the lead-in, working out poses and planted feet, and where a
   foot is in a pose. The search and the checks share all of that. The vector code for rows and for
   poses is compared with plain versions.
-- Placing the clips, and what `joins` and `distances` print. A script compares the distances from the
-  built program's real instructions with a plain sum.
+- What `joins` and `distances` print. A script compares the distances from the built program's real
+  instructions with a plain sum.
