@@ -480,6 +480,53 @@ test "there's no place to wait if that clip moves too much" with scenarios {
   })
 }
 
+// A take of 70 frames, whose one repetition is named after it.
+fn take_entry(name: Str) -> Text {
+  manifest_entry(name).replace(`"start":6,"end":10`, `"start":30,"end":40`)
+}
+
+fn with_takes(a: [Frame], b: [Frame], scene: fn()) {
+  with_people(30, "{take_entry("a")},{take_entry("b")}", [("a", a), ("b", b)], scene)
+}
+
+// The head leans ever further, so the nearest blend is the one that leaves out every still frame.
+fn slowly_leaning(from: Int) -> List<Frame> { List.filled_by(70, i => person(lean: from + i / 3)) }
+
+test "a take that only repeats by blending its still frames away has pauses" with scenarios {
+  with_people(30, take_entry("a"), [("a", slowly_leaning(0))], () => {
+    expect run_command("timeline gym a:2x2,pause=3,rest=30") == printed([
+      "start,end,kind,exercise,set,repetition",
+      "0,10,repetition,a,1,1",
+      "10,100,gap,a,1,2",
+      "100,110,repetition,a,1,2",
+      "110,1010,rest,a,2,1",
+      "1010,1020,repetition,a,2,1",
+      "1020,1110,gap,a,2,2",
+      "1110,1120,repetition,a,2,2",
+    ])
+
+    // No other blend is that close.
+    expect run_command("timeline gym a:2,pause=3 --tolerance 3")
+      == refusal("no place to wait between a and a, after repetition 1", exit_code: 1)
+  })
+}
+
+// What `timeline gym a:1 rest=5 b:1` prints for two takes that are joined.
+fn rest_between_takes() -> CommandResult {
+  printed([
+    "start,end,kind,exercise,set,repetition",
+    "0,10,repetition,a,1,1",
+    "10,160,rest,b,1,1",
+    "160,170,repetition,b,1,1",
+  ])
+}
+
+test "two such takes have a rest between them" with scenarios {
+  with_takes(slowly_leaning(0), slowly_leaning(6), () => {
+    expect run_command("timeline gym a:1 rest=5 b:1") == rest_between_takes()
+  })
+}
+
 // A library of one clip, in which a squat follows the frames `before`.
 fn with_squat_after(before: [Frame], scene: fn(), rate: Int = 10) {
   span = "\"start\":{before.size},\"end\":{before.size + 4}"
