@@ -60,6 +60,35 @@ pub fn shuffling_clips(edit rng: random.Rng, rate: FrameRate, length: Size) -> L
   })
 }
 
+// Takes of the first two exercises, in which the figure is mostly still. Its hand and its left foot
+// drift, so the nearest blends are at the edges of the unmarked frames, and may jerk the foot.
+pub fn drifting_takes(edit rng: random.Rng) -> List<Capture> {
+  List.filled_by(1 + rng.below(2), i => {
+    var parts = List<Part>(), length = 0
+    for done in 0..1 + rng.below(2) {
+      start = length + [2, 16, 18][rng.below(3)]
+      length = start + 2
+      is_protected = done > 0 and rng.below(2) == 0
+      parts.push(Part {
+        start,
+        end: length,
+        exercise: if is_protected { none } else { exercises.get(i) },
+      })
+    }
+
+    length += [2, 16, 18][rng.below(3)]
+    (hand, rise) = (rng.below(40), rng.below(9) - 4)
+    heights = [0, 1].map(_ => [0, 0, 25, 50][rng.below(4)])
+    clip_of(
+      "clip{i}",
+      List.filled_by(length, at => {
+        figure(hand + rise * at / 3, heights[0] + (heights[1] - heights[0]) * at / length)
+      }),
+      parts,
+    )
+  })
+}
+
 // In mm a second, along the floor.
 fn random_velocity(edit rng: random.Rng) -> Point {
   most = [0, 0, 150, 400][rng.below(4)]

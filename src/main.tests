@@ -2,10 +2,12 @@
 import random
 import vectors { vec3 }
 import server/scenarios { CommandResult, run_command, write_file }
-import ./clip { Clip }
+import ./clip { Capture, Clip }
 import ./clip_file
-import ./figures { clips_of, exercise_clip, figure, frames_of, joint_names, still }
-import ./gyms { crossings_of, joins_of, random_clips }
+import ./figures { clips_of, exercise_clip, figure, frames_of, joint_names, rig, still }
+import ./gyms { crossings_of, drifting_takes, joins_of, random_clips }
+import ./placement { Placement }
+import ./playback { Placed }
 import ./recording { Frame }
 
 fn write_clip(name: Str, frames: [Frame]) {
@@ -524,6 +526,68 @@ fn rest_between_takes() -> CommandResult {
 test "two such takes have a rest between them" with scenarios {
   with_takes(slowly_leaning(0), slowly_leaning(6), () => {
     expect run_command("timeline gym a:1 rest=5 b:1") == rest_between_takes()
+  })
+}
+
+// Whether one blend leads from a repetition to another, with a still frame before or after it. This
+// gives every pair of frames to the checks that a planned blend has to pass.
+fn has_blend_and_wait(captures: [Capture], smoothness: Smoothness, from: Range, to: Range) -> Bool {
+  loaded = Library { rig: rig(), clips: clips_of(captures) }
+  recordings = Map.of([from.clip, to.clip], clip => (clip, captures[clip].frames))
+  stills = [from.clip, to.clip].flat_map(
+    clip => still_stretches(captures[clip], clip, rig(), smoothness.max_distance)
+  )
+  frames = smoothness.blend_frames
+  for end in from.end..loaded.clips[from.clip].length() {
+    for start in frames..=to.start {
+      way = [Range { ..from, start: from.end, end }, Range { ..to, start, end: to.start }]
+      if Sequence.checked(loaded.clips, way, frames, []) is none { continue }
+      has_still = way.any(leg => stills.any(it => {
+        it.clip == leg.clip and max(it.start, leg.start) < min(it.end, leg.end)
+      }))
+
+      [leaving, entering] = [
+        Range { ..from, start: end, end: end + frames },
+        Range { ..to, start: start - frames, end: start },
+      ].map(range => Placed { range, placement: Placement {} }) else panic("it has two sides")
+      if has_still and smoothness.check(loaded, recordings, [:blend(leaving, entering)]) {
+        return true
+      }
+    }
+  }
+
+  false
+}
+
+test "no rest is refused that one blend and a still frame would serve" (seed: u32) with scenarios {
+  var rng = random.new(seed)
+  captures = drifting_takes(edit rng)
+  options = JoinOptions { blend: 1 + rng.below(2), tolerance: u16([8, 25, 60][rng.below(3)]) }
+  smoothness = options.smoothness(rig())
+  motion =
+    MotionGraph.new(clips_of(captures), crossings_of(captures, smoothness), smoothness.blend_frames)
+
+  // The routine goes on for as long as such blends lead to a recording that isn't a dead end.
+  var words = List<Text>(), reached = List<Range>()
+  for done in 0..3 {
+    clip = rng.below(captures.size)
+    reached = captures[clip].clip.parts
+      .filter(part => part.exercise is not none and not motion.is_dead_end(clip, part.end))
+      .map(part => Range { clip, start: part.start, end: part.end })
+      .filter(
+        to => done == 0 or reached.any(from => has_blend_and_wait(captures, smoothness, from, to))
+      )
+    if reached.is_empty() { break }
+    words.push("{gyms.exercises[clip]}:1")
+  }
+
+  if words.size < 2 { return }
+  with_gym(() => {
+    for capture in captures { write_clip(capture.clip.name, frames_of(capture.frames)) }
+    write_manifest(captures.map(capture => entry_of(capture.clip)).join(","))
+    flags = "--blend {smoothness.blend_frames} --tolerance {options.tolerance}"
+    expect run_command("timeline gym {words.join(" rest=3 ")} {flags}")
+      is CommandResult { exit_code: 0, .. }
   })
 }
 
