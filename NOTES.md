@@ -1,9 +1,7 @@
 # Notes
 
 ## Open questions
-- **May a lead-in play a protected part?** For now it does, if all of the part fits, as a way between
-  two repetitions may. So a long lead-in can show the coach sitting down before the first repetition.
-  If it would start inside one, it starts at that part's end, and the coach waits for the difference.
+None.
 
 ## Rules that always hold
 1. A join never touches a protected part of an exercise.
@@ -21,13 +19,19 @@
 10. The timeline agrees with what's played, frame for frame.
 11. The lead-in is never longer than was asked for, and is exactly that whenever the coach waits in it.
 12. From the first repetition on, the frames are just those that play without a lead-in.
+13. A rest or a pause is never refused if one blend that meets the rules, with a frame of a still stretch
+    played before or after it, would lead to the next repetition.
 
 ## Other rules
 - `plan`, `render` and `timeline` build the whole graph, however few of its joins a routine needs.
 - All of a repetition is protected, so a clip needs a blend's worth of unmarked frames wherever it's
   to be entered or left.
 - A clip's possible blend starts are divided into sections of up to 32, and only the best crossing
-  between each two sections is kept. A transition is missing if no chain of those makes it.
+  between each two sections is kept. A transition with no rest or pause is missing if no chain of
+  those makes it.
+- If the kept joins can't play a routine, it's planned again. Each rest or pause may then take any one
+  blend to a recording that the kept joins don't reach with somewhere to wait. It takes the cheapest, and
+  never one to a recording that ends in a dead end. `joins` doesn't list those blends.
 - Pairs of frames that no join could use, because one is protected, their planted feet differ or a
   bound shows that they're too far apart, aren't compared one by one when looking for joins. That
   doesn't change which joins are found. `distances` compares every pair.
@@ -56,6 +60,8 @@
   that shakes back and forth within a tenth of a second may seem too fast where the wait turns.
 - A lead-in goes back no further than the end of an earlier repetition in its clip, of any exercise.
   It may be short or empty even though another recording of the first exercise has room for it.
+- A lead-in may play a protected part if all of it fits. If it would start inside one, it starts at
+  that part's end.
 - A time has a digit on each side of its point, so `.5` and `1.` are refused. An exercise's name is
   all that comes before its item's last colon.
 - A sequence starts with its lead-in, if it has one, and otherwise with its first repetition, where
@@ -65,6 +71,6 @@
 - A blend is 1 to 1,000 frames, and a frame rate is a whole number up to 1,000.
 - A frame is refused if the squares of its pose's values add up to 2^30 or more, which takes 25
   joints that are each over 6 m from the coach's spot on the floor.
-- `plan`, `render` and `timeline` read the clips that a sequence uses twice, and refuse one whose file
-  has changed in between, with exit code 2.
+- `plan`, `render` and `timeline` read some clips again, such as those that a sequence uses, and refuse
+  one whose file has changed in between, with exit code 2.
 - An unknown name in library.json is refused. A clip's extra columns are ignored.

@@ -39,7 +39,8 @@ for a missing transition or no place to wait, 2 for a mistake in the library or 
 
 For a rest or a pause above 0, the way between the two repetitions has to play a frame of a still
 stretch, outside any blend. If the way is shorter than the time asked for, the coach waits for the
-difference, just after the first such frame. If there are ways but none will do, the command fails:
+difference, just after the first such frame. If the kept joins can't play the routine, every single blend
+from the one repetition to the other is tried too. If there are ways but none will do, the command fails:
 
     smooth-joins: no place to wait between squat and lunge, after repetition 10
 
@@ -205,6 +206,8 @@ tested.
   feet measured, and the search's shortcut is compared with the full trial.
 - Just the dead ends are removed. If the kept joins can play a routine, the cheapest way is found,
   and otherwise the first failure is named. These are compared with slow, plain versions.
+- That a rest or a pause is played if any one blend would serve it. Random routines and the blends that
+  are found for them are compared with giving every pair of frames to the checks above.
 - Which frames are still, and which runs of them are long enough. That a rest or a pause passes through
   one of those, that the wait comes at its first still frame, and the walk that the wait takes.
 - That the coach gets as much of the lead-in as the clip allows, and waits at its first still frame if

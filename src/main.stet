@@ -8,6 +8,7 @@ import ./clip { BlendFrames }
 import ./clip_file
 import ./costs { Costs }
 import ./crossings
+import ./direct_ways { DirectWays }
 import ./distances { Packed }
 import ./library { Catalog, Library, Recordings }
 import ./matrix { Matrix }
@@ -127,7 +128,16 @@ fn plan_routine(
   Gym { loaded, motion, stills } =
     load_gym(catalog, smoothness, needs_stills: delays.any(it => it > 0))
   costs = Costs { frame_rate: catalog.rig.frame_rate, max_distance: smoothness.max_distance }
-  sequence = planner.plan(loaded.clips, motion, costs, exercises, delays, stills) catch reason {
+  var direct = DirectWays.new(loaded, stills, smoothness, costs)
+  sequence = planner.plan(
+    loaded.clips,
+    motion,
+    costs,
+    exercises,
+    delays,
+    stills,
+    (sources, goals) => direct.advance(catalog, sources, goals),
+  ) catch Unplayable(reason) {
     fail explain(reason, loaded)
   }
 

@@ -2,12 +2,11 @@
 import random
 import vectors { vec3 }
 import server/scenarios { CommandResult, run_command, write_file }
-import ./clip { Capture, Clip }
+import ./clip { Clip }
 import ./clip_file
 import ./figures { clips_of, exercise_clip, figure, frames_of, joint_names, rig, still }
 import ./gyms { crossings_of, drifting_takes, joins_of, random_clips }
-import ./placement { Placement }
-import ./playback { Placed }
+import ./plain_ways { plain_direct_hops }
 import ./recording { Frame }
 
 fn write_clip(name: Str, frames: [Frame]) {
@@ -212,14 +211,23 @@ test "timeline counts render's frames, and fails as plan does" with scenarios {
   })
 }
 
-// The hand keeps rising, so the best join leaves at frame 10 and lands at frame 6.
-test "there's no place to wait if the only join blends every still frame away" with scenarios {
+// The hand keeps rising, so the kept join leaves at frame 10 and lands at frame 6.
+test "only a rest takes another blend, if the kept join blends every still frame away"
+    with scenarios {
   with_gym(() => {
     write_clip("squat", List.filled_by(16, i => figure(hand: i)))
     write_manifest(manifest_entry("squat"), settings: `"frame_rate":10`)
     expect run_command("timeline gym squat:2x1").stdout.contains("4,7,gap,squat,2,1\n")
-    expect run_command("timeline gym squat:2x1,rest=3")
-      == refusal("no place to wait between squat and squat, after repetition 1", exit_code: 1)
+    expect run_command("timeline gym squat:2x2,rest=0.1") == printed([
+      "start,end,kind,exercise,set,repetition",
+      "0,4,repetition,squat,1,1",
+      "4,7,gap,squat,1,2",
+      "7,11,repetition,squat,1,2",
+      "11,15,rest,squat,2,1",
+      "15,19,repetition,squat,2,1",
+      "19,22,gap,squat,2,2",
+      "22,26,repetition,squat,2,2",
+    ])
   })
 }
 
@@ -529,36 +537,6 @@ test "two such takes have a rest between them" with scenarios {
   })
 }
 
-// Whether one blend leads from a repetition to another, with a still frame before or after it. This
-// gives every pair of frames to the checks that a planned blend has to pass.
-fn has_blend_and_wait(captures: [Capture], smoothness: Smoothness, from: Range, to: Range) -> Bool {
-  loaded = Library { rig: rig(), clips: clips_of(captures) }
-  recordings = Map.of([from.clip, to.clip], clip => (clip, captures[clip].frames))
-  stills = [from.clip, to.clip].flat_map(
-    clip => still_stretches(captures[clip], clip, rig(), smoothness.max_distance)
-  )
-  frames = smoothness.blend_frames
-  for end in from.end..loaded.clips[from.clip].length() {
-    for start in frames..=to.start {
-      way = [Range { ..from, start: from.end, end }, Range { ..to, start, end: to.start }]
-      if Sequence.checked(loaded.clips, way, frames, []) is none { continue }
-      has_still = way.any(leg => stills.any(it => {
-        it.clip == leg.clip and max(it.start, leg.start) < min(it.end, leg.end)
-      }))
-
-      [leaving, entering] = [
-        Range { ..from, start: end, end: end + frames },
-        Range { ..to, start: start - frames, end: start },
-      ].map(range => Placed { range, placement: Placement {} }) else panic("it has two sides")
-      if has_still and smoothness.check(loaded, recordings, [:blend(leaving, entering)]) {
-        return true
-      }
-    }
-  }
-
-  false
-}
-
 test "no rest is refused that one blend and a still frame would serve" (seed: u32) with scenarios {
   var rng = random.new(seed)
   captures = drifting_takes(edit rng)
@@ -566,6 +544,11 @@ test "no rest is refused that one blend and a still frame would serve" (seed: u3
   smoothness = options.smoothness(rig())
   motion =
     MotionGraph.new(clips_of(captures), crossings_of(captures, smoothness), smoothness.blend_frames)
+
+  var stills = List<Range>()
+  for index, capture in captures {
+    stills.append(still_stretches(capture, index, rig(), smoothness.max_distance))
+  }
 
   // The routine goes on for as long as such blends lead to a recording that isn't a dead end.
   var words = List<Text>(), reached = List<Range>()
@@ -575,7 +558,10 @@ test "no rest is refused that one blend and a still frame would serve" (seed: u3
       .filter(part => part.exercise is not none and not motion.is_dead_end(clip, part.end))
       .map(part => Range { clip, start: part.start, end: part.end })
       .filter(
-        to => done == 0 or reached.any(from => has_blend_and_wait(captures, smoothness, from, to))
+        to => done == 0
+          or reached.any(
+            from => not plain_direct_hops(captures, stills, smoothness, from, to).is_empty()
+          )
       )
     if reached.is_empty() { break }
     words.push("{gyms.exercises[clip]}:1")

@@ -7,6 +7,7 @@ import ./costs { Costs }
 import ./motion_graph { MotionGraph }
 import ./search { Arrival, Search }
 import ./sequence { Range, Sequence, Wait, Waits, is_playable, repetitions_done }
+import ./stillness { first_still }
 
 pub type Unplayable =
   | unknown_exercise(Text)
@@ -20,14 +21,16 @@ pub data Gap { from: Text, to: Text, done: Size, leaving: Range, entering: Range
 
 // `exercises` has an item for each repetition, and `delays` has the number of frames that's asked
 // for before each. The first is the lead-in, which the search takes no notice of. `stills` are the
-// library's still stretches, in order.
-pub fn plan(
+// library's still stretches, in order. `direct` finds the direct ways from some arrivals to some
+// recordings, which are only used if the kept joins can't play the routine.
+pub fn plan<E>(
   clips: [Clip],
   motion: MotionGraph,
   costs: Costs,
   exercises: [Text],
   delays: [Size],
   stills: [Range],
+  direct: fn([Arrival], [Range]) -> List<Arrival> fails E,
 ) -> Sequence {
   require not exercises.is_empty(), delays.size == exercises.size
   claim if succeeds {
@@ -40,33 +43,59 @@ pub fn plan(
     if not recordings.has(exercise) { fail Unplayable.unknown_exercise(exercise) }
   }
 
-  var search = Search.new(clips, motion, costs, stills), stages = List<List<Arrival>>()
-  for done, exercise in exercises {
+  var search = Search.new(clips, motion, costs, stills)
+  var stages = stages_of(edit search, recordings, exercises, delays, (_, _) => [])
+  if stages.size < exercises.size and delays[1..stages.size + 1].any(it => it > 0) {
+    stages = stages_of(edit search, recordings, exercises, delays, direct)
+  }
+
+  done = stages.size
+  if exercises.get(done) is some(exercise) {
     goals = recordings[exercise]
     if goals.is_empty() { fail Unplayable.dead_end(exercise) }
-    if done == 0 {
-      stages.push(goals.map(recording => Arrival { recording }))
-      continue
-    }
-
     sources = stages[done - 1]
-    arrivals = search.advance(sources, goals, needs_still_frame: delays[done] > 0)
-    if arrivals.is_empty() {
-      (from, leaving) = (exercises[done - 1], sources[0].recording)
-      gap = Gap { from, to: exercise, done, leaving, entering: goals[0] }
-      if delays[done] > 0 and not search.advance(sources, goals).is_empty() {
-        fail Unplayable.no_place_to_wait(gap)
-      }
-
-      fail Unplayable.missing_transition(gap)
+    (from, leaving) = (exercises[done - 1], sources[0].recording)
+    gap = Gap { from, to: exercise, done, leaving, entering: goals[0] }
+    if delays[done] > 0 and not search.advance(sources, goals).is_empty() {
+      fail Unplayable.no_place_to_wait(gap)
     }
 
-    stages.push(arrivals)
+    fail Unplayable.missing_transition(gap)
   }
 
   (ranges, waits) = lay_out(clips, cheapest_route(stages), delays, stills, motion.blend_frames)
   Sequence.checked(clips, ranges, motion.blend_frames, exercises, waits)
     else panic("the planned sequence follows the rules")
+}
+
+// The arrivals for each repetition, up to the first that has none. After a rest or a pause,
+// `direct` is asked for the recordings that the kept joins don't lead to.
+fn stages_of<E>(
+  edit search: Search,
+  recordings: Map<Text, List<Range>>,
+  exercises: [Text],
+  delays: [Size],
+  direct: fn([Arrival], [Range]) -> List<Arrival> fails E,
+) -> List<List<Arrival>> {
+  var stages = List<List<Arrival>>()
+  for done, exercise in exercises {
+    goals = recordings[exercise]
+    var arrivals = if done == 0 {
+      goals.map(recording => Arrival { recording })
+    } else {
+      search.advance(stages[done - 1], goals, needs_still_frame: delays[done] > 0)
+    }
+
+    if done > 0 and delays[done] > 0 and arrivals.size < goals.size {
+      reached = Set.of(arrivals.map(it => it.recording))
+      arrivals.append(direct(stages[done - 1], goals.filter(goal => not reached.has(goal))))
+    }
+
+    if arrivals.is_empty() { break }
+    stages.push(arrivals)
+  }
+
+  stages
 }
 
 // For each exercise of the library, its repetitions that don't end in a dead end.
@@ -175,13 +204,4 @@ fn way_between(from: Range, to: Arrival) -> List<Range> {
 
   way.push(Range { clip: to.recording.clip, start, end: to.recording.start })
   way
-}
-
-// The range's first frame that's in a still stretch, and that stretch.
-fn first_still(stills: [Range], range: Range) -> (Range, Size)? {
-  next = stills.partition_point(it => (it.clip, it.end) <= (range.clip, range.start))
-  stretch = try stills.get(next)
-  frame = max(stretch.start, range.start)
-  if stretch.clip != range.clip or frame >= range.end { return none }
-  (stretch, frame)
 }

@@ -2,11 +2,24 @@ import random
 import ./clip { Capture, Part }
 import ./figures { clip_of, clips_of, exercise_clip, frames_of, repetition, still }
 import ./gyms { graph_of, has_frame, joins_of, random_clips, random_stills }
+import ./motion_graph { Spot }
+import ./search { Hop }
 
 const prices = Costs { frame_rate: 30, max_distance: 2000 }
 
+// With no direct ways.
+fn plan_by_joins(
+  clips: [Clip],
+  motion: MotionGraph,
+  exercises: [Text],
+  delays: [Size],
+  stills: [Range],
+) -> Sequence {
+  plan(clips, motion, prices, exercises, delays, stills, (_, _) => [])
+}
+
 fn planned(clips: [Capture], exercises: [Text]) -> List<(Int, Int, Int)> {
-  plan(clips_of(clips), graph_of(clips), prices, exercises, exercises.map(_ => 0), []).ranges
+  plan_by_joins(clips_of(clips), graph_of(clips), exercises, exercises.map(_ => 0), []).ranges
     .map(it => (it.clip, it.start, it.end))
 }
 
@@ -61,7 +74,7 @@ test "a dead end and an unknown exercise are named" {
 fn stretch(clip: Size, start: Size, end: Size) -> Range { Range { clip, start, end } }
 
 fn planned_squats(clips: [Capture], delays: [Size], stills: [Range]) -> Sequence {
-  plan(clips_of(clips), graph_of(clips), prices, delays.map(_ => "squat"), delays, stills)
+  plan_by_joins(clips_of(clips), graph_of(clips), delays.map(_ => "squat"), delays, stills)
 }
 
 // The way from one squat to the next plays frame 10, blends for 4 frames, and plays frames 4 and 5.
@@ -79,6 +92,36 @@ test "a still frame in a blend won't do, even if the way is long enough" {
     [0, 0, 1],
     [stretch(0, 11, 15)],
   ) fails :no_place_to_wait(Gap { done: 2, .. })
+}
+
+// The kept joins only reach the first squat after a rest, and only the second leads to the bridge.
+test "a direct way is only taken if the kept joins can't play the routine, even an earlier one" {
+  clips = [
+    exercise_clip("lunge"),
+    exercise_clip("squat"),
+    exercise_clip("squat", after: 300),
+    exercise_clip("bridge", 300, 300),
+  ]
+  (last, expected) = each(
+    ("lunge", [stretch(0, 6, 11), stretch(1, 4, 11), stretch(0, 4, 10)]),
+    ("bridge", [stretch(0, 6, 12), stretch(2, 6, 11), stretch(3, 4, 10)]),
+  )
+  hop = Hop { from: Spot { clip: 0, frame: 12 }, landing: Spot { clip: 2, frame: 6 } }
+  (exercises, stills) = (["lunge", "squat", last].map(it => "{it}"), [stretch(1, 4, 6)])
+  found = plan(
+    clips_of(clips),
+    graph_of(clips),
+    prices,
+    exercises,
+    [0, 1, 0],
+    stills,
+    (_, goals) => {
+      expect goals == [stretch(2, 6, 10)]
+      [Arrival { recording: goals[0], hops: [hop] }]
+    },
+  )
+
+  expect found.ranges == expected
 }
 
 test "a lead-in starts earlier in the clip, and the coach waits for what the clip lacks" {
@@ -219,7 +262,7 @@ test "plays a routine whenever it can be played, as cheaply as it can be" (seed:
   delays = List.filled_by(exercises.size, i => Size(min(i, rng.below(2)) * rng.below(longest + 1)))
   expected = plain_costs(clips, motion, exercises, delays, stills)
 
-  sequence = plan(clips, motion, prices, exercises, delays, stills) catch failure {
+  sequence = plan_by_joins(clips, motion, exercises, delays, stills) catch failure {
     expect expected.size < exercises.size
     match failure {
       :missing_transition(gap) | :no_place_to_wait(gap) => {
@@ -268,8 +311,8 @@ test "a lead-in is as long as it can be, and changes nothing else" (seed: u32) {
 
   // As in main, there are no still stretches unless something asks for time.
   needed = if rests.any(it => it > 0) { stills[..] } else { stills[..0] }
-  without = plan(clips, motion, prices, exercises, [Size(0)] + rests, needed) catch failure {
-    expect plan(clips, motion, prices, exercises, [asked] + rests, stills) fails failure
+  without = plan_by_joins(clips, motion, exercises, [Size(0)] + rests, needed) catch failure {
+    expect plan_by_joins(clips, motion, exercises, [asked] + rests, stills) fails failure
     return
   }
 
@@ -287,6 +330,6 @@ test "a lead-in is as long as it can be, and changes nothing else" (seed: u32) {
     break
   }
 
-  found = plan(clips, motion, prices, exercises, [asked] + rests, stills)
+  found = plan_by_joins(clips, motion, exercises, [asked] + rests, stills)
   expect found.ranges == ranges and found.waits == waits
 }

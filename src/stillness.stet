@@ -69,3 +69,12 @@ spec fn is_whole_run(clip: Clip, still: [Bool], run: Range) -> Bool {
 fn is_long_enough(run: Range, rate: FrameRate) -> Bool {
   run.end - run.start >= max(rate.ceil_div(2), 2)
 }
+
+// The range's first frame that's in a still stretch, and that stretch. `stills` are in order.
+pub fn first_still(stills: [Range], range: Range) -> (Range, Size)? {
+  next = stills.partition_point(it => (it.clip, it.end) <= (range.clip, range.start))
+  stretch = try stills.get(next)
+  frame = max(stretch.start, range.start)
+  if stretch.clip != range.clip or frame >= range.end { return none }
+  (stretch, frame)
+}
