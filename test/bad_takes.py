@@ -5,6 +5,7 @@ It counts processor time, since other scripts run beside this one.
 """
 import json
 import os
+import random
 import resource
 import subprocess
 import sys
@@ -55,3 +56,13 @@ def expect_usual_time(name, faults):
 
 usual_seconds = [seconds_to_plan(words) for words in ROUTINES]
 expect_usual_time("a foot that starts 80 mm out", {f"{name}_1": ("left_foot.x", 80, 0) for name in EXERCISES})
+
+# Any take may have a joint out of place, before any repetition. Depending on the joint and how far out it
+# is, that repetition is then joined as usual, roughly, by way of other takes, or not at all.
+rng = random.Random(1)
+COLUMNS = ["left_foot.x", "right_foot.z", "right_foot.y", "left_hip.z", "head.x"]
+for draw in range(4):
+    takes = rng.sample([f"{name}_{take}" for name in EXERCISES for take in (1, 2, 3)], 18)
+    expect_usual_time(f"draw {draw}", {
+        take: (rng.choice(COLUMNS), rng.choice([-1, 1]) * rng.randint(40, 90), rng.choice([0, 0, rng.randrange(5)]))
+        for take in takes})
