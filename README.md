@@ -133,6 +133,10 @@ Rests and pauses add up to a fifth of a second to the studio's plan, or under a 
 its clips is still enough to wait in. `render` holds all of a wait's frames in memory at once, which
 takes 25 MB for ten minutes of the studio's. A lead-in adds under a tenth of a second to its plan.
 
+A badly started take, whose first repetition is hard or impossible to join to, makes little difference.
+Twelve of those add a tenth of a second, and spoiling all 180 adds under half a second (`test/bad_takes.py`
+times the first).
+
 Two kinds of library cost more. Each two clips that can be joined take about 160 bytes, so 3,000 short
 clips that all join take 740 MB. And an hour takes about 4 s if half of its crossings are refused for
 what they'd do to the feet (`test/feet.py`).

@@ -109,50 +109,45 @@ pub fn MotionGraph.is_dead_end(self, clip: Size, frame: Size) -> Bool {
 // Calls `visit` with each join that starts in a junction and follows one of its batch's links,
 // apart from those that lead to dead ends.
 pub inline fn MotionGraph.each_join(self, junction: Junction, link: Link, visit: fn(Join)) {
+  @each_crossing(junction, link, join => {
+    if not @is_dead_end(join.to.clip, @landing(join)) { visit(join) }
+  })
+}
+
+// The same, for the joins that blend into a junction.
+pub inline fn MotionGraph.each_join_into(self, junction: Junction, link: Link, visit: fn(Join)) {
+  @each_crossing(junction, link, out => {
+    join = Join { ..out, from: out.to, to: out.from }
+    if not @is_dead_end(join.to.clip, @landing(join)) { visit(join) }
+  })
+}
+
+// Gives each crossing as a join that starts in the junction.
+inline fn MotionGraph.each_crossing(self, junction: Junction, link: Link, visit: fn(Join)) {
   block = @blocks[link.block]
   if block.rows == junction.batch {
     block.each_in_row(junction.member, (other, best) => {
-      @visit_if_live(
-        junction,
-        best.row,
-        @first_spots[link.batch][other],
-        best.column,
-        best.distance,
-        visit,
+      visit(
+        join_from(junction, best.row, @first_spots[link.batch][other], best.column, best.distance)
       )
     })
   }
 
   if block.columns == junction.batch {
     block.each_in_column(junction.member, (other, best) => {
-      @visit_if_live(
-        junction,
-        best.column,
-        @first_spots[link.batch][other],
-        best.row,
-        best.distance,
-        visit,
+      visit(
+        join_from(junction, best.column, @first_spots[link.batch][other], best.row, best.distance)
       )
     })
   }
 }
 
-inline fn MotionGraph.visit_if_live(
-  self,
-  junction: Junction,
-  from: Size,
-  target: Spot,
-  to: Size,
-  distance: u32,
-  visit: fn(Join),
-) {
-  join = Join {
+inline fn join_from(junction: Junction, from: Size, target: Spot, to: Size, distance: u32) -> Join {
+  Join {
     from: Spot { clip: junction.clip, frame: junction.first + u32(from) },
     to: Spot { ..target, frame: target.frame + u32(to) },
     distance,
   }
-
-  if not @is_dead_end(target.clip, @landing(join)) { visit(join) }
 }
 
 // The joins that start in a junction, in order of `from` and then `to`.

@@ -8,6 +8,8 @@
 // A way that has to play a still frame is sought in two layers, which each have all of the nodes
 // and junctions. It starts in the first, as any way does, and its last still frame takes it to the
 // second.
+part surveys
+
 import ./clip { Clip }
 import ./costs { Costs, frame_cost, unreached }
 import ./motion_graph { Junction, Link, MotionGraph, Spot }
@@ -61,6 +63,12 @@ pub type Search {
   queue: Heap<(Int, u32)> = Heap(),
   last_guide: Guide? = none,
   answers: Map<Question, List<Arrival>> = Map(),
+  // The goals that the road map has proved a poor guide to. Both keys begin with the last layer.
+  hard_goals: Set<(Size, Range)> = Set(),
+  surveys: Map<(Size, List<Range>, Range), Survey> = Map(),
+  // How many links a search follows for each goal that it's waiting for, before they count as hard.
+  patience: Size,
+  links_followed: Size = 0,
 }
 
 // A search for ways that play a still frame. Costs count from that of the cheapest source.
@@ -98,6 +106,7 @@ pub fn Search.new(clips: [Clip], motion: MotionGraph, costs: Costs, stills: [Ran
     still_batches,
     nodes,
     progress: List.filled(motion.junctions.size, Progress {}),
+    patience: motion.junctions.size,
   }
 }
 
@@ -123,35 +132,67 @@ pub fn Search.advance(
 }
 
 fn Search.find(edit self, sources: [Arrival], goals: [Range], layers: Size) -> List<Arrival> {
-  @clear()
   @use_layers(layers)
+  @start(sources)
+
+  // One repetition of an exercise is much like the last, so they can usually share a guide.
+  easy = goals.filter(goal => not @is_hard(goal))
+  guide = if take @last_guide.take() is some(last) and last.suits(sources, easy, 2 * @step()) {
+    last
+  } else {
+    @guide_to(sources, easy)
+  }
+
+  @explore(guide)
+  @last_guide = guide
+
+  // A survey starts the nodes afresh, so the other arrivals are read first.
+  var found = goals.map(goal => if @is_hard(goal) { none } else { @arrival_at(goal) })
+  for i, goal in goals {
+    if @is_hard(goal) { found[i] = @arrive_by_survey(sources, goal) }
+  }
+
+  found.filter_map(it => it)
+}
+
+fn Search.is_hard(self, goal: Range) -> Bool { @hard_goals.has((@last_layer, goal)) }
+
+fn Search.start(edit self, sources: [Arrival]) {
+  @clear()
   for index, source in sources {
     end = @motion.node(source.recording.clip, source.recording.end)
     @reach(end, source.cost, :started(u32(index)))
   }
+}
 
-  // One repetition of an exercise is much like the last, so they can usually share a guide.
-  step = @costs.of_perfect_join(@motion.blend_frames) / 4
-  guide = if take @last_guide.take() is some(last) and last.suits(sources, goals, 2 * step) {
-    last
-  } else {
-    @guide_to(sources, goals)
-  }
+// Larger steps follow more links that turn out not to help, and smaller ones take more rounds.
+fn Search.step(self) -> Int { @costs.of_perfect_join(@motion.blend_frames) / 4 }
 
+// Finds the best way to each of the guide's targets, apart from any that turn out to be hard.
+fn Search.explore(edit self, guide: Guide) {
   @queue_changed(guide)
-
-  // Larger steps follow more links that turn out not to help, and smaller ones take more rounds.
   while @queue.peek() is some((least, _)) {
-    limit = min(least + step, @bound(guide))
-    if least > limit { break }
-    while @queue.peek() is some((estimate, junction)) and estimate <= limit {
-      @queue.pop((a, b) => a.0 < b.0)
-      if estimate == @progress[junction].due { @expand(junction, guide, limit) }
-    }
+    limit = min(least + @step(), @bound(guide))
+    if least > limit or @gives_up(guide, least) { break }
+    @expand_up_to(limit, guide)
   }
+}
 
-  @last_guide = guide
-  goals.filter_map(goal => @arrival_at(goal))
+fn Search.expand_up_to(edit self, limit: Int, guide: Guide) {
+  while @queue.peek() is some((estimate, junction)) and estimate <= limit {
+    @queue.pop((a, b) => a.0 < b.0)
+    if estimate == @progress[junction].due { @expand(junction, guide, limit) }
+  }
+}
+
+// Once the search has run out of patience, the goals that it's still waiting for count as hard.
+// `estimate` is the least that's left to try. It never gives up with a guide from a survey.
+fn Search.gives_up(edit self, guide: Guide, estimate: Int) -> Bool {
+  if @links_followed < @patience { return false }
+  late = guide.targets.filter(it => @nodes[it.node].cost >= it.par + estimate)
+  if @links_followed < @patience * late.size or late.any(it => @is_hard(it.goal)) { return false }
+  for target in late { @hard_goals.add((@last_layer, target.goal)) }
+  true
 }
 
 fn Search.clear(edit self) {
@@ -159,7 +200,9 @@ fn Search.clear(edit self) {
   for junction in @reached_junctions { @progress[junction] = Progress {} }
   @reached_nodes.clear()
   @reached_junctions.clear()
+  @changed.clear()
   @queue.clear()
+  @links_followed = 0
 }
 
 // Most routines never need the second layer, so it's only made when one does.
@@ -171,6 +214,7 @@ fn Search.use_layers(edit self, count: Size) {
   @progress.grow_by(junction_count, Progress {})
   @nodes.append(@nodes.map(node => Node {
     ..node,
+    cost: unreached,
     junction: if node.junction == no_junction {
       no_junction
     } else {
@@ -193,28 +237,30 @@ inline fn Search.junction(self, index: u32) -> (Size, Junction) {
 // A way's estimate is the least that it could cost by the time it reaches a goal, less that goal's
 // par. Taking off the pars lets the search reach near and far goals at about the same time.
 type Guide {
-  // What it was made for.
-  sources: List<(Range, Int)>,
-  goals: List<Range>,
+  // What it was made for, if it may be used again.
+  sources: List<(Range, Int)> = [],
+  goals: List<Range> = [],
   targets: List<Target>,
   // For each layer and batch, what the estimate adds to the cost of a node there.
   ahead: List<List<Int>>,
   // The same, for a way that takes a join from that node.
   ahead_by_join: List<List<Int>>,
+  is_backward: Bool = false,  // Whether it's for a survey.
 }
 
 // A goal that a join may lead to.
-data Target { node: Size, par: Int }
+data Target { goal: Range, node: Size, par: Int }
 
 // Each goal's par is what the road map says that it costs, from the nodes reached so far.
 fn Search.guide_to(self, sources: [Arrival], goals: [Range]) -> Guide {
-  behind = @costs_behind()
+  behind = @costs_behind()[@last_layer]
   var ahead = List.filled(@last_layer + 1, List.filled(@motion.links.size, unreached))
   var targets = List<Target>()
   for goal in goals {
     road = road_to(@clips, @motion, u32(goal.clip), u32(goal.start)) else continue
     if behind[road.batch] == unreached { continue }
     targets.push(Target {
+      goal,
       node: @node(@last_layer, goal.clip, goal.start),
       par: behind[road.batch] + road.cost,
     })
@@ -228,6 +274,10 @@ fn Search.guide_to(self, sources: [Arrival], goals: [Range]) -> Guide {
     @roads.spread_backward(edit ahead[0])
   }
 
+  Guide { ..@guide(targets, ahead), sources: sources.map(it => (it.recording, it.cost)), goals }
+}
+
+fn Search.guide(self, targets: [Target], take ahead: List<List<Int>>) -> Guide {
   ahead_by_join = ahead.map(costs => @roads.by_joins.map(roads => {
     var least = unreached
     for road in roads {
@@ -237,31 +287,31 @@ fn Search.guide_to(self, sources: [Arrival], goals: [Range]) -> Guide {
     least
   }))
 
-  Guide {
-    sources: sources.map(it => (it.recording, it.cost)),
-    goals,
-    targets,
-    ahead,
-    ahead_by_join,
-  }
+  Guide { targets, ahead, ahead_by_join }
 }
 
-// What the road map says that it costs to get to each batch, in the last layer.
-fn Search.costs_behind(self) -> List<Int> {
-  var behind = List.filled(@last_layer + 1, List.filled(@motion.links.size, unreached))
+// For each layer and batch, the cost of the cheapest node that has been reached.
+fn Search.least_by_batch(self) -> List<List<Int>> {
+  var least = List.filled(@last_layer + 1, List.filled(@motion.links.size, unreached))
   for index in @reached_junctions {
     (layer, junction) = @junction(index)
-    edit cost = behind[layer][junction.batch]
+    edit cost = least[layer][junction.batch]
     cost = min(cost, @progress[index].least)
   }
 
+  least
+}
+
+// What the road map says that it costs to get to each batch, in each layer.
+fn Search.costs_behind(self) -> List<List<Int>> {
+  var behind = @least_by_batch()
   @roads.spread_forward(edit behind[0])
   if @last_layer == 1 {
     for batch in @still_batches { behind[1][batch] = min(behind[1][batch], behind[0][batch]) }
     @roads.spread_forward(edit behind[1])
   }
 
-  behind[@last_layer]
+  behind
 }
 
 // A guide is right for any search between the same recordings, in the same layers. But its pars
@@ -302,7 +352,13 @@ fn Search.expand(edit self, index: u32, guide: Guide, limit: Int) {
     if estimate > limit {
       next = min(next, estimate)
     } else if estimate > followed {
-      @follow(layer, junction, @motion.links[junction.batch][i], road.cost)
+      link = @motion.links[junction.batch][i]
+      @links_followed += 1
+      if guide.is_backward {
+        @follow_back(layer, junction, link, road.cost)
+      } else {
+        @follow(layer, junction, link, road.cost)
+      }
     }
   }
 

@@ -184,3 +184,33 @@ test "finds the cheapest ways that play a still frame, in turn with ways that ne
     }
   }
 }
+
+// The sources' costs jump about, so that a survey sometimes serves again and sometimes doesn't.
+test "surveys find just the ways that a search without them does" (seed: u32) {
+  var rng = random.new(seed)
+  captures =
+    random_clips(edit rng, scenes: 12, length: 7) + random_clips(edit rng, scenes: 4, length: 40)
+  clips = clips_of(captures)
+  stills = random_stills(edit rng, clips)
+  motion = graph_of(captures, blend_frames: 1 + rng.below(3))
+  costs = Costs {
+    frame_rate: [1, 5, 30][rng.below(3)],
+    max_distance: [2000, 1 << 40][rng.below(2)],
+  }
+
+  var patient = Search.new(clips, motion, costs, stills)
+  var hasty = Search.new(clips, motion, costs, stills)
+  (patient.patience, hasty.patience) = (1 << 30, rng.below(3))
+  recorded = gyms.exercises.map(exercise => recordings_of(clips, motion, exercise))
+  for _ in 0..12 {
+    (goals, needs_still_frame) = (recorded[rng.below(2)], rng.below(2) == 0)
+    spread = [1, 4, 100][rng.below(3)]
+    sources = (recorded[0] + recorded[2]).map(recording => Arrival {
+      recording,
+      cost: 100 * rng.below(spread),
+    })
+
+    expect hasty.advance(sources, goals, needs_still_frame)
+      == patient.advance(sources, goals, needs_still_frame)
+  }
+}
