@@ -577,6 +577,39 @@ test "no rest is refused that one blend and a still frame would serve" (seed: u3
   })
 }
 
+// A take in which the head, hips and feet stay at these points.
+fn holding(points: [(Int, Int, Int)]) -> List<Frame> {
+  List.filled(70, points.map(((x, y, z)) => vec3(F64(x), F64(y), F64(z))))
+}
+
+fn on_back(right_hip: Int = 0) -> List<Frame> {
+  holding([(0, 110, -760), (-100, 100, 0), (100, 100, right_hip), (-120, 20, 850), (120, 20, 850)])
+}
+
+test "lying takes join though one hip is 8 mm out" with scenarios {
+  with_takes(on_back(), on_back(right_hip: 8), () => {
+    expect run_command("timeline gym a:1 rest=5 b:1") == rest_between_takes()
+  })
+}
+
+test "a coach on their back isn't joined to one on their front" with scenarios {
+  on_front =
+    holding([(0, 110, -760), (100, 100, 0), (-100, 100, 0), (120, 20, 850), (-120, 20, 850)])
+  with_takes(on_back(), on_front, () => {
+    refused = run_command("timeline gym a:1 b:1")
+    expect refused.exit_code == 1 and refused.stdout.is_empty()
+    expect refused.stderr.contains("missing transition from a to b")
+  })
+}
+
+test "takes join whose hips are rolled by 44° and 46°" with scenarios {
+  less = holding([(0, 200, 750), (-72, 130, 0), (72, 270, 0), (-50, 30, -850), (50, 130, -850)])
+  more = holding([(0, 200, 750), (-70, 128, 0), (70, 272, 0), (-50, 30, -850), (50, 130, -850)])
+  with_takes(less, more, () => {
+    expect run_command("timeline gym a:1 rest=5 b:1") == rest_between_takes()
+  })
+}
+
 // A library of one clip, in which a squat follows the frames `before`.
 fn with_squat_after(before: [Frame], scene: fn(), rate: Int = 10) {
   span = "\"start\":{before.size},\"end\":{before.size + 4}"
