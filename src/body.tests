@@ -1,5 +1,5 @@
 import random
-import ./figures { figure, joint_names, recording_of, rig }
+import ./figures { figure, in_millimetres, joint_names, recording_of, rig }
 import ./plain_body { plain_feet, plain_pose, plain_stance }
 import ./recording { Frame }
 
@@ -116,4 +116,68 @@ test "the order of the joints makes no difference to a distance or a footprint" 
   poses = [0, 1].map(at => shuffled.pose(recorded, at) else panic("the figure is of human size"))
   expect pose.distance(poses[0], poses[1]) == pose.distance(pose_at(frames, 0), pose_at(frames, 1))
   expect shuffled.skeleton.footprint(poses[1], :both).values == [-100, 33, 100, 0]
+}
+
+// A figure that lies along z with its head a little raised, on the floor or on a couch. Its legs
+// may be drawn up or raised, and it's rolled by `roll` degrees.
+fn lying(edit rng: random.Rng, roll: Int) -> Frame {
+  (cos, sin) = (F64(roll).to_radians().cos(), F64(roll).to_radians().sin())
+  (height, pillow) = ([130, 800][rng.below(2)], rng.below(150))
+  (reach, lift) = (450 + rng.below(450), rng.below(300) - 80)
+  var frame = [
+    (0, 0, -760),
+    (-100, 0, 0),
+    (100, 0, 0),
+    (-120, lift, reach),
+    (120, lift, reach),
+    (280, 0, 30),
+  ].map(
+    ((x, y, z)) => vec3(
+      F64(x) * cos - F64(y) * sin,
+      F64(height) + F64(x) * sin + F64(y) * cos,
+      F64(z),
+    )
+  )
+  frame[0].y += F64(pillow)
+  frame
+}
+
+// A take of the frame, anywhere on the floor and facing any way.
+fn recorded_anywhere(edit rng: random.Rng, frame: Frame) -> Frame {
+  angle = F64(rng.below(360)).to_radians()
+  placement = Placement {
+    cos: angle.cos(),
+    sin: angle.sin(),
+    x: F64(rng.below(4000)),
+    z: F64(rng.below(4000)),
+  }
+
+  in_millimetres(frame.map(point => placement.apply(point)))
+}
+
+// No joint is more than 9 mm out, so they have to be well within the default limits.
+test "two takes of a coach who lies flat are close, however they're rolled" (seed: u32) {
+  var rng = random.new(seed)
+  for roll in 0..360 by 15 {
+    first = lying(edit rng, roll)
+    second = first.map(
+      point => point + vec3(F64(rng.below(11) - 5), F64(rng.below(11) - 5), F64(rng.below(11) - 5))
+    )
+    (a, b) = (
+      pose_at([recorded_anywhere(edit rng, first)], 0),
+      pose_at([recorded_anywhere(edit rng, second)], 0),
+    )
+    expect pose.distance(a, b) <= 20 * 20 * joint_names.size
+    expect rig().skeleton.drag(a, b, :both) <= 45 * 45
+  }
+}
+
+test "a coach on their feet faces as their hips do, however they bend" (seed: u32) {
+  var rng = random.new(seed), frame = figure()
+  (bend, toward) = (F64(rng.below(150)).to_radians(), F64(rng.below(360)).to_radians())
+  frame[0] = vec3(0.0, 900.0, 0.0)
+    + vec3(bend.sin() * toward.cos(), bend.cos(), bend.sin() * toward.sin()).scale(800.0)
+  frame = recorded_anywhere(edit rng, frame)
+  expect rig().skeleton.stance(recording_of([frame]), 0).placement()
+    == Placement.at((frame[1] + frame[2]).scale(0.5), frame[2] - frame[1])
 }
