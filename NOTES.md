@@ -67,7 +67,6 @@ None.
 - A sequence starts with its lead-in, if it has one, and otherwise with its first repetition, where
   that was recorded. It stops at the end of its last repetition. Nothing keeps the coach from drifting
   across the floor in between.
-- The coach's direction comes from the hips, or from the line to the head when lying on one side.
 - A blend is 1 to 1,000 frames, and a frame rate is a whole number up to 1,000.
 - A frame is refused if the squares of its pose's values add up to 2^30 or more, which takes 25
   joints that are each over 6 m from the coach's spot on the floor.

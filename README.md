@@ -84,6 +84,16 @@ coach stands and faces. The distance between two poses is the sum of their squar
 stretches can be blended if no pair of their frames is farther apart than tolerance² × joints,
 and the same feet are planted in both stretches and in the frames that blending them makes.
 
+A coach is lying if their head and hips are further apart along the floor than either is above the other
+or above a foot, or if their hips are rolled by more than 45°. A lying coach faces along the line from
+hips to head, however they're rolled. Any other faces square to the line between their hips. No rule
+suits every pose, and this one still keeps these close poses apart:
+- two on either side of where lying starts. That's a coach on the floor who's propped up at about 40°,
+  or one who's propped higher with their hips rolled by about 45°. Leaning forward is safe, if the right
+  hip is toward +x when the coach faces +z, as in the demos. With mirrored axes, leaning back is.
+- two lying ones that differ sideways by about 30 mm at the head, or 15 mm at both hips, if their feet are
+  planted and their legs straight. Lining those up would drag the feet too far.
+
 A frame is still if it's unmarked, each foot that's low enough to be planted is planted, and the
 squares of its pose's movements add up to at most a quarter of tolerance² × joints. A still stretch
 is a whole run of still frames with the same feet planted, of at least half a second and two frames.

@@ -58,20 +58,36 @@ pub fn Stance.placement(self) -> Placement {
   Placement.at(spot.scale(0.5), vec3(F64(toward_x), 0.0, F64(toward_z)).scale(0.5))
 }
 
-// The line between the hips gives the direction, except for a coach who lies on one side. That line
-// is then nearly vertical, so the line to the head is used.
+// The line between the hips gives the direction, unless the coach is lying. It's then too short to
+// line up the whole length of a body, and may be vertical, so the line to the head is used. That's
+// given a quarter turn, so that the two agree for a coach who leans forward.
 pub fn Skeleton.stance(self, frames: Recording, at: Size) -> Stance {
-  across = frames.point(at, @right_hip) - frames.point(at, @left_hip)
-  is_on_side = across.y.abs() > across.xz().length()
-  var halves = [0; 4]
-  for i, axis in [0, 2] {
-    values = frames.along(axis, at)
-    (left, right) = (Int(values[@left_hip]), Int(values[@right_hip]))
-    halves[i] = left + right
-    halves[2 + i] = if is_on_side { 2 * Int(values[@head]) - halves[i] } else { 2 * (right - left) }
+  (xs, zs) = (frames.along(0, at), frames.along(2, at))
+  (x, z) = (Int(xs[@left_hip]) + xs[@right_hip], Int(zs[@left_hip]) + zs[@right_hip])
+  if @is_lying(frames, at) {
+    Stance { halves: [x, z, 2 * Int(zs[@head]) - z, x - 2 * Int(xs[@head])] }
+  } else {
+    Stance {
+      halves: [
+        x,
+        z,
+        2 * (Int(xs[@right_hip]) - xs[@left_hip]),
+        2 * (Int(zs[@right_hip]) - zs[@left_hip]),
+      ],
+    }
   }
+}
 
-  Stance { halves }
+// The head and hips are further apart along the floor than either is above the other or a foot. The
+// feet count so that bending over isn't lying. A coach on one side is lying however they're
+// propped.
+fn Skeleton.is_lying(self, frames: Recording, at: Size) -> Bool {
+  (head, left, right) =
+    (frames.point(at, @head), frames.point(at, @left_hip), frames.point(at, @right_hip))
+  (hips, across) = ((left + right).scale(0.5), right - left)
+  feet = min(frames.point(at, @left_foot).y, frames.point(at, @right_foot).y)
+  height = max(head.y, hips.y) - min(min(head.y, hips.y), feet)
+  (head - hips).xz().length() > height or across.y.abs() > across.xz().length()
 }
 
 // Each joint's position, and how far it moves in a tenth of a second, as seen from the coach's
@@ -120,8 +136,8 @@ pub simd fn Rig.pose(self, frames: Recording, at: Size) -> Pose? {
   Pose.of(values)
 }
 
-// Where a value is in a pose. The hips' z come last, because they're 0 unless the coach lies on one
-// side, and values at the end that don't change needn't be compared.
+// Where a value is in a pose. The hips' z come last, because they're 0 unless the coach is lying,
+// and values at the end that don't change needn't be compared.
 fn Skeleton.place_of(self, plane: Plane, joint: Size) -> Size {
   place = Int(plane) * @joints.size + joint
   if plane != :z { return place }

@@ -181,3 +181,15 @@ test "a coach on their feet faces as their hips do, however they bend" (seed: u3
   expect rig().skeleton.stance(recording_of([frame]), 0).placement()
     == Placement.at((frame[1] + frame[2]).scale(0.5), frame[2] - frame[1])
 }
+
+// The coach sits on the floor, and leans either side of where that starts to count as lying.
+test "leaning forward makes no jump in a pose, but leaning back does" {
+  (way, is_close) = each((1.0, true), (-1.0, false))
+  poses = [498.0, 502.0].map(reach => {
+    var frame = figure().map(point => vec3(point.x, min(point.y, 100.0), point.z))
+    frame[0] = vec3(0.0, 500.0, way * reach)
+    pose_at([frame], 0)
+  })
+
+  expect (pose.distance(poses[0], poses[1]) == 4 * 4) == is_close
+}

@@ -1,4 +1,5 @@
 // Poses and planted feet, worked out a joint at a time.
+import vectors { vec3 }
 import ./body { Feet, FrameRate, Planted }
 import ./placement { Placement, Point }
 import ./pose { Pose }
@@ -15,7 +16,14 @@ pub fn plain_stance(frame: Frame) -> Placement {
   center = (frame[left_hip] + frame[right_hip]).scale(0.5)
   across = frame[right_hip] - frame[left_hip]
   is_on_side = across.y.abs() > across.xz().length()
-  Placement.at(center, if is_on_side { frame[head] - center } else { across })
+  spine = frame[head] - center
+  is_flat = [frame[head], center].all(high => {
+    [frame[head], center, frame[left_foot], frame[right_foot]].all(
+      low => high.y - low.y < spine.xz().length()
+    )
+  })
+
+  Placement.at(center, if is_flat or is_on_side { vec3(spine.z, 0.0, -spine.x) } else { across })
 }
 
 // The values are in another order than the program's, which makes no difference to a distance.
