@@ -610,6 +610,32 @@ test "takes join whose hips are rolled by 44° and 46°" with scenarios {
   })
 }
 
+// A take with a squat at 3..7, whose last frame and the three after it are `last`.
+fn with_squat_ending(last: Frame, scene: fn()) {
+  entry = `{"name":"a","repetitions":[{"exercise":"a","start":3,"end":7}]}`
+  with_people(10, entry, [("a", standing(3) + one_squat()[..3] + List.filled(4, last))], scene)
+}
+
+test "a take stays where it is if only the hips have shifted a little" with scenarios {
+  var shifted = person()
+  (shifted[1], shifted[2]) = (vec3(-96.0, 900.0, 0.0), vec3(104.0, 900.0, 6.0))
+  play = `{"type":"play","range":{"clip":"a","start":3,"end":7,"turn":0,"x":0,"z":0},"repetitions":["a"]}`
+  blend = `{"type":"blend","from":{"clip":"a","start":7,"end":10,"turn":0,"x":0,"z":0},"to":{"clip":"a","start":0,"end":3,"turn":0,"x":0,"z":0}}`
+  with_squat_ending(shifted, () => {
+    expect run_command("plan gym a:3") == printed([play, blend, play, blend, play])
+  })
+}
+
+test "a take is turned if the actor really turned" with scenarios {
+  with_squat_ending(person().map(point => vec3(point.z, point.y, -point.x)), () => {
+    expect run_command("plan gym a:2") == printed([
+      `{"type":"play","range":{"clip":"a","start":3,"end":7,"turn":0,"x":0,"z":0},"repetitions":["a"]}`,
+      `{"type":"blend","from":{"clip":"a","start":7,"end":10,"turn":0,"x":0,"z":0},"to":{"clip":"a","start":0,"end":3,"turn":90,"x":0,"z":0}}`,
+      `{"type":"play","range":{"clip":"a","start":3,"end":7,"turn":90,"x":0,"z":0},"repetitions":["a"]}`,
+    ])
+  })
+}
+
 // A library of one clip, in which a squat follows the frames `before`.
 fn with_squat_after(before: [Frame], scene: fn(), rate: Int = 10) {
   span = "\"start\":{before.size},\"end\":{before.size + 4}"
