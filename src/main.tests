@@ -6,6 +6,7 @@ import ./clip { Clip }
 import ./clip_file
 import ./figures { clips_of, exercise_clip, figure, frames_of, joint_names, rig, still }
 import ./gyms { crossings_of, drifting_takes, joins_of, random_clips }
+import ./placement { Placement }
 import ./plain_ways { plain_direct_hops }
 import ./recording { Frame }
 
@@ -633,6 +634,27 @@ test "a take is turned if the actor really turned" with scenarios {
       `{"type":"blend","from":{"clip":"a","start":7,"end":10,"turn":0,"x":0,"z":0},"to":{"clip":"a","start":0,"end":3,"turn":90,"x":0,"z":0}}`,
       `{"type":"play","range":{"clip":"a","start":3,"end":7,"turn":90,"x":0,"z":0},"repetitions":["a"]}`,
     ])
+  })
+}
+
+// The actor stands or lies anywhere, facing any way, and each joint wanders by a few millimetres.
+test "a take never turns or shifts if the actor stayed in place" (seed: u32) with scenarios {
+  var rng = random.new(seed)
+  direction = vec3(F64(rng.below(9) - 4), 0.0, F64(rng.below(9) - 4))
+  spot = Placement.at(vec3(F64(rng.below(3000)), 0.0, F64(rng.below(3000))), direction)
+  pose = [person(), person(1300, 500), on_back()[0]][rng.below(3)].map(point => spot.apply(point))
+  drifts = pose.map(_ => vec3(F64(rng.below(21) - 10), 0.0, F64(rng.below(21) - 10)))
+  frames = List.filled_by(70, at => List.filled_by(pose.size, joint => {
+    pose[joint]
+      + drifts[joint].scale(F64(at) / 70.0)
+      + vec3(F64(rng.below(2)), 0.0, F64(rng.below(2)))
+  }))
+
+  routine = ["a:6", "a:2x3,rest=4,pause=1"][rng.below(2)]
+  with_people(30, take_entry("a"), [("a", frames)], () => {
+    CommandResult { exit_code, stdout, .. } = run_command("plan gym {routine} --lead-in 2")
+    expect exit_code == 0 and stdout.count(`"blend"`) >= 5
+    expect stdout.count(`"turn":0,"x":0,"z":0}`) == stdout.count(`"turn"`)
   })
 }
 
