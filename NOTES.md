@@ -21,6 +21,8 @@ None.
 12. From the first repetition on, the frames are just those that play without a lead-in.
 13. A rest or a pause is never refused if one blend that meets the rules, with a frame of a still stretch
     played before or after it, would lead to the next repetition.
+14. If the actor stayed in place, repeating within one take never turns or shifts that take.
+15. However a blend is found or placed, it's within the tolerance, and keeps rules 1 and 2.
 
 ## Other rules
 - `plan`, `render` and `timeline` build the whole graph, however few of its joins a routine needs.
@@ -65,8 +67,9 @@ None.
 - A time has a digit on each side of its point, so `.5` and `1.` are refused. An exercise's name is
   all that comes before its item's last colon.
 - A sequence starts with its lead-in, if it has one, and otherwise with its first repetition, where
-  that was recorded. It stops at the end of its last repetition. Nothing keeps the coach from drifting
-  across the floor in between.
+  that was recorded. It stops at the end of its last repetition. The coach may still drift or turn in
+  between, through blends from one clip to another, or where the actor really moved.
+- A blend is only left in place if its feet pass from either side, as a kept crossing's have to.
 - A blend is 1 to 1,000 frames, and a frame rate is a whole number up to 1,000.
 - A frame is refused if the squares of its pose's values add up to 2^30 or more, which takes 25
   joints that are each over 6 m from the coach's spot on the floor.

@@ -106,6 +106,10 @@ is a whole run of still frames with the same feet planted, of at least half a se
 To place a range, turn it about the y axis by `turn` degrees (from z toward x), and then add `x` and
 `z`. Frame i of a blend of n frames takes (i + 1) / (n + 1) of `to`, and the rest of `from`.
 
+A blend within one clip has the same `turn`, `x` and `z` on both sides if those, left as they were
+recorded, are within the tolerance and meet the rules for planted feet. Any other blend puts `to` where
+the coach stands and faces as `from` begins.
+
     {"type":"wait","range":{"clip":"squat","start":92,"end":112,"turn":0,"x":0,"z":0},"after":92,"frames":25}
 
 A wait's range is a whole still stretch. Imagine walking forward through it from the frame `after`,
@@ -183,6 +187,8 @@ one doesn't, that's a bug in the search, and the program panics. They're proved 
   last one stopped, and together they play just the routine's repetitions.
 - A wait shows only frames of its stretch, and ends on the frame that it left. It's placed like the
   steps on each side of it.
+- A blend that passes the test for being left in place has just the same place on both sides, and any
+  other is lined up. That the test is right is only tested.
 - `plan` prints a line for each step and nothing else, with that step's clips, frames and repetitions.
 - `render` prints a header and then a row for each frame of each step. That's the recorded frame at
   the step's place, or for a blend, the mix of its two sides.
@@ -190,8 +196,9 @@ one doesn't, that's a bug in the search, and the program panics. They're proved 
   which `render` plays it, and the rows cover all of `render`'s frames, in order and once each. Numbering
   the sets and repetitions, and writing a row as CSV, are only tested.
 
-No position is proved. The `turn`, `x` and `z` that `plan` prints, and moving, mixing and writing the
-joints in `render`, are only tested.
+No position is proved. Lining up a blend's sides, the `turn`, `x` and `z` that `plan` prints, and moving,
+mixing and writing the joints in `render`, are only tested. The checks on every run take each blend as
+lined up, so only tests show that one that's left in place is within the limits there too.
 
 **Proved, about comparing poses:**
 - The vector code gives the plain distance for every pair of poses that it's given, with or without
@@ -230,5 +237,6 @@ tested.
 - Reading the library, the routine and the lead-in, working out poses and planted feet, and where a
   foot is in a pose. The search and the checks share all of that. The vector code for rows and for
   poses is compared with plain versions.
+- That close poses of a coach who lies flat are close at every roll.
 - What `joins` and `distances` print. A script compares the distances from the built program's real
   instructions with a plain sum.

@@ -302,6 +302,37 @@ fn Skeleton.shift(self, a: Pose, b: Pose, joint: Size) -> Int {
   (a_x - b_x) * (a_x - b_x) + (a_z - b_z) * (a_z - b_z)
 }
 
+// The distance between two frames of a clip, if neither is moved from where it was recorded. It's a
+// float because they may be much too far apart for poses.
+pub fn Rig.recorded_distance(self, frames: Recording, a: Size, b: Size) -> F64 {
+  var total = 0.0
+  for joint in 0..frames.joints {
+    apart = frames.point(a, joint) - frames.point(b, joint)
+    faster = @movement(frames, a, joint) - @movement(frames, b, joint)
+    total += apart.dot(apart) + faster.dot(faster)
+  }
+
+  total
+}
+
+// How far a joint moves in a tenth of a second, in whole millimetres as a pose has it.
+fn Rig.movement(self, frames: Recording, at: Size, joint: Size) -> Point {
+  Timing { first, last, per_second } = @timing(frames, at)
+  moved = (frames.point(last, joint) - frames.point(first, joint)).scale(per_second).scale(0.1)
+  vec3(moved.x.round(), moved.y.round(), moved.z.round())
+}
+
+// `drag` for two frames of a clip, if neither is moved from where it was recorded.
+pub fn Skeleton.recorded_drag(self, frames: Recording, a: Size, b: Size, feet: Feet) -> F64 {
+  var total = 0.0
+  for (foot, side) in [(@left_foot, Feet.left), (@right_foot, Feet.right)] {
+    shift = (frames.point(a, foot) - frames.point(b, foot)).xz()
+    if feet == side or feet == :both { total += shift.dot(shift) }
+  }
+
+  total
+}
+
 // How far a blend may drag the planted feet, in mm. It's half as far as a foot can go in that time
 // and still be planted.
 pub fn Planted.max_slide(self, blend_frames: Size, rate: FrameRate) -> Size {

@@ -112,7 +112,12 @@ pub simd fn Trial.keeps_feet(edit self, feet: Feet, a: Side, b: Side) -> Bool {
     and @keeps_feet_from(feet, b, a, b_stance.after(a_stance.inverse()))
 }
 
-// `placement` lines `to` up with `from`.
+// The same, if both sides are left where they were recorded.
+pub simd fn Trial.keeps_feet_in_place(edit self, feet: Feet, a: Side, b: Side) -> Bool {
+  @keeps_feet_from(feet, a, b, Placement {}) and @keeps_feet_from(feet, b, a, Placement {})
+}
+
+// `placement` says where `to` goes.
 inline fn Trial.keeps_feet_from(
   edit self,
   feet: Feet,

@@ -14,7 +14,7 @@ import ./library { Catalog, Library, Recordings }
 import ./matrix { Matrix }
 import ./motion_graph { Join, MotionGraph }
 import ./planner { Unplayable }
-import ./playback { Step }
+import ./playback { Step, is_well_placed }
 import ./pose { Pose }
 import ./routine { Item, Tenths, written_out }
 import ./rules { follows_rules, repetitions_played, waits_stay_put }
@@ -178,10 +178,17 @@ fn rehearse(folder: cli.File, items: [Item], lead_in: Tenths, options: JoinOptio
     }
   }
 
+  // A blend within one clip doesn't move it, if its two sides fit as they were recorded.
+  claim if succeeds {
+    every step in result.steps {
+      is_well_placed(result.loaded, result.recordings, options.smoothness(result.loaded.rig), step)
+    }
+  }
+
   catalog = library.open(folder.path())
   (loaded, sequence) = plan_routine(catalog, items, lead_in, options.smoothness(catalog.rig))
-  steps = playback.steps(loaded, sequence)
   recordings = catalog.recordings(loaded, Set.of(sequence.ranges.map(it => it.clip)).keys())
+  steps = playback.steps(loaded, recordings, options.smoothness(loaded.rig), sequence)
   if not options.smoothness(loaded.rig).check(loaded, recordings, steps) {
     panic("the planned blends are smooth")
   }

@@ -9,6 +9,7 @@ import ./rules {
   repetitions_played, waits_stay_put,
 }
 import ./sequence { Range, Sequence, is_playable, repetitions_done }
+import ./smoothness { Smoothness }
 
 // Frames of a clip, moved along the floor.
 pub data Placed { range: Range, placement: Placement }
@@ -19,18 +20,32 @@ pub data Waiting { stretch: Placed, after: Size, frames: Size }
 // A blend's two sides have the same number of frames.
 pub type Step = play(Placed) | blend(from: Placed, to: Placed) | wait(Waiting)
 
-// The first clip stays where it was recorded. A blend lines up its sides at their first frames.
-pub fn steps(library: Library, sequence: Sequence) -> List<Step> {
+// The first clip stays where it was recorded. A blend lines up its sides at their first frames,
+// unless they fit in place. Lining those up would add on the actor's sway each time round.
+pub fn steps(
+  library: Library,
+  recordings: Recordings,
+  smoothness: Smoothness,
+  sequence: Sequence,
+) -> List<Step> {
   proved require is_playable(library.clips, sequence.ranges, sequence.waits, sequence.blend_frames)
   claim result.map(step => move_of(step))
     == moves_of(sequence.ranges, sequence.waits, sequence.blend_frames)
   claim follows_rules(library.clips, result)
   claim waits_stay_put(result)
+  claim every step in result { is_well_placed(library, recordings, smoothness, step) }
   claim repetitions_played(library.clips, result)
     == repetitions_done(library.clips, sequence.ranges)
 
   var found = List<Step>(), placement = Placement {}
+
+  // A long routine uses the same few blends again and again.
+  var fits = Map<(Range, Range), Bool>()
   for i, range in sequence.ranges {
+    invariant every blend, answer in fits {
+      answer == smoothness.fits_in_place(library, recordings, blend.0, blend.1)
+    }
+
     invariant repetitions_played(library.clips, found)
       == repetitions_done(library.clips, sequence.ranges[..i])
 
@@ -54,8 +69,11 @@ pub fn steps(library: Library, sequence: Sequence) -> List<Step> {
       leaving = Range { ..before, start: before.end, end: before.end + sequence.blend_frames }
       entering = Range { ..range, start: range.start - sequence.blend_frames, end: range.start }
       from = Placed { range: leaving, placement }
-      placement =
-        placement.after(stance(library, leaving)).after(stance(library, entering).inverse())
+      is_in_place = fits.get_or_insert_by(
+        (leaving, entering),
+        () => smoothness.fits_in_place(library, recordings, leaving, entering),
+      )
+      if not is_in_place { placement = lined_up(library, from, entering) }
       found.push(:blend(from, Placed { range: entering, placement }))
     }
 
@@ -70,6 +88,26 @@ pub fn steps(library: Library, sequence: Sequence) -> List<Step> {
   }
 
   found
+}
+
+// A blend that fits in place leaves its clip where it is, and any other has its sides lined up.
+pub spec fn is_well_placed(
+  library: Library,
+  recordings: Recordings,
+  smoothness: Smoothness,
+  step: Step,
+) -> Bool {
+  :blend(from, to) = step else return true
+  if smoothness.fits_in_place(library, recordings, from.range, to.range) {
+    identical(to.placement, from.placement)
+  } else {
+    identical(to.placement, lined_up(library, from, to.range))
+  }
+}
+
+// Where `to` goes, for the coach to stand and face at its first frame as at the first of `from`.
+fn lined_up(library: Library, from: Placed, to: Range) -> Placement {
+  from.placement.after(stance(library, from.range)).after(stance(library, to).inverse())
 }
 
 fn stance(library: Library, range: Range) -> Placement {

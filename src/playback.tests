@@ -1,12 +1,12 @@
 import random
 import vectors { vec3 }
-import ./clip { Capture }
+import ./body { Feet }
+import ./clip { BlendFrames, Capture }
 import ./clip_file
 import ./figures { clip_of, clips_of, exercise_clip, figure, frames_of, rig, in_millimetres }
-import ./gyms { crossings_of, listed, shuffling_clips }
+import ./gyms { Crossing, crossings_of, listed, shuffling_clips }
 import ./plain_body { plain_feet }
 import ./sequence { Wait, Waits }
-import ./smoothness { Smoothness }
 
 // The lunge was recorded a quarter turn round, and a metre away.
 fn captures() -> List<Capture> {
@@ -20,10 +20,16 @@ fn gym() -> Library { Library { rig: rig(), clips: clips_of(captures()) } }
 
 fn gym_recordings() -> Recordings { Map.of([0, 1], i => (Size(i), captures()[i].frames)) }
 
+fn usual_limits(blend_frames: BlendFrames) -> Smoothness {
+  Smoothness { blend_frames, max_distance: 2000, max_slide: 45 }
+}
+
 fn steps_of(ranges: [(Int, Int, Int)], exercises: [Text], waits: Waits = Map()) -> List<Step> {
   made = ranges.map(((clip, start, end)) => Range { clip, start, end })
   steps(
     gym(),
+    gym_recordings(),
+    usual_limits(2),
     Sequence.checked(gym().clips, made, 2, exercises, waits) else panic("it follows the rules"),
   )
 }
@@ -110,6 +116,8 @@ test "each blend's two sides begin on the same spot, and face the same way" (see
   var placement = Placement {}
   for step in steps(
     loaded,
+    recordings,
+    usual_limits(3),
     Sequence.checked(loaded.clips, ranges, 3, []) else panic("it follows the rules"),
   ) {
     match step {
@@ -142,12 +150,51 @@ test "every join, once it's played, has the feet planted that its sides have" (s
         Range { clip: to.clip, start: to.frame + frames, end: loaded.clips[to.clip].length() },
       ]
       sequence = Sequence.checked(loaded.clips, ranges, frames, []) else panic("it's a safe blend")
-      shown = steps(loaded, sequence)
+      shown = steps(loaded, recordings, smoothness, sequence)
         .flat_map(step => step.frames(recordings))
         .map(frame => in_millimetres(frame))
       for at in Int(from.frame)..from.frame + frames {
         expect plain_feet(shown, at, rate, loaded.rig.planted) == loaded.clips[from.clip].feet[at]
       }
+    }
+  }
+}
+
+// This looks only at where the two sides are put. The figure may glide, or stay in place.
+test "every join's sides are within the limits, wherever they're placed" (seed: u32) {
+  var rng = random.new(seed)
+  clips = shuffling_clips(edit rng, 30, length: 45)
+  loaded = Library { rig: rig(), clips: clips_of(clips) }
+  recordings = Map.of([0, 1, 2], i => (Size(i), clips[i].frames))
+  smoothness = Smoothness {
+    blend_frames: 2 + rng.below(12),
+    max_distance: [600, 6000][rng.below(2)],
+    max_slide: [15, 60][rng.below(2)],
+  }
+
+  frames = smoothness.blend_frames
+  for Crossing { a, b, .. } in listed(crossings_of(clips, smoothness)) {
+    ranges = [
+      Range { clip: b.clip, start: b.frame, end: b.frame },
+      Range { clip: a.clip, start: a.frame + frames, end: a.frame + frames },
+    ]
+    sequence = Sequence.checked(loaded.clips, ranges, frames, []) else panic("it's a safe blend")
+    [:blend(from, to)] =
+      steps(loaded, recordings, smoothness, sequence) else panic("it's one blend")
+
+    // Sides that are lined up may part after their first frames, as two glides do.
+    shown = if to.placement == from.placement and a.clip == b.clip { frames } else { 1 }
+    (leaving, entering) = (from.frames(recordings), to.frames(recordings))
+    feet = loaded.clips[a.clip].feet[a.frame]
+    for k in 0..shown {
+      gaps = List.filled_by(6, joint => leaving[k][joint] - entering[k][joint])
+      drags = [(3, Feet.left), (4, Feet.right)]
+        .filter(it => feet == it.1 or feet == :both)
+        .map(it => gaps[it.0].xz())
+
+      // Poses are rounded, by up to half a millimetre along each axis.
+      expect gaps.sum(it => it.dot(it)).sqrt() <= F64(smoothness.max_distance).sqrt() + 4.3
+      expect drags.sum(it => it.dot(it)).sqrt() <= F64(smoothness.max_slide) + 2.0
     }
   }
 }

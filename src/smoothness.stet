@@ -84,6 +84,38 @@ fn Smoothness.keeps_feet(
   )
 }
 
+// Whether a blend is between two parts of one clip that meet all of those limits just as they were
+// recorded, without being lined up.
+pub fn Smoothness.fits_in_place(
+  self,
+  loaded: Library,
+  recordings: Recordings,
+  from: Range,
+  to: Range,
+) -> Bool {
+  claim if result { from.clip == to.clip }
+
+  if from.clip != to.clip { return false }
+  (rig, frames, feet) =
+    (loaded.rig, recordings[from.clip], loaded.clips[from.clip].feet[from.start])
+  for k in 0..@blend_frames {
+    (a, b) = (from.start + k, to.start + k)
+    if rig.recorded_distance(frames, a, b) > F64(@max_distance)
+        or rig.skeleton.recorded_drag(frames, a, b, feet) > F64(@max_slide).powi(2) {
+      return false
+    }
+  }
+
+  leaving = Footwork.of(frames, rig, from.start, from.end)
+  entering = Footwork.of(frames, rig, to.start, to.end)
+  var trial = Trial.new(rig, @blend_frames)
+  trial.keeps_feet_in_place(
+    feet,
+    Side { footwork: leaving, frame: from.start },
+    Side { footwork: entering, frame: to.start },
+  )
+}
+
 pub fn Smoothness.check(self, loaded: Library, recordings: Recordings, steps: [Step]) -> Bool {
   claim result == every step in steps { @allows(loaded, recordings, step) }
 

@@ -113,3 +113,35 @@ test "the vector code finds just the blends that the check accepts" (seed: u32) 
     }
   }
 }
+
+// The clip has four frames of the usual figure, and then `later`.
+fn fits(later: [Frame], smoothness: Smoothness = limits) -> Bool {
+  capture = clip_of("a", still(4) + later)
+  smoothness.fits_in_place(
+    Library { rig: rig(), clips: [capture.clip] },
+    Map.of_pairs([(Size(0), capture.frames)]),
+    placed(0, 0, 3).range,
+    placed(0, 5, 8).range,
+  )
+}
+
+fn shifted(frame: Frame, z: Int) -> Frame { frame.map(point => point + vec3(0.0, 0.0, F64(z))) }
+
+test "two sides fit in place if they're as far apart as the limit, and no farther" {
+  later = List.filled(5, shifted(figure(), 10))
+  expect fits(later, Smoothness { ..limits, max_distance: 600 })
+  expect not fits(later, Smoothness { ..limits, max_distance: 599 })
+
+  // The hand starts to rise just after the blend, which only shows in its last frame's speed.
+  expect fits(still(4) + still(1, hand: 20)) and not fits(still(4) + still(1, hand: 22))
+  expect not fits(List.filled(5, shifted(figure(), 2000)))
+}
+
+test "two sides don't fit in place if that would drag or hurry a planted foot" {
+  loose = Smoothness { ..limits, max_distance: 1 << 40 }
+  expect [14, 15].map(z => fits(List.filled(5, shifted(figure(), z)), loose)) == [true, false]
+
+  // That's 300 mm a second, and just over.
+  sliding = Smoothness { ..loose, max_slide: 1000 }
+  expect [40, 44].map(z => fits(List.filled(5, shifted(figure(), z)), sliding)) == [true, false]
+}
