@@ -1,7 +1,8 @@
 # Notes
 
 ## Open questions
-None.
+- **Does rule 13 reach a recording that ends in a dead end?** For now it doesn't. Such a recording is
+  never played, with or without a rest, and dead ends are still judged by the kept joins alone.
 
 ## Rules that always hold
 1. A join never touches a protected part of an exercise.
@@ -9,7 +10,7 @@ None.
 3. The coach does exactly the repetitions that were asked for, each one whole, and in order.
 4. The coach never jumps: each blend starts where the last range stopped, between poses that are close.
 5. A routine that the kept joins can play, with somewhere to wait for each rest and pause, is played.
-   Otherwise the earliest failure is named: a missing transition, or no place to wait.
+   If a routine is refused, its earliest failure is named: a missing transition, or no place to wait.
 6. No kept join strands the coach where the exercises run out.
 7. The vector code gives exactly the distances that a plain loop gives.
 8. The time between two repetitions is never less than was asked for, and is exactly that whenever
@@ -32,8 +33,8 @@ None.
   between each two sections is kept. A transition with no rest or pause is missing if no chain of
   those makes it.
 - If the kept joins can't play a routine, it's planned again. Each rest or pause may then take any one
-  blend to a recording that the kept joins don't reach with somewhere to wait. It takes the cheapest, and
-  never one to a recording that ends in a dead end. `joins` doesn't list those blends.
+  blend to a recording that the kept joins don't reach with somewhere to wait. It takes the cheapest.
+  `joins` doesn't list those blends.
 - Pairs of frames that no join could use, because one is protected, their planted feet differ or a
   bound shows that they're too far apart, aren't compared one by one when looking for joins. That
   doesn't change which joins are found. `distances` compares every pair.

@@ -148,12 +148,12 @@ its clips is still enough to wait in. `render` holds all of a wait's frames in m
 takes 25 MB for ten minutes of the studio's. A lead-in adds under a tenth of a second to its plan.
 
 A badly started take, whose first repetition is hard or impossible to join to, makes little difference.
-Twelve of those add a tenth of a second, and spoiling all 180 adds under half a second (`test/bad_takes.py`
-times the first).
+Twelve of those add a tenth of a second (`test/bad_takes.py`), and all 180 add under half a second.
 
-Two kinds of library cost more. Each two clips that can be joined take about 160 bytes, so 3,000 short
-clips that all join take 740 MB. And an hour takes about 4 s if half of its crossings are refused for
-what they'd do to the feet (`test/feet.py`).
+Three kinds of library cost more. Each two clips that can be joined take about 160 bytes, so 3,000 short
+clips that all join take 740 MB. An hour takes about 4 s if half of its crossings are refused for
+what they'd do to the feet (`test/feet.py`). And before a rest is refused, every blend that could serve it
+is tried. That takes 8 s if there are five minutes of standing on each side, and the feet rule them all out.
 
 ## What's proved and what's tested
 
@@ -226,8 +226,8 @@ tested.
 - The frames that a blend makes have the same feet planted as its sides. Joins are played and their
   feet measured, and the search's shortcut is compared with the full trial.
 - Just the dead ends are removed. If the kept joins can play a routine, the cheapest way is found,
-  and otherwise the first failure is named. These are compared with slow, plain versions.
-- That a rest or a pause is played if any one blend would serve it. Random routines and the blends that
+  and if it's refused, the first failure is named. These are compared with slow, plain versions.
+- That a rest or a pause is played if any one blend would serve it, dead ends aside. Random routines and the blends that
   are found for them are compared with giving every pair of frames to the checks above.
 - Which frames are still, and which runs of them are long enough. That a rest or a pause passes through
   one of those, that the wait comes at its first still frame, and the walk that the wait takes.
