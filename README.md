@@ -227,8 +227,8 @@ tested.
   feet measured, and the search's shortcut is compared with the full trial.
 - Just the dead ends are removed. If the kept joins can play a routine, the cheapest way is found,
   and if it's refused, the first failure is named. These are compared with slow, plain versions.
-- That a rest or a pause is played if any one blend would serve it, dead ends aside. Random routines and the blends that
-  are found for them are compared with giving every pair of frames to the checks above.
+- That a rest or a pause is played if any one blend would serve it, dead ends aside. Random routines, and
+  the blends that are found for them, are compared with giving every pair of frames to the checks above.
 - Which frames are still, and which runs of them are long enough. That a rest or a pause passes through
   one of those, that the wait comes at its first still frame, and the walk that the wait takes.
 - That the coach gets as much of the lead-in as the clip allows, and waits at its first still frame if
@@ -237,6 +237,6 @@ tested.
 - Reading the library, the routine and the lead-in, working out poses and planted feet, and where a
   foot is in a pose. The search and the checks share all of that. The vector code for rows and for
   poses is compared with plain versions.
-- That close poses of a coach who lies flat are close at every roll.
+- That two takes of a coach who lies flat, a few millimetres apart, have close poses at every roll.
 - What `joins` and `distances` print. A script compares the distances from the built program's real
   instructions with a plain sum.
