@@ -1,29 +1,23 @@
 # Notes
 
-## Open questions
-- **Does rule 13 reach a recording that ends in a dead end?** For now it doesn't. Such a recording is
-  never played, with or without a rest, and dead ends are still judged by the kept joins alone.
-
 ## Rules that always hold
-1. A join never touches a protected part of an exercise.
-2. A join never changes which feet are planted.
-3. The coach does exactly the repetitions that were asked for, each one whole, and in order.
-4. The coach never jumps: each blend starts where the last range stopped, between poses that are close.
-5. A routine that the kept joins can play, with somewhere to wait for each rest and pause, is played.
+1. However a blend is found or placed, it starts where the last range stopped, its poses are within the
+   tolerance, it touches no protected part, and it never changes which feet are planted.
+2. The coach does exactly the repetitions that were asked for, each one whole, and in order.
+3. The coach is never stranded. No kept join leads to a dead end, and a recording that ends in a dead
+   end is never played, with or without a rest.
+4. Dead ends aside, a routine is played if each repetition can be reached from the one before. The kept
+   joins may lead there, with somewhere to wait if there's a rest or a pause. For a rest or a pause, any
+   one blend that meets the rules will also do, if a frame of a still stretch is played before or after it.
    If a routine is refused, its earliest failure is named: a missing transition, or no place to wait.
-6. No kept join strands the coach where the exercises run out.
-7. The vector code gives exactly the distances that a plain loop gives.
-8. The time between two repetitions is never less than was asked for, and is exactly that whenever
-   the coach waits.
-9. A wait never shows a repetition or a protected part, changes which feet are planted, or leaves the
+5. The vector code gives exactly the distances that a plain loop gives.
+6. The time between two repetitions is never less than was asked for, and the lead-in is never more.
+   Wherever the coach waits, the time is exactly what was asked for.
+7. A wait never shows a repetition or a protected part, changes which feet are planted, or leaves the
    coach somewhere else.
-10. The timeline agrees with what's played, frame for frame.
-11. The lead-in is never longer than was asked for, and is exactly that whenever the coach waits in it.
-12. From the first repetition on, the frames are just those that play without a lead-in.
-13. A rest or a pause is never refused if one blend that meets the rules, with a frame of a still stretch
-    played before or after it, would lead to the next repetition.
-14. If the actor stayed in place, repeating within one take never turns or shifts that take.
-15. However a blend is found or placed, it's within the tolerance, and keeps rules 1 and 2.
+8. The timeline agrees with what's played, frame for frame.
+9. From the first repetition on, the frames are the same whatever the lead-in is.
+10. If the actor stayed in place, repeating within one take never turns or shifts that take.
 
 ## Other rules
 - `plan`, `render` and `timeline` build the whole graph, however few of its joins a routine needs.
@@ -47,8 +41,8 @@
   or where two blends come within a twentieth of a second.
 - Whatever the tolerance, a blend drags the planted feet at most half as far as a planted foot may
   move in that time. That's 45 mm by default.
-- A dead end is anywhere from which the coach can't go on doing repetitions for ever. A one-way join
-  is kept if there are exercises to repeat beyond it. A routine may not end in a dead end.
+- A dead end is anywhere from which the coach can't go on doing repetitions for ever, by the kept joins
+  alone. A one-way join is kept if there are exercises to repeat beyond it.
 - Between repetitions the coach may pass through any clip, and through protected parts, but never
   through another repetition.
 - The sequence with the least time between repetitions is chosen, where each blend counts as one to
