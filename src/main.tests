@@ -751,3 +751,119 @@ test "a lead-in is written like a rest, and 0 is the same as none" with scenario
     expect run_command("joins gym --lead-in 1") == refusal("unknown option --lead-in (see --help)")
   })
 }
+
+// The frames as they'd be recorded a quarter turn round, and some way off.
+fn elsewhere(frames: [Frame]) -> List<Frame> {
+  spot = Placement { cos: 0.0, sin: 1.0, x: 1000.0, z: 2000.0 }
+  frames.map(frame => frame.map(point => spot.apply(point)))
+}
+
+test "distances count position and speed, wherever a clip was recorded" with scenarios {
+  sinking = [person(1700), person(1690), person(1670)]
+  clips: List<(Text, List<Frame>)> = [("a", sinking), ("b", elsewhere(sinking[..2]))]
+  with_people(10, `{"name":"a"},{"name":"b"}`, clips, () => {
+    expect run_command("distances gym a b") == printed(["0,100", "125,25", "1000,500"])
+  })
+}
+
+// A squat that starts and ends in `pose`, with `margin` more frames of that on each side.
+fn squat_from(pose: Frame, margin: Size) -> List<Frame> {
+  List.filled(margin + 1, pose) + one_squat()[1..3] + List.filled(margin + 1, pose)
+}
+
+fn with_short_squats(b: [Frame], scene: fn()) {
+  entries = ["a", "b"].map(it => manifest_entry(it).replace(`:6,"end":10`, `:2,"end":6`))
+  with_people(10, entries.join(","), [("a", squat_from(person(), 2)), ("b", b)], scene)
+}
+
+test "joins lists each direction of a crossing, unless it leads to a dead end" with scenarios {
+  with_short_squats(squat_from(person(1690), 2), () => {
+    expect run_command("joins gym --blend 2 --tolerance 5") == printed([
+      "from_clip,from_frame,to_clip,to_frame,frames,distance",
+      "a,0,b,0,2,100",
+      "a,6,a,0,2,0",
+      "a,6,b,0,2,100",
+      "b,0,a,0,2,100",
+      "b,6,a,0,2,100",
+      "b,6,b,0,2,0",
+    ])
+  })
+}
+
+test "render brings a clip that was recorded elsewhere to the coach" with scenarios {
+  with_short_squats(elsewhere(squat_from(person(1670), 2)), () => {
+    shown = one_squat() + [person(1690), person(1680)] + squat_from(person(1670), 0)
+    expect run_command("render gym a:1 b:1 --blend 2")
+      == CommandResult { stdout: person_text(shown) }
+  })
+}
+
+fn with_two_squats(a: Frame, b: Frame, scene: fn()) {
+  entries = "{manifest_entry("a")},{manifest_entry("b")}"
+  with_people(10, entries, [("a", squat_from(a, 6)), ("b", squat_from(b, 6))], scene)
+}
+
+fn no_way_from_a_to_b() -> CommandResult {
+  refusal(
+    "missing transition from a to b, after repetition 1: nothing leads smoothly from frame 10 of a "
+      + "to frame 6 of b",
+    exit_code: 1,
+  )
+}
+
+test "a coach on both ankles isn't joined to one with a foot raised" with scenarios {
+  var level = person(right_foot: 80), raised = person(right_foot: 130)
+  (level[3].y, raised[3].y) = (80.0, 80.0)
+  with_two_squats(level, raised, () => {
+    entries = "{manifest_entry("a")},{manifest_entry("b")}"
+    write_manifest(entries, joint_names[..5], `"frame_rate":10,"planted":{"max_height":90}`)
+    expect run_command("plan gym a:1 b:1") == no_way_from_a_to_b()
+  })
+}
+
+test "nor does any tolerance let a blend drag the right foot" with scenarios {
+  var stepped = person()
+  stepped[4].z = 80.0
+  with_two_squats(person(), stepped, () => {
+    expect run_command("plan gym a:1 b:1 --tolerance 500") == no_way_from_a_to_b()
+  })
+}
+
+test "a recording that ends in a dead end isn't played, even after a rest" with scenarios {
+  clips: List<(Text, List<Frame>)> = [
+    ("a", squat_from(person(), 6)),
+    ("fall", standing(7) + List.filled(8, person(1300, 550))),
+  ]
+  fall = `{"name":"fall","repetitions":[{"exercise":"fall","start":6,"end":9}]}`
+  with_people(10, "{manifest_entry("a")},{fall}", clips, () => {
+    expect run_command(each("timeline gym a:1 rest=5 fall:1", "timeline gym a:1 fall:1"))
+      == refusal(
+        "missing transition out of fall: it's a dead end, since no smooth join leads from it to an "
+          + "exercise that can be repeated",
+        exit_code: 1,
+      )
+  })
+}
+
+// The repetition is at 12..16, and a protected part goes from frame 2 up to `end`.
+fn with_protected_up_to(end: Int, scene: fn()) {
+  entry = `{"name":"a","repetitions":[{"exercise":"a","start":12,"end":16}],"protected":[`
+    + "\{\"start\":2,\"end\":{end}}]}"
+  with_people(10, entry, [("a", standing(2) + one_squat() + squat_from(person(), 6))], scene)
+}
+
+test "a lead-in that would start in a protected part starts at its end" with scenarios {
+  with_protected_up_to(6, () => {
+    expect run_command("plan gym a:1 --lead-in 0.8") == printed([
+      `{"type":"play","range":{"clip":"a","start":6,"end":7,"turn":0,"x":0,"z":0},"repetitions":[]}`,
+      `{"type":"wait","range":{"clip":"a","start":6,"end":12,"turn":0,"x":0,"z":0},"after":6,"frames":2}`,
+      `{"type":"play","range":{"clip":"a","start":7,"end":16,"turn":0,"x":0,"z":0},"repetitions":["a"]}`,
+    ])
+  })
+}
+
+test "parts that overlap are named" with scenarios {
+  with_protected_up_to(13, () => {
+    expect run_command("plan gym a:1") == refusal("a.csv: the parts 2..13 and 12..16 overlap")
+  })
+}
