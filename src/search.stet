@@ -4,16 +4,12 @@
 // of joins, so they're taken a link at a time, as the search's limit rises to each link's estimate.
 // The answer is the one that Dijkstra's algorithm would give: of two equally cheap ways to a node,
 // it keeps the one from the cheaper node, and then the one from the earlier node.
-//
-// A way that has to play a still frame is sought in two layers, which each have all of the nodes
-// and junctions. It starts in the first, as any way does, and its last still frame takes it to the
-// second.
 part surveys
 
 import ./clip { Clip }
 import ./costs { Costs, frame_cost, unreached }
+import ./layers { BatchCosts, Layer, Layers, first_layer, no_junction, second_layer }
 import ./motion_graph { Junction, Link, MotionGraph, Spot }
-import ./road_map { RoadMap, road_to }
 import ./sequence { Range }
 
 // The cheapest way to have played the routine as far as this recording of a repetition. It comes
@@ -27,15 +23,7 @@ pub data Hop { from: Spot, landing: Spot }
 // another node.
 type Step = started(u32) | played | joined(u32)
 
-const no_junction = u32.max_value()
-
-data Node {
-  cost: Int = unreached,
-  step: Step = :played,
-  junction: u32 = no_junction,
-  can_play: Bool = true,   // Whether its frame can be played without starting a repetition.
-  is_still: Bool = false,  // Whether its frame is in a still stretch.
-}
+data Node { cost: Int = unreached, step: Step = :played }
 
 // How far the search has got with a junction's joins.
 data Progress {
@@ -46,15 +34,11 @@ data Progress {
 }
 
 pub type Search {
-  clips: [Clip],
-  motion: read MotionGraph,
-  costs: Costs,
-  roads: RoadMap,
-  still_batches: Set<u32>,  // Where the still frames are on the road map.
+  graph: Layers,
   // The first layer's, and then the second's, once a search has needed that.
-  nodes: List<Node>,
-  progress: List<Progress>,
-  last_layer: Size = 0,  // The one that this search's goals are in.
+  nodes: List<Node> = [],
+  progress: List<Progress> = [],
+  last_layer: Layer = first_layer,  // The one that this search's goals are in.
   // The nodes and junctions to clear before the next search.
   reached_nodes: List<u32> = [],
   reached_junctions: List<u32> = [],
@@ -64,8 +48,8 @@ pub type Search {
   last_guide: Guide? = none,
   answers: Map<Question, List<Arrival>> = Map(),
   // The goals that the road map has proved a poor guide to. Both keys begin with the last layer.
-  hard_goals: Set<(Size, Range)> = Set(),
-  surveys: Map<(Size, List<Range>, Range), Survey> = Map(),
+  hard_goals: Set<(Layer, Range)> = Set(),
+  surveys: Map<(Layer, List<Range>, Range), Survey> = Map(),
   // How many links a search follows for each goal that it's waiting for, before they count as hard.
   patience: Size,
   links_followed: Size = 0,
@@ -76,38 +60,7 @@ data Question { sources: List<(Range, Int)>, goals: List<Range> }
 
 // `stills` are the library's still stretches.
 pub fn Search.new(clips: [Clip], motion: MotionGraph, costs: Costs, stills: [Range]) -> Search {
-  var nodes = List.filled(motion.node_count(), Node {})
-  for index, clip in clips {
-    nodes[motion.node(index, clip.length())].can_play = false
-    for part in clip.parts {
-      nodes[motion.node(index, part.start)].can_play = part.exercise is none
-    }
-  }
-
-  for index, junction in motion.junctions {
-    first = motion.node(junction.clip, junction.first)
-    for edit node in nodes[first..first + junction.count] { node.junction = u32(index) }
-  }
-
-  var still_batches = Set<u32>()
-  for still in stills {
-    for frame in still.start..still.end {
-      nodes[motion.node(still.clip, frame)].is_still = true
-      road = road_to(clips, motion, u32(still.clip), u32(frame + 1)) else continue
-      still_batches.add(road.batch)
-    }
-  }
-
-  Search {
-    clips,
-    motion,
-    costs,
-    roads: RoadMap.new(clips, motion, costs),
-    still_batches,
-    nodes,
-    progress: List.filled(motion.junctions.size, Progress {}),
-    patience: motion.junctions.size,
-  }
+  Search { graph: Layers.new(clips, motion, costs, stills), patience: motion.junctions.size }
 }
 
 // Returns an arrival for each of the goals that can be reached from one of `sources`.
@@ -117,22 +70,22 @@ pub fn Search.advance(
   goals: [Range],
   needs_still_frame: Bool = false,
 ) -> List<Arrival> {
-  if not needs_still_frame { return @find(sources, goals, layers: 1) }
+  if not needs_still_frame { return @find(sources, goals, first_layer) }
 
   // The nearest still frame may be far off, which makes for a long search. But within a few
   // repetitions, the sources' costs usually settle to differences that have been seen before.
   base = sources.map(it => it.cost).min() else return []
   question = Question { sources: sources.map(it => (it.recording, it.cost - base)), goals }
   if not @answers.has(question) {
-    found = @find(sources, goals, layers: 2)
+    found = @find(sources, goals, second_layer)
     @answers[question] = found.map(it => Arrival { ..it, cost: it.cost - base })
   }
 
   @answers[question].map(it => Arrival { ..it, cost: it.cost + base })
 }
 
-fn Search.find(edit self, sources: [Arrival], goals: [Range], layers: Size) -> List<Arrival> {
-  @use_layers(layers)
+fn Search.find(edit self, sources: [Arrival], goals: [Range], last_layer: Layer) -> List<Arrival> {
+  @use_layers(last_layer)
   @start(sources)
 
   // One repetition of an exercise is much like the last, so they can usually share a guide.
@@ -160,13 +113,12 @@ fn Search.is_hard(self, goal: Range) -> Bool { @hard_goals.has((@last_layer, goa
 fn Search.start(edit self, sources: [Arrival]) {
   @clear()
   for index, source in sources {
-    end = @motion.node(source.recording.clip, source.recording.end)
-    @reach(end, source.cost, :started(u32(index)))
+    @reach(@graph.end_of(source.recording), source.cost, :started(u32(index)))
   }
 }
 
 // Larger steps follow more links that turn out not to help, and smaller ones take more rounds.
-fn Search.step(self) -> Int { @costs.of_perfect_join(@motion.blend_frames) / 4 }
+fn Search.step(self) -> Int { @graph.costs.of_perfect_join(@graph.motion.blend_frames) / 4 }
 
 // Finds the best way to each of the guide's targets, apart from any that turn out to be hard.
 fn Search.explore(edit self, guide: Guide) {
@@ -206,32 +158,10 @@ fn Search.clear(edit self) {
 }
 
 // Most routines never need the second layer, so it's only made when one does.
-fn Search.use_layers(edit self, count: Size) {
-  if count == @last_layer + 1 { return }
-  (@last_layer, @last_guide) = (count - 1, none)
-  if @nodes.size >= count * @motion.node_count() { return }
-  junction_count = @motion.junctions.size
-  @progress.grow_by(junction_count, Progress {})
-  @nodes.append(@nodes.map(node => Node {
-    ..node,
-    cost: unreached,
-    junction: if node.junction == no_junction {
-      no_junction
-    } else {
-      u32(node.junction + junction_count)
-    },
-    can_play: node.can_play and not node.is_still,
-  }))
-}
-
-inline fn Search.node(self, layer: Size, clip: Size, frame: Size) -> Size {
-  layer * @motion.node_count() + @motion.node(clip, frame)
-}
-
-// A junction and its layer, from its place in `progress`.
-inline fn Search.junction(self, index: u32) -> (Size, Junction) {
-  layer = Int(index >= @motion.junctions.size)
-  (layer, @motion.junctions[index - layer * @motion.junctions.size])
+fn Search.use_layers(edit self, last: Layer) {
+  if last != @last_layer { (@last_layer, @last_guide) = (last, none) }
+  @nodes.grow_to(@graph.node_count(last), Node {})
+  @progress.grow_to(@graph.junction_count(last), Progress {})
 }
 
 // A way's estimate is the least that it could cost by the time it reaches a goal, less that goal's
@@ -242,9 +172,9 @@ type Guide {
   goals: List<Range> = [],
   targets: List<Target>,
   // For each layer and batch, what the estimate adds to the cost of a node there.
-  ahead: List<List<Int>>,
+  ahead: BatchCosts,
   // The same, for a way that takes a join from that node.
-  ahead_by_join: List<List<Int>>,
+  ahead_by_join: BatchCosts,
   is_backward: Bool = false,  // Whether it's for a survey.
 }
 
@@ -254,31 +184,29 @@ data Target { goal: Range, node: Size, par: Int }
 // Each goal's par is what the road map says that it costs, from the nodes reached so far.
 fn Search.guide_to(self, sources: [Arrival], goals: [Range]) -> Guide {
   behind = @costs_behind()[@last_layer]
-  var ahead = List.filled(@last_layer + 1, List.filled(@motion.links.size, unreached))
+  var ahead = @graph.unreached_batches(@last_layer)
   var targets = List<Target>()
   for goal in goals {
-    road = road_to(@clips, @motion, u32(goal.clip), u32(goal.start)) else continue
+    road = @graph.road_into(goal) else continue
     if behind[road.batch] == unreached { continue }
     targets.push(Target {
       goal,
-      node: @node(@last_layer, goal.clip, goal.start),
+      node: @graph.start_of(goal, @last_layer),
       par: behind[road.batch] + road.cost,
     })
 
     ahead[@last_layer][road.batch] = -behind[road.batch]
   }
 
-  @roads.spread_backward(edit ahead[@last_layer])
-  if @last_layer == 1 {
-    for batch in @still_batches { ahead[0][batch] = ahead[1][batch] }
-    @roads.spread_backward(edit ahead[0])
+  Guide {
+    ..@guide(targets, @graph.spread_backward(ahead)),
+    sources: sources.map(it => (it.recording, it.cost)),
+    goals,
   }
-
-  Guide { ..@guide(targets, ahead), sources: sources.map(it => (it.recording, it.cost)), goals }
 }
 
-fn Search.guide(self, targets: [Target], take ahead: List<List<Int>>) -> Guide {
-  ahead_by_join = ahead.map(costs => @roads.by_joins.map(roads => {
+fn Search.guide(self, targets: [Target], take ahead: BatchCosts) -> Guide {
+  ahead_by_join = ahead.map(costs => @graph.roads.by_joins.map(roads => {
     var least = unreached
     for road in roads {
       if costs[road.batch] != unreached { least = min(least, road.cost + costs[road.batch]) }
@@ -291,10 +219,10 @@ fn Search.guide(self, targets: [Target], take ahead: List<List<Int>>) -> Guide {
 }
 
 // For each layer and batch, the cost of the cheapest node that has been reached.
-fn Search.least_by_batch(self) -> List<List<Int>> {
-  var least = List.filled(@last_layer + 1, List.filled(@motion.links.size, unreached))
+fn Search.least_by_batch(self) -> BatchCosts {
+  var least = @graph.unreached_batches(@last_layer)
   for index in @reached_junctions {
-    (layer, junction) = @junction(index)
+    (layer, junction) = @graph.junction(index)
     edit cost = least[layer][junction.batch]
     cost = min(cost, @progress[index].least)
   }
@@ -303,16 +231,7 @@ fn Search.least_by_batch(self) -> List<List<Int>> {
 }
 
 // What the road map says that it costs to get to each batch, in each layer.
-fn Search.costs_behind(self) -> List<List<Int>> {
-  var behind = @least_by_batch()
-  @roads.spread_forward(edit behind[0])
-  if @last_layer == 1 {
-    for batch in @still_batches { behind[1][batch] = min(behind[1][batch], behind[0][batch]) }
-    @roads.spread_forward(edit behind[1])
-  }
-
-  behind
-}
+fn Search.costs_behind(self) -> BatchCosts { @graph.spread_forward(@least_by_batch()) }
 
 // A guide is right for any search between the same recordings, in the same layers. But its pars
 // only help while their costs stay in step, which is taken to mean within `slack` of each other.
@@ -341,18 +260,18 @@ fn Search.bound(self, guide: Guide) -> Int {
 
 // Follows the junction's links whose estimates are within `limit`, and queues it for the rest.
 fn Search.expand(edit self, index: u32, guide: Guide, limit: Int) {
-  (layer, junction) = @junction(index)
+  (layer, junction) = @graph.junction(index)
   ahead = guide.ahead[layer]
   Progress { least, followed, .. } = @progress[index]
   var next = unreached
-  for i in 0..@roads.by_joins[junction.batch].size {
-    road = @roads.by_joins[junction.batch][i]
+  for i in 0..@graph.roads.by_joins[junction.batch].size {
+    road = @graph.roads.by_joins[junction.batch][i]
     if ahead[road.batch] == unreached { continue }
     estimate = least + road.cost + ahead[road.batch]
     if estimate > limit {
       next = min(next, estimate)
     } else if estimate > followed {
-      link = @motion.links[junction.batch][i]
+      link = @graph.motion.links[junction.batch][i]
       @links_followed += 1
       if guide.is_backward {
         @follow_back(layer, junction, link, road.cost)
@@ -369,17 +288,15 @@ fn Search.expand(edit self, index: u32, guide: Guide, limit: Int) {
 }
 
 // None of the link's joins costs less than `least_cost`.
-fn Search.follow(edit self, layer: Size, junction: Junction, link: Link, least_cost: Int) {
-  motion = @motion
-  first = layer * motion.node_count()
+fn Search.follow(edit self, layer: Layer, junction: Junction, link: Link, least_cost: Int) {
+  motion = @graph.motion
   motion.each_join(junction, link, join => {
-    from = first + motion.node(join.from.clip, join.from.frame)
-    landing = first + motion.node(join.to.clip, motion.landing(join))
+    (from, landing) = @graph.ends(layer, join)
     cost = @nodes[from].cost
 
     // Most joins can't help however smooth they are, and this saves working out their cost.
     if cost == unreached or cost + least_cost > @nodes[landing].cost { return }
-    @land(landing, cost + @costs.of_join(join.distance, motion.blend_frames), from)
+    @land(landing, cost + @graph.cost_of(join), from)
   })
 }
 
@@ -407,11 +324,11 @@ fn Search.reach(edit self, first: Size, first_cost: Int, first_step: Step) {
     edit node = @nodes[at]
     if node.cost == unreached { @reached_nodes.push(u32(at)) }
     (node.cost, node.step) = (cost, step)
-    (junction, can_play, is_still) = (node.junction, node.can_play, node.is_still)
+    layers.Node { junction, can_play, is_still } = @graph.node(at)
     if junction != last_junction and junction != no_junction { @note_change(junction, cost) }
     if not can_play { break }
-    if is_still and @last_layer == 1 {
-      @reach(@motion.node_count() + at + 1, cost + frame_cost, :played)
+    if is_still and @last_layer == second_layer {
+      @reach(@graph.after_still(at), cost + frame_cost, :played)
     }
 
     (at, cost, step, last_junction) = (at + 1, cost + frame_cost, :played, junction)
@@ -427,7 +344,7 @@ fn Search.note_change(edit self, junction: u32, cost: Int) {
 
 fn Search.queue_changed(edit self, guide: Guide) {
   while @changed.pop() is some(index) {
-    (layer, junction) = @junction(index)
+    (layer, junction) = @graph.junction(index)
     ahead = guide.ahead_by_join[layer][junction.batch]
     edit progress = @progress[index]
     progress.followed = Int.min_value()
@@ -438,21 +355,15 @@ fn Search.queue_changed(edit self, guide: Guide) {
 }
 
 fn Search.arrival_at(self, recording: Range) -> Arrival? {
-  layer_size = @motion.node_count()
-  var node = @node(@last_layer, recording.clip, recording.start), hops = List<Hop>()
+  var node = @graph.start_of(recording, @last_layer), hops = List<Hop>()
   cost = @nodes[node].cost
   if cost == unreached { return none }
   loop {
     match @nodes[node].step {
       :started(previous) => return Arrival { recording, cost, previous, hops: hops.reversed() }
-      // Still frames are only played from the first layer.
-      :played => node = if @nodes[node - 1].is_still { (node - 1) % layer_size } else { node - 1 }
+      :played => node = @graph.before(node) else panic("it was played to")
       :joined(from) => {
-        hops.push(Hop {
-          from: @motion.spot(from % layer_size),
-          landing: @motion.spot(node % layer_size),
-        })
-
+        hops.push(Hop { from: @graph.spot(from), landing: @graph.spot(node) })
         node = from
       }
     }

@@ -10,7 +10,7 @@ data Survey {
   from_sources: List<Int>,
   is_exact: List<Bool>,
   // For each layer and batch, the least that it costs from a landing there, on those exact ways.
-  ahead: List<List<Int>>,
+  ahead: BatchCosts,
   // The way that's taken, by which of the sources tie for the cheapest.
   ways: Map<List<Bool>, Arrival> = Map(),
 }
@@ -40,7 +40,7 @@ fn Search.arrive_by_survey(edit self, sources: [Arrival], goal: Range) -> Arriva
 
   // Only a forward search settles ties as the others do.
   if not @surveys[key].ways.has(tied) {
-    target = Target { goal, node: @node(@last_layer, goal.clip, goal.start), par: 0 }
+    target = Target { goal, node: @graph.start_of(goal, @last_layer), par: 0 }
     @start(sources)
     @explore(@guide([target], @surveys[key].ahead))
     @surveys[key].ways[tied] = @arrival_at(goal) else panic("the survey found a way")
@@ -54,11 +54,11 @@ fn Search.survey(edit self, sources: [Arrival], goal: Range) -> Survey {
   @start(sources)
   guide = Guide { ..@guide([], @costs_behind()), is_backward: true }
   @clear()
-  @reach_back(@node(@last_layer, goal.clip, goal.start), 0)
+  @reach_back(@graph.start_of(goal, @last_layer), 0)
   @queue_changed(guide)
 
   // It goes on past the cheapest source, since their costs shift from one repetition to the next.
-  ends = sources.map(it => (@node(0, it.recording.clip, it.recording.end), it.cost))
+  ends = sources.map(it => (@graph.end_of(it.recording), it.cost))
   var horizon = unreached
   loop {
     for (node, cost) in ends {
@@ -78,14 +78,13 @@ fn Search.survey(edit self, sources: [Arrival], goal: Range) -> Survey {
 }
 
 // None of the link's joins costs less than `least_cost`.
-fn Search.follow_back(edit self, layer: Size, junction: Junction, link: Link, least_cost: Int) {
-  motion = @motion
-  first = layer * motion.node_count()
+fn Search.follow_back(edit self, layer: Layer, junction: Junction, link: Link, least_cost: Int) {
+  motion = @graph.motion
   motion.each_join_into(junction, link, join => {
-    from = first + motion.node(join.from.clip, join.from.frame)
-    cost = @nodes[first + motion.node(join.to.clip, motion.landing(join))].cost
+    (from, landing) = @graph.ends(layer, join)
+    cost = @nodes[landing].cost
     if cost == unreached or cost + least_cost >= @nodes[from].cost { return }
-    @reach_back(from, cost + @costs.of_join(join.distance, motion.blend_frames))
+    @reach_back(from, cost + @graph.cost_of(join))
   })
 }
 
@@ -95,13 +94,9 @@ fn Search.reach_back(edit self, last: Size, last_cost: Int) {
   while cost < @nodes[at].cost {
     if @nodes[at].cost == unreached { @reached_nodes.push(u32(at)) }
     @nodes[at].cost = cost
-    junction = @nodes.get(at - @motion.blend_frames)?.junction else no_junction
+    junction = @graph.junction_before(at)
     if junction != last_junction and junction != no_junction { @note_change(junction, cost) }
-    if at == 0 { break }
-    (at, cost, last_junction) = (at - 1, cost + frame_cost, junction)
-
-    // Still frames are only played from the first layer.
-    if @nodes[at].is_still { at %= @motion.node_count() }
-    if not @nodes[at].can_play { break }
+    earlier = @graph.before(at) else break
+    (at, cost, last_junction) = (earlier, cost + frame_cost, junction)
   }
 }
