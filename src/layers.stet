@@ -6,7 +6,7 @@
 // module knows that.
 import ./clip { Clip }
 import ./costs { Costs, unreached }
-import ./motion_graph { Join, Junction, Link, MotionGraph, Spot }
+import ./motion_graph { Join, Junction, MotionGraph, Spot }
 import ./road_map { Road, RoadMap, road_to }
 import ./sequence { Range }
 
@@ -29,8 +29,8 @@ pub data Node {
 pub type Layers {
   clips: [Clip],
   pub readonly motion: read MotionGraph,
-  pub readonly costs: Costs,
   pub readonly roads: RoadMap,
+  costs: Costs,
   still_batches: Set<u32>,  // Where the still frames are on the road map.
   nodes: List<Node>,        // The first layer's.
 }
@@ -130,6 +130,8 @@ pub inline fn Layers.ends(self, layer: Layer, join: Join) -> (Size, Size) {
 pub inline fn Layers.cost_of(self, join: Join) -> Int {
   @costs.of_join(join.distance, @motion.blend_frames)
 }
+
+pub fn Layers.least_join_cost(self) -> Int { @costs.of_perfect_join(@motion.blend_frames) }
 
 // The road to a recording from the last junction before it, unless a repetition is in the way.
 pub fn Layers.road_into(self, recording: Range) -> Road? {

@@ -2,9 +2,13 @@
 // when it's far off or out of reach, as after a bad start to a take, and a search that waited for
 // that goal would go through every join. A survey searches back from such a goal instead, and finds
 // what it really costs. That usually serves for every repetition with the same sources.
-part of search
+import ./costs { frame_cost, unreached }
+import ./frontier { Estimates, Frontier, Lead, stride }
+import ./layers { BatchCosts, Layer, Layers, no_junction }
+import ./search { Arrival }
+import ./sequence { Range }
 
-data Survey {
+pub data Survey {
   // What it costs to get to the goal from each source. For one that was far from being the
   // cheapest, that's only a lower bound.
   from_sources: List<Int>,
@@ -17,7 +21,7 @@ data Survey {
 
 // What the cheapest way costs, and which of the sources it could come from. Returns none if the
 // survey doesn't go far enough to say.
-fn Survey.cheapest(self, sources: [Arrival]) -> (Int, List<Bool>)? {
+pub fn Survey.cheapest(self, sources: [Arrival]) -> (Int, List<Bool>)? {
   totals = List.filled_by(sources.size, i => plus(@from_sources[i], sources[i].cost))
   cost = totals.min() else unreached
   for i, total in totals {
@@ -31,72 +35,70 @@ fn plus(cost: Int, more: Int) -> Int {
   if cost == unreached { unreached } else { cost + more }
 }
 
-// The arrival that a search without a survey would find.
-fn Search.arrive_by_survey(edit self, sources: [Arrival], goal: Range) -> Arrival? {
-  key = (@last_layer, sources.map(it => it.recording), goal)
-  if @surveys.get(key)?.cheapest(sources) is none { @surveys[key] = @survey(sources, goal) }
-  (cost, tied) = @surveys[key].cheapest(sources) else panic("a survey serves its own sources")
-  if cost == unreached { return none }
+// Searches backward. A node's cost is that of going on to the goal, and a junction's nodes are the
+// ones where its joins land.
+pub type Surveyor { frontier: Frontier }
 
-  // Only a forward search settles ties as the others do.
-  if not @surveys[key].ways.has(tied) {
-    target = Target { goal, node: @graph.start_of(goal, @last_layer), par: 0 }
-    @start(sources)
-    @explore(@guide([target], @surveys[key].ahead))
-    @surveys[key].ways[tied] = @arrival_at(goal) else panic("the survey found a way")
-  }
+pub fn Surveyor.new() -> Surveyor { Surveyor { frontier: Frontier.new() } }
 
-  Arrival { ..@surveys[key].ways[tied], cost }
-}
+// A survey goes this far past its cheapest source, so that it still serves when their costs shift
+// from one repetition to the next. A narrower margin means more surveys,
+// and a wider one means longer ones, but the answers are the same.
+fn margin(graph: Layers) -> Int { graph.least_join_cost() }
 
-// Here a node's cost is that of going on to the goal, and a junction's nodes are its landings.
-fn Search.survey(edit self, sources: [Arrival], goal: Range) -> Survey {
-  @start(sources)
-  guide = Guide { ..@guide([], @costs_behind()), is_backward: true }
-  @clear()
-  @reach_back(@graph.start_of(goal, @last_layer), 0)
-  @queue_changed(guide)
+// `behind` is what the road map says that it costs to get to each batch from the sources.
+pub fn Surveyor.survey(
+  edit self,
+  graph: Layers,
+  last_layer: Layer,
+  sources: [Arrival],
+  goal: Range,
+  take behind: BatchCosts,
+) -> Survey {
+  estimates = Estimates.new(graph, behind)
+  @frontier.reset(graph, last_layer)
+  @reach(graph, graph.start_of(goal, last_layer), 0)
 
-  // It goes on past the cheapest source, since their costs shift from one repetition to the next.
-  ends = sources.map(it => (@graph.end_of(it.recording), it.cost))
+  ends = sources.map(it => (graph.end_of(it.recording), it.cost))
   var horizon = unreached
   loop {
     for (node, cost) in ends {
-      horizon = min(horizon, plus(@nodes[node].cost, cost + 4 * @step()))
+      horizon = min(horizon, plus(@frontier.costs[node], cost + margin(graph)))
     }
 
-    (least, _) = @queue.peek() else break
+    least = @frontier.least_estimate(graph, estimates) else break
     if least > horizon { break }
-    @expand_up_to(min(least + @step(), horizon), guide)
+    limit = min(least + stride(graph), horizon)
+    while @frontier.next_lead(graph, estimates, limit) is some(lead) { @follow(graph, lead) }
   }
 
+  costs = @frontier.costs
   Survey {
-    from_sources: ends.map(((node, cost)) => min(@nodes[node].cost, plus(horizon, 1 - cost))),
-    is_exact: ends.map(((node, cost)) => plus(@nodes[node].cost, cost) <= horizon),
-    ahead: @least_by_batch(),
+    from_sources: ends.map(((node, cost)) => min(costs[node], plus(horizon, 1 - cost))),
+    is_exact: ends.map(((node, cost)) => plus(costs[node], cost) <= horizon),
+    ahead: @frontier.least_by_batch(graph),
   }
 }
 
-// None of the link's joins costs less than `least_cost`.
-fn Search.follow_back(edit self, layer: Layer, junction: Junction, link: Link, least_cost: Int) {
-  motion = @graph.motion
-  motion.each_join_into(junction, link, join => {
-    (from, landing) = @graph.ends(layer, join)
-    cost = @nodes[landing].cost
-    if cost == unreached or cost + least_cost >= @nodes[from].cost { return }
-    @reach_back(from, cost + @graph.cost_of(join))
+fn Surveyor.follow(edit self, graph: Layers, lead: Lead) {
+  graph.motion.each_join_into(lead.junction, lead.link, join => {
+    (from, landing) = graph.ends(lead.layer, join)
+    cost = @frontier.costs[landing]
+    if cost == unreached or cost + lead.least_cost >= @frontier.costs[from] { return }
+    @reach(graph, from, cost + graph.cost_of(join))
   })
 }
 
 // Lowers a node's cost, and those of the nodes that can be played to it.
-fn Search.reach_back(edit self, last: Size, last_cost: Int) {
+fn Surveyor.reach(edit self, graph: Layers, last: Size, last_cost: Int) {
   var at = last, cost = last_cost, last_junction = no_junction
-  while cost < @nodes[at].cost {
-    if @nodes[at].cost == unreached { @reached_nodes.push(u32(at)) }
-    @nodes[at].cost = cost
-    junction = @graph.junction_before(at)
-    if junction != last_junction and junction != no_junction { @note_change(junction, cost) }
-    earlier = @graph.before(at) else break
+  while @frontier.lower(at, cost) {
+    junction = graph.junction_before(at)
+    if junction != last_junction and junction != no_junction {
+      @frontier.note_change(junction, cost)
+    }
+
+    earlier = graph.before(at) else break
     (at, cost, last_junction) = (earlier, cost + frame_cost, junction)
   }
 }

@@ -1,0 +1,161 @@
+// What one A* search of the junctions has reached, and which joins it should try next. It doesn't
+// know which way the search goes, so what a node's cost means is up to its owner.
+//
+// A junction has thousands of joins, so they're handed out a link at a time, as the search's limit
+// rises to each link's estimate.
+import ./costs { unreached }
+import ./layers { BatchCosts, Layer, Layers, first_layer }
+import ./motion_graph { Junction, Link }
+
+pub type Frontier {
+  pub readonly last_layer: Layer = first_layer,
+  pub readonly costs: List<Int> = [],  // Each node's.
+  pub readonly links_followed: Size = 0,
+  progress: List<Progress> = [],  // Each junction's.
+  // The nodes and junctions to clear before the next search.
+  reached_nodes: List<u32> = [],
+  reached_junctions: List<u32> = [],
+  // The junctions that have a node whose cost has fallen, and that aren't queued for it yet.
+  changed: List<u32> = [],
+  queue: Heap<(Int, u32)> = Heap(),
+  leads: Deque<Lead> = Deque(),  // Those of the junction that was last taken from the queue.
+}
+
+// How far the search has got with a junction's joins.
+data Progress {
+  least: Int = unreached,  // The cost of its cheapest node.
+  // The links with estimates up to this have been followed since its nodes last changed.
+  followed: Int = Int.min_value(),
+  due: Int = unreached,  // The estimate that it's in the queue with.
+}
+
+// One of a junction's links, whose joins are worth trying. None costs less than `least_cost`.
+pub data Lead { layer: Layer, junction: Junction, link: Link, least_cost: Int }
+
+// What's added to a node's cost to give its estimate.
+pub type Estimates {
+  ahead: BatchCosts,
+  ahead_by_join: BatchCosts,  // The same, for a way that takes a join from that node.
+}
+
+pub fn Estimates.new(graph: Layers, take ahead: BatchCosts) -> Estimates {
+  ahead_by_join = ahead.map(costs => graph.roads.by_joins.map(roads => {
+    var least = unreached
+    for road in roads {
+      if costs[road.batch] != unreached { least = min(least, road.cost + costs[road.batch]) }
+    }
+
+    least
+  }))
+
+  Estimates { ahead, ahead_by_join }
+}
+
+// How far a search's limit rises in each round. Larger strides follow more links that turn out not
+// to help, and smaller ones take more rounds.
+pub fn stride(graph: Layers) -> Int { graph.least_join_cost() / 4 }
+
+pub fn Frontier.new() -> Frontier { Frontier {} }
+
+// Gets ready for another search. Most routines never need the second layer, so there's only room
+// for it once one has.
+pub fn Frontier.reset(edit self, graph: Layers, last_layer: Layer) {
+  for node in @reached_nodes { @costs[node] = unreached }
+  for junction in @reached_junctions { @progress[junction] = Progress {} }
+  @reached_nodes.clear()
+  @reached_junctions.clear()
+  @changed.clear()
+  @queue.clear()
+  @leads.clear()
+  @costs.grow_to(graph.node_count(last_layer), unreached)
+  @progress.grow_to(graph.junction_count(last_layer), Progress {})
+  (@last_layer, @links_followed) = (last_layer, 0)
+}
+
+// Returns false if the node was already as cheap as that.
+pub inline fn Frontier.lower(edit self, node: Size, cost: Int) -> Bool {
+  edit known = @costs[node]
+  if cost >= known { return false }
+  if known == unreached { @reached_nodes.push(u32(node)) }
+  known = cost
+  true
+}
+
+// One of the junction's nodes has been lowered to `cost`, so its joins have to be tried again.
+pub fn Frontier.note_change(edit self, junction: u32, cost: Int) {
+  edit progress = @progress[junction]
+  if progress.least == unreached { @reached_junctions.push(junction) }
+  progress.least = min(progress.least, cost)
+  @changed.push(junction)
+}
+
+// No link that's left to follow has a lower estimate than this. It's none if there are no more.
+pub fn Frontier.least_estimate(edit self, graph: Layers, estimates: Estimates) -> Int? {
+  @queue_changed(graph, estimates)
+  @queue.peek().map(it => it.0)
+}
+
+// The next link to follow, until there are no more whose estimates are within `limit`.
+pub inline fn Frontier.next_lead(
+  edit self,
+  graph: Layers,
+  estimates: Estimates,
+  limit: Int,
+) -> Lead? {
+  while @leads.is_empty() {
+    @queue_changed(graph, estimates)
+    (estimate, junction) = try @queue.peek()
+    if estimate > limit { return none }
+    @queue.pop((a, b) => a.0 < b.0)
+    if estimate == @progress[junction].due { @expand(graph, estimates, junction, limit) }
+  }
+
+  @leads.pop_front()
+}
+
+// Makes leads of the junction's links that are within `limit`, and queues it for the rest.
+fn Frontier.expand(edit self, graph: Layers, estimates: Estimates, index: u32, limit: Int) {
+  (layer, junction) = graph.junction(index)
+  ahead = estimates.ahead[layer]
+  Progress { least, followed, .. } = @progress[index]
+  var next = unreached
+  for i, road in graph.roads.by_joins[junction.batch] {
+    if ahead[road.batch] == unreached { continue }
+    estimate = least + road.cost + ahead[road.batch]
+    if estimate > limit {
+      next = min(next, estimate)
+    } else if estimate > followed {
+      link = graph.motion.links[junction.batch][i]
+      @leads.push_back(Lead { layer, junction, link, least_cost: road.cost })
+      @links_followed += 1
+    }
+  }
+
+  @progress[index].followed = limit
+  @progress[index].due = next
+  if next != unreached { @queue.push((next, index), (a, b) => a.0 < b.0) }
+}
+
+fn Frontier.queue_changed(edit self, graph: Layers, estimates: Estimates) {
+  while @changed.pop() is some(index) {
+    (layer, junction) = graph.junction(index)
+    ahead = estimates.ahead_by_join[layer][junction.batch]
+    edit progress = @progress[index]
+    progress.followed = Int.min_value()
+    if ahead == unreached or progress.least + ahead >= progress.due { continue }
+    progress.due = progress.least + ahead
+    @queue.push((progress.due, index), (a, b) => a.0 < b.0)
+  }
+}
+
+// The cost of the cheapest node that has been reached in each batch.
+pub fn Frontier.least_by_batch(self, graph: Layers) -> BatchCosts {
+  var least = graph.unreached_batches(@last_layer)
+  for index in @reached_junctions {
+    (layer, junction) = graph.junction(index)
+    edit cost = least[layer][junction.batch]
+    cost = min(cost, @progress[index].least)
+  }
+
+  least
+}
