@@ -2,6 +2,7 @@
 // before or after it. The graph may lack one, since it only keeps the nearest crossing between two
 // sections, and that may blend every still frame away. So this tries every pair of frames.
 import parallel
+import ./arrivals { Arrival, Hop }
 import ./body { Feet }
 import ./bounds { Bounds }
 import ./clip { Capture }
@@ -11,7 +12,6 @@ import ./footwork { Footwork, Side, Trial }
 import ./library { Catalog, Library, Recordings }
 import ./matrix { Matrix }
 import ./motion_graph { Spot }
-import ./search { Arrival, Hop }
 import ./sections { Section, sections_of }
 import ./sequence { Range }
 import ./smoothness { Smoothness }

@@ -1,12 +1,12 @@
 // Ways from one repetition to another, found by giving every pair of frames to the checks that a
 // planned blend has to pass.
+import ./arrivals { Hop }
 import ./clip { Capture }
 import ./figures { clips_of, rig }
 import ./library { Library }
 import ./motion_graph { Spot }
 import ./placement { Placement }
 import ./playback { Placed }
-import ./search { Hop }
 import ./sequence { Range, Sequence }
 import ./smoothness { Smoothness }
 

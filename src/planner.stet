@@ -2,10 +2,11 @@
 //
 // It takes a repetition at a time. One search starts from the end of every recording of the last
 // one, and finds the best way to each recording of the next.
+import ./arrivals { Arrival }
 import ./clip { BlendFrames, Clip }
 import ./costs { Costs }
 import ./motion_graph { MotionGraph }
-import ./search { Arrival, Search }
+import ./search { Search }
 import ./sequence { Range, Sequence, Wait, Waits, is_playable, repetitions_done }
 import ./stillness { first_still }
 

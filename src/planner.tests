@@ -1,9 +1,9 @@
 import random
+import ./arrivals { Arrival, Hop }
 import ./clip { Capture, Part }
 import ./figures { clip_of, clips_of, exercise_clip, frames_of, repetition, still }
 import ./gyms { graph_of, has_frame, joins_of, random_clips, random_stills }
 import ./motion_graph { Spot }
-import ./search { Hop }
 
 const prices = Costs { frame_rate: 30, max_distance: 2000 }
 

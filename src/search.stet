@@ -1,43 +1,39 @@
 // Finds the cheapest way from the end of one repetition to each recording of the next.
 //
-// It's an A* search of the junctions, with the road map as its estimate.
-// The answer is the one that Dijkstra's algorithm would give: of two equally cheap ways to a node,
-// it keeps the one from the cheaper node, and then the one from the earlier node.
+// It's an A* search of the junctions, with the road map as its guide. A goal that the road map
+// proves a poor guide to is hard, and gets a survey instead. A routine asks much the same thing
+// again and again, so this module also remembers what may serve next time.
+import ./arrivals { Arrival }
 import ./clip { Clip }
-import ./costs { Costs, frame_cost, unreached }
-import ./frontier { Estimates, Frontier, Lead, stride }
-import ./layers { BatchCosts, Layer, Layers, Node, first_layer, no_junction, second_layer }
-import ./motion_graph { MotionGraph, Spot }
+import ./costs { Costs, unreached }
+import ./explorer { Explorer }
+import ./guides { Guide }
+import ./layers { Layer, Layers, first_layer, second_layer }
+import ./motion_graph { MotionGraph }
 import ./sequence { Range }
 import ./surveys { Survey, Surveyor }
 
-// The cheapest way to have played the routine as far as this recording of a repetition. It comes
-// from the arrival numbered `previous` for the repetition before, by way of `hops`.
-pub data Arrival { recording: Range, cost: Int = 0, previous: Size = 0, hops: List<Hop> = [] }
-
-// A blend, from the frame where it begins to the frame that's played once it's over.
-pub data Hop { from: Spot, landing: Spot }
-
-// How the search got to a node: by starting from an arrival, by playing a frame, or by a join from
-// another node.
-type Move = started(u32) | played | joined(u32)
-
 pub type Search {
   graph: Layers,
-  frontier: Frontier = Frontier.new(),  // A node's cost is that of getting there from a source.
-  moves: List<Move> = [],               // Each node's.
-  surveyor: Surveyor = Surveyor.new(),
-  last_guide: Guide? = none,
-  answers: Map<Question, List<Arrival>> = Map(),
-  // The goals that the road map has proved a poor guide to. Both keys begin with the last layer.
-  hard_goals: Set<(Layer, Range)> = Set(),
-  surveys: Map<(Layer, List<Range>, Range), Survey> = Map(),
   // How many links a search follows for each goal that it's waiting for, before they count as hard.
   patience: Size,
+  explorer: Explorer = Explorer.new(),
+  surveyor: Surveyor = Surveyor.new(),
+  memory: Memory = Memory {},
 }
 
-// A search for ways that play a still frame. Costs count from that of the cheapest source.
-data Question { sources: List<(Range, Int)>, goals: List<Range> }
+// What's kept from one search to the next. It saves time, and changes no answer.
+type Memory {
+  last_guide: KeptGuide? = none,
+  answers: Map<Question, List<Arrival>> = Map(),  // Costs count from the cheapest source's.
+  hard_goals: Set<(Layer, Range)> = Set(),
+  surveys: Map<(Layer, List<Range>, Range), Survey> = Map(),  // By their sources and their goal.
+}
+
+// A search, whose goals are in `layer`. Each source has its cost.
+data Question { layer: Layer, sources: List<(Range, Int)>, goals: List<Range> }
+
+data KeptGuide { made_for: Question, guide: Guide }
 
 // `stills` are the library's still stretches.
 pub fn Search.new(clips: [Clip], motion: MotionGraph, costs: Costs, stills: [Range]) -> Search {
@@ -51,147 +47,71 @@ pub fn Search.advance(
   goals: [Range],
   needs_still_frame: Bool = false,
 ) -> List<Arrival> {
-  if not needs_still_frame { return @find(sources, goals, first_layer) }
+  if not needs_still_frame { return @find(first_layer, sources, goals) }
 
   // The nearest still frame may be far off, which makes for a long search. But within a few
   // repetitions, the sources' costs usually settle to differences that have been seen before.
   base = sources.map(it => it.cost).min() else return []
-  question = Question { sources: sources.map(it => (it.recording, it.cost - base)), goals }
-  if not @answers.has(question) {
-    found = @find(sources, goals, second_layer)
-    @answers[question] = found.map(it => Arrival { ..it, cost: it.cost - base })
+  question = Question {
+    layer: second_layer,
+    sources: sources.map(it => (it.recording, it.cost - base)),
+    goals,
   }
 
-  @answers[question].map(it => Arrival { ..it, cost: it.cost + base })
+  if not @memory.answers.has(question) {
+    found = @find(second_layer, sources, goals)
+    @memory.answers[question] = found.map(it => Arrival { ..it, cost: it.cost - base })
+  }
+
+  @memory.answers[question].map(it => Arrival { ..it, cost: it.cost + base })
 }
 
-fn Search.find(edit self, sources: [Arrival], goals: [Range], last_layer: Layer) -> List<Arrival> {
-  if last_layer != @frontier.last_layer { @last_guide = none }
-  @start(sources, last_layer)
-
-  // One repetition of an exercise is much like the last, so they can usually share a guide.
-  easy = goals.filter(goal => not @is_hard(goal))
-  guide = if take @last_guide.take() is some(last)
-      and last.suits(sources, easy, 2 * stride(@graph)) {
-    last
-  } else {
-    @guide_to(sources, easy)
+fn Search.find(edit self, layer: Layer, sources: [Arrival], goals: [Range]) -> List<Arrival> {
+  @explorer.start(@graph, layer, sources)
+  kept = @take_guide(layer, sources, goals.filter(goal => not @is_hard(layer, goal)))
+  for goal in @explorer.explore_or_give_up(@graph, kept.guide, @patience) {
+    @memory.hard_goals.add((layer, goal))
   }
 
-  @explore(guide)
-  @last_guide = guide
+  @memory.last_guide = kept
 
-  // A survey starts the nodes afresh, so the other arrivals are read first.
-  var found = goals.map(goal => if @is_hard(goal) { none } else { @arrival_at(goal) })
+  // A hard goal starts the explorer afresh, so the other arrivals are read first.
+  var found = goals.map(goal => {
+    if @is_hard(layer, goal) { none } else { @explorer.arrival_at(@graph, goal) }
+  })
+
   for i, goal in goals {
-    if @is_hard(goal) { found[i] = @arrive_by_survey(sources, goal) }
+    if @is_hard(layer, goal) { found[i] = @arrive_by_survey(layer, sources, goal) }
   }
 
   found.filter_map(it => it)
 }
 
-fn Search.is_hard(self, goal: Range) -> Bool { @hard_goals.has((@frontier.last_layer, goal)) }
+fn Search.is_hard(self, layer: Layer, goal: Range) -> Bool { @memory.hard_goals.has((layer, goal)) }
 
-fn Search.start(edit self, sources: [Arrival], last_layer: Layer) {
-  @frontier.reset(@graph, last_layer)
-  @moves.grow_to(@frontier.costs.size, :played)
-  for index, source in sources {
-    @reach(@graph.end_of(source.recording), source.cost, :started(u32(index)))
-  }
-}
-
-// The arrival that a search without a survey would find.
-fn Search.arrive_by_survey(edit self, sources: [Arrival], goal: Range) -> Arrival? {
-  last_layer = @frontier.last_layer
-  key = (last_layer, sources.map(it => it.recording), goal)
-  if @surveys.get(key)?.cheapest(sources) is none {
-    @start(sources, last_layer)
-    @surveys[key] = @surveyor.survey(@graph, last_layer, sources, goal, @costs_behind())
+// A guide for the search that has just been started. One repetition of an exercise is much like the
+// last, so they can usually share one.
+fn Search.take_guide(edit self, layer: Layer, sources: [Arrival], goals: [Range]) -> KeptGuide {
+  if take @memory.last_guide.take() is some(last)
+      and last.made_for.is_like(layer, sources, goals, guide_slack(@graph)) {
+    return last
   }
 
-  (cost, tied) = @surveys[key].cheapest(sources) else panic("a survey serves its own sources")
-  if cost == unreached { return none }
-
-  // Only a forward search settles ties as the others do.
-  if not @surveys[key].ways.has(tied) {
-    target = Target { goal, node: @graph.start_of(goal, last_layer), par: 0 }
-    @start(sources, last_layer)
-    @explore(Guide { targets: [target], estimates: Estimates.new(@graph, @surveys[key].ahead) })
-    @surveys[key].ways[tied] = @arrival_at(goal) else panic("the survey found a way")
+  KeptGuide {
+    made_for: Question { layer, sources: sources.map(it => (it.recording, it.cost)), goals },
+    guide: Guide.by_road_map(@graph, layer, goals, @explorer.costs_behind(@graph)[layer]),
   }
-
-  Arrival { ..@surveys[key].ways[tied], cost }
-}
-
-// Finds the best way to each of the guide's targets, apart from any that turn out to be hard.
-fn Search.explore(edit self, guide: Guide) {
-  while @frontier.least_estimate(@graph, guide.estimates) is some(least) {
-    limit = min(least + stride(@graph), @bound(guide))
-    if least > limit or @gives_up(guide, least) { break }
-    while @frontier.next_lead(@graph, guide.estimates, limit) is some(lead) { @follow(lead) }
-  }
-}
-
-// Once the search has run out of patience, the goals that it's still waiting for count as hard.
-// `estimate` is the least that's left to try. It never gives up with a guide from a survey.
-fn Search.gives_up(edit self, guide: Guide, estimate: Int) -> Bool {
-  if @frontier.links_followed < @patience { return false }
-  late = guide.targets.filter(it => @frontier.costs[it.node] >= it.par + estimate)
-  if @frontier.links_followed < @patience * late.size or late.any(it => @is_hard(it.goal)) {
-    return false
-  }
-
-  for target in late { @hard_goals.add((@frontier.last_layer, target.goal)) }
-  true
-}
-
-// A way's estimate is the least that it could cost by the time it reaches a goal, less that goal's
-// par. Taking off the pars lets the search reach near and far goals at about the same time.
-type Guide {
-  // What it was made for, if it may be used again.
-  sources: List<(Range, Int)> = [],
-  goals: List<Range> = [],
-  targets: List<Target>,
-  estimates: Estimates,
-}
-
-// A goal that a join may lead to.
-data Target { goal: Range, node: Size, par: Int }
-
-// Each goal's par is what the road map says that it costs, from the nodes reached so far.
-fn Search.guide_to(self, sources: [Arrival], goals: [Range]) -> Guide {
-  behind = @costs_behind()[@frontier.last_layer]
-  var ahead = @graph.unreached_batches(@frontier.last_layer)
-  var targets = List<Target>()
-  for goal in goals {
-    road = @graph.road_into(goal) else continue
-    if behind[road.batch] == unreached { continue }
-    targets.push(Target {
-      goal,
-      node: @graph.start_of(goal, @frontier.last_layer),
-      par: behind[road.batch] + road.cost,
-    })
-
-    ahead[@frontier.last_layer][road.batch] = -behind[road.batch]
-  }
-
-  Guide {
-    sources: sources.map(it => (it.recording, it.cost)),
-    goals,
-    targets,
-    estimates: Estimates.new(@graph, @graph.spread_backward(ahead)),
-  }
-}
-
-// What the road map says that it costs to get to each batch, in each layer.
-fn Search.costs_behind(self) -> BatchCosts {
-  @graph.spread_forward(@frontier.least_by_batch(@graph))
 }
 
 // A guide is right for any search between the same recordings, in the same layers. But its pars
-// only help while their costs stay in step, which is taken to mean within `slack` of each other.
-fn Guide.suits(self, sources: [Arrival], goals: [Range], slack: Int) -> Bool {
-  if goals != @goals or sources.size != @sources.size { return false }
+// only help while the sources' costs stay in step, which is taken to mean within half a join. More
+// slack makes for longer searches, and less for more guides.
+fn guide_slack(graph: Layers) -> Int { graph.least_join_cost() / 2 }
+
+// Whether a search is the same, but for shifts in its sources' costs that are within `slack` of
+// each other.
+fn Question.is_like(self, layer: Layer, sources: [Arrival], goals: [Range], slack: Int) -> Bool {
+  if layer != @layer or goals != @goals or sources.size != @sources.size { return false }
   var least = Int.max_value(), greatest = Int.min_value()
   for i, (recording, cost) in @sources {
     if sources[i].recording != recording { return false }
@@ -201,78 +121,27 @@ fn Guide.suits(self, sources: [Arrival], goals: [Range], slack: Int) -> Bool {
   sources.is_empty() or greatest - least <= slack
 }
 
-// No way whose estimate is above this can match what has been found for any goal.
-fn Search.bound(self, guide: Guide) -> Int {
-  var bound = Int.min_value()
-  for target in guide.targets {
-    cost = @frontier.costs[target.node]
-    if cost == unreached { return unreached }
-    bound = max(bound, cost - target.par)
+// The arrival that a search without a survey would find.
+fn Search.arrive_by_survey(edit self, layer: Layer, sources: [Arrival], goal: Range) -> Arrival? {
+  key = (layer, sources.map(it => it.recording), goal)
+  if @memory.surveys.get(key)?.cheapest(sources) is none {
+    @explorer.start(@graph, layer, sources)
+    behind = @explorer.costs_behind(@graph)
+    @memory.surveys[key] = @surveyor.survey(@graph, layer, sources, goal, behind)
   }
 
-  bound
-}
-
-fn Search.follow(edit self, lead: Lead) {
-  motion = @graph.motion
-  motion.each_join(lead.junction, lead.link, join => {
-    (from, landing) = @graph.ends(lead.layer, join)
-    cost = @frontier.costs[from]
-
-    // Most joins can't help however smooth they are, and this saves working out their cost.
-    if cost == unreached or cost + lead.least_cost > @frontier.costs[landing] { return }
-    @land(landing, cost + @graph.cost_of(join), from)
-  })
-}
-
-fn Search.land(edit self, node: Size, cost: Int, from: Size) {
-  if cost < @frontier.costs[node] {
-    @reach(node, cost, :joined(u32(from)))
-  } else if cost == @frontier.costs[node] and @wins_tie(from, @moves[node]) {
-    @moves[node] = :joined(u32(from))
-  }
-}
-
-// Whether a join from the node `from` is preferred to an equally cheap move.
-fn Search.wins_tie(self, from: Size, move: Move) -> Bool {
-  match move {
-    :started(_) => false
-    :played => true  // A join costs more than a frame, so it comes from a cheaper node.
-    :joined(other) => (@frontier.costs[from], from) < (@frontier.costs[other], Size(other))
-  }
-}
-
-// Lowers a node's cost, and those of the nodes that can be played to from there.
-fn Search.reach(edit self, first: Size, first_cost: Int, first_move: Move) {
-  var at = first, cost = first_cost, move = first_move, last_junction = no_junction
-  while @frontier.lower(at, cost) {
-    @moves[at] = move
-    Node { junction, can_play, is_still } = @graph.node(at)
-    if junction != last_junction and junction != no_junction {
-      @frontier.note_change(junction, cost)
-    }
-
-    if not can_play { break }
-    if is_still and @frontier.last_layer == second_layer {
-      @reach(@graph.after_still(at), cost + frame_cost, :played)
-    }
-
-    (at, cost, move, last_junction) = (at + 1, cost + frame_cost, :played, junction)
-  }
-}
-
-fn Search.arrival_at(self, recording: Range) -> Arrival? {
-  var node = @graph.start_of(recording, @frontier.last_layer), hops = List<Hop>()
-  cost = @frontier.costs[node]
+  edit survey = @memory.surveys[key]
+  (cost, tied) = survey.cheapest(sources) else panic("a survey serves its own sources")
   if cost == unreached { return none }
-  loop {
-    match @moves[node] {
-      :started(previous) => return Arrival { recording, cost, previous, hops: hops.reversed() }
-      :played => node = @graph.before(node) else panic("it was played to")
-      :joined(from) => {
-        hops.push(Hop { from: @graph.spot(from), landing: @graph.spot(node) })
-        node = from
-      }
-    }
+
+  // Only a forward search settles ties as the others do. This one can't give up, since there's
+  // nothing left to fall back on. Nor need it: the survey has shown that there's a way, and its
+  // guide leads only through the batches that the survey reached.
+  if not survey.ways.has(tied) {
+    @explorer.start(@graph, layer, sources)
+    @explorer.explore(@graph, Guide.by_survey(@graph, layer, goal, survey.ahead))
+    survey.ways[tied] = @explorer.arrival_at(@graph, goal) else panic("the survey found a way")
   }
+
+  Arrival { ..survey.ways[tied], cost }
 }

@@ -1,6 +1,8 @@
 import random
+import ./arrivals { Arrival, Hop }
 import ./figures { clips_of }
 import ./gyms { graph_of, has_frame, joins_of, random_clips, random_stills }
+import ./motion_graph { Spot }
 
 // Dijkstra's algorithm, over every node and join.
 fn plain_advance(
@@ -87,7 +89,9 @@ test "finds just the ways that Dijkstra's algorithm does" (seed: u32) {
     max_distance: [2000, 1 << 40][rng.below(2)],
   }
 
-  var search = Search.new(clips, motion, costs, []), sources = List<Arrival>(), exercise = 0
+  var search = Search.new(clips, motion, costs, [])
+  var sources = List<Arrival>()
+  var exercise = 0
   for _ in 0..8 {
     if rng.below(3) == 0 { exercise = rng.below(gyms.exercises.size) }
     goals = recordings_of(clips, motion, gyms.exercises[exercise])
@@ -163,7 +167,9 @@ test "finds the cheapest ways that play a still frame, in turn with ways that ne
     max_distance: [2000, 1 << 40][rng.below(2)],
   }
 
-  var search = Search.new(clips, motion, costs, stills), sources = List<Arrival>(), exercise = 0
+  var search = Search.new(clips, motion, costs, stills)
+  var sources = List<Arrival>()
+  var exercise = 0
   for _ in 0..8 {
     if rng.below(3) == 0 { exercise = rng.below(gyms.exercises.size) }
     goals = recordings_of(clips, motion, gyms.exercises[exercise])

@@ -2,10 +2,10 @@
 // when it's far off or out of reach, as after a bad start to a take, and a search that waited for
 // that goal would go through every join. A survey searches back from such a goal instead, and finds
 // what it really costs. That usually serves for every repetition with the same sources.
+import ./arrivals { Arrival }
 import ./costs { frame_cost, unreached }
 import ./frontier { Estimates, Frontier, Lead, stride }
 import ./layers { BatchCosts, Layer, Layers, no_junction }
-import ./search { Arrival }
 import ./sequence { Range }
 
 pub data Survey {

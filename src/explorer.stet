@@ -1,0 +1,138 @@
+// Searches forward from some arrivals, one search at a time.
+//
+// The ways are the ones that Dijkstra's algorithm would give: of two equally cheap ways to a node,
+// it keeps the one from the cheaper node, and then the one from the earlier node.
+import ./arrivals { Arrival, Hop }
+import ./costs { frame_cost, unreached }
+import ./frontier { Frontier, Lead, stride }
+import ./guides { Guide }
+import ./layers { BatchCosts, Layer, Layers, Node, no_junction, second_layer }
+import ./sequence { Range }
+
+// A node's cost is that of getting there, and `moves` says how that's done.
+pub type Explorer { frontier: Frontier, moves: List<Move> }
+
+// How the search got to a node: by starting from an arrival, by playing a frame, or by a join from
+// another node.
+type Move = started(u32) | played | joined(u32)
+
+pub fn Explorer.new() -> Explorer { Explorer { frontier: Frontier.new(), moves: [] } }
+
+// Forgets the last search, and begins one whose goals are in `last_layer`.
+pub fn Explorer.start(edit self, graph: Layers, last_layer: Layer, sources: [Arrival]) {
+  @frontier.reset(graph, last_layer)
+  @moves.grow_to(@frontier.costs.size, :played)
+  for index, source in sources {
+    @reach(graph, graph.end_of(source.recording), source.cost, :started(u32(index)))
+  }
+}
+
+// What the road map says that it costs to get to each batch, from the nodes reached so far.
+pub fn Explorer.costs_behind(self, graph: Layers) -> BatchCosts {
+  graph.spread_forward(@frontier.least_by_batch(graph))
+}
+
+// Finds the best way to each of the guide's targets, however long that takes.
+pub fn Explorer.explore(edit self, graph: Layers, guide: Guide) {
+  while @next_estimate(graph, guide) is some(least) { @take_stride(graph, guide, least) }
+}
+
+// The same, but it gives up once it has followed `patience` links for each goal that it's still
+// waiting for. Returns the goals that it gave up on.
+pub fn Explorer.explore_or_give_up(
+  edit self,
+  graph: Layers,
+  guide: Guide,
+  patience: Size,
+) -> List<Range> {
+  while @next_estimate(graph, guide) is some(least) {
+    if @frontier.links_followed >= patience {
+      late = guide.unsettled(@frontier.costs, least)
+      if @frontier.links_followed >= patience * late.size { return late }
+    }
+
+    @take_stride(graph, guide, least)
+  }
+
+  []
+}
+
+// The least estimate that's left to try, unless every target has its best way already.
+fn Explorer.next_estimate(edit self, graph: Layers, guide: Guide) -> Int? {
+  least = try @frontier.least_estimate(graph, guide.estimates)
+  if least <= guide.bound(@frontier.costs) { least } else { none }
+}
+
+fn Explorer.take_stride(edit self, graph: Layers, guide: Guide, least: Int) {
+  limit = min(least + stride(graph), guide.bound(@frontier.costs))
+  while @frontier.next_lead(graph, guide.estimates, limit) is some(lead) { @follow(graph, lead) }
+}
+
+fn Explorer.follow(edit self, graph: Layers, lead: Lead) {
+  graph.motion.each_join(lead.junction, lead.link, join => {
+    (from, landing) = graph.ends(lead.layer, join)
+    cost = @frontier.costs[from]
+
+    // Most joins can't help however smooth they are, and this saves working out their cost.
+    if cost == unreached or cost + lead.least_cost > @frontier.costs[landing] { return }
+    @land(graph, landing, cost + graph.cost_of(join), from)
+  })
+}
+
+fn Explorer.land(edit self, graph: Layers, node: Size, cost: Int, from: Size) {
+  if cost < @frontier.costs[node] {
+    @reach(graph, node, cost, :joined(u32(from)))
+  } else if cost == @frontier.costs[node] and @wins_tie(from, @moves[node]) {
+    @moves[node] = :joined(u32(from))
+  }
+}
+
+// Whether a join from the node `from` is preferred to an equally cheap move.
+fn Explorer.wins_tie(self, from: Size, move: Move) -> Bool {
+  match move {
+    :started(_) => false
+    :played => true  // A join costs more than a frame, so it comes from a cheaper node.
+    :joined(other) => (@frontier.costs[from], from) < (@frontier.costs[other], Size(other))
+  }
+}
+
+// Lowers a node's cost, and those of the nodes that can be played to from there.
+fn Explorer.reach(edit self, graph: Layers, first: Size, first_cost: Int, first_move: Move) {
+  var at = first, cost = first_cost, move = first_move, last_junction = no_junction
+  while @frontier.lower(at, cost) {
+    @moves[at] = move
+    Node { junction, can_play, is_still } = graph.node(at)
+    if junction != last_junction and junction != no_junction {
+      @frontier.note_change(junction, cost)
+    }
+
+    if not can_play { break }
+    if is_still and @frontier.last_layer == second_layer {
+      @reach(graph, graph.after_still(at), cost + frame_cost, :played)
+    }
+
+    (at, cost, move, last_junction) = (at + 1, cost + frame_cost, :played, junction)
+  }
+}
+
+// The best way that has been found to a recording.
+pub fn Explorer.arrival_at(self, graph: Layers, recording: Range) -> arrivals.Arrival? {
+  var node = graph.start_of(recording, @frontier.last_layer), hops = List<arrivals.Hop>()
+  cost = @frontier.costs[node]
+  if cost == unreached { return none }
+  loop {
+    match @moves[node] {
+      :started(previous) => return arrivals.Arrival {
+        recording,
+        cost,
+        previous,
+        hops: hops.reversed(),
+      }
+      :played => node = graph.before(node) else panic("it was played to")
+      :joined(from) => {
+        hops.push(arrivals.Hop { from: graph.spot(from), landing: graph.spot(node) })
+        node = from
+      }
+    }
+  }
+}
