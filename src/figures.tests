@@ -2,6 +2,7 @@
 import vectors { vec3 }
 import ./body { FrameRate, Planted, Rig, Skeleton }
 import ./clip { Capture, Clip, Part }
+import ./library { Library }
 import ./recording { Frame, Recording }
 
 pub const joint_names: List<Text> = [
@@ -57,6 +58,10 @@ pub fn clip_of(name: Str, frames: [Frame], parts: [Part] = [], rate: FrameRate =
 }
 
 pub fn clips_of(captures: [Capture]) -> List<Clip> { captures.map(capture => capture.clip) }
+
+pub fn library_of(captures: [Capture], rate: FrameRate = 30) -> Library {
+  Library { rig: rig(rate), clips: clips_of(captures) }
+}
 
 // A figure that holds one position.
 pub fn still(frames: Size, hand: Int = 0, left_foot: Int = 0) -> List<Frame> {

@@ -4,8 +4,10 @@ import vectors { vec3 }
 import ./batches { Batch, batches_of }
 import ./body { FrameRate }
 import ./clip { BlendFrames, Capture, Clip, Part }
+import ./costs { Costs }
 import ./crossings { Crossings }
-import ./figures { clip_of, clips_of, figure, rig, in_millimetres }
+import ./figures { clip_of, clips_of, figure, in_millimetres, library_of, rig }
+import ./gym { Gym }
 import ./motion_graph { Join, MotionGraph, Spot }
 import ./placement { Placement, Point }
 import ./recording { Frame }
@@ -107,6 +109,15 @@ pub fn crossings_of(clips: [Capture], smoothness: Smoothness, rate: FrameRate = 
 pub fn graph_of(clips: [Capture], blend_frames: BlendFrames = 4) -> MotionGraph {
   found = crossings_of(clips, Smoothness { blend_frames, max_distance: 2000, max_slide: 45 })
   MotionGraph.new(clips_of(clips), found, blend_frames)
+}
+
+pub fn gym_of(captures: [Capture], stills: [Range] = [], blend_frames: BlendFrames = 4) -> Gym {
+  Gym {
+    loaded: library_of(captures),
+    motion: graph_of(captures, blend_frames),
+    costs: Costs { frame_rate: 30, max_distance: 2000 },
+    stills,
+  }
 }
 
 // Stands in for the still stretches: some runs of unprotected frames, with the same feet planted.

@@ -6,6 +6,7 @@
 // module knows that.
 import ./clip { Clip }
 import ./costs { Costs, unreached }
+import ./gym { Gym }
 import ./motion_graph { Join, Junction, MotionGraph, Spot }
 import ./road_map { Road, RoadMap, road_to }
 import ./sequence { Range }
@@ -35,8 +36,9 @@ pub type Layers {
   nodes: List<Node>,        // The first layer's.
 }
 
-// `stills` are the library's still stretches.
-pub fn Layers.new(clips: [Clip], motion: MotionGraph, costs: Costs, stills: [Range]) -> Layers {
+pub fn Layers.new(gym: Gym) -> Layers {
+  Gym { loaded, motion, costs, stills } = gym
+  clips = loaded.clips[..]
   var nodes = List.filled(motion.node_count(), Node {})
   for index, clip in clips {
     nodes[motion.node(index, clip.length())].can_play = false

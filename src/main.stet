@@ -2,14 +2,12 @@ import cli
 import csv
 import io
 import system
-import ./batches { Batch, batches_of }
 import ./body { Rig }
 import ./clip { BlendFrames }
 import ./clip_file
-import ./costs { Costs }
-import ./crossings
 import ./direct_ways { DirectWays }
 import ./distances { Packed }
+import ./gym { Gym }
 import ./library { Catalog, Library, Recordings }
 import ./matrix { Matrix }
 import ./motion_graph { Join, MotionGraph }
@@ -20,7 +18,6 @@ import ./routine { Item, Tenths, written_out }
 import ./rules { follows_rules, repetitions_played, waits_stay_put }
 import ./sequence { Range, Sequence, is_playable, repetitions_done }
 import ./smoothness { Smoothness }
-import ./stillness { still_stretches }
 import ./timeline { Row, Timeline }
 
 // Finds where a coach can move smoothly from one exercise animation to another.
@@ -80,35 +77,6 @@ fn JoinOptions.smoothness(self, rig: Rig) -> Smoothness {
   }
 }
 
-// A library, its graph and its still stretches.
-data Gym { loaded: Library, motion: MotionGraph, stills: List<Range> }
-
-// Finding the still stretches takes time, so they're left out unless they're needed.
-fn load_gym(catalog: Catalog, smoothness: Smoothness, needs_stills: Bool) -> Gym {
-  // Every rule about a clip's parts is about the ones that library.json marks.
-  claim if succeeds { catalog.lists(result.loaded.clips) }
-
-  (loaded, kept) = catalog.load((capture, index) => {
-    stills = if needs_stills {
-      still_stretches(capture, index, catalog.rig, smoothness.max_distance)
-    } else {
-      List<Range>()
-    }
-
-    (batches_of(capture, index, catalog.rig, smoothness.blend_frames), stills)
-  })
-
-  var batches = List<Batch>(), stills = List<Range>()
-  for (clip_batches, clip_stills) in take kept {
-    batches.append(clip_batches)
-    stills.append(clip_stills)
-  }
-
-  found = crossings.find(batches, catalog.rig, smoothness)
-  motion = MotionGraph.new(loaded.clips, found, smoothness.blend_frames)
-  Gym { loaded, motion, stills }
-}
-
 // The graph is dropped once this returns.
 fn plan_routine(
   catalog: Catalog,
@@ -125,23 +93,15 @@ fn plan_routine(
   repetitions = routine.repetitions(items, lead_in)
   exercises = repetitions.map(it => it.exercise)
   delays = repetitions.map(it => it.delay_frames(catalog.rig.frame_rate))
-  Gym { loaded, motion, stills } =
-    load_gym(catalog, smoothness, needs_stills: delays.any(it => it > 0))
-  costs = Costs { frame_rate: catalog.rig.frame_rate, max_distance: smoothness.max_distance }
-  var direct = DirectWays.new(loaded, stills, smoothness, costs)
-  sequence = planner.plan(
-    loaded.clips,
-    motion,
-    costs,
-    exercises,
-    delays,
-    stills,
-    (sources, goals) => direct.advance(catalog, sources, goals),
-  ) catch Unplayable(reason) {
-    fail explain(reason, loaded)
+  gym = Gym.load(catalog, smoothness, needs_stills: delays.any(it => it > 0))
+  var direct = DirectWays.new(gym.loaded, gym.stills, smoothness, gym.costs)
+  sequence = planner.plan(gym, exercises, delays, (sources, goals) => {
+    direct.advance(catalog, sources, goals)
+  }) catch Unplayable(reason) {
+    fail explain(reason, gym.loaded)
   }
 
-  (loaded, sequence)
+  (take gym.loaded, sequence)
 }
 
 // A routine's steps and their timing, with the joint positions of the clips that they use.
@@ -308,7 +268,7 @@ fn write_rows(rows: [Row]) {
 fn print_joins(folder: cli.File, options: JoinOptions) {
   catalog = library.open(folder.path())
   Gym { loaded, motion, .. } =
-    load_gym(catalog, options.smoothness(catalog.rig), needs_stills: false)
+    Gym.load(catalog, options.smoothness(catalog.rig), needs_stills: false)
   var writer = csv.Writer.for_programs(',', line_ending: :lf)
   io.with_stdout(add => {
     add("from_clip,from_frame,to_clip,to_frame,frames,distance\n")

@@ -9,6 +9,7 @@ import ./gyms { crossings_of, drifting_takes, joins_of, random_clips }
 import ./placement { Placement }
 import ./plain_ways { plain_direct_hops }
 import ./recording { Frame }
+import ./stillness { still_stretches }
 
 fn write_clip(name: Str, frames: [Frame]) {
   rows = frames.map(frame => clip_file.row(frame))

@@ -4,7 +4,7 @@
 // one, and finds the best way to each recording of the next.
 import ./arrivals { Arrival }
 import ./clip { BlendFrames, Clip }
-import ./costs { Costs }
+import ./gym { Gym }
 import ./motion_graph { MotionGraph }
 import ./search { Search }
 import ./sequence { Range, Sequence, Wait, Waits, is_playable, repetitions_done }
@@ -21,30 +21,28 @@ pub type Unplayable =
 pub data Gap { from: Text, to: Text, done: Size, leaving: Range, entering: Range }
 
 // `exercises` has an item for each repetition, and `delays` has the number of frames that's asked
-// for before each. The first is the lead-in, which the search takes no notice of. `stills` are the
-// library's still stretches, in order. `direct` finds the direct ways from some arrivals to some
+// for before each. The first is the lead-in, which the search takes no notice of. `direct`
+// finds the direct ways from some arrivals to some
 // recordings, which are only used if the kept joins can't play the routine.
 pub fn plan<E>(
-  clips: [Clip],
-  motion: MotionGraph,
-  costs: Costs,
+  gym: Gym,
   exercises: [Text],
   delays: [Size],
-  stills: [Range],
   direct: fn([Arrival], [Range]) -> List<Arrival> fails E,
 ) -> Sequence {
   require not exercises.is_empty(), delays.size == exercises.size
   claim if succeeds {
-    is_playable(clips, result.ranges, result.waits, result.blend_frames)
-      and repetitions_done(clips, result.ranges) == exercises
+    is_playable(gym.loaded.clips, result.ranges, result.waits, result.blend_frames)
+      and repetitions_done(gym.loaded.clips, result.ranges) == exercises
   }
 
-  recordings = live_recordings(clips, motion)
+  (clips, blend_frames) = (gym.loaded.clips[..], gym.motion.blend_frames)
+  recordings = live_recordings(clips, gym.motion)
   for exercise in exercises {
     if not recordings.has(exercise) { fail Unplayable.unknown_exercise(exercise) }
   }
 
-  var search = Search.new(clips, motion, costs, stills)
+  var search = Search.new(gym)
   var stages = stages_of(edit search, recordings, exercises, delays, (_, _) => [])
   if stages.size < exercises.size and delays[1..stages.size + 1].any(it => it > 0) {
     stages = stages_of(edit search, recordings, exercises, delays, direct)
@@ -64,8 +62,8 @@ pub fn plan<E>(
     fail Unplayable.missing_transition(gap)
   }
 
-  (ranges, waits) = lay_out(clips, cheapest_route(stages), delays, stills, motion.blend_frames)
-  Sequence.checked(clips, ranges, motion.blend_frames, exercises, waits)
+  (ranges, waits) = lay_out(clips, cheapest_route(stages), delays, gym.stills, blend_frames)
+  Sequence.checked(clips, ranges, blend_frames, exercises, waits)
     else panic("the planned sequence follows the rules")
 }
 

@@ -2,24 +2,16 @@ import random
 import ./arrivals { Arrival, Hop }
 import ./clip { Capture, Part }
 import ./figures { clip_of, clips_of, exercise_clip, frames_of, repetition, still }
-import ./gyms { graph_of, has_frame, joins_of, random_clips, random_stills }
+import ./gyms { gym_of, has_frame, joins_of, random_clips, random_stills }
 import ./motion_graph { Spot }
 
-const prices = Costs { frame_rate: 30, max_distance: 2000 }
-
 // With no direct ways.
-fn plan_by_joins(
-  clips: [Clip],
-  motion: MotionGraph,
-  exercises: [Text],
-  delays: [Size],
-  stills: [Range],
-) -> Sequence {
-  plan(clips, motion, prices, exercises, delays, stills, (_, _) => [])
+fn plan_by_joins(gym: Gym, exercises: [Text], delays: [Size]) -> Sequence {
+  plan(gym, exercises, delays, (_, _) => [])
 }
 
 fn planned(clips: [Capture], exercises: [Text]) -> List<(Int, Int, Int)> {
-  plan_by_joins(clips_of(clips), graph_of(clips), exercises, exercises.map(_ => 0), []).ranges
+  plan_by_joins(gym_of(clips), exercises, exercises.map(_ => 0)).ranges
     .map(it => (it.clip, it.start, it.end))
 }
 
@@ -74,7 +66,7 @@ test "a dead end and an unknown exercise are named" {
 fn stretch(clip: Size, start: Size, end: Size) -> Range { Range { clip, start, end } }
 
 fn planned_squats(clips: [Capture], delays: [Size], stills: [Range]) -> Sequence {
-  plan_by_joins(clips_of(clips), graph_of(clips), delays.map(_ => "squat"), delays, stills)
+  plan_by_joins(gym_of(clips, stills), delays.map(_ => "squat"), delays)
 }
 
 // The way from one squat to the next plays frame 10, blends for 4 frames, and plays frames 4 and 5.
@@ -108,18 +100,10 @@ test "a direct way is only taken if the kept joins can't play the routine, even 
   )
   hop = Hop { from: Spot { clip: 0, frame: 12 }, landing: Spot { clip: 2, frame: 6 } }
   (exercises, stills) = (["lunge", "squat", last].map(it => "{it}"), [stretch(1, 4, 6)])
-  found = plan(
-    clips_of(clips),
-    graph_of(clips),
-    prices,
-    exercises,
-    [0, 1, 0],
-    stills,
-    (_, goals) => {
-      expect goals == [stretch(2, 6, 10)]
-      [Arrival { recording: goals[0], hops: [hop] }]
-    },
-  )
+  found = plan(gym_of(clips, stills), exercises, [0, 1, 0], (_, goals) => {
+    expect goals == [stretch(2, 6, 10)]
+    [Arrival { recording: goals[0], hops: [hop] }]
+  })
 
   expect found.ranges == expected
 }
@@ -151,13 +135,9 @@ data PlainState { clip: Int, frame: Int, done: Int = 0, was_still: Bool = false 
 
 // For each number of repetitions from 1 up that can be played, the least cost of doing so. It
 // tries every move from every state until nothing improves.
-fn plain_costs(
-  clips: [Clip],
-  motion: MotionGraph,
-  exercises: [Text],
-  delays: [Size],
-  stills: [Range],
-) -> Map<Int, Int> {
+fn plain_costs(gym: Gym, exercises: [Text], delays: [Size]) -> Map<Int, Int> {
+  Gym { loaded, motion, costs, stills } = gym
+  clips = loaded.clips[..]
   joins = joins_of(motion)
   var due = Deque<(PlainState, Int)>()
   var best = Map<PlainState, Int>()
@@ -176,7 +156,7 @@ fn plain_costs(
     PlainState { clip, frame, done, was_still } = state
     for join in joins.filter(it => it.from.clip == clip and it.from.frame == frame) {
       landed = PlainState { ..state, clip: join.to.clip, frame: join.to.frame + 2 }
-      due.push_back((landed, cost + prices.of_join(join.distance, 2)))
+      due.push_back((landed, cost + costs.of_join(join.distance, 2)))
     }
 
     starting = clips[clip].parts.first_where(it => it.start == frame and it.exercise is not none)
@@ -198,12 +178,12 @@ fn plain_costs(
 }
 
 // This panics unless each blend is one of the kept joins.
-fn cost_of(clips: [Clip], motion: MotionGraph, sequence: Sequence) -> Int {
-  (joins, ranges) = (joins_of(motion), sequence.ranges)
+fn cost_of(gym: Gym, sequence: Sequence) -> Int {
+  (joins, ranges) = (joins_of(gym.motion), sequence.ranges)
   var total = 0
   for i, range in ranges {
     for frame in range.start..range.end {
-      parts = clips[range.clip].parts
+      parts = gym.loaded.clips[range.clip].parts
       if not parts.any(it => it.exercise is not none and it.start <= frame < it.end) {
         total += 100
       }
@@ -218,28 +198,28 @@ fn cost_of(clips: [Clip], motion: MotionGraph, sequence: Sequence) -> Int {
         and it.to.frame + 2 == next.start
     }) else panic("the blend is a kept join")
 
-    total += prices.of_join(join.distance, 2)
+    total += gym.costs.of_join(join.distance, 2)
   }
 
   total
 }
 
 // Follows the sequence a frame at a time, and checks each way between two repetitions.
-fn expect_waits(clips: [Clip], sequence: Sequence, delays: [Size], stills: [Range]) {
+fn expect_waits(gym: Gym, sequence: Sequence, delays: [Size]) {
   var done = 0, elapsed = 0, still_frames = 0, has_waited = false
   for i, range in sequence.ranges {
     if sequence.waits.get(i) is some(wait) {
-      expect still_frames == 1 and not has_waited and stills.has(wait.stretch)
+      expect still_frames == 1 and not has_waited and gym.stills.has(wait.stretch)
       (elapsed, has_waited) = (elapsed + wait.frames, true)
     } else if i > 0 {
       elapsed += sequence.blend_frames
     }
 
     for frame in range.start..range.end {
-      part = clips[range.clip].parts.first_where(it => it.start <= frame < it.end)
+      part = gym.loaded.clips[range.clip].parts.first_where(it => it.start <= frame < it.end)
       if part?.exercise is none {
         elapsed += 1
-        still_frames += Int(has_frame(stills, range.clip, frame))
+        still_frames += Int(has_frame(gym.stills, range.clip, frame))
       } else if part?.start == frame {
         expect if has_waited { elapsed == delays[done] } else { elapsed >= delays[done] }
         expect delays[done] == 0 or still_frames > 0
@@ -249,20 +229,24 @@ fn expect_waits(clips: [Clip], sequence: Sequence, delays: [Size], stills: [Rang
   }
 }
 
-test "plays a routine whenever it can be played, as cheaply as it can be" (seed: u32) {
-  var rng = random.new(seed)
+// A library, and the exercise of each repetition to play. Returns none if it has no exercises.
+fn random_routine(edit rng: random.Rng, longest: Size) -> (Gym, List<Text>)? {
   captures = random_clips(edit rng, scenes: 10, length: 7)
   clips = clips_of(captures)
   recorded = clips.flat_map(clip => clip.parts.filter_map(part => part.exercise))
-  if recorded.is_empty() { return }
-  exercises = List.filled_by(1 + rng.below(5), _ => copy recorded[rng.below(recorded.size)])
-  motion = graph_of(captures, blend_frames: 2)
-  stills = random_stills(edit rng, clips)
+  if recorded.is_empty() { return none }
+  exercises = List.filled_by(1 + rng.below(longest), _ => copy recorded[rng.below(recorded.size)])
+  (gym_of(captures, random_stills(edit rng, clips), blend_frames: 2), exercises)
+}
+
+test "plays a routine whenever it can be played, as cheaply as it can be" (seed: u32) {
+  var rng = random.new(seed)
+  (gym, exercises) = random_routine(edit rng, longest: 5) else return
   longest = each(0, 15)
   delays = List.filled_by(exercises.size, i => Size(min(i, rng.below(2)) * rng.below(longest + 1)))
-  expected = plain_costs(clips, motion, exercises, delays, stills)
+  expected = plain_costs(gym, exercises, delays)
 
-  sequence = plan_by_joins(clips, motion, exercises, delays, stills) catch failure {
+  sequence = plan_by_joins(gym, exercises, delays) catch failure {
     expect expected.size < exercises.size
     match failure {
       :missing_transition(gap) | :no_place_to_wait(gap) => {
@@ -271,7 +255,7 @@ test "plays a routine whenever it can be played, as cheaply as it can be" (seed:
 
         var hurried = copy delays
         hurried[gap.done] = 0
-        has_way = plain_costs(clips, motion, exercises, hurried, stills).size > gap.done
+        has_way = plain_costs(gym, exercises, hurried).size > gap.done
         expect has_way == (failure is :no_place_to_wait(_))
       }
       :dead_end(exercise) => expect exercise == exercises[expected.size]
@@ -281,8 +265,8 @@ test "plays a routine whenever it can be played, as cheaply as it can be" (seed:
     return
   }
 
-  expect expected.get(exercises.size) == cost_of(clips, motion, sequence)
-  expect_waits(clips, sequence, delays, stills)
+  expect expected.get(exercises.size) == cost_of(gym, sequence)
+  expect_waits(gym, sequence, delays)
 }
 
 // Steps back from the repetition at `end` a frame at a time, and keeps the last place that will do.
@@ -299,30 +283,24 @@ fn plain_lead_in_start(clip: Clip, end: Int, frames: Int) -> Int {
 
 test "a lead-in is as long as it can be, and changes nothing else" (seed: u32) {
   var rng = random.new(seed)
-  captures = random_clips(edit rng, scenes: 10, length: 7)
-  clips = clips_of(captures)
-  recorded = clips.flat_map(clip => clip.parts.filter_map(part => part.exercise))
-  if recorded.is_empty() { return }
-  exercises = List.filled_by(1 + rng.below(3), _ => copy recorded[rng.below(recorded.size)])
-  motion = graph_of(captures, blend_frames: 2)
-  stills = random_stills(edit rng, clips)
+  (gym, exercises) = random_routine(edit rng, longest: 3) else return
   rests = List.filled_by(exercises.size - 1, _ => Size(rng.below(2) * rng.below(16)))
   asked: Size = each(1, 4, 9, 16, 100)
 
   // As in main, there are no still stretches unless something asks for time.
-  needed = if rests.any(it => it > 0) { stills[..] } else { stills[..0] }
-  without = plan_by_joins(clips, motion, exercises, [Size(0)] + rests, needed) catch failure {
-    expect plan_by_joins(clips, motion, exercises, [asked] + rests, stills) fails failure
+  bare = Gym { ..gym, stills: if rests.any(it => it > 0) { gym.stills } else { [] } }
+  without = plan_by_joins(bare, exercises, [Size(0)] + rests) catch failure {
+    expect plan_by_joins(gym, exercises, [asked] + rests) fails failure
     return
   }
 
   first = without.ranges[0]
-  start = plain_lead_in_start(clips[first.clip], first.start, asked)
+  start = plain_lead_in_start(gym.loaded.clips[first.clip], first.start, asked)
   var ranges = copy without.ranges, waits = copy without.waits
   ranges[0].start = start
   for frame in start..first.start {
     if first.start - start == asked { break }
-    still = stills.first_where(it => has_frame([it], first.clip, frame)) else continue
+    still = gym.stills.first_where(it => has_frame([it], first.clip, frame)) else continue
     ranges[0].start = frame + 1
     ranges.insert(0, stretch(first.clip, start, frame + 1))
     waits = Map.of_pairs(without.waits.map((at, wait) => (at + 1, wait)))
@@ -330,6 +308,6 @@ test "a lead-in is as long as it can be, and changes nothing else" (seed: u32) {
     break
   }
 
-  found = plan_by_joins(clips, motion, exercises, [asked] + rests, stills)
+  found = plan_by_joins(gym, exercises, [asked] + rests)
   expect found.ranges == ranges and found.waits == waits
 }

@@ -4,12 +4,11 @@
 // proves a poor guide to is hard, and gets a survey instead. A routine asks much the same thing
 // again and again, so this module also remembers what may serve next time.
 import ./arrivals { Arrival }
-import ./clip { Clip }
-import ./costs { Costs, unreached }
+import ./costs { unreached }
 import ./explorer { Explorer }
 import ./guides { Guide }
+import ./gym { Gym }
 import ./layers { Layer, Layers, first_layer, second_layer }
-import ./motion_graph { MotionGraph }
 import ./sequence { Range }
 import ./surveys { Survey, Surveyor }
 
@@ -35,9 +34,8 @@ data Question { layer: Layer, sources: List<(Range, Int)>, goals: List<Range> }
 
 data KeptGuide { made_for: Question, guide: Guide }
 
-// `stills` are the library's still stretches.
-pub fn Search.new(clips: [Clip], motion: MotionGraph, costs: Costs, stills: [Range]) -> Search {
-  Search { graph: Layers.new(clips, motion, costs, stills), patience: motion.junctions.size }
+pub fn Search.new(gym: Gym) -> Search {
+  Search { graph: Layers.new(gym), patience: gym.motion.junctions.size }
 }
 
 // Returns an arrival for each of the goals that can be reached from one of `sources`.

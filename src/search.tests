@@ -1,17 +1,13 @@
 import random
 import ./arrivals { Arrival, Hop }
+import ./costs { Costs }
 import ./figures { clips_of }
-import ./gyms { graph_of, has_frame, joins_of, random_clips, random_stills }
+import ./gyms { gym_of, has_frame, joins_of, random_clips, random_stills }
 import ./motion_graph { Spot }
 
 // Dijkstra's algorithm, over every node and join.
-fn plain_advance(
-  clips: [Clip],
-  motion: MotionGraph,
-  costs: Costs,
-  sources: [Arrival],
-  goals: [Range],
-) -> List<Arrival> {
+fn plain_advance(gym: Gym, sources: [Arrival], goals: [Range]) -> List<Arrival> {
+  Gym { loaded, motion, costs, .. } = gym
   joins = joins_of(motion).group_by(join => join.from)
   var best = Map<Spot, Arrival>(), queue = Heap<(Int, Spot)>()
   for previous, source in sources {
@@ -26,7 +22,7 @@ fn plain_advance(
   while queue.pop((a, b) => a < b) is some((cost, spot)) {
     way = copy best[spot]
     if cost > way.cost { continue }
-    clip = clips[spot.clip]
+    clip = loaded.clips[spot.clip]
     if spot.frame < clip.length()
         and not clip.parts.any(part => part.start == spot.frame and part.exercise is not none) {
       offer(
@@ -64,11 +60,11 @@ fn offer(
   best[spot] = way
 }
 
-fn recordings_of(clips: [Clip], motion: MotionGraph, exercise: Str) -> List<Range> {
+fn live_recordings(gym: Gym, exercise: Str) -> List<Range> {
   var found = List<Range>()
-  for index, clip in clips {
+  for index, clip in gym.loaded.clips {
     for part in clip.parts {
-      if part.exercise == exercise and not motion.is_dead_end(index, part.end) {
+      if part.exercise == exercise and not gym.motion.is_dead_end(index, part.end) {
         found.push(Range { clip: index, start: part.start, end: part.end })
       }
     }
@@ -78,43 +74,41 @@ fn recordings_of(clips: [Clip], motion: MotionGraph, exercise: Str) -> List<Rang
 }
 
 // A high limit on the distance makes every join cost the same, so that many ways tie.
-test "finds just the ways that Dijkstra's algorithm does" (seed: u32) {
-  var rng = random.new(seed)
+fn random_gym(edit rng: random.Rng, longest_blend: Size) -> Gym {
   captures =
     random_clips(edit rng, scenes: 12, length: 7) + random_clips(edit rng, scenes: 4, length: 40)
-  clips = clips_of(captures)
-  motion = graph_of(captures, blend_frames: 1 + rng.below(3))
-  costs = Costs {
-    frame_rate: [1, 5, 30][rng.below(3)],
-    max_distance: [2000, 1 << 40][rng.below(2)],
+  stills = random_stills(edit rng, clips_of(captures))
+  Gym {
+    ..gym_of(captures, stills, blend_frames: 1 + rng.below(longest_blend)),
+    costs: Costs {
+      frame_rate: [1, 5, 30][rng.below(3)],
+      max_distance: [2000, 1 << 40][rng.below(2)],
+    },
   }
+}
 
-  var search = Search.new(clips, motion, costs, [])
-  var sources = List<Arrival>()
-  var exercise = 0
+// Each costs less than `spread` frames.
+fn random_starts(edit rng: random.Rng, recordings: [Range], spread: Size) -> List<Arrival> {
+  recordings.map(recording => Arrival { recording, cost: 100 * rng.below(spread) })
+}
+
+test "finds just the ways that Dijkstra's algorithm does" (seed: u32) {
+  var rng = random.new(seed)
+  gym = random_gym(edit rng, longest_blend: 3)
+  var search = Search.new(gym), sources = List<Arrival>(), exercise = 0
   for _ in 0..8 {
     if rng.below(3) == 0 { exercise = rng.below(gyms.exercises.size) }
-    goals = recordings_of(clips, motion, gyms.exercises[exercise])
+    goals = live_recordings(gym, gyms.exercises[exercise])
     arrivals = search.advance(sources, goals)
-    expect arrivals == plain_advance(clips, motion, costs, sources, goals)
-    sources = if arrivals.is_empty() {
-      goals.map(recording => Arrival { recording, cost: 100 * rng.below(20) })
-    } else {
-      arrivals
-    }
+    expect arrivals == plain_advance(gym, sources, goals)
+    sources = if arrivals.is_empty() { random_starts(edit rng, goals, 20) } else { arrivals }
   }
 }
 
 // The least cost of each goal that a way with a still frame reaches. It tries every move from every
 // (spot, whether a still frame has been played) until nothing improves.
-fn plain_still_costs(
-  clips: [Clip],
-  motion: MotionGraph,
-  costs: Costs,
-  stills: [Range],
-  sources: [Arrival],
-  goals: [Range],
-) -> List<(Range, Int)> {
+fn plain_still_costs(gym: Gym, sources: [Arrival], goals: [Range]) -> List<(Range, Int)> {
+  Gym { loaded, motion, costs, stills } = gym
   joins = joins_of(motion).group_by(join => join.from)
   var best = Map<(Spot, Bool), Int>(), due = Deque<(Spot, Bool, Int)>()
   for it in sources {
@@ -124,7 +118,7 @@ fn plain_still_costs(
   while due.pop_front() is some((spot, was_still, cost)) {
     if best.get((spot, was_still)) is some(known) and known <= cost { continue }
     best[(spot, was_still)] = cost
-    clip = clips[spot.clip]
+    clip = loaded.clips[spot.clip]
     if spot.frame < clip.length()
         and not clip.parts.any(part => part.start == spot.frame and part.exercise is not none) {
       is_still = has_frame(stills, spot.clip, spot.frame)
@@ -157,65 +151,35 @@ fn plays_any(stills: [Range], sources: [Arrival], arrival: Arrival) -> Bool {
 
 test "finds the cheapest ways that play a still frame, in turn with ways that needn't" (seed: u32) {
   var rng = random.new(seed)
-  captures =
-    random_clips(edit rng, scenes: 12, length: 7) + random_clips(edit rng, scenes: 4, length: 40)
-  clips = clips_of(captures)
-  stills = random_stills(edit rng, clips)
-  motion = graph_of(captures, blend_frames: 1 + rng.below(6))
-  costs = Costs {
-    frame_rate: [1, 5, 30][rng.below(3)],
-    max_distance: [2000, 1 << 40][rng.below(2)],
-  }
-
-  var search = Search.new(clips, motion, costs, stills)
-  var sources = List<Arrival>()
-  var exercise = 0
+  gym = random_gym(edit rng, longest_blend: 6)
+  var search = Search.new(gym), sources = List<Arrival>(), exercise = 0
   for _ in 0..8 {
     if rng.below(3) == 0 { exercise = rng.below(gyms.exercises.size) }
-    goals = recordings_of(clips, motion, gyms.exercises[exercise])
-    usual = plain_advance(clips, motion, costs, sources, goals)
+    goals = live_recordings(gym, gyms.exercises[exercise])
+    usual = plain_advance(gym, sources, goals)
     if rng.below(3) == 0 { expect search.advance(sources, goals) == usual }
 
     arrivals = search.advance(sources, goals, needs_still_frame: true)
-    expect arrivals.map(it => (it.recording, it.cost))
-      == plain_still_costs(clips, motion, costs, stills, sources, goals)
-    expect arrivals.all(it => plays_any(stills, sources, it))
+    expect arrivals.map(it => (it.recording, it.cost)) == plain_still_costs(gym, sources, goals)
+    expect arrivals.all(it => plays_any(gym.stills, sources, it))
 
     // A way that already has somewhere to wait is kept, whatever ties with it.
-    expect usual.all(it => arrivals.has(it) == plays_any(stills, sources, it))
-    sources = if arrivals.is_empty() {
-      goals.map(recording => Arrival { recording, cost: 100 * rng.below(20) })
-    } else {
-      arrivals
-    }
+    expect usual.all(it => arrivals.has(it) == plays_any(gym.stills, sources, it))
+    sources = if arrivals.is_empty() { random_starts(edit rng, goals, 20) } else { arrivals }
   }
 }
 
 // The sources' costs jump about, so that a survey sometimes serves again and sometimes doesn't.
 test "surveys find just the ways that a search without them does" (seed: u32) {
   var rng = random.new(seed)
-  captures =
-    random_clips(edit rng, scenes: 12, length: 7) + random_clips(edit rng, scenes: 4, length: 40)
-  clips = clips_of(captures)
-  stills = random_stills(edit rng, clips)
-  motion = graph_of(captures, blend_frames: 1 + rng.below(3))
-  costs = Costs {
-    frame_rate: [1, 5, 30][rng.below(3)],
-    max_distance: [2000, 1 << 40][rng.below(2)],
-  }
-
-  var patient = Search.new(clips, motion, costs, stills)
-  var hasty = Search.new(clips, motion, costs, stills)
+  gym = random_gym(edit rng, longest_blend: 3)
+  var patient = Search.new(gym), hasty = Search.new(gym)
   (patient.patience, hasty.patience) = (1 << 30, rng.below(3))
-  recorded = gyms.exercises.map(exercise => recordings_of(clips, motion, exercise))
+  recorded = gyms.exercises.map(exercise => live_recordings(gym, exercise))
   for _ in 0..12 {
     (goals, needs_still_frame) = (recorded[rng.below(2)], rng.below(2) == 0)
     spread = [1, 4, 100][rng.below(3)]
-    sources = (recorded[0] + recorded[2]).map(recording => Arrival {
-      recording,
-      cost: 100 * rng.below(spread),
-    })
-
+    sources = random_starts(edit rng, recorded[0] + recorded[2], spread)
     expect hasty.advance(sources, goals, needs_still_frame)
       == patient.advance(sources, goals, needs_still_frame)
   }
