@@ -111,9 +111,10 @@ pub fn graph_of(clips: [Capture], blend_frames: BlendFrames = 4) -> MotionGraph 
   MotionGraph.new(clips_of(clips), found, blend_frames)
 }
 
+// Its rig has 10 frames a second, so that a time in tenths of a second is that many frames.
 pub fn gym_of(captures: [Capture], stills: [Range] = [], blend_frames: BlendFrames = 4) -> Gym {
   Gym {
-    loaded: library_of(captures),
+    loaded: library_of(captures, rate: 10),
     motion: graph_of(captures, blend_frames),
     costs: Costs { frame_rate: 30, max_distance: 2000 },
     stills,

@@ -14,7 +14,7 @@ import ./motion_graph { Join, MotionGraph }
 import ./planner { Unplayable }
 import ./playback { Step, is_well_placed }
 import ./pose { Pose }
-import ./routine { Item, Tenths, written_out }
+import ./routine { Item, Session, Tenths, written_out }
 import ./rules { follows_rules, repetitions_played, waits_stay_put }
 import ./sequence { Range, Sequence, is_playable, repetitions_done }
 import ./smoothness { Smoothness }
@@ -90,12 +90,10 @@ fn plan_routine(
       and repetitions_done(result.0.clips, result.1.ranges) == written_out(items)
   }
 
-  repetitions = routine.repetitions(items, lead_in)
-  exercises = repetitions.map(it => it.exercise)
-  delays = repetitions.map(it => it.delay_frames(catalog.rig.frame_rate))
-  gym = Gym.load(catalog, smoothness, needs_stills: delays.any(it => it > 0))
+  session = Session.of(items, lead_in)
+  gym = Gym.load(catalog, smoothness, needs_stills: session.asks_for_time())
   var direct = DirectWays.new(gym.loaded, gym.stills, smoothness, gym.costs)
-  sequence = planner.plan(gym, exercises, delays, (sources, goals) => {
+  sequence = planner.plan(gym, session, (sources, goals) => {
     direct.advance(catalog, sources, goals)
   }) catch Unplayable(reason) {
     fail explain(reason, gym.loaded)
@@ -124,10 +122,7 @@ fn rehearse(folder: cli.File, items: [Item], lead_in: Tenths, options: JoinOptio
   // lead-in before the first.
   claim if succeeds {
     result.timing.describes(result.loaded.clips, result.steps)
-      and result.timing.keeps_time(
-        routine.repetitions(items, lead_in),
-        result.loaded.rig.frame_rate,
-      )
+      and result.timing.keeps_time(Session.of(items, lead_in), result.loaded.rig.frame_rate)
   }
 
   // Each blend keeps to the tolerance, and to the limit on dragging a planted foot, and has passed
@@ -154,7 +149,7 @@ fn rehearse(folder: cli.File, items: [Item], lead_in: Tenths, options: JoinOptio
   }
 
   timing = Timeline.of(loaded.clips, steps)
-  if not timing.check(routine.repetitions(items, lead_in), loaded.rig.frame_rate) {
+  if not timing.check(Session.of(items, lead_in), loaded.rig.frame_rate) {
     panic("the planned lead-in, rests and pauses are as long as was asked for")
   }
 
@@ -244,12 +239,12 @@ fn print_timeline(folder: cli.File, items: [Item], lead_in: Tenths, options: Joi
       asked == items
         and lead == lead_in
         and chosen == options
-        and io.printed() == timeline_text(done.timing.rows(routine.repetitions(items, lead_in)))
+        and io.printed() == timeline_text(done.timing.rows(Session.of(items, lead_in).repetitions))
     }
   }
 
   Performance { timing, .. } = rehearse(folder, items, lead_in, options)
-  write_rows(timing.rows(routine.repetitions(items, lead_in)))
+  write_rows(timing.rows(Session.of(items, lead_in).repetitions))
 }
 
 spec fn timeline_text(rows: [Row]) -> [u8] {

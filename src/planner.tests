@@ -1,13 +1,27 @@
 import random
 import ./arrivals { Arrival, Hop }
-import ./clip { Capture, Part }
+import ./clip { Capture, Clip, Part }
 import ./figures { clip_of, clips_of, exercise_clip, frames_of, repetition, still }
 import ./gyms { gym_of, has_frame, joins_of, random_clips, random_stills }
 import ./motion_graph { Spot }
+import ./routine { Repetition, Tenths }
+import ./sequence { Wait }
+
+// `delays` has an item for each repetition. In these libraries, times are in frames.
+fn session_of(exercises: [Text], delays: [Size], lead_in: Tenths = 0) -> Session {
+  repetitions = List.filled_by(exercises.size, i => Repetition {
+    exercise: exercises[i],
+    set: 1,
+    number: i + 1,
+    delay: Tenths(delays[i]),
+  })
+
+  Session { lead_in, repetitions }
+}
 
 // With no direct ways.
-fn plan_by_joins(gym: Gym, exercises: [Text], delays: [Size]) -> Sequence {
-  plan(gym, exercises, delays, (_, _) => [])
+fn plan_by_joins(gym: Gym, exercises: [Text], delays: [Size], lead_in: Tenths = 0) -> Sequence {
+  plan(gym, session_of(exercises, delays, lead_in), (_, _) => [])
 }
 
 fn planned(clips: [Capture], exercises: [Text]) -> List<(Int, Int, Int)> {
@@ -100,7 +114,7 @@ test "a direct way is only taken if the kept joins can't play the routine, even 
   )
   hop = Hop { from: Spot { clip: 0, frame: 12 }, landing: Spot { clip: 2, frame: 6 } }
   (exercises, stills) = (["lunge", "squat", last].map(it => "{it}"), [stretch(1, 4, 6)])
-  found = plan(gym_of(clips, stills), exercises, [0, 1, 0], (_, goals) => {
+  found = plan(gym_of(clips, stills), session_of(exercises, [0, 1, 0]), (_, goals) => {
     expect goals == [stretch(2, 6, 10)]
     [Arrival { recording: goals[0], hops: [hop] }]
   })
@@ -108,18 +122,22 @@ test "a direct way is only taken if the kept joins can't play the routine, even 
   expect found.ranges == expected
 }
 
+fn planned_lead_in(clips: [Capture], lead_in: Tenths, stills: [Range]) -> Sequence {
+  plan_by_joins(gym_of(clips, stills), ["squat"], [0], lead_in)
+}
+
 test "a lead-in starts earlier in the clip, and the coach waits for what the clip lacks" {
   (clips, stills) = ([exercise_clip("squat")], [stretch(0, 2, 6)])
-  expect planned_squats(clips, [4], stills).ranges == [stretch(0, 2, 10)]
-  expect planned_squats(clips, [6], stills).ranges == [stretch(0, 0, 10)]
+  expect planned_lead_in(clips, 4, stills).ranges == [stretch(0, 2, 10)]
+  expect planned_lead_in(clips, 6, stills).ranges == [stretch(0, 0, 10)]
 
-  found = planned_squats(clips, [7], stills)
+  found = planned_lead_in(clips, 7, stills)
   expect found.ranges == [stretch(0, 0, 3), stretch(0, 3, 10)]
   expect found.waits == Map.of_pairs([(1, Wait { stretch: stills[0], frames: 1 })])
 }
 
 test "a lead-in with no still frame is just shorter" {
-  found = planned_squats([exercise_clip("squat")], [50], [stretch(0, 10, 16)])
+  found = planned_lead_in([exercise_clip("squat")], 50, [stretch(0, 10, 16)])
   expect found.ranges == [stretch(0, 0, 10)] and found.waits.is_empty()
 }
 
@@ -127,7 +145,7 @@ test "a lead-in plays a protected part whole or not at all, and never another re
   parts = [repetition("lunge", 2, 4), Part { start: 6, end: 9 }, repetition("squat", 11, 14)]
   clips = [clip_of("mixed", still(30), parts), exercise_clip("reach")]
   (asked, start) = each((2, 9), (3, 9), (4, 9), (5, 6), (7, 4), (8, 4), (9, 4), (50, 4))
-  expect planned_squats(clips, [asked], []).ranges == [stretch(0, start, 14)]
+  expect planned_lead_in(clips, asked, []).ranges == [stretch(0, start, 14)]
 }
 
 // It's at a frame with some repetitions done, and may have played a still frame since the last.
@@ -284,13 +302,13 @@ fn plain_lead_in_start(clip: Clip, end: Int, frames: Int) -> Int {
 test "a lead-in is as long as it can be, and changes nothing else" (seed: u32) {
   var rng = random.new(seed)
   (gym, exercises) = random_routine(edit rng, longest: 3) else return
-  rests = List.filled_by(exercises.size - 1, _ => Size(rng.below(2) * rng.below(16)))
-  asked: Size = each(1, 4, 9, 16, 100)
+  delays = [Size(0)] + List.filled_by(exercises.size - 1, _ => Size(rng.below(2) * rng.below(16)))
+  asked: Tenths = each(1, 4, 9, 16, 100)
 
   // As in main, there are no still stretches unless something asks for time.
-  bare = Gym { ..gym, stills: if rests.any(it => it > 0) { gym.stills } else { [] } }
-  without = plan_by_joins(bare, exercises, [Size(0)] + rests) catch failure {
-    expect plan_by_joins(gym, exercises, [asked] + rests) fails failure
+  bare = Gym { ..gym, stills: if delays.any(it => it > 0) { gym.stills } else { [] } }
+  without = plan_by_joins(bare, exercises, delays) catch failure {
+    expect plan_by_joins(gym, exercises, delays, asked) fails failure
     return
   }
 
@@ -308,6 +326,6 @@ test "a lead-in is as long as it can be, and changes nothing else" (seed: u32) {
     break
   }
 
-  found = plan_by_joins(gym, exercises, [asked] + rests)
+  found = plan_by_joins(gym, exercises, delays, asked)
   expect found.ranges == ranges and found.waits == waits
 }

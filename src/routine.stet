@@ -16,8 +16,12 @@ pub data Item {
 }
 
 // Sets count from 1 in each item, and `number` counts from 1 in each set. `delay` is the rest or
-// the pause that's asked for before it, or for the routine's first, the lead-in.
+// the pause that's asked for before it, which is the least time since the one before.
 pub data Repetition { exercise: Text, set: Size, number: Size, delay: Tenths }
+
+// A routine that's written out. `lead_in` is the most time to show before the first repetition,
+// which follows no other and so has no delay.
+pub data Session { lead_in: Tenths, repetitions: List<Repetition> }
 
 pub table Problem | message: Str {
   bad_count       | "must be EXERCISE:COUNT or EXERCISE:SETSxCOUNT, with 1 to 65535 repetitions in all"
@@ -90,12 +94,24 @@ pub fn parse_time(text: Str) -> Tenths? {
   Tenths.of(10 * Int(seconds) + try tenth.parse_digits(10))
 }
 
-// Each of the routine's repetitions, in order.
-pub fn repetitions(routine: [Item], lead_in: Tenths = 0) -> List<Repetition> {
-  claim result.map(it => it.exercise) == written_out(routine)
-  claim if result.first() is some(first) { first.delay == lead_in }
+pub fn Session.of(routine: [Item], lead_in: Tenths) -> Session {
+  claim result.exercises() == written_out(routine) and result.lead_in == lead_in
 
-  var found = List<Repetition>(), rest_before = lead_in
+  Session { lead_in, repetitions: repetitions(routine) }
+}
+
+// The exercise of each repetition, in order.
+pub fn Session.exercises(self) -> List<Text> { @repetitions.map(it => it.exercise) }
+
+// Whether the coach may have to wait at some point.
+pub fn Session.asks_for_time(self) -> Bool { @lead_in > 0 or @repetitions.any(it => it.delay > 0) }
+
+// Each of the routine's repetitions, in order.
+fn repetitions(routine: [Item]) -> List<Repetition> {
+  claim result.map(it => it.exercise) == written_out(routine)
+  claim if result.first() is some(first) { first.delay == 0 }
+
+  var found = List<Repetition>(), rest_before: Tenths = 0
   for item in routine {
     found.append(
       List.filled_by(Int(item.sets) * item.count, at => item.repetition(at, rest_before))
@@ -115,11 +131,11 @@ fn Item.repetition(self, at: Size, rest_before: Tenths) -> Repetition {
 
 pub fn Repetition.follows_rest(self) -> Bool { @number == 1 and @delay > 0 }
 
-// The delay, rounded up to whole frames.
-pub fn Repetition.delay_frames(self, rate: FrameRate) -> Size {
-  claim 10 * (result - 1) < @delay * rate <= 10 * result
+// A time, rounded up to whole frames.
+pub fn frames_for(time: Tenths, rate: FrameRate) -> Size {
+  claim 10 * (result - 1) < time * rate <= 10 * result
 
-  (@delay * rate).ceil_div(10)
+  (time * rate).ceil_div(10)
 }
 
 // The exercise of each repetition, in order.

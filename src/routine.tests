@@ -45,12 +45,13 @@ test "pauses come within a set, and a rest follows each set unless an item repla
   expect delays_in("a:1,rest=3 rest=0 b:2,pause=2") == [0, 0, 20]
 }
 
-test "the lead-in only comes before the routine's first repetition" {
-  expect repetitions(parsed("a:2x2,rest=3 a:1"), lead_in: 7).map(it => Int(it.delay))
-    == [7, 0, 30, 0, 30]
+test "the lead-in is kept apart from the delays, so the first repetition follows no rest" {
+  session = Session.of(parsed("a:2x2,rest=3 a:1"), lead_in: 7)
+  expect session.lead_in == 7 and session.repetitions.map(it => Int(it.delay)) == [0, 0, 30, 0, 30]
+  expect session.repetitions.map(it => it.follows_rest()) == [false, false, true, false, true]
 }
 
 test "a delay is rounded up to whole frames" {
-  expect repetitions(parsed("a:2x2,pause=1.1,rest=0.5")).map(it => Int(it.delay_frames(12)))
+  expect repetitions(parsed("a:2x2,pause=1.1,rest=0.5")).map(it => Int(frames_for(it.delay, 12)))
     == [0, 14, 6, 14]
 }

@@ -3,7 +3,7 @@ import csv
 import ./body { FrameRate }
 import ./clip { Clip, Part }
 import ./playback { Step }
-import ./routine { Repetition }
+import ./routine { Repetition, Session, Tenths, frames_for }
 import ./sequence { Range }
 
 // The frames from `start` up to `end`, which is left out.
@@ -86,48 +86,76 @@ spec fn times_in(parts: [Part], range: Range, from: Int) -> [Times] {
   earlier + [Times { start: from + last.start - range.start, end: from + last.end - range.start }]
 }
 
-// It runs from the lead-in to the last repetition. The time between two repetitions is never less
-// than was asked for, and the lead-in is never more, apart from rounding up to a frame. Wherever
-// the coach waits, the time is just what was asked for.
-pub spec fn Timeline.keeps_time(self, repetitions: [Repetition], rate: FrameRate) -> Bool {
-  @periods.size == repetitions.size
+// It runs from the lead-in to the last repetition, and all of its waits come before that.
+pub spec fn Timeline.keeps_time(self, session: Session, rate: FrameRate) -> Bool {
+  @periods.size == session.repetitions.size
     and @periods.last()?.end == @length
-    and @frames_before(0) >= 0
-    and 10 * (@frames_before(0) - 1) < repetitions[0].delay * rate
-    and (every i in 1..@periods.size { 10 * @frames_before(i) >= repetitions[i].delay * rate })
-    and every i in @waits {
-      i < @periods.size
-        and 10 * (@frames_before(i) - 1) < repetitions[i].delay * rate <= 10 * @frames_before(i)
-    }
+    and (every i in @waits { i < @periods.size })
+    and @keeps_lead_in(session.lead_in, rate)
+    and every i in 1..@periods.size { @keeps_delay(i, session.repetitions[i].delay, rate) }
+}
+
+// The lead-in is never longer than was asked for, apart from rounding up to a frame. If the coach
+// waits in it, it's no shorter either.
+spec fn Timeline.keeps_lead_in(self, asked: Tenths, rate: FrameRate) -> Bool {
+  first = @periods.first() else return false
+  first.start >= 0
+    and 10 * (first.start - 1) < asked * rate
+    and (not @waits.has(0) or asked * rate <= 10 * first.start)
+}
+
+// The time between two repetitions is never less than was asked for. If the coach waits there, it's
+// no more either, apart from rounding up to a frame.
+spec fn Timeline.keeps_delay(self, i: Int, asked: Tenths, rate: FrameRate) -> Bool {
+  require 1 <= i < @periods.size
+
+  asked * rate <= 10 * @frames_before(i)
+    and (not @waits.has(i) or 10 * (@frames_before(i) - 1) < asked * rate)
 }
 
 spec fn Timeline.frames_before(self, i: Int) -> Int {
-  require 0 <= i < @periods.size
+  require 1 <= i < @periods.size
 
-  if i == 0 { @periods[0].start } else { @periods[i].start - @periods[i - 1].end }
+  @periods[i].start - @periods[i - 1].end
 }
 
-pub fn Timeline.check(self, repetitions: [Repetition], rate: FrameRate) -> Bool {
-  claim result == @keeps_time(repetitions, rate)
+pub fn Timeline.check(self, session: Session, rate: FrameRate) -> Bool {
+  claim result == @keeps_time(session, rate)
 
-  if @periods.size != repetitions.size { return false }
-  if @periods.last()?.end != @length { return false }
-  if not (0 <= @periods[0].start <= repetitions[0].delay_frames(rate)) { return false }
+  @periods.size == session.repetitions.size
+    and @periods.last()?.end == @length
+    and @waits.all(i => i < @periods.size)
+    and @check_lead_in(session.lead_in, rate)
+    and @check_delays(session.repetitions, rate)
+}
+
+fn Timeline.check_lead_in(self, asked: Tenths, rate: FrameRate) -> Bool {
+  claim result == @keeps_lead_in(asked, rate)
+
+  first = @periods.first() else return false
+  most = frames_for(asked, rate)
+  if @waits.has(0) { first.start == most } else { 0 <= first.start <= most }
+}
+
+fn Timeline.check_delays(self, repetitions: [Repetition], rate: FrameRate) -> Bool {
+  require repetitions.size == @periods.size
+  claim result == every i in 1..@periods.size { @keeps_delay(i, repetitions[i].delay, rate) }
+
   for i in 1..@periods.size {
     if @time_to_spare(i, repetitions[i], rate) < 0 { return false }
   }
 
-  @waits.all(i => i < @periods.size and @time_to_spare(i, repetitions[i], rate) == 0)
+  @waits.all(i => not (1 <= i < @periods.size) or @time_to_spare(i, repetitions[i], rate) == 0)
 }
 
 fn Timeline.time_to_spare(self, i: Size, repetition: Repetition, rate: FrameRate) -> Int {
   way = @way_to(i)
-  way.end - way.start - repetition.delay_frames(rate)
+  way.end - way.start - frames_for(repetition.delay, rate)
 }
 
-// The frames that lead up to a repetition, from the one before it or from the start.
+// The frames that lead up to a repetition from the one before it.
 fn Timeline.way_to(self, i: Size) -> Period {
-  Period { start: if i == 0 { 0 } else { @periods[i - 1].end }, end: @periods[i].start }
+  Period { start: @periods[i - 1].end, end: @periods[i].start }
 }
 
 pub type Kind = repetition | lead_in | rest | gap
@@ -162,11 +190,21 @@ pub fn Timeline.rows(self, repetitions: [Repetition]) -> List<Row> {
   }
 
   var rows = List<Row>()
-  for i, repetition in repetitions {
-    way = @way_to(i)
+  first = @periods.first() else return rows
+  if first.start > 0 {
+    lead_in = Period { start: 0, end: first.start }
+    rows.push(Row { period: lead_in, kind: :lead_in, repetition: repetitions[0] })
+  }
+
+  rows.push(Row { period: first, kind: :repetition, repetition: repetitions[0] })
+  for i in 1..repetitions.size {
+    (way, repetition) = (@way_to(i), repetitions[i])
     if way.start < way.end {
-      kind: Kind = if i == 0 { :lead_in } else if repetition.follows_rest() { :rest } else { :gap }
-      rows.push(Row { period: way, kind, repetition })
+      rows.push(Row {
+        period: way,
+        kind: if repetition.follows_rest() { :rest } else { :gap },
+        repetition,
+      })
     }
 
     rows.push(Row { period: @periods[i], kind: :repetition, repetition })

@@ -1,7 +1,6 @@
 import ./figures { clip_of, clips_of, repetition, still }
 import ./placement { Placement }
 import ./playback { Placed, Waiting }
-import ./routine { Tenths }
 
 fn placed(start: Size, end: Size) -> Placed {
   Placed { range: Range { clip: 0, start, end }, placement: Placement {} }
@@ -19,7 +18,7 @@ fn timeline_of(steps: [Step]) -> Timeline {
 }
 
 fn lines_of(timeline: Timeline, words: [Text], lead_in: Tenths = 0) -> List<Text> {
-  rows = timeline.rows(routine.repetitions(routine.parse(words), lead_in))
+  rows = timeline.rows(Session.of(routine.parse(words), lead_in).repetitions)
   rows.map(row => "{row.line().trim_end()}")
 }
 
@@ -59,7 +58,7 @@ test "an exercise's name is quoted where CSV needs that" {
 }
 
 fn is_on_time(steps: [Step], words: [Text], lead_in: Tenths = 0) -> Bool {
-  timeline_of(steps).check(routine.repetitions(routine.parse(words), lead_in), 10)
+  timeline_of(steps).check(Session.of(routine.parse(words), lead_in), 10)
 }
 
 test "a way may be longer than was asked for, but not shorter" {
