@@ -3,11 +3,9 @@
 // It takes a repetition at a time. One search starts from the end of every recording of the last
 // one, and finds the best way to each recording of the next.
 import ./arrivals { Arrival }
-import ./clip { Clip }
 import ./gym { Gym }
 import ./layout { lay_out }
-import ./motion_graph { MotionGraph }
-import ./routine { Session, Tenths }
+import ./routine { Repetition, Session }
 import ./search { Search }
 import ./sequence { Range, Sequence, is_playable, repetitions_done }
 
@@ -34,75 +32,108 @@ pub fn plan<E>(
       and repetitions_done(gym.loaded.clips, result.ranges) == session.exercises()
   }
 
-  (clips, blend_frames) = (gym.loaded.clips[..], gym.motion.blend_frames)
-  (exercises, delays) = (session.exercises(), session.repetitions.map(it => it.delay))
-  recordings = live_recordings(clips, gym.motion)
-  for exercise in exercises {
-    if not recordings.has(exercise) { fail Unplayable.unknown_exercise(exercise) }
-  }
-
-  var search = Search.new(gym)
-  var stages = stages_of(edit search, recordings, exercises, delays, (_, _) => [])
-  if stages.size < exercises.size and delays[1..stages.size + 1].any(it => it > 0) {
-    stages = stages_of(edit search, recordings, exercises, delays, direct)
-  }
-
-  done = stages.size
-  if exercises.get(done) is some(exercise) {
-    goals = recordings[exercise]
-    if goals.is_empty() { fail Unplayable.dead_end(exercise) }
-    sources = stages[done - 1]
-    (from, leaving) = (exercises[done - 1], sources[0].recording)
-    gap = Gap { from, to: exercise, done, leaving, entering: goals[0] }
-    if delays[done] > 0 and not search.advance(sources, goals).is_empty() {
-      fail Unplayable.no_place_to_wait(gap)
-    }
-
-    fail Unplayable.missing_transition(gap)
-  }
-
-  (ranges, waits) = lay_out(gym, session, cheapest_route(stages))
-  Sequence.checked(clips, ranges, blend_frames, exercises, waits)
+  (ranges, waits) = lay_out(gym, session, find_route(gym, session.repetitions, direct))
+  Sequence.checked(gym.loaded.clips, ranges, gym.motion.blend_frames, session.exercises(), waits)
     else panic("the planned sequence follows the rules")
 }
 
-// The arrivals for each repetition, up to the first that has none. After a rest or a pause,
-// `direct` is asked for the recordings that the kept joins don't lead to.
-fn stages_of<E>(
-  edit search: Search,
-  recordings: Map<Text, List<Range>>,
-  exercises: [Text],
-  delays: [Tenths],
+// The ways to have got as far as one repetition, with an arrival for each of its recordings that
+// can be reached. It's never empty.
+type Stage = List<Arrival>
+
+// By exercise, the recordings that may be played.
+type Goals = Map<Text, List<Range>>
+
+// Returns an arrival for each repetition.
+fn find_route<E>(
+  gym: Gym,
+  repetitions: [Repetition],
   direct: fn([Arrival], [Range]) -> List<Arrival> fails E,
-) -> List<List<Arrival>> {
-  var stages = List<List<Arrival>>()
-  for done, exercise in exercises {
-    goals = recordings[exercise]
-    var arrivals = if done == 0 {
-      goals.map(recording => Arrival { recording })
-    } else {
-      search.advance(stages[done - 1], goals, needs_still_frame: delays[done] > 0)
-    }
+) -> List<Arrival> {
+  goals = live_recordings(gym)
+  for it in repetitions {
+    if not goals.has(it.exercise) { fail Unplayable.unknown_exercise(it.exercise) }
+  }
 
-    if delays[done] > 0 and arrivals.size < goals.size {
-      reached = Set.of(arrivals.map(it => it.recording))
-      arrivals.append(direct(stages[done - 1], goals.filter(goal => not reached.has(goal))))
-    }
+  var search = Search.new(gym)
+  var stages = stages_of(goals, repetitions, (sources, next) => {
+    search.advance(sources, goals[next.exercise], needs_still_frame: next.has_delay())
+  })
 
-    if arrivals.is_empty() { break }
+  if stages.size < repetitions.size and direct_ways_may_help(repetitions, failed: stages.size) {
+    stages = stages_of(goals, repetitions, (sources, next) => {
+      wanted = goals[next.exercise]
+      found = search.advance(sources, wanted, needs_still_frame: next.has_delay())
+      if not next.has_delay() or found.size == wanted.size { return found }
+      found + direct(sources, not_reached(wanted, found))
+    })
+  }
+
+  if stages.size < repetitions.size { fail why_stuck(edit search, goals, repetitions, stages) }
+  cheapest_route(stages)
+}
+
+// A stage for each repetition, up to the first that can't be reached. Any recording of the first
+// will do, and `advance` finds the ways from a stage to the next repetition.
+fn stages_of<E>(
+  goals: Goals,
+  repetitions: [Repetition],
+  advance: fn([Arrival], Repetition) -> List<Arrival> fails E,
+) -> List<Stage> {
+  var stages = List<Stage>()
+  var arrivals = goals[repetitions[0].exercise].map(recording => Arrival { recording })
+  while not arrivals.is_empty() {
     stages.push(arrivals)
+    next = repetitions.get(stages.size) else break
+    arrivals = advance(stages[stages.size - 1], next)
   }
 
   stages
 }
 
+// Only a rest or a pause may take a direct way. One that comes before the repetition that failed
+// counts too, since it may reach another recording, from which the kept joins do lead on.
+fn direct_ways_may_help(repetitions: [Repetition], failed: Size) -> Bool {
+  repetitions[..failed + 1].any(it => it.has_delay())
+}
+
+fn not_reached(recordings: [Range], arrivals: [Arrival]) -> List<Range> {
+  reached = Set.of(arrivals.map(it => it.recording))
+  recordings.filter(recording => not reached.has(recording))
+}
+
+// Why the repetition after the last stage can't be played.
+fn why_stuck(
+  edit search: Search,
+  goals: Goals,
+  repetitions: [Repetition],
+  stages: [Stage],
+) -> Unplayable {
+  done = stages.size
+  next = repetitions[done]
+  wanted = goals[next.exercise]
+  if wanted.is_empty() { return :dead_end(next.exercise) }
+
+  sources = stages[done - 1]
+  gap = Gap {
+    from: repetitions[done - 1].exercise,
+    to: next.exercise,
+    done,
+    leaving: sources[0].recording,
+    entering: wanted[0],
+  }
+
+  lacks_only_stillness = next.has_delay() and not search.advance(sources, wanted).is_empty()
+  if lacks_only_stillness { :no_place_to_wait(gap) } else { :missing_transition(gap) }
+}
+
 // For each exercise of the library, its repetitions that don't end in a dead end.
-fn live_recordings(clips: [Clip], motion: MotionGraph) -> Map<Text, List<Range>> {
-  var recordings = Map<Text, List<Range>>()
-  for index, clip in clips {
+fn live_recordings(gym: Gym) -> Goals {
+  var recordings = Goals()
+  for index, clip in gym.loaded.clips {
     for part in clip.parts {
       edit live = recordings.get_or_insert(part.exercise else continue, [])
-      if not motion.is_dead_end(index, part.end) {
+      if not gym.motion.is_dead_end(index, part.end) {
         live.push(Range { clip: index, start: part.start, end: part.end })
       }
     }
@@ -112,7 +143,7 @@ fn live_recordings(clips: [Clip], motion: MotionGraph) -> Map<Text, List<Range>>
 }
 
 // Follows the cheapest of the last arrivals back to the first repetition.
-fn cheapest_route(stages: [List<Arrival>]) -> List<Arrival> {
+fn cheapest_route(stages: [Stage]) -> List<Arrival> {
   last = stages[stages.size - 1]
   var at = last.find_min_by(arrival => arrival.cost) else panic("no stage is empty")
   var route = List<Arrival>()

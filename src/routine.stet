@@ -104,7 +104,9 @@ pub fn Session.of(routine: [Item], lead_in: Tenths) -> Session {
 pub fn Session.exercises(self) -> List<Text> { @repetitions.map(it => it.exercise) }
 
 // Whether the coach may have to wait at some point.
-pub fn Session.asks_for_time(self) -> Bool { @lead_in > 0 or @repetitions.any(it => it.delay > 0) }
+pub fn Session.asks_for_time(self) -> Bool {
+  @lead_in > 0 or @repetitions.any(it => it.has_delay())
+}
 
 // Each of the routine's repetitions, in order.
 fn repetitions(routine: [Item]) -> List<Repetition> {
@@ -129,7 +131,9 @@ fn Item.repetition(self, at: Size, rest_before: Tenths) -> Repetition {
   Repetition { exercise: @exercise, set, number, delay }
 }
 
-pub fn Repetition.follows_rest(self) -> Bool { @number == 1 and @delay > 0 }
+pub fn Repetition.has_delay(self) -> Bool { @delay > 0 }
+
+pub fn Repetition.follows_rest(self) -> Bool { @number == 1 and @has_delay() }
 
 // A time, rounded up to whole frames.
 pub fn frames_for(time: Tenths, rate: FrameRate) -> Size {
