@@ -115,7 +115,7 @@ test "the order of the joints makes no difference to a distance or a footprint" 
   recorded = recording_of(frames.map(frame => order.map(joint => frame[joint])))
   poses = [0, 1].map(at => shuffled.pose(recorded, at) else panic("the figure is of human size"))
   expect pose.distance(poses[0], poses[1]) == pose.distance(pose_at(frames, 0), pose_at(frames, 1))
-  expect shuffled.skeleton.footprint(poses[1], :both).values == [-100, 33, 100, 0]
+  expect shuffled.skeleton.footprint(poses[1], :both).values == [-110, 33, 110, 0]
 }
 
 // A figure that lies along z with its head a little raised, on the floor or on a couch. Its legs

@@ -17,17 +17,36 @@ pub fn rig(frame_rate: FrameRate = 30) -> Rig {
   Rig { skeleton: skeleton(), frame_rate, planted: Planted {} }
 }
 
-// The figure stands at the origin. `hand` and `left_foot` are how far those are raised, and `step`
-// is how far forward the left foot is.
-pub fn figure(hand: Int = 0, left_foot: Int = 0, step: Int = 0) -> Frame {
+// The figure stands at the origin. `hand` is how far that's raised, `step` is how far forward the
+// left foot is, and `lean` is the same for the head. The rest are heights.
+pub fn figure(
+  hand: Int = 0,
+  left_foot: Int = 0,
+  step: Int = 0,
+  right_foot: Int = 0,
+  head: Int = 1700,
+  hips: Int = 900,
+  lean: Int = 0,
+) -> Frame {
   [
-    vec3(0.0, 1700.0, 0.0),
-    vec3(-100.0, 900.0, 0.0),
-    vec3(100.0, 900.0, 0.0),
-    vec3(-100.0, F64(left_foot), F64(step)),
-    vec3(100.0, 0.0, 0.0),
+    vec3(0.0, F64(head), F64(lean)),
+    vec3(-100.0, F64(hips), 0.0),
+    vec3(100.0, F64(hips), 0.0),
+    vec3(-110.0, F64(left_foot), F64(step)),
+    vec3(110.0, F64(right_foot), 0.0),
     vec3(250.0, F64(800 + hand), 50.0),
   ]
+}
+
+// The figure with just the five joints that a library has to have, as the owner's cases draw it.
+pub fn person(
+  head: Int = 1700,
+  hips: Int = 900,
+  lean: Int = 0,
+  left_foot: Int = 20,
+  right_foot: Int = 20,
+) -> Frame {
+  copy figure(0, left_foot, 0, right_foot, head, hips, lean)[..5]
 }
 
 pub fn repetition(exercise: Str, start: Size, end: Size) -> Part { Part { start, end, exercise } }

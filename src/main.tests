@@ -4,12 +4,30 @@ import vectors { vec3 }
 import server/scenarios { CommandResult, run_command, write_file }
 import ./clip { Clip }
 import ./clip_file
-import ./figures { clips_of, exercise_clip, figure, frames_of, joint_names, rig, still }
+import ./commands/takes { elsewhere, one_squat, squat_from, standing }
+import ./figures { person, clips_of, exercise_clip, figure, frames_of, joint_names, rig, still }
 import ./gyms { crossings_of, drifting_takes, joins_of, random_clips }
 import ./placement { Placement }
 import ./plain_ways { plain_direct_hops }
 import ./recording { Frame }
 import ./stillness { still_stretches }
+
+// Runs a command line on a machine that has these files, by their names, in the folder gym.
+pub fn run_with_files(files: Map<Text, Text>, line: Str) -> CommandResult {
+  var result = CommandResult {}
+  scenarios.run(main, autostart: false, () => {
+    for name, text in files { write_file("gym/{name}", text) }
+    result = run_command(line)
+  })
+
+  result
+}
+
+pub fn printed(lines: [Text]) -> CommandResult { CommandResult { stdout: lines.join("\n") + "\n" } }
+
+pub fn refusal(message: Str, exit_code: u8 = 2) -> CommandResult {
+  CommandResult { exit_code, stderr: "smooth-joins: {message}\n" }
+}
 
 fn write_clip(name: Str, frames: [Frame]) {
   rows = frames.map(frame => clip_file.row(frame))
@@ -27,50 +45,6 @@ fn with_gym(scene: fn()) {
     write_clip("held", [figure(hand: 10)])
     write_manifest(`{"name":"up","protected":[{"start":0,"end":1}]},{"name":"held"}`)
     scene()
-  })
-}
-
-fn refusal(message: Str, exit_code: u8 = 2) -> CommandResult {
-  CommandResult { exit_code, stderr: "smooth-joins: {message}\n" }
-}
-
-test "distances has a row for each frame of the first clip" with scenarios {
-  with_gym(() => {
-    expect run_command("distances gym up held") == CommandResult { stdout: "1000\n900\n" }
-    expect run_command("distances gym held up") == CommandResult { stdout: "1000,900\n" }
-    expect run_command("distances gym up down") == refusal("the library has no clip named down")
-  })
-}
-
-table BadClips | clips: Str                                        | message: Str {
-  twice        | `{"name":"up"},{"name":"up"}`                     | "library.json: the clip up is listed twice"
-  outside      | `{"name":"../up"}`                                | "library.json: ../up.csv isn't inside the library's folder"
-  absent       | `{"name":"down"}`                                 | `"gym/down.csv": no such file or folder`
-  misspelled   | `{"name":"up","protect":[]}`                      | `library.json: "clips[0]": line 1: protect isn't allowed here. Did you mean protected?`
-  too_long     | `{"name":"up","protected":[{"start":1,"end":3}]}` | "up.csv: the part 1..3 is empty, or goes past the last frame"
-}
-
-test "a mistake in the list of clips is named" with scenarios {
-  bad = each(BadClips.all)
-  with_gym(() => {
-    write_manifest(bad.clips)
-    expect run_command("distances gym up up") == refusal(bad.message)
-  })
-}
-
-test "a mistake in the joints or in a clip's file is named" with scenarios {
-  with_gym(() => {
-    write_file("gym/up.csv", clip_file.header(joint_names) + "1,2\n")
-    expect run_command("distances gym up up")
-      == refusal("up.csv: a row has a different number of cells than the header, on line 2")
-    write_manifest(`{"name":"held"}`, joint_names + ["knee"])
-    expect run_command("distances gym held held") == refusal("held.csv: there's no column knee.x")
-    write_manifest(`{"name":"held"}`, joint_names + ["hand"])
-    expect run_command("distances gym held held")
-      == refusal("library.json: the joint hand is listed twice")
-    write_manifest(`{"name":"held"}`, joint_names[1..])
-    expect run_command("distances gym held held")
-      == refusal("library.json: the joints have to include head")
   })
 }
 
@@ -92,23 +66,6 @@ fn manifest_entry(name: Str) -> Text {
   `{"name":"NAME","repetitions":[{"exercise":"NAME","start":6,"end":10}]}`.replace("NAME", name)
 }
 
-test "joins lists the kept joins" with scenarios {
-  with_exercises(() => {
-    expect run_command("joins gym --blend 5 --tolerance 4").stdout == """
-      from_clip,from_frame,to_clip,to_frame,frames,distance
-      squat,11,squat,0,5,0
-      lunge,11,lunge,0,5,0
-      bridge,11,bridge,0,5,0
-
-      """
-
-    // One joint of six is 10 mm out, which is just over 4 mm as a root mean square.
-    expect run_command("joins gym --blend 5 --tolerance 5").stdout
-      .contains("squat,11,lunge,0,5,100\n")
-    expect run_command("joins gym --blend 0").exit_code == 2
-  })
-}
-
 // The parts are listed from last to first.
 fn entry_of(clip: Clip) -> Text {
   var repetitions = List<Text>(), protected = List<Text>()
@@ -123,23 +80,6 @@ fn entry_of(clip: Clip) -> Text {
 
   "\{\"name\":\"{clip.name}\",\"repetitions\":[{repetitions.join(",")}],"
     + "\"protected\":[{protected.join(",")}]}"
-}
-
-test "joins prints the whole graph of a library that's read from files" (seed: u32) with scenarios {
-  var rng = random.new(seed)
-  captures = random_clips(edit rng, scenes: 12, length: 7)
-  smoothness = Smoothness { blend_frames: 2, max_distance: 20 * 20 * 6, max_slide: 15 }
-  motion = MotionGraph.new(clips_of(captures), crossings_of(captures, smoothness), 2)
-  expected = joins_of(motion).map(it => {
-    "clip{it.from.clip},{it.from.frame},clip{it.to.clip},{it.to.frame},2,{it.distance}\n"
-  })
-
-  with_gym(() => {
-    for capture in captures { write_clip(capture.clip.name, frames_of(capture.frames)) }
-    write_manifest(captures.map(capture => entry_of(capture.clip)).join(","))
-    printed = run_command("joins gym --blend 2 --tolerance 20")
-    expect printed.exit_code == 0 and printed.stdout.cut('\n').1 == expected.join("")
-  })
 }
 
 test "plan prints a step on each line" with scenarios {
@@ -349,21 +289,6 @@ test "of two recordings, the one with the smoother blend is played" with scenari
   })
 }
 
-// The rest of these have the cases that came with rests and lead-ins. Their figure has no hand.
-fn person(head: Int = 1700, hips: Int = 900, lean: Int = 0, right_foot: Int = 20) -> Frame {
-  [
-    vec3(0.0, F64(head), F64(lean)),
-    vec3(-100.0, F64(hips), 0.0),
-    vec3(100.0, F64(hips), 0.0),
-    vec3(-110.0, 20.0, 0.0),
-    vec3(110.0, F64(right_foot), 0.0),
-  ]
-}
-
-fn standing(frames: Size) -> List<Frame> { List.filled(frames, person()) }
-
-fn one_squat() -> List<Frame> { [person(), person(1300, 550), person(1300, 550), person()] }
-
 fn person_text(frames: [Frame]) -> Text {
   clip_file.header(joint_names[..5]) + clip_file.rows(frames)
 }
@@ -375,8 +300,6 @@ fn with_people(rate: Int, entries: Str, clips: [(Text, List<Frame>)], scene: fn(
     scene()
   })
 }
-
-fn printed(lines: [Text]) -> CommandResult { CommandResult { stdout: lines.join("\n") + "\n" } }
 
 test "the timeline has sets, pauses and rests, and a rest can't come last" with scenarios {
   clips: List<(Text, List<Frame>)> = [("squat", standing(6) + one_squat() + standing(6))]
@@ -753,42 +676,9 @@ test "a lead-in is written like a rest, and 0 is the same as none" with scenario
   })
 }
 
-// The frames as they'd be recorded a quarter turn round, and some way off.
-fn elsewhere(frames: [Frame]) -> List<Frame> {
-  spot = Placement { cos: 0.0, sin: 1.0, x: 1000.0, z: 2000.0 }
-  frames.map(frame => frame.map(point => spot.apply(point)))
-}
-
-test "distances count position and speed, wherever a clip was recorded" with scenarios {
-  sinking = [person(1700), person(1690), person(1670)]
-  clips: List<(Text, List<Frame>)> = [("a", sinking), ("b", elsewhere(sinking[..2]))]
-  with_people(10, `{"name":"a"},{"name":"b"}`, clips, () => {
-    expect run_command("distances gym a b") == printed(["0,100", "125,25", "1000,500"])
-  })
-}
-
-// A squat that starts and ends in `pose`, with `margin` more frames of that on each side.
-fn squat_from(pose: Frame, margin: Size) -> List<Frame> {
-  List.filled(margin + 1, pose) + one_squat()[1..3] + List.filled(margin + 1, pose)
-}
-
 fn with_short_squats(b: [Frame], scene: fn()) {
   entries = ["a", "b"].map(it => manifest_entry(it).replace(`:6,"end":10`, `:2,"end":6`))
   with_people(10, entries.join(","), [("a", squat_from(person(), 2)), ("b", b)], scene)
-}
-
-test "joins lists each direction of a crossing, unless it leads to a dead end" with scenarios {
-  with_short_squats(squat_from(person(1690), 2), () => {
-    expect run_command("joins gym --blend 2 --tolerance 5") == printed([
-      "from_clip,from_frame,to_clip,to_frame,frames,distance",
-      "a,0,b,0,2,100",
-      "a,6,a,0,2,0",
-      "a,6,b,0,2,100",
-      "b,0,a,0,2,100",
-      "b,6,a,0,2,100",
-      "b,6,b,0,2,0",
-    ])
-  })
 }
 
 test "render brings a clip that was recorded elsewhere to the coach" with scenarios {
@@ -860,11 +750,5 @@ test "a lead-in that would start in a protected part starts at its end" with sce
       `{"type":"wait","range":{"clip":"a","start":6,"end":12,"turn":0,"x":0,"z":0},"after":6,"frames":2}`,
       `{"type":"play","range":{"clip":"a","start":7,"end":16,"turn":0,"x":0,"z":0},"repetitions":["a"]}`,
     ])
-  })
-}
-
-test "parts that overlap are named" with scenarios {
-  with_protected_up_to(13, () => {
-    expect run_command("plan gym a:1") == refusal("a.csv: the parts 2..13 and 12..16 overlap")
   })
 }
