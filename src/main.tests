@@ -4,7 +4,7 @@ import vectors { vec3 }
 import server/scenarios { CommandResult, run_command, write_file }
 import ./clip { Clip }
 import ./clip_file
-import ./commands/takes { elsewhere, one_squat, squat_from, standing }
+import ./commands/takes { elsewhere, on_back, one_squat, rest_between_takes, squat_from, standing }
 import ./figures { person, clips_of, exercise_clip, figure, frames_of, joint_names, rig, still }
 import ./gyms { crossings_of, drifting_takes, joins_of, random_clips }
 import ./placement { Placement }
@@ -48,20 +48,6 @@ fn with_gym(scene: fn()) {
   })
 }
 
-// The squat and the lunge start and end 10 mm apart, and the bridge is far from both.
-fn with_exercises(scene: fn()) {
-  with_gym(() => {
-    clips = [
-      exercise_clip("squat"),
-      exercise_clip("lunge", 10, 10),
-      exercise_clip("bridge", 300, 300),
-    ]
-    for clip in clips { write_clip(clip.clip.name, frames_of(clip.frames)) }
-    write_manifest(clips.map(clip => manifest_entry(clip.clip.name)).join(","))
-    scene()
-  })
-}
-
 fn manifest_entry(name: Str) -> Text {
   `{"name":"NAME","repetitions":[{"exercise":"NAME","start":6,"end":10}]}`.replace("NAME", name)
 }
@@ -82,77 +68,6 @@ fn entry_of(clip: Clip) -> Text {
     + "\"protected\":[{protected.join(",")}]}"
 }
 
-test "plan prints a step on each line" with scenarios {
-  with_exercises(() => {
-    expect run_command("plan gym squat:1 lunge:1 --blend 5") == CommandResult {
-      stdout: """
-        \{"type":"play","range":\{"clip":"squat","start":6,"end":11,"turn":0,"x":0,"z":0},"repetitions":["squat"]}
-        \{"type":"blend","from":\{"clip":"squat","start":11,"end":16,"turn":0,"x":0,"z":0},"to":\{"clip":"lunge","start":0,"end":5,"turn":0,"x":0,"z":0}}
-        \{"type":"play","range":\{"clip":"lunge","start":5,"end":10,"turn":0,"x":0,"z":0},"repetitions":["lunge"]}
-
-        """,
-    }
-  })
-}
-
-test "plan says why a routine can't be played, and prints none of it" with scenarios {
-  with_exercises(() => {
-    expect run_command("plan gym lunge:1 squat:2 bridge:1 --blend 5") == refusal(
-      "missing transition from squat to bridge, after repetition 3: nothing leads smoothly from "
-        + "frame 10 of squat to frame 6 of bridge",
-      exit_code: 1,
-    )
-
-    // The default blend is 8 frames, which these clips have no room for.
-    expect run_command("plan gym squat:2") == refusal(
-      "missing transition out of squat: it's a dead end, since no smooth join leads from it to an "
-        + "exercise that can be repeated",
-      exit_code: 1,
-    )
-
-    expect run_command("plan gym jump:1") == refusal("the library has no exercise named jump")
-    expect run_command("plan gym squat:0").stderr.contains("must be EXERCISE:COUNT")
-    expect run_command("plan gym").exit_code == 2
-  })
-}
-
-test "sets are played one after another, and a mistake in them is named" with scenarios {
-  with_exercises(() => {
-    expect run_command("plan gym squat:2x3 --blend 5") == run_command("plan gym squat:6 --blend 5")
-    expect run_command("render gym squat:1 lunge:256x256") == refusal(
-      "lunge:256x256 in ROUTINE must be EXERCISE:COUNT or EXERCISE:SETSxCOUNT, with 1 to 65535 "
-        + "repetitions in all"
-    )
-  })
-}
-
-test "render prints the frames as a clip" with scenarios {
-  hands = [900, 900, 900, 900, 0, 2, 4, 6, 8, 10, 10, 900, 900, 900, 900]
-  rows = hands.map(hand => clip_file.row(figure(hand)))
-  with_exercises(() => {
-    expect run_command("render gym squat:1 lunge:1 --blend 4")
-      == CommandResult { stdout: clip_file.header(joint_names) + rows.join("") }
-  })
-}
-
-test "timeline counts render's frames, and fails as plan does" with scenarios {
-  with_exercises(() => {
-    expect run_command("timeline gym squat:1 lunge:1 --blend 4") == CommandResult {
-      stdout: """
-        start,end,kind,exercise,set,repetition
-        0,4,repetition,squat,1,1
-        4,11,gap,lunge,1,1
-        11,15,repetition,lunge,1,1
-
-        """,
-    }
-
-    for line in ["squat:1 bridge:1 --blend 5", "squat:2", "jump:1", "squat:0"] {
-      expect run_command("timeline gym {line}") == run_command("plan gym {line}")
-    }
-  })
-}
-
 // The hand keeps rising, so the kept join leaves at frame 10 and lands at frame 6.
 test "only a rest takes another blend, if the kept join blends every still frame away"
     with scenarios {
@@ -170,122 +85,6 @@ test "only a rest takes another blend, if the kept join blends every still frame
       "19,22,gap,squat,2,2",
       "22,26,repetition,squat,2,2",
     ])
-  })
-}
-
-// The coach would be seen to shuffle if this foot were dragged 80 mm in a sixth of a second.
-test "no tolerance lets a blend drag a planted foot" with scenarios {
-  with_exercises(() => {
-    write_clip("lunge", List.filled(16, figure(step: 25)))
-    expect run_command("plan gym squat:1 lunge:1 --blend 4 --tolerance 1000").exit_code == 0
-    write_clip("lunge", List.filled(16, figure(step: 80)))
-    expect run_command("plan gym squat:1 lunge:1 --blend 4 --tolerance 1000").stderr
-      .contains("missing transition from squat to lunge")
-  })
-}
-
-// Plans a squat and then a lunge, which each have 16 frames, and returns the exit code.
-fn plan_across(
-  squat: [Frame],
-  lunge: [Frame],
-  options: Str,
-  settings: Str = `"frame_rate":30`,
-) -> Int {
-  write_clip("squat", squat)
-  write_clip("lunge", lunge)
-  write_manifest("{manifest_entry("squat")},{manifest_entry("lunge")}", settings: settings)
-  run_command("plan gym squat:1 lunge:1 {options}").exit_code
-}
-
-// The same, where each holds one position.
-fn plan_between(
-  squat: Frame,
-  lunge: Frame,
-  options: Str,
-  settings: Str = `"frame_rate":30`,
-) -> Int {
-  plan_across(List.filled(16, squat), List.filled(16, lunge), options, settings)
-}
-
-// Both feet are planted in both clips, but a blend has to catch up with the one that's gliding.
-test "a blend doesn't hurry a planted foot along the floor" with scenarios {
-  (speed, exit_code) = each((4.0, 0), (8.0, 1))
-  gliding = List.filled_by(16, i => figure().map(point => point + vec3(0.0, 0.0, speed * F64(i))))
-  with_gym(() => {
-    expect plan_across(still(16), gliding, "--blend 6") == exit_code
-  })
-}
-
-// That's 450 mm a second in the short blend, and 225 in the long one.
-test "a blend doesn't jerk a planted foot up" with scenarios {
-  with_gym(() => {
-    expect plan_between(figure(), figure(left_foot: 45), "--blend 2") == 1
-    expect plan_between(figure(), figure(left_foot: 45), "--blend 5") == 0
-  })
-}
-
-// The left foot skims the floor in both clips, too fast to be planted. Each ends as it begins.
-test "a blend doesn't plant a foot by bringing it to a stop" with scenarios {
-  forward = List.filled_by(16, i => figure(step: 11 * (i % 10)))
-  backward = List.filled_by(16, i => figure(step: -11 * (i % 10)))
-  with_gym(() => {
-    expect plan_across(forward, forward, "--blend 6 --tolerance 200") == 0
-    expect plan_across(backward, backward, "--blend 6 --tolerance 200") == 0
-    expect plan_across(forward, backward, "--blend 6 --tolerance 200") == 1
-  })
-}
-
-// One joint of six may be 25 mm times √6 out, which is 61.2 mm.
-test "the tolerance is 25 mm by default" with scenarios {
-  with_gym(() => {
-    expect plan_between(figure(), figure(hand: 61), "--blend 4") == 0
-    expect plan_between(figure(), figure(hand: 62), "--blend 4") == 1
-  })
-}
-
-table Drags   | settings: Str                                 | max_slide: Int {
-  usual       | `"frame_rate":30`                             | 25
-  fast_frames | `"frame_rate":60`                             | 12
-  slow_feet   | `"frame_rate":30,"planted":{"max_speed":120}` | 10
-}
-
-test "how far a foot may be dragged follows the library's settings" with scenarios {
-  drag = each(Drags.all)
-  with_gym(() => {
-    expect plan_between(figure(), figure(step: drag.max_slide), "--blend 4", drag.settings) == 0
-    expect plan_between(figure(), figure(step: drag.max_slide + 1), "--blend 4", drag.settings) == 1
-  })
-}
-
-test "the library says how high a planted foot may be" with scenarios {
-  ankles = `"frame_rate":30,"planted":{"max_height":90}`
-  with_gym(() => {
-    expect plan_between(figure(left_foot: 45), figure(left_foot: 55), "--blend 4") == 1
-    expect plan_between(figure(left_foot: 45), figure(left_foot: 55), "--blend 4", ankles) == 0
-    expect plan_between(figure(left_foot: 85), figure(left_foot: 95), "--blend 4", ankles) == 1
-  })
-}
-
-test "a short wait is played rather than blended away, and a long one isn't" with scenarios {
-  (wait, blends) = each((30, 0), (60, 1))
-  with_gym(() => {
-    write_clip("pair", still(wait + 20))
-    second = "\{\"exercise\":\"b\",\"start\":{wait + 10},\"end\":{wait + 14}}"
-    write_manifest(
-      `{"name":"pair","repetitions":[{"exercise":"a","start":6,"end":10},` + second + "]}"
-    )
-    printed = run_command("plan gym a:1 b:1 --blend 4")
-    expect printed.exit_code == 0 and printed.stdout.count(`"blend"`) == blends
-  })
-}
-
-test "of two recordings, the one with the smoother blend is played" with scenarios {
-  with_exercises(() => {
-    write_clip("rough", frames_of(exercise_clip("lunge", 40, 40).frames))
-    rough = manifest_entry("lunge").replace(`"name":"lunge"`, `"name":"rough"`)
-    write_manifest([manifest_entry("squat"), rough, manifest_entry("lunge")].join(","))
-    printed = run_command("plan gym squat:1 lunge:1 --blend 4")
-    expect printed.exit_code == 0 and not printed.stdout.contains("rough")
   })
 }
 
@@ -446,16 +245,6 @@ test "a take that only repeats by blending its still frames away has pauses" wit
   })
 }
 
-// What `timeline gym a:1 rest=5 b:1` prints for two takes that are joined.
-fn rest_between_takes() -> CommandResult {
-  printed([
-    "start,end,kind,exercise,set,repetition",
-    "0,10,repetition,a,1,1",
-    "10,160,rest,b,1,1",
-    "160,170,repetition,b,1,1",
-  ])
-}
-
 test "two such takes have a rest between them" with scenarios {
   with_takes(slowly_leaning(0), slowly_leaning(6), () => {
     expect run_command("timeline gym a:1 rest=5 b:1") == rest_between_takes()
@@ -499,39 +288,6 @@ test "no rest is refused that one blend and a still frame would serve" (seed: u3
     flags = "--blend {smoothness.blend_frames} --tolerance {options.tolerance}"
     expect run_command("timeline gym {words.join(" rest=3 ")} {flags}")
       is CommandResult { exit_code: 0, .. }
-  })
-}
-
-// A take in which the head, hips and feet stay at these points.
-fn holding(points: [(Int, Int, Int)]) -> List<Frame> {
-  List.filled(70, points.map(((x, y, z)) => vec3(F64(x), F64(y), F64(z))))
-}
-
-fn on_back(right_hip: Int = 0) -> List<Frame> {
-  holding([(0, 110, -760), (-100, 100, 0), (100, 100, right_hip), (-120, 20, 850), (120, 20, 850)])
-}
-
-test "lying takes join though one hip is 8 mm out" with scenarios {
-  with_takes(on_back(), on_back(right_hip: 8), () => {
-    expect run_command("timeline gym a:1 rest=5 b:1") == rest_between_takes()
-  })
-}
-
-test "a coach on their back isn't joined to one on their front" with scenarios {
-  on_front =
-    holding([(0, 110, -760), (100, 100, 0), (-100, 100, 0), (120, 20, 850), (-120, 20, 850)])
-  with_takes(on_back(), on_front, () => {
-    refused = run_command("timeline gym a:1 b:1")
-    expect refused.exit_code == 1 and refused.stdout.is_empty()
-    expect refused.stderr.contains("missing transition from a to b")
-  })
-}
-
-test "takes join whose hips are rolled by 44° and 46°" with scenarios {
-  less = holding([(0, 200, 750), (-72, 130, 0), (72, 270, 0), (-50, 30, -850), (50, 130, -850)])
-  more = holding([(0, 200, 750), (-70, 128, 0), (70, 272, 0), (-50, 30, -850), (50, 130, -850)])
-  with_takes(less, more, () => {
-    expect run_command("timeline gym a:1 rest=5 b:1") == rest_between_takes()
   })
 }
 
@@ -686,53 +442,6 @@ test "render brings a clip that was recorded elsewhere to the coach" with scenar
     shown = one_squat() + [person(1690), person(1680)] + squat_from(person(1670), 0)
     expect run_command("render gym a:1 b:1 --blend 2")
       == CommandResult { stdout: person_text(shown) }
-  })
-}
-
-fn with_two_squats(a: Frame, b: Frame, scene: fn()) {
-  entries = "{manifest_entry("a")},{manifest_entry("b")}"
-  with_people(10, entries, [("a", squat_from(a, 6)), ("b", squat_from(b, 6))], scene)
-}
-
-fn no_way_from_a_to_b() -> CommandResult {
-  refusal(
-    "missing transition from a to b, after repetition 1: nothing leads smoothly from frame 10 of a "
-      + "to frame 6 of b",
-    exit_code: 1,
-  )
-}
-
-test "a coach on both ankles isn't joined to one with a foot raised" with scenarios {
-  var level = person(right_foot: 80), raised = person(right_foot: 130)
-  (level[3].y, raised[3].y) = (80.0, 80.0)
-  with_two_squats(level, raised, () => {
-    entries = "{manifest_entry("a")},{manifest_entry("b")}"
-    write_manifest(entries, joint_names[..5], `"frame_rate":10,"planted":{"max_height":90}`)
-    expect run_command("plan gym a:1 b:1") == no_way_from_a_to_b()
-  })
-}
-
-test "nor does any tolerance let a blend drag the right foot" with scenarios {
-  var stepped = person()
-  stepped[4].z = 80.0
-  with_two_squats(person(), stepped, () => {
-    expect run_command("plan gym a:1 b:1 --tolerance 500") == no_way_from_a_to_b()
-  })
-}
-
-test "a recording that ends in a dead end isn't played, even after a rest" with scenarios {
-  clips: List<(Text, List<Frame>)> = [
-    ("a", squat_from(person(), 6)),
-    ("fall", standing(7) + List.filled(8, person(1300, 550))),
-  ]
-  fall = `{"name":"fall","repetitions":[{"exercise":"fall","start":6,"end":9}]}`
-  with_people(10, "{manifest_entry("a")},{fall}", clips, () => {
-    expect run_command(each("timeline gym a:1 rest=5 fall:1", "timeline gym a:1 fall:1"))
-      == refusal(
-        "missing transition out of fall: it's a dead end, since no smooth join leads from it to an "
-          + "exercise that can be repeated",
-        exit_code: 1,
-      )
   })
 }
 

@@ -34,8 +34,10 @@ pub fn takes_of(captures: [Capture]) -> List<Take> {
   })
 }
 
-// What a clip's file holds, and what `render` prints.
-pub fn csv_of(frames: [Frame]) -> Text {
+// What `render` prints for these frames.
+pub fn rendered(frames: [Frame]) -> CommandResult { CommandResult { stdout: csv_of(frames) } }
+
+fn csv_of(frames: [Frame]) -> Text {
   clip_file.header(joint_names[..frames[0].size]) + clip_file.rows(frames)
 }
 

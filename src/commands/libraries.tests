@@ -1,6 +1,6 @@
 // Reading a library, and the two commands that show what's in one: distances and joins.
 import random
-import server/scenarios { CommandResult }
+import server/scenarios
 import /src/clip { Part }
 import /src/clip_file
 import /src/figures { clips_of, figure, joint_names, person, repetition }
@@ -8,7 +8,7 @@ import /src/gyms { crossings_of, joins_of, random_clips }
 import /src/main { printed, refusal }
 import /src/motion_graph { MotionGraph }
 import /src/smoothness { Smoothness }
-import ./folders { Folder, Take, csv_of, takes_of }
+import ./folders { Folder, Take, takes_of }
 import ./takes { elsewhere, one_squat, short_squats, squat_from, standing, three_exercises }
 
 with scenarios

@@ -1,5 +1,8 @@
 // Movements and libraries that more than one group of tests uses.
+import vectors { vec3 }
+import server/scenarios { CommandResult }
 import /src/figures { exercise_clip, person }
+import /src/main { printed }
 import /src/placement { Placement }
 import /src/recording { Frame }
 import ./folders { Folder, Take, takes_of }
@@ -19,6 +22,15 @@ pub fn elsewhere(frames: [Frame]) -> List<Frame> {
   frames.map(frame => frame.map(point => spot.apply(point)))
 }
 
+// A take of 70 frames, in which the head, hips and feet stay at these points.
+pub fn holding(points: [(Int, Int, Int)]) -> List<Frame> {
+  List.filled(70, points.map(((x, y, z)) => vec3(F64(x), F64(y), F64(z))))
+}
+
+pub fn on_back(right_hip: Int = 0) -> List<Frame> {
+  holding([(0, 110, -760), (-100, 100, 0), (100, 100, right_hip), (-120, 20, 850), (120, 20, 850)])
+}
+
 // The squat and the lunge start and end 10 mm apart, and the bridge is far from both.
 pub fn three_exercises() -> Folder {
   Folder {
@@ -34,4 +46,21 @@ pub fn three_exercises() -> Folder {
 pub fn short_squats(b: [Frame]) -> Folder {
   a = squat_from(person(), margin: 2)
   Folder { takes: [Take.of_exercise("a", a, 2, 6), Take.of_exercise("b", b, 2, 6)], frame_rate: 10 }
+}
+
+// One or two takes of 70 frames, called `a` and `b`, with a repetition at 30..40.
+pub fn long_takes(takes: [List<Frame>]) -> Folder {
+  Folder {
+    takes: List.filled_by(takes.size, i => Take.of_exercise(["a", "b"][i], takes[i], 30, 40)),
+  }
+}
+
+// What `timeline gym a:1 rest=5 b:1` prints for two such takes that are joined.
+pub fn rest_between_takes() -> CommandResult {
+  printed([
+    "start,end,kind,exercise,set,repetition",
+    "0,10,repetition,a,1,1",
+    "10,160,rest,b,1,1",
+    "160,170,repetition,b,1,1",
+  ])
 }
