@@ -8,6 +8,7 @@ import ./clip_file
 import ./direct_ways { DirectWays }
 import ./distances { Packed }
 import ./gym { Gym }
+import ./join_options { JoinOptions }
 import ./library { Catalog, Library, Recordings }
 import ./matrix { Matrix }
 import ./motion_graph { Join, MotionGraph }
@@ -41,14 +42,8 @@ data PlayOptions {
   lead_in: Text = "0",  // how long the coach is shown before the first repetition
 }
 
-data JoinOptions {
-  blend: BlendFrames?,  // how long a blend lasts (default: a quarter of a second)
-  tolerance: u16 = 25,  // how far apart two blended poses may be, as a root mean square over joints
-}
-
 Options is cli.Cli { command as "COMMAND" }
 PlayOptions is cli.Cli { lead_in as "--lead-in SECONDS" }
-JoinOptions is cli.Cli { blend as "--blend FRAMES", tolerance as "--tolerance MM" }
 
 data Refusal { exit_code: u8, message: Text }
 
@@ -56,24 +51,6 @@ fn PlayOptions.lead_in_time(self) -> Tenths {
   routine.parse_time(@lead_in) else fail Refusal {
     exit_code: 2,
     message: "--lead-in must be from 0 to 600 seconds, with at most one decimal place",
-  }
-}
-
-fn JoinOptions.smoothness(self, rig: Rig) -> Smoothness {
-  // The search and the check both use these limits, so they have claims of their own.
-  claim result.max_distance == @tolerance * @tolerance * rig.skeleton.joints.size
-  claim result.max_slide == rig.planted.max_slide(result.blend_frames, rig.frame_rate)
-  claim if @blend is some(frames) {
-    result.blend_frames == frames
-  } else {
-    4 * (result.blend_frames - 1) < rig.frame_rate <= 4 * result.blend_frames
-  }
-
-  blend_frames = @blend else rig.frame_rate.ceil_div(4)
-  Smoothness {
-    blend_frames,
-    max_slide: rig.planted.max_slide(blend_frames, rig.frame_rate),
-    max_distance: Int(@tolerance).pow(2) * rig.skeleton.joints.size,
   }
 }
 

@@ -1,6 +1,8 @@
 // Movements and libraries that more than one group of tests uses.
 import vectors { vec3 }
 import server/scenarios { CommandResult }
+import /src/body { FrameRate }
+import /src/clip { Part }
 import /src/figures { exercise_clip, person }
 import /src/main { printed }
 import /src/placement { Placement }
@@ -40,6 +42,29 @@ pub fn three_exercises() -> Folder {
       exercise_clip("bridge", 300, 300),
     ]),
   }
+}
+
+// One take, in which a squat follows the frames `before`.
+pub fn squat_after(before: [Frame], frame_rate: FrameRate = 10) -> Folder {
+  frames = before + one_squat() + standing(6)
+  Folder { takes: [Take.of_exercise("squat", frames, before.size, before.size + 4)], frame_rate }
+}
+
+// The coach can sit down after a squat, but can't stand up again.
+pub fn squat_and_chair() -> Folder {
+  seated = List.filled(6, person(1300, 500))
+  sinking = List.filled_by(11, i => person(1700 - 40 * i, 900 - 40 * i))
+  kick = [20, 400, 400, 200, 20].map(height => person(1300, 500, right_foot: height))
+  takes: List<Take> = [
+    Take.of_exercise("squat", squat_from(person())),
+    Take {
+      name: "sit_down",
+      frames: standing(6) + sinking + seated,
+      parts: [Part { start: 6, end: 17 }],
+    },
+    Take.of_exercise("knee", seated + kick + seated, 6, 11),
+  ]
+  Folder { takes, frame_rate: 10 }
 }
 
 // Two takes with a repetition at 2..6. The first, `a`, is a plain squat.
