@@ -3,7 +3,7 @@ import ./batches { Batch, batches_of }
 import ./costs { Costs }
 import ./crossings
 import ./library { Catalog, Library }
-import ./motion_graph { MotionGraph }
+import ./motion_graph { Join, MotionGraph }
 import ./sequence { Range }
 import ./smoothness { Smoothness }
 import ./stillness { still_stretches }
@@ -18,7 +18,9 @@ pub data Gym {
 // Finding the still stretches takes time, so they're left out unless they're needed.
 pub fn Gym.load(catalog: Catalog, smoothness: Smoothness, needs_stills: Bool) -> Gym {
   // Every rule about a clip's parts is about the ones that library.json marks.
-  claim if succeeds { catalog.lists(result.loaded.clips) }
+  claim if succeeds {
+    catalog.lists(result.loaded.clips) and result.loaded.rig == catalog.rig
+  }
 
   (loaded, kept) = catalog.load((capture, index) => {
     stills = if needs_stills {
@@ -40,4 +42,11 @@ pub fn Gym.load(catalog: Catalog, smoothness: Smoothness, needs_stills: Bool) ->
   motion = MotionGraph.new(loaded.clips, found, smoothness.blend_frames)
   costs = Costs { frame_rate: catalog.rig.frame_rate, max_distance: smoothness.max_distance }
   Gym { loaded, motion, costs, stills }
+}
+
+// The check that a sequence's blends get, for protected parts and planted feet.
+pub fn Gym.is_safe(self, join: Join) -> Bool {
+  before = Range { clip: join.from.clip, start: join.from.frame, end: join.from.frame }
+  after = Range { clip: join.to.clip, start: @motion.landing(join), end: @motion.landing(join) }
+  sequence.check_blend(@loaded.clips, before, after, @motion.blend_frames)
 }

@@ -6,6 +6,7 @@ import xxh
 import ./body { FrameRate, Planted, Rig, Skeleton }
 import ./clip { Capture, Clip, Part }
 import ./clip_file
+import ./pose { Pose }
 import ./recording { Recording }
 
 // `checksums` are those of the clips' files, as they were first read.
@@ -53,7 +54,7 @@ pub fn Catalog.load<T: Copy + Owned>(
   self,
   keep: concurrent fn(Capture, Size) -> T,
 ) -> (Library, List<T>) {
-  claim if succeeds { @lists(result.0.clips) }
+  claim if succeeds { @lists(result.0.clips) and result.0.rig == @rig }
 
   loaded = cores.map(List.filled_by(@entries.size, index => index), index => {
     (capture, checksum) = @read_clip(@entries[index])
@@ -73,6 +74,14 @@ pub fn Catalog.load<T: Copy + Owned>(
   }
 
   (Library { rig: @rig, clips, checksums }, all_kept)
+}
+
+// Also gives each clip's poses, which are left empty unless it has one of these names.
+pub fn Catalog.load_poses(self, names: [Str]) -> (Library, List<List<Pose>>) {
+  @load((capture, _) => {
+    is_wanted = names.has(capture.clip.name)
+    if is_wanted { capture.poses(@rig, 0, capture.clip.length()) } else { List<Pose>() }
+  })
 }
 
 // The clips are those that library.json lists, with the parts that it marks.
