@@ -1,5 +1,6 @@
 import random
-import ./figures { figure, in_millimetres, joint_names, recording_of, rig }
+import ./figures { figure, in_millimetres, joint_names, moved, recording_of, rig }
+import ./gyms { random_placement }
 import ./plain_body { plain_feet, plain_pose, plain_stance }
 import ./recording { Frame }
 
@@ -19,10 +20,6 @@ fn in_plain_order(found: Pose, skeleton: Skeleton) -> Pose? {
   )
 }
 
-fn moved(frames: [recording.Frame], placement: Placement) -> List<recording.Frame> {
-  frames.map(frame => frame.map(point => placement.apply(point)))
-}
-
 test "a pose doesn't depend on where the coach stands or faces" (x: i16, z: i16, dx: i8, dz: i8) {
   upright: List<Frame> = [figure(hand: 0), figure(hand: 10), figure(hand: 20)]
   on_side = upright.map(frame => frame.map(point => vec3(point.y, 100.0 - point.x, point.z)))
@@ -30,7 +27,7 @@ test "a pose doesn't depend on where the coach stands or faces" (x: i16, z: i16,
 
   // Only the plain version takes positions that aren't whole.
   for frames in [upright, on_side] {
-    expect plain_pose(moved(frames, elsewhere), 1, 30)
+    expect plain_pose(frames.map(frame => moved(frame, elsewhere)), 1, 30)
       == in_plain_order(pose_at(frames, 1), rig().skeleton)
   }
 }
@@ -55,7 +52,7 @@ test "a foot is planted while it's low and slow" {
   expect first_feet([figure(), figure(left_foot: 10)]) == :both
   expect first_feet([figure(), figure(left_foot: 11)]) == :right
 
-  sliding = [figure()] + moved([figure()], Placement { x: 20.0 })
+  sliding = [figure(), moved(figure(), Placement { x: 20.0 })]
   expect first_feet(sliding) == :neither
 
   var right_raised = figure()
@@ -144,15 +141,7 @@ fn lying(edit rng: random.Rng, roll: Int) -> Frame {
 
 // A take of the frame, anywhere on the floor and facing any way.
 fn recorded_anywhere(edit rng: random.Rng, frame: Frame) -> Frame {
-  angle = F64(rng.below(360)).to_radians()
-  placement = Placement {
-    cos: angle.cos(),
-    sin: angle.sin(),
-    x: F64(rng.below(4000)),
-    z: F64(rng.below(4000)),
-  }
-
-  in_millimetres(frame.map(point => placement.apply(point)))
+  in_millimetres(moved(frame, random_placement(edit rng)))
 }
 
 // No joint is more than 9 mm out, so they have to be well within the default limits.

@@ -1,7 +1,7 @@
-import ./pose
+import ./pose { pose_of }
 
 fn poses_of(values: [[i8; 3]]) -> List<Pose> {
-  values.map(row => Pose.of(row.map(value => 100 * Int(value))) else panic("it's small enough"))
+  values.map(row => pose_of(row.map(value => 100 * Int(value))))
 }
 
 test "no two poses are nearer than their bounds say" (a: [[i8; 3]; 2], b: [[i8; 3]; 2]) {

@@ -1,13 +1,13 @@
 import random
 import ./bounds { Bounds }
-import ./pose { Pose }
+import ./pose { Pose, pose_of }
 
 // Poses whose values go up to `reach` either side of `center`, and often all the way.
 fn poses_around(edit rng: random.Rng, center: [Int], reach: Size, count: Size) -> List<Pose> {
   List.filled_by(count, _ => {
     values =
       center.map(value => value + [-reach, reach, rng.below(2 * reach + 1) - reach][rng.below(3)])
-    Pose.of(values) else panic("the values are small enough")
+    pose_of(values)
   })
 }
 

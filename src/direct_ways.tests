@@ -1,5 +1,5 @@
 import random
-import ./figures { clip_of, clips_of, figure, repetition, rig }
+import ./figures { clip_of, clips_of, figure, library_of, recordings_of, repetition, rig }
 import ./gyms { drifting_takes, random_stills }
 import ./plain_ways { plain_direct_hops }
 import ./pose
@@ -16,12 +16,11 @@ fn repetitions_of(captures: [Capture]) -> List<Range> {
 }
 
 fn expect_cheapest_ways(captures: [Capture], stills: [Range], smoothness: Smoothness) {
-  loaded = Library { rig: rig(), clips: clips_of(captures) }
+  loaded = library_of(captures)
   prices = Costs { frame_rate: 30, max_distance: smoothness.max_distance }
   (all, frames) = (repetitions_of(captures), smoothness.blend_frames)
   poses = captures.map(it => it.poses(rig(), 0, it.clip.length()))
-  recordings = Map.of(all, it => (it.clip, captures[it.clip].frames))
-  found = DirectWays.new(loaded, stills, smoothness, prices).find(recordings, all, all)
+  found = DirectWays.new(loaded, stills, smoothness, prices).find(recordings_of(captures), all, all)
   for goal, to in all {
     for source, from in all {
       expected = plain_direct_hops(captures, stills, smoothness, from, to).map(hop => {

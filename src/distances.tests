@@ -1,5 +1,5 @@
 import random
-import ./pose
+import ./pose { pose_of }
 
 fn expect_plain_distances(edit matrix: Matrix<u32>, rows: [Pose], columns: [Pose]) {
   matrix.reset(lanes, columns.size)
@@ -22,7 +22,7 @@ fn random_poses(edit rng: random.Rng, count: Size, size: Size) -> List<Pose> {
       else => rng.below(2 * most + 1) - most
     })
 
-    Pose.of(values) else panic("the values are small enough")
+    pose_of(values)
   })
 }
 
@@ -39,7 +39,7 @@ test "the vector code gives the plain distances" (seed: u32, size: Few, shapes: 
 
 test "the farthest poses are compared exactly" {
   extremes = [[32_767, 255], [-32_767, -255], [255, -32_767], [23_170, 23_170], [-1, -1], [0, 0]]
-  poses = extremes.map(values => Pose.of(values) else panic("the values are small enough"))
+  poses = extremes.map(values => pose_of(values))
   var matrix = Matrix<u32>.new()
   expect_plain_distances(edit matrix, poses, poses)
 }

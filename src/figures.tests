@@ -2,8 +2,11 @@
 import vectors { vec3 }
 import ./body { FrameRate, Planted, Rig, Skeleton }
 import ./clip { Capture, Clip, Part }
-import ./library { Library }
+import ./library { Library, Recordings }
+import ./placement { Placement }
+import ./playback { Placed }
 import ./recording { Frame, Recording }
+import ./sequence { Range }
 
 pub const joint_names: List<Text> = [
   "head", "left_hip", "right_hip", "left_foot", "right_foot", "hand",
@@ -51,6 +54,13 @@ pub fn person(
 
 pub fn repetition(exercise: Str, start: Size, end: Size) -> Part { Part { start, end, exercise } }
 
+pub fn moved(frame: Frame, placement: Placement) -> Frame {
+  frame.map(point => placement.apply(point))
+}
+
+// Moved forward by `z`.
+pub fn shifted(frame: Frame, z: Int) -> Frame { moved(frame, Placement { z: F64(z) }) }
+
 // As a clip's file has it, in whole millimetres.
 pub fn in_millimetres(frame: Frame) -> Frame {
   frame.map(point => vec3(point.x.round(), point.y.round(), point.z.round()))
@@ -80,6 +90,21 @@ pub fn clips_of(captures: [Capture]) -> List<Clip> { captures.map(capture => cap
 
 pub fn library_of(captures: [Capture], rate: FrameRate = 30) -> Library {
   Library { rig: rig(rate), clips: clips_of(captures) }
+}
+
+pub fn recordings_of(captures: [Capture]) -> Recordings {
+  Map.of_pairs(List.filled_by(captures.size, i => (Size(i), captures[i].frames)))
+}
+
+pub fn range_of(clip: Size, start: Size, end: Size) -> Range { Range { clip, start, end } }
+
+pub fn ranges_of(spans: [(Int, Int, Int)]) -> List<Range> {
+  spans.map(((clip, start, end)) => range_of(clip, start, end))
+}
+
+// A range that's left where it was recorded.
+pub fn placed(clip: Size, start: Size, end: Size) -> Placed {
+  Placed { range: range_of(clip, start, end), placement: Placement {} }
 }
 
 // A figure that holds one position.

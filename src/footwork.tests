@@ -1,6 +1,5 @@
 import random
-import ./figures { figure, recording_of, rig, still }
-import ./recording { Frame }
+import ./figures { figure, moved, recording_of, rig, shifted, still }
 
 // The left foot jitters about a point, and often by as much as it can.
 fn jittering(edit rng: random.Rng, count: Size) -> Recording {
@@ -8,10 +7,10 @@ fn jittering(edit rng: random.Rng, count: Size) -> Recording {
   placement = Placement { x: F64(rng.below(41) - 20), z: F64(rng.below(41) - 20) }
   center = [rng.below(40), [0, 20, 52, 60][rng.below(4)], rng.below(40)]
   recording_of(List.filled_by(count, _ => {
-    moved = center.map(value => F64(value + jitter * (rng.below(3) - 1)))
+    foot = center.map(value => F64(value + jitter * (rng.below(3) - 1)))
     var frame = figure()
-    frame[3] += vec3(moved[0], moved[1], moved[2])
-    frame.map(point => placement.apply(point))
+    frame[3] += vec3(foot[0], foot[1], foot[2])
+    moved(frame, placement)
   }))
 }
 
@@ -43,10 +42,10 @@ test "the shortcut gives the trial's answer" (seed: u32) {
 }
 
 test "the shortcut looks at both sides, and at where they're placed" {
-  gliding = List.filled_by(11, i => moved(figure(), 8 * (i - 1)))
+  gliding = List.filled_by(11, i => shifted(figure(), 8 * (i - 1)))
 
   // The feet are where the still figure's were recorded, but the hips are 60 mm behind them.
-  var leaning = moved(figure(), -60)
+  var leaning = shifted(figure(), -60)
   (leaning[3], leaning[4]) = (figure()[3], figure()[4])
   (other, frames) = each((gliding, 8), (List.filled(11, leaning), 2))
   still_feet = Footwork.of(recording_of(still(11)), rig(), 0, 11)
@@ -55,5 +54,3 @@ test "the shortcut looks at both sides, and at where they're placed" {
   var trial = Trial.new(rig(), frames)
   expect not trial.quickly_keeps_feet(:both, a, b) and not trial.quickly_keeps_feet(:both, b, a)
 }
-
-fn moved(frame: Frame, z: Int) -> Frame { frame.map(point => point + vec3(0.0, 0.0, F64(z))) }

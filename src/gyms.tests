@@ -6,7 +6,7 @@ import ./body { FrameRate }
 import ./clip { BlendFrames, Capture, Clip, Part }
 import ./costs { Costs }
 import ./crossings { Crossings }
-import ./figures { clip_of, clips_of, figure, in_millimetres, library_of, rig }
+import ./figures { clip_of, clips_of, figure, in_millimetres, library_of, moved, rig }
 import ./gym { Gym }
 import ./motion_graph { Join, MotionGraph, Spot }
 import ./placement { Placement, Point }
@@ -16,7 +16,7 @@ import ./smoothness { Smoothness }
 
 pub const exercises: List<Text> = ["squat", "lunge", "reach"]
 
-// Each clip has up to `scenes` stretches of up to `length` frames, some of which are marked.
+// Each clip has up to `scenes` scenes of up to `length` frames, some of which are marked.
 pub fn random_clips(edit rng: random.Rng, scenes: Size, length: Size) -> List<Capture> {
   List.filled_by(1 + rng.below(4), i => {
     var frames = List<Frame>(), parts = List<Part>()
@@ -44,8 +44,7 @@ pub fn random_clips(edit rng: random.Rng, scenes: Size, length: Size) -> List<Ca
 // way and may glide, and each foot has a height and a speed of its own.
 pub fn shuffling_clips(edit rng: random.Rng, rate: FrameRate, length: Size) -> List<Capture> {
   List.filled_by(3, i => {
-    direction = vec3(F64(rng.below(9) - 4), 0.0, F64(rng.below(9) - 4))
-    placement = Placement.at(vec3(F64(rng.below(3000)), 0.0, F64(rng.below(3000))), direction)
+    placement = random_placement(edit rng)
     glide = random_velocity(edit rng)
     feet = List.filled_by(2, _ => ([0.0, 0.0, 45.0, 52.0][rng.below(4)], random_velocity(edit rng)))
     frames = List.filled_by(1 + rng.below(length), at => {
@@ -55,7 +54,7 @@ pub fn shuffling_clips(edit rng: random.Rng, rate: FrameRate, length: Size) -> L
         frame[3 + side] += velocity.scale(seconds) + vec3(0.0, height + F64(rng.below(3)), 0.0)
       }
 
-      in_millimetres(frame.map(point => placement.apply(point + glide.scale(seconds))))
+      in_millimetres(moved(frame.map(point => point + glide.scale(seconds)), placement))
     })
 
     clip_of("clip{i}", frames, rate: rate)
@@ -89,6 +88,14 @@ pub fn drifting_takes(edit rng: random.Rng) -> List<Capture> {
       parts,
     )
   })
+}
+
+// Anywhere on the floor, facing any way. Half are drawn from a few directions, so that some face
+// right along an axis.
+pub fn random_placement(edit rng: random.Rng) -> Placement {
+  most = [4, 1000][rng.below(2)]
+  direction = vec3(F64(rng.below(2 * most + 1) - most), 0.0, F64(rng.below(2 * most + 1) - most))
+  Placement.at(vec3(F64(rng.below(4000)), 0.0, F64(rng.below(4000))), direction)
 }
 
 // In mm a second, along the floor.

@@ -1,7 +1,6 @@
 import random
 import ./matrix { Matrix }
-
-fn pose_of(values: [Int]) -> Pose { Pose.of(values) else panic("the values are small enough") }
+import ./pose { pose_of }
 
 test "a value may range over 126 mm" {
   expect can_hold(Bounds.of([pose_of([-100, 5]), pose_of([26, 5])]))

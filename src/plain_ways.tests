@@ -2,11 +2,8 @@
 // planned blend has to pass.
 import ./arrivals { Hop }
 import ./clip { Capture }
-import ./figures { clips_of, rig }
-import ./library { Library }
+import ./figures { library_of, placed, recordings_of }
 import ./motion_graph { Spot }
-import ./placement { Placement }
-import ./playback { Placed }
 import ./sequence { Range, Sequence }
 import ./smoothness { Smoothness }
 
@@ -18,8 +15,7 @@ pub fn plain_direct_hops(
   from: Range,
   to: Range,
 ) -> List<Hop> {
-  loaded = Library { rig: rig(), clips: clips_of(captures) }
-  recordings = Map.of([from.clip, to.clip], clip => (clip, captures[clip].frames))
+  (loaded, recordings) = (library_of(captures), recordings_of(captures))
   frames = smoothness.blend_frames
   var hops = List<Hop>()
   for end in from.end..loaded.clips[from.clip].length() {
@@ -27,12 +23,8 @@ pub fn plain_direct_hops(
       way = [Range { ..from, start: from.end, end }, Range { ..to, start, end: to.start }]
       if Sequence.checked(loaded.clips, way, frames, []) is none { continue }
       if not way.any(leg => plays_any(stills, leg)) { continue }
-      leaving = Placed {
-        range: Range { ..from, start: end, end: end + frames },
-        placement: Placement {},
-      }
-
-      entering = Placed { ..leaving, range: Range { ..to, start: start - frames, end: start } }
+      leaving = placed(from.clip, end, end + frames)
+      entering = placed(to.clip, start - frames, start)
       if smoothness.check(loaded, recordings, [:blend(leaving, entering)]) {
         hops.push(Hop {
           from: Spot { clip: u32(from.clip), frame: u32(end) },

@@ -1,7 +1,7 @@
 import random
 import ./arrivals { Arrival, Hop }
 import ./clip { Capture, Clip, Part }
-import ./figures { clip_of, clips_of, exercise_clip, frames_of, repetition, still }
+import ./figures { clip_of, clips_of, exercise_clip, frames_of, range_of, repetition, still }
 import ./gyms { gym_of, has_frame, joins_of, random_clips, random_stills }
 import ./motion_graph { Spot }
 import ./routine { Repetition, Tenths }
@@ -77,18 +77,16 @@ test "a dead end and an unknown exercise are named" {
   expect planned(clips, ["fall", "jump"]) fails Unplayable.unknown_exercise("jump")
 }
 
-fn stretch(clip: Size, start: Size, end: Size) -> Range { Range { clip, start, end } }
-
 fn planned_squats(clips: [Capture], delays: [Size], stills: [Range]) -> Sequence {
   plan_by_joins(gym_of(clips, stills), delays.map(_ => "squat"), delays)
 }
 
 // The way from one squat to the next plays frame 10, blends for 4 frames, and plays frames 4 and 5.
 test "the coach waits for what the way lacks, just after its first still frame" {
-  (clips, stills) = ([exercise_clip("squat")], [stretch(0, 0, 6), stretch(0, 10, 16)])
+  (clips, stills) = ([exercise_clip("squat")], [range_of(0, 0, 6), range_of(0, 10, 16)])
   found = planned_squats(clips, [0, 8, 7], stills)
   expect found.ranges
-    == [stretch(0, 6, 11), stretch(0, 11, 11), stretch(0, 4, 11), stretch(0, 4, 10)]
+    == [range_of(0, 6, 11), range_of(0, 11, 11), range_of(0, 4, 11), range_of(0, 4, 10)]
   expect found.waits == Map.of_pairs([(1, Wait { stretch: stills[1], frames: 1 })])
 }
 
@@ -96,7 +94,7 @@ test "a still frame in a blend won't do, even if the way is long enough" {
   expect planned_squats(
     [exercise_clip("squat")],
     [0, 0, 1],
-    [stretch(0, 11, 15)],
+    [range_of(0, 11, 15)],
   ) fails :no_place_to_wait(Gap { done: 2, .. })
 }
 
@@ -109,13 +107,13 @@ test "a direct way is only taken if the kept joins can't play the routine, even 
     exercise_clip("bridge", 300, 300),
   ]
   (last, expected) = each(
-    ("lunge", [stretch(0, 6, 11), stretch(1, 4, 11), stretch(0, 4, 10)]),
-    ("bridge", [stretch(0, 6, 12), stretch(2, 6, 11), stretch(3, 4, 10)]),
+    ("lunge", [range_of(0, 6, 11), range_of(1, 4, 11), range_of(0, 4, 10)]),
+    ("bridge", [range_of(0, 6, 12), range_of(2, 6, 11), range_of(3, 4, 10)]),
   )
   hop = Hop { from: Spot { clip: 0, frame: 12 }, landing: Spot { clip: 2, frame: 6 } }
-  (exercises, stills) = (["lunge", "squat", last].map(it => "{it}"), [stretch(1, 4, 6)])
+  (exercises, stills) = (["lunge", "squat", last].map(it => "{it}"), [range_of(1, 4, 6)])
   found = plan(gym_of(clips, stills), session_of(exercises, [0, 1, 0]), (_, goals) => {
-    expect goals == [stretch(2, 6, 10)]
+    expect goals == [range_of(2, 6, 10)]
     [Arrival { recording: goals[0], hops: [hop] }]
   })
 
@@ -127,25 +125,25 @@ fn planned_lead_in(clips: [Capture], lead_in: Tenths, stills: [Range]) -> Sequen
 }
 
 test "a lead-in starts earlier in the clip, and the coach waits for what the clip lacks" {
-  (clips, stills) = ([exercise_clip("squat")], [stretch(0, 2, 6)])
-  expect planned_lead_in(clips, 4, stills).ranges == [stretch(0, 2, 10)]
-  expect planned_lead_in(clips, 6, stills).ranges == [stretch(0, 0, 10)]
+  (clips, stills) = ([exercise_clip("squat")], [range_of(0, 2, 6)])
+  expect planned_lead_in(clips, 4, stills).ranges == [range_of(0, 2, 10)]
+  expect planned_lead_in(clips, 6, stills).ranges == [range_of(0, 0, 10)]
 
   found = planned_lead_in(clips, 7, stills)
-  expect found.ranges == [stretch(0, 0, 3), stretch(0, 3, 10)]
+  expect found.ranges == [range_of(0, 0, 3), range_of(0, 3, 10)]
   expect found.waits == Map.of_pairs([(1, Wait { stretch: stills[0], frames: 1 })])
 }
 
 test "a lead-in with no still frame is just shorter" {
-  found = planned_lead_in([exercise_clip("squat")], 50, [stretch(0, 10, 16)])
-  expect found.ranges == [stretch(0, 0, 10)] and found.waits.is_empty()
+  found = planned_lead_in([exercise_clip("squat")], 50, [range_of(0, 10, 16)])
+  expect found.ranges == [range_of(0, 0, 10)] and found.waits.is_empty()
 }
 
 test "a lead-in plays a protected part whole or not at all, and never another repetition" {
   parts = [repetition("lunge", 2, 4), Part { start: 6, end: 9 }, repetition("squat", 11, 14)]
   clips = [clip_of("mixed", still(30), parts), exercise_clip("reach")]
   (asked, start) = each((2, 9), (3, 9), (4, 9), (5, 6), (7, 4), (8, 4), (9, 4), (50, 4))
-  expect planned_lead_in(clips, asked, []).ranges == [stretch(0, start, 14)]
+  expect planned_lead_in(clips, asked, []).ranges == [range_of(0, start, 14)]
 }
 
 // It's at a frame with some repetitions done, and may have played a still frame since the last.
@@ -320,7 +318,7 @@ test "a lead-in is as long as it can be, and changes nothing else" (seed: u32) {
     if first.start - start == asked { break }
     still = gym.stills.first_where(it => has_frame([it], first.clip, frame)) else continue
     ranges[0].start = frame + 1
-    ranges.insert(0, stretch(first.clip, start, frame + 1))
+    ranges.insert(0, range_of(first.clip, start, frame + 1))
     waits = Map.of_pairs(without.waits.map((at, wait) => (at + 1, wait)))
     waits[1] = Wait { stretch: still, frames: asked - (first.start - start) }
     break

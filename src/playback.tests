@@ -3,8 +3,11 @@ import vectors { vec3 }
 import ./body { Feet }
 import ./clip { BlendFrames, Capture }
 import ./clip_file
-import ./figures { clip_of, clips_of, exercise_clip, figure, frames_of, rig, in_millimetres }
-import ./gyms { Crossing, crossings_of, listed, shuffling_clips }
+import ./figures {
+  clip_of, exercise_clip, figure, frames_of, in_millimetres, library_of, moved, placed, ranges_of,
+  recordings_of,
+}
+import ./gyms { Crossing, crossings_of, listed, random_placement, shuffling_clips }
 import ./plain_body { plain_feet }
 import ./sequence { Wait, Waits }
 
@@ -16,21 +19,21 @@ fn captures() -> List<Capture> {
   [exercise_clip("squat"), clip_of("lunge", turned, lunge.clip.parts)]
 }
 
-fn gym() -> Library { Library { rig: rig(), clips: clips_of(captures()) } }
+fn gym() -> Library { library_of(captures()) }
 
-fn gym_recordings() -> Recordings { Map.of([0, 1], i => (Size(i), captures()[i].frames)) }
+fn gym_recordings() -> Recordings { recordings_of(captures()) }
 
 fn usual_limits(blend_frames: BlendFrames) -> Smoothness {
   Smoothness { blend_frames, max_distance: 2000, max_slide: 45 }
 }
 
 fn steps_of(ranges: [(Int, Int, Int)], exercises: [Text], waits: Waits = Map()) -> List<Step> {
-  made = ranges.map(((clip, start, end)) => Range { clip, start, end })
   steps(
     gym(),
     gym_recordings(),
     usual_limits(2),
-    Sequence.checked(gym().clips, made, 2, exercises, waits) else panic("it follows the rules"),
+    Sequence.checked(gym().clips, ranges_of(ranges), 2, exercises, waits)
+      else panic("it follows the rules"),
   )
 }
 
@@ -67,7 +70,7 @@ test "a wait is placed like the step before it, and a blend may follow it at onc
 }
 
 fn frames_shown(start: Size, end: Size, after: Size, frames: Size) -> List<Int> {
-  stretch = Placed { range: Range { clip: 0, start, end }, placement: Placement {} }
+  stretch = placed(0, start, end)
   List.filled_by(frames, i => Int(Waiting { stretch, after, frames }.frame_at(i + 1)))
 }
 
@@ -94,19 +97,18 @@ test "a wait follows a walk that turns back at each end" (
 
 // The figure walks in a curve, so that its stance is different in every frame.
 fn wandering(edit rng: random.Rng) -> Capture {
-  (x, z, heading) = (F64(rng.below(4000)), F64(rng.below(4000)), F64(rng.below(63)) / 10.0)
+  start = random_placement(edit rng)
   clip_of("walk", List.filled_by(12, at => {
-    angle = heading + F64(at) / 20.0
-    placement = Placement { cos: angle.cos(), sin: angle.sin(), x: x + F64(40 * at), z }
-    figure().map(point => placement.apply(point)).map(it => vec3(it.x.round(), it.y, it.z.round()))
+    angle = F64(at) / 20.0
+    turned = start.after(Placement { cos: angle.cos(), sin: angle.sin() })
+    in_millimetres(moved(figure(), Placement { ..turned, x: start.x + F64(40 * at) }))
   }))
 }
 
 test "each blend's two sides begin on the same spot, and face the same way" (seed: u32) {
   var rng = random.new(seed)
   clips = List.filled_by(3, _ => wandering(edit rng))
-  loaded = Library { rig: rig(), clips: clips_of(clips) }
-  recordings = Map.of([0, 1, 2], i => (Size(i), clips[i].frames))
+  (loaded, recordings) = (library_of(clips), recordings_of(clips))
   ranges = List.filled_by(6, _ => Range {
     clip: rng.below(3),
     start: 3 + rng.below(3),
@@ -121,7 +123,7 @@ test "each blend's two sides begin on the same spot, and face the same way" (see
     Sequence.checked(loaded.clips, ranges, 3, []) else panic("it follows the rules"),
   ) {
     match step {
-      :play(placed) => expect placed.placement == placement
+      :play(played) => expect played.placement == placement
       :wait(_) => panic("the sequence has no waits")
       :blend(from, to) => {
         expect from.placement == placement
@@ -140,8 +142,7 @@ test "every join, once it's played, has the feet planted that its sides have" (s
   var rng = random.new(seed)
   (rate, frames) = ([10, 30, 70, 120][rng.below(4)], 1 + rng.below(12))
   clips = shuffling_clips(edit rng, rate, length: 45)
-  loaded = Library { rig: rig(rate), clips: clips_of(clips) }
-  recordings = Map.of([0, 1, 2], i => (Size(i), clips[i].frames))
+  (loaded, recordings) = (library_of(clips, rate), recordings_of(clips))
   smoothness = Smoothness { blend_frames: frames, max_distance: 1 << 40, max_slide: 1 << 20 }
   for crossing in listed(crossings_of(clips, smoothness, rate)) {
     for (from, to) in [(crossing.a, crossing.b), (crossing.b, crossing.a)] {
@@ -164,8 +165,7 @@ test "every join, once it's played, has the feet planted that its sides have" (s
 test "every join's sides are within the limits, wherever they're placed" (seed: u32) {
   var rng = random.new(seed)
   clips = shuffling_clips(edit rng, 30, length: 45)
-  loaded = Library { rig: rig(), clips: clips_of(clips) }
-  recordings = Map.of([0, 1, 2], i => (Size(i), clips[i].frames))
+  (loaded, recordings) = (library_of(clips), recordings_of(clips))
   smoothness = Smoothness {
     blend_frames: 2 + rng.below(12),
     max_distance: [600, 6000][rng.below(2)],

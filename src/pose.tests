@@ -1,4 +1,4 @@
-fn pose_of(values: [Int]) -> Pose { Pose.of(values) else panic("the values are small enough") }
+pub fn pose_of(values: [Int]) -> Pose { Pose.of(values) else panic("the values are small enough") }
 
 expect distance(pose_of([1, 2, 3]), pose_of([1, 2, 3])) == 0
 expect distance(pose_of([1, 2, 3]), pose_of([4, -2, 3])) == 25

@@ -1,4 +1,4 @@
-import ./figures { clip_of, clips_of, exercise_clip, repetition, still }
+import ./figures { clip_of, clips_of, exercise_clip, ranges_of, repetition, still }
 
 fn gym() -> List<Clip> {
   clips_of([
@@ -12,8 +12,7 @@ fn gym() -> List<Clip> {
 }
 
 fn accepts(ranges: [(Int, Int, Int)], exercises: [Text]) -> Bool {
-  made = ranges.map(((clip, start, end)) => Range { clip, start, end })
-  Sequence.checked(gym(), made, 4, exercises) is not none
+  Sequence.checked(gym(), ranges_of(ranges), 4, exercises) is not none
 }
 
 test "the repetitions have to be just those that are wanted, in order" {
@@ -48,8 +47,6 @@ test "a blend can't touch a part, change feet or leave its clip" {
   expect not accepts([(6, 0, 0)], [])
 }
 
-fn range_of(span: (Int, Int, Int)) -> Range { Range { clip: span.0, start: span.1, end: span.2 } }
-
 // Neither range has a repetition.
 fn accepts_wait(
   before: (Int, Int, Int),
@@ -57,8 +54,8 @@ fn accepts_wait(
   after: (Int, Int, Int),
   frames: Size = 5,
 ) -> Bool {
-  waits = Map.of_pairs([(1, Wait { stretch: range_of(stretch), frames })])
-  Sequence.checked(gym(), [range_of(before), range_of(after)], 4, [], waits) is not none
+  waits = Map.of_pairs([(1, Wait { stretch: ranges_of([stretch])[0], frames })])
+  Sequence.checked(gym(), ranges_of([before, after]), 4, [], waits) is not none
 }
 
 test "a wait follows a frame of its stretch, and the coach goes on from there" {

@@ -1,22 +1,18 @@
 import random
 import vectors { vec3 }
 import ./clip { Capture }
-import ./figures { clip_of, clips_of, figure, rig, still }
-import ./gyms { crossings_of, listed }
-import ./placement { Placement }
-import ./playback { Placed }
+import ./figures {
+  clip_of, figure, in_millimetres, library_of, moved, placed, range_of, recordings_of, shifted,
+  still,
+}
+import ./gyms { crossings_of, listed, random_placement }
 import ./recording { Frame }
 
 const limits = Smoothness { blend_frames: 3, max_distance: 1000, max_slide: 20 }
 
-fn placed(clip: Size, start: Size, end: Size) -> Placed {
-  Placed { range: Range { clip, start, end }, placement: Placement {} }
-}
-
 fn accepts(a: [Frame], b: [Frame], steps: [Step], smoothness: Smoothness = limits) -> Bool {
   captures = [clip_of("a", a), clip_of("b", b)]
-  recordings = Map.of([0, 1], i => (Size(i), captures[i].frames))
-  smoothness.check(Library { rig: rig(), clips: clips_of(captures) }, recordings, steps)
+  smoothness.check(library_of(captures), recordings_of(captures), steps)
 }
 
 fn accepts_blend(a: [Frame], b: [Frame], smoothness: Smoothness = limits) -> Bool {
@@ -36,14 +32,14 @@ test "every pair of a blend's frames is checked, with its speed" {
 
 test "a planted foot may be dragged as far as the limit, and a lifted one farther" {
   joint = each(3, 4)
-  moved = [(12.0, 16.0), (12.0, 17.0), (13.0, 16.0)].map(((x, z)) => {
+  dragged = [(12.0, 16.0), (12.0, 17.0), (13.0, 16.0)].map(((x, z)) => {
     var frame = figure()
     frame[joint].x += x
     frame[joint].z += z
     List.filled(3, frame)
   })
 
-  expect moved.map(frames => accepts_blend(still(3), frames)) == [true, false, false]
+  expect dragged.map(frames => accepts_blend(still(3), frames)) == [true, false, false]
   expect accepts_blend(still(3, left_foot: 200), List.filled(3, figure(0, 200, step: 30)))
 }
 
@@ -76,8 +72,7 @@ test "a blend of the wrong length, or of frames that aren't there, is refused" {
 // A figure that's turned any way, and whose feet are each planted or lifted, and a little out of
 // place. Its hand is restless in some clips, so that both kernels are used.
 fn random_clip(edit rng: random.Rng, frames: Size) -> Capture {
-  direction = vec3(F64(rng.below(9) - 4), 0.0, F64(rng.below(9) - 4))
-  placement = Placement.at(vec3(F64(rng.below(3000)), 0.0, F64(rng.below(3000))), direction)
+  placement = random_placement(edit rng)
   var pose = figure()
   for foot in [3, 4] {
     pose[foot] =
@@ -87,7 +82,7 @@ fn random_clip(edit rng: random.Rng, frames: Size) -> Capture {
   range = [1, 20, 200][rng.below(3)]
   clip_of("clip", List.filled_by(frames, _ => {
     pose[5].y = F64(800 + rng.below(range))
-    pose.map(point => placement.apply(point)).map(it => vec3(it.x.round(), it.y, it.z.round()))
+    in_millimetres(moved(pose, placement))
   }))
 }
 
@@ -102,8 +97,7 @@ test "the vector code finds just the blends that the check accepts" (seed: u32) 
   }
 
   captures = List.filled_by(12, _ => random_clip(edit rng, frames))
-  loaded = Library { rig: rig(), clips: clips_of(captures) }
-  recordings = Map.of(List.filled_by(12, i => Size(i)), i => (i, captures[i].frames))
+  (loaded, recordings) = (library_of(captures), recordings_of(captures))
   found = listed(crossings_of(captures, smoothness))
   for b, second in loaded.clips {
     for a, first in loaded.clips[..b] {
@@ -116,16 +110,10 @@ test "the vector code finds just the blends that the check accepts" (seed: u32) 
 
 // The clip has four frames of the usual figure, and then `later`.
 fn fits(later: [Frame], smoothness: Smoothness = limits) -> Bool {
-  capture = clip_of("a", still(4) + later)
-  smoothness.fits_in_place(
-    Library { rig: rig(), clips: [capture.clip] },
-    Map.of_pairs([(Size(0), capture.frames)]),
-    placed(0, 0, 3).range,
-    placed(0, 5, 8).range,
-  )
+  captures = [clip_of("a", still(4) + later)]
+  (from, to) = (range_of(0, 0, 3), range_of(0, 5, 8))
+  smoothness.fits_in_place(library_of(captures), recordings_of(captures), from, to)
 }
-
-fn shifted(frame: Frame, z: Int) -> Frame { frame.map(point => point + vec3(0.0, 0.0, F64(z))) }
 
 test "two sides fit in place if they're as far apart as the limit, and no farther" {
   later = List.filled(5, shifted(figure(), 10))

@@ -1,10 +1,5 @@
-import ./figures { clip_of, clips_of, repetition, still }
-import ./placement { Placement }
-import ./playback { Placed, Waiting }
-
-fn placed(start: Size, end: Size) -> Placed {
-  Placed { range: Range { clip: 0, start, end }, placement: Placement {} }
-}
+import ./figures { clip_of, clips_of, placed, repetition, still }
+import ./playback { Waiting }
 
 // Two repetitions that touch, a protected part, and then a third.
 fn timeline_of(steps: [Step]) -> Timeline {
@@ -24,9 +19,9 @@ fn lines_of(timeline: Timeline, words: [Text], lead_in: Tenths = 0) -> List<Text
 
 test "there's a row between two repetitions only if there are frames between them" {
   steps: List<Step> = [
-    :play(placed(4, 16)),
-    :blend(placed(16, 19), placed(0, 3)),
-    :play(placed(3, 6)),
+    :play(placed(0, 4, 16)),
+    :blend(placed(0, 16, 19), placed(0, 0, 3)),
+    :play(placed(0, 3, 6)),
   ]
   expect lines_of(timeline_of(steps), ["a:2x1", "b:1", "a:1"]) == [
     "0,2,repetition,a,1,1",
@@ -39,21 +34,21 @@ test "there's a row between two repetitions only if there are frames between the
 }
 
 test "a row is only a rest if one above 0 was asked for" {
-  timeline = timeline_of([:play(placed(6, 15))])
+  timeline = timeline_of([:play(placed(0, 6, 15))])
   expect lines_of(timeline, ["a:1,rest=0.1", "b:1"])[1] == "3,7,rest,b,1,1"
   expect lines_of(timeline, ["a:1,rest=5", "rest=0", "b:1"])[1] == "3,7,gap,b,1,1"
   expect lines_of(timeline, ["a:2,rest=5,pause=0.1"])[1] == "3,7,gap,a,1,2"
 }
 
 test "a lead-in has a row only if it has frames" {
-  expect lines_of(timeline_of([:play(placed(1, 6))]), ["a:1"], lead_in: 5)
+  expect lines_of(timeline_of([:play(placed(0, 1, 6))]), ["a:1"], lead_in: 5)
     == ["0,3,lead_in,a,1,1", "3,5,repetition,a,1,1"]
-  expect lines_of(timeline_of([:play(placed(4, 6))]), ["a:1"], lead_in: 5)
+  expect lines_of(timeline_of([:play(placed(0, 4, 6))]), ["a:1"], lead_in: 5)
     == ["0,2,repetition,a,1,1"]
 }
 
 test "an exercise's name is quoted where CSV needs that" {
-  expect lines_of(timeline_of([:play(placed(4, 6))]), [`step, "high":1`])
+  expect lines_of(timeline_of([:play(placed(0, 4, 6))]), [`step, "high":1`])
     == [`0,2,repetition,"step, ""high""",1,1`]
 }
 
@@ -62,32 +57,32 @@ fn is_on_time(steps: [Step], words: [Text], lead_in: Tenths = 0) -> Bool {
 }
 
 test "a way may be longer than was asked for, but not shorter" {
-  steps: List<Step> = [:play(placed(6, 15))]
+  steps: List<Step> = [:play(placed(0, 6, 15))]
   expect is_on_time(steps, [each("a:2", "a:2,pause=0.3", "a:2,pause=0.4")])
   expect not is_on_time(steps, [each("a:2,pause=0.5", "a:2x1,rest=0.5")])
 }
 
 test "a way with a wait has to be just as long as was asked for" {
-  wait = Step.wait(Waiting { stretch: placed(9, 10), after: 9, frames: 3 })
-  steps: List<Step> = [:play(placed(4, 10)), wait, :play(placed(10, 15))]
+  wait = Step.wait(Waiting { stretch: placed(0, 9, 10), after: 9, frames: 3 })
+  steps: List<Step> = [:play(placed(0, 4, 10)), wait, :play(placed(0, 10, 15))]
   expect is_on_time(steps, ["a:2,rest=0.7", "b:1"])
   expect not is_on_time(steps, [each("a:2", "a:2,rest=0.6", "a:2,rest=0.8"), "b:1"])
 }
 
 test "the timeline runs from the routine's first repetition to its last" {
-  expect is_on_time([:play(placed(4, 6))], ["a:1"])
-  expect not is_on_time([:play(each(placed(3, 6), placed(13, 16), placed(4, 9)))], ["a:1"])
+  expect is_on_time([:play(placed(0, 4, 6))], ["a:1"])
+  expect not is_on_time([:play(each(placed(0, 3, 6), placed(0, 13, 16), placed(0, 4, 9)))], ["a:1"])
 }
 
 test "a lead-in may be shorter than was asked for, but not longer" {
-  steps: List<Step> = [:play(placed(1, 6))]
+  steps: List<Step> = [:play(placed(0, 1, 6))]
   expect is_on_time(steps, ["a:1"], lead_in: each(3, 4, 6000))
   expect not is_on_time(steps, ["a:1"], lead_in: each(0, 2))
 }
 
 test "a lead-in with a wait has to be just as long as was asked for" {
-  wait = Step.wait(Waiting { stretch: placed(0, 4), after: 0, frames: 3 })
-  steps: List<Step> = [:play(placed(0, 1)), wait, :play(placed(1, 6))]
+  wait = Step.wait(Waiting { stretch: placed(0, 0, 4), after: 0, frames: 3 })
+  steps: List<Step> = [:play(placed(0, 0, 1)), wait, :play(placed(0, 1, 6))]
   expect is_on_time(steps, ["a:1"], lead_in: 7)
   expect not is_on_time(steps, ["a:1"], lead_in: each(0, 6, 8))
 }

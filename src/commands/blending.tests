@@ -1,8 +1,7 @@
 // Which takes can be blended: the tolerance, planted feet, and a coach who's lying down.
-import vectors { vec3 }
 import server/scenarios { CommandResult }
 import /src/body { FrameRate }
-import /src/figures { figure, person, still }
+import /src/figures { figure, person, shifted, still }
 import /src/main { refusal }
 import /src/recording { Frame }
 import ./folders { Folder, Take }
@@ -73,8 +72,8 @@ test "how far a foot may be dragged follows the library's settings" {
 
 // Both feet are planted in both clips, but a blend has to catch up with the one that's gliding.
 test "a blend doesn't hurry a planted foot along the floor" {
-  (speed, exit_code) = each((4.0, 0), (8.0, 1))
-  gliding = List.filled_by(16, i => figure().map(point => point + vec3(0.0, 0.0, speed * F64(i))))
+  (speed, exit_code) = each((4, 0), (8, 1))
+  gliding = List.filled_by(16, i => shifted(figure(), speed * i))
   expect plan_across(pair(still(16), gliding), "--blend 6").exit_code == exit_code
 }
 

@@ -2,9 +2,9 @@
 import random
 import vectors { vec3 }
 import server/scenarios { CommandResult }
-import /src/figures { person }
+import /src/figures { moved, person }
+import /src/gyms { random_placement }
 import /src/main { printed }
-import /src/placement { Placement }
 import /src/recording { Frame }
 import ./folders { Folder, Take, rendered }
 import ./takes { elsewhere, long_takes, on_back, one_squat, short_squats, squat_from, standing }
@@ -24,11 +24,11 @@ fn squat_ending(last: Frame) -> Folder {
 }
 
 test "a take stays where it is if only the hips have shifted a little" {
-  var shifted = person()
-  (shifted[1], shifted[2]) = (vec3(-96.0, 900.0, 0.0), vec3(104.0, 900.0, 6.0))
+  var swayed = person()
+  (swayed[1], swayed[2]) = (vec3(-96.0, 900.0, 0.0), vec3(104.0, 900.0, 6.0))
   play = `{"type":"play","range":{"clip":"a","start":3,"end":7,"turn":0,"x":0,"z":0},"repetitions":["a"]}`
   blend = `{"type":"blend","from":{"clip":"a","start":7,"end":10,"turn":0,"x":0,"z":0},"to":{"clip":"a","start":0,"end":3,"turn":0,"x":0,"z":0}}`
-  expect squat_ending(shifted).run("plan gym a:3") == printed([play, blend, play, blend, play])
+  expect squat_ending(swayed).run("plan gym a:3") == printed([play, blend, play, blend, play])
 }
 
 test "a take is turned if the actor really turned" {
@@ -43,9 +43,8 @@ test "a take is turned if the actor really turned" {
 // The actor stands or lies anywhere, facing any way, and each joint wanders by a few millimetres.
 test "a take never turns or shifts if the actor stayed in place" (seed: u32) {
   var rng = random.new(seed)
-  direction = vec3(F64(rng.below(9) - 4), 0.0, F64(rng.below(9) - 4))
-  spot = Placement.at(vec3(F64(rng.below(3000)), 0.0, F64(rng.below(3000))), direction)
-  pose = [person(), person(1300, 500), on_back()[0]][rng.below(3)].map(point => spot.apply(point))
+  spot = random_placement(edit rng)
+  pose = moved([person(), person(1300, 500), on_back()[0]][rng.below(3)], spot)
   drifts = pose.map(_ => vec3(F64(rng.below(21) - 10), 0.0, F64(rng.below(21) - 10)))
   frames = List.filled_by(70, at => List.filled_by(pose.size, joint => {
     pose[joint]

@@ -3,7 +3,7 @@ import vectors { vec3 }
 import server/scenarios { CommandResult }
 import /src/body { FrameRate }
 import /src/clip { Part }
-import /src/figures { exercise_clip, person }
+import /src/figures { exercise_clip, moved, person }
 import /src/main { printed }
 import /src/placement { Placement }
 import /src/recording { Frame }
@@ -21,7 +21,7 @@ pub fn one_squat() -> List<Frame> { squat_from(person(), margin: 0) }
 // The frames as they'd be recorded a quarter turn round, and some way off.
 pub fn elsewhere(frames: [Frame]) -> List<Frame> {
   spot = Placement { cos: 0.0, sin: 1.0, x: 1000.0, z: 2000.0 }
-  frames.map(frame => frame.map(point => spot.apply(point)))
+  frames.map(frame => moved(frame, spot))
 }
 
 // A take of 70 frames, in which the head, hips and feet stay at these points.
