@@ -1,11 +1,12 @@
 #!/usr/bin/env python3
 """Runs the built program on the demo library, and checks what it writes from the files alone."""
-import csv
 import json
 import math
 import os
 import subprocess
 import sys
+
+from libraries import parse_frames, placed, read_library
 
 MAKE_LIBRARY = os.path.join(os.path.dirname(os.path.abspath(__file__)), "..", "demo", "make_library.py")
 ROUTINE = [("squat", 7), ("knee_extension", 3), ("lunge", 1), ("arm_raise", 4), ("squat", 1)]
@@ -15,17 +16,6 @@ def run(*arguments, exit_code=0):
     done = subprocess.run([os.environ["PROGRAM"], *arguments], capture_output=True, text=True)
     assert done.returncode == exit_code, (arguments, done.returncode, done.stderr)
     return done
-
-
-def parse_frames(lines):
-    return [{joint: [int(row[f"{joint}.{axis}"]) for axis in "xyz"] for joint in manifest["joints"]}
-            for row in csv.DictReader(lines)]
-
-
-def placed(point, where):
-    cos, sin = math.cos(math.radians(where["turn"])), math.sin(math.radians(where["turn"]))
-    x, y, z = point
-    return [x * cos + z * sin + where["x"], y, z * cos - x * sin + where["z"]]
 
 
 def frames_of(where):
@@ -38,9 +28,7 @@ def largest_move(frames):
 
 
 subprocess.run([sys.executable, MAKE_LIBRARY, "gym"], check=True)
-manifest = json.load(open("gym/library.json"))
-recorded = {clip["name"]: parse_frames(open(f"gym/{clip['name']}.csv")) for clip in manifest["clips"]}
-parts = {clip["name"]: clip.get("repetitions", []) + clip.get("protected", []) for clip in manifest["clips"]}
+joints, recorded, parts = read_library("gym")
 
 routine = [f"{name}:{count}" for name, count in ROUTINE]
 steps = [json.loads(line) for line in run("plan", "gym", *routine).stdout.splitlines()]
@@ -70,7 +58,7 @@ for step in steps:
 assert done == [name for name, count in ROUTINE for _ in range(count)], done
 assert largest_move(played) < max(largest_move(frames) for frames in recorded.values()) + 1
 
-rendered = parse_frames(run("render", "gym", *routine).stdout.splitlines())
+rendered = parse_frames(run("render", "gym", *routine).stdout.splitlines(), joints)
 assert len(rendered) == len(played)
 assert all(math.dist(a[joint], b[joint]) < 1 for a, b in zip(rendered, played) for joint in a)
 

@@ -3,23 +3,18 @@
 
 The left foot rests 45 mm higher in every other clip, which is too far for a blend of two frames.
 """
-import json
 import os
 import subprocess
 import time
 
-JOINTS = ["head", "left_hip", "right_hip", "left_foot", "right_foot"]
+from libraries import write_library
+
 CLIPS, FRAMES = 60, 1800
 
-os.mkdir("gym")
-clips = []
-for clip in range(CLIPS):
-    with open(f"gym/clip{clip}.csv", "w") as out:
-        print(",".join(f"{joint}.{axis}" for joint in JOINTS for axis in "xyz"), file=out)
-        out.write(f"0,1700,0,-100,900,0,100,900,0,-100,{45 * (clip % 2)},0,100,0,0\n" * FRAMES)
-    clips.append({"name": f"clip{clip}", "repetitions": [{"exercise": f"move{clip}", "start": 900, "end": 930}]})
-with open("gym/library.json", "w") as out:
-    json.dump({"frame_rate": 30, "joints": JOINTS, "clips": clips}, out)
+write_library("gym", 30, (
+    ({"name": f"clip{clip}", "repetitions": [{"exercise": f"move{clip}", "start": 900, "end": 930}]},
+     [[0, 1700, 0, -100, 900, 0, 100, 900, 0, -100, 45 * (clip % 2), 0, 100, 0, 0]] * FRAMES)
+    for clip in range(CLIPS)))
 
 start = time.monotonic()
 done = subprocess.run([os.environ["PROGRAM"], "plan", "gym", "move0:2", "move2:2", "move1:1", "--blend", "2"],

@@ -10,23 +10,14 @@ import os
 import subprocess
 import time
 
-LANDMARKS = {"head": (0, 1700, 0), "left_hip": (-100, 900, 0), "right_hip": (100, 900, 0),
-             "left_foot": (-100, 0, 0), "right_foot": (100, 0, 0)}
-JOINTS = list(LANDMARKS) + [f"extra{i}" for i in range(20)]
+from libraries import STANDING, write_library
+
 CLIPS, FRAMES = 60, 1800
 
-os.mkdir("gym")
-fixed = ",".join(str(value) for point in LANDMARKS.values() for value in point)
-clips = []
-for clip in range(CLIPS):
-    with open(f"gym/clip{clip}.csv", "w") as out:
-        print(",".join(f"{joint}.{axis}" for joint in JOINTS for axis in "xyz"), file=out)
-        for frame in range(FRAMES):
-            sway = round(10 * math.sin(frame / (10 + clip / 7)))
-            print(fixed + f",{sway},1200,{clip % 9}" * 20, file=out)
-    clips.append({"name": f"clip{clip}", "repetitions": [{"exercise": f"move{clip}", "start": 900, "end": 930}]})
-with open("gym/library.json", "w") as out:
-    json.dump({"frame_rate": 30, "joints": JOINTS, "clips": clips}, out)
+write_library("gym", 30, (
+    ({"name": f"clip{clip}", "repetitions": [{"exercise": f"move{clip}", "start": 900, "end": 930}]},
+     [STANDING + [round(10 * math.sin(frame / (10 + clip / 7))), 1200, clip % 9] * 20 for frame in range(FRAMES)])
+    for clip in range(CLIPS)))
 
 start = time.monotonic()
 routine = [f"move{6 * i}:10" for i in range(10)]

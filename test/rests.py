@@ -1,11 +1,12 @@
 #!/usr/bin/env python3
 """Checks rests, pauses, lead-ins and the timeline on the demo library, frame for frame, from its files."""
-import csv
 import json
 import math
 import os
 import subprocess
 import sys
+
+from libraries import parse_frames, placed, read_library
 
 MAKE_LIBRARY = os.path.join(os.path.dirname(os.path.abspath(__file__)), "..", "demo", "make_library.py")
 ROUTINE = ["squat:2x3,rest=5,pause=1.5", "rest=12.5", "knee_extension:2x2,pause=0.1,rest=2.1", "lunge:2,rest=9"]
@@ -20,17 +21,6 @@ ASKED = [("squat", 1, 1, None, 0), ("squat", 1, 2, "gap", 45), ("squat", 1, 3, "
 
 def run(command, routine=ROUTINE):
     return subprocess.check_output([os.environ["PROGRAM"], command, "gym", *routine], text=True).splitlines()
-
-
-def parse_frames(lines):
-    return [{joint: [int(row[f"{joint}.{axis}"]) for axis in "xyz"] for joint in manifest["joints"]}
-            for row in csv.DictReader(lines)]
-
-
-def placed(point, where):
-    cos, sin = math.cos(math.radians(where["turn"])), math.sin(math.radians(where["turn"]))
-    x, y, z = point
-    return [x * cos + z * sin + where["x"], y, z * cos - x * sin + where["z"]]
 
 
 def walk_of(wait):
@@ -53,10 +43,8 @@ def planted_at(time):
 
 
 subprocess.run([sys.executable, MAKE_LIBRARY, "gym", "2"], check=True)
-manifest = json.load(open("gym/library.json"))
-recorded = {clip["name"]: parse_frames(open(f"gym/{clip['name']}.csv")) for clip in manifest["clips"]}
-parts = {clip["name"]: clip.get("repetitions", []) + clip.get("protected", []) for clip in manifest["clips"]}
-rendered = parse_frames(run("render"))
+joints, recorded, parts = read_library("gym")
+rendered = parse_frames(run("render"), joints)
 
 # For each frame that's played: its step's type, and unless that's a blend, its range and its frame.
 played = []
@@ -99,7 +87,7 @@ assert run("timeline") == expected and end == len(rendered) and waits == 7, wait
 _, first_range, first_frame = played[0]
 for seconds, count in [("0.1", 3), ("3", 90), ("600", 18_000)]:
     routine = ROUTINE + ["--lead-in", seconds]
-    shown = parse_frames(run("render", routine))
+    shown = parse_frames(run("render", routine), joints)
     assert shown[count:] == rendered, seconds
 
     steps = [json.loads(line) for line in run("plan", routine)]

@@ -1,28 +1,23 @@
 #!/usr/bin/env python3
 """Compares the built program's real vector instructions with a plain sum of squares."""
-import json
 import os
 import random
 import subprocess
 
-LANDMARKS = {"head": (0, 1700, 0), "left_hip": (-100, 900, 0), "right_hip": (100, 900, 0),
-             "left_foot": (-100, 0, 0), "right_foot": (100, 0, 0)}
-JOINTS = list(LANDMARKS) + [f"extra{i}" for i in range(4)]
+from libraries import STANDING, write_library
+
 FRAMES = 70
 REACH = 7000  # This is far enough for distances above 2^31.
 
 rng = random.Random(1)
 
 
-def write_clip(name, low, high):
-    """The hips stay at the origin, so a pose is just the frame's positions and its speeds."""
-    frames = [[value for point in LANDMARKS.values() for value in point]
-              + [rng.randint(low, high) for _ in range(12)] for _ in range(FRAMES)]
-    with open(f"gym/{name}.csv", "w") as out:
-        print(",".join(f"{joint}.{axis}" for joint in JOINTS for axis in "xyz"), file=out)
-        for frame in frames:
-            print(",".join(map(str, frame)), file=out)
+def random_frames(low, high):
+    return [STANDING + [rng.randint(low, high) for _ in range(12)] for _ in range(FRAMES)]
 
+
+def poses_of(frames):
+    """The hips stay at the origin, so a pose is just the frame's positions and its speeds."""
     # At 20 frames a second, a tenth of a second is from the frame before to the frame after.
     poses = []
     for i, frame in enumerate(frames):
@@ -31,11 +26,13 @@ def write_clip(name, low, high):
     return poses
 
 
-os.mkdir("gym")
-poses = {"a": write_clip("a", REACH - 2000, REACH + 1000), "b": write_clip("b", -REACH - 1000, 2000 - REACH)}
-with open("gym/library.json", "w") as out:
-    json.dump({"frame_rate": 20, "joints": JOINTS, "clips": [{"name": name} for name in poses]}, out)
+def write_clips(clips, **marks):
+    """Returns each clip's poses."""
+    write_library("gym", 20, [({"name": name, **marks}, frames) for name, frames in clips.items()])
+    return {name: poses_of(frames) for name, frames in clips.items()}
 
+
+poses = write_clips({"a": random_frames(REACH - 2000, REACH + 1000), "b": random_frames(-REACH - 1000, 2000 - REACH)})
 for other in poses:
     printed = subprocess.check_output([os.environ["PROGRAM"], "distances", "gym", "a", other], text=True)
     expected = [[sum((p - q) ** 2 for p, q in zip(a, b)) for b in poses[other]] for a in poses["a"]]
@@ -44,10 +41,8 @@ assert max(map(max, expected)) > 2**31
 
 # Poses that stay close together are compared as bytes, by other instructions. These only just fit.
 # Each clip's repetition can be done again, so no join before its last frames leads to a dead end.
-poses = {"c": write_clip("c", 0, 31), "d": write_clip("d", 40, 71)}
-repetitions = [{"exercise": "wait", "start": 34, "end": 60}]
-with open("gym/library.json", "w") as out:
-    json.dump({"frame_rate": 20, "joints": JOINTS, "clips": [{"name": name, "repetitions": repetitions} for name in poses]}, out)
+poses = write_clips({"c": random_frames(0, 31), "d": random_frames(40, 71)},
+                    repetitions=[{"exercise": "wait", "start": 34, "end": 60}])
 
 
 def blend_distance(c_start, d_start):
