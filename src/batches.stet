@@ -18,7 +18,7 @@ pub type Batch {
   pub readonly size: Size,  // The number of poses.
   pub readonly poses: Poses,
   pub readonly bounds: Bounds,
-  footwork: List<Footwork>,  // One for each stretch.
+  footwork: List<Footwork>,  // One for each strip.
 }
   claim every pose in @poses.listed() { @bounds.contains(pose) }
 
@@ -34,8 +34,8 @@ pub spec fn Poses.listed(self) -> [Pose] {
 }
 
 // A section in a batch. `offset` is where its first frame is among the batch's poses, and
-// `stretch` numbers the run of neighboring sections that it's in.
-pub data Member { first: Size, count: Size, offset: Size, stretch: Size = 0 }
+// `strip` numbers the strip that it's in.
+pub data Member { first: Size, count: Size, offset: Size, strip: Size = 0 }
 
 // Batches with the same feet are in the order of their frames. `index` is the clip's.
 pub fn batches_of(
@@ -48,8 +48,8 @@ pub fn batches_of(
   var batches = List<Batch>()
   for feet in Feet.all {
     var open: Draft? = none
-    for stretch in stretches(sections.filter(section => section.feet == feet)) {
-      draft = Draft.of(capture, rig, stretch, blend_frames)
+    for strip in strips(sections.filter(section => section.feet == feet)) {
+      draft = Draft.of(capture, rig, strip, blend_frames)
       if edit open is some(earlier) and earlier.can_take(draft, blend_frames) {
         earlier.append(draft)
       } else if replace(edit open, draft) is some(full) {
@@ -63,9 +63,9 @@ pub fn batches_of(
   batches
 }
 
-// Groups the sections that follow on from each other, up to a batch's worth at a time. A section's
+// A strip is some sections that follow on from each other, up to a batch's worth. A section's
 // last blends run into the next one, so those share their poses.
-fn stretches(sections: [Section]) -> List<[Section]> {
+fn strips(sections: [Section]) -> List<[Section]> {
   var found = List<[Section]>(), start = 0
   for i, section in sections {
     is_last = sections.get(i + 1)?.first != section.first + section.count
@@ -82,23 +82,19 @@ fn stretches(sections: [Section]) -> List<[Section]> {
 type Draft { members: List<Member>, poses: List<Pose>, bounds: Bounds, footwork: List<Footwork> }
   claim every pose in @poses { @bounds.contains(pose) }
 
-fn Draft.of(capture: Capture, rig: Rig, stretch: [Section], blend_frames: BlendFrames) -> Draft {
-  start = stretch[0].first
-  end = start + stretch.sum(section => section.count) + blend_frames - 1
+fn Draft.of(capture: Capture, rig: Rig, strip: [Section], blend_frames: BlendFrames) -> Draft {
+  start = strip[0].first
+  end = start + strip.sum(section => section.count) + blend_frames - 1
   poses = capture.poses(rig, start, end)
   Draft {
-    members: stretch.map(it => Member {
-      first: it.first,
-      count: it.count,
-      offset: it.first - start,
-    }),
+    members: strip.map(it => Member { first: it.first, count: it.count, offset: it.first - start }),
     bounds: Bounds.of(poses),
     poses,
     footwork: [Footwork.of(capture.frames, rig, start, end)],
   }
 }
 
-// No batch is larger than the longest stretch, and poses that could be offsets stay that way.
+// No batch is larger than the longest strip, and poses that could be offsets stay that way.
 fn Draft.can_take(self, next: Draft, blend_frames: BlendFrames) -> Bool {
   @members.size + next.members.size <= max_members
     and @poses.size + next.poses.size < max_members * max_starts + blend_frames
@@ -111,7 +107,7 @@ fn Draft.append(edit self, take next: Draft) {
     @members.push(Member {
       ..member,
       offset: @poses.size + member.offset,
-      stretch: @footwork.size + member.stretch,
+      strip: @footwork.size + member.strip,
     })
   }
 
@@ -143,7 +139,7 @@ fn Draft.pack(self, clip: Size, feet: Feet, rig: Rig) -> Batch {
 
 // The side of a blend that starts `at` frames into a section.
 pub inline fn Batch.side(self, section: Member, at: Size) -> Side {
-  Side { footwork: @footwork[section.stretch], frame: section.first + at }
+  Side { footwork: @footwork[section.strip], frame: section.first + at }
 }
 
 // Calls `use` with the poses and the footprints, in the form that holds any pose.

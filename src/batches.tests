@@ -7,8 +7,8 @@ test "sections that follow on share their poses, and other feet get another batc
   expect standing.size == 55
   expect standing.members == [
     Member { first: 0, count: 4, offset: 0 },
-    Member { first: 10, count: 32, offset: 6, stretch: 1 },
-    Member { first: 42, count: 15, offset: 38, stretch: 1 },
+    Member { first: 10, count: 32, offset: 6, strip: 1 },
+    Member { first: 42, count: 15, offset: 38, strip: 1 },
   ]
   expect [0, 5, 8, 11, 43, 99].map(frame => standing.poses_before(frame, 3)) == [0, 5, 6, 7, 39, 55]
 }

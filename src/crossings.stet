@@ -81,24 +81,24 @@ fn blocks_to<T: Cell>(
   rig: Rig,
   smoothness: Smoothness,
 ) -> List<Block> {
-  var search = Search<T> { smoothness, trial: Trial.new(rig, smoothness.blend_frames) }
+  var finder = Finder<T> { smoothness, trial: Trial.new(rig, smoothness.blend_frames) }
   var found = List<Block>()
   other = batches[columns]
   for rows, close in wave {
     batch = batches[rows]
     if not may_cross(batch, other, smoothness) { continue }
-    search.present.clear()
-    search.found.clear()
+    finder.present.clear()
+    finder.found.clear()
     if close is some(laid_out)
         and other.poses is :close(poses, footprints)
         and Comparison.of(laid_out.poses, poses) is some(apart)
         and Comparison.of(laid_out.footprints, footprints) is some(slides) {
-      search.compare_close(batch, other, apart, slides, is_same: rows == columns)
+      finder.compare_close(batch, other, apart, slides, is_same: rows == columns)
     } else {
-      search.compare_spread(batch, other)
+      finder.compare_spread(batch, other)
     }
 
-    found.push(Block.of(done + rows, done + columns, search.present, search.found) else continue)
+    found.push(Block.of(done + rows, done + columns, finder.present, finder.found) else continue)
   }
 
   found
@@ -135,7 +135,9 @@ fn may_blend(poses: Comparison, smoothness: Smoothness) -> Bool {
   poses.least_distance(smoothness.blend_frames) <= smoothness.max_distance
 }
 
-type Search<T> {
+// Finds the crossings between two batches at a time, and keeps its buffers from one pair to the
+// next.
+type Finder<T> {
   smoothness: Smoothness,
   trial: Trial,
   matrix: Matrix<T> = Matrix.new(),
@@ -145,7 +147,7 @@ type Search<T> {
   found: List<Best> = [],
 }
 
-fn Search.compare_close<T: Cell>(
+fn Finder.compare_close<T: Cell>(
   edit self,
   rows: Batch,
   columns: Batch,
@@ -161,7 +163,7 @@ fn Search.compare_close<T: Cell>(
   })
 }
 
-fn Search.compare_spread<T: Cell>(edit self, rows: Batch, columns: Batch) {
+fn Finder.compare_spread<T: Cell>(edit self, rows: Batch, columns: Batch) {
   slide_limit = @smoothness.slide_limit()
   rows.with_packed((row_poses, row_footprints) => columns.with_packed((poses, footprints) => {
     @compare(rows, columns, (first, _, edit matrix) => {
@@ -175,7 +177,7 @@ fn Search.compare_spread<T: Cell>(edit self, rows: Batch, columns: Batch) {
 // Finds the crossings from one batch's sections to those of a later batch, or of the same one.
 // `fill` is given a range of rows, works out some from its start on, and returns where it got to.
 // That may be up to a panel past the end.
-fn Search.compare<T: Cell>(
+fn Finder.compare<T: Cell>(
   edit self,
   rows: Batch,
   columns: Batch,
@@ -195,7 +197,7 @@ fn Search.compare<T: Cell>(
 
 // A frame is always like its neighbors, so within a clip, a blend's two sides mustn't overlap.
 // Earlier frames are ruled out too, or each crossing would be found from both of its sides.
-fn Search.rule_out_overlaps<T: Cell>(edit self, section: Member, columns: Batch) {
+fn Finder.rule_out_overlaps<T: Cell>(edit self, section: Member, columns: Batch) {
   frames = @smoothness.blend_frames
   for i in 0..section.count {
     too_early = columns.poses_before(section.first + i + frames, frames)
@@ -204,7 +206,7 @@ fn Search.rule_out_overlaps<T: Cell>(edit self, section: Member, columns: Batch)
 }
 
 // Keeps the best of the latest blends to each of the columns' sections.
-simd fn Search.keep_best<T: Cell>(edit self, rows: Batch, section: Member, columns: Batch) {
+simd fn Finder.keep_best<T: Cell>(edit self, rows: Batch, section: Member, columns: Batch) {
   limit = min(@smoothness.max_distance, T.too_far.distance() - 1)
   var present: u32 = 0
   for i, other in columns.members {
@@ -225,7 +227,7 @@ simd fn Search.keep_best<T: Cell>(edit self, rows: Batch, section: Member, colum
 // The nearest blend has turned out to change the planted feet, so this tries the nearest that
 // starts in each column. Trying them all would take 32 times as long. The earliest column wins a
 // tie.
-fn Search.best_that_keeps_feet<T: Cell>(
+fn Finder.best_that_keeps_feet<T: Cell>(
   edit self,
   rows: Batch,
   section: Member,

@@ -181,7 +181,7 @@ fn DirectWays.cheapest(self, source: Size, exits: [Gate], entrances: [Gate]) -> 
       for row, before in exit.legs {
         for column, after in entrance.legs {
           if not (before.has_still or after.has_still) { continue }
-          distance = blend_distance(matrix, row, column, frames, limit) else continue
+          distance = farthest_pair(matrix, row, column, frames, limit) else continue
           cost = frame_cost * (before.frames + after.frames) + @costs.of_join(distance, frames)
           if cost < (best?.cost else unreached)
               and trial.quickly_keeps_feet(exit.feet, exit.side(row), entrance.side(column)) {
@@ -213,8 +213,8 @@ fn compare(rows: Gate, columns: Gate, slide_limit: u32, edit matrix: Matrix<u32>
   }
 }
 
-// Returns none if it's over the limit.
-fn blend_distance(matrix: Matrix<u32>, row: Size, column: Size, frames: Size, limit: Int) -> u32? {
+// The distance of a blend's farthest pair of frames. Returns none if it's over the limit.
+fn farthest_pair(matrix: Matrix<u32>, row: Size, column: Size, frames: Size, limit: Int) -> u32? {
   var distance: u32 = 0
   for k in 0..frames {
     distance = max(distance, matrix.at(row + k, column + k))

@@ -4,24 +4,24 @@
 // it keeps the one from the cheaper node, and then the one from the earlier node.
 import ./arrivals { Arrival, Hop }
 import ./costs { frame_cost, unreached }
-import ./frontier { Frontier, Lead, stride }
+import ./frontier { Frontier, DueLink, rise_per_round }
 import ./guides { Guide }
 import ./layers { BatchCosts, Layer, Layers, Node, no_junction, second_layer }
 import ./sequence { Range }
 
-// A node's cost is that of getting there, and `moves` says how that's done.
-pub type Explorer { frontier: Frontier, moves: List<Move> }
+// A node's cost is that of getting there, and `approaches` says how that's done.
+pub type Explorer { frontier: Frontier, approaches: List<Approach> }
 
 // How the search got to a node: by starting from an arrival, by playing a frame, or by a join from
 // another node.
-type Move = started(u32) | played | joined(u32)
+type Approach = started(u32) | played | joined(u32)
 
-pub fn Explorer.new() -> Explorer { Explorer { frontier: Frontier.new(), moves: [] } }
+pub fn Explorer.new() -> Explorer { Explorer { frontier: Frontier.new(), approaches: [] } }
 
 // Forgets the last search, and begins one whose goals are in `last_layer`.
 pub fn Explorer.start(edit self, graph: Layers, last_layer: Layer, sources: [Arrival]) {
   @frontier.reset(graph, last_layer)
-  @moves.grow_to(@frontier.costs.size, :played)
+  @approaches.grow_to(@frontier.costs.size, :played)
   for index, source in sources {
     @reach(graph, graph.end_of(source.recording), source.cost, :started(u32(index)))
   }
@@ -34,7 +34,7 @@ pub fn Explorer.costs_behind(self, graph: Layers) -> BatchCosts {
 
 // Finds the best way to each of the guide's targets, however long that takes.
 pub fn Explorer.explore(edit self, graph: Layers, guide: Guide) {
-  while @next_estimate(graph, guide) is some(least) { @take_stride(graph, guide, least) }
+  while @next_estimate(graph, guide) is some(least) { @take_round(graph, guide, least) }
 }
 
 // The same, but it gives up once it has followed `patience` links for each goal that it's still
@@ -51,7 +51,7 @@ pub fn Explorer.explore_or_give_up(
       if @frontier.links_followed >= patience * late.size { return late }
     }
 
-    @take_stride(graph, guide, least)
+    @take_round(graph, guide, least)
   }
 
   []
@@ -63,18 +63,18 @@ fn Explorer.next_estimate(edit self, graph: Layers, guide: Guide) -> Int? {
   if least <= guide.bound(@frontier.costs) { least } else { none }
 }
 
-fn Explorer.take_stride(edit self, graph: Layers, guide: Guide, least: Int) {
-  limit = min(least + stride(graph), guide.bound(@frontier.costs))
-  while @frontier.next_lead(graph, guide.estimates, limit) is some(lead) { @follow(graph, lead) }
+fn Explorer.take_round(edit self, graph: Layers, guide: Guide, least: Int) {
+  limit = min(least + rise_per_round(graph), guide.bound(@frontier.costs))
+  while @frontier.next_link(graph, guide.estimates, limit) is some(due) { @follow(graph, due) }
 }
 
-fn Explorer.follow(edit self, graph: Layers, lead: Lead) {
-  graph.motion.each_join(lead.junction, lead.link, join => {
-    (from, landing) = graph.ends(lead.layer, join)
+fn Explorer.follow(edit self, graph: Layers, due: DueLink) {
+  graph.motion.each_join(due.junction, due.link, join => {
+    (from, landing) = graph.ends(due.layer, join)
     cost = @frontier.costs[from]
 
     // Most joins can't help however smooth they are, and this saves working out their cost.
-    if cost == unreached or cost + lead.least_cost > @frontier.costs[landing] { return }
+    if cost == unreached or cost + due.least_cost > @frontier.costs[landing] { return }
     @land(graph, landing, cost + graph.cost_of(join), from)
   })
 }
@@ -82,14 +82,14 @@ fn Explorer.follow(edit self, graph: Layers, lead: Lead) {
 fn Explorer.land(edit self, graph: Layers, node: Size, cost: Int, from: Size) {
   if cost < @frontier.costs[node] {
     @reach(graph, node, cost, :joined(u32(from)))
-  } else if cost == @frontier.costs[node] and @wins_tie(from, @moves[node]) {
-    @moves[node] = :joined(u32(from))
+  } else if cost == @frontier.costs[node] and @wins_tie(from, @approaches[node]) {
+    @approaches[node] = :joined(u32(from))
   }
 }
 
-// Whether a join from the node `from` is preferred to an equally cheap move.
-fn Explorer.wins_tie(self, from: Size, move: Move) -> Bool {
-  match move {
+// Whether a join from the node `from` is preferred to an equally cheap approach.
+fn Explorer.wins_tie(self, from: Size, approach: Approach) -> Bool {
+  match approach {
     :started(_) => false
     :played => true  // A join costs more than a frame, so it comes from a cheaper node.
     :joined(other) => (@frontier.costs[from], from) < (@frontier.costs[other], Size(other))
@@ -97,10 +97,16 @@ fn Explorer.wins_tie(self, from: Size, move: Move) -> Bool {
 }
 
 // Lowers a node's cost, and those of the nodes that can be played to from there.
-fn Explorer.reach(edit self, graph: Layers, first: Size, first_cost: Int, first_move: Move) {
-  var at = first, cost = first_cost, move = first_move, last_junction = no_junction
+fn Explorer.reach(
+  edit self,
+  graph: Layers,
+  first: Size,
+  first_cost: Int,
+  first_approach: Approach,
+) {
+  var at = first, cost = first_cost, approach = first_approach, last_junction = no_junction
   while @frontier.lower(at, cost) {
-    @moves[at] = move
+    @approaches[at] = approach
     Node { junction, can_play, is_still } = graph.node(at)
     if junction != last_junction and junction != no_junction {
       @frontier.note_change(junction, cost)
@@ -111,7 +117,7 @@ fn Explorer.reach(edit self, graph: Layers, first: Size, first_cost: Int, first_
       @reach(graph, graph.after_still(at), cost + frame_cost, :played)
     }
 
-    (at, cost, move, last_junction) = (at + 1, cost + frame_cost, :played, junction)
+    (at, cost, approach, last_junction) = (at + 1, cost + frame_cost, :played, junction)
   }
 }
 
@@ -121,7 +127,7 @@ pub fn Explorer.arrival_at(self, graph: Layers, recording: Range) -> arrivals.Ar
   cost = @frontier.costs[node]
   if cost == unreached { return none }
   loop {
-    match @moves[node] {
+    match @approaches[node] {
       :started(previous) => return arrivals.Arrival {
         recording,
         cost,

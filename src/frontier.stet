@@ -18,7 +18,7 @@ pub type Frontier {
   // The junctions that have a node whose cost has fallen, and that aren't queued for it yet.
   changed: List<u32> = [],
   queue: Heap<(Int, u32)> = Heap(),
-  leads: Deque<Lead> = Deque(),  // Those of the junction that was last taken from the queue.
+  due_links: Deque<DueLink> = Deque(),  // Those of the junction that was last taken from the queue.
 }
 
 // How far the search has got with a junction's joins.
@@ -30,7 +30,7 @@ data Progress {
 }
 
 // One of a junction's links, whose joins are worth trying. None costs less than `least_cost`.
-pub data Lead { layer: Layer, junction: Junction, link: Link, least_cost: Int }
+pub data DueLink { layer: Layer, junction: Junction, link: Link, least_cost: Int }
 
 // What's added to a node's cost to give its estimate.
 pub type Estimates {
@@ -51,9 +51,9 @@ pub fn Estimates.new(graph: Layers, take ahead: BatchCosts) -> Estimates {
   Estimates { ahead, ahead_by_join }
 }
 
-// How far a search's limit rises in each round. Larger strides follow more links that turn out not
+// How far a search's limit rises in each round. Larger rises follow more links that turn out not
 // to help, and smaller ones take more rounds.
-pub fn stride(graph: Layers) -> Int { graph.least_join_cost() / 4 }
+pub fn rise_per_round(graph: Layers) -> Int { graph.least_join_cost() / 4 }
 
 pub fn Frontier.new() -> Frontier { Frontier {} }
 
@@ -66,7 +66,7 @@ pub fn Frontier.reset(edit self, graph: Layers, last_layer: Layer) {
   @reached_junctions.clear()
   @changed.clear()
   @queue.clear()
-  @leads.clear()
+  @due_links.clear()
   @costs.grow_to(graph.node_count(last_layer), unreached)
   @progress.grow_to(graph.junction_count(last_layer), Progress {})
   (@last_layer, @links_followed) = (last_layer, 0)
@@ -96,13 +96,13 @@ pub fn Frontier.least_estimate(edit self, graph: Layers, estimates: Estimates) -
 }
 
 // The next link to follow, until there are no more whose estimates are within `limit`.
-pub inline fn Frontier.next_lead(
+pub inline fn Frontier.next_link(
   edit self,
   graph: Layers,
   estimates: Estimates,
   limit: Int,
-) -> Lead? {
-  while @leads.is_empty() {
+) -> DueLink? {
+  while @due_links.is_empty() {
     @queue_changed(graph, estimates)
     (estimate, junction) = try @queue.peek()
     if estimate > limit { return none }
@@ -110,10 +110,10 @@ pub inline fn Frontier.next_lead(
     if estimate == @progress[junction].due { @expand(graph, estimates, junction, limit) }
   }
 
-  @leads.pop_front()
+  @due_links.pop_front()
 }
 
-// Makes leads of the junction's links that are within `limit`, and queues it for the rest.
+// Lists the junction's links that are within `limit` as due, and queues it for the rest.
 fn Frontier.expand(edit self, graph: Layers, estimates: Estimates, index: u32, limit: Int) {
   (layer, junction) = graph.junction(index)
   ahead = estimates.ahead[layer]
@@ -126,7 +126,7 @@ fn Frontier.expand(edit self, graph: Layers, estimates: Estimates, index: u32, l
       next = min(next, estimate)
     } else if estimate > followed {
       link = graph.motion.links[junction.batch][i]
-      @leads.push_back(Lead { layer, junction, link, least_cost: road.cost })
+      @due_links.push_back(DueLink { layer, junction, link, least_cost: road.cost })
       @links_followed += 1
     }
   }

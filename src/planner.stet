@@ -42,7 +42,7 @@ pub fn plan<E>(
 type Stage = List<Arrival>
 
 // By exercise, the recordings that may be played.
-type Goals = Map<Text, List<Range>>
+type LiveRecordings = Map<Text, List<Range>>
 
 // Returns an arrival for each repetition.
 fn find_route<E>(
@@ -50,38 +50,38 @@ fn find_route<E>(
   repetitions: [Repetition],
   direct: fn([Arrival], [Range]) -> List<Arrival> fails E,
 ) -> List<Arrival> {
-  goals = live_recordings(gym)
+  live = live_recordings(gym)
   for it in repetitions {
-    if not goals.has(it.exercise) { fail Unplayable.unknown_exercise(it.exercise) }
+    if not live.has(it.exercise) { fail Unplayable.unknown_exercise(it.exercise) }
   }
 
   var search = Search.new(gym)
-  var stages = stages_of(goals, repetitions, (sources, next) => {
-    search.advance(sources, goals[next.exercise], needs_still_frame: next.has_delay())
+  var stages = stages_of(live, repetitions, (sources, next) => {
+    search.advance(sources, live[next.exercise], needs_still_frame: next.has_delay())
   })
 
   if stages.size < repetitions.size and direct_ways_may_help(repetitions, failed: stages.size) {
-    stages = stages_of(goals, repetitions, (sources, next) => {
-      wanted = goals[next.exercise]
-      found = search.advance(sources, wanted, needs_still_frame: next.has_delay())
-      if not next.has_delay() or found.size == wanted.size { return found }
-      found + direct(sources, not_reached(wanted, found))
+    stages = stages_of(live, repetitions, (sources, next) => {
+      goals = live[next.exercise]
+      found = search.advance(sources, goals, needs_still_frame: next.has_delay())
+      if not next.has_delay() or found.size == goals.size { return found }
+      found + direct(sources, not_reached(goals, found))
     })
   }
 
-  if stages.size < repetitions.size { fail why_stuck(edit search, goals, repetitions, stages) }
+  if stages.size < repetitions.size { fail why_stuck(edit search, live, repetitions, stages) }
   cheapest_route(stages)
 }
 
 // A stage for each repetition, up to the first that can't be reached. Any recording of the first
 // will do, and `advance` finds the ways from a stage to the next repetition.
 fn stages_of<E>(
-  goals: Goals,
+  live: LiveRecordings,
   repetitions: [Repetition],
   advance: fn([Arrival], Repetition) -> List<Arrival> fails E,
 ) -> List<Stage> {
   var stages = List<Stage>()
-  var arrivals = goals[repetitions[0].exercise].map(recording => Arrival { recording })
+  var arrivals = live[repetitions[0].exercise].map(recording => Arrival { recording })
   while not arrivals.is_empty() {
     stages.push(arrivals)
     next = repetitions.get(stages.size) else break
@@ -105,14 +105,14 @@ fn not_reached(recordings: [Range], arrivals: [Arrival]) -> List<Range> {
 // Why the repetition after the last stage can't be played.
 fn why_stuck(
   edit search: Search,
-  goals: Goals,
+  live: LiveRecordings,
   repetitions: [Repetition],
   stages: [Stage],
 ) -> Unplayable {
   done = stages.size
   next = repetitions[done]
-  wanted = goals[next.exercise]
-  if wanted.is_empty() { return :dead_end(next.exercise) }
+  goals = live[next.exercise]
+  if goals.is_empty() { return :dead_end(next.exercise) }
 
   sources = stages[done - 1]
   gap = Gap {
@@ -120,21 +120,21 @@ fn why_stuck(
     to: next.exercise,
     done,
     leaving: sources[0].recording,
-    entering: wanted[0],
+    entering: goals[0],
   }
 
-  lacks_only_stillness = next.has_delay() and not search.advance(sources, wanted).is_empty()
+  lacks_only_stillness = next.has_delay() and not search.advance(sources, goals).is_empty()
   if lacks_only_stillness { :no_place_to_wait(gap) } else { :missing_transition(gap) }
 }
 
 // For each exercise of the library, its repetitions that don't end in a dead end.
-fn live_recordings(gym: Gym) -> Goals {
-  var recordings = Goals()
+fn live_recordings(gym: Gym) -> LiveRecordings {
+  var recordings = LiveRecordings()
   for index, clip in gym.loaded.clips {
     for part in clip.parts {
-      edit live = recordings.get_or_insert(part.exercise else continue, [])
+      edit found = recordings.get_or_insert(part.exercise else continue, [])
       if not gym.motion.is_dead_end(index, part.end) {
-        live.push(Range { clip: index, start: part.start, end: part.end })
+        found.push(Range { clip: index, start: part.start, end: part.end })
       }
     }
   }

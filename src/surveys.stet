@@ -4,7 +4,7 @@
 // what it really costs. That usually serves for every repetition with the same sources.
 import ./arrivals { Arrival }
 import ./costs { frame_cost, unreached }
-import ./frontier { Estimates, Frontier, Lead, stride }
+import ./frontier { Estimates, Frontier, DueLink, rise_per_round }
 import ./layers { BatchCosts, Layer, Layers, no_junction }
 import ./sequence { Range }
 
@@ -68,8 +68,8 @@ pub fn Surveyor.survey(
 
     least = @frontier.least_estimate(graph, estimates) else break
     if least > horizon { break }
-    limit = min(least + stride(graph), horizon)
-    while @frontier.next_lead(graph, estimates, limit) is some(lead) { @follow(graph, lead) }
+    limit = min(least + rise_per_round(graph), horizon)
+    while @frontier.next_link(graph, estimates, limit) is some(due) { @follow(graph, due) }
   }
 
   costs = @frontier.costs
@@ -80,11 +80,11 @@ pub fn Surveyor.survey(
   }
 }
 
-fn Surveyor.follow(edit self, graph: Layers, lead: Lead) {
-  graph.motion.each_join_into(lead.junction, lead.link, join => {
-    (from, landing) = graph.ends(lead.layer, join)
+fn Surveyor.follow(edit self, graph: Layers, due: DueLink) {
+  graph.motion.each_join_into(due.junction, due.link, join => {
+    (from, landing) = graph.ends(due.layer, join)
     cost = @frontier.costs[landing]
-    if cost == unreached or cost + lead.least_cost >= @frontier.costs[from] { return }
+    if cost == unreached or cost + due.least_cost >= @frontier.costs[from] { return }
     @reach(graph, from, cost + graph.cost_of(join))
   })
 }
