@@ -6,7 +6,7 @@ import ./arrivals { Arrival, Hop }
 import ./costs { frame_cost, unreached }
 import ./frontier { Frontier, DueLink, rise_per_round }
 import ./guides { Guide }
-import ./layers { BatchCosts, Layer, Layers, Node, no_junction, second_layer }
+import ./layers { BatchCosts, Layer, Layers, Node, no_junction }
 import ./sequence { Range }
 
 // A node's cost is that of getting there, and `approaches` says how that's done.
@@ -21,7 +21,7 @@ pub fn Explorer.new() -> Explorer { Explorer { frontier: Frontier.new(), approac
 // Forgets the last search, and begins one whose goals are in `last_layer`.
 pub fn Explorer.start(edit self, graph: Layers, last_layer: Layer, sources: [Arrival]) {
   @frontier.reset(graph, last_layer)
-  @approaches.grow_to(@frontier.costs.size, :played)
+  @approaches.grow_to(graph.node_count(last_layer), :played)
   for index, source in sources {
     @reach(graph, graph.end_of(source.recording), source.cost, :started(u32(index)))
   }
@@ -97,28 +97,51 @@ fn Explorer.wins_tie(self, from: Size, approach: Approach) -> Bool {
 }
 
 // Lowers a node's cost, and those of the nodes that can be played to from there.
-fn Explorer.reach(
+fn Explorer.reach(edit self, graph: Layers, first: Size, cost: Int, approach: Approach) {
+  lowered = @play_on(graph, first, cost, approach)
+  (layer, nodes) = graph.onward(first)
+  if layer == @frontier.last_layer { return }
+  for i, node in nodes[..lowered] {
+    if not node.is_still { continue }
+    _ = @play_on(graph, graph.after_still(first + i), cost + (i + 1) * frame_cost, :played)
+  }
+}
+
+// The same, but it stays in the node's layer. Returns how many nodes were lowered.
+inline fn Explorer.play_on(
   edit self,
   graph: Layers,
   first: Size,
-  first_cost: Int,
-  first_approach: Approach,
-) {
-  var at = first, cost = first_cost, approach = first_approach, last_junction = no_junction
-  while @frontier.lower(at, cost) {
-    @approaches[at] = approach
-    Node { junction, can_play, is_still } = graph.node(at)
-    if junction != last_junction and junction != no_junction {
-      @frontier.note_change(junction, cost)
-    }
+  cost: Int,
+  approach: Approach,
+) -> Size {
+  (layer, nodes) = graph.onward(first)
+  count = count_lowered(layer, nodes, @frontier.costs[first..], cost)
+  if count == 0 { return 0 }
+  @frontier.lower(first, count, cost)
+  @approaches[first] = approach
+  @approaches[first + 1..first + count].fill(:played)
 
-    if not can_play { break }
-    if is_still and @frontier.last_layer == second_layer {
-      @reach(graph, graph.after_still(at), cost + frame_cost, :played)
-    }
-
-    (at, cost, approach, last_junction) = (at + 1, cost + frame_cost, :played, junction)
+  var last_junction = no_junction
+  for i, node in nodes[..count] {
+    if node.junction == last_junction { continue }
+    last_junction = node.junction
+    @frontier.note_change(graph.junction_in(layer, node.junction), cost + i * frame_cost)
   }
+
+  count
+}
+
+// How many of the nodes would be cheaper than `known`, for playing on from the first at this cost.
+inline fn count_lowered(layer: Layer, nodes: [Node], known: [Int], first_cost: Int) -> Size {
+  var cost = first_cost
+  for i, node in nodes {
+    if cost >= known[i] { return i }
+    if not node.is_played_in(layer) { return i + 1 }
+    cost += frame_cost
+  }
+
+  nodes.size
 }
 
 // The best way that has been found to a recording.

@@ -3,8 +3,8 @@
 //
 // A junction has thousands of joins, so they're handed out a link at a time, as the search's limit
 // rises to each link's estimate.
-import ./costs { unreached }
-import ./layers { BatchCosts, Layer, Layers, first_layer }
+import ./costs { frame_cost, unreached }
+import ./layers { BatchCosts, Layer, Layers, first_layer, no_junction }
 import ./motion_graph { Junction, Link }
 
 pub type Frontier {
@@ -12,8 +12,8 @@ pub type Frontier {
   pub readonly costs: List<Int> = [],  // Each node's.
   pub readonly links_followed: Size = 0,
   progress: List<Progress> = [],  // Each junction's.
-  // The nodes and junctions to clear before the next search.
-  reached_nodes: List<u32> = [],
+  // The runs of nodes and the junctions to clear before the next search.
+  reached_runs: List<(u32, u32)> = [],
   reached_junctions: List<u32> = [],
   // The junctions that have a node whose cost has fallen, and that aren't queued for it yet.
   changed: List<u32> = [],
@@ -60,9 +60,9 @@ pub fn Frontier.new() -> Frontier { Frontier {} }
 // Gets ready for another search. Most routines never need the second layer, so there's only room
 // for it once one has.
 pub fn Frontier.reset(edit self, graph: Layers, last_layer: Layer) {
-  for node in @reached_nodes { @costs[node] = unreached }
+  for (first, end) in @reached_runs { @costs[first..end].fill(unreached) }
   for junction in @reached_junctions { @progress[junction] = Progress {} }
-  @reached_nodes.clear()
+  @reached_runs.clear()
   @reached_junctions.clear()
   @changed.clear()
   @queue.clear()
@@ -72,21 +72,26 @@ pub fn Frontier.reset(edit self, graph: Layers, last_layer: Layer) {
   (@last_layer, @links_followed) = (last_layer, 0)
 }
 
-// Returns false if the node was already as cheap as that.
-pub inline fn Frontier.lower(edit self, node: Size, cost: Int) -> Bool {
-  edit known = @costs[node]
-  if cost >= known { return false }
-  if known == unreached { @reached_nodes.push(u32(node)) }
-  known = cost
-  true
+// Lowers the costs of some nodes in a row. Each costs a frame more than the one before.
+pub inline fn Frontier.lower(edit self, first: Size, count: Size, first_cost: Int) {
+  var cost = first_cost, is_new = false
+  for edit known in @costs[first..first + count] {
+    if known == unreached { is_new = true }
+    known = cost
+    cost += frame_cost
+  }
+
+  if is_new { @reached_runs.push((u32(first), u32(first + count))) }
 }
 
-// One of the junction's nodes has been lowered to `cost`, so its joins have to be tried again.
-pub fn Frontier.note_change(edit self, junction: u32, cost: Int) {
+// One of the junction's nodes has been lowered to `cost`, so its joins have to be tried again. It
+// does nothing for `no_junction`.
+pub inline fn Frontier.note_change(edit self, junction: u32, cost: Int) {
+  if junction == no_junction { return }
   edit progress = @progress[junction]
   if progress.least == unreached { @reached_junctions.push(junction) }
   progress.least = min(progress.least, cost)
-  @changed.push(junction)
+  if @changed.last() != junction { @changed.push(junction) }
 }
 
 // No link that's left to follow has a lower estimate than this. It's none if there are no more.

@@ -27,6 +27,12 @@ pub data Node {
   is_still: Bool = false,       // Whether its frame is in a still stretch.
 }
 
+// Whether playing its frame leads to the next node of a layer. Still frames are only played from
+// the first.
+pub inline fn Node.is_played_in(self, layer: Layer) -> Bool {
+  @can_play and (layer == first_layer or not @is_still)
+}
+
 pub type Layers {
   clips: [Clip],
   pub readonly motion: read MotionGraph,
@@ -85,35 +91,35 @@ pub fn Layers.end_of(self, recording: Range) -> Size {
 
 pub fn Layers.spot(self, node: Size) -> Spot { @motion.spot(node % @nodes.size) }
 
-// Still frames are only played from the first layer.
-pub inline fn Layers.node(self, node: Size) -> Node {
-  if node < @nodes.size { return @nodes[node] }
-  Node { junction, can_play, is_still } = @nodes[node - @nodes.size]
-  Node {
-    junction: if junction == no_junction {
-      junction
-    } else {
-      u32(junction + @motion.junctions.size)
-    },
-    can_play: can_play and not is_still,
-    is_still,
-  }
+// A node's layer, and what's known of it and of those after it. That's the same in both layers.
+pub inline fn Layers.onward(self, node: Size) -> (Layer, [Node]) {
+  layer = if node < @nodes.size { first_layer } else { second_layer }
+  (layer, @nodes[node - layer * @nodes.size..])
+}
+
+// The number that a node's junction has in a layer.
+pub inline fn Layers.junction_in(self, layer: Layer, junction: u32) -> u32 {
+  if junction == no_junction { junction } else { u32(junction + layer * @motion.junctions.size) }
 }
 
 // Where the second layer is entered, by playing the still frame at a node of the first.
 pub inline fn Layers.after_still(self, node: Size) -> Size { @nodes.size + node + 1 }
 
-// The node that's played to this one, if there is one.
+// The node that's played to this one, if there is one. Still frames are only played from the first
+// layer.
 pub inline fn Layers.before(self, node: Size) -> Size? {
   if node == 0 { return none }
-  earlier = if @node(node - 1).is_still { (node - 1) % @nodes.size } else { node - 1 }
-  if @node(earlier).can_play { earlier } else { none }
+  in_first = if node > @nodes.size { node - 1 - @nodes.size } else { node - 1 }
+  Node { can_play, is_still, .. } = @nodes[in_first]
+  if not can_play { none } else if is_still { in_first } else { node - 1 }
 }
 
 // The junction that the joins which land at a node blend into.
 pub inline fn Layers.junction_before(self, landing: Size) -> u32 {
   start = landing - @motion.blend_frames
-  if start < 0 { no_junction } else { @node(start).junction }
+  if start < 0 { return no_junction }
+  (layer, nodes) = @onward(start)
+  @junction_in(layer, nodes[0].junction)
 }
 
 pub inline fn Layers.junction(self, index: u32) -> (Layer, Junction) {

@@ -92,12 +92,10 @@ fn Surveyor.follow(edit self, graph: Layers, due: DueLink) {
 // Lowers a node's cost, and those of the nodes that can be played to it.
 fn Surveyor.reach(edit self, graph: Layers, last: Size, last_cost: Int) {
   var at = last, cost = last_cost, last_junction = no_junction
-  while @frontier.lower(at, cost) {
+  while cost < @frontier.costs[at] {
+    @frontier.lower(at, 1, cost)
     junction = graph.junction_before(at)
-    if junction != last_junction and junction != no_junction {
-      @frontier.note_change(junction, cost)
-    }
-
+    if junction != last_junction { @frontier.note_change(junction, cost) }
     earlier = graph.before(at) else break
     (at, cost, last_junction) = (earlier, cost + frame_cost, junction)
   }
