@@ -4,7 +4,7 @@
 // it keeps the one from the cheaper node, and then the one from the earlier node.
 import ./arrivals { Arrival, Hop }
 import ./costs { frame_cost, unreached }
-import ./frontier { Frontier, DueLink, rise_per_round }
+import ./frontier { DueLink, Frontier, rise_per_round }
 import ./guides { Guide }
 import ./layers { BatchCosts, Layer, Layers, Node, no_junction }
 import ./sequence { Range }
@@ -145,21 +145,16 @@ inline fn count_lowered(layer: Layer, nodes: [Node], known: [Int], first_cost: I
 }
 
 // The best way that has been found to a recording.
-pub fn Explorer.arrival_at(self, graph: Layers, recording: Range) -> arrivals.Arrival? {
-  var node = graph.start_of(recording, @frontier.last_layer), hops = List<arrivals.Hop>()
+pub fn Explorer.arrival_at(self, graph: Layers, recording: Range) -> Arrival? {
+  var node = graph.start_of(recording, @frontier.last_layer), hops = List<Hop>()
   cost = @frontier.costs[node]
   if cost == unreached { return none }
   loop {
     match @approaches[node] {
-      :started(previous) => return arrivals.Arrival {
-        recording,
-        cost,
-        previous,
-        hops: hops.reversed(),
-      }
+      :started(previous) => return Arrival { recording, cost, previous, hops: hops.reversed() }
       :played => node = graph.before(node) else panic("it was played to")
       :joined(from) => {
-        hops.push(arrivals.Hop { from: graph.spot(from), landing: graph.spot(node) })
+        hops.push(Hop { from: graph.spot(from), landing: graph.spot(node) })
         node = from
       }
     }

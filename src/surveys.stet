@@ -4,7 +4,7 @@
 // what it really costs. That usually serves for every repetition with the same sources.
 import ./arrivals { Arrival }
 import ./costs { frame_cost, unreached }
-import ./frontier { Estimates, Frontier, DueLink, rise_per_round }
+import ./frontier { DueLink, Estimates, Frontier, rise_per_round }
 import ./layers { BatchCosts, Layer, Layers, no_junction }
 import ./sequence { Range }
 
