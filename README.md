@@ -268,8 +268,8 @@ output:
 - **The shortcuts lose nothing.** Skipping whole groups of frames as too far apart never skips a blend
   that's within the tolerance, and every unmarked place with the same feet planted throughout is listed
   as a start for a blend.
-- **The options mean what this page says.** That goes for a blend's length, its limits on distance and
-  on dragging the feet, and the one to three seconds that it counts for.
+- **A blend's settings are as this page says.** That goes for its length, its limits on distance and on
+  dragging the feet, and the one to three seconds that it counts for.
 
 ### Only tested
 
